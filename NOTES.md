@@ -1,0 +1,21 @@
+# Notes
+
+## Open questions about the spec
+- **What is "touching"?** It's taken to mean sharing one of the six faces. A block that meets air
+  only at an edge or a corner can't be seen, so it stays disguised.
+- **What becomes of a secret that's covered up again?** The spec only speaks of those that were
+  never exposed. It's disguised again, in the update that covers it, so a player who joins later
+  doesn't learn of it. The same goes for one that only touched a chunk that has been unloaded.
+- **May a block type be both transparent and secret?** No, such lists are refused. A buried one
+  would have to expose its neighbors, which plain rock doesn't, so the spec's two promises couldn't
+  both be kept. Transparent rock is refused for the same reason.
+
+## Rules that must always hold
+1. A modified client can't tell a gem that was never exposed from plain rock. Two worlds that differ
+   only in that way send identical bytes, for chunks and for updates.
+2. What I can see is real. Every block that touches transparent space is sent truthfully, in the
+   same update that exposes it, even across a chunk's border.
+3. A chunk that isn't loaded counts as solid, and its arrival reveals whatever it exposes.
+4. If I apply every update, I have exactly what a player who joins now would be sent.
+5. An edit's update is small: at most the edited block and its six neighbors.
+6. A call that's refused changes nothing, and no packet can crash a client that reads it.
