@@ -1,0 +1,36 @@
+// What the operator has said about each block type.
+import ./grid { Block }
+
+// A type that's on neither list is ordinary: it's solid, and is always sent as it is.
+pub type Kind = ordinary | transparent | secret
+
+pub type BadLists = transparent_rock(Block) | transparent_secret(Block)
+
+BadLists is Shown {
+  fn text(self) -> Text {
+    match self {
+      :transparent_rock(block) => "block type {block} is the plain rock, so it can't be transparent"
+      :transparent_secret(block) => "block type {block} can't be both transparent and secret"
+    }
+  }
+}
+
+// There's an entry for every block type, so a lookup is one load with no test.
+pub type Catalog { pub readonly rock: Block, kinds: Box<[Kind; 1 << 16]> }
+
+// A buried secret and the rock that stands in for it have to treat their neighbors alike, or the
+// neighbors would tell them apart. So neither may be transparent.
+pub fn Catalog.new(rock: Block, transparent: [Block], secret: [Block]) -> Catalog fails BadLists {
+  if transparent.has(rock) { fail :transparent_rock(rock) }
+
+  var kinds = Box.of([Kind.ordinary; 1 << 16])
+  for block in transparent { kinds[block] = :transparent }
+  for block in secret {
+    if kinds[block] == :transparent { fail :transparent_secret(block) }
+    kinds[block] = :secret
+  }
+
+  Catalog { rock, kinds }
+}
+
+pub fn Catalog.kind(self, block: Block) -> Kind { @kinds[block] }

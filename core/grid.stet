@@ -1,0 +1,75 @@
+// Where things are: blocks in the world, chunks in the world, and cells in a chunk.
+
+// A block type. What each number means is up to the game.
+pub type Block = u16
+
+// A chunk is a cube with 16 cells along each edge.
+pub const chunk_cells = 4096
+
+// A place in a chunk, numbered 256 * y + 16 * z + x.
+pub type Cell = Int where 0 <= it < chunk_cells
+pub type Offset = Int where 0 <= it < 16
+
+// These are the chunks whose blocks have coordinates that fit in an i32.
+pub type ChunkCoordinate = i32 where -(1 << 27) <= it < 1 << 27
+
+pub data Position { x: i32, y: i32, z: i32 }
+pub data ChunkPosition { x: ChunkCoordinate, y: ChunkCoordinate, z: ChunkCoordinate }
+
+// A block type at a position. It's both what a server asks for and what its clients are told.
+pub data Change { at: Position, block: Block }
+
+// The sides are in the order in which the blocks on them are sorted.
+pub table Side | x: i32 | y: i32 | z: i32 {
+  down         | 0      | -1     | 0
+  north        | 0      | 0      | -1
+  west         | -1     | 0      | 0
+  east         | 1      | 0      | 0
+  south        | 0      | 0      | 1
+  up           | 0      | 1      | 0
+}
+
+pub table Side.opposite(self) -> Side {
+  :down  => :up
+  :north => :south
+  :west  => :east
+  :east  => :west
+  :south => :north
+  :up    => :down
+}
+
+// Returns where a block is in its chunk's list of blocks.
+pub fn cell_at(x: Offset, y: Offset, z: Offset) -> Cell { 256 * y + 16 * z + x }
+
+pub fn Position.chunk(self) -> ChunkPosition {
+  claim result.position_of(@cell()) == self
+
+  ChunkPosition { x: @x >> 4, y: @y >> 4, z: @z >> 4 }
+}
+
+pub fn Position.cell(self) -> Cell { cell_at(@x & 15, @y & 15, @z & 15) }
+
+// Returns none past the edge of the world, which doesn't wrap around.
+pub fn Position.beside(self, side: Side) -> Position? {
+  Position {
+    x: try @x.checked_add(side.x),
+    y: try @y.checked_add(side.y),
+    z: try @z.checked_add(side.z),
+  }
+}
+
+pub fn ChunkPosition.position_of(self, cell: Cell) -> Position {
+  Position {
+    x: 16 * @x + i32(cell % 16),
+    y: 16 * @y + i32(cell / 256),
+    z: 16 * @z + i32(cell / 16 % 16),
+  }
+}
+
+pub fn ChunkPosition.beside(self, side: Side) -> ChunkPosition? {
+  ChunkPosition {
+    x: try ChunkCoordinate.of(@x + side.x),
+    y: try ChunkCoordinate.of(@y + side.y),
+    z: try ChunkCoordinate.of(@z + side.z),
+  }
+}
