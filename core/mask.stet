@@ -1,0 +1,70 @@
+// A set of a chunk's cells, with one bit for each, so that all of them can be shifted at once.
+import masks
+import ./grid { Cell, Side }
+
+pub const row_count = 256
+
+// Row 16 * y + z has a bit for each x. A step along x is then a shift within each row, a step along
+// z is one row, and a step along y is 16 rows, which is one 32-byte vector.
+pub data Mask { rows: [u16; row_count] = [0; row_count] }
+
+pub fn Mask.has(self, cell: Cell) -> Bool { (@rows[cell / 16] >> (cell % 16)) & 1 == 1 }
+
+pub fn Mask.set(edit self, cell: Cell, is_member: Bool) {
+  bit = u16(1) << (cell % 16)
+  edit row = @rows[cell / 16]
+  row = if is_member { row | bit } else { row & ~bit }
+}
+
+pub simd fn Mask.is_empty(self) -> Bool {
+  var union = u16(0)
+  for row in @rows { union |= row }
+  union == 0
+}
+
+// Visits the cells in ascending order.
+pub inline fn Mask.each(self, visit: fn(Cell)) {
+  for number, row in @rows {
+    var left = u64(row)
+    while left != 0 {
+      visit(16 * number + masks.first_set_bit(left))
+      left = masks.clear_first_set_bit(left)
+    }
+  }
+}
+
+// Removes the cells that share a face with one of `open`, which are cells of the same chunk.
+pub simd fn Mask.remove_touching(edit self, open: Mask) {
+  for row in 0..row_count {
+    @rows[row] &= ~((open.rows[row] <<% 1) | (open.rows[row] >> 1))
+  }
+
+  // A step along z mustn't run over into the next layer.
+  for row in 1..row_count {
+    @rows[row] &= if row % 16 == 0 { 0xffff } else { ~open.rows[row - 1] }
+  }
+
+  for row in 0..row_count - 1 {
+    @rows[row] &= if row % 16 == 15 { 0xffff } else { ~open.rows[row + 1] }
+  }
+
+  for row in 16..row_count { @rows[row] &= ~open.rows[row - 16] }
+  for row in 0..row_count - 16 { @rows[row] &= ~open.rows[row + 16] }
+}
+
+// Removes the cells that share a face with one of `open`, which are cells of the chunk on that
+// side.
+pub simd fn Mask.remove_touching_across(edit self, side: Side, open: Mask) {
+  match side {
+    :west => for row in 0..row_count { @rows[row] &= ~(open.rows[row] >> 15) }
+    :east => for row in 0..row_count { @rows[row] &= ~(open.rows[row] <<% 15) }
+    :north => for y in 0..16 { @rows[16 * y] &= ~open.rows[16 * y + 15] }
+    :south => for y in 0..16 { @rows[16 * y + 15] &= ~open.rows[16 * y] }
+    :down => for z in 0..16 { @rows[z] &= ~open.rows[240 + z] }
+    :up => for z in 0..16 { @rows[240 + z] &= ~open.rows[z] }
+  }
+}
+
+pub simd fn Mask.remove_all(edit self, other: Mask) {
+  for row in 0..row_count { @rows[row] &= ~other.rows[row] }
+}

@@ -1,0 +1,50 @@
+import ./grid { ChunkPosition, chunk_cells }
+
+const origin = ChunkPosition { x: 0, y: 0, z: 0 }
+const full = Mask { rows: [0xffff; row_count] }
+
+fn mask_of(cells: [Cell]) -> Mask {
+  var mask = Mask {}
+  for cell in cells { mask.set(cell, true) }
+  mask
+}
+
+// Returns all of the origin's cells but those that are one step from a cell of some chunk.
+fn all_but_beside(chunk: ChunkPosition, cell: Cell) -> Mask {
+  var mask = full
+  for side in Side.all {
+    if chunk.position_of(cell).beside(side) is some(next) and next.chunk() == origin {
+      mask.set(next.cell(), false)
+    }
+  }
+
+  mask
+}
+
+test "a mask holds the cells that were added and not removed" (added: [Cell], removed: [Cell]) {
+  var mask = mask_of(added), expected = added.filter(cell => not removed.has(cell)).sorted()
+  mask.remove_all(mask_of(removed))
+  expected.dedup()
+
+  var visited = List<Cell>()
+  mask.each(cell => visited.push(cell))
+  expect visited == expected and mask.is_empty() == expected.is_empty()
+  expect (added + removed).all(cell => mask.has(cell) == expected.has(cell))
+}
+
+test "each open cell touches just its neighbors in the same chunk" {
+  for cell in 0..chunk_cells {
+    var mask = full
+    mask.remove_touching(mask_of([cell]))
+    expect mask == all_but_beside(origin, cell)
+  }
+}
+
+test "each open cell of the next chunk touches just its neighbor across the border" {
+  side = each(Side.all)
+  for cell in 0..chunk_cells {
+    var mask = full
+    mask.remove_touching_across(side, mask_of([cell]))
+    expect mask == all_but_beside(ChunkPosition { x: side.x, y: side.y, z: side.z }, cell)
+  }
+}
