@@ -1,18 +1,81 @@
 // Keeps buried treasure secret from a mining game's clients.
+//
+// A secret block is exposed if one of its six faces touches a transparent block in a loaded chunk.
+// Clients are shown plain rock in place of any other secret, and the truth about everything else.
 
 pub module
 
-import ./core/catalog
+import ./core/catalog { Catalog }
+import ./core/chunk { Chunk }
 import ./core/grid
-
-pub type Cell = grid.Cell
-
-pub type Side = grid.Side
-
-pub type ChunkCoordinate = grid.ChunkCoordinate
+import ./core/mask { Mask }
 
 pub type Block = grid.Block
 pub type Position = grid.Position
 pub type ChunkPosition = grid.ChunkPosition
+pub type ChunkCoordinate = grid.ChunkCoordinate
+pub type Cell = grid.Cell
+pub type Offset = grid.Offset
+pub type Side = grid.Side
 pub type Change = grid.Change
 pub type BadLists = catalog.BadLists
+
+pub const chunk_cells = grid.chunk_cells
+
+// Returns where a block is in its chunk's list of blocks.
+pub fn cell_at(x: Offset, y: Offset, z: Offset) -> Cell { grid.cell_at(x, y, z) }
+
+pub type Refused = not_loaded(ChunkPosition) | already_loaded(ChunkPosition) | wrong_size(Size)
+
+Refused is Shown {
+  fn text(self) -> Text {
+    match self {
+      :not_loaded(at) => "the chunk at {at.x}, {at.y}, {at.z} isn't loaded"
+      :already_loaded(at) => "the chunk at {at.x}, {at.y}, {at.z} is already loaded"
+      :wrong_size(size) => "a chunk has {chunk_cells} blocks, and not {size}"
+    }
+  }
+}
+
+// The loaded chunks, as they really are.
+pub type World { catalog: Catalog, chunks: Map<ChunkPosition, Box<Chunk>> }
+
+// A block type that's on neither list is solid, and is always sent as it is.
+pub fn World.new(rock: Block, transparent: [Block], secret: [Block]) -> World fails BadLists {
+  World { catalog: Catalog.new(rock, transparent, secret), chunks: Map() }
+}
+
+pub fn World.is_loaded(self, at: ChunkPosition) -> Bool { @chunks.has(at) }
+
+// Returns what's really at a position, or none if it isn't loaded. Don't send this to a client.
+pub fn World.true_block(self, at: Position) -> Block? {
+  (try @chunks.get(at.chunk())).blocks[at.cell()]
+}
+
+// Adds a chunk, whose blocks are in the order that `cell_at` gives.
+pub fn World.load(edit self, at: ChunkPosition, blocks: [Block]) fails Refused {
+  if blocks.size != chunk_cells { fail :wrong_size(blocks.size) }
+
+  // Replacing a chunk would leave the clients that have it with its old blocks.
+  if @chunks.has(at) { fail :already_loaded(at) }
+  @chunks[at] = Chunk.new(blocks, @catalog)
+}
+
+// Returns a chunk's blocks as clients may see them.
+pub fn World.shown_blocks(self, at: ChunkPosition) -> [Block; chunk_cells] fails Refused {
+  chunk = @chunks.get(at) else fail :not_loaded(at)
+  chunk.disguised(@hidden_cells(at, chunk), @catalog.rock)
+}
+
+// Returns the secrets of a chunk that touch nothing transparent.
+fn World.hidden_cells(self, at: ChunkPosition, chunk: Chunk) -> Mask {
+  var hidden = chunk.secret
+  hidden.remove_touching(chunk.open)
+  for side in Side.all {
+    if at.beside(side) is some(next) and @chunks.get(next) is some(neighbor) {
+      hidden.remove_touching_across(side, neighbor.open)
+    }
+  }
+
+  hidden
+}

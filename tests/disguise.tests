@@ -1,0 +1,55 @@
+import random
+import ../veil { Side, World, cell_at }
+import ./helpers { chunk_position, filled, new_world, origin, position, random_chunk, rock_with }
+import ./plain { PlainWorld, air, dirt, gem, glass, gold, rock }
+
+test "a buried secret is shown as rock, and other blocks as they are" {
+  var world = new_world()
+  world.load(origin, rock_with([((5, 5, 5), gem), ((5, 5, 6), gold), ((5, 6, 5), dirt)]))
+  expect world.shown_blocks(origin)[..] == rock_with([((5, 6, 5), dirt)])
+  expect world.true_block(position((5, 5, 5))) == gem
+}
+
+test "a secret is exposed by a face, and not by an edge or a corner" {
+  (x, y, z) = (each(-1..2), each(-1..2), each(-1..2))
+  steps = x.abs() + y.abs() + z.abs()
+  if steps == 0 { return }
+
+  var world = new_world()
+  world.load(origin, rock_with([((5, 5, 5), gem), ((5 + x, 5 + y, 5 + z), each(air, glass))]))
+  expect world.shown_blocks(origin)[cell_at(5, 5, 5)] == if steps == 1 { gem } else { rock }
+}
+
+test "a neighbor counts as solid until it arrives" {
+  side = each(Side.all)
+  var world = new_world()
+  world.load(origin, filled(gem))
+  expect world.shown_blocks(origin)[..] == filled(rock)
+
+  world.load(chunk_position((side.x, side.y, side.z)), filled(air))
+  expect world.shown_blocks(origin).count(block => block == gem) == 256
+}
+
+test "a chunk among some of its neighbors agrees with the plain version" (seed: u64) {
+  var rng = random.new(seed), world = new_world(), model = PlainWorld {}
+  center = (rng.between(-2, 2), rng.between(-2, 2), rng.between(-2, 2))
+  around = Side.all.map(side => (center.0 + side.x, center.1 + side.y, center.2 + side.z))
+  for at in [center] + around.filter(_ => rng.chance(0.7)) {
+    model.chunks[at] = random_chunk(edit rng)
+    world.load(chunk_position(at), model.chunks[at])
+  }
+
+  expect world.shown_blocks(chunk_position(center))[..] == model.shown_blocks(center)
+}
+
+test "a chunk that's refused changes nothing" {
+  var world = new_world()
+  size = each(0, 4095, 4097)
+  expect world.load(origin, List.filled(size, rock)) fails :wrong_size(_)
+  expect not world.is_loaded(origin) and world.true_block(position((0, 0, 0))) is none
+  expect world.shown_blocks(origin) fails :not_loaded(_)
+
+  world.load(origin, filled(dirt))
+  expect world.load(origin, filled(air)) fails :already_loaded(_)
+  expect world.is_loaded(origin) and world.shown_blocks(origin)[..] == filled(dirt)
+}

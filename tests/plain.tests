@@ -1,0 +1,55 @@
+// A slow and obvious version of the spec, which shares no code with the package. It works on plain
+// coordinates, one block at a time, and has no masks.
+
+pub const air: u16 = 0
+pub const rock: u16 = 1
+pub const dirt: u16 = 2
+pub const glass: u16 = 300
+pub const gold: u16 = 4
+pub const gem: u16 = 65_535
+
+pub const transparent = [air, glass]
+pub const secret = [gold, gem]
+
+pub type Point = (Int, Int, Int)
+
+pub data PlainWorld { chunks: Map<Point, List<u16>> = Map() }
+
+pub fn chunk_of(at: Point) -> Point {
+  (x, y, z) = at
+  (x.floor_div(16), y.floor_div(16), z.floor_div(16))
+}
+
+fn index_of(at: Point) -> Int {
+  (x, y, z) = at
+  (y.floor_mod(16) * 16 + z.floor_mod(16)) * 16 + x.floor_mod(16)
+}
+
+pub fn point_in(at: Point, index: Int) -> Point {
+  (x, y, z) = at
+  (16 * x + index % 16, 16 * y + index / 256, 16 * z + index / 16 % 16)
+}
+
+pub fn PlainWorld.block(self, at: Point) -> u16? { (try @chunks.get(chunk_of(at)))[index_of(at)] }
+
+pub fn PlainWorld.is_exposed(self, at: Point) -> Bool {
+  (x, y, z) = at
+  around = [
+    (x - 1, y, z),
+    (x + 1, y, z),
+    (x, y - 1, z),
+    (x, y + 1, z),
+    (x, y, z - 1),
+    (x, y, z + 1),
+  ]
+  around.any(next => @block(next) is some(block) and transparent.has(block))
+}
+
+pub fn PlainWorld.shown_blocks(self, chunk: Point) -> List<u16> {
+  var shown = copy @chunks[chunk]
+  for index in 0..4096 {
+    if secret.has(shown[index]) and not @is_exposed(point_in(chunk, index)) { shown[index] = rock }
+  }
+
+  shown
+}
