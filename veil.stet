@@ -2,12 +2,15 @@
 //
 // A secret block is exposed if one of its six faces touches a transparent block in a loaded chunk.
 // Clients are shown plain rock in place of any other secret, and the truth about everything else.
+//
+// Each call that changes the world returns an update: the blocks that clients should now see
+// differently, and no others, sorted by y, then z, then x.
 
 pub module
 
 import ./core/catalog { Catalog }
 import ./core/chunk { Chunk }
-import ./core/grid
+import ./core/grid { sort_key }
 import ./core/mask { Mask }
 
 pub type Block = grid.Block
@@ -52,13 +55,24 @@ pub fn World.true_block(self, at: Position) -> Block? {
   (try @chunks.get(at.chunk())).blocks[at.cell()]
 }
 
-// Adds a chunk, whose blocks are in the order that `cell_at` gives.
-pub fn World.load(edit self, at: ChunkPosition, blocks: [Block]) fails Refused {
+// Adds a chunk, whose blocks are in the order that `cell_at` gives. Returns the secrets that it
+// exposes in the chunks around it.
+pub fn World.load(edit self, at: ChunkPosition, blocks: [Block]) -> List<Change> fails Refused {
   if blocks.size != chunk_cells { fail :wrong_size(blocks.size) }
 
   // Replacing a chunk would leave the clients that have it with its old blocks.
   if @chunks.has(at) { fail :already_loaded(at) }
-  @chunks[at] = Chunk.new(blocks, @catalog)
+  chunk = Chunk.new(blocks, @catalog)
+  reveals = @exposed_only_by(at, chunk.open)
+  @chunks[at] = chunk
+  reveals
+}
+
+// Removes a chunk, which then counts as solid again. Returns the rock that now stands in for the
+// secrets that only it exposed.
+pub fn World.unload(edit self, at: ChunkPosition) -> List<Change> fails Refused {
+  chunk = @chunks.swap_remove(at) else fail :not_loaded(at)
+  @exposed_only_by(at, chunk.open).map(secret => Change { at: secret.at, block: @catalog.rock })
 }
 
 // Returns a chunk's blocks as clients may see them.
@@ -78,4 +92,27 @@ fn World.hidden_cells(self, at: ChunkPosition, chunk: Chunk) -> Mask {
   }
 
   hidden
+}
+
+// Returns the secrets that are hidden now, but that a chunk with these open cells would expose if
+// it were put in the gap.
+fn World.exposed_only_by(self, gap: ChunkPosition, open: Mask) -> List<Change> {
+  var secrets = List<Change>()
+  if open.is_empty() { return secrets }
+
+  for side in Side.all {
+    if gap.beside(side) is some(at) and @chunks.get(at) is some(neighbor) {
+      var exposed = @hidden_cells(at, neighbor), still_hidden = copy exposed
+      still_hidden.remove_touching_across(side.opposite(), open)
+      exposed.remove_all(still_hidden)
+      if exposed.is_empty() { continue }
+
+      exposed.each(cell => {
+        secrets.push(Change { at: at.position_of(cell), block: neighbor.blocks[cell] })
+      })
+    }
+  }
+
+  secrets.sort_by(secret => sort_key(secret.at))
+  secrets
 }

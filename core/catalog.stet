@@ -27,7 +27,9 @@ pub fn Catalog.new(rock: Block, transparent: [Block], secret: [Block]) -> Catalo
   for block in transparent { kinds[block] = :transparent }
   for block in secret {
     if kinds[block] == :transparent { fail :transparent_secret(block) }
-    kinds[block] = :secret
+
+    // Rock looks the same in disguise, so there's never anything to reveal about it.
+    if block != rock { kinds[block] = :secret }
   }
 
   Catalog { rock, kinds }

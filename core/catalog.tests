@@ -10,7 +10,7 @@ test "lists that would give a secret away are refused" {
   expect Catalog.new(1, [0, 7], [6, 7]) fails :transparent_secret(7)
 }
 
-test "the lists may be empty, and the rock may be a secret" {
+test "the lists may be empty, and listing the rock as a secret makes no difference" {
   expect Catalog.new(1, [], []).kind(0) == :ordinary
-  expect Catalog.new(1, [0], [1]).kind(1) == :secret
+  expect Catalog.new(1, [0], [1]).kind(1) == :ordinary
 }

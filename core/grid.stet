@@ -58,6 +58,9 @@ pub fn Position.beside(self, side: Side) -> Position? {
   }
 }
 
+// Updates are sorted by this, so that their order says nothing about how they came about.
+pub fn sort_key(at: Position) -> (i32, i32, i32) { (at.y, at.z, at.x) }
+
 pub fn ChunkPosition.position_of(self, cell: Cell) -> Position {
   Position {
     x: 16 * @x + i32(cell % 16),

@@ -5,7 +5,7 @@ import ./plain { PlainWorld, air, dirt, gem, glass, gold, rock }
 
 test "a buried secret is shown as rock, and other blocks as they are" {
   var world = new_world()
-  world.load(origin, rock_with([((5, 5, 5), gem), ((5, 5, 6), gold), ((5, 6, 5), dirt)]))
+  _ = world.load(origin, rock_with([((5, 5, 5), gem), ((5, 5, 6), gold), ((5, 6, 5), dirt)]))
   expect world.shown_blocks(origin)[..] == rock_with([((5, 6, 5), dirt)])
   expect world.true_block(position((5, 5, 5))) == gem
 }
@@ -16,17 +16,17 @@ test "a secret is exposed by a face, and not by an edge or a corner" {
   if steps == 0 { return }
 
   var world = new_world()
-  world.load(origin, rock_with([((5, 5, 5), gem), ((5 + x, 5 + y, 5 + z), each(air, glass))]))
+  _ = world.load(origin, rock_with([((5, 5, 5), gem), ((5 + x, 5 + y, 5 + z), each(air, glass))]))
   expect world.shown_blocks(origin)[cell_at(5, 5, 5)] == if steps == 1 { gem } else { rock }
 }
 
 test "a neighbor counts as solid until it arrives" {
   side = each(Side.all)
   var world = new_world()
-  world.load(origin, filled(gem))
+  _ = world.load(origin, filled(gem))
   expect world.shown_blocks(origin)[..] == filled(rock)
 
-  world.load(chunk_position((side.x, side.y, side.z)), filled(air))
+  _ = world.load(chunk_position((side.x, side.y, side.z)), filled(air))
   expect world.shown_blocks(origin).count(block => block == gem) == 256
 }
 
@@ -36,7 +36,7 @@ test "a chunk among some of its neighbors agrees with the plain version" (seed: 
   around = Side.all.map(side => (center.0 + side.x, center.1 + side.y, center.2 + side.z))
   for at in [center] + around.filter(_ => rng.chance(0.7)) {
     model.chunks[at] = random_chunk(edit rng)
-    world.load(chunk_position(at), model.chunks[at])
+    _ = world.load(chunk_position(at), model.chunks[at])
   }
 
   expect world.shown_blocks(chunk_position(center))[..] == model.shown_blocks(center)
@@ -49,7 +49,7 @@ test "a chunk that's refused changes nothing" {
   expect not world.is_loaded(origin) and world.true_block(position((0, 0, 0))) is none
   expect world.shown_blocks(origin) fails :not_loaded(_)
 
-  world.load(origin, filled(dirt))
+  _ = world.load(origin, filled(dirt))
   expect world.load(origin, filled(air)) fails :already_loaded(_)
   expect world.is_loaded(origin) and world.shown_blocks(origin)[..] == filled(dirt)
 }

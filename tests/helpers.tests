@@ -1,5 +1,5 @@
 import random
-import ../veil { Block, ChunkCoordinate, ChunkPosition, Position, World, cell_at }
+import ../veil { Block, Change, ChunkCoordinate, ChunkPosition, Position, World, cell_at }
 import ./plain { Point, air, dirt, gem, glass, gold, rock, secret, transparent }
 
 pub const origin = ChunkPosition { x: 0, y: 0, z: 0 }
@@ -14,6 +14,12 @@ pub fn position(at: Point) -> Position {
 pub fn chunk_position(at: Point) -> ChunkPosition {
   (x, y, z) = at
   ChunkPosition { x: i32(x), y: i32(y), z: i32(z) }
+}
+
+pub fn change(at: Point, block: Block) -> Change { Change { at: position(at), block } }
+
+pub fn changes(blocks: [(Point, Block)]) -> List<Change> {
+  blocks.map(((at, block)) => change(at, block))
 }
 
 pub fn filled(block: Block) -> List<Block> { List.filled(4096, block) }

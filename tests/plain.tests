@@ -53,3 +53,24 @@ pub fn PlainWorld.shown_blocks(self, chunk: Point) -> List<u16> {
 
   shown
 }
+
+// What a client should have of each loaded chunk.
+pub type Picture = Map<Point, List<u16>>
+
+pub fn PlainWorld.picture(self) -> Picture {
+  Map.of(@chunks.keys(), chunk => (chunk, @shown_blocks(chunk)))
+}
+
+// Returns the blocks that are in both pictures and differ, sorted by y, then z, then x.
+pub fn differences(before: Picture, after: Picture) -> List<(Point, u16)> {
+  var found = List<(Point, u16)>()
+  for chunk, blocks in after {
+    earlier = before.get(chunk) else continue
+    if blocks == earlier { continue }
+    for index, block in blocks {
+      if block != earlier[index] { found.push((point_in(chunk, index), block)) }
+    }
+  }
+
+  found.sorted_by(((at, _)) => (at.1, at.2, at.0))
+}
