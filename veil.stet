@@ -75,6 +75,35 @@ pub fn World.unload(edit self, at: ChunkPosition) -> List<Change> fails Refused 
   @exposed_only_by(at, chunk.open).map(secret => Change { at: secret.at, block: @catalog.rock })
 }
 
+// Changes one block, and returns an update of at most seven: itself and its neighbors. Send that in
+// place of the edit, which may be a secret.
+pub fn World.set_block(edit self, at: Position, block: Block) -> List<Change> fails Refused {
+  @set_blocks([Change { at, block }])
+}
+
+// Makes several edits at once, as for an explosion. The last edit to a position wins, and nothing
+// that's only exposed partway through is revealed.
+pub fn World.set_blocks(edit self, edits: [Change]) -> List<Change> fails Refused {
+  watched = @at_stake(edits)
+  for change in edits {
+    @chunks[change.at.chunk()].set(change.at.cell(), change.block, @catalog)
+  }
+
+  // Only a difference is sent. To echo every edit would give away where a secret was buried.
+  var update = List<Change>()
+  for before in watched {
+    block = @shown_in(@chunks[before.at.chunk()], before.at)
+    if block != before.block { update.push(Change { at: before.at, block }) }
+  }
+
+  update
+}
+
+// Returns a block as clients may see it, or none if it isn't loaded.
+pub fn World.shown_block(self, at: Position) -> Block? {
+  @shown_in(try @chunks.get(at.chunk()), at)
+}
+
 // Returns a chunk's blocks as clients may see them.
 pub fn World.shown_blocks(self, at: ChunkPosition) -> [Block; chunk_cells] fails Refused {
   chunk = @chunks.get(at) else fail :not_loaded(at)
@@ -115,4 +144,44 @@ fn World.exposed_only_by(self, gap: ChunkPosition, open: Mask) -> List<Change> {
 
   secrets.sort_by(secret => sort_key(secret.at))
   secrets
+}
+
+// Returns what clients see now of each block that these edits could change for them, in order.
+// Those are the edited blocks and the secrets beside them.
+fn World.at_stake(self, edits: [Change]) -> List<Change> fails Refused {
+  var watched = List<Change>()
+  for change in edits {
+    home = @chunks.get(change.at.chunk()) else fail :not_loaded(change.at.chunk())
+    watched.push(Change { at: change.at, block: @shown_in(home, change.at) })
+    for side in Side.all {
+      next = change.at.beside(side) else continue
+      if @chunk_near(home, change.at, next) is some(chunk) and chunk.secret.has(next.cell()) {
+        watched.push(Change { at: next, block: @shown_in(chunk, next) })
+      }
+    }
+  }
+
+  watched.sort_by(change => sort_key(change.at))
+  watched.dedup()
+  watched
+}
+
+// `home` is the chunk that `at` is in, here and below.
+fn World.shown_in(self, home: Chunk, at: Position) -> Block {
+  is_hidden = home.secret.has(at.cell()) and not @touches_open(home, at)
+  if is_hidden { @catalog.rock } else { home.blocks[at.cell()] }
+}
+
+fn World.touches_open(self, home: Chunk, at: Position) -> Bool {
+  for side in Side.all {
+    next = at.beside(side) else continue
+    if @chunk_near(home, at, next) is some(chunk) and chunk.open.has(next.cell()) { return true }
+  }
+
+  false
+}
+
+// Returns the chunk that `next` is in. That's usually `home`, which saves a lookup.
+inline fn World.chunk_near(self, home: Chunk, at: Position, next: Position) -> read Chunk? {
+  if next.chunk() == at.chunk() { home } else { try @chunks.get(next.chunk()) }
 }

@@ -1,7 +1,7 @@
 // A chunk's true blocks, with masks that say which of them are transparent and which are secret.
 import masks
 import ./catalog { Catalog, Kind }
-import ./grid { Block, chunk_cells }
+import ./grid { Block, Cell, chunk_cells }
 import ./mask { Mask, row_count }
 
 pub type Chunk {
@@ -25,6 +25,12 @@ pub simd fn Chunk.new(blocks: [Block], catalog: Catalog) -> Box<Chunk> {
   }
 
   chunk
+}
+
+pub fn Chunk.set(edit self, cell: Cell, block: Block, catalog: Catalog) {
+  @blocks[cell] = block
+  @open.set(cell, catalog.kind(block) == :transparent)
+  @secret.set(cell, catalog.kind(block) == :secret)
 }
 
 // Returns the blocks, with rock in place of the hidden ones.

@@ -47,3 +47,12 @@ pub fn random_chunk(edit rng: random.Rng) -> List<Block> {
     choices[rng.below(2)]
   })
 }
+
+pub fn random_block(edit rng: random.Rng) -> Block {
+  [air, air, glass, rock, dirt, gold, gem][rng.below(7)]
+}
+
+// Eight chunks meet here, and there are few enough points that edits often touch each other.
+pub fn random_point_near_origin(edit rng: random.Rng) -> Point {
+  (rng.below(4) - 2, rng.below(4) - 2, rng.below(4) - 2)
+}

@@ -32,6 +32,10 @@ pub fn point_in(at: Point, index: Int) -> Point {
 
 pub fn PlainWorld.block(self, at: Point) -> u16? { (try @chunks.get(chunk_of(at)))[index_of(at)] }
 
+pub fn PlainWorld.set(edit self, at: Point, block: u16) {
+  @chunks[chunk_of(at)][index_of(at)] = block
+}
+
 pub fn PlainWorld.is_exposed(self, at: Point) -> Bool {
   (x, y, z) = at
   around = [
@@ -73,4 +77,20 @@ pub fn differences(before: Picture, after: Picture) -> List<(Point, u16)> {
   }
 
   found.sorted_by(((at, _)) => (at.1, at.2, at.0))
+}
+
+// Returns what's shown within three blocks of the origin, sorted by y, then z, then x.
+pub fn PlainWorld.shown_near_origin(self) -> List<(Point, u16)> {
+  var found = List<(Point, u16)>()
+  for y in -3..3 {
+    for z in -3..3 {
+      for x in -3..3 {
+        block = @block((x, y, z)) else continue
+        is_hidden = secret.has(block) and not @is_exposed((x, y, z))
+        found.push(((x, y, z), if is_hidden { rock } else { block }))
+      }
+    }
+  }
+
+  found
 }
