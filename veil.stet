@@ -12,6 +12,7 @@ import ./core/catalog { Catalog }
 import ./core/chunk { Chunk }
 import ./core/grid { sort_key }
 import ./core/mask { Mask }
+import ./core/wire
 
 pub type Block = grid.Block
 pub type Position = grid.Position
@@ -22,6 +23,8 @@ pub type Offset = grid.Offset
 pub type Side = grid.Side
 pub type Change = grid.Change
 pub type BadLists = catalog.BadLists
+pub type Packet = wire.Packet
+pub type Damaged = wire.Damaged
 
 pub const chunk_cells = grid.chunk_cells
 
@@ -109,6 +112,14 @@ pub fn World.shown_blocks(self, at: ChunkPosition) -> [Block; chunk_cells] fails
   chunk = @chunks.get(at) else fail :not_loaded(at)
   chunk.disguised(@hidden_cells(at, chunk), @catalog.rock)
 }
+
+// Returns the bytes that give a client this chunk.
+pub fn World.chunk_packet(self, at: ChunkPosition) -> List<u8> fails Refused {
+  wire.encode_chunk(at, @shown_blocks(at))
+}
+
+// Reads one whole packet, as a client would.
+pub fn decode(packet: [u8]) -> Packet fails Damaged { wire.decode(packet) }
 
 // Returns the secrets of a chunk that touch nothing transparent.
 fn World.hidden_cells(self, at: ChunkPosition, chunk: Chunk) -> Mask {

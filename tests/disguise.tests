@@ -1,6 +1,8 @@
 import random
-import ../veil { Side, World, cell_at }
-import ./helpers { chunk_position, filled, new_world, origin, position, random_chunk, rock_with }
+import ../veil { Side, cell_at, decode }
+import ./helpers {
+  change, chunk_position, filled, new_world, origin, position, random_chunk, rock_with,
+}
 import ./plain { PlainWorld, air, dirt, gem, glass, gold, rock }
 
 test "a buried secret is shown as rock, and other blocks as they are" {
@@ -8,6 +10,16 @@ test "a buried secret is shown as rock, and other blocks as they are" {
   _ = world.load(origin, rock_with([((5, 5, 5), gem), ((5, 5, 6), gold), ((5, 6, 5), dirt)]))
   expect world.shown_blocks(origin)[..] == rock_with([((5, 6, 5), dirt)])
   expect world.true_block(position((5, 5, 5))) == gem
+}
+
+test "a packet's palette has no trace of a secret that's buried or was dug out" {
+  var world = new_world()
+  _ = world.load(origin, rock_with([((5, 5, 5), gem), ((9, 9, 9), gold), ((9, 9, 10), air)]))
+  _ = world.set_blocks([change((9, 9, 9), rock), change((9, 9, 10), rock)])
+
+  // That's the size of a packet with one block type.
+  expect world.chunk_packet(origin).size == 17
+  expect decode(world.chunk_packet(origin)) == :chunk(origin, filled(rock))
 }
 
 test "a secret is exposed by a face, and not by an edge or a corner" {
@@ -48,6 +60,7 @@ test "a chunk that's refused changes nothing" {
   expect world.load(origin, List.filled(size, rock)) fails :wrong_size(_)
   expect not world.is_loaded(origin) and world.true_block(position((0, 0, 0))) is none
   expect world.shown_blocks(origin) fails :not_loaded(_)
+  expect world.chunk_packet(origin) fails :not_loaded(_)
 
   _ = world.load(origin, filled(dirt))
   expect world.load(origin, filled(air)) fails :already_loaded(_)

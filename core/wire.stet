@@ -1,0 +1,112 @@
+// The bytes that go to clients. README.md describes the format.
+//
+// The encoders are only given blocks that have been disguised, and know nothing else of the world.
+import cursor { Cursor }
+import masks
+import ./grid { Block, ChunkCoordinate, ChunkPosition, chunk_cells }
+import ./palette
+
+const chunk_tag = 1
+
+// A plane has one bit of each cell's palette index.
+const plane_size = chunk_cells / 8
+
+pub type Packet = chunk(ChunkPosition, List<Block>)
+
+pub type Damaged = truncated | unknown_tag | out_of_range | trailing_bytes
+
+Damaged is Shown {
+  fn text(self) -> Text {
+    match self {
+      :truncated => "the packet is incomplete"
+      :unknown_tag => "the packet isn't a chunk or an update"
+      :out_of_range => "the packet has a number that's out of range"
+      :trailing_bytes => "there's more data after the packet"
+    }
+  }
+}
+
+pub fn encode_chunk(at: ChunkPosition, blocks: [Block; chunk_cells]) -> List<u8> {
+  var indexes = [u16(0); chunk_cells]
+  types = palette.build(blocks, edit indexes)
+  planes = plane_count(types.size)
+
+  var packet = List<u8>()
+  packet.reserve(15 + 2 * types.size + planes * plane_size)
+  packet.push(chunk_tag)
+  for coordinate in [at.x, at.y, at.z] { packet.put_le32(u32.wrap(coordinate)) }
+  packet.put_le16(u16(types.size))
+  for block in types { packet.put_le16(block) }
+  for bit in 0..planes { packet.extend(plane_of(indexes, u16(1) << bit)) }
+  packet
+}
+
+// Returns how many bits an index into a palette of this size needs.
+fn plane_count(palette_size: Int) -> Int {
+  require 1 <= palette_size <= chunk_cells
+
+  u64(palette_size - 1).bit_width()
+}
+
+simd fn plane_of(indexes: [u16; chunk_cells], bit: u16) -> [u8; plane_size] {
+  var plane = [u8(0); plane_size]
+  for word in 0..plane_size / 4 {
+    plane.store_le32(4 * word, masks.bitmask_x32(k => indexes[32 * word + k] & bit != 0))
+  }
+
+  plane
+}
+
+// Reads one whole packet.
+pub fn decode(bytes: [u8]) -> Packet fails Damaged {
+  claim never panics
+
+  var input = cursor.new(bytes)
+  packet = read_packet(edit input) catch cursor.Error(error) {
+    fail if error.kind == :truncated { Damaged.truncated } else { Damaged.out_of_range }
+  }
+
+  if not input.is_at_end() { fail :trailing_bytes }
+  packet
+}
+
+fn read_packet(edit input: Cursor) -> Packet {
+  match input.u8() {
+    wire.chunk_tag => read_chunk(edit input)
+    else => fail Damaged.unknown_tag
+  }
+}
+
+fn read_chunk(edit input: Cursor) -> Packet {
+  at = ChunkPosition {
+    x: read_chunk_coordinate(edit input),
+    y: read_chunk_coordinate(edit input),
+    z: read_chunk_coordinate(edit input),
+  }
+
+  palette_size = Int(input.le16())
+  if not (1 <= palette_size <= chunk_cells) { fail Damaged.out_of_range }
+  types = input.bytes(2 * palette_size).load_le16s(block => block)
+
+  var indexes = [u16(0); chunk_cells]
+  for bit in 0..plane_count(palette_size) {
+    add_plane(input.bytes(plane_size), u16(1) << bit, edit indexes)
+  }
+
+  :chunk(at, indexes.map(index => types.get(index) else fail Damaged.out_of_range))
+}
+
+fn read_chunk_coordinate(edit input: Cursor) -> ChunkCoordinate {
+  ChunkCoordinate.of(i32.wrap(input.le32())) else fail Damaged.out_of_range
+}
+
+simd fn add_plane(plane: [u8], bit: u16, edit indexes: [u16; chunk_cells]) {
+  require plane.size == plane_size
+
+  for row in 0..plane_size / 2 {
+    bits = plane.load_le16(2 * row)
+    for k in 0..16 {
+      indexes[16 * row + k] |= if bits & (u16(1) << k) != 0 { bit } else { 0 }
+    }
+  }
+}

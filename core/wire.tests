@@ -1,0 +1,66 @@
+const somewhere = ChunkPosition { x: 1, y: -2, z: 258 }
+const header: List<u8> = [1, 1, 0, 0, 0, 254, 255, 255, 255, 2, 1, 0, 0]
+
+fn blocks_by(block_at: fn(Int) -> Int) -> [Block; chunk_cells] {
+  var blocks = [Block(0); chunk_cells]
+  for cell in 0..chunk_cells { blocks[cell] = Block(block_at(cell)) }
+  blocks
+}
+
+// Follows the format one bit at a time.
+fn plain_chunk_packet(blocks: [Block]) -> List<u8> {
+  types = Set.of(blocks).keys().sorted()
+  var packet = header + [u8(types.size % 256), u8(types.size / 256)], weight = 1
+  for block in types { packet.extend([u8(block % 256), u8(block / 256)]) }
+
+  indexes = blocks.map(block => types.partition_point(other => other < block))
+  while weight < types.size {
+    for eight in indexes.chunks(8) {
+      var byte = 0
+      for k, index in eight { byte += index / weight % 2 * (1 << k) }
+      packet.push(u8(byte))
+    }
+
+    weight *= 2
+  }
+
+  packet
+}
+
+test "a chunk's format, worked by hand" {
+  expect encode_chunk(somewhere, blocks_by(_ => 300)) == header + [1, 0, 44, 1]
+
+  // Cell 0 has index 2, cell 9 has index 1, and the rest have 0.
+  blocks = blocks_by(cell => if cell == 0 { 9 } else if cell == 9 { 7 } else { 5 })
+  rest = List.filled(510, u8(0))
+  expect encode_chunk(somewhere, blocks)
+    == header + [3, 0, 5, 0, 7, 0, 9, 0] + [0, 2] + rest + [1, 0] + rest
+}
+
+test "chunks of every width match the plain encoder, and read back" {
+  size = min((1 << each(0..13)) + each(0, 1), chunk_cells)
+  blocks = blocks_by(cell => 65_535 - cell * 1237 % 4096 % size * 13)
+  packet = encode_chunk(somewhere, blocks)
+  expect packet == plain_chunk_packet(blocks)
+  expect decode(packet) == :chunk(somewhere, blocks.list())
+}
+
+test "any chunk reads back" (at: ChunkPosition, first: Block, others: [Block]) {
+  types = [first] + others
+  blocks = blocks_by(cell => types[cell * cell / 7 % types.size])
+  expect decode(encode_chunk(at, blocks)) == :chunk(at, blocks.list())
+}
+
+test "a chunk that's cut short or runs on is refused" {
+  packet = encode_chunk(somewhere, blocks_by(cell => cell % 3))
+  for size in 0..packet.size { expect decode(packet[..size]) fails :truncated }
+  expect decode(packet + [0]) fails :trailing_bytes
+}
+
+test "a chunk with an impossible number is refused" {
+  expect decode([0]) fails :unknown_tag
+  expect decode([1, 0, 0, 0, 8]) fails :out_of_range
+  expect decode(header + [0, 0]) fails :out_of_range
+  expect decode(header + [1, 16]) fails :out_of_range
+  expect decode(header + [3, 0, 5, 0, 7, 0, 9, 0] + List.filled(1024, u8(255))) fails :out_of_range
+}
