@@ -11,6 +11,7 @@ pub module
 import ./core/catalog { Catalog }
 import ./core/chunk { Chunk }
 import ./core/grid { sort_key }
+import ./core/client
 import ./core/mask { Mask }
 import ./core/wire
 
@@ -23,6 +24,7 @@ pub type Offset = grid.Offset
 pub type Side = grid.Side
 pub type Change = grid.Change
 pub type BadLists = catalog.BadLists
+pub type Client = client.Client
 pub type Packet = wire.Packet
 pub type Damaged = wire.Damaged
 
@@ -117,6 +119,9 @@ pub fn World.shown_blocks(self, at: ChunkPosition) -> [Block; chunk_cells] fails
 pub fn World.chunk_packet(self, at: ChunkPosition) -> List<u8> fails Refused {
   wire.encode_chunk(at, @shown_blocks(at))
 }
+
+// Returns the bytes that give a client an update, or the part of one that concerns it.
+pub fn update_packet(update: [Change]) -> List<u8> { wire.encode_update(update) }
 
 // Reads one whole packet, as a client would.
 pub fn decode(packet: [u8]) -> Packet fails Damaged { wire.decode(packet) }

@@ -2,16 +2,18 @@
 //
 // The encoders are only given blocks that have been disguised, and know nothing else of the world.
 import cursor { Cursor }
+import leb128
 import masks
-import ./grid { Block, ChunkCoordinate, ChunkPosition, chunk_cells }
+import ./grid { Block, Change, ChunkCoordinate, ChunkPosition, Position, chunk_cells }
 import ./palette
 
 const chunk_tag = 1
+const update_tag = 2
 
 // A plane has one bit of each cell's palette index.
 const plane_size = chunk_cells / 8
 
-pub type Packet = chunk(ChunkPosition, List<Block>)
+pub type Packet = chunk(ChunkPosition, List<Block>) | update(List<Change>)
 
 pub type Damaged = truncated | unknown_tag | out_of_range | trailing_bytes
 
@@ -57,6 +59,20 @@ simd fn plane_of(indexes: [u16; chunk_cells], bit: u16) -> [u8; plane_size] {
   plane
 }
 
+pub fn encode_update(changes: [Change]) -> List<u8> {
+  var packet: List<u8> = [update_tag], last = Position { x: 0, y: 0, z: 0 }
+  leb128.put(edit packet, u64(changes.size))
+  for change in changes {
+    leb128.put_zigzag(edit packet, Int(change.at.x) - last.x)
+    leb128.put_zigzag(edit packet, Int(change.at.y) - last.y)
+    leb128.put_zigzag(edit packet, Int(change.at.z) - last.z)
+    leb128.put(edit packet, change.block)
+    last = change.at
+  }
+
+  packet
+}
+
 // Reads one whole packet.
 pub fn decode(bytes: [u8]) -> Packet fails Damaged {
   claim never panics
@@ -73,6 +89,7 @@ pub fn decode(bytes: [u8]) -> Packet fails Damaged {
 fn read_packet(edit input: Cursor) -> Packet {
   match input.u8() {
     wire.chunk_tag => read_chunk(edit input)
+    wire.update_tag => read_update(edit input)
     else => fail Damaged.unknown_tag
   }
 }
@@ -109,4 +126,24 @@ simd fn add_plane(plane: [u8], bit: u16, edit indexes: [u16; chunk_cells]) {
       indexes[16 * row + k] |= if bits & (u16(1) << k) != 0 { bit } else { 0 }
     }
   }
+}
+
+fn read_update(edit input: Cursor) -> Packet {
+  // Nothing is reserved for the count, which may be a lie.
+  var changes = List<Change>(), at = Position { x: 0, y: 0, z: 0 }
+  for _ in 0..input.varint_size() {
+    at = Position {
+      x: read_coordinate(edit input, at.x),
+      y: read_coordinate(edit input, at.y),
+      z: read_coordinate(edit input, at.z),
+    }
+
+    changes.push(Change { at, block: Block.of(input.varint()) else fail Damaged.out_of_range })
+  }
+
+  :update(changes)
+}
+
+fn read_coordinate(edit input: Cursor, last: i32) -> i32 {
+  i32.of(i128(last) + input.zigzag_varint()) else fail Damaged.out_of_range
 }

@@ -64,3 +64,27 @@ test "a chunk with an impossible number is refused" {
   expect decode(header + [1, 16]) fails :out_of_range
   expect decode(header + [3, 0, 5, 0, 7, 0, 9, 0] + List.filled(1024, u8(255))) fails :out_of_range
 }
+
+test "an update's format, worked by hand" {
+  update = [
+    Change { at: Position { x: 64, y: -1, z: 0 }, block: 0 },
+    Change { at: Position { x: 65, y: -1, z: -2 }, block: 300 },
+  ]
+
+  expect encode_update(update) == [2, 2, 128, 1, 1, 0, 0, 2, 0, 3, 172, 2]
+  expect encode_update([]) == [2, 0]
+}
+
+test "any update reads back, unless it's cut short or runs on" (update: List<Change>) {
+  packet = encode_update(update)
+  expect decode(packet) == :update(update)
+  for size in 0..min(packet.size, 60) { expect decode(packet[..size]) fails :truncated }
+  expect decode(packet[..packet.size - 1]) fails :truncated
+  expect decode(packet + [0]) fails :trailing_bytes
+}
+
+test "an update with an impossible number is refused" {
+  expect decode([2, 1, 128, 128, 128, 128, 16, 0, 0, 0]) fails :out_of_range  // x is 2^31.
+  expect decode([2, 1, 0, 0, 0, 128, 128, 4]) fails :out_of_range  // The block is 65,536.
+  expect decode([2, 255, 255, 255, 255, 255, 1, 0, 0, 0, 0]) fails :truncated
+}
