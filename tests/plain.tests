@@ -36,17 +36,17 @@ pub fn PlainWorld.set(edit self, at: Point, block: u16) {
   @chunks[chunk_of(at)][index_of(at)] = block
 }
 
-pub fn PlainWorld.is_exposed(self, at: Point) -> Bool {
+pub fn around(at: Point) -> [Point; 6] {
   (x, y, z) = at
-  around = [
-    (x - 1, y, z),
-    (x + 1, y, z),
-    (x, y - 1, z),
-    (x, y + 1, z),
-    (x, y, z - 1),
-    (x, y, z + 1),
-  ]
-  around.any(next => @block(next) is some(block) and transparent.has(block))
+  [(x - 1, y, z), (x + 1, y, z), (x, y - 1, z), (x, y + 1, z), (x, y, z - 1), (x, y, z + 1)]
+}
+
+pub fn PlainWorld.is_transparent(self, at: Point) -> Bool {
+  @block(at) is some(block) and transparent.has(block)
+}
+
+pub fn PlainWorld.is_exposed(self, at: Point) -> Bool {
+  around(at).any(next => @is_transparent(next))
 }
 
 pub fn PlainWorld.shown_blocks(self, chunk: Point) -> List<u16> {
