@@ -76,3 +76,47 @@ pub fn ChunkPosition.beside(self, side: Side) -> ChunkPosition? {
     z: try ChunkCoordinate.of(@z + side.z),
   }
 }
+
+// Whether a step to this side leaves the chunk.
+pub spec fn is_on_face(cell: Cell, side: Side) -> Bool {
+  match side {
+    :down => cell < 256
+    :north => cell / 16 % 16 == 0
+    :west => cell % 16 == 0
+    :east => cell % 16 == 15
+    :south => cell / 16 % 16 == 15
+    :up => cell >= 3840
+  }
+}
+
+// The cell that a step leads to, which is in the next chunk if the step starts on that face.
+pub spec fn cell_beside(cell: Cell, side: Side) -> Cell {
+  steps = if is_on_face(cell, side) { -15 } else { 1 }
+  match side {
+    :down => cell - 256 * steps
+    :north => cell - 16 * steps
+    :west => cell - steps
+    :east => cell + steps
+    :south => cell + 16 * steps
+    :up => cell + 256 * steps
+  }
+}
+
+pub proof fn position_splits(chunk: ChunkPosition, cell: Cell) {
+  claim chunk.position_of(cell).chunk() == chunk and chunk.position_of(cell).cell() == cell
+}
+
+// A step between cells, as the masks make it, is the same as a step between positions.
+pub proof fn steps_agree(chunk: ChunkPosition, cell: Cell, side: Side) {
+  spec next = chunk.position_of(cell).beside(side)
+
+  claim if not is_on_face(cell, side) {
+    next == chunk.position_of(cell_beside(cell, side))
+  } else if chunk.beside(side) is some(neighbor) {
+    next == neighbor.position_of(cell_beside(cell, side))
+  } else {
+    next is none
+  } by {
+    cases side
+  }
+}

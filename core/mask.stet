@@ -1,6 +1,6 @@
 // A set of a chunk's cells, with one bit for each, so that all of them can be shifted at once.
 import masks
-import ./grid { Cell, Side }
+import ./grid { Cell, Side, cell_beside, is_on_face }
 
 pub const row_count = 256
 
@@ -11,12 +11,20 @@ pub data Mask { rows: [u16; row_count] = [0; row_count] }
 pub fn Mask.has(self, cell: Cell) -> Bool { (@rows[cell / 16] >> (cell % 16)) & 1 == 1 }
 
 pub fn Mask.set(edit self, cell: Cell, is_member: Bool) {
+  claim every other: Cell {
+    @has(other) == if other == cell { is_member } else { (old self).has(other) }
+  }
+
   bit = u16(1) << (cell % 16)
   edit row = @rows[cell / 16]
   row = if is_member { row | bit } else { row & ~bit }
 }
 
 pub simd fn Mask.is_empty(self) -> Bool {
+  claim if result {
+    every cell: Cell { not @has(cell) }
+  }
+
   var union = u16(0)
   for row in @rows { union |= row }
   union == 0
@@ -35,6 +43,10 @@ pub inline fn Mask.each(self, visit: fn(Cell)) {
 
 // Removes the cells that share a face with one of `open`, which are cells of the same chunk.
 pub simd fn Mask.remove_touching(edit self, open: Mask) {
+  claim every cell: Cell {
+    @has(cell) == ((old self).has(cell) and not open.touches_inside(cell))
+  }
+
   for row in 0..row_count {
     @rows[row] &= ~((open.rows[row] <<% 1) | (open.rows[row] >> 1))
   }
@@ -55,6 +67,10 @@ pub simd fn Mask.remove_touching(edit self, open: Mask) {
 // Removes the cells that share a face with one of `open`, which are cells of the chunk on that
 // side.
 pub simd fn Mask.remove_touching_across(edit self, side: Side, open: Mask) {
+  claim every cell: Cell {
+    @has(cell) == ((old self).has(cell) and not open.touches_across(cell, side))
+  }
+
   match side {
     :west => for row in 0..row_count { @rows[row] &= ~(open.rows[row] >> 15) }
     :east => for row in 0..row_count { @rows[row] &= ~(open.rows[row] <<% 15) }
@@ -66,5 +82,26 @@ pub simd fn Mask.remove_touching_across(edit self, side: Side, open: Mask) {
 }
 
 pub simd fn Mask.remove_all(edit self, other: Mask) {
+  claim every cell: Cell { @has(cell) == ((old self).has(cell) and not other.has(cell)) }
+
   for row in 0..row_count { @rows[row] &= ~other.rows[row] }
+}
+
+// Whether this mask has the cell on that side of one in the same chunk.
+pub spec fn Mask.has_beside(self, cell: Cell, side: Side) -> Bool {
+  not is_on_face(cell, side) and @has(cell_beside(cell, side))
+}
+
+pub spec fn Mask.touches_inside(self, cell: Cell) -> Bool {
+  @has_beside(cell, :down)
+    or @has_beside(cell, :north)
+    or @has_beside(cell, :west)
+    or @has_beside(cell, :east)
+    or @has_beside(cell, :south)
+    or @has_beside(cell, :up)
+}
+
+// Whether this mask, of the chunk on that side, has the cell across the border from one.
+pub spec fn Mask.touches_across(self, cell: Cell, side: Side) -> Bool {
+  is_on_face(cell, side) and @has(cell_beside(cell, side))
 }
