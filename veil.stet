@@ -8,6 +8,8 @@
 
 pub module
 
+part rule
+
 import ./core/catalog { Catalog }
 import ./core/chunk { Chunk }
 import ./core/grid { sort_key }
@@ -47,6 +49,7 @@ Refused is Shown {
 
 // The loaded chunks, as they really are.
 pub type World { catalog: Catalog, chunks: Map<ChunkPosition, Box<Chunk>> }
+  claim every _, chunk in @chunks { chunk.agrees_with(@catalog) }
 
 // A block type that's on neither list is solid, and is always sent as it is.
 pub fn World.new(rock: Block, transparent: [Block], secret: [Block]) -> World fails BadLists {
@@ -106,11 +109,18 @@ pub fn World.set_blocks(edit self, edits: [Change]) -> List<Change> fails Refuse
 
 // Returns a block as clients may see it, or none if it isn't loaded.
 pub fn World.shown_block(self, at: Position) -> Block? {
+  claim result == @should_show(at)
+
   @shown_in(try @chunks.get(at.chunk()), at)
 }
 
 // Returns a chunk's blocks as clients may see them.
 pub fn World.shown_blocks(self, at: ChunkPosition) -> [Block; chunk_cells] fails Refused {
+  claim succeeds == @is_loaded(at)
+  claim if succeeds {
+    every cell: Cell { result[cell] == @should_show(at.position_of(cell)) }
+  }
+
   chunk = @chunks.get(at) else fail :not_loaded(at)
   chunk.disguised(@hidden_cells(at, chunk), @catalog.rock)
 }
@@ -128,6 +138,9 @@ pub fn decode(packet: [u8]) -> Packet fails Damaged { wire.decode(packet) }
 
 // Returns the secrets of a chunk that touch nothing transparent.
 fn World.hidden_cells(self, at: ChunkPosition, chunk: Chunk) -> Mask {
+  proved require @holds(at, chunk)
+  claim every cell: Cell { result.has(cell) == @is_hidden(at.position_of(cell)) }
+
   var hidden = chunk.secret
   hidden.remove_touching(chunk.open)
   for side in Side.all {
@@ -184,11 +197,17 @@ fn World.at_stake(self, edits: [Change]) -> List<Change> fails Refused {
 
 // `home` is the chunk that `at` is in, here and below.
 fn World.shown_in(self, home: Chunk, at: Position) -> Block {
+  proved require @holds(at.chunk(), home)
+  claim result == @should_show(at)
+
   is_hidden = home.secret.has(at.cell()) and not @touches_open(home, at)
   if is_hidden { @catalog.rock } else { home.blocks[at.cell()] }
 }
 
 fn World.touches_open(self, home: Chunk, at: Position) -> Bool {
+  proved require @holds(at.chunk(), home)
+  claim result == @is_exposed(at)
+
   for side in Side.all {
     next = at.beside(side) else continue
     if @chunk_near(home, at, next) is some(chunk) and chunk.open.has(next.cell()) { return true }

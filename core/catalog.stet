@@ -17,10 +17,20 @@ BadLists is Shown {
 
 // There's an entry for every block type, so a lookup is one load with no test.
 pub type Catalog { pub readonly rock: Block, kinds: Box<[Kind; 1 << 16]> }
+  claim @kinds[@rock] == :ordinary
 
 // A buried secret and the rock that stands in for it have to treat their neighbors alike, or the
 // neighbors would tell them apart. So neither may be transparent.
 pub fn Catalog.new(rock: Block, transparent: [Block], secret: [Block]) -> Catalog fails BadLists {
+  claim fails == (transparent.has(rock) or secret.any(block => transparent.has(block)))
+  claim if succeeds { result.rock == rock }
+  claim if succeeds {
+    every block: Block {
+      (result.kind(block) == :transparent) == transparent.has(block)
+        and (result.kind(block) == :secret) == (secret.has(block) and block != rock)
+    }
+  }
+
   if transparent.has(rock) { fail :transparent_rock(rock) }
 
   var kinds = Box.of([Kind.ordinary; 1 << 16])

@@ -12,6 +12,8 @@ pub type Chunk {
 
 pub simd fn Chunk.new(blocks: [Block], catalog: Catalog) -> Box<Chunk> {
   require blocks.size == chunk_cells
+  claim every cell: Cell { result.blocks[cell] == blocks[cell] }
+  claim result.agrees_with(catalog)
 
   // The lookups go one at a time, but then the masks can be made a row at a time.
   var kinds = [Kind.ordinary; chunk_cells]
@@ -28,6 +30,12 @@ pub simd fn Chunk.new(blocks: [Block], catalog: Catalog) -> Box<Chunk> {
 }
 
 pub fn Chunk.set(edit self, cell: Cell, block: Block, catalog: Catalog) {
+  claim every other: Cell {
+    @blocks[other] == if other == cell { block } else { old @blocks[other] }
+  }
+
+  claim if (old self).agrees_with(catalog) { @agrees_with(catalog) }
+
   @blocks[cell] = block
   @open.set(cell, catalog.kind(block) == :transparent)
   @secret.set(cell, catalog.kind(block) == :secret)
@@ -35,6 +43,10 @@ pub fn Chunk.set(edit self, cell: Cell, block: Block, catalog: Catalog) {
 
 // Returns the blocks, with rock in place of the hidden ones.
 pub simd fn Chunk.disguised(self, hidden: Mask, rock: Block) -> [Block; chunk_cells] {
+  claim every cell: Cell {
+    result[cell] == if hidden.has(cell) { rock } else { @blocks[cell] }
+  }
+
   var shown = @blocks
   for row in 0..row_count {
     bits = hidden.rows[row]
@@ -44,4 +56,12 @@ pub simd fn Chunk.disguised(self, hidden: Mask, rock: Block) -> [Block; chunk_ce
   }
 
   shown
+}
+
+// Whether the masks say of each block what the catalog does.
+pub spec fn Chunk.agrees_with(self, catalog: Catalog) -> Bool {
+  every cell: Cell {
+    @open.has(cell) == (catalog.kind(@blocks[cell]) == :transparent)
+      and @secret.has(cell) == (catalog.kind(@blocks[cell]) == :secret)
+  }
 }

@@ -7,6 +7,9 @@ const max_passes = 24
 
 // Returns the palette, and sets each cell's index to the place of its block there.
 pub fn build(blocks: [Block; chunk_cells], edit indexes: [u16; chunk_cells]) -> List<Block> {
+  claim never panics
+  claim 1 <= result.size <= chunk_cells
+
   (lowest, highest) = bounds(blocks)
   var palette: List<Block> = [lowest], last = lowest
   indexes.fill(0)
@@ -20,6 +23,8 @@ pub fn build(blocks: [Block; chunk_cells], edit indexes: [u16; chunk_cells]) -> 
 }
 
 simd fn bounds(blocks: [Block; chunk_cells]) -> (Block, Block) {
+  claim every block in blocks { result.0 <= block <= result.1 }
+
   var lowest = Block.max_value(), highest = Block(0)
   for block in blocks {
     (lowest, highest) = (min(lowest, block), max(highest, block))
@@ -51,6 +56,9 @@ fn build_by_table(
   highest: Block,
   edit indexes: [u16; chunk_cells],
 ) -> List<Block> {
+  proved require every block in blocks { block <= highest }
+  claim 1 <= result.size <= chunk_cells
+
   // An entry first says whether its type has been seen, and later where it is in the palette.
   var palette = List<Block>(), entries = List.filled(Int(highest) + 1, u16(0))
   for block in blocks {

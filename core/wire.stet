@@ -29,6 +29,8 @@ Damaged is Shown {
 }
 
 pub fn encode_chunk(at: ChunkPosition, blocks: [Block; chunk_cells]) -> List<u8> {
+  claim never panics
+
   var indexes = [u16(0); chunk_cells]
   types = palette.build(blocks, edit indexes)
   planes = plane_count(types.size)
