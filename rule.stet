@@ -41,3 +41,63 @@ spec fn World.holds(self, at: ChunkPosition, chunk: Chunk) -> Bool {
     and identical(loaded.blocks, chunk.blocks)
     and chunk.agrees_with(@catalog)
 }
+
+// Whether an update has the new look of each block that two worlds both have and show differently,
+// and nothing else.
+pub spec fn is_difference(update: [Change], before: World, after: World) -> Bool {
+  (every change in update {
+    after.should_show(change.at) == change.block and looks_different(change.at, before, after)
+  })
+    and every at: Position {
+      if looks_different(at, before, after) { mentions(update, at) }
+    }
+}
+
+pub spec fn looks_different(at: Position, before: World, after: World) -> Bool {
+  before.is_loaded(at.chunk())
+    and after.is_loaded(at.chunk())
+    and before.should_show(at) != after.should_show(at)
+}
+
+pub spec fn mentions(changes: [Change], at: Position) -> Bool {
+  any change in changes { change.at == at }
+}
+
+// What's at a position after some edits, of which the last to it wins.
+pub spec fn after_edits(block: Block?, at: Position, edits: [Change]) -> Block? {
+  claim if not mentions(edits, at) { result == block }
+
+  last = edits.last() else return block
+  if last.at == at { last.block } else { after_edits(block, at, edits[..edits.size - 1]) }
+}
+
+pub spec fn World.is_result_of(self, edits: [Change], before: World) -> Bool {
+  @has_lists_of(before)
+    and (every chunk: ChunkPosition { @is_loaded(chunk) == before.is_loaded(chunk) })
+    and every at: Position {
+      @true_block(at) == after_edits(before.true_block(at), at, edits)
+    }
+}
+
+spec fn World.shows_all(self, changes: [Change]) -> Bool {
+  every change in changes { @should_show(change.at) == change.block }
+}
+
+// Whether a list has a position, and each secret beside it.
+spec fn World.covers(self, watched: [Change], at: Position) -> Bool {
+  mentions(watched, at) and every side: Side {
+    if at.beside(side) is some(next) and @is_secret(next) { mentions(watched, next) }
+  }
+}
+
+proof fn only_nearby_blocks_change(edits: [Change], before: World, after: World, at: Position) {
+  require after.is_result_of(edits, before)
+  claim if looks_different(at, before, after) {
+    mentions(edits, at)
+      or before.is_secret(at) and any side: Side {
+        at.beside(side) is some(next)
+          and next.beside(side.opposite()) == at
+          and mentions(edits, next)
+      }
+  }
+}

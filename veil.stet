@@ -86,18 +86,62 @@ pub fn World.unload(edit self, at: ChunkPosition) -> List<Change> fails Refused 
 // Changes one block, and returns an update of at most seven: itself and its neighbors. Send that in
 // place of the edit, which may be a secret.
 pub fn World.set_block(edit self, at: Position, block: Block) -> List<Change> fails Refused {
+  claim succeeds == (old self).is_loaded(at.chunk())
+  claim if fails { identical(self, old self) }
+  claim if succeeds { @is_result_of([Change { at, block }], old self) }
+  claim if succeeds { is_difference(result, old self, self) and result.size <= 7 }
+
   @set_blocks([Change { at, block }])
 }
 
 // Makes several edits at once, as for an explosion. The last edit to a position wins, and nothing
 // that's only exposed partway through is revealed.
 pub fn World.set_blocks(edit self, edits: [Change]) -> List<Change> fails Refused {
+  claim succeeds == every change in edits { (old self).is_loaded(change.at.chunk()) }
+  claim if fails { identical(self, old self) }
+  claim if succeeds {
+    @is_result_of(edits, old self) and is_difference(result, old self, self)
+  }
+
+  claim if succeeds { result.size <= 7 * edits.size }
+
+  spec before = self
   watched = @at_stake(edits)
-  for change in edits {
-    @chunks[change.at.chunk()].set(change.at.cell(), change.block, @catalog)
+  @write(edits)
+  prove every at: Position {
+    if looks_different(at, before, self) { mentions(watched, at) }
+  } by {
+    only_nearby_blocks_change(edits, before, self, at)
   }
 
   // Only a difference is sent. To echo every edit would give away where a secret was buried.
+  @changed_since(watched)
+}
+
+fn World.write(edit self, edits: [Change]) {
+  proved require every change in edits { @is_loaded(change.at.chunk()) }
+  claim @is_result_of(edits, old self)
+
+  for done, change in edits {
+    invariant @is_result_of(edits[..done], old self)
+
+    @chunks[change.at.chunk()].set(change.at.cell(), change.block, @catalog)
+  }
+}
+
+// Returns the new look of each of these blocks that has one.
+fn World.changed_since(self, watched: [Change]) -> List<Change> {
+  proved require every before in watched { @is_loaded(before.at.chunk()) }
+  claim result.size <= watched.size
+  claim every change in result {
+    @should_show(change.at) == change.block
+      and any before in watched { before.at == change.at and before.block != change.block }
+  }
+
+  claim every before in watched {
+    @should_show(before.at) == before.block or mentions(result, before.at)
+  }
+
   var update = List<Change>()
   for before in watched {
     block = @shown_in(@chunks[before.at.chunk()], before.at)
@@ -178,24 +222,61 @@ fn World.exposed_only_by(self, gap: ChunkPosition, open: Mask) -> List<Change> {
 // Returns what clients see now of each block that these edits could change for them, in order.
 // Those are the edited blocks and the secrets beside them.
 fn World.at_stake(self, edits: [Change]) -> List<Change> fails Refused {
-  var watched = List<Change>()
-  for change in edits {
-    home = @chunks.get(change.at.chunk()) else fail :not_loaded(change.at.chunk())
-    watched.push(Change { at: change.at, block: @shown_in(home, change.at) })
-    for side in Side.all {
-      next = change.at.beside(side) else continue
-      if @chunk_near(home, change.at, next) is some(chunk) and chunk.secret.has(next.cell()) {
-        watched.push(Change { at: next, block: @shown_in(chunk, next) })
-      }
-    }
+  claim succeeds == every change in edits { @is_loaded(change.at.chunk()) }
+  claim if succeeds { result.size <= 7 * edits.size and @shows_all(result) }
+  claim if succeeds {
+    every change in edits { @covers(result, change.at) }
   }
 
-  watched.sort_by(change => sort_key(change.at))
-  watched.dedup()
+  var watched = List<Change>()
+  for done, change in edits {
+    invariant watched.size <= 7 * done and @shows_all(watched)
+    invariant every earlier in edits[..done] {
+      @is_loaded(earlier.at.chunk()) and @covers(watched, earlier.at)
+    }
+
+    home = @chunks.get(change.at.chunk()) else fail :not_loaded(change.at.chunk())
+    @watch_around(home, change.at, edit watched)
+  }
+
+  put_in_order(edit watched)
   watched
 }
 
+fn put_in_order(edit changes: List<Change>) {
+  claim changes.size <= old changes.size
+  claim every change in changes { (old changes).has(change) }
+  claim every change in old changes { changes.has(change) }
+
+  changes.sort_by(change => sort_key(change.at))
+  changes.dedup()
+}
+
 // `home` is the chunk that `at` is in, here and below.
+fn World.watch_around(self, home: Chunk, at: Position, edit watched: List<Change>) {
+  proved require @holds(at.chunk(), home), @shows_all(watched)
+  claim watched.size <= old watched.size + 7 and @shows_all(watched) and @covers(watched, at)
+  claim every earlier in old watched { mentions(watched, earlier.at) }
+
+  watched.push(Change { at, block: @shown_in(home, at) })
+  for done, side in Side.all {
+    invariant watched.size <= old watched.size + 1 + done
+      and @shows_all(watched)
+      and mentions(watched, at)
+    invariant every earlier in old watched { mentions(watched, earlier.at) }
+    invariant every other: Side {
+      if Int(other) < done and at.beside(other) is some(next) and @is_secret(next) {
+        mentions(watched, next)
+      }
+    }
+
+    next = at.beside(side) else continue
+    if @chunk_near(home, at, next) is some(chunk) and chunk.secret.has(next.cell()) {
+      watched.push(Change { at: next, block: @shown_in(chunk, next) })
+    }
+  }
+}
+
 fn World.shown_in(self, home: Chunk, at: Position) -> Block {
   proved require @holds(at.chunk(), home)
   claim result == @should_show(at)
