@@ -101,3 +101,65 @@ proof fn only_nearby_blocks_change(edits: [Change], before: World, after: World,
       }
   }
 }
+
+// Whether this world is another with one more chunk.
+pub spec fn World.is_one_chunk_more(self, added: ChunkPosition, without: World) -> Bool {
+  @has_lists_of(without)
+    and @is_loaded(added)
+    and not without.is_loaded(added)
+    and every at: Position {
+      at.chunk() == added or @true_block(at) == without.true_block(at)
+    }
+}
+
+// Whether a position is a hidden secret that a chunk with these open cells would expose from a gap.
+spec fn World.would_expose(self, gap: ChunkPosition, open: Mask, at: Position) -> Bool {
+  any side: Side { @would_expose_on(gap, open, side, at) }
+}
+
+spec fn World.would_expose_on(
+  self,
+  gap: ChunkPosition,
+  open: Mask,
+  side: Side,
+  at: Position,
+) -> Bool {
+  gap.beside(side) == at.chunk()
+    and @is_hidden(at)
+    and open.touches_across(at.cell(), side.opposite())
+}
+
+spec fn World.differs_by_gap(
+  self,
+  filled: World,
+  gap: ChunkPosition,
+  open: Mask,
+  at: Position,
+) -> Bool {
+  filled.should_show(at)
+    == if @would_expose(gap, open, at) { @true_block(at) } else { @should_show(at) }
+}
+
+proof fn arrival_only_exposes(
+  without: World,
+  filled: World,
+  gap: ChunkPosition,
+  chunk: Chunk,
+  at: Position,
+) {
+  require filled.is_one_chunk_more(gap, without), filled.holds(gap, chunk)
+  claim if without.is_loaded(at.chunk()) { without.differs_by_gap(filled, gap, chunk.open, at) }
+
+  if without.is_loaded(at.chunk()) {
+    prove every side: Side {
+      filled.is_open_on(at, side)
+        == (without.is_open_on(at, side)
+          or gap.beside(side.opposite()) == at.chunk()
+            and chunk.open.touches_across(at.cell(), side))
+    } by {
+      grid.steps_agree(at.chunk(), at.cell(), side)
+      grid.position_splits(at.chunk(), grid.cell_beside(at.cell(), side))
+      grid.position_splits(gap, grid.cell_beside(at.cell(), side))
+    }
+  }
+}

@@ -66,20 +66,50 @@ pub fn World.true_block(self, at: Position) -> Block? {
 // Adds a chunk, whose blocks are in the order that `cell_at` gives. Returns the secrets that it
 // exposes in the chunks around it.
 pub fn World.load(edit self, at: ChunkPosition, blocks: [Block]) -> List<Change> fails Refused {
+  claim succeeds == (blocks.size == chunk_cells and not (old self).is_loaded(at))
+  claim if fails { identical(self, old self) }
+  claim if succeeds {
+    every cell: Cell { @true_block(at.position_of(cell)) == blocks[cell] }
+  }
+
+  claim if succeeds {
+    @is_one_chunk_more(at, old self) and is_difference(result, old self, self)
+  }
+
   if blocks.size != chunk_cells { fail :wrong_size(blocks.size) }
 
   // Replacing a chunk would leave the clients that have it with its old blocks.
   if @chunks.has(at) { fail :already_loaded(at) }
+  spec before = self
   chunk = Chunk.new(blocks, @catalog)
   reveals = @exposed_only_by(at, chunk.open)
   @chunks[at] = chunk
+  prove every there: Position {
+    if before.is_loaded(there.chunk()) { before.differs_by_gap(self, at, @chunks[at].open, there) }
+  } by {
+    arrival_only_exposes(before, self, at, @chunks[at], there)
+  }
+
   reveals
 }
 
 // Removes a chunk, which then counts as solid again. Returns the rock that now stands in for the
 // secrets that only it exposed.
 pub fn World.unload(edit self, at: ChunkPosition) -> List<Change> fails Refused {
+  claim succeeds == (old self).is_loaded(at)
+  claim if fails { identical(self, old self) }
+  claim if succeeds {
+    (old self).is_one_chunk_more(at, self) and is_difference(result, old self, self)
+  }
+
+  spec before = self
   chunk = @chunks.swap_remove(at) else fail :not_loaded(at)
+  prove every there: Position {
+    if @is_loaded(there.chunk()) { @differs_by_gap(before, at, chunk.open, there) }
+  } by {
+    arrival_only_exposes(self, before, at, chunk, there)
+  }
+
   @exposed_only_by(at, chunk.open).map(secret => Change { at: secret.at, block: @catalog.rock })
 }
 
@@ -199,24 +229,60 @@ fn World.hidden_cells(self, at: ChunkPosition, chunk: Chunk) -> Mask {
 // Returns the secrets that are hidden now, but that a chunk with these open cells would expose if
 // it were put in the gap.
 fn World.exposed_only_by(self, gap: ChunkPosition, open: Mask) -> List<Change> {
+  claim every secret in result {
+    @true_block(secret.at) == secret.block and @would_expose(gap, open, secret.at)
+  }
+
+  claim every at: Position {
+    if @would_expose(gap, open, at) { mentions(result, at) }
+  }
+
   var secrets = List<Change>()
   if open.is_empty() { return secrets }
 
-  for side in Side.all {
-    if gap.beside(side) is some(at) and @chunks.get(at) is some(neighbor) {
-      var exposed = @hidden_cells(at, neighbor), still_hidden = copy exposed
-      still_hidden.remove_touching_across(side.opposite(), open)
-      exposed.remove_all(still_hidden)
-      if exposed.is_empty() { continue }
+  for done, side in Side.all {
+    invariant every secret in secrets {
+      @true_block(secret.at) == secret.block and @would_expose(gap, open, secret.at)
+    }
 
-      exposed.each(cell => {
-        secrets.push(Change { at: at.position_of(cell), block: neighbor.blocks[cell] })
-      })
+    invariant every at: Position {
+      every other: Side {
+        if Int(other) < done and @would_expose_on(gap, open, other, at) { mentions(secrets, at) }
+      }
+    }
+
+    secrets.append(@exposed_across(gap, open, side))
+  }
+
+  put_in_order(edit secrets)
+  secrets
+}
+
+// Returns those of them that are in the chunk on one side of the gap.
+fn World.exposed_across(self, gap: ChunkPosition, open: Mask, side: Side) -> List<Change> {
+  claim every secret in result {
+    @true_block(secret.at) == secret.block and @would_expose_on(gap, open, side, secret.at)
+  }
+
+  claim every at: Position {
+    if @would_expose_on(gap, open, side, at) { mentions(result, at) }
+  }
+
+  next = gap.beside(side) else return []
+  neighbor = @chunks.get(next) else return []
+  var exposed = @hidden_cells(next, neighbor), still_hidden = copy exposed
+  still_hidden.remove_touching_across(side.opposite(), open)
+  exposed.remove_all(still_hidden)
+  prove every at: Position {
+    if @would_expose_on(gap, open, side, at) {
+      next.position_of(at.cell()) == at and exposed.has(at.cell())
     }
   }
 
-  secrets.sort_by(secret => sort_key(secret.at))
-  secrets
+  cells = exposed.cells()
+  found = cells.map(cell => Change { at: next.position_of(cell), block: neighbor.blocks[cell] })
+  prove every cell in cells { mentions(found, next.position_of(cell)) }
+  found
 }
 
 // Returns what clients see now of each block that these edits could change for them, in order.

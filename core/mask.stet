@@ -30,15 +30,33 @@ pub simd fn Mask.is_empty(self) -> Bool {
   union == 0
 }
 
-// Visits the cells in ascending order.
-pub inline fn Mask.each(self, visit: fn(Cell)) {
+// Returns the cells in ascending order.
+pub fn Mask.cells(self) -> List<Cell> {
+  claim every cell: Cell { result.has(cell) == @has(cell) }
+
+  var cells = List<Cell>()
+  if @is_empty() { return cells }
+
   for number, row in @rows {
+    invariant every cell: Cell { cells.has(cell) == (cell < 16 * number and @has(cell)) }
+
     var left = u64(row)
+    spec var from = 0
     while left != 0 {
-      visit(16 * number + masks.first_set_bit(left))
+      invariant 0 <= from <= 16
+      invariant every k in 0..64 { has_bit(left, k) == (k >= from and has_bit(row, k)) }
+      invariant every cell: Cell {
+        cells.has(cell) == (cell < 16 * number + from and @has(cell))
+      }
+
+      x = masks.first_set_bit(left)
+      cells.push(16 * number + x)
       left = masks.clear_first_set_bit(left)
+      spec from = x + 1
     }
   }
+
+  cells
 }
 
 // Removes the cells that share a face with one of `open`, which are cells of the same chunk.

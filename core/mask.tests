@@ -26,9 +26,7 @@ test "a mask holds the cells that were added and not removed" (added: [Cell], re
   mask.remove_all(mask_of(removed))
   expected.dedup()
 
-  var visited = List<Cell>()
-  mask.each(cell => visited.push(cell))
-  expect visited == expected and mask.is_empty() == expected.is_empty()
+  expect mask.cells() == expected and mask.is_empty() == expected.is_empty()
   expect (added + removed).all(cell => mask.has(cell) == expected.has(cell))
 }
 
