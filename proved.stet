@@ -1,6 +1,6 @@
 // The spec's promises, as laws about the package's calls. This file is only here for its proofs.
 import ./core/grid
-import ./veil { Cell, ChunkPosition, Position, World }
+import ./veil { Cell, Change, ChunkPosition, Position, World, is_difference }
 
 // Whether two worlds with the same lists differ only in which unexposed blocks are rock or secrets.
 pub spec fn differ_only_in_secrets(a: World, b: World) -> Bool {
@@ -35,4 +35,29 @@ pub proof fn no_packet_tells_them_apart(a: World, b: World, chunk: ChunkPosition
 pub proof fn exposed_blocks_are_true(world: World, at: Position) {
   require world.is_exposed(at) or not world.is_secret(at)
   claim world.shown_block(at) == world.true_block(at)
+}
+
+// Each call that changes a world claims that it returns the difference. So this covers all of them:
+// if two worlds differ only in their secrets before a call and after it, they send the same update.
+pub proof fn no_update_tells_them_apart(
+  a: World,
+  a_after: World,
+  a_update: [Change],
+  b: World,
+  b_after: World,
+  b_update: [Change],
+) {
+  require differ_only_in_secrets(a, b), differ_only_in_secrets(a_after, b_after)
+  require is_difference(a_update, a, a_after), is_difference(b_update, b, b_after)
+  claim a_update == b_update
+
+  prove every at: Position { a.should_show(at) == b.should_show(at) } by { shown_alike(a, b, at) }
+  prove every at: Position { a_after.should_show(at) == b_after.should_show(at) } by {
+    shown_alike(a_after, b_after, at)
+  }
+
+  prove every change in a_update { b_update.has(change) }
+  prove every change in b_update { a_update.has(change) }
+
+  same_members_sorted(a_update, b_update, (x, y) => grid.sort_key(x.at) < grid.sort_key(y.at))
 }

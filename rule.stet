@@ -43,14 +43,22 @@ spec fn World.holds(self, at: ChunkPosition, chunk: Chunk) -> Bool {
 }
 
 // Whether an update has the new look of each block that two worlds both have and show differently,
-// and nothing else.
+// in order, and nothing else.
 pub spec fn is_difference(update: [Change], before: World, after: World) -> Bool {
-  (every change in update {
-    after.should_show(change.at) == change.block and looks_different(change.at, before, after)
-  })
+  is_in_order(update)
+    and (every change in update {
+      after.should_show(change.at) == change.block and looks_different(change.at, before, after)
+    })
     and every at: Position {
       if looks_different(at, before, after) { mentions(update, at) }
     }
+}
+
+// Whether the positions ascend, so that none is there twice.
+pub spec fn is_in_order(changes: [Change]) -> Bool {
+  every j in 0..changes.size {
+    every i in 0..j { sort_key(changes[i].at) < sort_key(changes[j].at) }
+  }
 }
 
 pub spec fn looks_different(at: Position, before: World, after: World) -> Bool {

@@ -162,7 +162,8 @@ fn World.write(edit self, edits: [Change]) {
 // Returns the new look of each of these blocks that has one.
 fn World.changed_since(self, watched: [Change]) -> List<Change> {
   proved require every before in watched { @is_loaded(before.at.chunk()) }
-  claim result.size <= watched.size
+  proved require is_in_order(watched)
+  claim result.size <= watched.size and is_in_order(result)
   claim every change in result {
     @should_show(change.at) == change.block
       and any before in watched { before.at == change.at and before.block != change.block }
@@ -173,7 +174,12 @@ fn World.changed_since(self, watched: [Change]) -> List<Change> {
   }
 
   var update = List<Change>()
-  for before in watched {
+  for done, before in watched {
+    invariant is_in_order(update)
+    invariant every change in update {
+      every later in watched[done..] { sort_key(change.at) < sort_key(later.at) }
+    }
+
     block = @shown_in(@chunks[before.at.chunk()], before.at)
     if block != before.block { update.push(Change { at: before.at, block }) }
   }
@@ -229,6 +235,7 @@ fn World.hidden_cells(self, at: ChunkPosition, chunk: Chunk) -> Mask {
 // Returns the secrets that are hidden now, but that a chunk with these open cells would expose if
 // it were put in the gap.
 fn World.exposed_only_by(self, gap: ChunkPosition, open: Mask) -> List<Change> {
+  claim is_in_order(result)
   claim every secret in result {
     @true_block(secret.at) == secret.block and @would_expose(gap, open, secret.at)
   }
@@ -289,7 +296,10 @@ fn World.exposed_across(self, gap: ChunkPosition, open: Mask, side: Side) -> Lis
 // Those are the edited blocks and the secrets beside them.
 fn World.at_stake(self, edits: [Change]) -> List<Change> fails Refused {
   claim succeeds == every change in edits { @is_loaded(change.at.chunk()) }
-  claim if succeeds { result.size <= 7 * edits.size and @shows_all(result) }
+  claim if succeeds {
+    result.size <= 7 * edits.size and @shows_all(result) and is_in_order(result)
+  }
+
   claim if succeeds {
     every change in edits { @covers(result, change.at) }
   }
@@ -310,7 +320,13 @@ fn World.at_stake(self, edits: [Change]) -> List<Change> fails Refused {
 }
 
 fn put_in_order(edit changes: List<Change>) {
-  claim changes.size <= old changes.size
+  proved require every a in changes {
+    every b in changes {
+      if a.at == b.at { a == b }
+    }
+  }
+
+  claim changes.size <= old changes.size and is_in_order(changes)
   claim every change in changes { (old changes).has(change) }
   claim every change in old changes { changes.has(change) }
 
