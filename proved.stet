@@ -61,3 +61,17 @@ pub proof fn no_update_tells_them_apart(
 
   same_members_sorted(a_update, b_update, (x, y) => grid.sort_key(x.at) < grid.sort_key(y.at))
 }
+
+// The rule and the code both find neighbors with `beside`, so this says on its own what they are.
+pub proof fn sides_are_the_six_faces(at: Position, other: Position) {
+  spec distance =
+    (Int(other.x) - at.x).abs() + (Int(other.y) - at.y).abs() + (Int(other.z) - at.z).abs()
+
+  claim (distance == 1)
+    == (at.beside(:down) == other
+      or at.beside(:north) == other
+      or at.beside(:west) == other
+      or at.beside(:east) == other
+      or at.beside(:south) == other
+      or at.beside(:up) == other)
+}

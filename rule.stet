@@ -33,6 +33,14 @@ pub spec fn World.is_rock_or_secret(self, at: Position) -> Bool {
   @true_block(at) == @catalog.rock or @is_secret(at)
 }
 
+// Whether a world has no chunks, and treats each block type as these lists say.
+pub spec fn World.is_new(self, rock: Block, transparent: [Block], secret: [Block]) -> Bool {
+  @chunks.is_empty() and @catalog.rock == rock and every block: Block {
+    (@catalog.kind(block) == :transparent) == transparent.has(block)
+      and (@catalog.kind(block) == :secret) == (secret.has(block) and block != rock)
+  }
+}
+
 pub spec fn World.has_lists_of(self, other: World) -> Bool { identical(@catalog, other.catalog) }
 
 // Whether this is the chunk that the world has there.

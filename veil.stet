@@ -10,6 +10,9 @@ pub module
 
 part rule
 
+// A panic would take down the game, so every index and sum in the package has to be proved safe.
+must not panic
+
 import ./core/catalog { Catalog }
 import ./core/chunk { Chunk }
 import ./core/grid { sort_key }
@@ -53,6 +56,9 @@ pub type World { catalog: Catalog, chunks: Map<ChunkPosition, Box<Chunk>> }
 
 // A block type that's on neither list is solid, and is always sent as it is.
 pub fn World.new(rock: Block, transparent: [Block], secret: [Block]) -> World fails BadLists {
+  claim fails == (transparent.has(rock) or secret.any(block => transparent.has(block)))
+  claim if succeeds { result.is_new(rock, transparent, secret) }
+
   World { catalog: Catalog.new(rock, transparent, secret), chunks: Map() }
 }
 
@@ -207,6 +213,8 @@ pub fn World.shown_blocks(self, at: ChunkPosition) -> [Block; chunk_cells] fails
 
 // Returns the bytes that give a client this chunk.
 pub fn World.chunk_packet(self, at: ChunkPosition) -> List<u8> fails Refused {
+  claim succeeds == @is_loaded(at)
+
   wire.encode_chunk(at, @shown_blocks(at))
 }
 

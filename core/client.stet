@@ -1,8 +1,9 @@
 // The other end of the wire: what one player has been told about the world.
-import ./grid { Block, ChunkPosition, Position }
+import ./grid { Block, ChunkPosition, Position, chunk_cells }
 import ./wire { Damaged }
 
 pub type Client { chunks: Map<ChunkPosition, List<Block>> }
+  claim every _, blocks in @chunks { blocks.size == chunk_cells }
 
 pub fn Client.new() -> Client { Client { chunks: Map() } }
 

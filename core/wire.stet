@@ -78,6 +78,7 @@ pub fn encode_update(changes: [Change]) -> List<u8> {
 // Reads one whole packet.
 pub fn decode(bytes: [u8]) -> Packet fails Damaged {
   claim never panics
+  claim if succeeds and result is :chunk(_, blocks) { blocks.size == chunk_cells }
 
   var input = cursor.new(bytes)
   packet = read_packet(edit input) catch cursor.Error(error) {
