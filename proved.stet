@@ -21,7 +21,6 @@ pub proof fn no_packet_tells_them_apart(a: World, b: World, chunk: ChunkPosition
   claim a.chunk_packet(chunk) == b.chunk_packet(chunk)
 
   grid.position_splits(chunk, 0)
-  prove a.true_block(chunk.position_of(0)) is not none
   prove b.is_loaded(chunk)
   prove every cell: Cell {
     a.should_show(chunk.position_of(cell)) == b.should_show(chunk.position_of(cell))
@@ -52,6 +51,8 @@ pub proof fn no_update_tells_them_apart(
   claim a_update == b_update
 
   prove every at: Position { a.should_show(at) == b.should_show(at) } by { shown_alike(a, b, at) }
+
+  // The worlds look alike afterward too, so the two updates have the same changes.
   prove every at: Position { a_after.should_show(at) == b_after.should_show(at) } by {
     shown_alike(a_after, b_after, at)
   }

@@ -174,7 +174,6 @@ proof fn arrival_only_exposes(
             and chunk.open.touches_across(at.cell(), side))
     } by {
       grid.steps_agree(at.chunk(), at.cell(), side)
-      grid.position_splits(at.chunk(), grid.cell_beside(at.cell(), side))
       grid.position_splits(gap, grid.cell_beside(at.cell(), side))
     }
   }

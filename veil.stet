@@ -181,7 +181,6 @@ fn World.changed_since(self, watched: [Change]) -> List<Change> {
 
   var update = List<Change>()
   for done, before in watched {
-    invariant is_in_order(update)
     invariant every change in update {
       every later in watched[done..] { sort_key(change.at) < sort_key(later.at) }
     }

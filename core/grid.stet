@@ -116,7 +116,5 @@ pub proof fn steps_agree(chunk: ChunkPosition, cell: Cell, side: Side) {
     next == neighbor.position_of(cell_beside(cell, side))
   } else {
     next is none
-  } by {
-    cases side
   }
 }

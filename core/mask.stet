@@ -38,8 +38,6 @@ pub fn Mask.cells(self) -> List<Cell> {
   if @is_empty() { return cells }
 
   for number, row in @rows {
-    invariant every cell: Cell { cells.has(cell) == (cell < 16 * number and @has(cell)) }
-
     var left = u64(row)
     spec var from = 0
     while left != 0 {
