@@ -19,3 +19,11 @@
 4. If I apply every update, I have exactly what a player who joins now would be sent.
 5. An edit's update is small: at most the edited block and its six neighbors.
 6. A call that's refused changes nothing, and no packet can crash a client that reads it.
+
+## Other rules
+- An update is sorted by y, then z, then x, and has each position at most once.
+- An edit that clients can't see, such as burying a gem in rock, returns an empty update.
+- In a batch, the last edit to a position wins, and what's only exposed partway through isn't sent.
+- Listing the plain rock as a secret, or a block type twice, makes no difference.
+- The world doesn't wrap around. Past the last i32 coordinate, it counts as solid.
+- A client skips a change to a chunk that it doesn't have, and all of a damaged packet.

@@ -154,6 +154,7 @@ pub fn World.set_blocks(edit self, edits: [Change]) -> List<Change> fails Refuse
   @changed_since(watched)
 }
 
+// Makes the edits, in order.
 fn World.write(edit self, edits: [Change]) {
   proved require every change in edits { @is_loaded(change.at.chunk()) }
   claim @is_result_of(edits, old self)
@@ -326,6 +327,7 @@ fn World.at_stake(self, edits: [Change]) -> List<Change> fails Refused {
   watched
 }
 
+// Sorts changes by position, and drops the repeats.
 fn put_in_order(edit changes: List<Change>) {
   proved require every a in changes {
     every b in changes {
@@ -341,7 +343,8 @@ fn put_in_order(edit changes: List<Change>) {
   changes.dedup()
 }
 
-// `home` is the chunk that `at` is in, here and below.
+// Adds what clients see now of a block and the secrets beside it. `home` is the chunk that `at` is
+// in, here and below.
 fn World.watch_around(self, home: Chunk, at: Position, edit watched: List<Change>) {
   proved require @holds(at.chunk(), home), @shows_all(watched)
   claim watched.size <= old watched.size + 7 and @shows_all(watched) and @covers(watched, at)
