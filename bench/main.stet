@@ -1,161 +1,238 @@
-// Times a busy server's work: it loads and sends a large world, and then 500 players dig in it. At
-// the end, it checks every block that a client holds against the rule.
+// Times a busy mining server's work: it loads a large world, and 500 players tunnel through it.
+//
+// It takes the number of rounds. With `check` after that, it also hashes every byte that's sent, so
+// that two builds can be compared, and checks the blocks of the client against the rule.
+import io
 import random
 import veil {
   Block, Change, ChunkPosition, Client, Position, Side, World, chunk_cells, update_packet,
 }
+import ./terrain {
+  Terrain, air, all_chunks, chunks_across, chunks_high, dirt, ground_chunks, new_world, ores, rock,
+  torch, transparent,
+}
 
-const air: Block = 0
-const rock: Block = 1
-const ores: [Block; 6] = [100, 101, 102, 103, 104, 105]
+// In each tick, every player makes one edit.
+const player_count = 500
+const ticks = 20_000
+const packets_per_tick = 25
+const reloads_per_two_ticks = 5
 
-// The world is 512 by 256 by 512 blocks.
-const chunks_across = 32
-const chunks_high = 16
+// The first player's client has the chunks that are up to this many from its own.
+const view = 2
 
-const digger_count = 500
-const ticks = 2000
+const headings = [Side.east, :west, :north, :south, :east, :west, :north, :south, :up, :down]
+const building_blocks: [Block; 4] = [rock, dirt, torch, 12]
 
-fn all_chunks() -> List<ChunkPosition> {
-  List.filled_by(chunks_across * chunks_across * chunks_high, n => ChunkPosition {
-    x: i32(n / chunks_high % chunks_across),
-    y: i32(n % chunks_high),
-    z: i32(n / chunks_high / chunks_across),
+table Job | title: Str                  | count: Int {
+  load    | "load a chunk"              | 65_536
+  dig     | "dig or place a block"      | 10_000_000
+  blast   | "blast 100 to 500 blocks"   | 20_000
+  send    | "send a chunk"              | 500_000
+  reload  | "unload and reload a chunk" | 50_000
+}
+
+data Player { at: Position, heading: Side }
+
+type Server {
+  world: World,
+  rng: random.Rng,
+  players: List<Player>,
+  client: Client = Client.new(),
+  view_center: ChunkPosition = ChunkPosition { x: -9, y: -9, z: -9 },
+  is_checked: Bool,
+  bytes: Int = 0,
+  hash: u64 = 0,
+}
+
+fn is_within(reach: Int, a: ChunkPosition, b: ChunkPosition) -> Bool {
+  (a.x - b.x).abs() <= reach and (a.z - b.z).abs() <= reach and (a.y - b.y).abs() <= reach
+}
+
+fn is_underground(at: Position) -> Bool {
+  0 <= at.x < 16 * chunks_across
+    and 0 <= at.z < 16 * chunks_across
+    and 0 <= at.y < 16 * ground_chunks
+}
+
+// Sends a packet about the chunks up to `reach` from this one.
+fn Server.send(edit self, packet: [u8], about: ChunkPosition, reach: Int) {
+  @bytes += packet.size
+  if @is_checked {
+    for byte in packet { @hash = (@hash ^ byte) *% 0x100_0000_01b3 }
+  }
+
+  if is_within(view + reach, about, @view_center) { @client.receive(packet) }
+}
+
+fn Server.load(edit self, at: ChunkPosition, terrain: Terrain) {
+  @send(update_packet(@world.load(at, terrain.blocks(at))), at, 1)
+}
+
+// Each player digs the block ahead and steps into it, or one time in ten, places one where it
+// stands.
+fn Server.edit_blocks(edit self) {
+  for number in 0..player_count {
+    Player { at, heading } = @players[number]
+    dice = @rng.next()
+    var block = air, target = at
+    if dice % 10 == 0 {
+      block = building_blocks[Int(dice >> 62)]
+    } else if at.beside(heading) is some(next) and is_underground(next) {
+      target = next
+    } else {
+      @players[number].heading = heading.opposite()
+    }
+
+    @players[number].at = target
+    if (dice >> 32) % 16 == 0 {
+      @players[number].heading = headings[@rng.below(headings.size)]
+    }
+
+    @send(update_packet(@world.set_block(target, block)), target.chunk(), 1)
+  }
+}
+
+fn Server.blast(edit self, ball: [Position]) {
+  center = @players[@rng.below(player_count)].at
+  var edits = List<Change>()
+  for offset in ball[..@rng.between(100, 500)] {
+    at = Position { x: center.x + offset.x, y: center.y + offset.y, z: center.z + offset.z }
+    if is_underground(at) { edits.push(Change { at, block: air }) }
+  }
+
+  @send(update_packet(@world.set_blocks(edits)), center.chunk(), 2)
+}
+
+// Returns the offsets of a ball's blocks, nearest first.
+fn ball_offsets() -> List<Position> {
+  List
+    .filled_by(11 * 11 * 11, n => {
+      Position { x: i32(n / 121 - 5), y: i32(n / 11 % 11 - 5), z: i32(n % 11 - 5) }
+    })
+    .sorted_by(at => at.x * at.x + at.y * at.y + at.z * at.z)
+}
+
+fn Server.chunk_near_a_player(edit self, reach: Int) -> ChunkPosition {
+  home = @players[@rng.below(player_count)].at.chunk()
+  ChunkPosition {
+    x: i32((home.x + @rng.between(-reach, reach)).clamp(0, chunks_across - 1)),
+    y: i32((home.y + @rng.between(-reach, reach)).clamp(0, chunks_high - 1)),
+    z: i32((home.z + @rng.between(-reach, reach)).clamp(0, chunks_across - 1)),
+  }
+}
+
+// A third of the chunks are ones that a player is digging in.
+fn Server.send_chunks(edit self) {
+  for number in 0..packets_per_tick {
+    at = @chunk_near_a_player(if number % 3 == 0 { 0 } else { 3 })
+    @send(@world.chunk_packet(at), at, 0)
+  }
+
+  (before, now) = (@view_center, @players[0].at.chunk())
+  if before == now { return }
+  @view_center = now
+  for at in chunks_in_view(before) {
+    if not is_within(view, at, now) { @client.forget(at) }
+  }
+
+  for at in chunks_in_view(now) {
+    if @world.is_loaded(at) and not is_within(view, at, before) {
+      @send(@world.chunk_packet(at), at, 0)
+    }
+  }
+}
+
+fn chunks_in_view(center: ChunkPosition) -> List<ChunkPosition> {
+  width = 2 * view + 1
+  List.filled_by(width * width * width, n => ChunkPosition {
+    x: center.x + i32(n % width - view),
+    y: center.y + i32(n / width % width - view),
+    z: center.z + i32(n / width / width - view),
   })
 }
 
-// Returns rock with pockets of air, of ore and of four ordinary types.
-fn underground(edit rng: random.Rng) -> List<Block> {
-  var blocks = List.filled(chunk_cells, rock)
-  for (types, count, size) in [
-    ([Block(2), 3, 4, 5][..], 8, 60),
-    (ores[..], 20, 8),
-    ([air][..], 3, 120),
-  ] {
-    for _ in 0..count {
-      var cell = rng.below(chunk_cells)
-      block = types[rng.below(types.size)]
-      for _ in 0..size {
-        blocks[cell] = block
-        cell = (cell + [1, -1, 16, -16, 256, -256][rng.below(6)]).floor_mod(chunk_cells)
-      }
-    }
-  }
-
-  blocks
+fn Server.reload(edit self, terrain: Terrain) {
+  at = @chunk_near_a_player(4)
+  @send(update_packet(@world.unload(at)), at, 1)
+  @load(at, terrain)
+  if is_within(view, at, @view_center) { @send(@world.chunk_packet(at), at, 0) }
 }
 
-fn timed<E>(job: Str, count: Int, work: fn() -> Int fails E) fails E {
-  start = Clock.monotonic()
-  size = work()
-  each_us = (Clock.monotonic() - start).float_seconds() * 1e6 / F64(count)
-  Console.print("{job.pad_end(44)}{each_us.to_fixed(2).pad_start(9)} us each, {size / count} bytes")
-}
-
-fn dig(edit world: World, edit rng: random.Rng, edit sent: List<List<u8>>) -> Int {
-  var diggers = List.filled_by(digger_count, _ => (random_position(edit rng), Side.east)), size = 0
-  for _ in 0..ticks {
-    for edit digger in diggers {
-      if rng.below(8) == 0 { digger.1 = Side.all[rng.below(6)] }
-      if digger.0.beside(digger.1) is some(next) and world.is_loaded(next.chunk()) {
-        digger.0 = next
-      } else {
-        digger.0 = random_position(edit rng)
-      }
-
-      packet = update_packet(world.set_block(digger.0, air))
-      size += packet.size
-      sent.push(packet)
-    }
-  }
-
-  size
-}
-
-// Keeps away from the world's edges, so that there's room for an explosion.
-fn random_position(edit rng: random.Rng) -> Position {
-  Position {
-    x: i32(rng.below(16 * chunks_across - 8)),
-    y: i32(rng.below(16 * chunks_high - 8)),
-    z: i32(rng.below(16 * chunks_across - 8)),
-  }
-}
-
-fn explode(edit world: World, corner: Position) -> List<u8> {
-  edits = List.filled_by(512, n => Change {
-    at: Position {
-      x: corner.x + i32(n % 8),
-      y: corner.y + i32(n / 64),
-      z: corner.z + i32(n / 8 % 8),
-    },
-    block: air,
-  })
-
-  update_packet(world.set_blocks(edits))
-}
-
-fn check_client(world: World, client: Client) {
-  for chunk in all_chunks() {
+fn Server.check_client(self) {
+  for chunk in chunks_in_view(@view_center) {
     for cell in 0..chunk_cells {
       at = chunk.position_of(cell)
-      block = world.true_block(at) else panic("every chunk is loaded")
-      is_hidden = ores.has(block)
-        and not Side.all.any(
-          side => at.beside(side) is some(next) and world.true_block(next) == air
-        )
-      if client.block(at) != (if is_hidden { rock } else { block }) { panic("the client is wrong") }
+      block = @world.true_block(at) else continue
+      is_hidden = ores.has(block) and not Side.all.any(side => {
+        at.beside(side) is some(next)
+          and @world.true_block(next) is some(other)
+          and transparent.has(other)
+      })
+
+      if @client.block(at) != (if is_hidden { rock } else { block }) {
+        panic("the client is wrong")
+      }
     }
   }
+}
 
-  Console.print("The client has the right block in all {all_chunks().size * chunk_cells} places.")
+type Stopwatch { since: MonotonicTime, totals: [Duration; 5] = [0s; 5] }
+
+// Charges a job for the time since the last one.
+fn Stopwatch.charge(edit self, job: Job) {
+  now = Clock.monotonic()
+  @totals[Int(job)] += now - @since
+  @since = now
+}
+
+fn play_round(seed: Int, terrain: Terrain, is_checked: Bool, edit watch: Stopwatch) {
+  var rng = random.new(seed)
+  players = List.filled_by(player_count, _ => Player {
+    at: Position {
+      x: i32(rng.below(16 * chunks_across)),
+      y: i32(rng.below(16 * ground_chunks)),
+      z: i32(rng.below(16 * chunks_across)),
+    },
+    heading: headings[rng.below(headings.size)],
+  })
+
+  ball = ball_offsets()
+  var server = Server { world: new_world(), rng, players, is_checked }
+  for at in all_chunks() { server.load(at, terrain) }
+  watch.charge(:load)
+
+  for tick in 0..ticks {
+    server.edit_blocks()
+    watch.charge(:dig)
+    server.blast(ball)
+    watch.charge(:blast)
+    server.send_chunks()
+    watch.charge(:send)
+    for _ in 0..(reloads_per_two_ticks + tick % 2) / 2 { server.reload(terrain) }
+    watch.charge(:reload)
+  }
+
+  if is_checked { server.check_client() }
+  Console.print(
+    "{server.bytes} bytes were sent{if is_checked { ", hash {server.hash}" } else { "" }}"
+  )
 }
 
 fn main() {
-  var rng = random.new(1), world = World.new(rock, [air], ores), sent = List<List<u8>>()
-  samples = List.filled_by(61, _ => underground(edit rng))
-  chunks = all_chunks()
+  args = Env.args()
+  rounds = args.first()?.to_int() else 5
+  var rng = random.new(0)
+  terrain = Terrain.new(edit rng)
 
-  timed("load a chunk, and encode its reveals", chunks.size, () => {
-    var size = 0
-    for n, at in chunks {
-      size += update_packet(world.load(at, samples[n % samples.size])).size
-    }
+  var watch = Stopwatch { since: Clock.monotonic() }
+  for round in 0..rounds { play_round(round, terrain, args.size > 1, edit watch) }
 
-    size
-  })
-
-  timed(
-    "disguise and encode a chunk",
-    chunks.size,
-    () => chunks.sum(at => world.chunk_packet(at).size),
-  )
-
-  var client = Client.new()
-  for at in chunks { client.receive(world.chunk_packet(at)) }
-
-  timed(
-    "dig a block, and encode the update",
-    digger_count * ticks,
-    () => dig(edit world, edit rng, edit sent),
-  )
-
-  timed("blast 512 blocks, and encode the update", 2000, () => {
-    blasts = List.filled_by(2000, _ => explode(edit world, random_position(edit rng)))
-    sent.extend(blasts)
-    blasts.sum(packet => packet.size)
-  })
-
-  for packet in sent { client.receive(packet) }
-  check_client(world, client)
-
-  // The worst chunk has 4,096 types, in no order.
-  var noise = List.filled_by(chunk_cells, n => Block(16 * n + 15))
-  rng.shuffle(edit noise)
-  _ = world.unload(chunks[0])
-  _ = world.load(chunks[0], noise)
-  timed("encode a chunk of 4,096 types", 1000, () => {
-    var size = 0
-    for _ in 0..1000 { size += world.chunk_packet(chunks[0]).size }
-    size
-  })
+  for job in Job.all {
+    seconds = watch.totals[Int(job)].float_seconds() / F64(rounds)
+    each_us = (seconds * 1e6 / F64(job.count)).to_fixed(3)
+    io.print_error(
+      "{job.title.pad_end(28)}{seconds.to_fixed(3)} s a round,{each_us.pad_start(8)} us each"
+    )
+  }
 }
