@@ -94,3 +94,72 @@ pub fn PlainWorld.shown_near_origin(self) -> List<(Point, u16)> {
 
   found
 }
+
+pub fn PlainWorld.shown_block(self, at: Point) -> u16? {
+  block = try @block(at)
+  if secret.has(block) and not @is_exposed(at) { rock } else { block }
+}
+
+// Makes some edits, and returns the blocks that then look different, sorted by y, then z, then x.
+pub fn PlainWorld.set_all(edit self, edits: [(Point, u16)]) -> List<(Point, u16)> {
+  nearby = Set.of(edits.flat_map(((at, _)) => [at] + around(at)[..])).keys()
+  before = Map.of(nearby, at => (at, @shown_block(at)))
+  for (at, block) in edits { @set(at, block) }
+
+  var found = List<(Point, u16)>()
+  for at in nearby.sorted_by(at => (at.1, at.2, at.0)) {
+    if @shown_block(at) is some(block) and before[at] != block { found.push((at, block)) }
+  }
+
+  found
+}
+
+// Follows README's format one bit at a time.
+pub fn chunk_bytes(at: Point, blocks: [u16]) -> List<u8> {
+  types = Set.of(blocks).keys().sorted()
+  var packet: List<u8> = [1], weight = 1
+  for coordinate in [at.0, at.1, at.2] {
+    for k in 0..4 {
+      packet.push(u8(coordinate.floor_div(1 << (8 * k)).floor_mod(256)))
+    }
+  }
+
+  for number in [u16(types.size)] + types { packet.extend([u8(number % 256), u8(number / 256)]) }
+
+  indexes = blocks.map(block => types.partition_point(other => other < block))
+  while weight < types.size {
+    for eight in indexes.chunks(8) {
+      var byte = 0
+      for k, index in eight { byte += index / weight % 2 * (1 << k) }
+      packet.push(u8(byte))
+    }
+
+    weight *= 2
+  }
+
+  packet
+}
+
+pub fn update_bytes(update: [(Point, u16)]) -> List<u8> {
+  var packet = [2] + leb128_of(update.size), last = (0, 0, 0)
+  for (at, block) in update {
+    for step in [at.0 - last.0, at.1 - last.1, at.2 - last.2] {
+      packet.append(leb128_of(if step < 0 { -2 * step - 1 } else { 2 * step }))
+    }
+
+    packet.append(leb128_of(block))
+    last = at
+  }
+
+  packet
+}
+
+fn leb128_of(number: Int) -> List<u8> {
+  var bytes = List<u8>(), left = number
+  while left >= 128 {
+    bytes.push(u8(128 + left % 128))
+    left /= 128
+  }
+
+  bytes + [u8(left)]
+}
