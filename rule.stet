@@ -3,7 +3,7 @@
 part of veil
 
 pub spec fn World.should_show(self, at: Position) -> Block? {
-  if @is_hidden(at) { @catalog.rock } else { @true_block(at) }
+  if @is_hidden(at) { @mine.catalog.rock } else { @true_block(at) }
 }
 
 pub spec fn World.is_hidden(self, at: Position) -> Bool { @is_secret(at) and not @is_exposed(at) }
@@ -22,32 +22,29 @@ pub spec fn World.is_open_on(self, at: Position, side: Side) -> Bool {
 }
 
 pub spec fn World.is_transparent(self, at: Position) -> Bool {
-  @true_block(at) is some(block) and @catalog.kind(block) == :transparent
+  @true_block(at) is some(block) and @mine.catalog.kind(block) == :transparent
 }
 
 pub spec fn World.is_secret(self, at: Position) -> Bool {
-  @true_block(at) is some(block) and @catalog.kind(block) == :secret
+  @true_block(at) is some(block) and @mine.catalog.kind(block) == :secret
 }
 
 pub spec fn World.is_rock_or_secret(self, at: Position) -> Bool {
-  @true_block(at) == @catalog.rock or @is_secret(at)
+  @true_block(at) == @mine.catalog.rock or @is_secret(at)
 }
 
 // Whether a world has no chunks, and treats each block type as these lists say.
 pub spec fn World.is_new(self, rock: Block, transparent: [Block], secret: [Block]) -> Bool {
-  @chunks.is_empty() and @catalog.rock == rock and every block: Block {
-    (@catalog.kind(block) == :transparent) == transparent.has(block)
-      and (@catalog.kind(block) == :secret) == (secret.has(block) and block != rock)
-  }
+  (every at: ChunkPosition { not @is_loaded(at) })
+    and @mine.catalog.rock == rock
+    and every block: Block {
+      (@mine.catalog.kind(block) == :transparent) == transparent.has(block)
+        and (@mine.catalog.kind(block) == :secret) == (secret.has(block) and block != rock)
+    }
 }
 
-pub spec fn World.has_lists_of(self, other: World) -> Bool { identical(@catalog, other.catalog) }
-
-// Whether this is the chunk that the world has there.
-spec fn World.holds(self, at: ChunkPosition, chunk: Chunk) -> Bool {
-  @chunks.get(at) is some(loaded)
-    and identical(loaded.blocks, chunk.blocks)
-    and chunk.agrees_with(@catalog)
+pub spec fn World.has_lists_of(self, other: World) -> Bool {
+  identical(@mine.catalog, other.mine.catalog)
 }
 
 // Whether an update has the new look of each block that two worlds both have and show differently,
@@ -95,29 +92,6 @@ pub spec fn World.is_result_of(self, edits: [Change], before: World) -> Bool {
     }
 }
 
-spec fn World.shows_all(self, changes: [Change]) -> Bool {
-  every change in changes { @should_show(change.at) == change.block }
-}
-
-// Whether a list has a position, and each secret beside it.
-spec fn World.covers(self, watched: [Change], at: Position) -> Bool {
-  mentions(watched, at) and every side: Side {
-    if at.beside(side) is some(next) and @is_secret(next) { mentions(watched, next) }
-  }
-}
-
-proof fn only_nearby_blocks_change(edits: [Change], before: World, after: World, at: Position) {
-  require after.is_result_of(edits, before)
-  claim if looks_different(at, before, after) {
-    mentions(edits, at)
-      or before.is_secret(at) and any side: Side {
-        at.beside(side) is some(next)
-          and next.beside(side.opposite()) == at
-          and mentions(edits, next)
-      }
-  }
-}
-
 // Whether this world is another with one more chunk.
 pub spec fn World.is_one_chunk_more(self, added: ChunkPosition, without: World) -> Bool {
   @has_lists_of(without)
@@ -128,53 +102,22 @@ pub spec fn World.is_one_chunk_more(self, added: ChunkPosition, without: World) 
     }
 }
 
-// Whether a position is a hidden secret that a chunk with these open cells would expose from a gap.
-spec fn World.would_expose(self, gap: ChunkPosition, open: Mask, at: Position) -> Bool {
-  any side: Side { @would_expose_on(gap, open, side, at) }
+// Whether all that the chunks keep, besides their true blocks, agrees with the rule.
+spec fn World.is_consistent(self) -> Bool {
+  @mine.scratch.is_clear() and every at: ChunkPosition { @is_consistent_in(at) }
 }
 
-spec fn World.would_expose_on(
-  self,
-  gap: ChunkPosition,
-  open: Mask,
-  side: Side,
-  at: Position,
-) -> Bool {
-  gap.beside(side) == at.chunk()
-    and @is_hidden(at)
-    and open.touches_across(at.cell(), side.opposite())
-}
-
-spec fn World.differs_by_gap(
-  self,
-  filled: World,
-  gap: ChunkPosition,
-  open: Mask,
-  at: Position,
-) -> Bool {
-  filled.should_show(at)
-    == if @would_expose(gap, open, at) { @true_block(at) } else { @should_show(at) }
-}
-
-proof fn arrival_only_exposes(
-  without: World,
-  filled: World,
-  gap: ChunkPosition,
-  chunk: Chunk,
-  at: Position,
-) {
-  require filled.is_one_chunk_more(gap, without), filled.holds(gap, chunk)
-  claim if without.is_loaded(at.chunk()) { without.differs_by_gap(filled, gap, chunk.open, at) }
-
-  if without.is_loaded(at.chunk()) {
-    prove every side: Side {
-      filled.is_open_on(at, side)
-        == (without.is_open_on(at, side)
-          or gap.beside(side.opposite()) == at.chunk()
-            and chunk.open.touches_across(at.cell(), side))
-    } by {
-      grid.steps_agree(at.chunk(), at.cell(), side)
-      grid.position_splits(gap, grid.cell_beside(at.cell(), side))
+spec fn World.is_consistent_in(self, at: ChunkPosition) -> Bool {
+  slot = @mine.chunks.get(at) else return true
+  match slot {
+    :uniform(block) => @mine.catalog.kind(block) != :secret
+    :mixed(chunk) => chunk.is_consistent(@mine.catalog) and every cell: Cell {
+      chunk.is_hidden(cell) == @is_hidden(at.position_of(cell))
+        and (chunk.is_watched(cell) or not @is_near_secret(at.position_of(cell)))
     }
   }
+}
+
+spec fn World.is_near_secret(self, at: Position) -> Bool {
+  @is_secret(at) or any side: Side { at.beside(side) is some(next) and @is_secret(next) }
 }

@@ -19,14 +19,15 @@ pub data ChunkPosition { x: ChunkCoordinate, y: ChunkCoordinate, z: ChunkCoordin
 // A block type at a position. It's both what a server asks for and what its clients are told.
 pub data Change { at: Position, block: Block }
 
-// The sides are in the order in which the blocks on them are sorted.
-pub table Side | x: i32 | y: i32 | z: i32 {
-  down         | 0      | -1     | 0
-  north        | 0      | 0      | -1
-  west         | -1     | 0      | 0
-  east         | 1      | 0      | 0
-  south        | 0      | 0      | 1
-  up           | 0      | 1      | 0
+// The sides are in the order in which the blocks on them are sorted. `shift` is where a cell's
+// number has its four bits for that axis.
+pub table Side | x: i32 | y: i32 | z: i32 | shift: Int {
+  down         | 0      | -1     | 0      | 8
+  north        | 0      | 0      | -1     | 4
+  west         | -1     | 0      | 0      | 0
+  east         | 1      | 0      | 0      | 0
+  south        | 0      | 0      | 1      | 4
+  up           | 0      | 1      | 0      | 8
 }
 
 pub table Side.opposite(self) -> Side {
@@ -78,7 +79,7 @@ pub fn ChunkPosition.beside(self, side: Side) -> ChunkPosition? {
 }
 
 // Whether a step to this side leaves the chunk.
-pub spec fn is_on_face(cell: Cell, side: Side) -> Bool {
+pub fn is_on_face(cell: Cell, side: Side) -> Bool {
   match side {
     :down => cell < 256
     :north => cell / 16 % 16 == 0
@@ -88,6 +89,9 @@ pub spec fn is_on_face(cell: Cell, side: Side) -> Bool {
     :up => cell >= 3840
   }
 }
+
+// Returns the cell of the next chunk that touches one on that side's face.
+pub fn cell_across(cell: Cell, side: Side) -> Cell { cell ^ (15 << side.shift) }
 
 // The cell that a step leads to, which is in the next chunk if the step starts on that face.
 pub spec fn cell_beside(cell: Cell, side: Side) -> Cell {

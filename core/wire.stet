@@ -11,7 +11,7 @@ const chunk_tag = 1
 const update_tag = 2
 
 // A plane has one bit of each cell's palette index.
-const plane_size = chunk_cells / 8
+pub const plane_size = chunk_cells / 8
 
 pub type Packet = chunk(ChunkPosition, List<Block>) | update(List<Change>)
 
@@ -33,20 +33,26 @@ pub fn encode_chunk(at: ChunkPosition, blocks: [Block; chunk_cells]) -> List<u8>
 
   var indexes = [u16(0); chunk_cells]
   types = palette.build(blocks, edit indexes)
-  planes = plane_count(types.size)
+  var packet = start_chunk(at, types)
+  for bit in 0..plane_count(types.size) { packet.extend(plane_of(indexes, u16(1) << bit)) }
+  packet
+}
+
+// Returns a chunk's packet up to the end of its palette, with room for the planes.
+pub fn start_chunk(at: ChunkPosition, types: [Block]) -> List<u8> {
+  require 1 <= types.size <= chunk_cells
 
   var packet = List<u8>()
-  packet.reserve(15 + 2 * types.size + planes * plane_size)
+  packet.reserve(15 + 2 * types.size + plane_count(types.size) * plane_size)
   packet.push(chunk_tag)
   for coordinate in [at.x, at.y, at.z] { packet.put_le32(u32.wrap(coordinate)) }
   packet.put_le16(u16(types.size))
-  for block in types { packet.put_le16(block) }
-  for bit in 0..planes { packet.extend(plane_of(indexes, u16(1) << bit)) }
+  packet.put_le16s(types, block => block)
   packet
 }
 
 // Returns how many bits an index into a palette of this size needs.
-fn plane_count(palette_size: Int) -> Int {
+pub fn plane_count(palette_size: Int) -> Int {
   require 1 <= palette_size <= chunk_cells
 
   u64(palette_size - 1).bit_width()

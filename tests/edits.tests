@@ -57,6 +57,12 @@ test "a secret that's only exposed partway through a batch isn't revealed" {
   expect world.set_blocks([]) == []
 }
 
+test "an edit to an unloaded chunk changes nothing" {
+  var world = new_world()
+  expect world.set_block(position((0, 0, 0)), air) fails :not_loaded(_)
+  expect not world.is_loaded(origin)
+}
+
 test "a batch that reaches an unloaded chunk changes nothing" {
   var world = world_with([])
   expect world.set_blocks(changes([((15, 0, 0), air), ((16, 0, 0), air)])) fails :not_loaded(_)

@@ -1,0 +1,133 @@
+// A chunk's cells at a byte each, and the vector passes over them.
+import masks
+import ./grid { Block, chunk_cells }
+import ./mask { Mask }
+
+// A cell's low six bits pick an entry of its chunk's table of block types. One shuffle can look up
+// a whole vector of cells in a table of this size.
+pub const entry_count = 64
+pub type Entry = Int where 0 <= it < entry_count
+
+// This entry is the plain rock in every chunk.
+pub const rock_entry: Entry = 0
+
+// The cell is a secret that touches nothing transparent.
+pub const hidden_flag: u8 = 64
+
+// The cell may be a secret or touch one. An edit to any other cell changes the look of no other.
+pub const watched_flag: u8 = 128
+
+pub type Cells = [u8; chunk_cells]
+
+// A line is 64 cells, which is a cache line, and has one u64 in a plane.
+const line_count = chunk_cells / 64
+
+pub inline fn true_entry(cell: u8) -> u8 { cell & 63 }
+
+pub inline fn shown_entry(cell: u8) -> u8 {
+  if cell & hidden_flag != 0 { 0 } else { cell & 63 }
+}
+
+// Returns the cells whose entries have a mark other than 0.
+pub simd fn marked(cells: Cells, marks: [u8; entry_count]) -> Mask {
+  var mask = Mask {}
+  for line in 0..line_count {
+    var found = [u8(0); 64]
+    for k in 0..64 { found[k] = marks[true_entry(cells[64 * line + k])] }
+    mask.set_line(line, masks.bitmask_x64(k => found[k] != 0))
+  }
+
+  mask
+}
+
+// Gives the cells of each mask its flag, and takes it from the others.
+pub simd fn set_flags(edit cells: Cells, hidden: Mask, watched: Mask) {
+  for line in 0..line_count {
+    (hidden_bits, watched_bits) = (hidden.line(line), watched.line(line))
+    var row = [u8(0); 64]
+    for k in 0..64 { row[k] = true_entry(cells[64 * line + k]) }
+    for k in 0..64 {
+      row[k] |= if (hidden_bits >> k) & 1 != 0 { hidden_flag } else { 0 }
+    }
+
+    for k in 0..64 {
+      row[k] |= if (watched_bits >> k) & 1 != 0 { watched_flag } else { 0 }
+    }
+
+    for k in 0..64 { cells[64 * line + k] = row[k] }
+  }
+}
+
+// Returns those of a set of entries that some cell shows.
+pub simd fn shown_among(cells: Cells, entries: u64) -> u64 {
+  var left = entries, found = u64(0)
+  while left != 0 {
+    entry = masks.first_set_bit(left)
+    left = masks.clear_first_set_bit(left)
+    for group in 0..line_count / 8 {
+      var least = [u8(255); 64]
+      for line in 0..8 {
+        for k in 0..64 {
+          least[k] = min(least[k], shown_entry(cells[512 * group + 64 * line + k]) ^ u8(entry))
+        }
+      }
+
+      if masks.bitmask_x64(k => least[k] == 0) != 0 {
+        found |= u64(1) << entry
+        break
+      }
+    }
+  }
+
+  found
+}
+
+// Returns the set of entries that some cell really has.
+pub fn entries_in_use(cells: Cells) -> u64 {
+  var found = u64(0)
+  for cell in cells { found |= u64(1) << true_entry(cell) }
+  found
+}
+
+// Fills a plane for each bit of the indexes that the cells' shown entries have.
+pub simd fn write_planes(cells: Cells, indexes: [u8; entry_count], edit planes: [u8]) {
+  match planes.size / 512 {
+    1 => write_n_planes<1>(cells, indexes, edit planes)
+    2 => write_n_planes<2>(cells, indexes, edit planes)
+    3 => write_n_planes<3>(cells, indexes, edit planes)
+    4 => write_n_planes<4>(cells, indexes, edit planes)
+    5 => write_n_planes<5>(cells, indexes, edit planes)
+    6 => write_n_planes<6>(cells, indexes, edit planes)
+    else => {}
+  }
+}
+
+inline fn write_n_planes<n>(cells: Cells, indexes: [u8; entry_count], edit planes: [u8]) {
+  table = copy indexes
+  for line in 0..line_count {
+    var index = [u8(0); 64]
+    for k in 0..64 { index[k] = table[shown_entry(cells[64 * line + k])] }
+    for bit in 0..n {
+      planes.store_le64(
+        512 * bit + 8 * line,
+        masks.bitmask_x64(k => index[k] & (u8(1) << bit) != 0),
+      )
+    }
+  }
+}
+
+// Returns the block type that each cell shows.
+pub simd fn shown_blocks(cells: Cells, types: [Block; entry_count]) -> [Block; chunk_cells] {
+  var low = [u8(0); 64], high = [u8(0); 64], blocks = [Block(0); chunk_cells]
+  for k in 0..64 { (low[k], high[k]) = (u8(types[k] & 255), u8(types[k] >> 8)) }
+  for line in 0..line_count {
+    var entry = [u8(0); 64], lows = [u8(0); 64], highs = [u8(0); 64]
+    for k in 0..64 { entry[k] = shown_entry(cells[64 * line + k]) & 63 }
+    for k in 0..64 { (lows[k], highs[k]) = (low[entry[k]], high[entry[k]]) }
+    for k in 0..64 {
+      blocks[64 * line + k] = Block(lows[k]) | (Block(highs[k]) << 8)
+    }
+  }
+
+  blocks
+}
