@@ -108,13 +108,15 @@ spec fn World.is_consistent(self) -> Bool {
 }
 
 spec fn World.is_consistent_in(self, at: ChunkPosition) -> Bool {
-  slot = @mine.chunks.get(at) else return true
-  match slot {
-    :uniform(block) => @mine.catalog.kind(block) != :secret
-    :mixed(chunk) => chunk.is_consistent(@mine.catalog) and every cell: Cell {
+  if @mine.chunks.uniform(at) is some(block) {
+    @mine.catalog.kind(block) != :secret and @mine.chunks.mixed(at) is none
+  } else if @mine.chunks.mixed(at) is some(chunk) {
+    chunk.is_consistent(@mine.catalog) and every cell: Cell {
       chunk.is_hidden(cell) == @is_hidden(at.position_of(cell))
         and (chunk.is_watched(cell) or not @is_near_secret(at.position_of(cell)))
     }
+  } else {
+    true
   }
 }
 

@@ -58,7 +58,7 @@ pub fn World.new(rock: Block, transparent: [Block], secret: [Block]) -> World fa
   World { mine: Mine.new(Catalog.new(rock, transparent, secret)) }
 }
 
-pub fn World.is_loaded(self, at: ChunkPosition) -> Bool { @mine.chunks.get(at) is not none }
+pub fn World.is_loaded(self, at: ChunkPosition) -> Bool { @mine.chunks.has(at) }
 
 // Returns what's really at a position, or none if it isn't loaded. Don't send this to a client.
 pub fn World.true_block(self, at: Position) -> Block? { @mine.true_block(at) }
@@ -77,20 +77,16 @@ pub fn World.shown_blocks(self, at: ChunkPosition) -> [Block; chunk_cells] fails
     every cell: Cell { result[cell] == @should_show(at.position_of(cell)) }
   }
 
-  match @mine.chunks.get(at) else fail :not_loaded(at) {
-    :uniform(block) => [block; chunk_cells]
-    :mixed(chunk) => chunk.shown_blocks()
-  }
+  if @mine.chunks.mixed(at) is some(chunk) { return chunk.shown_blocks() }
+  [@mine.chunks.uniform(at) else fail :not_loaded(at); chunk_cells]
 }
 
 // Returns the bytes that give a client this chunk.
 pub fn World.chunk_packet(self, at: ChunkPosition) -> List<u8> fails Refused {
   tested claim succeeds == @is_loaded(at)
 
-  match @mine.chunks.get(at) else fail :not_loaded(at) {
-    :uniform(block) => wire.start_chunk(at, [block])
-    :mixed(chunk) => chunk.packet(at)
-  }
+  if @mine.chunks.mixed(at) is some(chunk) { return chunk.packet(at) }
+  wire.start_chunk(at, [@mine.chunks.uniform(at) else fail :not_loaded(at)])
 }
 
 // Returns the bytes that give a client an update, or the part of one that concerns it.

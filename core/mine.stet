@@ -18,17 +18,13 @@ pub fn Mine.new(take catalog: Catalog) -> Mine {
 }
 
 pub inline fn Mine.true_block(self, at: Position) -> Block? {
-  match try @chunks.get(at.chunk()) {
-    :uniform(block) => block
-    :mixed(chunk) => chunk.true_block(at.cell())
-  }
+  chunk = @chunks.mixed(at.chunk()) else return @chunks.uniform(at.chunk())
+  chunk.true_block(at.cell())
 }
 
 pub inline fn Mine.shown_block(self, at: Position) -> Block? {
-  match try @chunks.get(at.chunk()) {
-    :uniform(block) => block
-    :mixed(chunk) => chunk.shown_block(at.cell())
-  }
+  chunk = @chunks.mixed(at.chunk()) else return @chunks.uniform(at.chunk())
+  chunk.shown_block(at.cell())
 }
 
 inline fn Mine.reveal_if_hidden(edit self, at: Position) -> Change? {

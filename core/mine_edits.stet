@@ -73,11 +73,11 @@ data Written { shown_before: Block, moves_secrets: Bool }
 // Changes a block, but not yet the look of any secret. Returns none if it isn't loaded.
 fn Mine.write(edit self, change: Change) -> Written? {
   (home, cell) = (change.at.chunk(), change.at.cell())
-  if try @chunks.get(home) is :uniform(block) {
+  if @chunks.uniform(home) is some(block) {
     if block == change.block { return Written { shown_before: block, moves_secrets: false } }
     var chunk = Chunk.filled(block, @catalog.rock)
     @watch_borders(home, edit chunk.value)
-    @chunks.put(home, :mixed(chunk))
+    @chunks.put_mixed(home, chunk)
   }
 
   edit chunk = try @chunks.mixed(home)

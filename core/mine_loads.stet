@@ -7,7 +7,7 @@ pub fn Mine.load(edit self, at: ChunkPosition, blocks: [Block]) -> List<Change> 
 
   kind = @catalog.kind(blocks[0])
   if kind != :secret and blocks[1..] == blocks[..chunk_cells - 1] {
-    @chunks.put(at, :uniform(blocks[0]))
+    @chunks.put_uniform(at, blocks[0])
     return if kind == :transparent { @reveal_around(at, Mask.full()) } else { [] }
   }
 
@@ -22,7 +22,7 @@ pub fn Mine.load(edit self, at: ChunkPosition, blocks: [Block]) -> List<Change> 
 
   chunk.disguise(secret, hidden, @catalog)
   @watch_borders(at, edit chunk.value)
-  @chunks.put(at, :mixed(chunk))
+  @chunks.put_mixed(at, chunk)
   @reveal_around(at, open)
 }
 
@@ -31,14 +31,14 @@ pub fn Mine.load(edit self, at: ChunkPosition, blocks: [Block]) -> List<Change> 
 fn Mine.watch_across(edit self, at: ChunkPosition, side: Side, secrets: Face) -> Mask {
   var open = Mask {}
   next = at.beside(side) else return open
-  edit slot = @chunks.get(next) else return open
-  match edit slot {
-    :uniform(block) => if @catalog.kind(block) == :transparent { open = Mask.full() }
-    :mixed(neighbor) => secrets.each(side, secret => {
+  if edit @chunks.mixed(next) is some(neighbor) {
+    secrets.each(side, secret => {
       cell = cell_across(secret, side)
       neighbor.watch(cell)
       open.set(cell, @catalog.kind(neighbor.true_block(cell)) == :transparent)
     })
+  } else if @chunks.uniform(next) is some(block) and @catalog.kind(block) == :transparent {
+    open = Mask.full()
   }
 
   open
