@@ -3,13 +3,28 @@ part of mine
 
 // Returns the update, or none if the position isn't loaded.
 pub simd fn Mine.set_block(edit self, at: Position, block: Block) -> List<Change>? {
-  if @catalog.kind(block) != :secret
-      and edit @chunks.mixed(at.chunk()) is some(chunk)
-      and chunk.set_quickly(at.cell(), block) is some(is_changed) {
-    return if is_changed { [Change { at, block }] } else { [] }
+  @prefetch_next(at)
+  if edit @chunks.mixed(at.chunk()) is some(chunk) {
+    chunk.prefetch_around(at.cell())
+    if @catalog.kind(block) != :secret and chunk.set_quickly(at.cell(), block) is some(is_changed) {
+      return if is_changed { [Change { at, block }] } else { [] }
+    }
   }
 
   @set_with_care(Change { at, block })
+}
+
+// A digger's next edit is usually beside this one, and other players' come first. That's time
+// enough to fetch it from memory.
+inline fn Mine.prefetch_next(self, at: Position) {
+  (x, y, z) = ((at.x +% 1) & 15, (at.y +% 1) & 15, (at.z +% 1) & 15)
+  if x < 2 { @prefetch(Position { ..at, x: at.x +% (1 - 2 * x) }) }
+  if y < 2 { @prefetch(Position { ..at, y: at.y +% (1 - 2 * y) }) }
+  if z < 2 { @prefetch(Position { ..at, z: at.z +% (1 - 2 * z) }) }
+}
+
+inline fn Mine.prefetch(self, at: Position) {
+  if @chunks.mixed(at.chunk()) is some(chunk) { chunk.prefetch(at.cell()) }
 }
 
 fn Mine.set_with_care(edit self, change: Change) -> List<Change>? {

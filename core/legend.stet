@@ -1,0 +1,75 @@
+// What the entries in a chunk's cells stand for. Every edit reads it, so it's one
+// record, whose fields stay together in memory.
+import masks
+import ./cells { Cells, Entry, entry_count, rock_entry, shown_entry, true_entry }
+import ./grid { Block }
+
+pub type Legend {
+  // The type of each entry. One that's free has rock.
+  pub readonly types: [Block; entry_count],
+
+  // Two sets of entries. Some cell shows each of the first, and no cell shows any but the second.
+  // A packet only has to search the cells for those in between.
+  surely_shown: u64,
+  maybe_shown: u64,
+}
+
+pub fn Legend.new(rock: Block) -> Legend {
+  Legend { types: [rock; entry_count], surely_shown: 0, maybe_shown: 1 << rock_entry }
+}
+
+pub inline fn Legend.rock(self) -> Block { @types[rock_entry] }
+
+// Starts to fetch the legend. The sets come just after the types.
+pub inline fn Legend.prefetch(self) {
+  for entry in [0, entry_count / 2, entry_count] { @types.prefetch(entry) }
+}
+
+// Returns the set of entries that have this type.
+pub inline fn Legend.entries_of(self, block: Block) -> u64 {
+  masks.bitmask_x64(entry => @types[entry] == block)
+}
+
+// Gives a type an entry that no cell has.
+pub inline fn Legend.assign(edit self, entry: Entry, block: Block) { @types[entry] = block }
+
+// Finds or makes a type's entry. Returns none if all of them are in use.
+pub inline fn Legend.entry_for(edit self, block: Block, all_cells: Cells) -> Entry? {
+  found = @entries_of(block)
+  if found != 0 { return masks.first_set_bit(found) }
+
+  var free = @entries_of(@rock()) & ~1
+  if free == 0 { free = ~cells.entries_in_use(all_cells) & ~1 }
+  if free == 0 { return none }
+  entry = masks.first_set_bit(free)
+  @assign(entry, block)
+  entry
+}
+
+// Records that some cell shows each of these entries.
+pub inline fn Legend.note_shown(edit self, entries: u64) {
+  @surely_shown |= entries
+  @maybe_shown |= entries
+}
+
+// Records that a cell which showed one entry now shows another.
+pub inline fn Legend.note_change(edit self, before: Entry, after: Entry) {
+  @surely_shown &= ~(u64(1) << before)
+  @note_shown(u64(1) << after)
+}
+
+// Returns the set of entries that some cell shows.
+pub inline fn Legend.shown(self, all_cells: Cells) -> u64 {
+  @surely_shown | cells.shown_among(all_cells, @maybe_shown & ~@surely_shown)
+}
+
+// Whether each cell has the first entry of its type, and the two sets are as they should be.
+pub spec fn Legend.agrees_with(self, all_cells: Cells) -> Bool {
+  (every cell in all_cells {
+    @types.find(@types[true_entry(cell)]) == Int(true_entry(cell))
+      and has_bit(@maybe_shown, shown_entry(cell))
+  })
+    and every entry: Entry {
+      not has_bit(@surely_shown, entry) or all_cells.any(cell => shown_entry(cell) == entry)
+    }
+}
