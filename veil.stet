@@ -150,9 +150,7 @@ pub fn World.set_blocks(edit self, edits: [Change]) -> List<Change> fails Refuse
 
   tested claim if succeeds { result.size <= 7 * edits.size }
 
-  if edits.first_where(change => not @is_loaded(change.at.chunk())) is some(stray) {
-    fail :not_loaded(stray.at.chunk())
-  }
-
-  @mine.set_blocks(edits)
+  if @mine.set_blocks(edits) is some(update) { return update }
+  stray = edits.first_where(change => not @is_loaded(change.at.chunk())) else never
+  fail :not_loaded(stray.at.chunk())
 }

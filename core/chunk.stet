@@ -10,8 +10,8 @@ import ./mask { Face, Mask }
 import ./wire
 
 pub type Chunk {
-  legend: Legend,
-  cells: Cells,
+  pub readonly legend: Legend,
+  pub readonly cells: Cells,
 
   // The cells of each face that may be secrets.
   secret_faces: [Face; 6] = [Face {}; 6],

@@ -6,6 +6,7 @@ import ./catalog { Catalog }
 import ./chunk { Chunk, Scratch }
 import ./grid { Block, Change, ChunkPosition, Position, Side, cell_across, chunk_cells, sort_key }
 import ./mask { Face, Mask }
+import ./order { Bounds }
 
 pub type Mine {
   pub readonly catalog: Catalog,

@@ -43,22 +43,28 @@ fn Mine.set_with_care(edit self, change: Change) -> List<Change>? {
   update
 }
 
-// Makes some edits to loaded chunks, and returns the update.
-pub simd fn Mine.set_blocks(edit self, edits: [Change]) -> List<Change> {
-  var ordered = edits.reversed().sorted_by(change => sort_key(change.at))
-  ordered.dedup_by(change => change.at)
+// Returns the update, or none if an edit isn't loaded, and then changes nothing.
+pub simd fn Mine.set_blocks(edit self, edits: [Change]) -> List<Change>? {
+  bounds = Bounds.of(edits) else return []
+  if not @prefetch_box(bounds, edits.size) {
+    for change in edits {
+      if not @chunks.has(change.at.chunk()) { return none }
+      @prefetch(change.at)
+    }
+  }
 
   // Only a difference is sent. To echo every edit would give away where a secret was buried.
-  var update = List<Change>(), unsettled = List<(Change, Written)>()
-  update.reserve(ordered.size + 16)
-  for change in ordered {
+  var update = order.last_edits(edits, bounds), size = 0, unsettled = List<(Change, Written)>()
+  for i in 0..update.size {
+    change = update[i]
+    update[size] = change
     is_secret = @catalog.kind(change.block) == :secret
     if not is_secret
         and edit @chunks.mixed(change.at.chunk()) is some(chunk)
         and chunk.set_quickly(change.at.cell(), change.block) is some(is_changed) {
-      if is_changed { update.push(change) }
+      size += Int(is_changed)
     } else if @write(change) is some(written) {
-      if not is_secret and change.block != written.shown_before { update.push(change) }
+      size += Int(not is_secret and change.block != written.shown_before)
       if is_secret or written.moves_secrets { unsettled.push((change, written)) }
     }
   }
@@ -78,9 +84,37 @@ pub simd fn Mine.set_blocks(edit self, edits: [Change]) -> List<Change> {
     }
   }
 
-  update.append(secrets)
-  update.sort_by(change => sort_key(change.at))
+  update.truncate(size)
+  order.merge(edit update, secrets)
   update
+}
+
+// Starts to fetch a box that some edits mostly fill, as a blast does. Returns false if they're too
+// few for that, or if it isn't all loaded.
+inline fn Mine.prefetch_box(self, bounds: Bounds, edit_count: Int) -> Bool {
+  Bounds { low, high } = bounds
+  (first, last) = (low.chunk(), high.chunk())
+  lines =
+    i128(last.x - first.x + 1) * ((high.z >> 2) - (low.z >> 2) + 1) * (Int(high.y) - low.y + 1)
+  if lines > edit_count { return false }
+
+  for y in first.y..=last.y {
+    for z in first.z..=last.z {
+      for x in first.x..=last.x {
+        at = ChunkPosition { x, y, z }
+        if not @chunks.has(at) { return false }
+        chunk = @chunks.mixed(at) else continue
+        chunk.legend.prefetch()
+        for layer in max(Int(low.y) - 16 * y, 0)..=min(Int(high.y) - 16 * y, 15) {
+          for line in max(Int(low.z) - 16 * z, 0) / 4..=min(Int(high.z) - 16 * z, 15) / 4 {
+            chunk.cells.prefetch(256 * layer + 64 * line + 32)
+          }
+        }
+      }
+    }
+  }
+
+  true
 }
 
 data Written { shown_before: Block, moves_secrets: Bool }
