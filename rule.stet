@@ -104,7 +104,7 @@ pub spec fn World.is_one_chunk_more(self, added: ChunkPosition, without: World) 
 
 // Whether all that the chunks keep, besides their true blocks, agrees with the rule.
 spec fn World.is_consistent(self) -> Bool {
-  @mine.scratch.is_clear() and every at: ChunkPosition { @is_consistent_in(at) }
+  every at: ChunkPosition { @is_consistent_in(at) }
 }
 
 spec fn World.is_consistent_in(self, at: ChunkPosition) -> Bool {

@@ -21,13 +21,6 @@ pub type Chunk {
   overflow: Box<[Block; chunk_cells]>? = none,
 }
 
-// Scratch space with a byte for every block type. It's all zeros between loads.
-pub type Scratch { entries: Box<[u8; 1 << 16]> = Box.of([0; 1 << 16]) }
-
-pub fn Scratch.new() -> Scratch { Scratch {} }
-
-pub spec fn Scratch.is_clear(self) -> Bool { @entries.all(entry => entry == 0) }
-
 // Returns a chunk of one type that isn't a secret, with no cell watched.
 pub fn Chunk.filled(block: Block, rock: Block) -> Box<Chunk> {
   var chunk = Box.of(Chunk { legend: Legend.new(rock), cells: [0; chunk_cells] })
@@ -41,39 +34,64 @@ pub fn Chunk.filled(block: Block, rock: Block) -> Box<Chunk> {
 }
 
 // Returns a chunk that has no flags yet.
-pub fn Chunk.new(blocks: [Block], rock: Block, edit scratch: Scratch) -> Box<Chunk> {
+pub fn Chunk.new(blocks: [Block], rock: Block) -> Box<Chunk> {
   require blocks.size == chunk_cells
 
   var chunk = Chunk.filled(rock, rock)
-  if not chunk.number(blocks, edit scratch.entries.value) {
-    chunk.overflow = Box.of([Block(0); chunk_cells])
-    if edit chunk.overflow is some(overflow) { overflow.value.copy_from(blocks) }
+  if not chunk.number(blocks) {
+    var overflow = Box.of([Block(0); chunk_cells])
+    overflow.value.copy_from(blocks)
+    chunk.overflow = overflow
   }
 
-  for block in chunk.legend.types { scratch.entries[block] = 0 }
   chunk
 }
 
+// A new chunk's blocks are seldom in the cache, so they're fetched this many layers ahead.
+pub const layers_ahead = 5
+
+pub inline fn prefetch_layer(blocks: [Block], layer: Int) {
+  for line in 0..8 { blocks.prefetch(256 * layer + 32 * line) }
+}
+
 // Gives each type an entry, and each cell its type's. Returns false if there are too many.
-fn Chunk.number(edit self, blocks: [Block], edit entries: [u8; 1 << 16]) -> Bool {
+simd fn Chunk.number(edit self, blocks: [Block]) -> Bool {
   require blocks.size == chunk_cells
 
-  // The flag tells entry 0 from a type that hasn't been seen.
-  entries[@legend.rock()] = watched_flag
+  // A layer stays in registers while it's compared with each type in turn.
   var count = 1
-  for group in 0..chunk_cells / 8 {
-    for k in 0..8 {
-      block = blocks[8 * group + k]
-      var entry = entries[block]
-      if entry == 0 {
-        if count == entry_count { return false }
-        @legend.assign(count, block)
-        entry = u8(count) | watched_flag
-        entries[block] = entry
-        count += 1
+  for layer in 0..16 {
+    start = 256 * layer
+    prefetch_layer(blocks, layer + layers_ahead)
+    var rows = [[Block(0); 32]; 8], entries = [[u16(entry_count); 32]; 8], entry = 0
+    for row in 0..8 {
+      for k in 0..32 { rows[row][k] = blocks[start + 32 * row + k] }
+    }
+
+    loop {
+      block = @legend.types[entry]
+      for row in 0..8 {
+        for k in 0..32 {
+          entries[row][k] = if rows[row][k] == block { u16(entry) } else { entries[row][k] }
+        }
       }
 
-      @cells[8 * group + k] = entry
+      entry += 1
+      if entry < count { continue }
+      var unknown = 256
+      for row in reverse 0..8 {
+        bits = masks.bitmask_x32(k => entries[row][k] == entry_count)
+        unknown = if bits != 0 { 32 * row + bits.trailing_zeros() } else { unknown }
+      }
+
+      if unknown == 256 { break }
+      if count == entry_count { return false }
+      @legend.assign(count, blocks[start + unknown])
+      count += 1
+    }
+
+    for row in 0..8 {
+      for k in 0..32 { @cells[start + 32 * row + k] = u8.wrap(entries[row][k]) }
     }
   }
 
@@ -98,14 +116,7 @@ pub fn Chunk.disguise(edit self, secret: Mask, hidden: Mask, kinds: Catalog) {
   }
 
   cells.set_flags(edit @cells, hidden, secret.with_touching())
-  var shown = u64(0), exposed = copy secret
-  for entry, block in @legend.types {
-    shown |= u64(Int(block != kinds.rock and kinds.kind(block) != :secret)) << entry
-  }
-
-  exposed.remove_all(hidden)
-  for cell in exposed.cells() { shown |= u64(1) << true_entry(@cells[cell]) }
-  @legend.note_shown(shown)
+  @legend.find_shown(@cells, kinds)
 }
 
 pub inline fn Chunk.true_block(self, cell: Cell) -> Block {
@@ -128,6 +139,12 @@ pub inline fn Chunk.secrets_on(self, side: Side) -> Face { @secret_faces[Int(sid
 pub inline fn Chunk.prefetch(self, cell: Cell) {
   @legend.prefetch()
   @cells.prefetch(cell)
+}
+
+// Starts to fetch all that's read of a neighbor before its cells.
+pub inline fn Chunk.prefetch_face(self, side: Side) {
+  @legend.prefetch()
+  @secret_faces.prefetch(Int(side))
 }
 
 // Starts to fetch the lines beside a cell's.
@@ -202,6 +219,8 @@ pub simd fn Chunk.shown_blocks(self) -> [Block; chunk_cells] {
 
 // Returns the chunk's packet, with a palette of just the types that it shows now.
 pub simd fn Chunk.packet(self, at: ChunkPosition) -> List<u8> {
+  @legend.prefetch()
+  for line in 0..24 { @cells.prefetch(64 * line) }
   if @overflow is not none { return wire.encode_chunk(at, @shown_blocks()) }
 
   shown = @legend.shown(@cells)

@@ -1,6 +1,7 @@
 // What the entries in a chunk's cells stand for. Every edit reads it, so it's one
 // record, whose fields stay together in memory.
 import masks
+import ./catalog { Catalog }
 import ./cells { Cells, Entry, entry_count, rock_entry, shown_entry, true_entry }
 import ./grid { Block }
 
@@ -50,6 +51,18 @@ pub inline fn Legend.entry_for(edit self, block: Block, all_cells: Cells) -> Ent
 pub inline fn Legend.note_shown(edit self, entries: u64) {
   @surely_shown |= entries
   @maybe_shown |= entries
+}
+
+// Works out which entries a new chunk shows. Each of its types is in some cell, but for the rock.
+pub fn Legend.find_shown(edit self, all_cells: Cells, kinds: Catalog) {
+  for entry, block in @types {
+    is_used = block != @rock()
+    @maybe_shown |= u64(Int(is_used)) << entry
+    @surely_shown |= u64(Int(is_used & (kinds.kind(block) != :secret))) << entry
+  }
+
+  @surely_shown = @shown(all_cells)
+  @maybe_shown = @surely_shown
 }
 
 // Records that a cell which showed one entry now shows another.

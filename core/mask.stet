@@ -42,43 +42,6 @@ pub fn Mask.set(edit self, cell: Cell, is_member: Bool) {
   row = if is_member { row | bit } else { row & ~bit }
 }
 
-pub simd fn Mask.is_empty(self) -> Bool {
-  claim if result {
-    every cell: Cell { not @has(cell) }
-  }
-
-  var union = u16(0)
-  for row in @rows { union |= row }
-  union == 0
-}
-
-// Returns the cells in ascending order.
-pub fn Mask.cells(self) -> List<Cell> {
-  claim every cell: Cell { result.has(cell) == @has(cell) }
-
-  var cells = List<Cell>()
-  if @is_empty() { return cells }
-
-  for number, row in @rows {
-    var left = u64(row)
-    spec var from = 0
-    while left != 0 {
-      invariant 0 <= from <= 16
-      invariant every k in 0..64 { has_bit(left, k) == (k >= from and has_bit(row, k)) }
-      invariant every cell: Cell {
-        cells.has(cell) == (cell < 16 * number + from and @has(cell))
-      }
-
-      x = masks.first_set_bit(left)
-      cells.push(16 * number + x)
-      left = masks.clear_first_set_bit(left)
-      spec from = x + 1
-    }
-  }
-
-  cells
-}
-
 // Removes the cells that share a face with one of `open`, which are cells of the same chunk.
 pub simd fn Mask.remove_touching(edit self, open: Mask) {
   claim every cell: Cell {
@@ -117,12 +80,6 @@ pub simd fn Mask.remove_touching_across(edit self, side: Side, open: Mask) {
     :down => for z in 0..16 { @rows[z] &= ~open.rows[240 + z] }
     :up => for z in 0..16 { @rows[240 + z] &= ~open.rows[z] }
   }
-}
-
-pub simd fn Mask.remove_all(edit self, other: Mask) {
-  claim every cell: Cell { @has(cell) == ((old self).has(cell) and not other.has(cell)) }
-
-  for row in 0..row_count { @rows[row] &= ~other.rows[row] }
 }
 
 // Returns these cells and all that share a face with one.

@@ -22,12 +22,24 @@ fn all_but_beside(chunk: ChunkPosition, cell: Cell) -> Mask {
 }
 
 test "a mask holds the cells that were added and not removed" (added: [Cell], removed: [Cell]) {
-  var mask = mask_of(added), expected = added.filter(cell => not removed.has(cell)).sorted()
-  mask.remove_all(mask_of(removed))
-  expected.dedup()
+  var mask = mask_of(added)
+  for cell in removed { mask.set(cell, false) }
+  expect mask == Mask.of(cell => added.has(cell) and not removed.has(cell))
+  expect (added + removed).all(cell => mask.has(cell) == not removed.has(cell))
+}
 
-  expect mask.cells() == expected and mask.is_empty() == expected.is_empty()
-  expect (added + removed).all(cell => mask.has(cell) == expected.has(cell))
+test "a face has a mask's cells on that side, in order" (cells: [Cell], side: Side) {
+  // Few cells are on a face by chance, so each is moved to both of that axis too.
+  axis = 15 << side.shift
+  moved = cells.flat_map(cell => [Cell(cell), Cell(cell | axis), Cell(cell & ~axis)])
+  all: List<Cell> = Set.of(moved).keys().map(cell => Cell(cell))
+  var face = Face {}, visited = List<Cell>()
+  for cell in all { face.add_if_on(side, cell) }
+  face.each(side, cell => visited.push(cell))
+
+  expect face == mask_of(all).face(side)
+  expect visited
+    == all.filter(cell => origin.position_of(cell).beside(side)?.chunk() != origin).sorted()
 }
 
 test "each open cell touches just its neighbors in the same chunk" {

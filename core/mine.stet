@@ -3,20 +3,14 @@ part mine_loads, mine_edits
 
 import ./atlas { Atlas }
 import ./catalog { Catalog }
-import ./chunk { Chunk, Scratch }
+import ./chunk { Chunk, layers_ahead, prefetch_layer }
 import ./grid { Block, Change, ChunkPosition, Position, Side, cell_across, chunk_cells, sort_key }
 import ./mask { Face, Mask }
 import ./order { Bounds }
 
-pub type Mine {
-  pub readonly catalog: Catalog,
-  pub readonly chunks: Atlas,
-  pub readonly scratch: Scratch,
-}
+pub type Mine { pub readonly catalog: Catalog, pub readonly chunks: Atlas }
 
-pub fn Mine.new(take catalog: Catalog) -> Mine {
-  Mine { catalog, chunks: Atlas.new(), scratch: Scratch.new() }
-}
+pub fn Mine.new(take catalog: Catalog) -> Mine { Mine { catalog, chunks: Atlas.new() } }
 
 pub inline fn Mine.true_block(self, at: Position) -> Block? {
   chunk = @chunks.mixed(at.chunk()) else return @chunks.uniform(at.chunk())

@@ -5,15 +5,22 @@ part of mine
 pub fn Mine.load(edit self, at: ChunkPosition, blocks: [Block]) -> List<Change> {
   require blocks.size == chunk_cells
 
+  @prefetch_neighbors(at)
+  for layer in 0..layers_ahead { prefetch_layer(blocks, layer) }
   kind = @catalog.kind(blocks[0])
   if kind != :secret and blocks[1..] == blocks[..chunk_cells - 1] {
     @chunks.put_uniform(at, blocks[0])
     return if kind == :transparent { @reveal_around(at, Mask.full()) } else { [] }
   }
 
-  var chunk = Chunk.new(blocks, @catalog.rock, edit @scratch)
+  var chunk = Chunk.new(blocks, @catalog.rock)
   open = chunk.cells_of(:transparent, @catalog)
   secret = chunk.cells_of(:secret, @catalog)
+  for side in Side.all {
+    neighbor = @chunks.mixed(at.beside(side) else continue) else continue
+    secret.face(side).each(side, cell => neighbor.cells.prefetch(cell_across(cell, side)))
+  }
+
   var hidden = copy secret
   hidden.remove_touching(open)
   for side in Side.all {
@@ -24,6 +31,14 @@ pub fn Mine.load(edit self, at: ChunkPosition, blocks: [Block]) -> List<Change> 
   @watch_borders(at, edit chunk.value)
   @chunks.put_mixed(at, chunk)
   @reveal_around(at, open)
+}
+
+// The neighbors are seldom in the cache, so this starts to fetch all six at once.
+fn Mine.prefetch_neighbors(self, at: ChunkPosition) {
+  for side in Side.all {
+    neighbor = @chunks.mixed(at.beside(side) else continue) else continue
+    neighbor.prefetch_face(side.opposite())
+  }
 }
 
 // Has the chunk on one side of `at` watch the cells that touch these secrets. Returns a mask of its
@@ -75,6 +90,7 @@ fn Mine.reveal_around(edit self, at: ChunkPosition, open: Mask) -> List<Change> 
 
 // Removes a chunk, and returns the rock that now stands in for the secrets that only it exposed.
 pub fn Mine.unload(edit self, at: ChunkPosition) -> List<Change> {
+  @prefetch_neighbors(at)
   @chunks.remove(at)
 
   var exposed = List<Position>()
