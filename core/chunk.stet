@@ -165,7 +165,7 @@ pub inline fn Chunk.set_quickly(edit self, cell: Cell, block: Block) -> Bool? {
 }
 
 // Makes any edit. A new secret starts out hidden, and it's up to the caller to watch its neighbors.
-pub simd fn Chunk.set(edit self, cell: Cell, block: Block, is_secret: Bool) {
+pub inline fn Chunk.set(edit self, cell: Cell, block: Block, is_secret: Bool) {
   entry = @entry_for(block)
   if edit @overflow is some(blocks) { blocks[cell] = block }
 

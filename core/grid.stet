@@ -51,7 +51,7 @@ pub fn Position.chunk(self) -> ChunkPosition {
 pub fn Position.cell(self) -> Cell { cell_at(@x & 15, @y & 15, @z & 15) }
 
 // Returns none past the edge of the world, which doesn't wrap around.
-pub fn Position.beside(self, side: Side) -> Position? {
+pub inline fn Position.beside(self, side: Side) -> Position? {
   Position {
     x: try @x.checked_add(side.x),
     y: try @y.checked_add(side.y),
@@ -79,7 +79,7 @@ pub fn ChunkPosition.beside(self, side: Side) -> ChunkPosition? {
 }
 
 // Whether a step to this side leaves the chunk.
-pub fn is_on_face(cell: Cell, side: Side) -> Bool {
+pub inline fn is_on_face(cell: Cell, side: Side) -> Bool {
   match side {
     :down => cell < 256
     :north => cell / 16 % 16 == 0
@@ -94,7 +94,7 @@ pub fn is_on_face(cell: Cell, side: Side) -> Bool {
 pub fn cell_across(cell: Cell, side: Side) -> Cell { cell ^ (15 << side.shift) }
 
 // The cell that a step leads to, which is in the next chunk if the step starts on that face.
-pub spec fn cell_beside(cell: Cell, side: Side) -> Cell {
+pub inline fn cell_beside(cell: Cell, side: Side) -> Cell {
   steps = if is_on_face(cell, side) { -15 } else { 1 }
   match side {
     :down => cell - 256 * steps

@@ -27,17 +27,20 @@ inline fn Mine.prefetch(self, at: Position) {
   if @chunks.mixed(at.chunk()) is some(chunk) { chunk.prefetch(at.cell()) }
 }
 
-fn Mine.set_with_care(edit self, change: Change) -> List<Change>? {
-  Change { at, block } = change
+simd fn Mine.set_with_care(edit self, change: Change) -> List<Change>? {
   written = try @write(change)
-  var shown = block
-  if @catalog.kind(block) == :secret { shown = @settle_new_secret(at, block) }
+  var own = change, update = List<Change>()
+  if @catalog.kind(change.block) == :secret { own.block = @settle_new_secret(change) }
 
-  var update = List<Change>()
   update.reserve(4)
-  for side in Side.all {
-    if side == :east and shown != written.shown_before { update.push(Change { at, block: shown }) }
-    if written.moves_secrets and @settle_beside(change, side) is some(next) { update.push(next) }
+  if written.moves_secrets { @settle_around(change, edit update) }
+  if own.block != written.shown_before {
+    update.push(own)
+    var last = update.size - 1
+    while last > 0 and sort_key(own.at) < sort_key(update[last - 1].at) {
+      update.swap(last - 1, last)
+      last -= 1
+    }
   }
 
   update
@@ -73,15 +76,12 @@ pub simd fn Mine.set_blocks(edit self, edits: [Change]) -> List<Change>? {
   var secrets = List<Change>()
   for (change, written) in unsettled {
     if @catalog.kind(change.block) != :secret { continue }
-    block = @settle_new_secret(change.at, change.block)
+    block = @settle_new_secret(change)
     if block != written.shown_before { secrets.push(Change { at: change.at, block }) }
   }
 
   for (change, written) in unsettled {
-    if not written.moves_secrets { continue }
-    for side in Side.all {
-      if @settle_beside(change, side) is some(next) { secrets.push(next) }
-    }
+    if written.moves_secrets { @settle_around(change, edit secrets) }
   }
 
   update.truncate(size)
@@ -120,41 +120,66 @@ inline fn Mine.prefetch_box(self, bounds: Bounds, edit_count: Int) -> Bool {
 data Written { shown_before: Block, moves_secrets: Bool }
 
 // Changes a block, but not yet the look of any secret. Returns none if it isn't loaded.
-fn Mine.write(edit self, change: Change) -> Written? {
+inline fn Mine.write(edit self, change: Change) -> Written? {
   (home, cell) = (change.at.chunk(), change.at.cell())
-  if @chunks.uniform(home) is some(block) {
+  if @chunks.mixed(home) is none {
+    block = try @chunks.uniform(home)
     if block == change.block { return Written { shown_before: block, moves_secrets: false } }
-    var chunk = Chunk.filled(block, @catalog.rock)
-    @watch_borders(home, edit chunk.value)
-    @chunks.put_mixed(home, chunk)
+    @give_cells(home, block)
   }
 
   edit chunk = try @chunks.mixed(home)
   (shown_before, kind) = (chunk.shown_block(cell), @catalog.kind(change.block))
   was_open = @catalog.kind(shown_before) == :transparent
-  moves_secrets = chunk.is_watched(cell) and was_open != (kind == :transparent)
+  moves_secrets = chunk.is_watched(cell) & (was_open != (kind == :transparent))
   chunk.set(cell, change.block, kind == :secret)
   Written { shown_before, moves_secrets }
 }
 
+fn Mine.give_cells(edit self, at: ChunkPosition, block: Block) {
+  var chunk = Chunk.filled(block, @catalog.rock)
+  @watch_borders(at, edit chunk.value)
+  @chunks.put_mixed(at, chunk)
+}
+
 // Watches the cells around a secret that was just placed, and returns how it looks.
-fn Mine.settle_new_secret(edit self, at: Position, secret: Block) -> Block {
+fn Mine.settle_new_secret(edit self, secret: Change) -> Block {
+  at = secret.at
   for side in Side.all {
     next = at.beside(side) else continue
     if edit @chunks.mixed(next.chunk()) is some(chunk) { chunk.watch(next.cell()) }
   }
 
-  if not @touches_open(at) { return @catalog.rock }
-  _ = @reveal_if_hidden(at)
-  secret
+  if @chunks.mixed(at.chunk()) is some(home) and @touches_open(home, at) {
+    _ = @reveal(at)
+    secret.block
+  } else {
+    @catalog.rock
+  }
 }
 
-// Updates the look of a secret on one side of a block that has just opened or closed.
-inline fn Mine.settle_beside(edit self, change: Change, side: Side) -> Change? {
-  next = try change.at.beside(side)
-  if @catalog.kind(change.block) == :transparent {
-    @reveal_if_hidden(next)
+// Updates the secrets around a block that has opened or closed, and adds their changes in order.
+inline fn Mine.settle_around(edit self, change: Change, edit update: List<Change>) {
+  at = change.at
+  home = @chunks.mixed(at.chunk()) else return
+  is_open = @catalog.kind(change.block) == :transparent
+  var sides = if is_open {
+    @sides_where(home, at, (chunk, cell) => chunk.is_hidden(cell), _ => false)
   } else {
-    @hide_if_covered(next)
+    @sides_where(
+      home,
+      at,
+      (chunk, cell) => @catalog.kind(chunk.shown_block(cell)) == :secret,
+      _ => false,
+    )
+  }
+
+  while sides != 0 {
+    side = Side.all[masks.first_set_bit(sides)]
+    sides = masks.clear_first_set_bit(sides)
+    next = at.beside(side) else continue
+    if (if is_open { @reveal(next) } else { @hide_if_covered(next) }) is some(look) {
+      update.push(look)
+    }
   }
 }
