@@ -10,6 +10,9 @@ import ./palette
 const chunk_tag = 1
 const update_tag = 2
 
+// An update's first position is relative to this.
+const origin = Position { x: 0, y: 0, z: 0 }
+
 // A plane has one bit of each cell's palette index.
 pub const plane_size = chunk_cells / 8
 
@@ -67,18 +70,69 @@ simd fn plane_of(indexes: [u16; chunk_cells], bit: u16) -> [u8; plane_size] {
   plane
 }
 
-pub fn encode_update(changes: [Change]) -> List<u8> {
-  var packet: List<u8> = [update_tag], last = Position { x: 0, y: 0, z: 0 }
+pub inline fn encode_update(changes: [Change]) -> List<u8> {
+  // A dig's packet is built in one go.
+  if changes is [only] and short_change(step_to(only, origin)) is some(short) {
+    var packet = List.filled(10, u8(0))
+    packet.store_le16(0, update_tag | (1 << 8))
+    packet.store_le64(2, short.bytes)
+    packet.truncate(2 + short.size)
+    packet
+  } else {
+    encode_any_update(changes)
+  }
+}
+
+fn encode_any_update(changes: [Change]) -> List<u8> {
+  // Most changes are near the one before, and take four bytes.
+  var packet = List<u8>(), last = origin
+  packet.reserve(16 + 5 * changes.size)
+  packet.push(update_tag)
   leb128.put(edit packet, u64(changes.size))
   for change in changes {
-    leb128.put_zigzag(edit packet, Int(change.at.x) - last.x)
-    leb128.put_zigzag(edit packet, Int(change.at.y) - last.y)
-    leb128.put_zigzag(edit packet, Int(change.at.z) - last.z)
-    leb128.put(edit packet, change.block)
+    step = step_to(change, last)
     last = change.at
+    if (step.x | step.y | step.z | step.block) < 128 {
+      packet.put_le32(u32(step.x | (step.y << 8) | (step.z << 16) | (step.block << 24)))
+    } else if short_change(step) is some(short) {
+      end = packet.size + short.size
+      packet.put_le64(short.bytes)
+      packet.truncate(end)
+    } else {
+      for number in [step.x, step.y, step.z, step.block] { leb128.put(edit packet, number) }
+    }
   }
 
   packet
+}
+
+// The four numbers that stand for a change.
+data Step { x: u64, y: u64, z: u64, block: u64 }
+
+inline fn step_to(change: Change, last: Position) -> Step {
+  Step {
+    x: leb128.zigzag(Int(change.at.x) - last.x),
+    y: leb128.zigzag(Int(change.at.y) - last.y),
+    z: leb128.zigzag(Int(change.at.z) - last.z),
+    block: change.block,
+  }
+}
+
+// Up to eight bytes of a packet, with the first in the lowest bits.
+data Short { bytes: u64, size: Int } where 0 <= size <= 8
+
+// Encodes a change with no branch on its numbers' lengths, unless one needs more than two bytes.
+inline fn short_change(step: Step) -> Short? {
+  if (step.x | step.y | step.z | step.block) >= 1 << 14 { return none }
+
+  var bytes = u64(0), size = 0
+  for number in [step.x, step.y, step.z, step.block] {
+    is_long = u64(Int(number >= 128))
+    bytes |= (number + (number & 0x3f80) + 128 * is_long) << (8 * size)
+    size += 1 + Int(is_long)
+  }
+
+  Short { bytes, size }
 }
 
 // Reads one whole packet.
@@ -139,7 +193,7 @@ simd fn add_plane(plane: [u8], bit: u16, edit indexes: [u16; chunk_cells]) {
 
 fn read_update(edit input: Cursor) -> Packet {
   // Nothing is reserved for the count, which may be a lie.
-  var changes = List<Change>(), at = Position { x: 0, y: 0, z: 0 }
+  var changes = List<Change>(), at = origin
   for _ in 0..input.varint_size() {
     at = Position {
       x: read_coordinate(edit input, at.x),
