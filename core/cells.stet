@@ -28,16 +28,17 @@ pub inline fn shown_entry(cell: u8) -> u8 {
   if cell & hidden_flag != 0 { 0 } else { cell & 63 }
 }
 
-// Returns the cells whose entries have a mark other than 0.
-pub simd fn marked(cells: Cells, marks: [u8; entry_count]) -> Mask {
-  var mask = Mask {}
+// Returns the cells whose entries have one mark, and those whose entries have another.
+pub simd fn marked(cells: Cells, marks: [u8; entry_count], first: u8, second: u8) -> (Mask, Mask) {
+  var firsts = Mask {}, seconds = Mask {}
   for line in 0..line_count {
     var found = [u8(0); 64]
     for k in 0..64 { found[k] = marks[true_entry(cells[64 * line + k])] }
-    mask.set_line(line, masks.bitmask_x64(k => found[k] != 0))
+    firsts.set_line(line, masks.bitmask_x64(k => found[k] == first))
+    seconds.set_line(line, masks.bitmask_x64(k => found[k] == second))
   }
 
-  mask
+  (firsts, seconds)
 }
 
 // Gives the cells of each mask its flag, and takes it from the others.

@@ -1,6 +1,6 @@
 // A chunk's true blocks, with a flag on each secret that's hidden.
 import masks
-import ./catalog { Catalog }
+import ./catalog { Catalog, Kind }
 import ./cells {
   Cells, Entry, entry_count, hidden_flag, rock_entry, shown_entry, true_entry, watched_flag,
 }
@@ -98,18 +98,23 @@ simd fn Chunk.number(edit self, blocks: [Block]) -> Bool {
   true
 }
 
-// Returns a mask of the cells whose blocks are of some kind.
-pub fn Chunk.cells_of(self, kind: catalog.Kind, kinds: Catalog) -> Mask {
-  if @overflow is some(blocks) { return Mask.of(cell => kinds.kind(blocks[cell]) == kind) }
+// Returns masks of the cells that are transparent, and of those that are secrets.
+pub simd fn Chunk.open_and_secret(self, catalog: Catalog) -> (Mask, Mask) {
+  @prefetch_start()
+  if @overflow is some(blocks) {
+    var kinds = [Kind.ordinary; chunk_cells]
+    for cell in 0..chunk_cells { kinds[cell] = catalog.kind(blocks[cell]) }
+    return (Mask.of(cell => kinds[cell] == :transparent), Mask.of(cell => kinds[cell] == :secret))
+  }
 
-  var marks = [u8(0); entry_count]
-  for entry, block in @legend.types { marks[entry] = u8(Int(kinds.kind(block) == kind)) }
-  cells.marked(@cells, marks)
+  var kinds = [u8(0); entry_count]
+  for entry, block in @legend.types { kinds[entry] = u8(Int(catalog.kind(block))) }
+  cells.marked(@cells, kinds, u8(Int(Kind.transparent)), u8(Int(Kind.secret)))
 }
 
 // Sets a new chunk's flags, apart from those that are for its neighbors' secrets.
-pub fn Chunk.disguise(edit self, secret: Mask, hidden: Mask, kinds: Catalog) {
-  for side in Side.all { @secret_faces[Int(side)] = secret.face(side) }
+pub fn Chunk.disguise(edit self, secret: Mask, faces: [Face; 6], hidden: Mask, kinds: Catalog) {
+  @secret_faces = faces
   if @overflow is not none {
     cells.set_flags(edit @cells, hidden, Mask.full())
     return
@@ -145,6 +150,12 @@ pub inline fn Chunk.prefetch(self, cell: Cell) {
 pub inline fn Chunk.prefetch_face(self, side: Side) {
   @legend.prefetch()
   @secret_faces.prefetch(Int(side))
+}
+
+// Starts a pass over the cells. More prefetches than this would be dropped.
+inline fn Chunk.prefetch_start(self) {
+  @legend.prefetch()
+  for line in 0..24 { @cells.prefetch(64 * line) }
 }
 
 // Starts to fetch the lines beside a cell's.
@@ -219,8 +230,7 @@ pub simd fn Chunk.shown_blocks(self) -> [Block; chunk_cells] {
 
 // Returns the chunk's packet, with a palette of just the types that it shows now.
 pub simd fn Chunk.packet(self, at: ChunkPosition) -> List<u8> {
-  @legend.prefetch()
-  for line in 0..24 { @cells.prefetch(64 * line) }
+  @prefetch_start()
   if @overflow is not none { return wire.encode_chunk(at, @shown_blocks()) }
 
   shown = @legend.shown(@cells)

@@ -93,7 +93,12 @@ pub simd fn Mask.with_touching(self) -> Mask {
 // A set of the 256 cells on one face of a chunk, in the order of their numbers.
 pub data Face { words: [u64; 4] = [0; 4] }
 
-pub simd fn Mask.face(self, side: Side) -> Face {
+// Returns the cells on each side's face.
+pub simd fn Mask.faces(self) -> [Face; 6] {
+  [@face(:down), @face(:north), @face(:west), @face(:east), @face(:south), @face(:up)]
+}
+
+inline fn Mask.face(self, side: Side) -> Face {
   var face = Face {}
   for word in 0..4 {
     face.words[word] = match side {

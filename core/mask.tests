@@ -37,7 +37,7 @@ test "a face has a mask's cells on that side, in order" (cells: [Cell], side: Si
   for cell in all { face.add_if_on(side, cell) }
   face.each(side, cell => visited.push(cell))
 
-  expect face == mask_of(all).face(side)
+  expect face == mask_of(all).faces()[Int(side)]
   expect visited
     == all.filter(cell => origin.position_of(cell).beside(side)?.chunk() != origin).sorted()
 }

@@ -66,8 +66,9 @@ fn Mine.touches_open(self, home: Chunk, at: Position) -> Bool {
   sides != 0
 }
 
-inline fn Mine.reveal(edit self, at: Position) -> Change? {
+inline fn Mine.reveal_if_hidden(edit self, at: Position) -> Change? {
   edit chunk = try @chunks.mixed(at.chunk())
+  if not chunk.is_hidden(at.cell()) { return none }
   chunk.set_hidden(at.cell(), false)
   Change { at, block: chunk.true_block(at.cell()) }
 }

@@ -151,7 +151,7 @@ fn Mine.settle_new_secret(edit self, secret: Change) -> Block {
   }
 
   if @chunks.mixed(at.chunk()) is some(home) and @touches_open(home, at) {
-    _ = @reveal(at)
+    _ = @reveal_if_hidden(at)
     secret.block
   } else {
     @catalog.rock
@@ -178,7 +178,7 @@ inline fn Mine.settle_around(edit self, change: Change, edit update: List<Change
     side = Side.all[masks.first_set_bit(sides)]
     sides = masks.clear_first_set_bit(sides)
     next = at.beside(side) else continue
-    if (if is_open { @reveal(next) } else { @hide_if_covered(next) }) is some(look) {
+    if (if is_open { @reveal_if_hidden(next) } else { @hide_if_covered(next) }) is some(look) {
       update.push(look)
     }
   }

@@ -14,20 +14,20 @@ pub fn Mine.load(edit self, at: ChunkPosition, blocks: [Block]) -> List<Change> 
   }
 
   var chunk = Chunk.new(blocks, @catalog.rock)
-  open = chunk.cells_of(:transparent, @catalog)
-  secret = chunk.cells_of(:secret, @catalog)
+  (open, secret) = chunk.open_and_secret(@catalog)
+  faces = secret.faces()
   for side in Side.all {
     neighbor = @chunks.mixed(at.beside(side) else continue) else continue
-    secret.face(side).each(side, cell => neighbor.cells.prefetch(cell_across(cell, side)))
+    faces[Int(side)].each(side, cell => neighbor.cells.prefetch(cell_across(cell, side)))
   }
 
   var hidden = copy secret
   hidden.remove_touching(open)
   for side in Side.all {
-    hidden.remove_touching_across(side, @watch_across(at, side, secret.face(side)))
+    hidden.remove_touching_across(side, @watch_across(at, side, faces[Int(side)]))
   }
 
-  chunk.disguise(secret, hidden, @catalog)
+  chunk.disguise(secret, faces, hidden, @catalog)
   @watch_borders(at, edit chunk.value)
   @chunks.put_mixed(at, chunk)
   @reveal_around(at, open)
@@ -52,7 +52,7 @@ fn Mine.watch_across(edit self, at: ChunkPosition, side: Side, secrets: Face) ->
       neighbor.watch(cell)
       open.set(cell, @catalog.kind(neighbor.true_block(cell)) == :transparent)
     })
-  } else if @chunks.uniform(next) is some(block) and @catalog.kind(block) == :transparent {
+  } else if @is_all_open(next) {
     open = Mask.full()
   }
 
@@ -68,41 +68,45 @@ fn Mine.watch_borders(self, at: ChunkPosition, edit chunk: Chunk) {
   }
 }
 
-// Reveals the secrets around a new chunk that touch its open cells, and returns them.
-fn Mine.reveal_around(edit self, at: ChunkPosition, open: Mask) -> List<Change> {
-  var update = List<Change>()
+// Returns the blocks around a chunk that may be secrets and that touch its open cells, in order.
+fn Mine.secrets_touching(self, at: ChunkPosition, open: Mask) -> List<Position> {
+  var found = List<Position>()
+  open_faces = open.faces()
   for side in Side.all {
     next = at.beside(side) else continue
-    edit neighbor = @chunks.mixed(next) else continue
+    neighbor = @chunks.mixed(next) else continue
     facing = side.opposite()
-    exposed = neighbor.secrets_on(facing).shared_with(open.face(side))
-    exposed.each(facing, cell => {
-      if neighbor.is_hidden(cell) {
-        neighbor.set_hidden(cell, false)
-        update.push(Change { at: next.position_of(cell), block: neighbor.true_block(cell) })
-      }
+    neighbor.secrets_on(facing).shared_with(open_faces[Int(side)]).each(facing, cell => {
+      neighbor.prefetch_around(cell)
+      neighbor.cells.prefetch(cell)
+      found.push(next.position_of(cell))
     })
   }
 
-  update.sort_by(change => sort_key(change.at))
-  update
+  found.sort_by(sort_key)
+  found
+}
+
+// Reveals the secrets around a new chunk that touch its open cells, and returns them.
+fn Mine.reveal_around(edit self, at: ChunkPosition, open: Mask) -> List<Change> {
+  @secrets_touching(at, open).filter_map(secret => @reveal_if_hidden(secret))
 }
 
 // Removes a chunk, and returns the rock that now stands in for the secrets that only it exposed.
 pub fn Mine.unload(edit self, at: ChunkPosition) -> List<Change> {
   @prefetch_neighbors(at)
-  @chunks.remove(at)
-
-  var exposed = List<Position>()
-  for side in Side.all {
-    next = at.beside(side) else continue
-    neighbor = @chunks.mixed(next) else continue
-    neighbor.secrets_on(side.opposite()).each(side.opposite(), cell => {
-      if not neighbor.is_hidden(cell) { exposed.push(next.position_of(cell)) }
-    })
+  touching = if @chunks.mixed(at) is some(chunk) {
+    @secrets_touching(at, chunk.open_and_secret(@catalog).0)
+  } else if @is_all_open(at) {
+    @secrets_touching(at, Mask.full())
+  } else {
+    []
   }
 
-  var update = exposed.filter_map(secret => @hide_if_covered(secret))
-  update.sort_by(change => sort_key(change.at))
-  update
+  @chunks.remove(at)
+  touching.filter_map(secret => @hide_if_covered(secret))
+}
+
+inline fn Mine.is_all_open(self, at: ChunkPosition) -> Bool {
+  @chunks.uniform(at) is some(block) and @catalog.kind(block) == :transparent
 }
