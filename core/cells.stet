@@ -117,18 +117,43 @@ inline fn write_n_planes<n>(cells: Cells, indexes: [u8; entry_count], edit plane
   }
 }
 
-// Returns the block type that each cell shows.
-pub simd fn shown_blocks(cells: Cells, types: [Block; entry_count]) -> [Block; chunk_cells] {
-  var low = [u8(0); 64], high = [u8(0); 64], blocks = [Block(0); chunk_cells]
+// Sets each cell's entry from up to six planes, and returns the highest.
+pub simd fn read_planes(planes: [u8], edit cells: Cells) -> u8 {
+  require planes.size <= 6 * 512
+
+  var highest = [u8(0); 64]
+  for line in 0..line_count {
+    var row = [u8(0); 64]
+    for bit in 0..planes.size / 512 {
+      (bits, weight) = (planes.load_le64(512 * bit + 8 * line), u8(1) << bit)
+      for k in 0..64 {
+        row[k] |= if (bits >> k) & 1 != 0 { weight } else { 0 }
+      }
+    }
+
+    for k in 0..64 { cells[64 * line + k] = row[k] }
+    for k in 0..64 { highest[k] = max(highest[k], row[k]) }
+  }
+
+  var top = u8(0)
+  for entry in highest { top = max(top, entry) }
+  top
+}
+
+// Writes the block type that each cell shows.
+pub simd fn write_blocks(cells: Cells, types: [Block; entry_count], edit blocks: [Block]) {
+  require blocks.size == chunk_cells
+
+  var low = [u8(0); 64], high = [u8(0); 64]
   for k in 0..64 { (low[k], high[k]) = (u8(types[k] & 255), u8(types[k] >> 8)) }
+
   for line in 0..line_count {
     var entry = [u8(0); 64], lows = [u8(0); 64], highs = [u8(0); 64]
     for k in 0..64 { entry[k] = shown_entry(cells[64 * line + k]) & 63 }
     for k in 0..64 { (lows[k], highs[k]) = (low[entry[k]], high[entry[k]]) }
+
     for k in 0..64 {
       blocks[64 * line + k] = Block(lows[k]) | (Block(highs[k]) << 8)
     }
   }
-
-  blocks
 }

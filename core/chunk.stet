@@ -217,8 +217,12 @@ fn Chunk.start_overflow(edit self) {
 }
 
 pub simd fn Chunk.shown_blocks(self) -> [Block; chunk_cells] {
-  blocks = @overflow else return cells.shown_blocks(@cells, @legend.types)
   var shown = [Block(0); chunk_cells]
+  blocks = @overflow else {
+    cells.write_blocks(@cells, @legend.types, edit shown)
+    return shown
+  }
+
   rock = @legend.rock()
   for cell in 0..chunk_cells {
     block = blocks[cell]

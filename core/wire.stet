@@ -4,6 +4,7 @@
 import cursor { Cursor }
 import leb128
 import masks
+import ./cells { entry_count }
 import ./grid { Block, Change, ChunkCoordinate, ChunkPosition, Position, chunk_cells }
 import ./palette
 
@@ -167,13 +168,39 @@ fn read_chunk(edit input: Cursor) -> Packet {
   palette_size = Int(input.le16())
   if not (1 <= palette_size <= chunk_cells) { fail Damaged.out_of_range }
   types = input.bytes(2 * palette_size).load_le16s(block => block)
+  planes = input.bytes(plane_size * plane_count(palette_size))
+  :chunk(
+    at,
+    if types.size <= entry_count {
+      blocks_of_few(types, planes)
+    } else {
+      blocks_of_many(types, planes)
+    },
+  )
+}
+
+fn blocks_of_few(types: [Block], planes: [u8]) -> List<Block> {
+  require 1 <= types.size <= entry_count, planes.size <= 6 * plane_size
+
+  var blocks = List.filled(chunk_cells, types[0])
+  if types.size == 1 { return blocks }
+
+  var entries = [u8(0); chunk_cells], padded = [Block(0); entry_count]
+  if cells.read_planes(planes, edit entries) >= types.size { fail Damaged.out_of_range }
+  padded[..types.size].copy_from(types)
+  cells.write_blocks(entries, padded, edit blocks)
+  blocks
+}
+
+fn blocks_of_many(types: [Block], planes: [u8]) -> List<Block> {
+  require planes.size <= 12 * plane_size
 
   var indexes = [u16(0); chunk_cells]
-  for bit in 0..plane_count(palette_size) {
-    add_plane(input.bytes(plane_size), u16(1) << bit, edit indexes)
+  for bit in 0..planes.size / plane_size {
+    add_plane(planes[plane_size * bit..plane_size * (bit + 1)], u16(1) << bit, edit indexes)
   }
 
-  :chunk(at, indexes.map(index => types.get(index) else fail Damaged.out_of_range))
+  indexes.map(index => types.get(index) else fail Damaged.out_of_range)
 }
 
 fn read_chunk_coordinate(edit input: Cursor) -> ChunkCoordinate {

@@ -65,6 +65,19 @@ test "a chunk with an impossible number is refused" {
   expect decode(header + [3, 0, 5, 0, 7, 0, 9, 0] + List.filled(1024, u8(255))) fails :out_of_range
 }
 
+test "one cell that's just past the palette's end is refused, at every width" {
+  (size, cell) = ((1 << each(1..12)) + 1, each(0, 77, chunk_cells - 1))
+  var packet = encode_chunk(somewhere, blocks_by(other => if other == cell {
+    size - 1
+  } else {
+    (other + 1) % 2048 % size
+  }))
+
+  // The cell has the last index, which is a power of two, and this adds 1 to it.
+  packet[15 + 2 * size + cell / 8] |= u8(1) << (cell % 8)
+  expect decode(packet) fails :out_of_range
+}
+
 test "an update's format, worked by hand" {
   update = [
     Change { at: Position { x: 64, y: -1, z: 0 }, block: 0 },
