@@ -4,7 +4,7 @@ import ./catalog { Catalog, Kind }
 import ./cells {
   Cells, Entry, entry_count, hidden_flag, rock_entry, shown_entry, true_entry, watched_flag,
 }
-import ./grid { Block, Cell, ChunkPosition, Side, chunk_cells }
+import ./grid { Block, Cell, Change, ChunkPosition, Side, chunk_cells }
 import ./legend { Legend }
 import ./mask { Face, Mask }
 import ./wire
@@ -173,6 +173,40 @@ pub inline fn Chunk.set_quickly(edit self, cell: Cell, block: Block) -> Bool? {
   @cells[cell] = u8(entry)
   @legend.note_change(before, entry)
   before != entry
+}
+
+// Does the same for the edits from `start` on, for as long as they have the first one's chunk and
+// type. Those that change a block are moved down to `kept`. Returns where both have got to.
+pub inline fn Chunk.set_run_quickly(
+  edit self,
+  edit edits: [Change],
+  start: Int,
+  kept: Int,
+) -> (Int, Int) {
+  first = edits[start]
+  entries = @legend.entries_of(first.block)
+  if entries == 0 { return (start, kept) }
+
+  entry = masks.first_set_bit(entries)
+  var done = start, size = kept, replaced = u64(0)
+  while done < edits.size {
+    change = edits[done]
+    apart =
+      ((change.at.x ^ first.at.x) | (change.at.y ^ first.at.y) | (change.at.z ^ first.at.z)) >> 4
+    if (apart | i32(change.block ^ first.block)) != 0 { break }
+    cell = change.at.cell()
+    before = @cells[cell]
+    if before >= entry_count { break }
+
+    @cells[cell] = u8(entry)
+    replaced |= u64(1) << before
+    edits[size] = change
+    size += Int(before != entry)
+    done += 1
+  }
+
+  if done > start { @legend.note_changes(replaced, entry) }
+  (done, size)
 }
 
 // Makes any edit. A new secret starts out hidden, and it's up to the caller to watch its neighbors.

@@ -28,7 +28,14 @@ pub inline fn Legend.prefetch(self) {
 
 // Returns the set of entries that have this type.
 pub inline fn Legend.entries_of(self, block: Block) -> u64 {
-  masks.bitmask_x64(entry => @types[entry] == block)
+  var entries = u64(0)
+  for half in 0..2 {
+    var row = [Block(0); 32]
+    for k in 0..32 { row[k] = @types[32 * half + k] }
+    entries |= u64(masks.bitmask_x32(k => row[k] == block)) << (32 * half)
+  }
+
+  entries
 }
 
 // Gives a type an entry that no cell has.
@@ -68,6 +75,12 @@ pub fn Legend.find_shown(edit self, all_cells: Cells, kinds: Catalog) {
 // Records that a cell which showed one entry now shows another.
 pub inline fn Legend.note_change(edit self, before: Entry, after: Entry) {
   @surely_shown &= ~(u64(1) << before)
+  @note_shown(u64(1) << after)
+}
+
+// The same, for cells which showed any of a set of entries.
+pub inline fn Legend.note_changes(edit self, before: u64, after: Entry) {
+  @surely_shown &= ~before
   @note_shown(u64(1) << after)
 }
 

@@ -58,18 +58,22 @@ pub simd fn Mine.set_blocks(edit self, edits: [Change]) -> List<Change>? {
 
   // Only a difference is sent. To echo every edit would give away where a secret was buried.
   var update = order.last_edits(edits, bounds), size = 0, unsettled = List<(Change, Written)>()
-  for i in 0..update.size {
-    change = update[i]
-    update[size] = change
-    is_secret = @catalog.kind(change.block) == :secret
-    if not is_secret
-        and edit @chunks.mixed(change.at.chunk()) is some(chunk)
-        and chunk.set_quickly(change.at.cell(), change.block) is some(is_changed) {
-      size += Int(is_changed)
-    } else if @write(change) is some(written) {
-      size += Int(not is_secret and change.block != written.shown_before)
-      if is_secret or written.moves_secrets { unsettled.push((change, written)) }
+  var done = 0
+  while done < update.size {
+    first = update[done]
+    if @catalog.kind(first.block) != :secret
+        and edit @chunks.mixed(first.at.chunk()) is some(chunk) {
+      from = done
+      (done, size) = chunk.set_run_quickly(edit update, done, size)
+      if done > from { continue }
     }
+
+    done += 1
+    update[size] = first
+    written = @write(first) else continue
+    is_secret = @catalog.kind(first.block) == :secret
+    size += Int(not is_secret and first.block != written.shown_before)
+    if is_secret or written.moves_secrets { unsettled.push((first, written)) }
   }
 
   // Secrets wait until every edit is made.
