@@ -79,6 +79,8 @@ pub inline fn encode_update(changes: [Change]) -> List<u8> {
     packet.store_le64(2, short.bytes)
     packet.truncate(2 + short.size)
     packet
+  } else if changes.is_empty() {
+    [update_tag, 0]
   } else {
     encode_any_update(changes)
   }
