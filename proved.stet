@@ -1,6 +1,7 @@
-// The spec's promises, as laws about the package's calls. This file is only here for its proofs.
+// The spec's promises, as laws about the rule. This file is only here for its proofs, and
+// tests/laws.tests has the laws about the calls themselves.
 import ./core/grid
-import ./veil { Cell, Change, ChunkPosition, Position, World, is_difference }
+import ./veil { Change, Position, World, is_difference }
 
 // Whether two worlds with the same lists differ only in which unexposed blocks are rock or secrets.
 pub spec fn differ_only_in_secrets(a: World, b: World) -> Bool {
@@ -13,27 +14,6 @@ pub spec fn differ_only_in_secrets(a: World, b: World) -> Bool {
 pub proof fn shown_alike(a: World, b: World, at: Position) {
   require differ_only_in_secrets(a, b)
   claim a.should_show(at) == b.should_show(at)
-}
-
-pub proof fn no_packet_tells_them_apart(a: World, b: World, chunk: ChunkPosition) {
-  require differ_only_in_secrets(a, b), a.is_loaded(chunk)
-  claim b.is_loaded(chunk)
-  claim a.chunk_packet(chunk) == b.chunk_packet(chunk)
-
-  grid.position_splits(chunk, 0)
-  prove b.is_loaded(chunk)
-  prove every cell: Cell {
-    a.should_show(chunk.position_of(cell)) == b.should_show(chunk.position_of(cell))
-  } by {
-    shown_alike(a, b, chunk.position_of(cell))
-  }
-
-  prove a.shown_blocks(chunk) == b.shown_blocks(chunk)
-}
-
-pub proof fn exposed_blocks_are_true(world: World, at: Position) {
-  require world.is_exposed(at) or not world.is_secret(at)
-  claim world.shown_block(at) == world.true_block(at)
 }
 
 // Each call that changes a world claims that it returns the difference. So this covers all of them:

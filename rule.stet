@@ -103,15 +103,13 @@ pub spec fn World.is_one_chunk_more(self, added: ChunkPosition, without: World) 
 }
 
 // Whether all that the chunks keep, besides their true blocks, agrees with the rule.
-spec fn World.is_consistent(self) -> Bool {
-  every at: ChunkPosition { @is_consistent_in(at) }
-}
+spec fn World.is_consistent(self) -> Bool { @mine.chunks.all(at => @is_consistent_in(at)) }
 
 spec fn World.is_consistent_in(self, at: ChunkPosition) -> Bool {
   if @mine.chunks.uniform(at) is some(block) {
     @mine.catalog.kind(block) != :secret and @mine.chunks.mixed(at) is none
   } else if @mine.chunks.mixed(at) is some(chunk) {
-    chunk.is_consistent(@mine.catalog) and every cell: Cell {
+    chunk.is_consistent(@mine.catalog) and every cell in 0..chunk_cells {
       chunk.is_hidden(cell) == @is_hidden(at.position_of(cell))
         and (chunk.is_watched(cell) or not @is_near_secret(at.position_of(cell)))
     }
@@ -121,5 +119,5 @@ spec fn World.is_consistent_in(self, at: ChunkPosition) -> Bool {
 }
 
 spec fn World.is_near_secret(self, at: Position) -> Bool {
-  @is_secret(at) or any side: Side { at.beside(side) is some(next) and @is_secret(next) }
+  @is_secret(at) or any side in Side.all { at.beside(side) is some(next) and @is_secret(next) }
 }

@@ -10,10 +10,13 @@ pub module
 
 part rule
 
+// A panic would take down the game, so every index and sum in the package has to be proved safe.
+must not panic
+
 import ./core/catalog { Catalog }
 import ./core/grid { sort_key }
 import ./core/client
-import ./core/mine { Mine }
+import ./core/mine { Mine, NotLoaded }
 import ./core/wire
 
 pub type Block = grid.Block
@@ -72,7 +75,7 @@ pub fn World.shown_block(self, at: Position) -> Block? {
 
 // Returns a chunk's blocks as clients may see them.
 pub fn World.shown_blocks(self, at: ChunkPosition) -> [Block; chunk_cells] fails Refused {
-  tested claim succeeds == @is_loaded(at)
+  claim succeeds == @is_loaded(at)
   tested claim if succeeds {
     every cell: Cell { result[cell] == @should_show(at.position_of(cell)) }
   }
@@ -83,7 +86,7 @@ pub fn World.shown_blocks(self, at: ChunkPosition) -> [Block; chunk_cells] fails
 
 // Returns the bytes that give a client this chunk.
 pub fn World.chunk_packet(self, at: ChunkPosition) -> List<u8> fails Refused {
-  tested claim succeeds == @is_loaded(at)
+  claim succeeds == @is_loaded(at)
 
   if @mine.chunks.mixed(at) is some(chunk) { return chunk.packet(at) }
   wire.start_chunk(at, [@mine.chunks.uniform(at) else fail :not_loaded(at)])
@@ -98,8 +101,8 @@ pub fn decode(packet: [u8]) -> Packet fails Damaged { wire.decode(packet) }
 // Adds a chunk, whose blocks are in the order that `cell_at` gives. Returns the secrets that it
 // exposes in the chunks around it.
 pub fn World.load(edit self, at: ChunkPosition, blocks: [Block]) -> List<Change> fails Refused {
-  tested claim succeeds == (blocks.size == chunk_cells and not (old self).is_loaded(at))
-  tested claim if fails { identical(self, old self) }
+  claim succeeds == (blocks.size == chunk_cells and not (old self).is_loaded(at))
+  claim if fails { identical(self, old self) }
   tested claim if succeeds {
     every cell: Cell { @true_block(at.position_of(cell)) == blocks[cell] }
   }
@@ -118,8 +121,8 @@ pub fn World.load(edit self, at: ChunkPosition, blocks: [Block]) -> List<Change>
 // Removes a chunk, which then counts as solid again. Returns the rock that now stands in for the
 // secrets that only it exposed.
 pub fn World.unload(edit self, at: ChunkPosition) -> List<Change> fails Refused {
-  tested claim succeeds == (old self).is_loaded(at)
-  tested claim if fails { identical(self, old self) }
+  claim succeeds == (old self).is_loaded(at)
+  claim if fails { identical(self, old self) }
   tested claim if succeeds {
     (old self).is_one_chunk_more(at, self) and is_difference(result, old self, self)
   }
@@ -131,8 +134,8 @@ pub fn World.unload(edit self, at: ChunkPosition) -> List<Change> fails Refused 
 // Changes one block, and returns an update of at most seven: itself and its neighbors. Send that in
 // place of the edit, which may be a secret.
 pub fn World.set_block(edit self, at: Position, block: Block) -> List<Change> fails Refused {
-  tested claim succeeds == (old self).is_loaded(at.chunk())
-  tested claim if fails { identical(self, old self) }
+  claim succeeds == (old self).is_loaded(at.chunk())
+  claim if fails { identical(self, old self) }
   tested claim if succeeds { @is_result_of([Change { at, block }], old self) }
   tested claim if succeeds { is_difference(result, old self, self) and result.size <= 7 }
 
@@ -142,15 +145,13 @@ pub fn World.set_block(edit self, at: Position, block: Block) -> List<Change> fa
 // Makes several edits at once, as for an explosion. The last edit to a position wins, and nothing
 // that's only exposed partway through is revealed.
 pub fn World.set_blocks(edit self, edits: [Change]) -> List<Change> fails Refused {
-  tested claim succeeds == every change in edits { (old self).is_loaded(change.at.chunk()) }
-  tested claim if fails { identical(self, old self) }
+  claim succeeds == every change in edits { (old self).is_loaded(change.at.chunk()) }
+  claim if fails { identical(self, old self) }
   tested claim if succeeds {
     @is_result_of(edits, old self) and is_difference(result, old self, self)
   }
 
   tested claim if succeeds { result.size <= 7 * edits.size }
 
-  if @mine.set_blocks(edits) is some(update) { return update }
-  stray = edits.first_where(change => not @is_loaded(change.at.chunk())) else never
-  fail :not_loaded(stray.at.chunk())
+  @mine.set_blocks(edits) catch NotLoaded(stray) { fail :not_loaded(stray.at) }
 }

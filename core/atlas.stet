@@ -9,7 +9,9 @@ const seat_count = 4096
 type Place = Int where 0 <= it < region_chunks
 type Seat = Int where 0 <= it < seat_count
 
-data RegionPosition { x: i32, y: i32, z: i32 }
+type RegionCoordinate = i32 where -(1 << 24) <= it < 1 << 24
+
+data RegionPosition { x: RegionCoordinate, y: RegionCoordinate, z: RegionCoordinate }
 
 // A loaded chunk is in one of the two arrays. One that's all of one type, and not a secret, needs
 // no cells until it's edited.
@@ -61,6 +63,8 @@ pub inline fn Atlas.has(self, at: ChunkPosition) -> Bool {
 }
 
 pub fn Atlas.put_mixed(edit self, at: ChunkPosition, take chunk: Box<Chunk>) {
+  claim @mixed(at) is not none
+
   edit region = @region_for(region_of(at))
   region.mixed[place_of(at)] = chunk
   region.uniform[place_of(at)] = none
@@ -74,11 +78,11 @@ pub fn Atlas.put_uniform(edit self, at: ChunkPosition, block: Block) {
 
 // Finds a region, or adds it.
 fn Atlas.region_for(edit self, at: RegionPosition) -> edit Region {
-  if not @others.has(at) {
-    if @seated[seat_of(at)] is none { @seated[seat_of(at)] = empty_region(at) }
-    if edit @seated[seat_of(at)] is some(region) and region.at == at { return region.value }
+  if @seated[seat_of(at)] is none and not @others.has(at) {
+    @seated[seat_of(at)] = empty_region(at)
   }
 
+  if edit @seated[seat_of(at)] is some(region) and region.at == at { return region.value }
   @others.get_or_insert_by(at, () => empty_region(at)).value
 }
 
@@ -98,4 +102,20 @@ pub fn Atlas.remove(edit self, at: ChunkPosition) {
   }
 
   if @others.swap_remove(home) is none { @seated[seat_of(home)] = none }
+}
+
+// Whether each loaded chunk passes a test. Unlike an `every` over all positions, a test can run it.
+pub spec fn Atlas.all(self, passes: fn(ChunkPosition) -> Bool) -> Bool {
+  (every seat in @seated { seat is not some(region) or region.all(passes) })
+    and every _, region in @others { region.all(passes) }
+}
+
+spec fn Region.all(self, passes: fn(ChunkPosition) -> Bool) -> Bool {
+  every place in 0..region_chunks {
+    (@mixed[place] is none and @uniform[place] is none) or passes(ChunkPosition {
+      x: 8 * @at.x + i32(place % 8),
+      y: 8 * @at.y + i32(place / 64),
+      z: 8 * @at.z + i32(place / 8 % 8),
+    })
+  }
 }

@@ -4,9 +4,10 @@ import ./catalog { Catalog, Kind }
 import ./cells {
   Cells, Entry, entry_count, hidden_flag, rock_entry, shown_entry, true_entry, watched_flag,
 }
+import ./face { Face }
 import ./grid { Block, Cell, Change, ChunkPosition, Side, chunk_cells }
 import ./legend { Legend }
-import ./mask { Face, Mask }
+import ./mask { Mask }
 import ./wire
 
 pub type Chunk {
@@ -50,9 +51,12 @@ pub fn Chunk.new(blocks: [Block], rock: Block) -> Box<Chunk> {
 // A new chunk's blocks are seldom in the cache, so they're fetched this many layers ahead.
 pub const layers_ahead = 5
 
-pub inline fn prefetch_layer(blocks: [Block], layer: Int) {
-  for line in 0..8 { blocks.prefetch(256 * layer + 32 * line) }
+pub inline fn prefetch_layer(blocks: [Block], layer: u8) {
+  for line in 0..8 { blocks.prefetch(256 * Int(layer) + 32 * line) }
 }
+
+// A cell's entry, or `entry_count` if it has none yet.
+type Numbered = u16 where it <= entry_count
 
 // Gives each type an entry, and each cell its type's. Returns false if there are too many.
 simd fn Chunk.number(edit self, blocks: [Block]) -> Bool {
@@ -61,18 +65,23 @@ simd fn Chunk.number(edit self, blocks: [Block]) -> Bool {
   // A layer stays in registers while it's compared with each type in turn.
   var count = 1
   for layer in 0..16 {
+    invariant 1 <= count <= entry_count
+
     start = 256 * layer
-    prefetch_layer(blocks, layer + layers_ahead)
-    var rows = [[Block(0); 32]; 8], entries = [[u16(entry_count); 32]; 8], entry = 0
+    prefetch_layer(blocks, u8(layer + layers_ahead))
+    var rows = [[Block(0); 32]; 8], entry = 0
+    var entries = [[Numbered(entry_count); 32]; 8]
     for row in 0..8 {
       for k in 0..32 { rows[row][k] = blocks[start + 32 * row + k] }
     }
 
     loop {
+      invariant 0 <= entry < count <= entry_count
+
       block = @legend.types[entry]
       for row in 0..8 {
         for k in 0..32 {
-          entries[row][k] = if rows[row][k] == block { u16(entry) } else { entries[row][k] }
+          entries[row][k] = if rows[row][k] == block { Numbered(entry) } else { entries[row][k] }
         }
       }
 
@@ -91,7 +100,7 @@ simd fn Chunk.number(edit self, blocks: [Block]) -> Bool {
     }
 
     for row in 0..8 {
-      for k in 0..32 { @cells[start + 32 * row + k] = u8.wrap(entries[row][k]) }
+      for k in 0..32 { @cells[start + 32 * row + k] = u8(entries[row][k]) }
     }
   }
 
@@ -180,9 +189,12 @@ pub inline fn Chunk.set_quickly(edit self, cell: Cell, block: Block) -> Bool? {
 pub inline fn Chunk.set_run_quickly(
   edit self,
   edit edits: [Change],
-  start: Int,
-  kept: Int,
-) -> (Int, Int) {
+  start: Size,
+  kept: Size,
+) -> (Size, Size) {
+  proved require kept <= start < edits.size
+  claim result.1 <= result.0 <= edits.size and result.0 >= start
+
   first = edits[start]
   entries = @legend.entries_of(first.block)
   if entries == 0 { return (start, kept) }
@@ -271,43 +283,24 @@ pub simd fn Chunk.packet(self, at: ChunkPosition) -> List<u8> {
   @prefetch_start()
   if @overflow is not none { return wire.encode_chunk(at, @shown_blocks()) }
 
-  shown = @legend.shown(@cells)
-
-  // An entry's place in the palette is the number of shown types that are lower.
-  var lower = [u16(0); entry_count], left = shown
-  types = copy @legend.types
-  while left != 0 {
-    block = @legend.types[masks.first_set_bit(left)]
-    for k in 0..entry_count { lower[k] = lower[k] +% u16(Int(types[k] > block)) }
-    left = masks.clear_first_set_bit(left)
-  }
-
-  var indexes = [u8(0); entry_count], palette = [Block(0); entry_count]
-  for k in 0..entry_count { indexes[k] = u8.wrap(lower[k]) }
-  left = shown
-  while left != 0 {
-    entry = masks.first_set_bit(left)
-    palette[indexes[entry]] = @legend.types[entry]
-    left = masks.clear_first_set_bit(left)
-  }
-
-  var packet = wire.start_chunk(at, palette[..shown.count_ones()])
+  palette = @legend.palette(@cells)
+  var packet = wire.start_chunk(at, palette.types[..palette.size])
   start = packet.size
-  packet.grow_by(wire.plane_size * wire.plane_count(shown.count_ones()), 0)
-  cells.write_planes(@cells, indexes, edit packet[start..])
+  packet.grow_by(wire.plane_size * wire.plane_count(palette.size), 0)
+  cells.write_planes(@cells, palette.indexes, edit packet[start..])
   packet
 }
 
 // Whether the chunk keeps the rules that its fields' comments give.
 pub spec fn Chunk.is_consistent(self, kinds: Catalog) -> Bool {
   @legend.rock() == kinds.rock
-    and (every cell: Cell {
-      kinds.kind(@true_block(cell)) != :secret or every side: Side {
+    and (every cell in 0..chunk_cells {
+      kinds.kind(@true_block(cell)) != :secret or every side in Side.all {
         not grid.is_on_face(cell, side) or @secrets_on(side).has(side, cell)
       }
     })
     and if @overflow is not none {
-      every cell: Cell { @is_watched(cell) }
+      every cell in 0..chunk_cells { @is_watched(cell) }
     } else {
       @legend.agrees_with(@cells)
     }

@@ -19,15 +19,14 @@ pub data ChunkPosition { x: ChunkCoordinate, y: ChunkCoordinate, z: ChunkCoordin
 // A block type at a position. It's both what a server asks for and what its clients are told.
 pub data Change { at: Position, block: Block }
 
-// The sides are in the order in which the blocks on them are sorted. `shift` is where a cell's
-// number has its four bits for that axis.
-pub table Side | x: i32 | y: i32 | z: i32 | shift: Int {
-  down         | 0      | -1     | 0      | 8
-  north        | 0      | 0      | -1     | 4
-  west         | -1     | 0      | 0      | 0
-  east         | 1      | 0      | 0      | 0
-  south        | 0      | 0      | 1      | 4
-  up           | 0      | 1      | 0      | 8
+// The sides are in the order in which the blocks on them are sorted.
+pub table Side | x: i32 | y: i32 | z: i32 {
+  down         | 0      | -1     | 0
+  north        | 0      | 0      | -1
+  west         | -1     | 0      | 0
+  east         | 1      | 0      | 0
+  south        | 0      | 0      | 1
+  up           | 0      | 1      | 0
 }
 
 pub table Side.opposite(self) -> Side {
@@ -90,8 +89,15 @@ pub inline fn is_on_face(cell: Cell, side: Side) -> Bool {
   }
 }
 
+// Returns where a cell's number has its four bits for a side's axis.
+pub table axis_shift(side: Side) -> Int {
+  :west or :east   => 0
+  :north or :south => 4
+  :down or :up     => 8
+}
+
 // Returns the cell of the next chunk that touches one on that side's face.
-pub fn cell_across(cell: Cell, side: Side) -> Cell { cell ^ (15 << side.shift) }
+pub fn cell_across(cell: Cell, side: Side) -> Cell { cell ^ (15 << axis_shift(side)) }
 
 // The cell that a step leads to, which is in the next chunk if the step starts on that face.
 pub inline fn cell_beside(cell: Cell, side: Side) -> Cell {

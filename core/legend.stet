@@ -47,11 +47,21 @@ pub inline fn Legend.entry_for(edit self, block: Block, all_cells: Cells) -> Ent
   if found != 0 { return masks.first_set_bit(found) }
 
   var free = @entries_of(@rock()) & ~1
-  if free == 0 { free = ~cells.entries_in_use(all_cells) & ~1 }
+  if free == 0 { free = @free_unused(all_cells) }
   if free == 0 { return none }
   entry = masks.first_set_bit(free)
   @assign(entry, block)
   entry
+}
+
+// Frees the entries that no cell has any more, and returns them.
+fn Legend.free_unused(edit self, all_cells: Cells) -> u64 {
+  unused = ~cells.entries_in_use(all_cells) & ~1
+  for entry in 0..entry_count {
+    if (unused >> entry) & 1 != 0 { @assign(entry, @rock()) }
+  }
+
+  unused
 }
 
 // Records that some cell shows each of these entries.
@@ -85,8 +95,45 @@ pub inline fn Legend.note_changes(edit self, before: u64, after: Entry) {
 }
 
 // Returns the set of entries that some cell shows.
-pub inline fn Legend.shown(self, all_cells: Cells) -> u64 {
-  @surely_shown | cells.shown_among(all_cells, @maybe_shown & ~@surely_shown)
+inline fn Legend.shown(self, all_cells: Cells) -> u64 {
+  claim result != 0
+
+  sure = @surely_shown | (u64(1) << shown_entry(all_cells[0]))
+  sure | cells.shown_among(all_cells, @maybe_shown & ~sure)
+}
+
+// The first `size` types are those that are shown, in ascending order, and `indexes` has the place
+// of each shown entry among them.
+pub data Palette { types: [Block; entry_count + 1], size: Int, indexes: [u8; entry_count] }
+  where 1 <= size <= entry_count
+
+// Builds a palette from scratch, so that it has no trace of what's hidden or was dug out.
+pub inline fn Legend.palette(self, all_cells: Cells) -> Palette {
+  shown = @shown(all_cells)
+  size = shown.count_ones()
+
+  // An entry's place is the number of shown types that are lower.
+  var lower = [u16(0); entry_count], left = shown
+  own = copy @types
+  for done in 0..size {
+    invariant every k in 0..entry_count { lower[k] <= done }
+    invariant left.count_ones() == size - done
+
+    block = @types[masks.first_set_bit(left)]
+    for k in 0..entry_count { lower[k] += u16(Int(own[k] > block)) }
+    left = masks.clear_first_set_bit(left)
+  }
+
+  var indexes = [u8(0); entry_count], types = [Block(0); entry_count + 1]
+  for k in 0..entry_count { indexes[k] = u8(lower[k]) }
+  left = shown
+  while left != 0 {
+    entry = masks.first_set_bit(left)
+    types[lower[entry]] = @types[entry]
+    left = masks.clear_first_set_bit(left)
+  }
+
+  Palette { types, size, indexes }
 }
 
 // Whether each cell has the first entry of its type, and the two sets are as they should be.
@@ -95,7 +142,7 @@ pub spec fn Legend.agrees_with(self, all_cells: Cells) -> Bool {
     @types.find(@types[true_entry(cell)]) == Int(true_entry(cell))
       and has_bit(@maybe_shown, shown_entry(cell))
   })
-    and every entry: Entry {
+    and every entry in 0..entry_count {
       not has_bit(@surely_shown, entry) or all_cells.any(cell => shown_entry(cell) == entry)
     }
 }

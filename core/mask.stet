@@ -19,14 +19,16 @@ pub inline fn Mask.of(is_member: fn(Cell) -> Bool) -> Mask {
   mask
 }
 
-// Returns the bits of 64 cells.
-pub inline fn Mask.line(self, line: Int) -> u64 {
+// A line is 64 cells in a row, which as bytes would fill a cache line.
+pub type Line = Int where 0 <= it < 64
+
+pub inline fn Mask.line(self, line: Line) -> u64 {
   var bits = u64(0)
   for k in 0..4 { bits |= u64(@rows[4 * line + k]) << (16 * k) }
   bits
 }
 
-pub inline fn Mask.set_line(edit self, line: Int, bits: u64) {
+pub inline fn Mask.set_line(edit self, line: Line, bits: u64) {
   for k in 0..4 { @rows[4 * line + k] = u16.wrap(bits >> (16 * k)) }
 }
 
@@ -90,65 +92,6 @@ pub simd fn Mask.with_touching(self) -> Mask {
   apart
 }
 
-// A set of the 256 cells on one face of a chunk, in the order of their numbers.
-pub data Face { words: [u64; 4] = [0; 4] }
-
-// Returns the cells on each side's face.
-pub simd fn Mask.faces(self) -> [Face; 6] {
-  [@face(:down), @face(:north), @face(:west), @face(:east), @face(:south), @face(:up)]
-}
-
-inline fn Mask.face(self, side: Side) -> Face {
-  var face = Face {}
-  for word in 0..4 {
-    face.words[word] = match side {
-      :down => @line(word)
-      :up => @line(60 + word)
-      :west => masks.bitmask_x64(k => @rows[64 * word + k] & 1 != 0)
-      :east => masks.bitmask_x64(k => @rows[64 * word + k] & 0x8000 != 0)
-      :north | :south => {
-        var bits = u64(0)
-        first = 64 * word + if side == :south { 15 } else { 0 }
-        for k in 0..4 { bits |= u64(@rows[first + 16 * k]) << (16 * k) }
-        bits
-      }
-    }
-  }
-
-  face
-}
-
-// Adds a cell if it's on that side's face.
-pub inline fn Face.add_if_on(edit self, side: Side, cell: Cell) {
-  if not is_on_face(cell, side) { return }
-  number = number_on_face(cell, side)
-  @words[number / 64] |= u64(1) << (number % 64)
-}
-
-pub spec fn Face.has(self, side: Side, cell: Cell) -> Bool {
-  has_bit(@words[number_on_face(cell, side) / 64], number_on_face(cell, side) % 64)
-}
-
-// Drops the four bits that all the cells of a face share.
-inline fn number_on_face(cell: Cell, side: Side) -> Int {
-  ((cell >> (side.shift + 4)) << side.shift) | (cell & ((1 << side.shift) - 1))
-}
-
-// Calls `visit` with each cell, in ascending order.
-pub inline fn Face.each(self, side: Side, visit: fn(Cell)) {
-  layer = if side.x + side.y + side.z > 0 { 15 << side.shift } else { 0 }
-  for word, bits in @words {
-    var left = bits
-    while left != 0 {
-      number = 64 * word + masks.first_set_bit(left)
-      left = masks.clear_first_set_bit(left)
-      visit(
-        ((number >> side.shift) << (side.shift + 4)) | layer | (number & ((1 << side.shift) - 1))
-      )
-    }
-  }
-}
-
 // Whether this mask has the cell on that side of one in the same chunk.
 pub spec fn Mask.has_beside(self, cell: Cell, side: Side) -> Bool {
   not is_on_face(cell, side) and @has(cell_beside(cell, side))
@@ -166,10 +109,4 @@ pub spec fn Mask.touches_inside(self, cell: Cell) -> Bool {
 // Whether this mask, of the chunk on that side, has the cell across the border from one.
 pub spec fn Mask.touches_across(self, cell: Cell, side: Side) -> Bool {
   is_on_face(cell, side) and @has(cell_beside(cell, side))
-}
-
-pub fn Face.shared_with(self, other: Face) -> Face {
-  var both = Face {}
-  for word in 0..4 { both.words[word] = @words[word] & other.words[word] }
-  both
 }

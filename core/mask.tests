@@ -28,20 +28,6 @@ test "a mask holds the cells that were added and not removed" (added: [Cell], re
   expect (added + removed).all(cell => mask.has(cell) == not removed.has(cell))
 }
 
-test "a face has a mask's cells on that side, in order" (cells: [Cell], side: Side) {
-  // Few cells are on a face by chance, so each is moved to both of that axis too.
-  axis = 15 << side.shift
-  moved = cells.flat_map(cell => [Cell(cell), Cell(cell | axis), Cell(cell & ~axis)])
-  all: List<Cell> = Set.of(moved).keys().map(cell => Cell(cell))
-  var face = Face {}, visited = List<Cell>()
-  for cell in all { face.add_if_on(side, cell) }
-  face.each(side, cell => visited.push(cell))
-
-  expect face == mask_of(all).faces()[Int(side)]
-  expect visited
-    == all.filter(cell => origin.position_of(cell).beside(side)?.chunk() != origin).sorted()
-}
-
 test "each open cell touches just its neighbors in the same chunk" {
   for cell in 0..chunk_cells {
     var mask = full

@@ -5,12 +5,16 @@ import masks
 import ./atlas { Atlas }
 import ./catalog { Catalog }
 import ./chunk { Chunk, layers_ahead, prefetch_layer }
+import ./face { Face, faces_of }
 import ./grid {
   Block, Cell, Change, ChunkPosition, Position, Side, cell_across, cell_beside, is_on_face,
   chunk_cells, sort_key,
 }
-import ./mask { Face, Mask }
+import ./mask { Mask }
 import ./order { Bounds }
+
+// An edit to this chunk was refused.
+pub data NotLoaded { at: ChunkPosition }
 
 pub type Mine { pub readonly catalog: Catalog, pub readonly chunks: Atlas }
 

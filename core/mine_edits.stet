@@ -3,6 +3,9 @@ part of mine
 
 // Returns the update, or none if the position isn't loaded.
 pub simd fn Mine.set_block(edit self, at: Position, block: Block) -> List<Change>? {
+  claim (result is none) == not (old @chunks).has(at.chunk())
+  claim if result is none { identical(self, old self) }
+
   @prefetch_next(at)
   if edit @chunks.mixed(at.chunk()) is some(chunk) {
     chunk.prefetch_around(at.cell())
@@ -17,17 +20,27 @@ pub simd fn Mine.set_block(edit self, at: Position, block: Block) -> List<Change
 // A digger's next edit is usually beside this one, and other players' come first. That's time
 // enough to fetch it from memory.
 inline fn Mine.prefetch_next(self, at: Position) {
-  (x, y, z) = ((at.x +% 1) & 15, (at.y +% 1) & 15, (at.z +% 1) & 15)
-  if x < 2 { @prefetch(Position { ..at, x: at.x +% (1 - 2 * x) }) }
-  if y < 2 { @prefetch(Position { ..at, y: at.y +% (1 - 2 * y) }) }
-  if z < 2 { @prefetch(Position { ..at, z: at.z +% (1 - 2 * z) }) }
+  if step_out(at.x) is some(x) { @prefetch(Position { ..at, x }) }
+  if step_out(at.y) is some(y) { @prefetch(Position { ..at, y }) }
+  if step_out(at.z) is some(z) { @prefetch(Position { ..at, z }) }
+}
+
+// Returns the coordinate across the border, if this one is at either end of its chunk.
+inline fn step_out(coordinate: i32) -> i32? {
+  // One test, and not two, is what keeps this cheap.
+  past = (Int(coordinate) + 1) & 15
+  if past < 2 { i32.of(Int(coordinate) + 1 - 2 * past) } else { none }
 }
 
 inline fn Mine.prefetch(self, at: Position) {
   if @chunks.mixed(at.chunk()) is some(chunk) { chunk.prefetch(at.cell()) }
 }
 
+// Makes an edit that may involve a secret, a new type or a chunk with no cells.
 simd fn Mine.set_with_care(edit self, change: Change) -> List<Change>? {
+  claim (result is none) == not (old @chunks).has(change.at.chunk())
+  claim if result is none { identical(self, old self) }
+
   written = try @write(change)
   var own = change, update = List<Change>()
   if @catalog.kind(change.block) == :secret { own.block = @settle_new_secret(change) }
@@ -46,12 +59,15 @@ simd fn Mine.set_with_care(edit self, change: Change) -> List<Change>? {
   update
 }
 
-// Returns the update, or none if an edit isn't loaded, and then changes nothing.
-pub simd fn Mine.set_blocks(edit self, edits: [Change]) -> List<Change>? {
+// Returns the update. It checks that every edit is loaded before it makes any.
+pub simd fn Mine.set_blocks(edit self, edits: [Change]) -> List<Change> fails NotLoaded {
+  claim succeeds == every change in edits { (old @chunks).has(change.at.chunk()) }
+  claim if fails { identical(self, old self) }
+
   bounds = Bounds.of(edits) else return []
   if not @prefetch_box(bounds, edits.size) {
     for change in edits {
-      if not @chunks.has(change.at.chunk()) { return none }
+      if not @chunks.has(change.at.chunk()) { fail NotLoaded { at: change.at.chunk() } }
       @prefetch(change.at)
     }
   }
@@ -60,9 +76,11 @@ pub simd fn Mine.set_blocks(edit self, edits: [Change]) -> List<Change>? {
   var update = order.last_edits(edits, bounds), size = 0, unsettled = List<(Change, Written)>()
   var done = 0
   while done < update.size {
+    invariant 0 <= size <= done <= update.size
+
     first = update[done]
-    if @catalog.kind(first.block) != :secret
-        and edit @chunks.mixed(first.at.chunk()) is some(chunk) {
+    is_secret = @catalog.kind(first.block) == :secret
+    if not is_secret and edit @chunks.mixed(first.at.chunk()) is some(chunk) {
       from = done
       (done, size) = chunk.set_run_quickly(edit update, done, size)
       if done > from { continue }
@@ -71,7 +89,6 @@ pub simd fn Mine.set_blocks(edit self, edits: [Change]) -> List<Change>? {
     done += 1
     update[size] = first
     written = @write(first) else continue
-    is_secret = @catalog.kind(first.block) == :secret
     size += Int(not is_secret and first.block != written.shown_before)
     if is_secret or written.moves_secrets { unsettled.push((first, written)) }
   }
@@ -96,24 +113,38 @@ pub simd fn Mine.set_blocks(edit self, edits: [Change]) -> List<Change>? {
 // Starts to fetch a box that some edits mostly fill, as a blast does. Returns false if they're too
 // few for that, or if it isn't all loaded.
 inline fn Mine.prefetch_box(self, bounds: Bounds, edit_count: Int) -> Bool {
+  claim if result {
+    every at: Position {
+      if bounds.has(at) { @chunks.has(at.chunk()) }
+    }
+  }
+
   Bounds { low, high } = bounds
   (first, last) = (low.chunk(), high.chunk())
   lines =
     i128(last.x - first.x + 1) * ((high.z >> 2) - (low.z >> 2) + 1) * (Int(high.y) - low.y + 1)
   if lines > edit_count { return false }
 
-  for y in first.y..=last.y {
-    for z in first.z..=last.z {
-      for x in first.x..=last.x {
-        at = ChunkPosition { x, y, z }
-        if not @chunks.has(at) { return false }
-        chunk = @chunks.mixed(at) else continue
-        chunk.legend.prefetch()
-        for layer in max(Int(low.y) - 16 * y, 0)..=min(Int(high.y) - 16 * y, 15) {
-          for line in max(Int(low.z) - 16 * z, 0) / 4..=min(Int(high.z) - 16 * z, 15) / 4 {
-            chunk.cells.prefetch(256 * layer + 64 * line + 32)
-          }
+  for y in Int(first.y)..last.y + 1 {
+    invariant every at: ChunkPosition {
+      if first.y <= at.y < y and first.z <= at.z <= last.z and first.x <= at.x <= last.x {
+        @chunks.has(at)
+      }
+    }
+
+    for z in Int(first.z)..last.z + 1 {
+      invariant every at: ChunkPosition {
+        if at.y == y and first.z <= at.z < z and first.x <= at.x <= last.x { @chunks.has(at) }
+      }
+
+      for x in Int(first.x)..last.x + 1 {
+        invariant every at: ChunkPosition {
+          if at.y == y and at.z == z and first.x <= at.x < x { @chunks.has(at) }
         }
+
+        home = ChunkPosition { x: i32(x), y: i32(y), z: i32(z) }
+        if not @chunks.has(home) { return false }
+        @prefetch_part(home, bounds)
       }
     }
   }
@@ -121,10 +152,27 @@ inline fn Mine.prefetch_box(self, bounds: Bounds, edit_count: Int) -> Bool {
   true
 }
 
+// Starts to fetch the part of a box that's in one chunk.
+inline fn Mine.prefetch_part(self, home: ChunkPosition, bounds: Bounds) {
+  chunk = @chunks.mixed(home) else return
+  Bounds { low, high } = bounds
+  (y, z) = (16 * Int(home.y), 16 * Int(home.z))
+  chunk.legend.prefetch()
+  for layer in max(low.y - y, 0)..=min(high.y - y, 15) {
+    for line in max(low.z - z, 0) / 4..=min(high.z - z, 15) / 4 {
+      chunk.cells.prefetch(256 * layer + 64 * line + 32)
+    }
+  }
+}
+
+// `moves_secrets` says that the block has opened or closed, and may have a secret beside it.
 data Written { shown_before: Block, moves_secrets: Bool }
 
 // Changes a block, but not yet the look of any secret. Returns none if it isn't loaded.
 inline fn Mine.write(edit self, change: Change) -> Written? {
+  claim (result is none) == not (old @chunks).has(change.at.chunk())
+  claim if result is none { identical(self, old self) }
+
   (home, cell) = (change.at.chunk(), change.at.cell())
   if @chunks.mixed(home) is none {
     block = try @chunks.uniform(home)
@@ -141,6 +189,8 @@ inline fn Mine.write(edit self, change: Change) -> Written? {
 }
 
 fn Mine.give_cells(edit self, at: ChunkPosition, block: Block) {
+  claim @chunks.mixed(at) is not none
+
   var chunk = Chunk.filled(block, @catalog.rock)
   @watch_borders(at, edit chunk.value)
   @chunks.put_mixed(at, chunk)

@@ -6,7 +6,7 @@ pub fn Mine.load(edit self, at: ChunkPosition, blocks: [Block]) -> List<Change> 
   require blocks.size == chunk_cells
 
   @prefetch_neighbors(at)
-  for layer in 0..layers_ahead { prefetch_layer(blocks, layer) }
+  for layer in 0..layers_ahead { prefetch_layer(blocks, u8(layer)) }
   kind = @catalog.kind(blocks[0])
   if kind != :secret and blocks[1..] == blocks[..chunk_cells - 1] {
     @chunks.put_uniform(at, blocks[0])
@@ -15,7 +15,7 @@ pub fn Mine.load(edit self, at: ChunkPosition, blocks: [Block]) -> List<Change> 
 
   var chunk = Chunk.new(blocks, @catalog.rock)
   (open, secret) = chunk.open_and_secret(@catalog)
-  faces = secret.faces()
+  faces = faces_of(secret)
   for side in Side.all {
     neighbor = @chunks.mixed(at.beside(side) else continue) else continue
     faces[Int(side)].each(side, cell => neighbor.cells.prefetch(cell_across(cell, side)))
@@ -71,7 +71,7 @@ fn Mine.watch_borders(self, at: ChunkPosition, edit chunk: Chunk) {
 // Returns the blocks around a chunk that may be secrets and that touch its open cells, in order.
 fn Mine.secrets_touching(self, at: ChunkPosition, open: Mask) -> List<Position> {
   var found = List<Position>()
-  open_faces = open.faces()
+  open_faces = faces_of(open)
   for side in Side.all {
     next = at.beside(side) else continue
     neighbor = @chunks.mixed(next) else continue

@@ -1,0 +1,100 @@
+// The spec's two promises, on worlds whose secrets change how their chunks are kept.
+import random
+import ../veil { Block, Side, World, cell_at, chunk_cells, update_packet }
+import ./helpers { change, chunk_position, filled, new_world, origin, position, rock_with }
+import ./plain { PlainWorld, air, dirt, gem, glass, gold, point_in, rock }
+
+// With 100 secret types, a chunk that has them can overflow its legend while its twin doesn't.
+const many_secrets = List.filled_by(100, n => Block(1000 + n))
+
+test "no packet tells two worlds apart that differ only in buried secrets" (seed: u64) {
+  var rng = random.new(seed), blocks = filled(rock), twin_blocks = filled(rock)
+  secrets = many_secrets[..[1, 5, 62, 63, 64, 100][rng.below(6)]]
+  others = List.filled_by([0, 1, 30, 63][rng.below(4)], n => Block(2 * n))
+
+  // The bottom layer has what's transparent, so nothing above the second is exposed.
+  for cell in 0..chunk_cells {
+    if cell < 256 and not others.is_empty() {
+      blocks[cell] = others[rng.below(others.size)]
+      twin_blocks[cell] = blocks[cell]
+    } else if cell >= 512 and rng.chance(0.3) {
+      twin_blocks[cell] = secrets[rng.below(secrets.size)]
+    }
+  }
+
+  var world = World.new(rock, [air], many_secrets), twin = copy world
+  expect world.load(origin, blocks) == twin.load(origin, twin_blocks)
+  for block in [rock, dirt, air, secrets[0], rock] {
+    at = position((rng.below(16), 0, rng.below(16)))
+    expect world.chunk_packet(origin) == twin.chunk_packet(origin)
+    expect update_packet(world.set_block(at, block)) == update_packet(twin.set_block(at, block))
+
+    // Only the twin has a secret buried here.
+    buried = position((rng.below(16), 2 + rng.below(14), rng.below(16)))
+    expect twin.set_block(buried, many_secrets[rng.below(100)]) == []
+  }
+
+  expect world.chunk_packet(origin) == twin.chunk_packet(origin)
+}
+
+test "a block that's exposed, or isn't a secret, is shown as it really is" (seed: u64) {
+  var rng = random.new(seed), world = new_world(), model = PlainWorld {}
+  side = Side.all[rng.below(6)]
+  for at in [(0, 0, 0), (Int(side.x), Int(side.y), Int(side.z))] {
+    model.chunks[at] = helpers.random_chunk(edit rng)
+    _ = world.load(chunk_position(at), model.chunks[at])
+  }
+
+  for index, block in model.chunks[(0, 0, 0)] {
+    at = point_in((0, 0, 0), index)
+    if model.is_exposed(at) or not plain.secret.has(block) {
+      expect world.shown_block(position(at)) == block
+    }
+  }
+}
+
+test "a secret beside a chunk of one type is revealed and hidden by edits to that chunk" {
+  side = each(Side.all)
+  var world = new_world()
+  (home, next) = (chunk_position((0, 0, 0)), chunk_position((side.x, side.y, side.z)))
+  inside = (7 + 15 * side.x, 7 + 15 * side.y, 7 + 15 * side.z)
+  edge = (Int(inside.0.clamp(0, 15)), Int(inside.1.clamp(0, 15)), Int(inside.2.clamp(0, 15)))
+  across = (edge.0 + side.x, edge.1 + side.y, edge.2 + side.z)
+
+  // The secret is there from the start, or is placed before or after its neighbor gets cells.
+  order = each(0..3)
+  _ = world.load(next, filled(dirt))
+  _ = world.load(home, rock_with(if order == 0 { [(edge, gem)][..] } else { [] }))
+  if order == 2 { _ = world.set_block(position(across), rock) }
+  expect world.set_block(position(edge), gem) == []
+
+  expect world.set_block(position(across), air).has(change(edge, gem))
+  expect world.set_block(position(across), dirt).has(change(edge, rock))
+}
+
+test "a chunk reuses the entries of types that it no longer has" {
+  var world = new_world(), blocks = rock_with([((1, 1, 1), gold)])
+  _ = world.load(origin, blocks)
+  for n in 0..200 {
+    blocks[cell_at(n % 3, 9, 9)] = Block(500 + n)
+    _ = world.set_block(position((n % 3, 9, 9)), Block(500 + n))
+  }
+
+  blocks[cell_at(1, 1, 1)] = rock
+  expect world.chunk_packet(origin) == plain.chunk_bytes((0, 0, 0), blocks)
+  expect world.set_block(position((1, 1, 2)), air).has(change((1, 1, 1), gold))
+}
+
+// Other tests give up on the claims that go over every cell. This one has the steps to check them.
+test "the claims on a world hold through a short session" {
+  set_max_claim_steps(5_000_000_000)
+  var world = new_world()
+  east = chunk_position((1, 0, 0))
+  _ = world.load(origin, rock_with([((15, 3, 4), gem), ((15, 3, 5), gold), ((2, 2, 2), air)]))
+  expect world.load(east, filled(glass)).size == 2
+  expect world.set_block(position((16, 3, 4)), dirt).size == 2
+  expect world.set_blocks([change((14, 3, 4), air), change((16, 3, 5), gold)]).size == 4
+  expect world.shown_blocks(origin).count(block => block == gem) == 1
+  expect world.set_block(position((16, 3, 5)), air).size == 2
+  expect world.unload(east) == [change((15, 3, 5), rock)]
+}
