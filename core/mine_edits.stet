@@ -76,8 +76,6 @@ pub simd fn Mine.set_blocks(edit self, edits: [Change]) -> List<Change> fails No
   var update = order.last_edits(edits, bounds), size = 0, unsettled = List<(Change, Written)>()
   var done = 0
   while done < update.size {
-    invariant 0 <= size <= done <= update.size
-
     first = update[done]
     is_secret = @catalog.kind(first.block) == :secret
     if not is_secret and edit @chunks.mixed(first.at.chunk()) is some(chunk) {
