@@ -81,35 +81,54 @@ Fixed-size numbers are little-endian. The transport has to say where each packet
 | For each | Its x, y and z less those of the one before (or 0) in zigzag LEB128, and its block type in LEB128 |
 
 ## Speed
-bench/main.stet, which is built like the demo, loads 512 by 256 by 512 blocks and has 500 players
-dig a million times. These times are for one core of a Xeon server, and include encoding. A loaded
-chunk takes 9 KB.
+bench/main.stet, which is built like the demo, plays a busy server. It loads 1,024 by 256 by 1,024
+blocks, and has 500 players make 10 million edits while chunks are sent, blasted and reloaded. A
+round takes 1.6 s and 231 MB on one core of an EPYC server with AVX-512, and 2.0 s with only AVX2.
+The times include encoding, and much of each is spent waiting for memory.
 
-| Job | Time | Packet |
+| Job | Times a round | Each |
 |-|-|-|
-| Dig a block | 0.3 µs | 7 bytes |
-| Blast 512 blocks | 60 µs | 1.9 KB |
-| Load a chunk, and find its reveals | 6 µs | 8 bytes |
-| Disguise and send a chunk | 6 µs | 2 KB |
-| The same, with 4,096 block types | 45 µs | 14 KB |
+| Load a chunk, and find its reveals | 65,536 | 2.2 µs |
+| Dig or place a block | 10 million | 65 ns |
+| Blast 100 to 500 blocks | 20,000 | 7.5 µs |
+| Send a chunk | 500,000 | 0.75 µs |
+| Unload a chunk and load it again | 50,000 | 4.9 µs |
+
+A loaded chunk takes 4.4 KB. One that's all of one type, and not a secret, takes nothing until it's
+edited. Each region of 8 by 8 by 8 chunks that has any of them takes 6 KB. A chunk that comes to
+have more than 63 types besides rock takes 12.6 KB until it's unloaded, and up to 30 µs to send.
+bench/odd.stet times that, and other unusual work.
+
+## How it works
+A chunk keeps a byte for each cell (core/cells.stet). Six bits pick one of the chunk's block types,
+one says that the cell is a hidden secret, and one that it may be a secret or touch one.
+- **A load** shifts opacity masks, within the chunk and across its borders, to set those flags.
+- **An edit** to a cell with neither flag changes that one byte. Any other looks at its neighbors.
+- **A packet** gets a palette of the types that the cells show now, and vector shuffles turn the
+  cells into its planes.
 
 ## What's proved
-rule.stet states the rule a block at a time, and proved.stet has the laws about two worlds.
-- Two worlds that differ only in which unexposed blocks are rock or secrets give identical chunk
-  packets. If that's still all that differs after a load, an unload or an edit of each, their
-  updates are identical too.
+- No call can panic, whatever packet it's given, short of running out of memory.
+- A call on a world is refused only for the reasons above, for a chunk that `is_loaded` says isn't,
+  or for a list that isn't 4,096 blocks long, and then it changes nothing.
+- A new world has no chunks, and treats each block type as its lists say.
+- Shifting a mask finds exactly the cells that share a face with its own, in the same chunk or
+  across a border.
+- The rule itself gives nothing away. rule.stet states it a block at a time, and proved.stet shows
+  that it gives the same look and the same updates to two worlds that differ only in which
+  unexposed blocks are rock or secrets.
+
+## What's only tested
+That the code follows the rule was proved before it was tuned, and is now only tested. The claims
+are still in veil.stet, marked `tested`.
+- Two worlds that differ only in unexposed secrets give identical chunk packets and updates.
 - `shown_block` and `shown_blocks` give rock for a secret that touches nothing transparent in a
   loaded chunk, and the truth for every other block.
 - A load, an unload or an edit changes just the blocks that it was asked to. Among the chunks that
   stay loaded, its update has every block whose look changed, with its new look, and nothing else.
   That's at most seven blocks for each edit.
-- A call on a world is refused only for the reasons above, for a chunk that isn't loaded or for a
-  list that isn't 4,096 blocks long, and then it changes nothing.
-- No call can panic, whatever packet it's given, short of running out of memory.
+- A packet holds the blocks or the update that it was made from, in the format above.
+- A `Client` that applies every packet ends up with what a newcomer would be sent.
 
-## What's only tested
-- That a packet holds the blocks or the update that it was made from, in the format above. So the
-  truth is proved as far as the encoder, and tested from there on.
-- That a `Client` that applies every packet ends up with what a newcomer would be sent.
-
-The tests also run whole sessions against a plain version that has no masks.
+The tests compare whole sessions, down to the bytes, with a plain version that has no masks.
+test/busy-server.sh checks that a round of the benchmark sends the bytes that the proved code did.
