@@ -25,7 +25,11 @@ type Region {
 // within any 4,096 by 512 by 4,096 blocks, no two want the same seat.
 pub type Atlas { seated: Box<[Box<Region>?; seat_count]>, others: Map<RegionPosition, Box<Region>> }
 
-pub fn Atlas.new() -> Atlas { Atlas { seated: Box.of([none; seat_count]), others: Map() } }
+pub fn Atlas.new() -> Atlas {
+  claim every at: ChunkPosition { not result.has(at) }
+
+  Atlas { seated: Box.of([none; seat_count]), others: Map() }
+}
 
 inline fn region_of(at: ChunkPosition) -> RegionPosition {
   RegionPosition { x: at.x >> 3, y: at.y >> 3, z: at.z >> 3 }
@@ -63,7 +67,8 @@ pub inline fn Atlas.has(self, at: ChunkPosition) -> Bool {
 }
 
 pub fn Atlas.put_mixed(edit self, at: ChunkPosition, take chunk: Box<Chunk>) {
-  claim @mixed(at) is not none
+  claim @mixed(at) is some(kept) and identical(kept, chunk.value) and @uniform(at) is none
+  claim @is_same_apart_from(at, old self)
 
   edit region = @region_for(region_of(at))
   region.mixed[place_of(at)] = chunk
@@ -71,6 +76,9 @@ pub fn Atlas.put_mixed(edit self, at: ChunkPosition, take chunk: Box<Chunk>) {
 }
 
 pub fn Atlas.put_uniform(edit self, at: ChunkPosition, block: Block) {
+  claim @mixed(at) is none and @uniform(at) == block
+  claim @is_same_apart_from(at, old self)
+
   edit region = @region_for(region_of(at))
   region.mixed[place_of(at)] = none
   region.uniform[place_of(at)] = block
@@ -92,16 +100,34 @@ fn empty_region(at: RegionPosition) -> Box<Region> {
 
 // Removes a chunk, and its region if that was the last.
 pub fn Atlas.remove(edit self, at: ChunkPosition) {
+  claim not @has(at)
+  claim @is_same_apart_from(at, old self)
+
   home = region_of(at)
   edit region = @region(home) else return
   region.mixed[place_of(at)] = none
   region.uniform[place_of(at)] = none
   for place in 0..region_chunks {
+    invariant every seen in 0..region_chunks {
+      if (seen ^ place_of(at)) < place {
+        region.mixed[seen] is none and region.uniform[seen] is none
+      }
+    }
+
     other = place ^ place_of(at)
     if region.mixed[other] is not none or region.uniform[other] is not none { return }
   }
 
-  if @others.swap_remove(home) is none { @seated[seat_of(home)] = none }
+  @others.swap_remove(home)
+  if @seated[seat_of(home)] is some(seated) and seated.at == home { @seated[seat_of(home)] = none }
+}
+
+// Whether two atlases have the same chunks everywhere but at one position.
+pub spec fn Atlas.is_same_apart_from(self, at: ChunkPosition, before: Atlas) -> Bool {
+  every other: ChunkPosition {
+    other == at
+      or identical(@mixed(other), before.mixed(other)) and @uniform(other) == before.uniform(other)
+  }
 }
 
 // Whether each loaded chunk passes a test. Unlike an `every` over all positions, a test can run it.
