@@ -9,7 +9,7 @@ test "a face has a mask's cells on that side, in order" (cells: [Cell], side: Si
   all: List<Cell> = Set.of(moved).keys().map(cell => Cell(cell))
   var face = Face {}, visited = List<Cell>()
   for cell in all { face.add_if_on(side, cell) }
-  face.each(side, cell => visited.push(cell))
+  for cell in face.cells(side) { visited.push(cell) }
 
   expect face == faces_of(Mask.of(cell => all.has(cell)))[Int(side)]
   expect visited

@@ -8,11 +8,19 @@ pub const row_count = 256
 // z is one row, and a step along y is 16 rows, which is one 32-byte vector.
 pub data Mask { rows: [u16; row_count] = [0; row_count] }
 
-pub fn Mask.full() -> Mask { Mask { rows: [0xffff; row_count] } }
+pub fn Mask.full() -> Mask {
+  claim every cell: Cell { result.has(cell) }
+
+  Mask { rows: [0xffff; row_count] }
+}
 
 pub inline fn Mask.of(is_member: fn(Cell) -> Bool) -> Mask {
+  claim every cell: Cell { result.has(cell) == is_member(cell) }
+
   var mask = Mask {}
   for row in 0..row_count {
+    invariant every cell in 0..16 * row { mask.has(cell) == is_member(cell) }
+
     mask.rows[row] = masks.bitmask_x16(x => is_member(16 * row + x))
   }
 
@@ -23,12 +31,18 @@ pub inline fn Mask.of(is_member: fn(Cell) -> Bool) -> Mask {
 pub type Line = Int where 0 <= it < 64
 
 pub inline fn Mask.line(self, line: Line) -> u64 {
+  claim every k in 0..64 { has_bit(result, k) == @has(64 * line + k) }
+
   var bits = u64(0)
   for k in 0..4 { bits |= u64(@rows[4 * line + k]) << (16 * k) }
   bits
 }
 
 pub inline fn Mask.set_line(edit self, line: Line, bits: u64) {
+  claim every cell: Cell {
+    @has(cell) == if cell / 64 == line { has_bit(bits, cell % 64) } else { (old self).has(cell) }
+  }
+
   for k in 0..4 { @rows[4 * line + k] = u16.wrap(bits >> (16 * k)) }
 }
 
@@ -86,6 +100,8 @@ pub simd fn Mask.remove_touching_across(edit self, side: Side, open: Mask) {
 
 // Returns these cells and all that share a face with one.
 pub simd fn Mask.with_touching(self) -> Mask {
+  claim every cell: Cell { result.has(cell) == (@has(cell) or @touches_inside(cell)) }
+
   var apart = Mask.full()
   apart.remove_touching(self)
   for row in 0..row_count { apart.rows[row] = ~apart.rows[row] | @rows[row] }

@@ -18,7 +18,7 @@ pub fn Mine.load(edit self, at: ChunkPosition, blocks: [Block]) -> List<Change> 
   faces = faces_of(secret)
   for side in Side.all {
     neighbor = @chunks.mixed(at.beside(side) else continue) else continue
-    faces[Int(side)].each(side, cell => neighbor.cells.prefetch(cell_across(cell, side)))
+    for cell in faces[Int(side)].cells(side) { neighbor.cells.prefetch(cell_across(cell, side)) }
   }
 
   var hidden = copy secret
@@ -47,11 +47,11 @@ fn Mine.watch_across(edit self, at: ChunkPosition, side: Side, secrets: Face) ->
   var open = Mask {}
   next = at.beside(side) else return open
   if edit @chunks.mixed(next) is some(neighbor) {
-    secrets.each(side, secret => {
+    for secret in secrets.cells(side) {
       cell = cell_across(secret, side)
       neighbor.watch(cell)
       open.set(cell, @catalog.kind(neighbor.true_block(cell)) == :transparent)
-    })
+    }
   } else if @is_all_open(next) {
     open = Mask.full()
   }
@@ -64,7 +64,9 @@ fn Mine.watch_borders(self, at: ChunkPosition, edit chunk: Chunk) {
   for side in Side.all {
     neighbor = @chunks.mixed(at.beside(side) else continue) else continue
     facing = side.opposite()
-    neighbor.secrets_on(facing).each(facing, secret => chunk.watch(cell_across(secret, facing)))
+    for secret in neighbor.secrets_on(facing).cells(facing) {
+      chunk.watch(cell_across(secret, facing))
+    }
   }
 }
 
@@ -76,11 +78,11 @@ fn Mine.secrets_touching(self, at: ChunkPosition, open: Mask) -> List<Position> 
     next = at.beside(side) else continue
     neighbor = @chunks.mixed(next) else continue
     facing = side.opposite()
-    neighbor.secrets_on(facing).shared_with(open_faces[Int(side)]).each(facing, cell => {
+    for cell in neighbor.secrets_on(facing).shared_with(open_faces[Int(side)]).cells(facing) {
       neighbor.prefetch_around(cell)
       neighbor.cells.prefetch(cell)
       found.push(next.position_of(cell))
-    })
+    }
   }
 
   found.sort_by(sort_key)
