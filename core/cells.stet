@@ -1,6 +1,6 @@
 // A chunk's cells at a byte each, and the vector passes over them.
 import masks
-import ./grid { Block, chunk_cells }
+import ./grid { Block, Cell, chunk_cells }
 import ./mask { Mask }
 
 // A cell's low six bits pick an entry of its chunk's table of block types. One shuffle can look up
@@ -28,10 +28,27 @@ pub inline fn shown_entry(cell: u8) -> u8 {
   if cell & hidden_flag != 0 { 0 } else { cell & 63 }
 }
 
+pub spec fn shows(cells: Cells, entry: Int) -> Bool {
+  any cell in cells { shown_entry(cell) == entry }
+}
+
 // Returns the cells whose entries have one mark, and those whose entries have another.
 pub simd fn marked(cells: Cells, marks: [u8; entry_count], first: u8, second: u8) -> (Mask, Mask) {
+  claim every cell: Cell {
+    result.0.has(cell) == (marks[true_entry(cells[cell])] == first)
+  }
+
+  claim every cell: Cell {
+    result.1.has(cell) == (marks[true_entry(cells[cell])] == second)
+  }
+
   var firsts = Mask {}, seconds = Mask {}
   for line in 0..line_count {
+    invariant every cell in 0..64 * line {
+      firsts.has(cell) == (marks[true_entry(cells[cell])] == first)
+        and seconds.has(cell) == (marks[true_entry(cells[cell])] == second)
+    }
+
     var found = [u8(0); 64]
     for k in 0..64 { found[k] = marks[true_entry(cells[64 * line + k])] }
     firsts.set_line(line, masks.bitmask_x64(k => found[k] == first))
@@ -43,7 +60,17 @@ pub simd fn marked(cells: Cells, marks: [u8; entry_count], first: u8, second: u8
 
 // Gives the cells of each mask its flag, and takes it from the others.
 pub simd fn set_flags(edit cells: Cells, hidden: Mask, watched: Mask) {
+  claim every cell: Cell {
+    cells[cell] == with_flags((old cells)[cell], hidden.has(cell), watched.has(cell))
+  }
+
   for line in 0..line_count {
+    invariant every cell in 0..64 * line {
+      cells[cell] == with_flags((old cells)[cell], hidden.has(cell), watched.has(cell))
+    }
+
+    invariant every cell in 64 * line..chunk_cells { cells[cell] == (old cells)[cell] }
+
     (hidden_bits, watched_bits) = (hidden.line(line), watched.line(line))
     var row = [u8(0); 64]
     for k in 0..64 { row[k] = true_entry(cells[64 * line + k]) }
@@ -59,34 +86,74 @@ pub simd fn set_flags(edit cells: Cells, hidden: Mask, watched: Mask) {
   }
 }
 
+pub spec fn with_flags(cell: u8, is_hidden: Bool, is_watched: Bool) -> u8 {
+  claim true_entry(result) == true_entry(cell)
+  claim (result & hidden_flag != 0) == is_hidden and (result & watched_flag != 0) == is_watched
+
+  true_entry(cell)
+    | (if is_hidden { hidden_flag } else { 0 })
+    | (if is_watched { watched_flag } else { 0 })
+}
+
 // Returns those of a set of entries that some cell shows.
 pub simd fn shown_among(cells: Cells, entries: u64) -> u64 {
+  claim every entry: Entry {
+    has_bit(result, entry) == (has_bit(entries, entry) and shows(cells, entry))
+  }
+
   var left = entries, found = u64(0)
   while left != 0 {
-    entry = masks.first_set_bit(left)
-    left = masks.clear_first_set_bit(left)
-    for group in 0..line_count / 8 {
-      var least = [u8(255); 64]
-      for line in 0..8 {
-        for k in 0..64 {
-          least[k] = min(least[k], shown_entry(cells[512 * group + 64 * line + k]) ^ u8(entry))
-        }
-      }
-
-      if masks.bitmask_x64(k => least[k] == 0) != 0 {
-        found |= u64(1) << entry
-        break
+    invariant every entry: Entry {
+      if has_bit(left, entry) {
+        has_bit(entries, entry) and not has_bit(found, entry)
+      } else {
+        has_bit(found, entry) == (has_bit(entries, entry) and shows(cells, entry))
       }
     }
+
+    entry = masks.first_set_bit(left)
+    left = masks.clear_first_set_bit(left)
+    if is_shown(cells, entry) { found |= u64(1) << entry }
   }
 
   found
 }
 
+inline fn is_shown(cells: Cells, entry: Entry) -> Bool {
+  claim result == shows(cells, entry)
+
+  for group in 0..line_count / 8 {
+    invariant every cell in 0..512 * group { shown_entry(cells[cell]) != entry }
+
+    var least = [u8(255); 64]
+    for line in 0..8 {
+      invariant every k in 0..64 { least[k] != 0 or shows(cells, entry) }
+      invariant every cell in 512 * group..512 * group + 64 * line {
+        shown_entry(cells[cell]) != entry or least[cell % 64] == 0
+      }
+
+      for k in 0..64 {
+        least[k] = min(least[k], shown_entry(cells[512 * group + 64 * line + k]) ^ u8(entry))
+      }
+    }
+
+    if masks.bitmask_x64(k => least[k] == 0) != 0 { return true }
+  }
+
+  false
+}
+
 // Returns the set of entries that some cell really has.
 pub fn entries_in_use(cells: Cells) -> u64 {
+  claim every cell in cells { has_bit(result, true_entry(cell)) }
+
   var found = u64(0)
-  for cell in cells { found |= u64(1) << true_entry(cell) }
+  for done, cell in cells {
+    invariant every earlier in 0..done { has_bit(found, true_entry(cells[earlier])) }
+
+    found |= u64(1) << true_entry(cell)
+  }
+
   found
 }
 
@@ -143,11 +210,14 @@ pub simd fn read_planes(planes: [u8], edit cells: Cells) -> u8 {
 // Writes the block type that each cell shows.
 pub simd fn write_blocks(cells: Cells, types: [Block; entry_count], edit blocks: [Block]) {
   require blocks.size == chunk_cells
+  claim every cell: Cell { blocks[cell] == types[shown_entry(cells[cell])] }
 
   var low = [u8(0); 64], high = [u8(0); 64]
   for k in 0..64 { (low[k], high[k]) = (u8(types[k] & 255), u8(types[k] >> 8)) }
 
   for line in 0..line_count {
+    invariant every cell in 0..64 * line { blocks[cell] == types[shown_entry(cells[cell])] }
+
     var entry = [u8(0); 64], lows = [u8(0); 64], highs = [u8(0); 64]
     for k in 0..64 { entry[k] = shown_entry(cells[64 * line + k]) & 63 }
     for k in 0..64 { (lows[k], highs[k]) = (low[entry[k]], high[entry[k]]) }

@@ -2,7 +2,7 @@
 // record, whose fields stay together in memory.
 import masks
 import ./catalog { Catalog }
-import ./cells { Cells, Entry, entry_count, rock_entry, shown_entry, true_entry }
+import ./cells { Cells, Entry, entry_count, rock_entry, shown_entry, shows, true_entry }
 import ./grid { Block }
 
 pub type Legend {
@@ -28,8 +28,14 @@ pub inline fn Legend.prefetch(self) {
 
 // Returns the set of entries that have this type.
 pub inline fn Legend.entries_of(self, block: Block) -> u64 {
+  claim every entry: Entry { has_bit(result, entry) == (@types[entry] == block) }
+
   var entries = u64(0)
   for half in 0..2 {
+    invariant every entry: Entry {
+      has_bit(entries, entry) == (entry < 32 * half and @types[entry] == block)
+    }
+
     var row = [Block(0); 32]
     for k in 0..32 { row[k] = @types[32 * half + k] }
     entries |= u64(masks.bitmask_x32(k => row[k] == block)) << (32 * half)
@@ -43,6 +49,10 @@ pub inline fn Legend.assign(edit self, entry: Entry, block: Block) { @types[entr
 
 // Finds or makes a type's entry. Returns none if all of them are in use.
 pub inline fn Legend.entry_for(edit self, block: Block, all_cells: Cells) -> Entry? {
+  proved require @agrees_with(all_cells)
+  claim @agrees_with(all_cells) and @names_alike(all_cells, old self)
+  claim if result is some(entry) { @types[entry] == block and @is_taken(entry) }
+
   found = @entries_of(block)
   if found != 0 { return masks.first_set_bit(found) }
 
@@ -56,8 +66,24 @@ pub inline fn Legend.entry_for(edit self, block: Block, all_cells: Cells) -> Ent
 
 // Frees the entries that no cell has any more, and returns them.
 fn Legend.free_unused(edit self, all_cells: Cells) -> u64 {
+  claim @surely_shown == old @surely_shown and @maybe_shown == old @maybe_shown
+  claim not has_bit(result, rock_entry)
+  claim every cell in all_cells { not has_bit(result, true_entry(cell)) }
+  claim every entry: Entry {
+    @types[entry] == if has_bit(result, entry) { (old self).rock() } else { (old @types)[entry] }
+  }
+
   unused = ~cells.entries_in_use(all_cells) & ~1
   for entry in 0..entry_count {
+    invariant every other: Entry {
+      @types[other]
+        == if other < entry and has_bit(unused, other) {
+          (old self).rock()
+        } else {
+          (old @types)[other]
+        }
+    }
+
     if (unused >> entry) & 1 != 0 { @assign(entry, @rock()) }
   }
 
@@ -72,7 +98,20 @@ pub inline fn Legend.note_shown(edit self, entries: u64) {
 
 // Works out which entries a new chunk shows. Each of its types is in some cell, but for the rock.
 pub fn Legend.find_shown(edit self, all_cells: Cells, kinds: Catalog) {
+  proved require @is_fresh()
+  proved require every cell in all_cells { @is_taken(true_entry(cell)) }
+  proved require every entry: Entry {
+    @types[entry] == @rock() or kinds.kind(@types[entry]) == :secret or shows(all_cells, entry)
+  }
+
+  claim @types == old @types and @knows_shown(all_cells)
+
   for entry, block in @types {
+    invariant every other: Entry {
+      has_bit(@maybe_shown, other) == (other == rock_entry or other < entry and @is_taken(other))
+        and (not has_bit(@surely_shown, other) or shows(all_cells, other))
+    }
+
     is_used = block != @rock()
     @maybe_shown |= u64(Int(is_used)) << entry
     @surely_shown |= u64(Int(is_used & (kinds.kind(block) != :secret))) << entry
@@ -84,12 +123,24 @@ pub fn Legend.find_shown(edit self, all_cells: Cells, kinds: Catalog) {
 
 // Records that a cell which showed one entry now shows another.
 pub inline fn Legend.note_change(edit self, before: Entry, after: Entry) {
+  claim @types == old @types
+  claim every entry: Entry {
+    @is_sure(entry) == (entry == after or entry != before and (old self).is_sure(entry))
+      and @is_possible(entry) == (entry == after or (old self).is_possible(entry))
+  }
+
   @surely_shown &= ~(u64(1) << before)
   @note_shown(u64(1) << after)
 }
 
 // The same, for cells which showed any of a set of entries.
 pub inline fn Legend.note_changes(edit self, before: u64, after: Entry) {
+  claim @types == old @types
+  claim every entry: Entry {
+    @is_sure(entry) == (entry == after or not has_bit(before, entry) and (old self).is_sure(entry))
+      and @is_possible(entry) == (entry == after or (old self).is_possible(entry))
+  }
+
   @surely_shown &= ~before
   @note_shown(u64(1) << after)
 }
@@ -97,6 +148,9 @@ pub inline fn Legend.note_changes(edit self, before: u64, after: Entry) {
 // Returns the set of entries that some cell shows.
 inline fn Legend.shown(self, all_cells: Cells) -> u64 {
   claim result != 0
+  claim if @knows_shown(all_cells) {
+    every entry: Entry { has_bit(result, entry) == shows(all_cells, entry) }
+  }
 
   sure = @surely_shown | (u64(1) << shown_entry(all_cells[0]))
   sure | cells.shown_among(all_cells, @maybe_shown & ~sure)
@@ -136,13 +190,37 @@ pub inline fn Legend.palette(self, all_cells: Cells) -> Palette {
   Palette { types, size, indexes }
 }
 
-// Whether each cell has the first entry of its type, and the two sets are as they should be.
 pub spec fn Legend.agrees_with(self, all_cells: Cells) -> Bool {
-  (every cell in all_cells {
-    @types.find(@types[true_entry(cell)]) == Int(true_entry(cell))
-      and has_bit(@maybe_shown, shown_entry(cell))
-  })
-    and every entry in 0..entry_count {
-      not has_bit(@surely_shown, entry) or all_cells.any(cell => shown_entry(cell) == entry)
-    }
+  @has_no_repeats()
+    and (every cell in all_cells { @is_taken(true_entry(cell)) })
+    and @knows_shown(all_cells)
+}
+
+pub spec fn Legend.is_taken(self, entry: Entry) -> Bool {
+  entry == rock_entry or @types[entry] != @rock()
+}
+
+pub spec fn Legend.has_no_repeats(self) -> Bool {
+  every a: Entry {
+    every b: Entry { a == b or @types[a] != @types[b] or @types[a] == @rock() }
+  }
+}
+
+// Whether the two sets are as they should be.
+pub spec fn Legend.knows_shown(self, all_cells: Cells) -> Bool {
+  (every cell in all_cells { @is_possible(shown_entry(cell)) })
+    and every entry: Entry { not @is_sure(entry) or shows(all_cells, entry) }
+}
+
+pub spec fn Legend.is_sure(self, entry: Entry) -> Bool { has_bit(@surely_shown, entry) }
+
+pub spec fn Legend.is_possible(self, entry: Entry) -> Bool { has_bit(@maybe_shown, entry) }
+
+// Whether the two sets are still those of a new legend.
+pub spec fn Legend.is_fresh(self) -> Bool { @surely_shown == 0 and @maybe_shown == 1 << rock_entry }
+
+// Whether two legends give each of these cells the same type.
+pub spec fn Legend.names_alike(self, all_cells: Cells, other: Legend) -> Bool {
+  @rock() == other.rock()
+    and every cell in all_cells { @types[true_entry(cell)] == other.types[true_entry(cell)] }
 }
