@@ -4,7 +4,7 @@ import ./catalog { Catalog, Kind }
 import ./cells {
   Cells, Entry, entry_count, hidden_flag, rock_entry, shown_entry, true_entry, watched_flag,
 }
-import ./face { Face }
+import ./face { Face, are_faces_of }
 import ./grid { Block, Cell, Change, ChunkPosition, Side, chunk_cells }
 import ./legend { Legend }
 import ./mask { Mask }
@@ -24,6 +24,14 @@ pub type Chunk {
 
 // Returns a chunk of one type that isn't a secret, with no cell watched.
 pub fn Chunk.filled(block: Block, rock: Block) -> Box<Chunk> {
+  claim every cell: Cell {
+    result.true_block(cell) == block and not result.is_hidden(cell)
+  }
+
+  claim every kinds: Catalog {
+    if kinds.rock == rock and kinds.kind(block) != :secret { result.is_consistent(kinds) }
+  }
+
   var chunk = Box.of(Chunk { legend: Legend.new(rock), cells: [0; chunk_cells] })
   if block != rock {
     chunk.legend.assign(1, block)
@@ -37,6 +45,8 @@ pub fn Chunk.filled(block: Block, rock: Block) -> Box<Chunk> {
 // Returns a chunk that has no flags yet.
 pub fn Chunk.new(blocks: [Block], rock: Block) -> Box<Chunk> {
   require blocks.size == chunk_cells
+  claim every cell: Cell { result.true_block(cell) == blocks[cell] }
+  claim result.legend.rock() == rock and result.is_new()
 
   var chunk = Chunk.filled(rock, rock)
   if not chunk.number(blocks) {
@@ -57,58 +67,147 @@ pub inline fn prefetch_layer(blocks: [Block], layer: u8) {
 
 // A cell's entry, or `entry_count` if it has none yet.
 type Numbered = u16 where it <= entry_count
+type Layer = [[Numbered; 32]; 8]
 
 // Gives each type an entry, and each cell its type's. Returns false if there are too many.
 simd fn Chunk.number(edit self, blocks: [Block]) -> Bool {
   require blocks.size == chunk_cells
+  proved require @legend.is_filled_from(blocks, 1)
+  claim @legend.rock() == old @legend.rock() and @overflow == old @overflow
+  claim if result { @legend.has_all_of(@cells) }
+  claim if result {
+    every cell: Cell { @legend.types[true_entry(@cells[cell])] == blocks[cell] }
+  }
 
   // A layer stays in registers while it's compared with each type in turn.
   var count = 1
   for layer in 0..16 {
     invariant 1 <= count <= entry_count
+    invariant @legend.is_filled_from(blocks, count) and @legend.rock() == old @legend.rock()
+    invariant every cell in 0..256 * layer {
+      @cells[cell] < count and @legend.types[@cells[cell]] == blocks[cell]
+    }
 
     start = 256 * layer
     prefetch_layer(blocks, u8(layer + layers_ahead))
     var rows = [[Block(0); 32]; 8], entry = 0
     var entries = [[Numbered(entry_count); 32]; 8]
     for row in 0..8 {
+      invariant every i in 0..32 * row { rows[i / 32][i % 32] == blocks[start + i] }
+
       for k in 0..32 { rows[row][k] = blocks[start + 32 * row + k] }
     }
 
     loop {
       invariant 0 <= entry < count <= entry_count
+      invariant @legend.is_filled_from(blocks, count) and @legend.rock() == old @legend.rock()
+      invariant every cell in 0..start {
+        @cells[cell] < count and @legend.types[@cells[cell]] == blocks[cell]
+      }
+
+      invariant every i in 0..256 {
+        is_place_in(@legend.types, entry, blocks[start + i], entries[i / 32][i % 32])
+      }
 
       block = @legend.types[entry]
-      for row in 0..8 {
-        for k in 0..32 {
-          entries[row][k] = if rows[row][k] == block { Numbered(entry) } else { entries[row][k] }
-        }
-      }
+      mark_type(rows, block, entry, edit entries)
 
       entry += 1
       if entry < count { continue }
-      var unknown = 256
-      for row in reverse 0..8 {
-        bits = masks.bitmask_x32(k => entries[row][k] == entry_count)
-        unknown = if bits != 0 { 32 * row + bits.trailing_zeros() } else { unknown }
-      }
-
+      unknown = find_unknown(entries)
       if unknown == 256 { break }
       if count == entry_count { return false }
       @legend.assign(count, blocks[start + unknown])
       count += 1
     }
 
-    for row in 0..8 {
-      for k in 0..32 { @cells[start + 32 * row + k] = u8(entries[row][k]) }
-    }
+    store_layer(entries, start, edit @cells)
   }
 
   true
 }
 
+// Gives an entry to each cell of a layer that has its type.
+inline fn mark_type(rows: [[Block; 32]; 8], block: Block, entry: Entry, edit entries: Layer) {
+  claim every row in 0..8 {
+    every k in 0..32 {
+      entries[row][k] == if rows[row][k] == block { entry } else { (old entries)[row][k] }
+    }
+  }
+
+  for row in 0..8 {
+    invariant every other in 0..8 {
+      every k in 0..32 {
+        entries[other][k]
+          == if other < row and rows[other][k] == block { entry } else { (old entries)[other][k] }
+      }
+    }
+
+    for k in 0..32 {
+      entries[row][k] = if rows[row][k] == block { Numbered(entry) } else { entries[row][k] }
+    }
+  }
+}
+
+// Returns a cell of a layer that has no entry yet, or 256 if they all have one.
+inline fn find_unknown(entries: Layer) -> Int {
+  claim 0 <= result <= 256
+  claim if result < 256 {
+    entries[result / 32][result % 32] == entry_count
+  } else {
+    every i in 0..256 { entries[i / 32][i % 32] != entry_count }
+  }
+
+  var unknown = 256
+  for row in reverse 0..8 {
+    invariant 0 <= unknown <= 256
+      and if unknown < 256 {
+        entries[unknown / 32][unknown % 32] == entry_count
+      } else {
+        every i in 32 * row..256 { entries[i / 32][i % 32] != entry_count }
+      }
+
+    bits = masks.bitmask_x32(k => entries[row][k] == entry_count)
+    unknown = if bits != 0 { 32 * row + bits.trailing_zeros() } else { unknown }
+  }
+
+  unknown
+}
+
+inline fn store_layer(entries: Layer, start: Int, edit all_cells: Cells) {
+  require 0 <= start <= chunk_cells - 256
+  claim every cell in 0..start { all_cells[cell] == (old all_cells)[cell] }
+  claim every i in 0..256 { all_cells[start + i] == entries[i / 32][i % 32] }
+
+  for row in 0..8 {
+    for k in 0..32 { all_cells[start + 32 * row + k] = u8(entries[row][k]) }
+  }
+}
+
+// Whether a number is a block's place among the first `count` types, or says that it has none.
+spec fn is_place_in(
+  types: [Block; entry_count],
+  count: Int,
+  block: Block,
+  number: Numbered,
+) -> Bool {
+  if number == entry_count {
+    every entry: Entry { entry >= count or types[entry] != block }
+  } else {
+    number < count and types[number] == block
+  }
+}
+
 // Returns masks of the cells that are transparent, and of those that are secrets.
 pub simd fn Chunk.open_and_secret(self, catalog: Catalog) -> (Mask, Mask) {
+  claim every cell: Cell {
+    result.0.has(cell) == (catalog.kind(@true_block(cell)) == :transparent)
+  }
+
+  claim every cell: Cell {
+    result.1.has(cell) == (catalog.kind(@true_block(cell)) == :secret)
+  }
+
   @prefetch_start()
   if @overflow is some(blocks) {
     var kinds = [Kind.ordinary; chunk_cells]
@@ -123,6 +222,19 @@ pub simd fn Chunk.open_and_secret(self, catalog: Catalog) -> (Mask, Mask) {
 
 // Sets a new chunk's flags, apart from those that are for its neighbors' secrets.
 pub fn Chunk.disguise(edit self, secret: Mask, faces: [Face; 6], hidden: Mask, kinds: Catalog) {
+  proved require @is_new(), @legend.rock() == kinds.rock, are_faces_of(faces, secret)
+  proved require every cell: Cell {
+    secret.has(cell) == (kinds.kind(@true_block(cell)) == :secret)
+  }
+
+  proved require every cell: Cell { secret.has(cell) or not hidden.has(cell) }
+  claim @is_consistent(kinds)
+  claim every cell: Cell {
+    @true_block(cell) == (old self).true_block(cell)
+      and @is_hidden(cell) == hidden.has(cell)
+      and (@is_watched(cell) or not secret.touches_inside(cell))
+  }
+
   @secret_faces = faces
   if @overflow is not none {
     cells.set_flags(edit @cells, hidden, Mask.full())
@@ -145,7 +257,12 @@ pub inline fn Chunk.is_hidden(self, cell: Cell) -> Bool { @cells[cell] & hidden_
 
 pub inline fn Chunk.is_watched(self, cell: Cell) -> Bool { @cells[cell] & watched_flag != 0 }
 
-pub inline fn Chunk.watch(edit self, cell: Cell) { @cells[cell] |= watched_flag }
+pub inline fn Chunk.watch(edit self, cell: Cell) {
+  claim @is_watched(cell) and @only_watches_more_than(old self)
+  claim every kinds: Catalog { @is_consistent(kinds) or not (old self).is_consistent(kinds) }
+
+  @cells[cell] |= watched_flag
+}
 
 pub inline fn Chunk.secrets_on(self, side: Side) -> Face { @secret_faces[Int(side)] }
 
@@ -263,6 +380,8 @@ fn Chunk.start_overflow(edit self) {
 }
 
 pub simd fn Chunk.shown_blocks(self) -> [Block; chunk_cells] {
+  claim every cell: Cell { result[cell] == @shown_block(cell) }
+
   var shown = [Block(0); chunk_cells]
   blocks = @overflow else {
     cells.write_blocks(@cells, @legend.types, edit shown)
@@ -291,17 +410,42 @@ pub simd fn Chunk.packet(self, at: ChunkPosition) -> List<u8> {
   packet
 }
 
-// Whether the chunk keeps the rules that its fields' comments give.
+// Whether the chunk keeps the rules that its fields' comments give, and only hides secrets.
 pub spec fn Chunk.is_consistent(self, kinds: Catalog) -> Bool {
-  @legend.rock() == kinds.rock
-    and (every cell in 0..chunk_cells {
-      kinds.kind(@true_block(cell)) != :secret or every side in Side.all {
-        not grid.is_on_face(cell, side) or @secrets_on(side).has(side, cell)
-      }
-    })
-    and if @overflow is not none {
-      every cell in 0..chunk_cells { @is_watched(cell) }
-    } else {
-      @legend.agrees_with(@cells)
-    }
+  opaque
+
+  @is_sound() and @legend.rock() == kinds.rock and every cell: Cell {
+    if kinds.kind(@true_block(cell)) == :secret { @guards(cell) } else { not @is_hidden(cell) }
+  }
+}
+
+// The part of that which doesn't depend on what's a secret.
+pub spec fn Chunk.is_sound(self) -> Bool {
+  if @overflow is not none {
+    every cell: Cell { @is_watched(cell) }
+  } else {
+    @legend.agrees_with(@cells)
+  }
+}
+
+// Whether a cell is watched, and is listed on each face that it's on.
+pub spec fn Chunk.guards(self, cell: Cell) -> Bool {
+  @is_watched(cell) and every side: Side {
+    not grid.is_on_face(cell, side) or @secrets_on(side).has(side, cell)
+  }
+}
+
+// Whether a chunk is ready for `disguise`.
+pub spec fn Chunk.is_new(self) -> Bool {
+  opaque
+
+  @overflow is not none or @legend.has_all_of(@cells)
+}
+
+pub spec fn Chunk.only_watches_more_than(self, before: Chunk) -> Bool {
+  every cell: Cell {
+    @true_block(cell) == before.true_block(cell)
+      and @is_hidden(cell) == before.is_hidden(cell)
+      and (@is_watched(cell) or not before.is_watched(cell))
+  }
 }

@@ -219,6 +219,23 @@ pub spec fn Legend.is_possible(self, entry: Entry) -> Bool { has_bit(@maybe_show
 // Whether the two sets are still those of a new legend.
 pub spec fn Legend.is_fresh(self) -> Bool { @surely_shown == 0 and @maybe_shown == 1 << rock_entry }
 
+// Whether a new legend has taken just its first `count` entries, for types among these blocks.
+pub spec fn Legend.is_filled_from(self, blocks: [Block], count: Int) -> Bool {
+  @is_fresh() and @has_no_repeats() and every entry: Entry {
+    @is_taken(entry) == (entry < count) and (@types[entry] == @rock() or blocks.has(@types[entry]))
+  }
+}
+
+// Whether a new legend has taken just the entries that these cells have, and the rock's.
+pub spec fn Legend.has_all_of(self, all_cells: Cells) -> Bool {
+  @is_fresh()
+    and @has_no_repeats()
+    and (every cell in all_cells { @is_taken(true_entry(cell)) })
+    and every entry: Entry {
+      @types[entry] == @rock() or any cell in all_cells { true_entry(cell) == entry }
+    }
+}
+
 // Whether two legends give each of these cells the same type.
 pub spec fn Legend.names_alike(self, all_cells: Cells, other: Legend) -> Bool {
   @rock() == other.rock()
