@@ -60,11 +60,7 @@ pub spec fn is_difference(update: [Change], before: World, after: World) -> Bool
 }
 
 // Whether the positions ascend, so that none is there twice.
-pub spec fn is_in_order(changes: [Change]) -> Bool {
-  every j in 0..changes.size {
-    every i in 0..j { sort_key(changes[i].at) < sort_key(changes[j].at) }
-  }
-}
+pub spec fn is_in_order(changes: [Change]) -> Bool { order.is_in_order(changes) }
 
 pub spec fn looks_different(at: Position, before: World, after: World) -> Bool {
   before.is_loaded(at.chunk())

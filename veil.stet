@@ -14,9 +14,10 @@ part rule
 must not panic
 
 import ./core/catalog { Catalog }
-import ./core/grid { sort_key }
+import ./core/grid
 import ./core/client
 import ./core/mine { Mine, NotLoaded }
+import ./core/order
 import ./core/wire
 
 pub type Block = grid.Block

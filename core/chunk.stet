@@ -8,6 +8,7 @@ import ./face { Face, are_faces_of }
 import ./grid { Block, Cell, Change, ChunkPosition, Side, chunk_cells }
 import ./legend { Legend }
 import ./mask { Mask }
+import ./order { is_in_order }
 import ./wire
 
 pub type Chunk {
@@ -292,6 +293,22 @@ pub inline fn Chunk.prefetch_around(self, cell: Cell) {
 // Makes an edit that involves no secret and no new type, and returns whether it changed the block.
 // Returns none, and changes nothing, for any other. The new block mustn't be a secret.
 pub inline fn Chunk.set_quickly(edit self, cell: Cell, block: Block) -> Bool? {
+  proved require @is_sound()
+  claim if result is some(is_changed) {
+    not (old self).is_watched(cell)
+      and not (old self).is_hidden(cell)
+      and is_changed == ((old self).true_block(cell) != block)
+      and @true_block(cell) == block
+      and not @is_hidden(cell)
+      and @is_same_apart_from(cell, old self)
+  } else {
+    identical(self, old self)
+  }
+
+  claim every kinds: Catalog {
+    if (old self).is_consistent(kinds) and kinds.kind(block) != :secret { @is_consistent(kinds) }
+  }
+
   (before, entries) = (@cells[cell], @legend.entries_of(block))
   if before >= entry_count or entries == 0 { return none }
 
@@ -309,8 +326,27 @@ pub inline fn Chunk.set_run_quickly(
   start: Size,
   kept: Size,
 ) -> (Size, Size) {
+  spec given = old edits
+  spec before_run = old self
+
   proved require kept <= start < edits.size
+  proved require @is_sound(), is_in_order(edits[start..])
   claim result.1 <= result.0 <= edits.size and result.0 >= start
+  claim @has_made_run(given[start..result.0], before_run)
+  claim edits[result.0..] == given[result.0..]
+  claim edits[..result.1]
+    == given[..kept] + given[start..result.0].filter(
+      change => before_run.true_block(change.at.cell()) != change.block
+    )
+  claim every change in given[start..result.0] {
+    change.at.chunk() == given[start].at.chunk() and change.block == given[start].block
+  }
+
+  claim every kinds: Catalog {
+    if before_run.is_consistent(kinds) and kinds.kind(given[start].block) != :secret {
+      @is_consistent(kinds)
+    }
+  }
 
   first = edits[start]
   entries = @legend.entries_of(first.block)
@@ -319,12 +355,33 @@ pub inline fn Chunk.set_run_quickly(
   entry = masks.first_set_bit(entries)
   var done = start, size = kept, replaced = u64(0)
   while done < edits.size {
+    invariant start <= done <= edits.size and size <= done
+    invariant every i in done..edits.size { edits[i] == given[i] }
+    invariant edits[..size]
+      == given[..kept] + given[start..done].filter(
+        change => before_run.true_block(change.at.cell()) != change.block
+      )
+    invariant every i in start..done {
+      given[i].at.chunk() == first.at.chunk()
+        and given[i].block == first.block
+        and before_run.cells[given[i].at.cell()] < entry_count
+        and @cells[given[i].at.cell()] == entry
+        and has_bit(replaced, before_run.cells[given[i].at.cell()])
+    }
+
+    invariant every cell: Cell {
+      @cells[cell] == before_run.cells[cell] or any i in start..done { given[i].at.cell() == cell }
+    }
+
     change = edits[done]
     apart =
       ((change.at.x ^ first.at.x) | (change.at.y ^ first.at.y) | (change.at.z ^ first.at.z)) >> 4
     if (apart | i32(change.block ^ first.block)) != 0 { break }
     cell = change.at.cell()
     before = @cells[cell]
+    prove change.at.chunk() == first.at.chunk() and change.block == first.block
+    prove every i in start..done { given[i].at != change.at }
+    prove before == before_run.cells[cell]
     if before >= entry_count { break }
 
     @cells[cell] = u8(entry)
@@ -340,27 +397,71 @@ pub inline fn Chunk.set_run_quickly(
 
 // Makes any edit. A new secret starts out hidden, and it's up to the caller to watch its neighbors.
 pub inline fn Chunk.set(edit self, cell: Cell, block: Block, is_secret: Bool) {
+  proved require @is_sound()
+  claim @true_block(cell) == block and @is_hidden(cell) == is_secret
+  claim @is_same_apart_from(cell, old self)
+  claim every kinds: Catalog {
+    if (old self).is_consistent(kinds) and is_secret == (kinds.kind(block) == :secret) {
+      @is_consistent(kinds)
+    }
+  }
+
   entry = @entry_for(block)
   if edit @overflow is some(blocks) { blocks[cell] = block }
 
   flags = if is_secret { hidden_flag | watched_flag } else { @cells[cell] & watched_flag }
   @replace(cell, u8(entry) | flags)
-  if is_secret {
-    for side in Side.all { @secret_faces[Int(side)].add_if_on(side, cell) }
+  if is_secret { add_to_faces(cell, edit @secret_faces) }
+}
+
+inline fn add_to_faces(cell: Cell, edit faces: [Face; 6]) {
+  claim every side: Side {
+    faces[Int(side)].is_one_more(side, cell, (old faces)[Int(side)])
+  }
+
+  for done, side in Side.all {
+    invariant every other: Side {
+      if Int(other) < done {
+        faces[Int(other)].is_one_more(other, cell, (old faces)[Int(other)])
+      } else {
+        faces[Int(other)] == (old faces)[Int(other)]
+      }
+    }
+
+    faces[Int(side)].add_if_on(side, cell)
   }
 }
 
 pub inline fn Chunk.set_hidden(edit self, cell: Cell, is_hidden: Bool) {
+  claim @true_block(cell) == (old self).true_block(cell) and @is_hidden(cell) == is_hidden
+  claim @is_same_apart_from(cell, old self)
+  claim every kinds: Catalog {
+    if (old self).is_consistent(kinds) and kinds.kind(@true_block(cell)) == :secret {
+      @is_consistent(kinds)
+    }
+  }
+
   @replace(cell, (@cells[cell] & ~hidden_flag) | if is_hidden { hidden_flag } else { 0 })
 }
 
 inline fn Chunk.replace(edit self, cell: Cell, byte: u8) {
+  claim @legend.types == old @legend.types
+  claim every other: Cell {
+    @cells[other] == if other == cell { byte } else { (old @cells)[other] }
+  }
+
+  claim @legend.knows_shown(@cells) or not (old @legend).knows_shown(old @cells)
+
   @legend.note_change(shown_entry(@cells[cell]), shown_entry(byte))
   @cells[cell] = byte
 }
 
 // If there's no room for a type, the chunk overflows, and then any entry will do.
 inline fn Chunk.entry_for(edit self, block: Block) -> Entry {
+  proved require @is_sound()
+  claim @is_sound() and @only_watches_more_than(old self) and @legend.rock() == old @legend.rock()
+  claim @overflow is not none or @legend.types[result] == block and @legend.is_taken(result)
+
   if @overflow is none {
     if @legend.entry_for(block, @cells) is some(entry) { return entry }
     @start_overflow()
@@ -370,8 +471,14 @@ inline fn Chunk.entry_for(edit self, block: Block) -> Entry {
 }
 
 fn Chunk.start_overflow(edit self) {
+  proved require @overflow is none
+  claim @overflow is not none and @is_sound() and @only_watches_more_than(old self)
+
   var blocks = Box.of([Block(0); chunk_cells])
   for cell in 0..chunk_cells {
+    invariant @only_watches_more_than(old self)
+    invariant every done in 0..cell { blocks[done] == @true_block(done) and @is_watched(done) }
+
     blocks[cell] = @true_block(cell)
     @watch(cell)
   }
@@ -448,4 +555,29 @@ pub spec fn Chunk.only_watches_more_than(self, before: Chunk) -> Bool {
       and @is_hidden(cell) == before.is_hidden(cell)
       and (@is_watched(cell) or not before.is_watched(cell))
   }
+}
+
+// Whether no other cell has changed, unless it's now watched, and no cell has stopped being.
+pub spec fn Chunk.is_same_apart_from(self, edited: Cell, before: Chunk) -> Bool {
+  every cell: Cell {
+    (cell == edited
+        or @true_block(cell) == before.true_block(cell)
+          and @is_hidden(cell) == before.is_hidden(cell))
+      and (@is_watched(cell) or not before.is_watched(cell))
+  }
+}
+
+// Whether these edits, to cells that have no flags, are all that has changed.
+pub spec fn Chunk.has_made_run(self, run: [Change], before: Chunk) -> Bool {
+  (every change in run {
+    @true_block(change.at.cell()) == change.block
+      and not before.is_watched(change.at.cell())
+      and not before.is_hidden(change.at.cell())
+  })
+    and every cell: Cell {
+      @is_hidden(cell) == before.is_hidden(cell)
+        and @is_watched(cell) == before.is_watched(cell)
+        and (@true_block(cell) == before.true_block(cell)
+          or any change in run { change.at.cell() == cell })
+    }
 }

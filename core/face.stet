@@ -79,9 +79,7 @@ inline fn word_of_face(mask: Mask, side: Side, word: Word) -> u64 {
 
 // Adds a cell if it's on that side's face.
 pub inline fn Face.add_if_on(edit self, side: Side, cell: Cell) {
-  claim every other: Cell {
-    @has(side, other) == ((old self).has(side, other) or other == cell and is_on_face(cell, side))
-  }
+  claim @is_one_more(side, cell, old self)
 
   if not is_on_face(cell, side) { return }
   bit = bit_of(cell, side)
@@ -149,4 +147,10 @@ pub spec fn Face.is_face_of(self, mask: Mask, side: Side) -> Bool {
 
 pub spec fn are_faces_of(faces: [Face; 6], mask: Mask) -> Bool {
   every side: Side { faces[Int(side)].is_face_of(mask, side) }
+}
+
+pub spec fn Face.is_one_more(self, side: Side, added: Cell, before: Face) -> Bool {
+  every cell: Cell {
+    @has(side, cell) == (before.has(side, cell) or cell == added and is_on_face(cell, side))
+  }
 }

@@ -130,3 +130,10 @@ pub fn merge(edit update: List<Change>, others: [Change]) {
     end = start
   }
 }
+
+// Whether the positions ascend, so that none is there twice.
+pub spec fn is_in_order(changes: [Change]) -> Bool {
+  every j in 0..changes.size {
+    every i in 0..j { sort_key(changes[i].at) < sort_key(changes[j].at) }
+  }
+}
