@@ -128,3 +128,40 @@ pub proof fn steps_agree(chunk: ChunkPosition, cell: Cell, side: Side) {
     next is none
   }
 }
+
+// Whether two blocks share a face.
+pub spec fn touches(a: Position, b: Position) -> Bool {
+  opaque
+
+  any side: Side { a.beside(side) == b }
+}
+
+pub proof fn touching_is_mutual() {
+  claim every a: Position {
+    not touches(a, a) and every b: Position { touches(a, b) == touches(b, a) }
+  } by {
+    steps_go_back(a)
+  }
+}
+
+proof fn steps_go_back(a: Position) {
+  claim every side: Side {
+    a.beside(side) is not some(b) or b.beside(side.opposite()) == a
+  }
+}
+
+// The same, starting from a position.
+pub proof fn step_from(at: Position, side: Side) {
+  claim if at.beside(side) is some(next) {
+    next.cell() == cell_beside(at.cell(), side)
+      and if is_on_face(at.cell(), side) {
+        at.chunk().beside(side) == next.chunk() and next.cell() == cell_across(at.cell(), side)
+      } else {
+        at.chunk() == next.chunk()
+      }
+  } else {
+    is_on_face(at.cell(), side) and at.chunk().beside(side) is none
+  }
+
+  steps_agree(at.chunk(), at.cell(), side)
+}
