@@ -112,6 +112,7 @@ pub type FaceCells { face: Face, side: Side, word: Word, left: u64 }
 pub FaceCells is Iterator {
   inline fn next(edit self) -> Cell? {
     claim every cell: Cell { (old self).has(cell) == (@has(cell) or result == cell) }
+    claim every cell: Cell { result is not none or not @has(cell) }
 
     while @left == 0 {
       invariant every cell: Cell { @has(cell) == (old self).has(cell) }
