@@ -165,3 +165,11 @@ pub proof fn step_from(at: Position, side: Side) {
 
   steps_agree(at.chunk(), at.cell(), side)
 }
+
+pub proof fn sides_are_in_order(at: Position, side: Side) {
+  claim every later: Side {
+    if Int(later) > Int(side) and at.beside(side) is some(a) and at.beside(later) is some(b) {
+      sort_key(a) < sort_key(b)
+    }
+  }
+}

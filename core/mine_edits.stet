@@ -3,18 +3,44 @@ part of mine
 
 // Returns the update, or none if the position isn't loaded.
 pub simd fn Mine.set_block(edit self, at: Position, block: Block) -> List<Change>? {
+  proved require @is_consistent()
   claim (result is none) == not (old @chunks).has(at.chunk())
-  claim if result is none { identical(self, old self) }
-
-  @prefetch_next(at)
-  if edit @chunks.mixed(at.chunk()) is some(chunk) {
-    chunk.prefetch_around(at.cell())
-    if @catalog.kind(block) != :secret and chunk.set_quickly(at.cell(), block) is some(is_changed) {
-      return if is_changed { [Change { at, block }] } else { [] }
-    }
+  claim if result is some(update) {
+    @has_edited(Change { at, block }, update, old self)
+  } else {
+    identical(self, old self)
   }
 
-  @set_with_care(Change { at, block })
+  spec before = self
+  @prefetch_next(at)
+  change = Change { at, block }
+  is_changed = @write_quickly(change) else return @set_with_care(change)
+  proof quick_edit_is_settled(before, self, change)
+  if is_changed { [change] } else { [] }
+}
+
+// Makes an edit that involves no secret and no new type, and returns whether it changed the block.
+// Returns none, and changes nothing, for any other.
+inline fn Mine.write_quickly(edit self, change: Change) -> Bool? {
+  proved require @is_sound()
+  claim if result is some(is_changed) {
+    @has_made([change], old self)
+      and (old self).is_quick(change)
+      and is_changed == ((old self).look(change.at) != change.block)
+  } else {
+    identical(self, old self)
+  }
+
+  spec before = self
+  proof is_sound_at(self, change.at)
+  edit chunk = try @chunks.mixed(change.at.chunk())
+  chunk.prefetch_around(change.at.cell())
+  if @catalog.kind(change.block) == :secret { return none }
+  spec was = chunk
+  is_changed = try chunk.set_quickly(change.at.cell(), change.block)
+  spec now = chunk
+  proof chunk_edited(before, self, change.at.chunk(), was, now)
+  is_changed
 }
 
 // A digger's next edit is usually beside this one, and other players' come first. That's time
@@ -38,24 +64,24 @@ inline fn Mine.prefetch(self, at: Position) {
 
 // Makes an edit that may involve a secret, a new type or a chunk with no cells.
 simd fn Mine.set_with_care(edit self, change: Change) -> List<Change>? {
+  proved require @is_consistent()
   claim (result is none) == not (old @chunks).has(change.at.chunk())
-  claim if result is none { identical(self, old self) }
+  claim if result is some(update) {
+    @has_edited(change, update, old self)
+  } else {
+    identical(self, old self)
+  }
 
+  spec before = self
   written = try @write(change)
   var own = change, update = List<Change>()
   if @catalog.kind(change.block) == :secret { own.block = @settle_new_secret(change) }
 
+  spec placed = self
   update.reserve(4)
   if written.moves_secrets { @settle_around(change, edit update) }
-  if own.block != written.shown_before {
-    update.push(own)
-    var last = update.size - 1
-    while last > 0 and sort_key(own.at) < sort_key(update[last - 1].at) {
-      update.swap(last - 1, last)
-      last -= 1
-    }
-  }
-
+  proof edit_is_settled(before, placed, self, change, update)
+  if own.block != written.shown_before { order.insert(edit update, own) }
   update
 }
 
@@ -168,9 +194,21 @@ data Written { shown_before: Block, moves_secrets: Bool }
 
 // Changes a block, but not yet the look of any secret. Returns none if it isn't loaded.
 inline fn Mine.write(edit self, change: Change) -> Written? {
+  proved require @is_sound()
   claim (result is none) == not (old @chunks).has(change.at.chunk())
-  claim if result is none { identical(self, old self) }
+  claim if result is some(written) {
+    @has_made([change], old self)
+      and (old self).look(change.at) == written.shown_before
+      and if written.moves_secrets {
+        @has_cells(change.at)
+      } else {
+        not (old self).must_settle_around(change)
+      }
+  } else {
+    identical(self, old self)
+  }
 
+  proof is_sound_at(self, change.at)
   (home, cell) = (change.at.chunk(), change.at.cell())
   if @chunks.mixed(home) is none {
     block = try @chunks.uniform(home)
@@ -178,30 +216,52 @@ inline fn Mine.write(edit self, change: Change) -> Written? {
     @give_cells(home, block)
   }
 
+  spec before = self
+  proof is_sound_at(self, change.at)
+  proof rings_are_watched(self, change.at)
   edit chunk = try @chunks.mixed(home)
+  spec was = chunk
   (shown_before, kind) = (chunk.shown_block(cell), @catalog.kind(change.block))
   was_open = @catalog.kind(shown_before) == :transparent
   moves_secrets = chunk.is_watched(cell) & (was_open != (kind == :transparent))
   chunk.set(cell, change.block, kind == :secret)
+  spec now = chunk
+  proof chunk_edited(before, self, home, was, now)
   Written { shown_before, moves_secrets }
 }
 
 fn Mine.give_cells(edit self, at: ChunkPosition, block: Block) {
-  claim @chunks.mixed(at) is not none
+  proved require @is_sound(), @chunks.mixed(at) is none, @chunks.uniform(at) == block
+  claim @chunks.mixed(at) is not none and @has_made([], old self)
 
+  spec before = self
   var chunk = Chunk.filled(block, @catalog.rock)
   @watch_borders(at, edit chunk.value)
+  spec added = chunk.value
   @chunks.put_mixed(at, chunk)
+  proof chunk_replaced(before, self, at)
+  proof rings_are_kept(before, self, at, added)
 }
 
 // Watches the cells around a secret that was just placed, and returns how it looks.
 fn Mine.settle_new_secret(edit self, secret: Change) -> Block {
+  proved require @is_sound(), @block_at(secret.at) == secret.block, @is_secret(secret.at)
+  proved require @is_flagged(secret.at) or @is_exposed(secret.at)
+  claim @only_flags(secret.at, (old self).should_hide(secret.at), old self)
+  claim @is_ringed(secret.at) and @look(secret.at) == result
+
   at = secret.at
-  for side in Side.all {
-    next = at.beside(side) else continue
-    if edit @chunks.mixed(next.chunk()) is some(chunk) { chunk.watch(next.cell()) }
+  for done, side in Side.all {
+    invariant @only_watches_more_than(old self)
+    invariant every other: Side {
+      if Int(other) < done and at.beside(other) is some(next) { not @is_unwatched(next) }
+    }
+
+    @watch(at.beside(side) else continue)
   }
 
+  prove @is_ringed(at)
+  proof is_sound_at(self, at)
   if @chunks.mixed(at.chunk()) is some(home) and @touches_open(home, at) {
     _ = @reveal_if_hidden(at)
     secret.block
@@ -210,12 +270,74 @@ fn Mine.settle_new_secret(edit self, secret: Change) -> Block {
   }
 }
 
+inline fn Mine.watch(edit self, at: Position) {
+  proved require @is_sound()
+  claim @only_watches_more_than(old self) and not @is_unwatched(at)
+
+  spec before = self
+  proof is_sound_at(self, at)
+  edit chunk = @chunks.mixed(at.chunk()) else return
+  spec was = chunk
+  chunk.watch(at.cell())
+  spec now = chunk
+  proof chunk_watched(before, self, at.chunk(), was, now)
+}
+
 // Updates the secrets around a block that has opened or closed, and adds their changes in order.
 inline fn Mine.settle_around(edit self, change: Change, edit update: List<Change>) {
+  proved require @is_sound(), @has_cells(change.at), @block_at(change.at) == change.block
+  claim (old update).is_prefix_of(update)
+  claim @has_settled(update[old update.size..], old self) and @is_settled_around(change.at)
+  claim is_in_order(update[old update.size..])
+  claim every look in update[old update.size..] { touches(change.at, look.at) }
+
   at = change.at
-  home = @chunks.mixed(at.chunk()) else return
   is_open = @catalog.kind(change.block) == :transparent
-  var sides = if is_open {
+  var sides = @sides_to_settle(at, is_open)
+  spec var added = update[..0]
+  proof grid.touching_is_mutual()
+  proof only_secrets_are_flagged(self)
+  while sides != 0 {
+    invariant sides < 64 and update == old update + added
+    invariant @has_settled(added, old self) and is_in_order(added)
+    invariant every look in added { touches(at, look.at) }
+    invariant every side: Side {
+      if at.beside(side) is some(next) {
+        if has_bit(sides, Int(side)) {
+          every look in added { sort_key(look.at) < sort_key(next) }
+        } else {
+          @is_flagged(next) != is_open or not is_open and not @should_hide(next)
+        }
+      }
+    }
+
+    side = Side.all[masks.first_set_bit(sides)]
+    proof grid.sides_are_in_order(at, side)
+    sides = masks.clear_first_set_bit(sides)
+    next = at.beside(side) else continue
+    prove touches(at, next) and (@is_exposed(next) or not is_open)
+    if (if is_open { @reveal_if_hidden(next) } else { @hide_if_covered(next) }) is some(look) {
+      update.push(look)
+      spec added = added + [look]
+    }
+  }
+
+  prove update[old update.size..] == added
+}
+
+// Returns a bit for each side that has a hidden secret if the block is open, or else a shown one.
+inline fn Mine.sides_to_settle(self, at: Position, is_open: Bool) -> u64 {
+  proved require @is_sound(), @has_cells(at)
+  claim result < 64
+  claim every side: Side {
+    has_bit(result, Int(side))
+      == (at.beside(side) is some(next) and @is_secret(next) and @is_flagged(next) == is_open)
+  } by {
+    if at.beside(side) is some(next) { is_sound_at(self, next) }
+  }
+
+  home = @chunks.mixed(at.chunk()) else return 0
+  if is_open {
     @sides_where(home, at, (chunk, cell) => chunk.is_hidden(cell), _ => false)
   } else {
     @sides_where(
@@ -224,14 +346,5 @@ inline fn Mine.settle_around(edit self, change: Change, edit update: List<Change
       (chunk, cell) => @catalog.kind(chunk.shown_block(cell)) == :secret,
       _ => false,
     )
-  }
-
-  while sides != 0 {
-    side = Side.all[masks.first_set_bit(sides)]
-    sides = masks.clear_first_set_bit(sides)
-    next = at.beside(side) else continue
-    if (if is_open { @reveal_if_hidden(next) } else { @hide_if_covered(next) }) is some(look) {
-      update.push(look)
-    }
   }
 }

@@ -293,6 +293,24 @@ inline fn bits_below(word: u64, bit: masks.Lane64) -> Int {
   (word & ((u64(1) << bit) - 1)).count_ones()
 }
 
+// Adds a change at another position to a short update, and keeps it in order.
+pub inline fn insert(edit update: List<Change>, change: Change) {
+  spec given = old update
+
+  proved require is_in_order(update), not mentions(update, change.at)
+  claim is_merge_of(update, given, [change])
+
+  update.push(change)
+  var last = update.size - 1
+  while last > 0 and sort_key(change.at) < sort_key(update[last - 1].at) {
+    invariant 0 <= last <= given.size and update == given[..last] + [change] + given[last..]
+    invariant every i in last..given.size { sort_key(change.at) < sort_key(given[i].at) }
+
+    update.swap(last - 1, last)
+    last -= 1
+  }
+}
+
 // Adds changes at other positions to an update, and keeps it in order.
 pub fn merge(edit update: List<Change>, others: [Change]) {
   proved require is_in_order(update), every other in others { not mentions(update, other.at) }
