@@ -1,5 +1,5 @@
 // The loaded chunks, with each secret's flag kept true to the rule as they change.
-part mine_terms, mine_loads, mine_borders, mine_edits, mine_settling
+part mine_terms, mine_loads, mine_borders, mine_edits, mine_batches, mine_settling
 
 import masks
 import ./atlas { Atlas }

@@ -1,4 +1,4 @@
-// Edits to blocks, one at a time or in a batch.
+// Edits to blocks, one at a time.
 part of mine
 
 // Returns the update, or none if the position isn't loaded.
@@ -83,110 +83,6 @@ simd fn Mine.set_with_care(edit self, change: Change) -> List<Change>? {
   proof edit_is_settled(before, placed, self, change, update)
   if own.block != written.shown_before { order.insert(edit update, own) }
   update
-}
-
-// Returns the update. It checks that every edit is loaded before it makes any.
-pub simd fn Mine.set_blocks(edit self, edits: [Change]) -> List<Change> fails NotLoaded {
-  claim succeeds == every change in edits { (old @chunks).has(change.at.chunk()) }
-  claim if fails { identical(self, old self) }
-
-  bounds = Bounds.of(edits) else return []
-  if not @prefetch_box(bounds, edits.size) {
-    for change in edits {
-      if not @chunks.has(change.at.chunk()) { fail NotLoaded { at: change.at.chunk() } }
-      @prefetch(change.at)
-    }
-  }
-
-  // Only a difference is sent. To echo every edit would give away where a secret was buried.
-  var update = order.last_edits(edits, bounds), size = 0, unsettled = List<(Change, Written)>()
-  var done = 0
-  while done < update.size {
-    first = update[done]
-    is_secret = @catalog.kind(first.block) == :secret
-    if not is_secret and edit @chunks.mixed(first.at.chunk()) is some(chunk) {
-      from = done
-      (done, size) = chunk.set_run_quickly(edit update, done, size)
-      if done > from { continue }
-    }
-
-    done += 1
-    update[size] = first
-    written = @write(first) else continue
-    size += Int(not is_secret and first.block != written.shown_before)
-    if is_secret or written.moves_secrets { unsettled.push((first, written)) }
-  }
-
-  // Secrets wait until every edit is made.
-  var secrets = List<Change>()
-  for (change, written) in unsettled {
-    if @catalog.kind(change.block) != :secret { continue }
-    block = @settle_new_secret(change)
-    if block != written.shown_before { secrets.push(Change { at: change.at, block }) }
-  }
-
-  for (change, written) in unsettled {
-    if written.moves_secrets { @settle_around(change, edit secrets) }
-  }
-
-  update.truncate(size)
-  order.merge(edit update, secrets)
-  update
-}
-
-// Starts to fetch a box that some edits mostly fill, as a blast does. Returns false if they're too
-// few for that, or if it isn't all loaded.
-inline fn Mine.prefetch_box(self, bounds: Bounds, edit_count: Int) -> Bool {
-  claim if result {
-    every at: Position {
-      if bounds.has(at) { @chunks.has(at.chunk()) }
-    }
-  }
-
-  Bounds { low, high } = bounds
-  (first, last) = (low.chunk(), high.chunk())
-  lines =
-    i128(last.x - first.x + 1) * ((high.z >> 2) - (low.z >> 2) + 1) * (Int(high.y) - low.y + 1)
-  if lines > edit_count { return false }
-
-  for y in Int(first.y)..last.y + 1 {
-    invariant every at: ChunkPosition {
-      if first.y <= at.y < y and first.z <= at.z <= last.z and first.x <= at.x <= last.x {
-        @chunks.has(at)
-      }
-    }
-
-    for z in Int(first.z)..last.z + 1 {
-      invariant every at: ChunkPosition {
-        if at.y == y and first.z <= at.z < z and first.x <= at.x <= last.x { @chunks.has(at) }
-      }
-
-      for x in Int(first.x)..last.x + 1 {
-        invariant every at: ChunkPosition {
-          if at.y == y and at.z == z and first.x <= at.x < x { @chunks.has(at) }
-        }
-
-        home = ChunkPosition { x: i32(x), y: i32(y), z: i32(z) }
-        if not @chunks.has(home) { return false }
-        @prefetch_part(home, bounds)
-      }
-    }
-  }
-
-  true
-}
-
-// Starts to fetch the part of a box that's in one chunk.
-inline fn Mine.prefetch_part(self, home: ChunkPosition, bounds: Bounds) {
-  chunk = @chunks.mixed(home) else return
-  Bounds { low, high } = bounds
-  (y, z) = (16 * Int(home.y), 16 * Int(home.z))
-  chunk.legend.prefetch()
-  for layer in max(low.y - y, 0)..=min(high.y - y, 15) {
-    for line in max(low.z - z, 0) / 4..=min(high.z - z, 15) / 4 {
-      chunk.cells.prefetch(256 * layer + 64 * line + 32)
-    }
-  }
 }
 
 // `moves_secrets` says that the block has opened or closed, and may have a secret beside it.

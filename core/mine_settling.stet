@@ -109,3 +109,304 @@ proof fn edit_is_settled(
 
   exposure_follows_neighbors(before, after)
 }
+
+// ## A batch
+
+pub spec fn Mine.is_result_of(self, edits: [Change], before: Mine) -> Bool {
+  identical(@catalog, before.catalog) and every at: Position {
+    @block_at(at) == (last_block(edits, at) else before.block_at(at))
+  }
+}
+
+// Those of some edits that place no secret, and that clients would notice.
+spec fn Mine.plain_differences(self, edits: [Change]) -> List<Change> {
+  edits.filter(
+    change => @catalog.kind(change.block) != :secret and @look(change.at) != change.block
+  )
+}
+
+// Whether a list has all that's left to settle of the first `done` edits.
+spec fn Mine.must_settle(
+  self,
+  unsettled: [Unsettled],
+  edits: [Change],
+  done: Int,
+  before: Mine,
+) -> Bool {
+  (every entry in unsettled {
+    edits.has(entry.change)
+      and before.look(entry.change.at) == entry.written.shown_before
+      and (@has_cells(entry.change.at) or not entry.written.moves_secrets)
+  }) and every i, change in edits { i >= done or before.is_listed(change, unsettled, edits) }
+}
+
+spec fn Mine.is_listed(self, change: Change, unsettled: [Unsettled], edits: [Change]) -> Bool {
+  moves = @is_open(change.at) != (@catalog.kind(change.block) == :transparent)
+    and any next: Position {
+      touches(change.at, next) and @is_secret(next) and not mentions(edits, next)
+    }
+
+  @catalog.kind(change.block) != :secret and not moves or any entry in unsettled {
+    entry.change == change and (entry.written.moves_secrets or not moves)
+  }
+}
+
+// Whether the only change is that the secrets which these edits placed are settled.
+spec fn Mine.has_placed(self, unsettled: [Unsettled], before: Mine) -> Bool {
+  @has_blocks_of(before) and every at: Position {
+    if @is_secret(at) and any entry in unsettled { entry.change.at == at } {
+      @is_flagged(at) == @should_hide(at) and @is_ringed(at)
+    } else {
+      @is_flagged(at) == before.is_flagged(at)
+    }
+  }
+}
+
+// Whether a list has just those of them that don't look like what they replaced.
+spec fn Mine.lists_placed(self, secrets: [Change], unsettled: [Unsettled]) -> Bool {
+  (every secret in secrets {
+    @is_secret(secret.at) and @look(secret.at) == secret.block and any entry in unsettled {
+      entry.change.at == secret.at and entry.written.shown_before != secret.block
+    }
+  })
+    and every entry in unsettled {
+      not @is_secret(entry.change.at)
+        or @look(entry.change.at) == entry.written.shown_before
+        or mentions(secrets, entry.change.at)
+    }
+}
+
+spec fn Mine.is_settled_around_all(self, unsettled: [Unsettled]) -> Bool {
+  every entry in unsettled {
+    not entry.written.moves_secrets or @is_settled_around(entry.change.at)
+  }
+}
+
+proof fn run_is_quick(
+  before: Mine,
+  after: Mine,
+  home: ChunkPosition,
+  was: Chunk,
+  now: Chunk,
+  run: [Change],
+) {
+  require before.is_sound(), identical(after.catalog, before.catalog)
+  require after.chunks.is_same_apart_from(home, before.chunks)
+  require before.holds(home, was), after.holds(home, now), now.is_consistent(after.catalog)
+  require now.has_made_run(run, was)
+  require every change in run {
+    change.at.chunk() == home and before.catalog.kind(change.block) != :secret
+  }
+
+  claim after.has_made(run, before) and every change in run { before.is_quick(change) }
+  claim before.plain_differences(run)
+    == run.filter(change => was.true_block(change.at.cell()) != change.block)
+
+  chunk_edited(before, after, home, was, now)
+  prove every change in run { before.look(change.at) == was.true_block(change.at.cell()) }
+}
+
+// `earlier` has made the edits up to `from`, and `after` goes on to `to`.
+proof fn edits_add_up(
+  before: Mine,
+  earlier: Mine,
+  after: Mine,
+  edits: [Change],
+  from: Int,
+  to: Int,
+) {
+  require 0 <= from <= to <= edits.size, is_in_order(edits)
+  require earlier.has_made(edits[..from], before), after.has_made(edits[from..to], earlier)
+  claim after.has_made(edits[..to], before)
+  claim every change in edits[from..to] { earlier.keeps(change.at, before) }
+  claim before.plain_differences(edits[..to])
+    == before.plain_differences(edits[..from]) + earlier.plain_differences(edits[from..to])
+
+  prove every change in edits[from..to] { not mentions(edits[..from], change.at) }
+  prove every change in edits[..from] { not mentions(edits[from..to], change.at) }
+  prove edits[..to] == edits[..from] + edits[from..to]
+  prove every change in edits[from..to] { earlier.look(change.at) == before.look(change.at) }
+  prove earlier.plain_differences(edits[from..to]) == before.plain_differences(edits[from..to])
+}
+
+proof fn run_is_made(
+  before: Mine,
+  earlier: Mine,
+  after: Mine,
+  edits: [Change],
+  from: Int,
+  to: Int,
+  unsettled: [Unsettled],
+) {
+  require 0 <= from <= to <= edits.size, is_in_order(edits), before.is_consistent()
+  require earlier.has_made(edits[..from], before), after.has_made(edits[from..to], earlier)
+  require earlier.must_settle(unsettled, edits, from, before)
+  require every change in edits[from..to] { earlier.is_quick(change) }
+  claim after.has_made(edits[..to], before) and after.must_settle(unsettled, edits, to, before)
+  claim before.plain_differences(edits[..to])
+    == before.plain_differences(edits[..from]) + earlier.plain_differences(edits[from..to])
+
+  edits_add_up(before, earlier, after, edits, from, to)
+  prove every i in from..to { before.is_listed(edits[i], unsettled, edits) } by {
+    rings_are_watched(earlier, edits[i].at)
+  }
+}
+
+proof fn edit_is_made(
+  before: Mine,
+  earlier: Mine,
+  after: Mine,
+  edits: [Change],
+  done: Int,
+  written: Written,
+  listed: [Unsettled],
+  unsettled: [Unsettled],
+) {
+  spec change = edits[done]
+  spec is_secret = before.catalog.kind(change.block) == :secret
+
+  require 0 <= done < edits.size, is_in_order(edits), before.is_consistent()
+  require earlier.has_made(edits[..done], before), after.has_made([change], earlier)
+  require earlier.must_settle(listed, edits, done, before),
+    earlier.look(change.at) == written.shown_before
+  require if written.moves_secrets {
+    after.has_cells(change.at)
+  } else {
+    not earlier.must_settle_around(change)
+  }
+
+  require unsettled
+    == if is_secret or written.moves_secrets {
+      listed + [Unsettled { change, written }]
+    } else {
+      listed
+    }
+
+  claim after.has_made(edits[..done + 1], before)
+    and after.must_settle(unsettled, edits, done + 1, before)
+  claim before.plain_differences(edits[..done + 1])
+    == before.plain_differences(edits[..done])
+      + if not is_secret and change.block != written.shown_before { [change][..] } else { [] }
+
+  prove edits[done..done + 1] == [change]
+  edits_add_up(before, earlier, after, edits, done, done + 1)
+  prove before.is_listed(change, unsettled, edits)
+}
+
+proof fn settling_adds_up(
+  before: Mine,
+  earlier: Mine,
+  after: Mine,
+  first: [Change],
+  second: [Change],
+) {
+  require earlier.has_settled(first, before), after.has_settled(second, earlier)
+  claim after.has_settled(first + second, before)
+  claim every at: Position {
+    after.is_settled_around(at) or not earlier.is_settled_around(at)
+  }
+}
+
+// A batch takes a mine through these four states.
+spec fn is_batch(
+  before: Mine,
+  written: Mine,
+  placed: Mine,
+  after: Mine,
+  edits: [Change],
+  unsettled: [Unsettled],
+  around: [Change],
+) -> Bool {
+  before.is_consistent()
+    and written.has_made(edits, before)
+    and written.must_settle(unsettled, edits, edits.size, before)
+    and placed.has_placed(unsettled, written)
+    and after.has_settled(around, placed)
+    and after.is_settled_around_all(unsettled)
+}
+
+proof fn batch_is_settled(
+  before: Mine,
+  written: Mine,
+  placed: Mine,
+  after: Mine,
+  edits: [Change],
+  unsettled: [Unsettled],
+  around: [Change],
+) {
+  require is_batch(before, written, placed, after, edits, unsettled, around)
+  claim after.is_consistent()
+  claim every change in edits {
+    placed.is_flagged(change.at) == placed.should_hide(change.at)
+  }
+
+  exposure_follows_neighbors(before, after)
+  prove every change in edits {
+    placed.is_flagged(change.at) == placed.should_hide(change.at)
+      and (placed.is_ringed(change.at) or not placed.is_secret(change.at))
+  }
+
+  prove every at: Position { mentions(edits, at) or placed.keeps(at, before) }
+  prove every change in edits {
+    every at: Position {
+      if touches(change.at, at)
+          and before.is_secret(at)
+          and not mentions(edits, at)
+          and before.is_open(change.at) != after.is_open(change.at) {
+        after.is_settled_around(change.at)
+      }
+    }
+  }
+
+  prove every at: Position {
+    mentions(edits, at) or after.is_flagged(at) == after.should_hide(at)
+  }
+}
+
+proof fn batch_is_listed(
+  before: Mine,
+  written: Mine,
+  placed: Mine,
+  after: Mine,
+  edits: [Change],
+  unsettled: [Unsettled],
+  plain: [Change],
+  secrets: [Change],
+  around: [Change],
+) {
+  require is_batch(before, written, placed, after, edits, unsettled, around), is_in_order(edits)
+  require every change in edits { before.block_at(change.at) is not none }
+  require plain == before.plain_differences(edits), placed.lists_placed(secrets, unsettled)
+  claim is_in_order(plain) and every secret in secrets + around { not mentions(plain, secret.at) }
+  claim every change in plain + secrets + around {
+    after.look(change.at) == change.block and after.looks_unlike(before, change.at)
+  }
+
+  claim every at: Position {
+    not after.looks_unlike(before, at) or mentions(plain, at) or mentions(secrets + around, at)
+  }
+
+  batch_is_settled(before, written, placed, after, edits, unsettled, around)
+  prove every change in edits {
+    not mentions(around, change.at) and after.look(change.at) == placed.look(change.at)
+  }
+
+  prove every at: Position { mentions(edits, at) or placed.keeps(at, before) }
+  prove every change in plain {
+    after.look(change.at) == change.block and after.looks_unlike(before, change.at)
+  }
+
+  prove every change in secrets {
+    after.look(change.at) == change.block and after.looks_unlike(before, change.at)
+  }
+
+  prove every change in around {
+    after.look(change.at) == change.block and after.looks_unlike(before, change.at)
+  }
+
+  prove every change in edits {
+    not after.looks_unlike(before, change.at)
+      or mentions(plain, change.at)
+      or mentions(secrets, change.at)
+  }
+}
