@@ -1,5 +1,4 @@
-// The spec's promises, as laws about the rule. This file is only here for its proofs, and
-// tests/laws.tests has the laws about the calls themselves.
+// The spec's promises, as laws about the package's calls. This file is only here for its proofs.
 import ./core/grid
 import ./veil { Change, Position, World, is_difference }
 
@@ -14,6 +13,11 @@ pub spec fn differ_only_in_secrets(a: World, b: World) -> Bool {
 pub proof fn shown_alike(a: World, b: World, at: Position) {
   require differ_only_in_secrets(a, b)
   claim a.should_show(at) == b.should_show(at)
+}
+
+pub proof fn exposed_blocks_are_true(world: World, at: Position) {
+  require world.is_exposed(at) or not world.is_secret(at)
+  claim world.shown_block(at) == world.true_block(at)
 }
 
 // Each call that changes a world claims that it returns the difference. So this covers all of them:

@@ -60,7 +60,11 @@ pub spec fn is_difference(update: [Change], before: World, after: World) -> Bool
 }
 
 // Whether the positions ascend, so that none is there twice.
-pub spec fn is_in_order(changes: [Change]) -> Bool { order.is_in_order(changes) }
+pub spec fn is_in_order(changes: [Change]) -> Bool {
+  every j in 0..changes.size {
+    every i in 0..j { sort_key(changes[i].at) < sort_key(changes[j].at) }
+  }
+}
 
 pub spec fn looks_different(at: Position, before: World, after: World) -> Bool {
   before.is_loaded(at.chunk())
@@ -96,24 +100,4 @@ pub spec fn World.is_one_chunk_more(self, added: ChunkPosition, without: World) 
     and every at: Position {
       at.chunk() == added or @true_block(at) == without.true_block(at)
     }
-}
-
-// Whether all that the chunks keep, besides their true blocks, agrees with the rule.
-spec fn World.is_consistent(self) -> Bool { @mine.chunks.all(at => @is_consistent_in(at)) }
-
-spec fn World.is_consistent_in(self, at: ChunkPosition) -> Bool {
-  if @mine.chunks.uniform(at) is some(block) {
-    @mine.catalog.kind(block) != :secret and @mine.chunks.mixed(at) is none
-  } else if @mine.chunks.mixed(at) is some(chunk) {
-    chunk.is_consistent(@mine.catalog) and every cell in 0..chunk_cells {
-      chunk.is_hidden(cell) == @is_hidden(at.position_of(cell))
-        and (chunk.is_watched(cell) or not @is_near_secret(at.position_of(cell)))
-    }
-  } else {
-    true
-  }
-}
-
-spec fn World.is_near_secret(self, at: Position) -> Bool {
-  @is_secret(at) or any side in Side.all { at.beside(side) is some(next) and @is_secret(next) }
 }

@@ -8,13 +8,13 @@
 
 pub module
 
-part rule
+part rule, proofs/world
 
 // A panic would take down the game, so every index and sum in the package has to be proved safe.
 must not panic
 
 import ./core/catalog { Catalog }
-import ./core/grid
+import ./core/grid { sort_key }
 import ./core/client
 import ./core/mine { Mine, NotLoaded }
 import ./core/order
@@ -52,7 +52,7 @@ Refused is Shown {
 
 // The loaded chunks, as they really are.
 pub type World { mine: Mine }
-  tested claim @is_consistent()
+  claim @mine.is_consistent()
 
 // A block type that's on neither list is solid, and is always sent as it is.
 pub fn World.new(rock: Block, transparent: [Block], secret: [Block]) -> World fails BadLists {
@@ -69,18 +69,20 @@ pub fn World.true_block(self, at: Position) -> Block? { @mine.true_block(at) }
 
 // Returns a block as clients may see it, or none if it isn't loaded.
 pub fn World.shown_block(self, at: Position) -> Block? {
-  tested claim result == @should_show(at)
+  claim result == @should_show(at)
 
+  proof follows_the_rule_at(self, at)
   @mine.shown_block(at)
 }
 
 // Returns a chunk's blocks as clients may see them.
 pub fn World.shown_blocks(self, at: ChunkPosition) -> [Block; chunk_cells] fails Refused {
   claim succeeds == @is_loaded(at)
-  tested claim if succeeds {
+  claim if succeeds {
     every cell: Cell { result[cell] == @should_show(at.position_of(cell)) }
   }
 
+  proof chunk_follows_the_rule(self, at)
   if @mine.chunks.mixed(at) is some(chunk) { return chunk.shown_blocks() }
   [@mine.chunks.uniform(at) else fail :not_loaded(at); chunk_cells]
 }
@@ -104,11 +106,11 @@ pub fn decode(packet: [u8]) -> Packet fails Damaged { wire.decode(packet) }
 pub fn World.load(edit self, at: ChunkPosition, blocks: [Block]) -> List<Change> fails Refused {
   claim succeeds == (blocks.size == chunk_cells and not (old self).is_loaded(at))
   claim if fails { identical(self, old self) }
-  tested claim if succeeds {
+  claim if succeeds {
     every cell: Cell { @true_block(at.position_of(cell)) == blocks[cell] }
   }
 
-  tested claim if succeeds {
+  claim if succeeds {
     @is_one_chunk_more(at, old self) and is_difference(result, old self, self)
   }
 
@@ -116,7 +118,11 @@ pub fn World.load(edit self, at: ChunkPosition, blocks: [Block]) -> List<Change>
 
   // Replacing a chunk would leave the clients that have it with its old blocks.
   if @is_loaded(at) { fail :already_loaded(at) }
-  @mine.load(at, blocks)
+  spec before = self
+  update = @mine.load(at, blocks)
+  proof is_an_update(before, self, update)
+  proof has_its_blocks(self, at)
+  update
 }
 
 // Removes a chunk, which then counts as solid again. Returns the rock that now stands in for the
@@ -124,12 +130,15 @@ pub fn World.load(edit self, at: ChunkPosition, blocks: [Block]) -> List<Change>
 pub fn World.unload(edit self, at: ChunkPosition) -> List<Change> fails Refused {
   claim succeeds == (old self).is_loaded(at)
   claim if fails { identical(self, old self) }
-  tested claim if succeeds {
+  claim if succeeds {
     (old self).is_one_chunk_more(at, self) and is_difference(result, old self, self)
   }
 
   if not @is_loaded(at) { fail :not_loaded(at) }
-  @mine.unload(at)
+  spec before = self
+  update = @mine.unload(at)
+  proof is_an_update(before, self, update)
+  update
 }
 
 // Changes one block, and returns an update of at most seven: itself and its neighbors. Send that in
@@ -137,10 +146,13 @@ pub fn World.unload(edit self, at: ChunkPosition) -> List<Change> fails Refused 
 pub fn World.set_block(edit self, at: Position, block: Block) -> List<Change> fails Refused {
   claim succeeds == (old self).is_loaded(at.chunk())
   claim if fails { identical(self, old self) }
-  tested claim if succeeds { @is_result_of([Change { at, block }], old self) }
-  tested claim if succeeds { is_difference(result, old self, self) and result.size <= 7 }
+  claim if succeeds { @is_result_of([Change { at, block }], old self) }
+  claim if succeeds { is_difference(result, old self, self) and result.size <= 7 }
 
-  @mine.set_block(at, block) else fail :not_loaded(at.chunk())
+  spec before = self
+  update = @mine.set_block(at, block) else fail :not_loaded(at.chunk())
+  proof is_an_edit(before, self, [Change { at, block }], update)
+  update
 }
 
 // Makes several edits at once, as for an explosion. The last edit to a position wins, and nothing
@@ -148,11 +160,14 @@ pub fn World.set_block(edit self, at: Position, block: Block) -> List<Change> fa
 pub fn World.set_blocks(edit self, edits: [Change]) -> List<Change> fails Refused {
   claim succeeds == every change in edits { (old self).is_loaded(change.at.chunk()) }
   claim if fails { identical(self, old self) }
-  tested claim if succeeds {
+  claim if succeeds {
     @is_result_of(edits, old self) and is_difference(result, old self, self)
   }
 
-  tested claim if succeeds { result.size <= 7 * edits.size }
+  claim if succeeds { result.size <= 7 * edits.size }
 
-  @mine.set_blocks(edits) catch NotLoaded(stray) { fail :not_loaded(stray.at) }
+  spec before = self
+  update = @mine.set_blocks(edits) catch NotLoaded(stray) { fail :not_loaded(stray.at) }
+  proof is_an_edit(before, self, edits, update)
+  update
 }

@@ -129,19 +129,3 @@ pub spec fn Atlas.is_same_apart_from(self, at: ChunkPosition, before: Atlas) -> 
       or identical(@mixed(other), before.mixed(other)) and @uniform(other) == before.uniform(other)
   }
 }
-
-// Whether each loaded chunk passes a test. Unlike an `every` over all positions, a test can run it.
-pub spec fn Atlas.all(self, passes: fn(ChunkPosition) -> Bool) -> Bool {
-  (every seat in @seated { seat is not some(region) or region.all(passes) })
-    and every _, region in @others { region.all(passes) }
-}
-
-spec fn Region.all(self, passes: fn(ChunkPosition) -> Bool) -> Bool {
-  every place in 0..region_chunks {
-    (@mixed[place] is none and @uniform[place] is none) or passes(ChunkPosition {
-      x: 8 * @at.x + i32(place % 8),
-      y: 8 * @at.y + i32(place / 64),
-      z: 8 * @at.z + i32(place / 8 % 8),
-    })
-  }
-}

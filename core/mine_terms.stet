@@ -132,7 +132,7 @@ pub spec fn Mine.is_reached_by(self, update: [Change], before: Mine) -> Bool {
     and every at: Position { not @looks_unlike(before, at) or mentions(update, at) }
 }
 
-spec fn Mine.looks_unlike(self, other: Mine, at: Position) -> Bool {
+pub spec fn Mine.looks_unlike(self, other: Mine, at: Position) -> Bool {
   @block_at(at) is not none and other.block_at(at) is not none and @look(at) != other.look(at)
 }
 
