@@ -5,7 +5,8 @@ import cursor { Cursor }
 import leb128
 import masks
 import ./cells { entry_count }
-import ./grid { Block, Change, ChunkCoordinate, ChunkPosition, Position, chunk_cells }
+import ./format { has_header, is_bit_count, is_chunk_packet, plane_has, spells }
+import ./grid { Block, Cell, Change, ChunkCoordinate, ChunkPosition, Position, chunk_cells }
 import ./palette
 
 const chunk_tag = 1
@@ -34,17 +35,47 @@ Damaged is Shown {
 
 pub fn encode_chunk(at: ChunkPosition, blocks: [Block; chunk_cells]) -> List<u8> {
   claim never panics
+  claim is_chunk_packet(result, at, blocks)
 
   var indexes = [u16(0); chunk_cells]
   types = palette.build(blocks, edit indexes)
   var packet = start_chunk(at, types)
-  for bit in 0..plane_count(types.size) { packet.extend(plane_of(indexes, u16(1) << bit)) }
+  spec header = packet
+  spec var planes = packet[..0]
+  for bit in 0..plane_count(types.size) {
+    invariant packet == header + planes and planes.size == plane_size * bit
+    invariant every cell: Cell { spells(planes, cell, indexes[cell]) }
+
+    plane = plane_of(indexes, u16(1) << bit)
+    packet.extend(plane)
+    proof one_more_plane(planes, plane, bit, indexes)
+    spec planes = planes + plane
+  }
+
+  prove packet[header.size..] == planes
+  proof format.is_written(packet, at, types, blocks, indexes)
   packet
+}
+
+proof fn one_more_plane(planes: [u8], plane: [u8], bit: Int, indexes: [u16; chunk_cells]) {
+  require 0 <= bit < 12, planes.size == plane_size * bit, plane.size == plane_size
+  require every cell: Cell { spells(planes, cell, indexes[cell]) }
+  require every cell: Cell {
+    plane_has(plane, 0, cell) == (indexes[cell] & (u16(1) << bit) != 0)
+  }
+
+  claim every cell: Cell { spells(planes + plane, cell, indexes[cell]) } by {
+    prove plane_has(planes + plane, bit, cell) == plane_has(plane, 0, cell)
+    prove every lower in 0..bit {
+      plane_has(planes + plane, lower, cell) == plane_has(planes, lower, cell)
+    }
+  }
 }
 
 // Returns a chunk's packet up to the end of its palette, with room for the planes.
 pub fn start_chunk(at: ChunkPosition, types: [Block]) -> List<u8> {
   require 1 <= types.size <= chunk_cells
+  claim result.size == 15 + 2 * types.size and has_header(result, at, types)
 
   var packet = List<u8>()
   packet.reserve(15 + 2 * types.size + plane_count(types.size) * plane_size)
@@ -58,13 +89,18 @@ pub fn start_chunk(at: ChunkPosition, types: [Block]) -> List<u8> {
 // Returns how many bits an index into a palette of this size needs.
 pub fn plane_count(palette_size: Int) -> Int {
   require 1 <= palette_size <= chunk_cells
+  claim is_bit_count(result, palette_size)
 
   u64(palette_size - 1).bit_width()
 }
 
 simd fn plane_of(indexes: [u16; chunk_cells], bit: u16) -> [u8; plane_size] {
+  claim every cell: Cell { plane_has(result, 0, cell) == (indexes[cell] & bit != 0) }
+
   var plane = [u8(0); plane_size]
   for word in 0..plane_size / 4 {
+    invariant every cell in 0..32 * word { plane_has(plane, 0, cell) == (indexes[cell] & bit != 0) }
+
     plane.store_le32(4 * word, masks.bitmask_x32(k => indexes[32 * word + k] & bit != 0))
   }
 

@@ -1,0 +1,163 @@
+// The packets that README.md describes, for the claims on the code that writes and reads them.
+import ./grid { Block, Cell, ChunkPosition, chunk_cells }
+
+// ## A chunk
+
+// This says what every byte is, in terms of the blocks alone.
+pub spec fn is_chunk_packet(packet: [u8], at: ChunkPosition, blocks: [Block]) -> Bool {
+  opaque
+
+  has_layout(packet, at, palette_of(blocks), blocks)
+}
+
+pub spec fn has_layout(packet: [u8], at: ChunkPosition, types: [Block], blocks: [Block]) -> Bool {
+  has_header(packet, at, types) and are_planes_of(packet[15 + 2 * types.size..], types, blocks)
+}
+
+pub spec fn has_header(packet: [u8], at: ChunkPosition, types: [Block]) -> Bool {
+  1 <= types.size <= chunk_cells
+    and packet.size >= 15 + 2 * types.size
+    and packet[..13] == [1] + bytes_of(at.x) + bytes_of(at.y) + bytes_of(at.z)
+    and has_le16(packet, 13, u16(types.size))
+    and every i in 0..types.size { has_le16(packet, 15 + 2 * i, types[i]) }
+}
+
+pub spec fn bytes_of(coordinate: i32) -> List<u8> {
+  n = u32.wrap(coordinate)
+  [u8.wrap(n), u8.wrap(n >> 8), u8.wrap(n >> 16), u8.wrap(n >> 24)]
+}
+
+pub spec fn are_planes_of(planes: [u8], types: [Block], blocks: [Block]) -> Bool {
+  blocks.size == chunk_cells
+    and types.size <= chunk_cells
+    and planes.size % 512 == 0
+    and is_bit_count(planes.size / 512, types.size)
+    and every cell: Cell {
+      every index in 0..types.size {
+        types[index] != blocks[cell] or spells(planes, cell, u16(index))
+      }
+    }
+}
+
+// Whether this is the fewest bits that tell `count` things apart.
+pub spec fn is_bit_count(bits: Int, count: Int) -> Bool {
+  0 <= bits <= 12 and count <= 1 << bits and (bits == 0 or 1 << (bits - 1) < count)
+}
+
+// Whether each plane has its bit of a cell's index.
+pub spec fn spells(planes: [u8], cell: Cell, index: u16) -> Bool {
+  every bit in 0..planes.size / 512 { plane_has(planes, bit, cell) == has_bit(index, bit) }
+}
+
+pub spec fn plane_has(planes: [u8], plane: Int, cell: Cell) -> Bool {
+  planes.get(512 * plane + cell / 8) is some(byte) and has_bit(byte, cell % 8)
+}
+
+// Whether a list has each type that's among some blocks, in ascending order, and no other.
+pub spec fn is_palette_of(types: [Block], blocks: [Block]) -> Bool {
+  is_ascending(types)
+    and (every block in types { blocks.has(block) })
+    and every block in blocks { types.has(block) }
+}
+
+pub spec fn is_ascending(types: [Block]) -> Bool {
+  every j in 0..types.size {
+    every i in 0..j { types[i] < types[j] }
+  }
+}
+
+pub spec fn palette_of(blocks: [Block]) -> List<Block> {
+  opaque
+
+  claim is_palette_of(result, blocks)
+
+  types_below(blocks, 1 << 16)
+}
+
+spec fn types_below(blocks: [Block], limit: Int) -> List<Block> {
+  require 0 <= limit <= 1 << 16
+  claim is_ascending(result)
+  claim every block in result { block < limit and blocks.has(block) }
+  claim every block in blocks { block >= limit or result.has(block) }
+
+  if limit == 0 { return [] }
+  last = Block(limit - 1)
+  types_below(blocks, limit - 1) + if blocks.has(last) { [last][..] } else { [] }
+}
+
+// An encoder needs to find a palette, and give each cell its type's place there.
+pub proof fn is_written(
+  packet: [u8],
+  at: ChunkPosition,
+  types: [Block],
+  blocks: [Block],
+  indexes: [u16],
+) {
+  spec planes = packet[15 + 2 * types.size..]
+
+  require has_header(packet, at, types), is_palette_of(types, blocks)
+  require blocks.size == chunk_cells, indexes.size == chunk_cells
+  require planes.size % 512 == 0, is_bit_count(planes.size / 512, types.size)
+  require every cell: Cell {
+    types.get(indexes[cell]) == blocks[cell] and spells(planes, cell, indexes[cell])
+  }
+
+  claim is_chunk_packet(packet, at, blocks)
+
+  same_members_sorted(types, palette_of(blocks), (a, b) => a < b)
+  prove has_layout(packet, at, types, blocks)
+}
+
+// So nothing but the blocks can have a say in a packet's bytes.
+pub proof fn packet_is_unique(a: [u8], b: [u8], at: ChunkPosition, blocks: [Block]) {
+  require is_chunk_packet(a, at, blocks), is_chunk_packet(b, at, blocks)
+  claim a == b
+
+  types = palette_of(blocks)
+  start = 15 + 2 * types.size
+  prove has_layout(a, at, types, blocks) and has_layout(b, at, types, blocks)
+  planes_are_unique(a[start..], b[start..], types, blocks)
+  prove every i in 15..start { a[i] == b[i] } by {
+    prove has_le16(a, 15 + 2 * ((i - 15) / 2), types[(i - 15) / 2])
+    prove has_le16(b, 15 + 2 * ((i - 15) / 2), types[(i - 15) / 2])
+  }
+
+  prove a[..start] == b[..start]
+}
+
+proof fn planes_are_unique(a: [u8], b: [u8], types: [Block], blocks: [Block]) {
+  require are_planes_of(a, types, blocks),
+    are_planes_of(b, types, blocks),
+    is_palette_of(types, blocks)
+  claim a == b
+
+  prove a.size == b.size by { bit_count_is_unique(a.size / 512, b.size / 512, types.size) }
+  prove every cell: Cell {
+    every plane in 0..a.size / 512 { plane_has(a, plane, cell) == plane_has(b, plane, cell) }
+  } by {
+    if types.find(blocks[cell]) is some(index) {
+      prove spells(a, cell, u16(index)) and spells(b, cell, u16(index))
+    }
+  }
+
+  prove every i in 0..a.size { a[i] == b[i] } by {
+    prove every k in 0..8 { has_bit(a[i], k) == has_bit(b[i], k) } by {
+      prove plane_has(a, i / 512, 8 * (i % 512) + k) == plane_has(b, i / 512, 8 * (i % 512) + k)
+    }
+
+    bits_decide(a[i], b[i], 8)
+  }
+}
+
+pub proof fn bit_count_is_unique(a: Int, b: Int, count: Int) {
+  require is_bit_count(a, count), is_bit_count(b, count)
+  claim a == b
+}
+
+pub proof fn bits_decide(a: u16, b: u16, count: Int) {
+  require 0 <= count <= 12, a < 1 << count, b < 1 << count
+  require every k in 0..count { has_bit(a, k) == has_bit(b, k) }
+  claim a == b
+
+  prove every k in 0..16 { has_bit(a, k) == has_bit(b, k) }
+}
