@@ -14,6 +14,7 @@ part rule, proofs/world
 must not panic
 
 import ./core/catalog { Catalog }
+import ./core/format { is_chunk_packet }
 import ./core/grid { sort_key }
 import ./core/client
 import ./core/mine { Mine, NotLoaded }
@@ -90,9 +91,12 @@ pub fn World.shown_blocks(self, at: ChunkPosition) -> [Block; chunk_cells] fails
 // Returns the bytes that give a client this chunk.
 pub fn World.chunk_packet(self, at: ChunkPosition) -> List<u8> fails Refused {
   claim succeeds == @is_loaded(at)
+  claim if succeeds { is_chunk_packet(result, at, @shown_blocks(at)) }
 
+  proof grid.position_splits(at, 0)
+  proof mine.is_sound_at(@mine, at.position_of(0))
   if @mine.chunks.mixed(at) is some(chunk) { return chunk.packet(at) }
-  wire.start_chunk(at, [@mine.chunks.uniform(at) else fail :not_loaded(at)])
+  wire.encode_uniform(at, @mine.chunks.uniform(at) else fail :not_loaded(at))
 }
 
 // Returns the bytes that give a client an update, or the part of one that concerns it.

@@ -1,7 +1,8 @@
 // A chunk's cells at a byte each, and the vector passes over them.
 import masks
+import ./format { plane_has, spells }
 import ./grid { Block, Cell, chunk_cells }
-import ./mask { Mask }
+import ./mask { Line, Mask }
 
 // A cell's low six bits pick an entry of its chunk's table of block types. One shuffle can look up
 // a whole vector of cells in a table of this size.
@@ -159,6 +160,9 @@ pub fn entries_in_use(cells: Cells) -> u64 {
 
 // Fills a plane for each bit of the indexes that the cells' shown entries have.
 pub simd fn write_planes(cells: Cells, indexes: [u8; entry_count], edit planes: [u8]) {
+  proved require planes.size < 7 * 512
+  claim every cell: Cell { spells(planes, cell, indexes[shown_entry(cells[cell])]) }
+
   match planes.size / 512 {
     1 => write_n_planes<1>(cells, indexes, edit planes)
     2 => write_n_planes<2>(cells, indexes, edit planes)
@@ -171,17 +175,50 @@ pub simd fn write_planes(cells: Cells, indexes: [u8; entry_count], edit planes: 
 }
 
 inline fn write_n_planes<n>(cells: Cells, indexes: [u8; entry_count], edit planes: [u8]) {
+  claim every cell: Cell {
+    every bit in 0..n {
+      plane_has(planes, bit, cell) == has_bit(indexes[shown_entry(cells[cell])], bit)
+    }
+  }
+
   table = copy indexes
   for line in 0..line_count {
+    invariant every cell in 0..64 * line {
+      every bit in 0..n {
+        plane_has(planes, bit, cell) == has_bit(indexes[shown_entry(cells[cell])], bit)
+      }
+    }
+
     var index = [u8(0); 64]
     for k in 0..64 { index[k] = table[shown_entry(cells[64 * line + k])] }
     for bit in 0..n {
-      planes.store_le64(
-        512 * bit + 8 * line,
-        masks.bitmask_x64(k => index[k] & (u8(1) << bit) != 0),
-      )
+      invariant every cell in 0..64 * line + 64 {
+        every plane in 0..n {
+          if cell < 64 * line or plane < bit {
+            plane_has(planes, plane, cell) == has_bit(indexes[shown_entry(cells[cell])], plane)
+          }
+        }
+      }
+
+      store_line(edit planes, bit, line, masks.bitmask_x64(k => index[k] & (u8(1) << bit) != 0))
     }
   }
+}
+
+inline fn store_line(edit planes: [u8], plane: Size, line: Line, bits: u64) {
+  require plane < planes.size / 512
+  claim every cell: Cell {
+    every other in 0..planes.size / 512 {
+      plane_has(planes, other, cell)
+        == if other == plane and cell / 64 == line {
+          has_bit(bits, cell % 64)
+        } else {
+          plane_has(old planes, other, cell)
+        }
+    }
+  }
+
+  planes.store_le64(512 * plane + 8 * line, bits)
 }
 
 // Sets each cell's entry from up to six planes, and returns the highest.

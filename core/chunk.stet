@@ -5,6 +5,7 @@ import ./cells {
   Cells, Entry, entry_count, hidden_flag, rock_entry, shown_entry, true_entry, watched_flag,
 }
 import ./face { Face, are_faces_of }
+import ./format { is_chunk_packet, is_palette_of }
 import ./grid { Block, Cell, Change, ChunkPosition, Side, chunk_cells }
 import ./legend { Legend }
 import ./mask { Mask }
@@ -506,6 +507,9 @@ pub simd fn Chunk.shown_blocks(self) -> [Block; chunk_cells] {
 
 // Returns the chunk's packet, with a palette of just the types that it shows now.
 pub simd fn Chunk.packet(self, at: ChunkPosition) -> List<u8> {
+  proved require @is_sound()
+  claim is_chunk_packet(result, at, @shown_blocks())
+
   @prefetch_start()
   if @overflow is not none { return wire.encode_chunk(at, @shown_blocks()) }
 
@@ -514,6 +518,15 @@ pub simd fn Chunk.packet(self, at: ChunkPosition) -> List<u8> {
   start = packet.size
   packet.grow_by(wire.plane_size * wire.plane_count(palette.size), 0)
   cells.write_planes(@cells, palette.indexes, edit packet[start..])
+  spec indexes =
+    range_list(0, chunk_cells).map(cell => u16(palette.indexes[shown_entry(@cells[cell])]))
+  prove every cell: Cell {
+    @shown_blocks()[cell] == @legend.types[shown_entry(@cells[cell])]
+      and cells.shows(@cells, shown_entry(@cells[cell]))
+  }
+
+  prove is_palette_of(palette.types[..palette.size], @shown_blocks())
+  proof format.is_written(packet, at, palette.types[..palette.size], @shown_blocks(), indexes)
   packet
 }
 

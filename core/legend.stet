@@ -3,6 +3,7 @@
 import masks
 import ./catalog { Catalog }
 import ./cells { Cells, Entry, entry_count, rock_entry, shown_entry, shows, true_entry }
+import ./format { is_ascending }
 import ./grid { Block }
 
 pub type Legend {
@@ -163,31 +164,94 @@ pub data Palette { types: [Block; entry_count + 1], size: Int, indexes: [u8; ent
 
 // Builds a palette from scratch, so that it has no trace of what's hidden or was dug out.
 pub inline fn Legend.palette(self, all_cells: Cells) -> Palette {
+  proved require @agrees_with(all_cells)
+  claim is_ascending(result.types[..result.size])
+  claim every entry: Entry {
+    if shows(all_cells, entry) {
+      result.types[..result.size].get(result.indexes[entry]) == @types[entry]
+    }
+  }
+
+  claim every block in result.types[..result.size] {
+    any entry: Entry { shows(all_cells, entry) and @types[entry] == block }
+  }
+
   shown = @shown(all_cells)
   size = shown.count_ones()
 
   // An entry's place is the number of shown types that are lower.
   var lower = [u16(0); entry_count], left = shown
   own = copy @types
+  spec var seen = own[..0]
   for done in 0..size {
     invariant every k in 0..entry_count { lower[k] <= done }
     invariant left.count_ones() == size - done
+    invariant seen.size == done and @has_seen(seen, shown, left)
+    invariant every k in 0..entry_count { lower[k] == count_below(seen, own[k]) }
 
     block = @types[masks.first_set_bit(left)]
     for k in 0..entry_count { lower[k] += u16(Int(own[k] > block)) }
+    spec seen = seen + [block]
     left = masks.clear_first_set_bit(left)
   }
 
+  prove left == 0
+  spec sorted = seen.sorted()
+  proof counts_are_places(seen)
   var indexes = [u8(0); entry_count], types = [Block(0); entry_count + 1]
   for k in 0..entry_count { indexes[k] = u8(lower[k]) }
   left = shown
   while left != 0 {
+    invariant every entry: Entry {
+      if has_bit(shown, entry) {
+        has_bit(left, entry) or types[lower[entry]] == own[entry]
+      } else {
+        not has_bit(left, entry)
+      }
+    }
+
     entry = masks.first_set_bit(left)
     types[lower[entry]] = @types[entry]
     left = masks.clear_first_set_bit(left)
   }
 
+  prove every i in 0..size { types[i] == sorted[i] } by { prove seen.has(sorted[i]) }
+  prove types[..size] == sorted
   Palette { types, size, indexes }
+}
+
+// Whether a list has the type of each entry that's no longer left of a set, once.
+spec fn Legend.has_seen(self, seen: [Block], entries: u64, left: u64) -> Bool {
+  seen.all_distinct(block => block)
+    and (every entry: Entry {
+      if has_bit(entries, entry) {
+        has_bit(left, entry) != seen.has(@types[entry])
+      } else {
+        not has_bit(left, entry)
+      }
+    })
+    and every block in seen {
+      any entry: Entry { has_bit(entries, entry) and @types[entry] == block }
+    }
+}
+
+spec fn count_below(types: [Block], block: Block) -> Int { types.count(other => other < block) }
+
+proof fn counts_are_places(types: [Block]) {
+  spec sorted = types.sorted()
+
+  require types.all_distinct(block => block)
+
+  claim is_ascending(sorted) and sorted.size == types.size
+  claim every block in types { sorted.get(count_below(types, block)) == block }
+  claim every i, block in sorted { types.has(block) and count_below(types, block) == i }
+
+  prove is_ascending(sorted)
+  prove every i, block in sorted { count_below(types, block) == i } by {
+    prove count_below(sorted[..i], block) == i and count_below(sorted[i..], block) == 0
+    prove sorted == sorted[..i] + sorted[i..]
+    prove count_below(sorted, block) == i
+  }
 }
 
 pub spec fn Legend.agrees_with(self, all_cells: Cells) -> Bool {

@@ -57,6 +57,16 @@ pub fn encode_chunk(at: ChunkPosition, blocks: [Block; chunk_cells]) -> List<u8>
   packet
 }
 
+// A chunk that's all of one type has no planes.
+pub inline fn encode_uniform(at: ChunkPosition, block: Block) -> List<u8> {
+  claim is_chunk_packet(result, at, [block; chunk_cells])
+
+  packet = start_chunk(at, [block])
+  prove [block; chunk_cells][0] == block
+  proof format.is_written(packet, at, [block], [block; chunk_cells], [u16(0); chunk_cells])
+  packet
+}
+
 proof fn one_more_plane(planes: [u8], plane: [u8], bit: Int, indexes: [u16; chunk_cells]) {
   require 0 <= bit < 12, planes.size == plane_size * bit, plane.size == plane_size
   require every cell: Cell { spells(planes, cell, indexes[cell]) }
