@@ -1,6 +1,6 @@
 // A chunk's cells at a byte each, and the vector passes over them.
 import masks
-import ./format { plane_has, spells }
+import ./format { is_index_in, plane_has, spells }
 import ./grid { Block, Cell, chunk_cells }
 import ./mask { Line, Mask }
 
@@ -224,24 +224,59 @@ inline fn store_line(edit planes: [u8], plane: Size, line: Line, bits: u64) {
 // Sets each cell's entry from up to six planes, and returns the highest.
 pub simd fn read_planes(planes: [u8], edit cells: Cells) -> u8 {
   require planes.size <= 6 * 512
+  claim every cell: Cell { is_index_in(planes, cell, cells[cell]) }
+  claim result == 0 or cells.has(result)
 
   var highest = [u8(0); 64]
   for line in 0..line_count {
-    var row = [u8(0); 64]
-    for bit in 0..planes.size / 512 {
-      (bits, weight) = (planes.load_le64(512 * bit + 8 * line), u8(1) << bit)
-      for k in 0..64 {
-        row[k] |= if (bits >> k) & 1 != 0 { weight } else { 0 }
-      }
+    invariant every cell in 0..64 * line { is_index_in(planes, cell, cells[cell]) }
+    invariant every k in 0..64 {
+      highest[k] == 0 or any cell in 0..64 * line { cells[cell] == highest[k] }
     }
 
+    row = read_line(planes, line)
     for k in 0..64 { cells[64 * line + k] = row[k] }
     for k in 0..64 { highest[k] = max(highest[k], row[k]) }
   }
 
   var top = u8(0)
-  for entry in highest { top = max(top, entry) }
+  for entry in highest {
+    invariant top == 0 or cells.has(top)
+
+    top = max(top, entry)
+  }
+
   top
+}
+
+inline fn read_line(planes: [u8], line: Line) -> [u8; 64] {
+  require planes.size <= 6 * 512
+  claim every k in 0..64 { is_index_in(planes, 64 * line + k, result[k]) }
+
+  var row = [u8(0); 64]
+  for bit in 0..planes.size / 512 {
+    invariant every k in 0..64 {
+      every plane in 0..16 {
+        has_bit(row[k], plane) == (plane < bit and plane_has(planes, plane, 64 * line + k))
+      }
+    }
+
+    (bits, weight) = (load_line(planes, bit, line), u8(1) << bit)
+    for k in 0..64 {
+      row[k] |= if (bits >> k) & 1 != 0 { weight } else { 0 }
+    }
+  }
+
+  row
+}
+
+inline fn load_line(planes: [u8], plane: Size, line: Line) -> u64 {
+  require plane < planes.size / 512
+  claim every k in 0..64 {
+    has_bit(result, k) == plane_has(planes, plane, 64 * line + k)
+  }
+
+  planes.load_le64(512 * plane + 8 * line)
 }
 
 // Writes the block type that each cell shows.

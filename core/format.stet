@@ -108,6 +108,34 @@ pub proof fn is_written(
   prove has_layout(packet, at, types, blocks)
 }
 
+// Whether the planes give a cell this index, and no bit of it is beyond them.
+pub spec fn is_index_in(planes: [u8], cell: Cell, index: u16) -> Bool {
+  every bit in 0..16 {
+    has_bit(index, bit) == (bit < planes.size / 512 and plane_has(planes, bit, cell))
+  }
+}
+
+pub spec fn holds_blocks(planes: [u8], types: [Block], blocks: [Block]) -> Bool {
+  opaque
+
+  are_planes_of(planes, types, blocks) and every block in blocks { types.has(block) }
+}
+
+// A decoder needs to find each cell's index, and look it up.
+pub proof fn is_read(planes: [u8], types: [Block], blocks: [Block], cell: Cell, index: u16) {
+  claim if holds_blocks(planes, types, blocks) and is_index_in(planes, cell, index) {
+    blocks.size == chunk_cells and types.get(index) == blocks[cell]
+  }
+
+  if holds_blocks(planes, types, blocks)
+      and is_index_in(planes, cell, index)
+      and types.find(blocks[cell]) is some(place) {
+    prove spells(planes, cell, u16(place))
+    prove every bit in planes.size / 512..16 { not has_bit(u16(place), bit) }
+    bits_decide(index, u16(place))
+  }
+}
+
 // So nothing but the blocks can have a say in a packet's bytes.
 pub proof fn packet_is_unique(a: [u8], b: [u8], at: ChunkPosition, blocks: [Block]) {
   require is_chunk_packet(a, at, blocks), is_chunk_packet(b, at, blocks)
@@ -145,7 +173,7 @@ proof fn planes_are_unique(a: [u8], b: [u8], types: [Block], blocks: [Block]) {
       prove plane_has(a, i / 512, 8 * (i % 512) + k) == plane_has(b, i / 512, 8 * (i % 512) + k)
     }
 
-    bits_decide(a[i], b[i], 8)
+    bits_decide(a[i], b[i])
   }
 }
 
@@ -154,10 +182,7 @@ pub proof fn bit_count_is_unique(a: Int, b: Int, count: Int) {
   claim a == b
 }
 
-pub proof fn bits_decide(a: u16, b: u16, count: Int) {
-  require 0 <= count <= 12, a < 1 << count, b < 1 << count
-  require every k in 0..count { has_bit(a, k) == has_bit(b, k) }
+proof fn bits_decide(a: u16, b: u16) {
+  require every k in 0..16 { has_bit(a, k) == has_bit(b, k) }
   claim a == b
-
-  prove every k in 0..16 { has_bit(a, k) == has_bit(b, k) }
 }

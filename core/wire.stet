@@ -5,7 +5,9 @@ import cursor { Cursor }
 import leb128
 import masks
 import ./cells { entry_count }
-import ./format { has_header, is_bit_count, is_chunk_packet, plane_has, spells }
+import ./format {
+  has_header, holds_blocks, is_bit_count, is_chunk_packet, is_index_in, plane_has, spells,
+}
 import ./grid { Block, Cell, Change, ChunkCoordinate, ChunkPosition, Position, chunk_cells }
 import ./palette
 
@@ -188,6 +190,11 @@ inline fn short_change(step: Step) -> Short? {
 pub fn decode(bytes: [u8]) -> Packet fails Damaged {
   claim never panics
   claim if succeeds and result is :chunk(_, blocks) { blocks.size == chunk_cells }
+  claim every at: ChunkPosition {
+    every blocks: List<Block> {
+      if is_chunk_packet(bytes, at, blocks) { succeeds and result == :chunk(at, blocks) }
+    }
+  }
 
   var input = cursor.new(bytes)
   packet = read_packet(edit input) catch cursor.Error(error) {
@@ -199,6 +206,23 @@ pub fn decode(bytes: [u8]) -> Packet fails Damaged {
 }
 
 fn read_packet(edit input: Cursor) -> Packet {
+  claim every at: ChunkPosition {
+    every blocks: List<Block> {
+      if is_chunk_packet(old input.rest, at, blocks) {
+        succeeds and result == :chunk(at, blocks) and input.is_at_end()
+      }
+    }
+  }
+
+  spec packet = input.rest
+  prove every at: ChunkPosition {
+    every blocks: List<Block> {
+      if is_chunk_packet(packet, at, blocks) {
+        packet.size > 0 and packet[0] == chunk_tag and [1] + packet[1..] == packet
+      }
+    }
+  }
+
   match input.u8() {
     wire.chunk_tag => read_chunk(edit input)
     wire.update_tag => read_update(edit input)
@@ -207,6 +231,46 @@ fn read_packet(edit input: Cursor) -> Packet {
 }
 
 fn read_chunk(edit input: Cursor) -> Packet {
+  spec packet = [u8(chunk_tag)] + old input.rest
+
+  claim every home: ChunkPosition {
+    every blocks: List<Block> {
+      if is_chunk_packet(packet, home, blocks) {
+        succeeds and result == :chunk(home, blocks) and input.is_at_end()
+      }
+    }
+  }
+
+  prove every home: ChunkPosition {
+    every blocks: List<Block> {
+      spec types = format.palette_of(blocks)
+      if is_chunk_packet(packet, home, blocks) {
+        has_header(packet, home, types)
+          and is_rest_of_chunk(packet[15 + 2 * types.size..], types, blocks)
+      }
+    }
+  }
+
+  (at, types) = read_header(edit input)
+  :chunk(at, read_blocks(edit input, types))
+}
+
+spec fn is_rest_of_chunk(planes: [u8], types: [Block], blocks: [Block]) -> Bool {
+  planes.size == plane_size * plane_count(types.size) and holds_blocks(planes, types, blocks)
+}
+
+inline fn read_header(edit input: Cursor) -> (ChunkPosition, List<Block>) {
+  spec packet = [u8(chunk_tag)] + old input.rest
+
+  claim if succeeds { 1 <= result.1.size <= chunk_cells }
+  claim every home: ChunkPosition {
+    every types: List<Block> {
+      if has_header(packet, home, types) {
+        succeeds and result == (home, types) and input.rest == packet[15 + 2 * types.size..]
+      }
+    }
+  }
+
   at = ChunkPosition {
     x: read_chunk_coordinate(edit input),
     y: read_chunk_coordinate(edit input),
@@ -215,26 +279,48 @@ fn read_chunk(edit input: Cursor) -> Packet {
 
   palette_size = Int(input.le16())
   if not (1 <= palette_size <= chunk_cells) { fail Damaged.out_of_range }
-  types = input.bytes(2 * palette_size).load_le16s(block => block)
-  planes = input.bytes(plane_size * plane_count(palette_size))
-  :chunk(
-    at,
-    if types.size <= entry_count {
-      blocks_of_few(types, planes)
-    } else {
-      blocks_of_many(types, planes)
-    },
-  )
+  (at, input.bytes(2 * palette_size).load_le16s(block => block))
+}
+
+inline fn read_blocks(edit input: Cursor, types: [Block]) -> List<Block> {
+  require 1 <= types.size <= chunk_cells
+  claim if succeeds { result.size == chunk_cells }
+  claim every blocks: List<Block> {
+    if is_rest_of_chunk(old input.rest, types, blocks) {
+      succeeds and result == blocks and input.is_at_end()
+    }
+  }
+
+  planes = input.bytes(plane_size * plane_count(types.size))
+  if types.size <= entry_count {
+    blocks_of_few(types, planes)
+  } else {
+    blocks_of_many(types, planes)
+  }
 }
 
 fn blocks_of_few(types: [Block], planes: [u8]) -> List<Block> {
   require 1 <= types.size <= entry_count, planes.size <= 6 * plane_size
+  claim every sent: List<Block> {
+    if holds_blocks(planes, types, sent) { succeeds and result == sent }
+  }
 
   var blocks = List.filled(chunk_cells, types[0])
   if types.size == 1 { return blocks }
 
   var entries = [u8(0); chunk_cells], padded = [Block(0); entry_count]
-  if cells.read_planes(planes, edit entries) >= types.size { fail Damaged.out_of_range }
+  highest = cells.read_planes(planes, edit entries)
+  prove every sent: List<Block> {
+    every cell: Cell {
+      if holds_blocks(planes, types, sent) {
+        sent.size == chunk_cells and types.get(entries[cell]) == sent[cell]
+      }
+    }
+  } by {
+    format.is_read(planes, types, sent, cell, entries[cell])
+  }
+
+  if highest >= types.size { fail Damaged.out_of_range }
   padded[..types.size].copy_from(types)
   cells.write_blocks(entries, padded, edit blocks)
   blocks
@@ -242,24 +328,61 @@ fn blocks_of_few(types: [Block], planes: [u8]) -> List<Block> {
 
 fn blocks_of_many(types: [Block], planes: [u8]) -> List<Block> {
   require planes.size <= 12 * plane_size
+  claim every sent: List<Block> {
+    if holds_blocks(planes, types, sent) { succeeds and result == sent }
+  }
 
   var indexes = [u16(0); chunk_cells]
   for bit in 0..planes.size / plane_size {
+    invariant every cell: Cell {
+      every plane in 0..16 {
+        has_bit(indexes[cell], plane) == (plane < bit and plane_has(planes, plane, cell))
+      }
+    }
+
     add_plane(planes[plane_size * bit..plane_size * (bit + 1)], u16(1) << bit, edit indexes)
+  }
+
+  prove every sent: List<Block> {
+    every cell: Cell {
+      if holds_blocks(planes, types, sent) {
+        sent.size == chunk_cells and types.get(indexes[cell]) == sent[cell]
+      }
+    }
+  } by {
+    format.is_read(planes, types, sent, cell, indexes[cell])
   }
 
   indexes.map(index => types.get(index) else fail Damaged.out_of_range)
 }
 
 fn read_chunk_coordinate(edit input: Cursor) -> ChunkCoordinate {
+  claim every coordinate: ChunkCoordinate {
+    if (old input.rest).starts_with(format.bytes_of(coordinate)) {
+      succeeds and result == coordinate and input.rest == (old input.rest)[4..]
+    }
+  }
+
   ChunkCoordinate.of(i32.wrap(input.le32())) else fail Damaged.out_of_range
 }
 
 simd fn add_plane(plane: [u8], bit: u16, edit indexes: [u16; chunk_cells]) {
   require plane.size == plane_size
+  claim every cell: Cell {
+    indexes[cell] == (old indexes)[cell] | if plane_has(plane, 0, cell) { bit } else { 0 }
+  }
 
   for row in 0..plane_size / 2 {
+    invariant every cell: Cell {
+      indexes[cell]
+        == (old indexes)[cell] | if cell < 16 * row and plane_has(plane, 0, cell) { bit } else { 0 }
+    }
+
     bits = plane.load_le16(2 * row)
+    prove every k in 0..16 {
+      (bits & (u16(1) << k) != 0) == plane_has(plane, 0, 16 * row + k)
+    }
+
     for k in 0..16 {
       indexes[16 * row + k] |= if bits & (u16(1) << k) != 0 { bit } else { 0 }
     }
