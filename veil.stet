@@ -14,7 +14,7 @@ part rule, proofs/world
 must not panic
 
 import ./core/catalog { Catalog }
-import ./core/format { is_chunk_packet }
+import ./core/format { is_chunk_packet, update_bytes }
 import ./core/grid { sort_key }
 import ./core/client
 import ./core/mine { Mine, NotLoaded }
@@ -100,7 +100,11 @@ pub fn World.chunk_packet(self, at: ChunkPosition) -> List<u8> fails Refused {
 }
 
 // Returns the bytes that give a client an update, or the part of one that concerns it.
-pub fn update_packet(update: [Change]) -> List<u8> { wire.encode_update(update) }
+pub fn update_packet(update: [Change]) -> List<u8> {
+  claim result == update_bytes(update)
+
+  wire.encode_update(update)
+}
 
 // Reads one whole packet, as a client would.
 pub fn decode(packet: [u8]) -> Packet fails Damaged { wire.decode(packet) }

@@ -1,5 +1,32 @@
 // The packets that README.md describes, for the claims on the code that writes and reads them.
-import ./grid { Block, Cell, ChunkPosition, chunk_cells }
+import leb128
+import ./grid { Block, Cell, Change, ChunkPosition, Position, chunk_cells }
+
+// ## An update
+
+pub spec fn update_bytes(changes: [Change]) -> List<u8> {
+  [2] + leb128.encoding(changes.size) + changes_bytes(changes, Position { x: 0, y: 0, z: 0 })
+}
+
+pub spec fn changes_bytes(changes: [Change], last: Position) -> List<u8> {
+  first = changes.first() else return []
+  change_bytes(first, last) + changes_bytes(changes[1..], first.at)
+}
+
+pub spec fn change_bytes(change: Change, last: Position) -> List<u8> {
+  opaque
+
+  step_bytes(change.at.x - last.x)
+    + step_bytes(change.at.y - last.y)
+    + step_bytes(change.at.z - last.z)
+    + leb128.encoding(change.block)
+}
+
+pub spec fn step_bytes(step: Int) -> List<u8> { leb128.encoding(zigzag(step)) }
+
+pub spec fn zigzag(step: Int) -> Int {
+  if step < 0 { -2 * step - 1 } else { 2 * step }
+}
 
 // ## A chunk
 

@@ -6,7 +6,8 @@ import leb128
 import masks
 import ./cells { entry_count }
 import ./format {
-  has_header, holds_blocks, is_bit_count, is_chunk_packet, is_index_in, plane_has, spells,
+  change_bytes, changes_bytes, update_bytes, has_header, holds_blocks, is_bit_count,
+  is_chunk_packet, is_index_in, plane_has, spells,
 }
 import ./grid { Block, Cell, Change, ChunkCoordinate, ChunkPosition, Position, chunk_cells }
 import ./palette
@@ -120,12 +121,16 @@ simd fn plane_of(indexes: [u16; chunk_cells], bit: u16) -> [u8; plane_size] {
 }
 
 pub inline fn encode_update(changes: [Change]) -> List<u8> {
+  claim result == update_bytes(changes)
+
   // A dig's packet is built in one go.
   if changes is [only] and short_change(step_to(only, origin)) is some(short) {
     var packet = List.filled(10, u8(0))
     packet.store_le16(0, update_tag | (1 << 8))
     packet.store_le64(2, short.bytes)
+    prove packet == [2, 1] + bytes_in(short.bytes)
     packet.truncate(2 + short.size)
+    prove packet == [2, 1] + change_bytes(only, origin)
     packet
   } else if changes.is_empty() {
     [update_tag, 0]
@@ -135,32 +140,60 @@ pub inline fn encode_update(changes: [Change]) -> List<u8> {
 }
 
 fn encode_any_update(changes: [Change]) -> List<u8> {
+  claim result == update_bytes(changes)
+
   // Most changes are near the one before, and take four bytes.
   var packet = List<u8>(), last = origin
   packet.reserve(16 + 5 * changes.size)
   packet.push(update_tag)
   leb128.put(edit packet, u64(changes.size))
-  for change in changes {
-    step = step_to(change, last)
+  for done, change in changes {
+    invariant packet + changes_bytes(changes[done..], last) == update_bytes(changes)
+
+    put_step(edit packet, step_to(change, last))
     last = change.at
-    if (step.x | step.y | step.z | step.block) < 128 {
-      packet.put_le32(u32(step.x | (step.y << 8) | (step.z << 16) | (step.block << 24)))
-    } else if short_change(step) is some(short) {
-      end = packet.size + short.size
-      packet.put_le64(short.bytes)
-      packet.truncate(end)
-    } else {
-      for number in [step.x, step.y, step.z, step.block] { leb128.put(edit packet, number) }
-    }
   }
 
   packet
 }
 
+inline fn put_step(edit packet: List<u8>, step: Step) {
+  claim packet == old packet + step.bytes()
+
+  if (step.x | step.y | step.z | step.block) < 128 {
+    word = u32(step.x | (step.y << 8) | (step.z << 16) | (step.block << 24))
+    prove step.x < 128 and step.y < 128 and step.z < 128 and step.block < 128
+    prove u8.wrap(word) == step.x
+      and u8.wrap(word >> 8) == step.y
+      and u8.wrap(word >> 16) == step.z
+      and u8.wrap(word >> 24) == step.block by bits
+    packet.put_le32(word)
+  } else if short_change(step) is some(short) {
+    end = packet.size + short.size
+    packet.put_le64(short.bytes)
+    prove packet == old packet + bytes_in(short.bytes)
+    packet.truncate(end)
+  } else {
+    leb128.put(edit packet, step.x)
+    leb128.put(edit packet, step.y)
+    leb128.put(edit packet, step.z)
+    leb128.put(edit packet, step.block)
+  }
+}
+
 // The four numbers that stand for a change.
 data Step { x: u64, y: u64, z: u64, block: u64 }
 
+spec fn Step.bytes(self) -> List<u8> {
+  leb128.encoding(@x) + leb128.encoding(@y) + leb128.encoding(@z) + leb128.encoding(@block)
+}
+
 inline fn step_to(change: Change, last: Position) -> Step {
+  claim result.bytes() == change_bytes(change, last)
+
+  proof zigzags_agree(Int(change.at.x) - last.x)
+  proof zigzags_agree(Int(change.at.y) - last.y)
+  proof zigzags_agree(Int(change.at.z) - last.z)
   Step {
     x: leb128.zigzag(Int(change.at.x) - last.x),
     y: leb128.zigzag(Int(change.at.y) - last.y),
@@ -169,21 +202,59 @@ inline fn step_to(change: Change, last: Position) -> Step {
   }
 }
 
+proof fn zigzags_agree(step: Int) {
+  require -(1 << 32) < step < 1 << 32
+  claim leb128.zigzag(step) == format.zigzag(step)
+}
+
 // Up to eight bytes of a packet, with the first in the lowest bits.
 data Short { bytes: u64, size: Int } where 0 <= size <= 8
 
+spec fn Short.list(self) -> List<u8> {
+  opaque
+
+  bytes_in(@bytes)[..@size]
+}
+
+spec fn bytes_in(word: u64) -> List<u8> {
+  [
+    u8.wrap(word),
+    u8.wrap(word >> 8),
+    u8.wrap(word >> 16),
+    u8.wrap(word >> 24),
+    u8.wrap(word >> 32),
+    u8.wrap(word >> 40),
+    u8.wrap(word >> 48),
+    u8.wrap(word >> 56),
+  ]
+}
+
 // Encodes a change with no branch on its numbers' lengths, unless one needs more than two bytes.
 inline fn short_change(step: Step) -> Short? {
-  if (step.x | step.y | step.z | step.block) >= 1 << 14 { return none }
+  claim if result is some(short) { short.list() == step.bytes() }
 
-  var bytes = u64(0), size = 0
-  for number in [step.x, step.y, step.z, step.block] {
-    is_long = u64(Int(number >= 128))
-    bytes |= (number + (number & 0x3f80) + 128 * is_long) << (8 * size)
-    size += 1 + Int(is_long)
+  if (step.x | step.y | step.z | step.block) >= 1 << 14 { return none }
+  Short { bytes: 0, size: 0 }
+    .and_then(step.x)
+    .and_then(step.y)
+    .and_then(step.z)
+    .and_then(step.block)
+}
+
+inline fn Short.and_then(self, number: u64) -> Short {
+  require @size <= 6, number < 1 << 14
+  claim result.size <= @size + 2
+  claim if @bytes < 1 << (8 * @size) {
+    result.bytes < 1 << (8 * result.size) and result.list() == @list() + leb128.encoding(number)
+  } by {
+    cases @size, number >= 128
   }
 
-  Short { bytes, size }
+  is_long = u64(Int(number >= 128))
+  Short {
+    bytes: @bytes | ((number + (number & 0x3f80) + 128 * is_long) << (8 * @size)),
+    size: @size + 1 + Int(is_long),
+  }
 }
 
 // Reads one whole packet.
