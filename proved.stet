@@ -1,7 +1,7 @@
 // The spec's promises, as laws about the package's calls. This file is only here for its proofs.
 import ./core/format
 import ./core/grid
-import ./veil { Cell, Change, ChunkPosition, Position, World, is_difference }
+import ./veil { Cell, Change, ChunkPosition, Position, World, decode, is_difference, update_packet }
 
 // Whether two worlds with the same lists differ only in which unexposed blocks are rock or secrets.
 pub spec fn differ_only_in_secrets(a: World, b: World) -> Bool {
@@ -68,6 +68,17 @@ pub proof fn no_update_tells_them_apart(
   prove every change in b_update { a_update.has(change) }
 
   same_members_sorted(a_update, b_update, (x, y) => grid.sort_key(x.at) < grid.sort_key(y.at))
+}
+
+pub proof fn chunk_reads_back(world: World, chunk: ChunkPosition) {
+  require world.is_loaded(chunk)
+  claim decode(world.chunk_packet(chunk)) is :chunk(at, blocks)
+    and at == chunk
+    and blocks == world.shown_blocks(chunk)[..]
+}
+
+pub proof fn update_reads_back(update: List<Change>) {
+  claim decode(update_packet(update)) == :update(update)
 }
 
 // The rule and the code both find neighbors with `beside`, so this says on its own what they are.

@@ -267,6 +267,10 @@ pub fn decode(bytes: [u8]) -> Packet fails Damaged {
     }
   }
 
+  claim every changes: List<Change> {
+    if bytes == update_bytes(changes) { succeeds and result == :update(changes) }
+  }
+
   var input = cursor.new(bytes)
   packet = read_packet(edit input) catch cursor.Error(error) {
     fail if error.kind == :truncated { Damaged.truncated } else { Damaged.out_of_range }
@@ -282,6 +286,12 @@ fn read_packet(edit input: Cursor) -> Packet {
       if is_chunk_packet(old input.rest, at, blocks) {
         succeeds and result == :chunk(at, blocks) and input.is_at_end()
       }
+    }
+  }
+
+  claim every changes: List<Change> {
+    if old input.rest == update_bytes(changes) {
+      succeeds and result == :update(changes) and input.is_at_end()
     }
   }
 
@@ -461,21 +471,64 @@ simd fn add_plane(plane: [u8], bit: u16, edit indexes: [u16; chunk_cells]) {
 }
 
 fn read_update(edit input: Cursor) -> Packet {
+  spec packet = [u8(update_tag)] + old input.rest
+
+  claim every sent: List<Change> {
+    if packet == update_bytes(sent) { succeeds and result == :update(sent) and input.is_at_end() }
+  }
+
   // Nothing is reserved for the count, which may be a lie.
   var changes = List<Change>(), at = origin
-  for _ in 0..input.varint_size() {
-    at = Position {
-      x: read_coordinate(edit input, at.x),
-      y: read_coordinate(edit input, at.y),
-      z: read_coordinate(edit input, at.z),
+  count = input.varint_size()
+  for done in 0..count {
+    invariant every sent: List<Change> {
+      if packet == update_bytes(sent) {
+        count == sent.size
+          and changes == sent[..done]
+          and input.rest == changes_bytes(sent[done..], at)
+      }
     }
 
-    changes.push(Change { at, block: Block.of(input.varint()) else fail Damaged.out_of_range })
+    change = read_change(edit input, at)
+    changes.push(change)
+    at = change.at
   }
 
   :update(changes)
 }
 
+inline fn read_change(edit input: Cursor, last: Position) -> Change {
+  claim every sent: Change {
+    if (old input.rest).starts_with(change_bytes(sent, last)) {
+      succeeds and result == sent and old input.rest == change_bytes(sent, last) + input.rest
+    }
+  }
+
+  at = Position {
+    x: read_coordinate(edit input, last.x),
+    y: read_coordinate(edit input, last.y),
+    z: read_coordinate(edit input, last.z),
+  }
+
+  Change { at, block: Block.of(input.varint()) else fail Damaged.out_of_range }
+}
+
 fn read_coordinate(edit input: Cursor, last: i32) -> i32 {
+  claim every sent: i32 {
+    if (old input.rest).starts_with(format.step_bytes(sent - last)) {
+      succeeds and result == sent and old input.rest == format.step_bytes(sent - last) + input.rest
+    }
+  }
+
+  prove every sent: i32 {
+    if input.rest.starts_with(format.step_bytes(sent - last)) {
+      leb128.end(input.rest, 0) == format.step_bytes(sent - last).size
+        and leb128.from_zigzag(leb128.first(input.rest)) == sent - last
+    }
+  } by {
+    zigzags_agree(sent - last)
+    leb128.reads_back(input.rest, leb128.zigzag(sent - last))
+  }
+
   i32.of(i128(last) + input.zigzag_varint()) else fail Damaged.out_of_range
 }
