@@ -1,7 +1,11 @@
 // The spec's promises, as laws about the package's calls. This file is only here for its proofs.
+import ./core/client { after_changes }
 import ./core/format
 import ./core/grid
-import ./veil { Cell, Change, ChunkPosition, Position, World, decode, is_difference, update_packet }
+import ./veil {
+  Block, Cell, Change, ChunkPosition, Client, Position, World, after_edits, chunk_cells,
+  looks_different, mentions, decode, is_difference, update_packet,
+}
 
 // Whether two worlds with the same lists differ only in which unexposed blocks are rock or secrets.
 pub spec fn differ_only_in_secrets(a: World, b: World) -> Bool {
@@ -93,4 +97,134 @@ pub proof fn sides_are_the_six_faces(at: Position, other: Position) {
       or at.beside(:east) == other
       or at.beside(:south) == other
       or at.beside(:up) == other)
+}
+
+// ## A whole session
+
+// Each call that changes a world.
+pub type Call =
+  | load(ChunkPosition, List<Block>)
+  | unload(ChunkPosition)
+  | set_block(Position, Block)
+  | set_blocks(List<Change>)
+
+// Makes a call, and returns its update, or none if it's refused.
+fn make(edit world: World, call: Call) -> List<Change>? {
+  claim (result is not none) == is_allowed(call, old world)
+  claim if result is some(update) {
+    is_difference(update, old world, world)
+      and world.has_lists_of(old world)
+      and every at: Position {
+        world.true_block(at) == after_call((old world).true_block(at), at, call)
+      }
+  } else {
+    identical(world, old world)
+  }
+
+  spec before = world
+  update = match call {
+    :load(at, blocks) => world.load(at, blocks) catch _ { return none }
+    :unload(at) => world.unload(at) catch _ { return none }
+    :set_block(at, block) => world.set_block(at, block) catch _ { return none }
+    :set_blocks(edits) => world.set_blocks(edits) catch _ { return none }
+  }
+
+  update
+}
+
+spec fn is_allowed(call: Call, world: World) -> Bool {
+  match call {
+    :load(at, blocks) => blocks.size == chunk_cells and not world.is_loaded(at)
+    :unload(at) => world.is_loaded(at)
+    :set_block(at, _) => world.is_loaded(at.chunk())
+    :set_blocks(edits) => every change in edits { world.is_loaded(change.at.chunk()) }
+  }
+}
+
+// What's really at a position that had this block, after a call that wasn't refused.
+spec fn after_call(block: Block?, at: Position, call: Call) -> Block? {
+  match call {
+    :load(chunk, blocks) => if at.chunk() == chunk { blocks.get(at.cell()) } else { block }
+    :unload(chunk) => if at.chunk() == chunk { none } else { block }
+    :set_block(edited, new_block) => if at == edited { new_block } else { block }
+    :set_blocks(edits) => after_edits(block, at, edits)
+  }
+}
+
+// Whether all that a client has is what a newcomer would be sent. A new one has nothing.
+pub spec fn is_up_to_date(client: Client, world: World) -> Bool {
+  every at: Position {
+    client.block(at) is none or client.block(at) == world.should_show(at)
+  }
+}
+
+pub fn client_gets_chunk(edit client: Client, world: World, chunk: ChunkPosition) {
+  proved require world.is_loaded(chunk)
+  claim succeeds
+  claim every at: Position {
+    client.block(at)
+      == if at.chunk() == chunk { world.should_show(at) } else { (old client).block(at) }
+  }
+
+  proof chunk_reads_back(world, chunk)
+  client.receive(world.chunk_packet(chunk))
+}
+
+// The client may be sent the whole update, or just the changes to the chunks that it has.
+pub fn client_keeps_up(edit client: Client, edit world: World, call: Call, is_trimmed: Bool) {
+  proved require is_up_to_date(client, world)
+  claim succeeds and is_up_to_date(client, world)
+
+  // It keeps every chunk that stays loaded.
+  claim every at: Position {
+    (client.block(at) is none)
+      == ((old client).block(at) is none or not world.is_loaded(at.chunk()))
+  }
+
+  // What its player can see is real.
+  claim every at: Position {
+    if world.is_exposed(at) and client.block(at) is some(block) { world.true_block(at) == block }
+  }
+
+  spec before = world
+  spec was = client
+  var update = make(edit world, call) else return
+  if is_trimmed { update.retain(change => client.block(change.at) is not none) }
+  prove every change in update { world.should_show(change.at) == change.block }
+  prove every at: Position {
+    if client.block(at) is not none and looks_different(at, before, world) { mentions(update, at) }
+  }
+
+  proof update_reads_back(update)
+  client.receive(update_packet(update))
+  prove every at: Position { client.block(at) == after_changes(was.block(at), at, update) }
+  prove every at: Position {
+    if was.block(at) is not none {
+      before.is_loaded(at.chunk())
+        and world.is_loaded(at.chunk()) == (call != :unload(at.chunk()))
+        and (not world.is_loaded(at.chunk()) or client.block(at) == world.should_show(at))
+    }
+  } by {
+    update_catches_up(was.block(at), at, update, before, world)
+  }
+
+  if call is :unload(at) { client.forget(at) }
+}
+
+proof fn update_catches_up(
+  block: Block?,
+  at: Position,
+  update: [Change],
+  before: World,
+  after: World,
+) {
+  claim if block is not none and block == before.should_show(at) { before.is_loaded(at.chunk()) }
+
+  claim if block is not none
+      and block == before.should_show(at)
+      and after.is_loaded(at.chunk())
+      and (every change in update { after.should_show(change.at) == change.block })
+      and (mentions(update, at) or not looks_different(at, before, after)) {
+    after_changes(block, at, update) == after.should_show(at)
+  }
 }

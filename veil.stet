@@ -66,7 +66,11 @@ pub fn World.new(rock: Block, transparent: [Block], secret: [Block]) -> World fa
 pub fn World.is_loaded(self, at: ChunkPosition) -> Bool { @mine.chunks.has(at) }
 
 // Returns what's really at a position, or none if it isn't loaded. Don't send this to a client.
-pub fn World.true_block(self, at: Position) -> Block? { @mine.true_block(at) }
+pub fn World.true_block(self, at: Position) -> Block? {
+  claim (result is not none) == @is_loaded(at.chunk())
+
+  @mine.true_block(at)
+}
 
 // Returns a block as clients may see it, or none if it isn't loaded.
 pub fn World.shown_block(self, at: Position) -> Block? {

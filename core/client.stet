@@ -1,18 +1,35 @@
 // The other end of the wire: what one player has been told about the world.
-import ./grid { Block, ChunkPosition, Position, chunk_cells }
+import ./grid { Block, Change, ChunkPosition, Position, chunk_cells }
+import ./order { last_block }
 import ./wire { Damaged }
 
 pub type Client { chunks: Map<ChunkPosition, List<Block>> }
   claim every _, blocks in @chunks { blocks.size == chunk_cells }
 
-pub fn Client.new() -> Client { Client { chunks: Map() } }
+pub fn Client.new() -> Client {
+  claim every at: Position { result.block(at) is none }
+
+  Client { chunks: Map() }
+}
 
 // Applies a packet. A change to a chunk that this client doesn't have is skipped, since that
 // chunk's own packet will include it.
 pub fn Client.receive(edit self, packet: [u8]) fails Damaged {
+  claim if wire.decode(packet) returns contents {
+    succeeds and every at: Position {
+      @block(at) == after_packet((old self).block(at), at, contents)
+    }
+  }
+
+  claim if fails { identical(self, old self) }
+
   match take wire.decode(packet) {
     :chunk(at, blocks) => @chunks[at] = blocks
-    :update(changes) => for change in changes {
+    :update(changes) => for done, change in changes {
+      invariant every at: Position {
+        @block(at) == after_changes((old self).block(at), at, changes[..done])
+      }
+
       if edit @chunks.get(change.at.chunk()) is some(blocks) {
         blocks[change.at.cell()] = change.block
       }
@@ -20,8 +37,26 @@ pub fn Client.receive(edit self, packet: [u8]) fails Damaged {
   }
 }
 
+// What a client that had this block at a position has there after a packet.
+pub spec fn after_packet(block: Block?, at: Position, packet: wire.Packet) -> Block? {
+  match packet {
+    :chunk(chunk, blocks) => if at.chunk() == chunk { blocks.get(at.cell()) } else { block }
+    :update(changes) => after_changes(block, at, changes)
+  }
+}
+
+pub spec fn after_changes(block: Block?, at: Position, changes: [Change]) -> Block? {
+  if block is none { none } else { last_block(changes, at) else block }
+}
+
 // Drops a chunk, as when it's out of range or the server has unloaded it.
-pub fn Client.forget(edit self, at: ChunkPosition) { @chunks.swap_remove(at) }
+pub fn Client.forget(edit self, at: ChunkPosition) {
+  claim every there: Position {
+    @block(there) == if there.chunk() == at { none } else { (old self).block(there) }
+  }
+
+  @chunks.swap_remove(at)
+}
 
 // Returns none if this client doesn't have the position's chunk.
 pub fn Client.block(self, at: Position) -> Block? { (try @chunks.get(at.chunk()))[at.cell()] }
