@@ -151,6 +151,125 @@ spec fn after_call(block: Block?, at: Position, call: Call) -> Block? {
   }
 }
 
+// Whether two calls are the same, apart from which of their blocks are rock or secrets.
+pub spec fn calls_are_alike(world: World, a: Call, b: Call) -> Bool {
+  match (a, b) {
+    (:load(at, blocks), :load(other_at, others)) => at == other_at
+      and blocks.size == others.size
+      and every i in 0..blocks.size { world.are_alike(blocks[i], others[i]) }
+    (:unload(at), :unload(other_at)) => at == other_at
+    (:set_block(at, block), :set_block(other_at, other)) =>
+      at == other_at and world.are_alike(block, other)
+    (:set_blocks(edits), :set_blocks(others)) => edits_are_alike(world, edits, others)
+    else => false
+  }
+}
+
+spec fn edits_are_alike(world: World, a: [Change], b: [Change]) -> Bool {
+  a.size == b.size and every i in 0..a.size {
+    a[i].at == b[i].at and world.are_alike(a[i].block, b[i].block)
+  }
+}
+
+// The spec's first promise, a call at a time. A world and its copy are alike, and they stay so,
+// whichever secrets they're given, until a call exposes a block where they differ. Returns what
+// each sends, which is nothing if the call is refused.
+pub fn twins_stay_alike(
+  edit a: World,
+  edit b: World,
+  a_call: Call,
+  b_call: Call,
+) -> (List<u8>?, List<u8>?) {
+  proved require differ_only_in_secrets(a, b), calls_are_alike(a, a_call, b_call)
+  claim if every at: Position { a.true_block(at) == b.true_block(at) or not a.is_exposed(at) } {
+    differ_only_in_secrets(a, b) and result.0 == result.1
+  }
+
+  // The same call makes no new difference, so it only has to leave the old ones buried.
+  claim if a_call == b_call and every at: Position {
+    (old a).true_block(at) == (old b).true_block(at) or not a.is_exposed(at)
+  } {
+    differ_only_in_secrets(a, b) and result.0 == result.1
+  }
+
+  spec a_before = a
+  spec b_before = b
+  proof refused_alike(a, b, a_call, b_call)
+  (a_update, b_update) = (make(edit a, a_call), make(edit b, b_call))
+  (some(a_changes), some(b_changes)) = (a_update, b_update) else return (none, none)
+  prove every at: Position {
+    blocks_are_alike(a_before, a.true_block(at), b.true_block(at))
+  } by {
+    call_keeps_blocks_alike(
+      a_before,
+      a_before.true_block(at),
+      b_before.true_block(at),
+      at,
+      a_call,
+      b_call,
+    )
+  }
+
+  proof if differ_only_in_secrets(a, b) {
+    no_update_tells_them_apart(a_before, a, a_changes, b_before, b, b_changes)
+  }
+
+  (update_packet(a_changes), update_packet(b_changes))
+}
+
+proof fn refused_alike(a: World, b: World, a_call: Call, b_call: Call) {
+  require differ_only_in_secrets(a, b), calls_are_alike(a, a_call, b_call)
+  claim is_allowed(a_call, a) == is_allowed(b_call, b)
+
+  prove every at: ChunkPosition { a.is_loaded(at) == b.is_loaded(at) } by {
+    grid.position_splits(at, 0)
+    prove (a.true_block(at.position_of(0)) is none) == (b.true_block(at.position_of(0)) is none)
+  }
+}
+
+spec fn blocks_are_alike(world: World, a: Block?, b: Block?) -> Bool {
+  a == b or a is some(first) and b is some(second) and world.are_alike(first, second)
+}
+
+proof fn call_keeps_blocks_alike(
+  world: World,
+  a: Block?,
+  b: Block?,
+  at: Position,
+  a_call: Call,
+  b_call: Call,
+) {
+  require blocks_are_alike(world, a, b), calls_are_alike(world, a_call, b_call)
+  claim blocks_are_alike(world, after_call(a, at, a_call), after_call(b, at, b_call))
+
+  if a_call is :set_blocks(a_edits) and b_call is :set_blocks(b_edits) {
+    edits_keep_blocks_alike(world, a, b, at, a_edits, b_edits)
+  }
+}
+
+proof fn edits_keep_blocks_alike(
+  world: World,
+  a: Block?,
+  b: Block?,
+  at: Position,
+  a_edits: [Change],
+  b_edits: [Change],
+) {
+  require blocks_are_alike(world, a, b), edits_are_alike(world, a_edits, b_edits)
+  claim blocks_are_alike(world, after_edits(a, at, a_edits), after_edits(b, at, b_edits))
+
+  if a_edits.size > 0 {
+    edits_keep_blocks_alike(
+      world,
+      a,
+      b,
+      at,
+      a_edits[..a_edits.size - 1],
+      b_edits[..b_edits.size - 1],
+    )
+  }
+}
+
 // Whether all that a client has is what a newcomer would be sent. A new one has nothing.
 pub spec fn is_up_to_date(client: Client, world: World) -> Bool {
   every at: Position {

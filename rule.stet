@@ -33,6 +33,15 @@ pub spec fn World.is_rock_or_secret(self, at: Position) -> Bool {
   @true_block(at) == @mine.catalog.rock or @is_secret(at)
 }
 
+// Whether two blocks are the same, or would look it if they were buried.
+pub spec fn World.are_alike(self, a: Block, b: Block) -> Bool {
+  a == b or @is_buried_as_rock(a) and @is_buried_as_rock(b)
+}
+
+spec fn World.is_buried_as_rock(self, block: Block) -> Bool {
+  block == @mine.catalog.rock or @mine.catalog.kind(block) == :secret
+}
+
 // Whether a world has no chunks, and treats each block type as these lists say.
 pub spec fn World.is_new(self, rock: Block, transparent: [Block], secret: [Block]) -> Bool {
   (every at: ChunkPosition { not @is_loaded(at) })
