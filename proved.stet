@@ -3,8 +3,8 @@ import ./core/client { after_changes }
 import ./core/format
 import ./core/grid
 import ./veil {
-  Block, Cell, Change, ChunkPosition, Client, Position, World, after_edits, chunk_cells,
-  looks_different, mentions, decode, is_difference, update_packet,
+  Block, Cell, Change, ChunkPosition, Client, Offset, Position, Side, cell_at, World, after_edits,
+  chunk_cells, looks_different, mentions, decode, is_difference, update_packet,
 }
 
 // Whether two worlds with the same lists differ only in which unexposed blocks are rock or secrets.
@@ -74,6 +74,32 @@ pub proof fn no_update_tells_them_apart(
   same_members_sorted(a_update, b_update, (x, y) => grid.sort_key(x.at) < grid.sort_key(y.at))
 }
 
+// The harm itself: a secret type is only ever shown for a block that has an open face.
+pub proof fn shown_secrets_can_be_seen(world: World, at: Position) {
+  claim if world.shown_block(at) is some(block) and world.is_secret_type(block) {
+    world.true_block(at) == block and any side: Side { world.is_open_on(at, side) }
+  }
+}
+
+// A modified client can read a palette without decoding a single cell.
+pub proof fn palette_has_only_shown_types(world: World, chunk: ChunkPosition, index: Size) {
+  spec packet = world.chunk_packet(chunk)
+
+  require world.is_loaded(chunk)
+
+  claim packet.le16(13) is some(size)
+    and (index >= size or any cell: Cell {
+      packet.le16(15 + 2 * index) == world.should_show(chunk.position_of(cell))
+    })
+
+  blocks = world.shown_blocks(chunk)
+  types = format.palette_of(blocks)
+  prove format.has_header(packet, chunk, types)
+  if index < types.size and blocks.find(types[index]) is some(cell) {
+    prove packet.le16(15 + 2 * index) == world.should_show(chunk.position_of(cell))
+  }
+}
+
 pub proof fn chunk_reads_back(world: World, chunk: ChunkPosition) {
   require world.is_loaded(chunk)
   claim decode(world.chunk_packet(chunk)) is :chunk(at, blocks)
@@ -97,6 +123,20 @@ pub proof fn sides_are_the_six_faces(at: Position, other: Position) {
       or at.beside(:east) == other
       or at.beside(:south) == other
       or at.beside(:up) == other)
+}
+
+// They share the numbering of cells too.
+pub proof fn cells_are_where_readme_says(chunk: ChunkPosition, x: Offset, y: Offset, z: Offset) {
+  spec at = chunk.position_of(cell_at(x, y, z))
+
+  claim cell_at(x, y, z) == 256 * y + 16 * z + x
+  claim at.x == 16 * chunk.x + x and at.y == 16 * chunk.y + y and at.z == 16 * chunk.z + z
+}
+
+// And they share the order of an update.
+pub proof fn order_is_by_y_then_z_then_x(a: Position, b: Position) {
+  claim (grid.sort_key(a) < grid.sort_key(b))
+    == (a.y < b.y or a.y == b.y and (a.z < b.z or a.z == b.z and a.x < b.x))
 }
 
 // ## A whole session

@@ -39,7 +39,11 @@ pub spec fn World.are_alike(self, a: Block, b: Block) -> Bool {
 }
 
 spec fn World.is_buried_as_rock(self, block: Block) -> Bool {
-  block == @mine.catalog.rock or @mine.catalog.kind(block) == :secret
+  block == @mine.catalog.rock or @is_secret_type(block)
+}
+
+pub spec fn World.is_secret_type(self, block: Block) -> Bool {
+  @mine.catalog.kind(block) == :secret
 }
 
 // Whether a world has no chunks, and treats each block type as these lists say.

@@ -21,6 +21,7 @@ pub fn Client.receive(edit self, packet: [u8]) fails Damaged {
     }
   }
 
+  claim succeeds == (wire.decode(packet) returns _)
   claim if fails { identical(self, old self) }
 
   match take wire.decode(packet) {
