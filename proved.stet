@@ -150,26 +150,22 @@ pub type Call =
 
 // Makes a call, and returns its update, or none if it's refused.
 fn make(edit world: World, call: Call) -> List<Change>? {
-  claim (result is not none) == is_allowed(call, old world)
-  claim if result is some(update) {
-    is_difference(update, old world, world)
-      and world.has_lists_of(old world)
-      and every at: Position {
-        world.true_block(at) == after_call((old world).true_block(at), at, call)
-      }
-  } else {
-    identical(world, old world)
-  }
+  claim (result is not none) == is_allowed(call, old world) and is_after(world, call, old world)
+  claim if result is some(update) { is_difference(update, old world, world) }
 
-  spec before = world
-  update = match call {
+  match call {
     :load(at, blocks) => world.load(at, blocks) catch _ { return none }
     :unload(at) => world.unload(at) catch _ { return none }
     :set_block(at, block) => world.set_block(at, block) catch _ { return none }
     :set_blocks(edits) => world.set_blocks(edits) catch _ { return none }
   }
+}
 
-  update
+spec fn is_after(world: World, call: Call, before: World) -> Bool {
+  if not is_allowed(call, before) { return identical(world, before) }
+  world.has_lists_of(before) and every at: Position {
+    world.true_block(at) == after_call(before.true_block(at), at, call)
+  }
 }
 
 spec fn is_allowed(call: Call, world: World) -> Bool {
@@ -221,6 +217,8 @@ pub fn twins_stay_alike(
   b_call: Call,
 ) -> (List<u8>?, List<u8>?) {
   proved require differ_only_in_secrets(a, b), calls_are_alike(a, a_call, b_call)
+  claim is_after(a, a_call, old a) and is_after(b, b_call, old b)
+  claim (result.0 is not none) == is_allowed(a_call, old a)
   claim if every at: Position { a.true_block(at) == b.true_block(at) or not a.is_exposed(at) } {
     differ_only_in_secrets(a, b) and result.0 == result.1
   }
@@ -332,7 +330,7 @@ pub fn client_gets_chunk(edit client: Client, world: World, chunk: ChunkPosition
 // The client may be sent the whole update, or just the changes to the chunks that it has.
 pub fn client_keeps_up(edit client: Client, edit world: World, call: Call, is_trimmed: Bool) {
   proved require is_up_to_date(client, world)
-  claim succeeds and is_up_to_date(client, world)
+  claim succeeds and is_after(world, call, old world) and is_up_to_date(client, world)
 
   // It keeps every chunk that stays loaded.
   claim every at: Position {
