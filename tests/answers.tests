@@ -123,6 +123,40 @@ test "tunnels, blasts and reloads give the plain version's answers" (seed: u64) 
   pair.expect_same_chunks()
 }
 
+// The two pairs of neighbors are 256 chunks apart, so their regions want the same two seats.
+test "one session with overflows, reused entries, large batches and shared seats" (seed: u64) {
+  set_time_limit(120s)
+  var rng = random.new(seed), pair = Pair { world: new_world() }
+  borders = [(0, 0, 0), (256, 0, 0)]
+  var chunks = borders.flat_map(at => [at, (at.0 - 1, at.1, at.2)])
+  rng.shuffle(edit chunks)
+  for at in chunks { pair.load(at, mine_chunk(edit rng)) }
+
+  for round, at in chunks {
+    center = point_in(borders[round % 2], 256 * 8 + 16 * 8)
+
+    // New types replace each other in a few cells, and then stay in more than a legend has room
+    // for.
+    for n in 0..100 {
+      pair.set((center.0 - n % 2, center.1 + n % 3, center.2), u16(2000 + n))
+    }
+
+    pair.set_all(List.filled_by(600, _ => {
+      (
+        point_near(center, 4, edit rng),
+        if round < 2 { random_block(edit rng) } else { u16(rng.below(200)) },
+      )
+    }))
+
+    pair.set_all(
+      List.filled_by(200, _ => (point_near(center, 4, edit rng), random_block(edit rng)))
+    )
+    pair.expect_same_chunks()
+    pair.unload(at)
+    pair.load(at, mine_chunk(edit rng))
+  }
+}
+
 test "a palette grows and shrinks past each power of two, one edit at a time" {
   var pair = Pair { world: new_world() }, rng = random.new(1)
   home = (-1, 2, 3)
