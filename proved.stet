@@ -3,8 +3,8 @@ import ./core/client { after_changes }
 import ./core/format
 import ./core/grid
 import ./veil {
-  Block, Cell, Change, ChunkPosition, Client, Offset, Position, Side, cell_at, World, after_edits,
-  chunk_cells, looks_different, mentions, decode, is_difference, update_packet,
+  Block, Cell, Change, ChunkPosition, Client, Offset, Position, Side, World, after_edits, cell_at,
+  chunk_cells, decode, is_difference, looks_different, mentions, update_packet,
 }
 
 // Whether two worlds with the same lists differ only in which unexposed blocks are rock or secrets.
@@ -25,15 +25,12 @@ pub proof fn no_packet_tells_them_apart(a: World, b: World, chunk: ChunkPosition
   claim b.is_loaded(chunk)
   claim a.chunk_packet(chunk) == b.chunk_packet(chunk)
 
-  grid.position_splits(chunk, 0)
-  prove b.is_loaded(chunk)
   prove every cell: Cell {
     a.should_show(chunk.position_of(cell)) == b.should_show(chunk.position_of(cell))
   } by {
     shown_alike(a, b, chunk.position_of(cell))
   }
 
-  prove a.shown_blocks(chunk) == b.shown_blocks(chunk)
   format.packet_is_unique(
     a.chunk_packet(chunk),
     b.chunk_packet(chunk),
@@ -261,7 +258,6 @@ proof fn refused_alike(a: World, b: World, a_call: Call, b_call: Call) {
 
   prove every at: ChunkPosition { a.is_loaded(at) == b.is_loaded(at) } by {
     grid.position_splits(at, 0)
-    prove (a.true_block(at.position_of(0)) is none) == (b.true_block(at.position_of(0)) is none)
   }
 }
 
@@ -323,7 +319,6 @@ pub fn client_gets_chunk(edit client: Client, world: World, chunk: ChunkPosition
       == if at.chunk() == chunk { world.should_show(at) } else { (old client).block(at) }
   }
 
-  proof chunk_reads_back(world, chunk)
   client.receive(world.chunk_packet(chunk))
 }
 

@@ -97,8 +97,6 @@ pub fn World.chunk_packet(self, at: ChunkPosition) -> List<u8> fails Refused {
   claim succeeds == @is_loaded(at)
   claim if succeeds { is_chunk_packet(result, at, @shown_blocks(at)) }
 
-  proof grid.position_splits(at, 0)
-  proof mine.is_sound_at(@mine, at.position_of(0))
   if @mine.chunks.mixed(at) is some(chunk) { return chunk.packet(at) }
   wire.encode_uniform(at, @mine.chunks.uniform(at) else fail :not_loaded(at))
 }
@@ -133,7 +131,6 @@ pub fn World.load(edit self, at: ChunkPosition, blocks: [Block]) -> List<Change>
   spec before = self
   update = @mine.load(at, blocks)
   proof is_an_update(before, self, update)
-  proof has_its_blocks(self, at)
   update
 }
 

@@ -66,12 +66,6 @@ pub simd fn set_flags(edit cells: Cells, hidden: Mask, watched: Mask) {
   }
 
   for line in 0..line_count {
-    invariant every cell in 0..64 * line {
-      cells[cell] == with_flags((old cells)[cell], hidden.has(cell), watched.has(cell))
-    }
-
-    invariant every cell in 64 * line..chunk_cells { cells[cell] == (old cells)[cell] }
-
     (hidden_bits, watched_bits) = (hidden.line(line), watched.line(line))
     var row = [u8(0); 64]
     for k in 0..64 { row[k] = true_entry(cells[64 * line + k]) }
@@ -124,8 +118,6 @@ inline fn is_shown(cells: Cells, entry: Entry) -> Bool {
   claim result == shows(cells, entry)
 
   for group in 0..line_count / 8 {
-    invariant every cell in 0..512 * group { shown_entry(cells[cell]) != entry }
-
     var least = [u8(255); 64]
     for line in 0..8 {
       invariant every k in 0..64 { least[k] != 0 or shows(cells, entry) }
@@ -149,11 +141,7 @@ pub fn entries_in_use(cells: Cells) -> u64 {
   claim every cell in cells { has_bit(result, true_entry(cell)) }
 
   var found = u64(0)
-  for done, cell in cells {
-    invariant every earlier in 0..done { has_bit(found, true_entry(cells[earlier])) }
-
-    found |= u64(1) << true_entry(cell)
-  }
+  for cell in cells { found |= u64(1) << true_entry(cell) }
 
   found
 }
@@ -229,7 +217,6 @@ pub simd fn read_planes(planes: [u8], edit cells: Cells) -> u8 {
 
   var highest = [u8(0); 64]
   for line in 0..line_count {
-    invariant every cell in 0..64 * line { is_index_in(planes, cell, cells[cell]) }
     invariant every k in 0..64 {
       highest[k] == 0 or any cell in 0..64 * line { cells[cell] == highest[k] }
     }
@@ -240,11 +227,7 @@ pub simd fn read_planes(planes: [u8], edit cells: Cells) -> u8 {
   }
 
   var top = u8(0)
-  for entry in highest {
-    invariant top == 0 or cells.has(top)
-
-    top = max(top, entry)
-  }
+  for entry in highest { top = max(top, entry) }
 
   top
 }
@@ -288,8 +271,6 @@ pub simd fn write_blocks(cells: Cells, types: [Block; entry_count], edit blocks:
   for k in 0..64 { (low[k], high[k]) = (u8(types[k] & 255), u8(types[k] >> 8)) }
 
   for line in 0..line_count {
-    invariant every cell in 0..64 * line { blocks[cell] == types[shown_entry(cells[cell])] }
-
     var entry = [u8(0); 64], lows = [u8(0); 64], highs = [u8(0); 64]
     for k in 0..64 { entry[k] = shown_entry(cells[64 * line + k]) & 63 }
     for k in 0..64 { (lows[k], highs[k]) = (low[entry[k]], high[entry[k]]) }

@@ -84,8 +84,6 @@ simd fn Chunk.number(edit self, blocks: [Block]) -> Bool {
   // A layer stays in registers while it's compared with each type in turn.
   var count = 1
   for layer in 0..16 {
-    invariant 1 <= count <= entry_count
-    invariant @legend.is_filled_from(blocks, count) and @legend.rock() == old @legend.rock()
     invariant every cell in 0..256 * layer {
       @cells[cell] < count and @legend.types[@cells[cell]] == blocks[cell]
     }
@@ -103,9 +101,6 @@ simd fn Chunk.number(edit self, blocks: [Block]) -> Bool {
     loop {
       invariant 0 <= entry < count <= entry_count
       invariant @legend.is_filled_from(blocks, count) and @legend.rock() == old @legend.rock()
-      invariant every cell in 0..start {
-        @cells[cell] < count and @legend.types[@cells[cell]] == blocks[cell]
-      }
 
       invariant every i in 0..256 {
         is_place_in(@legend.types, entry, blocks[start + i], entries[i / 32][i % 32])
@@ -138,13 +133,6 @@ inline fn mark_type(rows: [[Block; 32]; 8], block: Block, entry: Entry, edit ent
   }
 
   for row in 0..8 {
-    invariant every other in 0..8 {
-      every k in 0..32 {
-        entries[other][k]
-          == if other < row and rows[other][k] == block { entry } else { (old entries)[other][k] }
-      }
-    }
-
     for k in 0..32 {
       entries[row][k] = if rows[row][k] == block { Numbered(entry) } else { entries[row][k] }
     }
@@ -162,13 +150,6 @@ inline fn find_unknown(entries: Layer) -> Int {
 
   var unknown = 256
   for row in reverse 0..8 {
-    invariant 0 <= unknown <= 256
-      and if unknown < 256 {
-        entries[unknown / 32][unknown % 32] == entry_count
-      } else {
-        every i in 32 * row..256 { entries[i / 32][i % 32] != entry_count }
-      }
-
     bits = masks.bitmask_x32(k => entries[row][k] == entry_count)
     unknown = if bits != 0 { 32 * row + bits.trailing_zeros() } else { unknown }
   }
@@ -356,7 +337,6 @@ pub inline fn Chunk.set_run_quickly(
   entry = masks.first_set_bit(entries)
   var done = start, size = kept, replaced = u64(0)
   while done < edits.size {
-    invariant start <= done <= edits.size and size <= done
     invariant every i in done..edits.size { edits[i] == given[i] }
     invariant edits[..size]
       == given[..kept] + given[start..done].filter(
@@ -381,8 +361,6 @@ pub inline fn Chunk.set_run_quickly(
     cell = change.at.cell()
     before = @cells[cell]
     prove change.at.chunk() == first.at.chunk() and change.block == first.block
-    prove every i in start..done { given[i].at != change.at }
-    prove before == before_run.cells[cell]
     if before >= entry_count { break }
 
     @cells[cell] = u8(entry)
@@ -478,7 +456,6 @@ fn Chunk.start_overflow(edit self) {
   var blocks = Box.of([Block(0); chunk_cells])
   for cell in 0..chunk_cells {
     invariant @only_watches_more_than(old self)
-    invariant every done in 0..cell { blocks[done] == @true_block(done) and @is_watched(done) }
 
     blocks[cell] = @true_block(cell)
     @watch(cell)

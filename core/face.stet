@@ -64,9 +64,6 @@ inline fn word_of_face(mask: Mask, side: Side, word: Word) -> u64 {
       var bits = u64(0)
       first = 64 * word + if side == :south { 15 } else { 0 }
       for k in 0..4 { bits |= u64(mask.rows[first + 16 * k]) << (16 * k) }
-      prove every k in 0..64 {
-        has_bit(bits, k) == has_bit(mask.rows[first + 16 * (k / 16)], k % 16)
-      }
 
       prove every k in 0..64 {
         cell_of(64 * word + k, side) == 16 * (first + 16 * (k / 16)) + k % 16
@@ -115,8 +112,6 @@ pub FaceCells is Iterator {
     claim every cell: Cell { result is not none or not @has(cell) }
 
     while @left == 0 {
-      invariant every cell: Cell { @has(cell) == (old self).has(cell) }
-
       if @word == 3 { return none }
       @word += 1
       @left = @face.words[@word]

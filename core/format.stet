@@ -132,7 +132,6 @@ pub proof fn is_written(
   claim is_chunk_packet(packet, at, blocks)
 
   same_members_sorted(types, palette_of(blocks), (a, b) => a < b)
-  prove has_layout(packet, at, types, blocks)
 }
 
 // Whether the planes give a cell this index, and no bit of it is beyond them.
@@ -157,7 +156,6 @@ pub proof fn is_read(planes: [u8], types: [Block], blocks: [Block], cell: Cell, 
   if holds_blocks(planes, types, blocks)
       and is_index_in(planes, cell, index)
       and types.find(blocks[cell]) is some(place) {
-    prove spells(planes, cell, u16(place))
     prove every bit in planes.size / 512..16 { not has_bit(u16(place), bit) }
     bits_decide(index, u16(place))
   }
@@ -170,14 +168,7 @@ pub proof fn packet_is_unique(a: [u8], b: [u8], at: ChunkPosition, blocks: [Bloc
 
   types = palette_of(blocks)
   start = 15 + 2 * types.size
-  prove has_layout(a, at, types, blocks) and has_layout(b, at, types, blocks)
   planes_are_unique(a[start..], b[start..], types, blocks)
-  prove every i in 15..start { a[i] == b[i] } by {
-    prove has_le16(a, 15 + 2 * ((i - 15) / 2), types[(i - 15) / 2])
-    prove has_le16(b, 15 + 2 * ((i - 15) / 2), types[(i - 15) / 2])
-  }
-
-  prove a[..start] == b[..start]
 }
 
 proof fn planes_are_unique(a: [u8], b: [u8], types: [Block], blocks: [Block]) {
@@ -186,27 +177,11 @@ proof fn planes_are_unique(a: [u8], b: [u8], types: [Block], blocks: [Block]) {
     is_palette_of(types, blocks)
   claim a == b
 
-  prove a.size == b.size by { bit_count_is_unique(a.size / 512, b.size / 512, types.size) }
-  prove every cell: Cell {
-    every plane in 0..a.size / 512 { plane_has(a, plane, cell) == plane_has(b, plane, cell) }
-  } by {
-    if types.find(blocks[cell]) is some(index) {
-      prove spells(a, cell, u16(index)) and spells(b, cell, u16(index))
-    }
-  }
-
   prove every i in 0..a.size { a[i] == b[i] } by {
     prove every k in 0..8 { has_bit(a[i], k) == has_bit(b[i], k) } by {
       prove plane_has(a, i / 512, 8 * (i % 512) + k) == plane_has(b, i / 512, 8 * (i % 512) + k)
     }
-
-    bits_decide(a[i], b[i])
   }
-}
-
-pub proof fn bit_count_is_unique(a: Int, b: Int, count: Int) {
-  require is_bit_count(a, count), is_bit_count(b, count)
-  claim a == b
 }
 
 proof fn bits_decide(a: u16, b: u16) {

@@ -139,14 +139,6 @@ pub spec fn touches(a: Position, b: Position) -> Bool {
 pub proof fn touching_is_mutual() {
   claim every a: Position {
     not touches(a, a) and every b: Position { touches(a, b) == touches(b, a) }
-  } by {
-    steps_go_back(a)
-  }
-}
-
-proof fn steps_go_back(a: Position) {
-  claim every side: Side {
-    a.beside(side) is not some(b) or b.beside(side.opposite()) == a
   }
 }
 

@@ -76,15 +76,6 @@ fn Legend.free_unused(edit self, all_cells: Cells) -> u64 {
 
   unused = ~cells.entries_in_use(all_cells) & ~1
   for entry in 0..entry_count {
-    invariant every other: Entry {
-      @types[other]
-        == if other < entry and has_bit(unused, other) {
-          (old self).rock()
-        } else {
-          (old @types)[other]
-        }
-    }
-
     if (unused >> entry) & 1 != 0 { @assign(entry, @rock()) }
   }
 
@@ -184,7 +175,6 @@ pub inline fn Legend.palette(self, all_cells: Cells) -> Palette {
   own = copy @types
   spec var seen = own[..0]
   for done in 0..size {
-    invariant every k in 0..entry_count { lower[k] <= done }
     invariant left.count_ones() == size - done
     invariant seen.size == done and @has_seen(seen, shown, left)
     invariant every k in 0..entry_count { lower[k] == count_below(seen, own[k]) }
@@ -216,7 +206,6 @@ pub inline fn Legend.palette(self, all_cells: Cells) -> Palette {
   }
 
   prove every i in 0..size { types[i] == sorted[i] } by { prove seen.has(sorted[i]) }
-  prove types[..size] == sorted
   Palette { types, size, indexes }
 }
 
@@ -246,14 +235,12 @@ proof fn counts_are_places(types: [Block]) {
   claim every block in types { sorted.get(count_below(types, block)) == block }
   claim every i, block in sorted { types.has(block) and count_below(types, block) == i }
 
-  prove is_ascending(sorted)
   prove every i, block in sorted { count_below(types, block) == i } by {
     prove count_below(sorted[..i], block) == i and count_below(sorted[i..], block) == 0
-    prove sorted == sorted[..i] + sorted[i..]
-    prove count_below(sorted, block) == i
   }
 }
 
+// Whether each type has one entry, no cell has a free one, and the two sets are as they should be.
 pub spec fn Legend.agrees_with(self, all_cells: Cells) -> Bool {
   @has_no_repeats()
     and (every cell in all_cells { @is_taken(true_entry(cell)) })

@@ -19,8 +19,6 @@ pub inline fn Mask.of(is_member: fn(Cell) -> Bool) -> Mask {
 
   var mask = Mask {}
   for row in 0..row_count {
-    invariant every cell in 0..16 * row { mask.has(cell) == is_member(cell) }
-
     mask.rows[row] = masks.bitmask_x16(x => is_member(16 * row + x))
   }
 

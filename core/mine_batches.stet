@@ -56,7 +56,6 @@ pub simd fn Mine.set_blocks(edit self, edits: [Change]) -> List<Change> fails No
     new_secrets,
     secrets[new_secrets.size..],
   )
-  prove secrets == new_secrets + secrets[new_secrets.size..]
   order.merge(edit update, secrets)
   update
 }
@@ -121,7 +120,6 @@ inline fn Mine.write_run(edit self, edit edits: [Change], start: Size, kept: Siz
   claim every change in given[start..result.0] { before.is_quick(change) }
 
   home = edits[start].at.chunk()
-  proof is_sound_at(self, edits[start].at)
   edit chunk = @chunks.mixed(home) else return (start, kept)
   spec was = chunk
   ends = chunk.set_run_quickly(edit edits, start, kept)
@@ -165,19 +163,14 @@ inline fn Mine.settle_neighbors(edit self, unsettled: [Unsettled], edit secrets:
   claim @is_settled_around_all(unsettled)
 
   spec var added = secrets[..0]
-  for done, entry in unsettled {
+  for entry in unsettled {
     invariant secrets == old secrets + added and @has_settled(added, old self)
-    invariant @is_settled_around_all(unsettled[..done])
 
     if not entry.written.moves_secrets { continue }
-    spec earlier = self
     spec size = secrets.size
     @settle_around(entry.change, edit secrets)
-    proof settling_adds_up(old self, earlier, self, added, secrets[size..])
     spec added = added + secrets[size..]
   }
-
-  prove secrets[old secrets.size..] == added
 }
 
 // Starts to fetch a box that some edits mostly fill, as a blast does. Returns false if they're too

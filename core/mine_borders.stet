@@ -60,7 +60,7 @@ spec fn across(at: ChunkPosition, cell: Cell, side: Side) -> Position? {
   if is_on_face(cell, side) { at.position_of(cell).beside(side) } else { none }
 }
 
-// In the next three, `sides` says how many of `Side.all` are meant.
+// In the next two, `sides` says how many of `Side.all` are meant.
 spec fn Mine.is_open_across(self, at: ChunkPosition, cell: Cell, sides: Int) -> Bool {
   any side: Side {
     Int(side) < sides and across(at, cell, side) is some(there) and @is_open(there)
@@ -136,10 +136,7 @@ proof fn crossing_back(at: ChunkPosition, side: Side, cell: Cell) {
       and inside.cell() == cell_across(cell, side.opposite())
   }
 
-  grid.position_splits(at, cell_across(cell, side.opposite()))
   if at.beside(side) is some(next) {
-    grid.steps_agree(next, cell, side.opposite())
-    prove next.beside(side.opposite()) == at
     prove not is_on_face(cell, side.opposite())
       or cell_beside(cell, side.opposite()) == cell_across(cell, side.opposite())
   }
@@ -152,8 +149,6 @@ proof fn secrets_are_listed(mine: Mine, at: ChunkPosition, side: Side) {
       mine.chunks.mixed(there.chunk()) is some(chunk)
         and chunk.secrets_on(side.opposite()).has(side.opposite(), there.cell())
     }
-  } by {
-    if across(at, cell, side) is some(there) { is_sound_at(mine, there) }
   }
 }
 
@@ -167,13 +162,6 @@ proof fn exposed_across_a_side(mine: Mine, at: ChunkPosition, there: Position) {
   }
 
   grid.touching_is_mutual()
-  prove every inside: Position {
-    if inside.chunk() == at and there.chunk() != at and touches(inside, there) {
-      any side: Side { across(at, inside.cell(), side) == there }
-    }
-  } by {
-    neighbors_of(inside)
-  }
 }
 
 // ## Whole chunks
@@ -186,7 +174,6 @@ proof fn chunk_watched(before: Mine, after: Mine, home: ChunkPosition, was: Chun
   claim after.only_watches_more_than(before)
 
   chunk_edited(before, after, home, was, now)
-  same_blocks_same_exposure(before, after)
 }
 
 // A chunk that watches the cells beside its neighbors' secrets leaves those secrets ringed.
@@ -298,8 +285,6 @@ proof fn touching_inside(at: Position, next: Position, mask: Mask) {
   claim if touches(at, next) and next.chunk() == at.chunk() and mask.has(next.cell()) {
     mask.touches_inside(at.cell())
   }
-
-  neighbors_of(at)
 }
 
 proof fn exposure_by_masks(mine: Mine, at: Position, open: Mask) {
@@ -375,9 +360,5 @@ proof fn only_the_border_differs(without: Mine, filled: Mine, at: ChunkPosition)
     there.chunk() == at
       or filled.should_hide(there)
         == (without.should_hide(there) and not filled.is_exposed_by(at, there))
-  }
-
-  prove every there: Position { there.chunk() != at or without.block_at(there) is none } by {
-    is_sound_at(without, there)
   }
 }

@@ -194,9 +194,7 @@ inline fn Mine.settle_around(edit self, change: Change, edit update: List<Change
   proof grid.touching_is_mutual()
   proof only_secrets_are_flagged(self)
   while sides != 0 {
-    invariant sides < 64 and update == old update + added
     invariant @has_settled(added, old self) and is_in_order(added)
-    invariant every look in added { touches(at, look.at) }
     invariant every side: Side {
       if at.beside(side) is some(next) {
         if has_bit(sides, Int(side)) {
@@ -208,6 +206,8 @@ inline fn Mine.settle_around(edit self, change: Change, edit update: List<Change
     }
 
     side = Side.all[masks.first_set_bit(sides)]
+
+    // Taking the lowest side first is what keeps the changes in order.
     proof grid.sides_are_in_order(at, side)
     sides = masks.clear_first_set_bit(sides)
     next = at.beside(side) else continue

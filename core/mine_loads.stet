@@ -24,6 +24,8 @@ pub fn Mine.load(edit self, at: ChunkPosition, blocks: [Block]) -> List<Change> 
   open = @put_mixed(at, blocks)
   spec arrived = self
   update = @reveal_around(at, open)
+
+  // Only the secrets across its borders could still have had the wrong flag.
   proof arrival_is_settled(before, arrived, self, at, update)
   update
 }
@@ -90,9 +92,6 @@ inline fn Mine.meet_neighbors(edit self, at: ChunkPosition, secrets: [Face; 6], 
 
   for done, side in Side.all {
     invariant @only_watches_more_than(old self)
-    invariant every other: Side {
-      Int(other) >= done or @watches_across(at, other, secrets[Int(other)])
-    }
 
     invariant every cell: Cell {
       hidden.has(cell) == ((old hidden).has(cell) and not (old self).is_open_across(at, cell, done))
@@ -155,7 +154,6 @@ inline fn watch_face(
   }
 
   for secret in secrets.cells(side) {
-    invariant neighbor.is_consistent(kinds) and neighbor.only_watches_more_than(old neighbor)
     invariant every done: Cell {
       if secrets.has(side, done) and not _rest.has(done) {
         has_noted(neighbor, cell_across(done, side), kinds, open)
@@ -175,7 +173,7 @@ fn Mine.watch_borders(self, at: ChunkPosition, edit chunk: Chunk) {
   claim @is_watched_by(chunk, at, 6)
 
   for done, side in Side.all {
-    invariant chunk.is_consistent(@catalog) and chunk.only_watches_more_than(old chunk)
+    // Each side that's done has a watch on the cells that touch a secret across it.
     invariant @is_watched_by(chunk, at, done)
 
     proof secrets_are_listed(self, at, side)
@@ -231,7 +229,6 @@ fn Mine.secrets_touching(self, at: ChunkPosition, open: Mask) -> List<Position> 
 
     spec earlier = found
     for cell in secrets.cells(facing) {
-      invariant every there in found { @is_exposed(there) }
       invariant every there in earlier { found.has(there) }
       invariant every other: Cell {
         if secrets.has(facing, other) {
@@ -257,7 +254,6 @@ fn Mine.secrets_touching(self, at: ChunkPosition, open: Mask) -> List<Position> 
     } by {
       if across(at, cell, side) is some(there) and open.has(cell) and @is_secret(there) {
         prove neighbor.secrets_on(facing).has(facing, there.cell())
-        prove open_faces[Int(side)].has(side, cell) and facing.opposite() == side
         prove secrets.has(facing, there.cell()) and next.position_of(there.cell()) == there
       }
     }
@@ -282,7 +278,6 @@ fn Mine.reveal_around(edit self, at: ChunkPosition, open: Mask) -> List<Change> 
   secrets = @secrets_touching(at, open)
   var update = List<Change>()
   for done, secret in secrets {
-    invariant @has_settled(update, old self) and is_in_order(update)
     invariant every change in update { secrets[..done].has(change.at) }
     invariant every i in 0..done { not @is_flagged(secrets[i]) }
 
@@ -311,7 +306,6 @@ pub fn Mine.unload(edit self, at: ChunkPosition) -> List<Change> {
   prove every there: Position { not @is_exposed_by(at, there) or touching.has(there) }
   @chunks.remove(at)
   spec left = self
-  proof chunk_replaced(before, left, at)
   update = @hide_covered(touching)
   proof departure_is_settled(before, left, self, at, update)
   update
@@ -324,9 +318,7 @@ inline fn Mine.hide_covered(edit self, secrets: [Position]) -> List<Change> {
 
   var update = List<Change>()
   for done, secret in secrets {
-    invariant @has_settled(update, old self) and is_in_order(update)
     invariant every change in update { secrets[..done].has(change.at) and @is_flagged(change.at) }
-    invariant every i in 0..done { @is_flagged(secrets[i]) or not @should_hide(secrets[i]) }
 
     if @hide_if_covered(secret) is some(change) { update.push(change) }
   }

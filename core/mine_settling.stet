@@ -54,8 +54,6 @@ proof fn rings_are_watched(mine: Mine, at: Position) {
   claim every next: Position {
     if touches(at, next) and mine.is_ringed(next) { not mine.is_unwatched(at) }
   }
-
-  grid.touching_is_mutual()
 }
 
 // A secret only comes to be exposed when a neighbor opens, and to be covered when one closes.
@@ -68,8 +66,6 @@ proof fn exposure_follows_neighbors(before: Mine, after: Mine) {
         and before.is_open(next) == before.is_exposed(at)
     }
   }
-
-  grid.touching_is_mutual()
 }
 
 proof fn quick_edit_is_settled(before: Mine, after: Mine, change: Change) {
@@ -203,7 +199,6 @@ proof fn run_is_quick(
     == run.filter(change => was.true_block(change.at.cell()) != change.block)
 
   chunk_edited(before, after, home, was, now)
-  prove every change in run { before.look(change.at) == was.true_block(change.at.cell()) }
 }
 
 // `earlier` has made the edits up to `from`, and `after` goes on to `to`.
@@ -222,9 +217,6 @@ proof fn edits_add_up(
   claim before.plain_differences(edits[..to])
     == before.plain_differences(edits[..from]) + earlier.plain_differences(edits[from..to])
 
-  prove every change in edits[from..to] { not mentions(edits[..from], change.at) }
-  prove every change in edits[..from] { not mentions(edits[from..to], change.at) }
-  prove edits[..to] == edits[..from] + edits[from..to]
   prove every change in edits[from..to] { earlier.look(change.at) == before.look(change.at) }
   prove earlier.plain_differences(edits[from..to]) == before.plain_differences(edits[from..to])
 }
@@ -288,23 +280,8 @@ proof fn edit_is_made(
     == before.plain_differences(edits[..done])
       + if not is_secret and change.block != written.shown_before { [change][..] } else { [] }
 
-  prove edits[done..done + 1] == [change]
   edits_add_up(before, earlier, after, edits, done, done + 1)
   prove before.is_listed(change, unsettled, edits)
-}
-
-proof fn settling_adds_up(
-  before: Mine,
-  earlier: Mine,
-  after: Mine,
-  first: [Change],
-  second: [Change],
-) {
-  require earlier.has_settled(first, before), after.has_settled(second, earlier)
-  claim after.has_settled(first + second, before)
-  claim every at: Position {
-    after.is_settled_around(at) or not earlier.is_settled_around(at)
-  }
 }
 
 // A batch takes a mine through these four states.
@@ -398,15 +375,5 @@ proof fn batch_is_listed(
 
   prove every change in secrets {
     after.look(change.at) == change.block and after.looks_unlike(before, change.at)
-  }
-
-  prove every change in around {
-    after.look(change.at) == change.block and after.looks_unlike(before, change.at)
-  }
-
-  prove every change in edits {
-    not after.looks_unlike(before, change.at)
-      or mentions(plain, change.at)
-      or mentions(secrets, change.at)
   }
 }

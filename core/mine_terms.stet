@@ -162,9 +162,7 @@ pub proof fn is_sound_at(mine: Mine, at: Position) {
 
 proof fn only_secrets_are_flagged(mine: Mine) {
   require mine.is_sound()
-  claim every at: Position { mine.is_secret(at) or not mine.is_flagged(at) } by {
-    is_sound_at(mine, at)
-  }
+  claim every at: Position { mine.is_secret(at) or not mine.is_flagged(at) }
 }
 
 // What follows from putting a chunk at one position, or from editing the one that's there.
@@ -207,7 +205,6 @@ proof fn chunk_edited(before: Mine, after: Mine, home: ChunkPosition, was: Chunk
   }
 
   chunk_replaced(before, after, home)
-  prove every at: Position { before.is_unwatched(at) or not after.is_unwatched(at) }
 }
 
 proof fn same_blocks_same_exposure(before: Mine, after: Mine) {

@@ -52,7 +52,6 @@ inline fn Bounds.number_of(self, at: Position) -> Int {
 
   (x, y, z) = (Int(at.x) - @low.x, Int(at.y) - @low.y, Int(at.z) - @low.z)
   proof if @has(at) {
-    row_major(y, @height(), z, @depth())
     row_major(y * @depth() + z, @height() * @depth(), x, @width())
   }
 
@@ -68,26 +67,6 @@ spec fn Bounds.exact_number_of(self, at: Position) -> Int {
 proof fn numbers_are_in_order(bounds: Bounds, a: Position, b: Position) {
   require bounds.has(a), bounds.has(b)
   claim (bounds.exact_number_of(a) < bounds.exact_number_of(b)) == (sort_key(a) < sort_key(b))
-
-  low = bounds.low
-  rows_are_in_order(a.y - low.y, a.z - low.z, b.y - low.y, b.z - low.z, bounds.depth())
-  rows_are_in_order(
-    (a.y - low.y) * bounds.depth() + (a.z - low.z),
-    a.x - low.x,
-    (b.y - low.y) * bounds.depth() + (b.z - low.z),
-    b.x - low.x,
-    bounds.width(),
-  )
-}
-
-proof fn rows_are_in_order(row: Int, column: Int, other_row: Int, other_column: Int, columns: Int) {
-  spec number = row * columns + column
-  spec other = other_row * columns + other_column
-
-  require 0 <= column < columns, 0 <= other_column < columns
-
-  claim (number < other) == (row < other_row or row == other_row and column < other_column)
-  claim (number == other) == (row == other_row and column == other_column)
 }
 
 proof fn row_major(row: Int, rows: Int, column: Int, columns: Int) {
@@ -131,7 +110,6 @@ inline fn sort_by_number(edit changes: [Change], bounds: Bounds) {
   claim is_stable_sort_of(changes, old changes)
 
   changes.sort_by_int(change => bounds.number_of(change.at))
-  prove every i in 0..changes.size { bounds.has(changes[i].at) }
   prove every i in 0..changes.size {
     every j in 0..changes.size {
       (bounds.number_of(changes[i].at) < bounds.number_of(changes[j].at))
@@ -215,7 +193,6 @@ inline fn by_bitmap(edits: [Change], numbers: [u32], limit: u32) -> List<Change>
   var bits_before = List.filled(word_count, 0), count = 0
   for done, word in words {
     invariant 0 <= count <= 64 * done
-    invariant every i in 0..done { 0 <= bits_before[i] <= count - words[i].count_ones() }
     invariant count == rank(numbers, 64 * done)
     invariant every i in 0..done { bits_before[i] == rank(numbers, 64 * i) }
 
@@ -282,9 +259,6 @@ proof fn ranks_in_word(numbers: [u32], start: Int, word: u64) {
   } by bits
 
   prove word.count_ones() == bits_below(word, 63) + Int(has_bit(word, 63)) by bits
-  prove every bit in 0..64 {
-    rank(numbers, start + bit) == rank(numbers, start) + bits_below(word, bit)
-  }
 }
 
 inline fn bits_below(word: u64, bit: masks.Lane64) -> Int {
@@ -304,7 +278,6 @@ pub inline fn insert(edit update: List<Change>, change: Change) {
   var last = update.size - 1
   while last > 0 and sort_key(change.at) < sort_key(update[last - 1].at) {
     invariant 0 <= last <= given.size and update == given[..last] + [change] + given[last..]
-    invariant every i in last..given.size { sort_key(change.at) < sort_key(given[i].at) }
 
     update.swap(last - 1, last)
     last -= 1
@@ -336,7 +309,6 @@ inline fn merge_in_order(edit update: List<Change>, ordered: [Change]) {
   spec var merged = given[..0]
   update.extend(ordered)
   for before, change in reverse ordered {
-    invariant 0 <= end <= given.size and update.size == given.size + ordered.size
     invariant update[..end] == given[..end] and update[end + before..] == merged
     invariant is_merge_of(merged, given[end..], ordered[before..])
     invariant all_before(given[..end], merged) and all_before(ordered[..before], merged)
@@ -344,12 +316,9 @@ inline fn merge_in_order(edit update: List<Change>, ordered: [Change]) {
     start = update[..end].partition_point(other => sort_key(other.at) < sort_key(change.at))
     update.copy_items(start, start + before + 1, end - start)
     update[start + before] = change
-    proof merge_step(given, ordered, merged, start, end, before)
     spec merged = [change] + given[start..end] + merged
     end = start
   }
-
-  prove update == given[..end] + merged
 }
 
 spec fn is_merge_of(merged: [Change], a: [Change], b: [Change]) -> Bool {
@@ -363,18 +332,6 @@ spec fn all_before(earlier: [Change], later: [Change]) -> Bool {
   every a in earlier {
     every b in later { sort_key(a.at) < sort_key(b.at) }
   }
-}
-
-proof fn merge_step(a: [Change], b: [Change], merged: [Change], start: Int, end: Int, last: Int) {
-  spec longer = [b[last]] + a[start..end] + merged
-
-  require 0 <= start <= end <= a.size, 0 <= last < b.size, is_in_order(a), is_in_order(b)
-  require is_merge_of(merged, a[end..], b[last + 1..])
-  require all_before(a[..end], merged), all_before(b[..last + 1], merged)
-  require all_before(a[..start], [b[last]]), all_before([b[last]], a[start..end])
-
-  claim is_merge_of(longer, a[start..], b[last..])
-  claim all_before(a[..start], longer) and all_before(b[..last], longer)
 }
 
 // Whether the positions ascend, so that none is there twice.

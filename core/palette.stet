@@ -63,7 +63,6 @@ simd fn step_past(
   var next = Block.max_value()
   for cell in 0..chunk_cells {
     invariant next == Block.max_value() or next > last and blocks.has(next)
-    invariant every done in 0..cell { blocks[done] <= last or next <= blocks[done] }
 
     is_above = blocks[cell] > last
 
@@ -86,10 +85,9 @@ fn build_by_table(
 
   // An entry first says whether its type has been seen, and later where it is in the palette.
   var palette = List<Block>(), entries = List.filled(Int(highest) + 1, u16(0))
-  for done, block in blocks {
+  for block in blocks {
     invariant palette.all_distinct(found => found) and every found in palette { blocks.has(found) }
     invariant every found in 0..entries.size { (entries[found] != 0) == palette.has(Block(found)) }
-    invariant every earlier in blocks[..done] { entries[earlier] != 0 }
 
     if entries[block] == 0 {
       entries[block] = 1
@@ -98,7 +96,6 @@ fn build_by_table(
   }
 
   palette.sort()
-  prove is_palette_of(palette, blocks)
   for index, block in palette {
     invariant every earlier in 0..index { entries[palette[earlier]] == earlier }
 

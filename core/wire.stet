@@ -6,8 +6,8 @@ import leb128
 import masks
 import ./cells { entry_count }
 import ./format {
-  change_bytes, changes_bytes, update_bytes, has_header, holds_blocks, is_bit_count,
-  is_chunk_packet, is_index_in, plane_has, spells,
+  change_bytes, changes_bytes, has_header, holds_blocks, is_bit_count, is_chunk_packet, plane_has,
+  update_bytes,
 }
 import ./grid { Block, Cell, Change, ChunkCoordinate, ChunkPosition, Position, chunk_cells }
 import ./palette
@@ -43,19 +43,7 @@ pub fn encode_chunk(at: ChunkPosition, blocks: [Block; chunk_cells]) -> List<u8>
   var indexes = [u16(0); chunk_cells]
   types = palette.build(blocks, edit indexes)
   var packet = start_chunk(at, types)
-  spec header = packet
-  spec var planes = packet[..0]
-  for bit in 0..plane_count(types.size) {
-    invariant packet == header + planes and planes.size == plane_size * bit
-    invariant every cell: Cell { spells(planes, cell, indexes[cell]) }
-
-    plane = plane_of(indexes, u16(1) << bit)
-    packet.extend(plane)
-    proof one_more_plane(planes, plane, bit, indexes)
-    spec planes = planes + plane
-  }
-
-  prove packet[header.size..] == planes
+  for bit in 0..plane_count(types.size) { packet.extend(plane_of(indexes, u16(1) << bit)) }
   proof format.is_written(packet, at, types, blocks, indexes)
   packet
 }
@@ -64,25 +52,7 @@ pub fn encode_chunk(at: ChunkPosition, blocks: [Block; chunk_cells]) -> List<u8>
 pub inline fn encode_uniform(at: ChunkPosition, block: Block) -> List<u8> {
   claim is_chunk_packet(result, at, [block; chunk_cells])
 
-  packet = start_chunk(at, [block])
-  prove [block; chunk_cells][0] == block
-  proof format.is_written(packet, at, [block], [block; chunk_cells], [u16(0); chunk_cells])
-  packet
-}
-
-proof fn one_more_plane(planes: [u8], plane: [u8], bit: Int, indexes: [u16; chunk_cells]) {
-  require 0 <= bit < 12, planes.size == plane_size * bit, plane.size == plane_size
-  require every cell: Cell { spells(planes, cell, indexes[cell]) }
-  require every cell: Cell {
-    plane_has(plane, 0, cell) == (indexes[cell] & (u16(1) << bit) != 0)
-  }
-
-  claim every cell: Cell { spells(planes + plane, cell, indexes[cell]) } by {
-    prove plane_has(planes + plane, bit, cell) == plane_has(plane, 0, cell)
-    prove every lower in 0..bit {
-      plane_has(planes + plane, lower, cell) == plane_has(planes, lower, cell)
-    }
-  }
+  start_chunk(at, [block])
 }
 
 // Returns a chunk's packet up to the end of its palette, with room for the planes.
@@ -128,9 +98,7 @@ pub inline fn encode_update(changes: [Change]) -> List<u8> {
     var packet = List.filled(10, u8(0))
     packet.store_le16(0, update_tag | (1 << 8))
     packet.store_le64(2, short.bytes)
-    prove packet == [2, 1] + bytes_in(short.bytes)
     packet.truncate(2 + short.size)
-    prove packet == [2, 1] + change_bytes(only, origin)
     packet
   } else if changes.is_empty() {
     [update_tag, 0]
@@ -148,6 +116,7 @@ fn encode_any_update(changes: [Change]) -> List<u8> {
   packet.push(update_tag)
   leb128.put(edit packet, u64(changes.size))
   for done, change in changes {
+    // What's written and what's left make up the whole packet.
     invariant packet + changes_bytes(changes[done..], last) == update_bytes(changes)
 
     put_step(edit packet, step_to(change, last))
@@ -162,16 +131,10 @@ inline fn put_step(edit packet: List<u8>, step: Step) {
 
   if (step.x | step.y | step.z | step.block) < 128 {
     word = u32(step.x | (step.y << 8) | (step.z << 16) | (step.block << 24))
-    prove step.x < 128 and step.y < 128 and step.z < 128 and step.block < 128
-    prove u8.wrap(word) == step.x
-      and u8.wrap(word >> 8) == step.y
-      and u8.wrap(word >> 16) == step.z
-      and u8.wrap(word >> 24) == step.block by bits
     packet.put_le32(word)
   } else if short_change(step) is some(short) {
     end = packet.size + short.size
     packet.put_le64(short.bytes)
-    prove packet == old packet + bytes_in(short.bytes)
     packet.truncate(end)
   } else {
     leb128.put(edit packet, step.x)
@@ -191,9 +154,13 @@ spec fn Step.bytes(self) -> List<u8> {
 inline fn step_to(change: Change, last: Position) -> Step {
   claim result.bytes() == change_bytes(change, last)
 
-  proof zigzags_agree(Int(change.at.x) - last.x)
-  proof zigzags_agree(Int(change.at.y) - last.y)
-  proof zigzags_agree(Int(change.at.z) - last.z)
+  // std's zigzag is the one that the format describes.
+  proof {
+    zigzags_agree(Int(change.at.x) - last.x)
+    zigzags_agree(Int(change.at.y) - last.y)
+    zigzags_agree(Int(change.at.z) - last.z)
+  }
+
   Step {
     x: leb128.zigzag(Int(change.at.x) - last.x),
     y: leb128.zigzag(Int(change.at.y) - last.y),
@@ -292,15 +259,6 @@ fn read_packet(edit input: Cursor) -> Packet {
   claim every changes: List<Change> {
     if old input.rest == update_bytes(changes) {
       succeeds and result == :update(changes) and input.is_at_end()
-    }
-  }
-
-  spec packet = input.rest
-  prove every at: ChunkPosition {
-    every blocks: List<Block> {
-      if is_chunk_packet(packet, at, blocks) {
-        packet.size > 0 and packet[0] == chunk_tag and [1] + packet[1..] == packet
-      }
     }
   }
 
@@ -527,7 +485,6 @@ fn read_coordinate(edit input: Cursor, last: i32) -> i32 {
     }
   } by {
     zigzags_agree(sent - last)
-    leb128.reads_back(input.rest, leb128.zigzag(sent - last))
   }
 
   i32.of(i128(last) + input.zigzag_varint()) else fail Damaged.out_of_range

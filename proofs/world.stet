@@ -9,9 +9,6 @@ proof fn follows_the_rule_at(world: World, at: Position) {
 
   mine.is_sound_at(world.mine, at)
   prove every next: Position { world.is_transparent(next) == world.mine.is_open(next) }
-  prove every side: Side {
-    world.is_open_on(at, side) == (at.beside(side) is some(next) and world.mine.is_open(next))
-  }
 
   prove world.mine.is_exposed(at) == any side: Side { world.is_open_on(at, side) }
   prove world.is_exposed(at) == world.mine.is_exposed(at)
@@ -36,22 +33,8 @@ proof fn chunk_follows_the_rule(world: World, at: ChunkPosition) {
         world.mine.chunks.uniform(at)
       }
   } by {
-    grid.position_splits(at, cell)
     follows_the_rule_at(world, at.position_of(cell))
   }
-}
-
-proof fn has_its_blocks(world: World, at: ChunkPosition) {
-  claim every cell: Cell {
-    at.position_of(cell).chunk() == at and at.position_of(cell).cell() == cell
-  } by {
-    grid.position_splits(at, cell)
-  }
-
-  claim world.is_loaded(at) == (world.mine.block_at(at.position_of(0)) is not none)
-
-  grid.position_splits(at, 0)
-  follows_the_rule_at(world, at.position_of(0))
 }
 
 proof fn is_an_update(before: World, after: World, update: [Change]) {
@@ -64,9 +47,6 @@ proof fn is_an_update(before: World, after: World, update: [Change]) {
 
   follows_the_rule(before)
   follows_the_rule(after)
-  prove every at: Position {
-    looks_different(at, before, after) == after.mine.looks_unlike(before.mine, at)
-  }
 }
 
 proof fn is_an_edit(before: World, after: World, edits: [Change], update: [Change]) {
