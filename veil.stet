@@ -82,6 +82,7 @@ pub fn World.shown_block(self, at: Position) -> Block? {
 
 // Returns a chunk's blocks as clients may see them.
 pub fn World.shown_blocks(self, at: ChunkPosition) -> [Block; chunk_cells] fails Refused {
+  claim terminates
   claim succeeds == @is_loaded(at)
   claim if succeeds {
     every cell: Cell { result[cell] == @should_show(at.position_of(cell)) }
@@ -94,6 +95,7 @@ pub fn World.shown_blocks(self, at: ChunkPosition) -> [Block; chunk_cells] fails
 
 // Returns the bytes that give a client this chunk.
 pub fn World.chunk_packet(self, at: ChunkPosition) -> List<u8> fails Refused {
+  claim terminates
   claim succeeds == @is_loaded(at)
   claim if succeeds { is_chunk_packet(result, at, @shown_blocks(at)) }
 
@@ -103,17 +105,23 @@ pub fn World.chunk_packet(self, at: ChunkPosition) -> List<u8> fails Refused {
 
 // Returns the bytes that give a client an update, or the part of one that concerns it.
 pub fn update_packet(update: [Change]) -> List<u8> {
+  claim terminates
   claim result == update_bytes(update)
 
   wire.encode_update(update)
 }
 
 // Reads one whole packet, as a client would.
-pub fn decode(packet: [u8]) -> Packet fails Damaged { wire.decode(packet) }
+pub fn decode(packet: [u8]) -> Packet fails Damaged {
+  claim terminates
+
+  wire.decode(packet)
+}
 
 // Adds a chunk, whose blocks are in the order that `cell_at` gives. Returns the secrets that it
 // exposes in the chunks around it.
 pub fn World.load(edit self, at: ChunkPosition, blocks: [Block]) -> List<Change> fails Refused {
+  claim terminates
   claim succeeds == (blocks.size == chunk_cells and not (old self).is_loaded(at))
   claim if fails { identical(self, old self) }
   claim if succeeds {
@@ -137,6 +145,7 @@ pub fn World.load(edit self, at: ChunkPosition, blocks: [Block]) -> List<Change>
 // Removes a chunk, which then counts as solid again. Returns the rock that now stands in for the
 // secrets that only it exposed.
 pub fn World.unload(edit self, at: ChunkPosition) -> List<Change> fails Refused {
+  claim terminates
   claim succeeds == (old self).is_loaded(at)
   claim if fails { identical(self, old self) }
   claim if succeeds {
@@ -153,6 +162,7 @@ pub fn World.unload(edit self, at: ChunkPosition) -> List<Change> fails Refused 
 // Changes one block, and returns an update of at most seven: itself and its neighbors. Send that in
 // place of the edit, which may be a secret.
 pub fn World.set_block(edit self, at: Position, block: Block) -> List<Change> fails Refused {
+  claim terminates
   claim succeeds == (old self).is_loaded(at.chunk())
   claim if fails { identical(self, old self) }
   claim if succeeds { @is_result_of([Change { at, block }], old self) }
@@ -167,6 +177,7 @@ pub fn World.set_block(edit self, at: Position, block: Block) -> List<Change> fa
 // Makes several edits at once, as for an explosion. The last edit to a position wins, and nothing
 // that's only exposed partway through is revealed.
 pub fn World.set_blocks(edit self, edits: [Change]) -> List<Change> fails Refused {
+  claim terminates
   claim succeeds == every change in edits { (old self).is_loaded(change.at.chunk()) }
   claim if fails { identical(self, old self) }
   claim if succeeds {

@@ -15,6 +15,7 @@ pub fn Client.new() -> Client {
 // Applies a packet. A change to a chunk that this client doesn't have is skipped, since that
 // chunk's own packet will include it.
 pub fn Client.receive(edit self, packet: [u8]) fails Damaged {
+  claim terminates
   claim if wire.decode(packet) returns contents {
     succeeds and every at: Position {
       @block(at) == after_packet((old self).block(at), at, contents)

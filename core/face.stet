@@ -103,22 +103,25 @@ pub inline fn Face.cells(self, side: Side) -> FaceCells {
   FaceCells { face: self, side, word: 0, left: @words[0] }
 }
 
-// The cells that are left are some bits of one word, and all those of the words after it.
-pub type FaceCells { face: Face, side: Side, word: Word, left: u64 }
+// The cells that are left are some bits of one word, and all those of the words after it. Each
+// step moves `from`, which is only there to show that a loop over them ends.
+pub type FaceCells { face: Face, side: Side, word: Word, left: u64, from: Int = 0 }
+  where from <= 64 * word + masks.first_set_bit(left)
 
 pub FaceCells is Iterator {
   inline fn next(edit self) -> Cell? {
     claim every cell: Cell { (old self).has(cell) == (@has(cell) or result == cell) }
+    claim result is none or old @from < @from <= 256
     claim every cell: Cell { result is not none or not @has(cell) }
 
     while @left == 0 {
       if @word == 3 { return none }
-      @word += 1
-      @left = @face.words[@word]
+      (@word, @left) = (@word + 1, @face.words[@word + 1])
     }
 
     bit = 64 * @word + masks.first_set_bit(@left)
     @left = masks.clear_first_set_bit(@left)
+    @from = bit + 1
     cell_of(bit, @side)
   }
 }
