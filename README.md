@@ -107,28 +107,51 @@ one says that the cell is a hidden secret, and one that it may be a secret or to
 - **A packet** gets a palette of the types that the cells show now, and vector shuffles turn the
   cells into its planes.
 
+core/mine_terms.stet says what the flags have to mean between calls, which the proofs build on.
+
 ## What's proved
-- No call can panic, whatever packet it's given, short of running out of memory.
+These are proved of the tuned code, for every world that its calls can build. rule.stet states the
+rule a block at a time, core/format.stet states the packets, and the claims are in veil.stet,
+core/client.stet and proved.stet.
+
+**Buried secrets stay secret.**
+- Two worlds that differ only in which unexposed blocks are rock or secrets give identical bytes for
+  each chunk, however they came to be as they are.
+- Give two such worlds the same load, unload or edit, or ones that differ only in rock and secrets.
+  Unless that exposes a block where they differ, both refuse it or both give identical bytes for the
+  update, and they're still two such worlds. So it holds for a session of any length.
+- A chunk's palette has each type that the chunk shows, in ascending order, and no other.
+
+**What players can see is real.**
+- `shown_block` and `shown_blocks` give rock for a secret that shares no face with a transparent
+  block in a loaded chunk, and the truth for every other block.
+- A load, an unload or an edit changes just the blocks that it was asked to. Among the chunks that
+  stay loaded, its update has every block whose look changed, with its new look, in order, and
+  nothing else. That's at most seven blocks for each edit.
+- A chunk's packet and an update's have the format above, and `decode` gives back what they were
+  made from.
+- A `Client` that gets a chunk, and then each update or just the part for its chunks, has what a
+  newcomer would be sent after every one. It has to forget a chunk when that's unloaded.
+
+**Calls are safe to make.**
+- No call can panic, whatever packet it's given, short of running out of memory. Loading, unloading,
+  editing, and writing or reading a packet always come to an end.
 - A call on a world is refused only for the reasons above, for a chunk that `is_loaded` says isn't,
-  or for a list that isn't 4,096 blocks long, and then it changes nothing.
+  or for a list that isn't 4,096 blocks long, and then it changes nothing. A packet that `decode`
+  refuses changes nothing in a `Client`.
 - A new world has no chunks, and treats each block type as its lists say.
-- Shifting a mask finds exactly the cells that share a face with its own, in the same chunk or
-  across a border.
-- The rule itself gives nothing away. rule.stet states it a block at a time, and proved.stet shows
-  that it gives the same look and the same updates to two worlds that differ only in which
-  unexposed blocks are rock or secrets.
+
+The proofs stop at the bytes that the calls return. Getting those to each player, whole and in order,
+is up to the game. They say nothing about time or memory, and they trust Stet's compiler and the
+claims of its libraries.
 
 ## What's only tested
-That the code follows the rule was proved before it was tuned, and is now only tested. The claims
-are still in veil.stet, marked `tested`.
-- Two worlds that differ only in unexposed secrets give identical chunk packets and updates.
-- `shown_block` and `shown_blocks` give rock for a secret that touches nothing transparent in a
-  loaded chunk, and the truth for every other block.
-- A load, an unload or an edit changes just the blocks that it was asked to. Among the chunks that
-  stay loaded, its update has every block whose look changed, with its new look, and nothing else.
-  That's at most seven blocks for each edit.
-- A packet holds the blocks or the update that it was made from, in the format above.
-- A `Client` that applies every packet ends up with what a newcomer would be sent.
+- Which packets `decode` refuses, and that a refusal names the right chunk, size or block type.
+- That core/format.stet is the format in the tables above. The tests have packets worked by hand.
+- That a chunk keeps to a byte a cell for as long as it has at most 63 types besides rock, and that
+  an empty region is freed.
+- That the optimized builds, with and without AVX-512, do what the source says. test/busy-server.sh
+  checks that a round of the benchmark sends the bytes that it did before the package was tuned.
 
-The tests compare whole sessions, down to the bytes, with a plain version that has no masks.
-test/busy-server.sh checks that a round of the benchmark sends the bytes that the proved code did.
+The tests also compare whole sessions, down to the bytes, with a plain version that has no masks.
+No rule is left to a check at run time.
