@@ -1,4 +1,5 @@
 // The claims would also hold of a chunk that overflowed sooner, which would be slower and larger.
+import random
 import ./mine { Mine }
 
 const home = ChunkPosition { x: 0, y: 0, z: 0 }
@@ -46,4 +47,46 @@ test "a batch can replace a chunk's 40 types with 40 others" {
   }))
 
   expect has_byte_cells(world, home)
+}
+
+fn is_crowded(blocks: [Block]) -> Bool { Set.of(blocks).count(block => block != 1) > 63 }
+
+// Each edit is to one of a chunk's first few cells, so their number limits its types. One type in
+// ten is transparent, and three in ten are secrets.
+test "a chunk has overflowed just if some call left it with more than 63 types" (seed: u64) {
+  var rng = random.new(seed)
+  types = List.filled_by([100, 3000][rng.below(2)], n => Block(1 + n))
+  var world =
+    Mine.new(Catalog.new(1, types.filter(n => n % 10 == 0), types.filter(n => n % 10 > 6)))
+
+  homes = [home, ChunkPosition { ..home, x: 1 }]
+  spans = homes.map(_ => [40, 62, 63, 63, 64, 66][rng.below(6)])
+  var model =
+    spans.map(span => rng.sample(types, min(span, 63)) + List.filled(max(span - 63, 0), Block(1)))
+  var was_crowded = [false, false]
+  for n, at in homes {
+    _ = world.load(at, model[n] + List.filled(chunk_cells - spans[n], Block(1)))
+  }
+
+  for _ in 0..12 {
+    var edits = List<Change>()
+    for _ in 0..[1, 1, 1, 5, 300][rng.below(5)] {
+      n = rng.below(2)
+      (cell, block) = (rng.below(spans[n]), types[rng.below(types.size)])
+      model[n][cell] = block
+      edits.push(Change { at: homes[n].position_of(cell), block })
+    }
+
+    if edits is [only] {
+      _ = world.set_block(only.at, only.block)
+    } else {
+      _ = world.set_blocks(edits)
+    }
+
+    for n, at in homes {
+      if is_crowded(model[n]) { was_crowded[n] = true }
+      expect has_byte_cells(world, at) == not was_crowded[n]
+      for cell, block in model[n] { expect world.true_block(at.position_of(cell)) == block }
+    }
+  }
 }
