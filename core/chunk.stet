@@ -464,6 +464,22 @@ fn Chunk.start_overflow(edit self) {
   @overflow = blocks
 }
 
+pub inline fn Chunk.has_overflowed(self) -> Bool { @overflow is not none }
+
+// Takes a chunk that has overflowed back to a byte a cell, if its types now fit in a legend.
+pub fn Chunk.repack(edit self, kinds: Catalog) {
+  proved require @is_consistent(kinds)
+  claim @is_consistent(kinds) and @only_watches_more_than(old self)
+
+  blocks = @overflow else return
+  var packed = Chunk.new(blocks.value, @legend.rock())
+  if packed.has_overflowed() { return }
+
+  cells.set_flags(edit packed.cells, Mask.of(cell => @is_hidden(cell)), Mask.full())
+  packed.legend.find_shown(packed.cells, kinds)
+  (@legend, @cells, @overflow) = (packed.legend, packed.cells, none)
+}
+
 pub simd fn Chunk.shown_blocks(self) -> [Block; chunk_cells] {
   claim every cell: Cell { result[cell] == @shown_block(cell) }
 

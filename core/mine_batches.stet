@@ -71,7 +71,7 @@ inline fn Mine.write_all(edit self, edit edits: List<Change>) -> List<Unsettled>
   claim @has_made(given, before) and @must_settle(result, given, given.size, before)
   claim edits == before.plain_differences(given)
 
-  var unsettled = List<Unsettled>(), done = 0, size = 0
+  var unsettled = List<Unsettled>(), overflowed = List<ChunkPosition>(), done = 0, size = 0
   while done < edits.size {
     invariant 0 <= size <= done <= edits.size
       and edits[done..] == given[done..]
@@ -97,9 +97,11 @@ inline fn Mine.write_all(edit self, edit edits: List<Change>) -> List<Unsettled>
     written = @write(first) else continue
     size += Int(not is_secret and first.block != written.shown_before)
     if is_secret or written.moves_secrets { unsettled.push(Unsettled { change: first, written }) }
+    if written.overflows { overflowed.push(first.at.chunk()) }
     proof edit_is_made(before, earlier, self, given, from, written, listed, unsettled)
   }
 
+  for at in overflowed { @repack(at) }
   edits.truncate(size)
   unsettled
 }

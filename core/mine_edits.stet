@@ -74,6 +74,8 @@ simd fn Mine.set_with_care(edit self, change: Change) -> List<Change>? {
 
   spec before = self
   written = try @write(change)
+  if written.overflows { @repack(change.at.chunk()) }
+
   var own = change, update = List<Change>()
   if @catalog.kind(change.block) == :secret { own.block = @settle_new_secret(change) }
 
@@ -86,7 +88,8 @@ simd fn Mine.set_with_care(edit self, change: Change) -> List<Change>? {
 }
 
 // `moves_secrets` says that the block has opened or closed, and may have a secret beside it.
-data Written { shown_before: Block, moves_secrets: Bool }
+// `overflows` says that this edit was the one to overflow its chunk.
+data Written { shown_before: Block, moves_secrets: Bool, overflows: Bool = false }
 
 // Changes a block, but not yet the look of any secret. Returns none if it isn't loaded.
 inline fn Mine.write(edit self, change: Change) -> Written? {
@@ -120,10 +123,26 @@ inline fn Mine.write(edit self, change: Change) -> Written? {
   (shown_before, kind) = (chunk.shown_block(cell), @catalog.kind(change.block))
   was_open = @catalog.kind(shown_before) == :transparent
   moves_secrets = chunk.is_watched(cell) & (was_open != (kind == :transparent))
+  had_room = not chunk.has_overflowed()
   chunk.set(cell, change.block, kind == :secret)
+  overflows = had_room and chunk.has_overflowed()
   spec now = chunk
   proof chunk_edited(before, self, home, was, now)
-  Written { shown_before, moves_secrets }
+  Written { shown_before, moves_secrets, overflows }
+}
+
+// A new type needs its entry before the type that it replaces has gone. So a chunk that overflows
+// during a call may fit again once all of the call's edits are made.
+fn Mine.repack(edit self, at: ChunkPosition) {
+  proved require @is_sound()
+  claim @only_watches_more_than(old self)
+
+  spec before = self
+  edit chunk = @chunks.mixed(at) else return
+  spec was = chunk
+  chunk.repack(@catalog)
+  spec now = chunk
+  proof chunk_watched(before, self, at, was, now)
 }
 
 fn Mine.give_cells(edit self, at: ChunkPosition, block: Block) {
