@@ -139,6 +139,8 @@ core/client.stet and proved.stet.
 - A call on a world is refused only for the reasons above, for a chunk that `is_loaded` says isn't,
   or for a list that isn't 4,096 blocks long, and then it changes nothing. A packet that `decode`
   refuses changes nothing in a `Client`.
+- When `World.new` or a call on a world is refused, it names a block type, a chunk or a size that it
+  was given, and that's really at fault.
 - A new world has no chunks, and treats each block type as its lists say.
 
 The proofs stop at the bytes that the calls return. Getting those to each player, whole and in order,
@@ -146,7 +148,7 @@ is up to the game. They say nothing about time or memory, and they trust Stet's 
 claims of its libraries.
 
 ## What's only tested
-- Which packets `decode` refuses, and that a refusal names the right chunk, size or block type.
+- Which packets `decode` refuses, and the reason that it gives.
 - That core/format.stet is the format in the tables above. The tests have packets worked by hand.
 - That a chunk keeps to a byte a cell for as long as it has at most 63 types besides rock, and that
   an empty region is freed.

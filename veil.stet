@@ -58,6 +58,8 @@ pub type World { mine: Mine }
 // A block type that's on neither list is solid, and is always sent as it is.
 pub fn World.new(rock: Block, transparent: [Block], secret: [Block]) -> World fails BadLists {
   claim fails == (transparent.has(rock) or secret.any(block => transparent.has(block)))
+  claim if fails :transparent_rock(block) { block == rock and transparent.has(block) }
+  claim if fails :transparent_secret(block) { secret.has(block) and transparent.has(block) }
   claim if succeeds { result.is_new(rock, transparent, secret) }
 
   World { mine: Mine.new(Catalog.new(rock, transparent, secret)) }
@@ -84,6 +86,7 @@ pub fn World.shown_block(self, at: Position) -> Block? {
 pub fn World.shown_blocks(self, at: ChunkPosition) -> [Block; chunk_cells] fails Refused {
   claim terminates
   claim succeeds == @is_loaded(at)
+  claim if fails refusal { refusal == :not_loaded(at) }
   claim if succeeds {
     every cell: Cell { result[cell] == @should_show(at.position_of(cell)) }
   }
@@ -97,6 +100,7 @@ pub fn World.shown_blocks(self, at: ChunkPosition) -> [Block; chunk_cells] fails
 pub fn World.chunk_packet(self, at: ChunkPosition) -> List<u8> fails Refused {
   claim terminates
   claim succeeds == @is_loaded(at)
+  claim if fails refusal { refusal == :not_loaded(at) }
   claim if succeeds { is_chunk_packet(result, at, @shown_blocks(at)) }
 
   if @mine.chunks.mixed(at) is some(chunk) { return chunk.packet(at) }
@@ -123,6 +127,11 @@ pub fn decode(packet: [u8]) -> Packet fails Damaged {
 pub fn World.load(edit self, at: ChunkPosition, blocks: [Block]) -> List<Change> fails Refused {
   claim terminates
   claim succeeds == (blocks.size == chunk_cells and not (old self).is_loaded(at))
+  claim if fails refusal {
+    refusal
+      == if blocks.size == chunk_cells { :already_loaded(at) } else { :wrong_size(blocks.size) }
+  }
+
   claim if fails { identical(self, old self) }
   claim if succeeds {
     every cell: Cell { @true_block(at.position_of(cell)) == blocks[cell] }
@@ -147,6 +156,7 @@ pub fn World.load(edit self, at: ChunkPosition, blocks: [Block]) -> List<Change>
 pub fn World.unload(edit self, at: ChunkPosition) -> List<Change> fails Refused {
   claim terminates
   claim succeeds == (old self).is_loaded(at)
+  claim if fails refusal { refusal == :not_loaded(at) }
   claim if fails { identical(self, old self) }
   claim if succeeds {
     (old self).is_one_chunk_more(at, self) and is_difference(result, old self, self)
@@ -164,6 +174,7 @@ pub fn World.unload(edit self, at: ChunkPosition) -> List<Change> fails Refused 
 pub fn World.set_block(edit self, at: Position, block: Block) -> List<Change> fails Refused {
   claim terminates
   claim succeeds == (old self).is_loaded(at.chunk())
+  claim if fails refusal { refusal == :not_loaded(at.chunk()) }
   claim if fails { identical(self, old self) }
   claim if succeeds { @is_result_of([Change { at, block }], old self) }
   claim if succeeds { is_difference(result, old self, self) and result.size <= 7 }
@@ -179,6 +190,12 @@ pub fn World.set_block(edit self, at: Position, block: Block) -> List<Change> fa
 pub fn World.set_blocks(edit self, edits: [Change]) -> List<Change> fails Refused {
   claim terminates
   claim succeeds == every change in edits { (old self).is_loaded(change.at.chunk()) }
+  claim if fails refusal {
+    refusal is :not_loaded(at)
+      and not @is_loaded(at)
+      and any change in edits { change.at.chunk() == at }
+  }
+
   claim if fails { identical(self, old self) }
   claim if succeeds {
     @is_result_of(edits, old self) and is_difference(result, old self, self)

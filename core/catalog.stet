@@ -23,6 +23,8 @@ pub type Catalog { pub readonly rock: Block, kinds: Box<[Kind; 1 << 16]> }
 // neighbors would tell them apart. So neither may be transparent.
 pub fn Catalog.new(rock: Block, transparent: [Block], secret: [Block]) -> Catalog fails BadLists {
   claim fails == (transparent.has(rock) or secret.any(block => transparent.has(block)))
+  claim if fails :transparent_rock(block) { block == rock and transparent.has(block) }
+  claim if fails :transparent_secret(block) { secret.has(block) and transparent.has(block) }
   claim if succeeds { result.rock == rock }
   claim if succeeds {
     every block: Block {

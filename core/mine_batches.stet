@@ -8,6 +8,10 @@ data Unsettled { change: Change, written: Written }
 pub simd fn Mine.set_blocks(edit self, edits: [Change]) -> List<Change> fails NotLoaded {
   proved require @is_consistent()
   claim succeeds == every change in edits { (old @chunks).has(change.at.chunk()) }
+  claim if fails stray {
+    not @chunks.has(stray.at) and any change in edits { change.at.chunk() == stray.at }
+  }
+
   claim if fails { identical(self, old self) }
   claim if succeeds {
     @is_consistent() and @is_reached_by(result, old self) and @is_result_of(edits, old self)

@@ -106,7 +106,6 @@ test "edits around a corner of eight chunks agree with the plain version" (seed:
   for at, blocks in model.picture() { expect world.shown_blocks(chunk_position(at))[..] == blocks }
 }
 
-// The claims say when a call is refused, but not with what.
 test "a refusal names the chunk or the size that's at fault" {
   var world = new_world()
   (here, away) = (chunk_position((1, -2, 3)), chunk_position((-1, 0, 2)))
