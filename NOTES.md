@@ -26,4 +26,8 @@
 - In a batch, the last edit to a position wins, and what's only exposed partway through isn't sent.
 - Listing the plain rock as a secret, or a block type twice, makes no difference.
 - The world doesn't wrap around. Past the last i32 coordinate, it counts as solid.
-- A client skips a change to a chunk that it doesn't have, and all of a damaged packet.
+- A client skips a change to a chunk that it doesn't have, and all of a packet that `decode`
+  refuses.
+- `decode` refuses a packet that's cut short, runs on, or has an unknown tag or a number out of
+  range. It reads one whose palette is out of order or has spare entries, or whose LEB128 is padded.
+  There's no checksum, so damage that leaves a packet readable is for the transport to catch.

@@ -101,3 +101,13 @@ test "an update with an impossible number is refused" {
   expect decode([2, 1, 0, 0, 0, 128, 128, 4]) fails :out_of_range  // The block is 65,536.
   expect decode([2, 255, 255, 255, 255, 255, 1, 0, 0, 0, 0]) fails :truncated
 }
+
+test "a packet that no encoder would write is read, if it has only one meaning" {
+  // These palettes are out of order, repeat a type, or have one that no cell uses.
+  types: [u8; 4] = each([7, 0, 5, 0], [7, 0, 7, 0], [7, 0, 9, 0])
+  expect decode(header + [2, 0] + types[..] + List.filled(plane_size, u8(0)))
+    == :chunk(somewhere, List.filled(chunk_cells, Block(7)))
+
+  // The count and the block each take a byte more than they need.
+  expect decode([2, 129, 0, 0, 0, 0, 135, 0]) == :update([Change { at: origin, block: 7 }])
+}
