@@ -154,6 +154,8 @@ claims of its libraries.
   an empty region is freed.
 - That the optimized builds, with and without AVX-512, do what the source says. test/busy-server.sh
   checks that a round of the benchmark sends the bytes that it did before the package was tuned.
+  slow/optimized.sh does that for both optimized builds, and runs the tests optimized. It takes
+  minutes, so the gate leaves it out: run it after you change core/ or the toolchain.
 
 The tests also compare whole sessions, down to the bytes, with a plain version that has no masks.
 No rule is left to a check at run time.
