@@ -9,6 +9,15 @@
 - **May a block type be both transparent and secret?** No, such lists are refused. A buried one
   would have to expose its neighbors, which plain rock doesn't, so the spec's two promises couldn't
   both be kept. Transparent rock is refused for the same reason.
+- **Should a secret among other blocks be harder to spot?** It's sent as plain rock, as the spec
+  says, so a cheat can find a gem in a bed of dirt by looking for a speck of rock. Listing dirt as a
+  secret stops that. The alternative is a disguise that matches the blocks around it.
+- **Should a sealed cave expose its walls?** It does, as the spec says, so a cheat sees each gem that
+  touches any pocket of air. The alternative is to count only space that a player can reach.
+- **Does the time that a call takes have to be secret too?** Only the bytes are. An edit beside a
+  buried gem takes about 10 ns longer. A player who brings a chunk's visible types to 63 makes it
+  take 8 µs to send if it hides another type, and 0.2 µs if not. Equal times would cost most of the
+  tuning.
 
 ## Rules that must always hold
 1. A modified client can't tell a gem that was never exposed from plain rock. Two worlds that differ

@@ -62,6 +62,7 @@ the chunk `change.at.chunk()`. When you unload a chunk, have its players forget 
   secret too, and the whole bed shows as rock.
 - **What a player digs for.** Check that they can reach a block before you edit it for them.
 - **Anything else that the server gives away,** such as its world's seed, or how long a call takes.
+  Buried secrets do change that, so send packets on the game's tick, and not as each call returns.
 
 ## Packets
 Fixed-size numbers are little-endian. The transport has to say where each packet ends.
@@ -94,10 +95,11 @@ The times include encoding, and much of each is spent waiting for memory.
 | Send a chunk | 500,000 | 0.75 µs |
 | Unload a chunk and load it again | 50,000 | 4.9 µs |
 
-A loaded chunk takes 4.4 KB. One that's all of one type, and not a secret, takes nothing until it's
+A loaded chunk takes 4.6 KB. One that's all of one type, and not a secret, takes nothing until it's
 edited. Each region of 8 by 8 by 8 chunks that has any of them takes 6 KB. A chunk that comes to
 have more than 63 types besides rock takes 12.6 KB until it's unloaded, and up to 30 µs to send.
-bench/odd.stet times that, and other unusual work.
+bench/odd.stet times that, and other unusual work. A `Client` keeps 8 KB for each chunk that it's
+sent, however short the packet, until it forgets it.
 
 ## How it works
 A chunk keeps a byte for each cell (core/cells.stet). Six bits pick one of the chunk's block types,
