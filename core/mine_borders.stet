@@ -160,8 +160,6 @@ proof fn exposed_across_a_side(mine: Mine, at: ChunkPosition, there: Position) {
         and any side: Side { across(at, inside.cell(), side) == there }
     }
   }
-
-  grid.touching_is_mutual()
 }
 
 // ## Whole chunks

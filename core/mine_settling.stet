@@ -368,7 +368,6 @@ proof fn batch_is_listed(
     not mentions(around, change.at) and after.look(change.at) == placed.look(change.at)
   }
 
-  prove every at: Position { mentions(edits, at) or placed.keeps(at, before) }
   prove every change in plain {
     after.look(change.at) == change.block and after.looks_unlike(before, change.at)
   }
