@@ -1,38 +1,36 @@
 # Notes
 
 ## Open questions about the spec
-- **What is "touching"?** It's taken to mean sharing one of the six faces. A block that meets air
-  only at an edge or a corner can't be seen, so it stays disguised.
-- **What becomes of a secret that's covered up again?** The spec only speaks of those that were
-  never exposed. It's disguised again, in the update that covers it, so a player who joins later
-  doesn't learn of it. The same goes for one that only touched a chunk that has been unloaded.
-- **May a block type be both transparent and secret?** No, such lists are refused. A buried one
-  would have to expose its neighbors, which plain rock doesn't, so the spec's two promises couldn't
-  both be kept. Transparent rock is refused for the same reason.
-- **Should a secret among other blocks be harder to spot?** It's sent as plain rock, as the spec
-  says, so a cheat can find a gem in a bed of dirt by looking for a speck of rock. Listing dirt as a
-  secret stops that. The alternative is a disguise that matches the blocks around it.
-- **Should a sealed cave expose its walls?** It does, as the spec says, so a cheat sees each gem that
-  touches any pocket of air. The alternative is to count only space that a player can reach.
-- **Does the time that a call takes have to be secret too?** Only the bytes are. An edit beside a
-  buried gem takes about 10 ns longer. A player who brings a chunk's visible types to 63 makes it
-  take 8 µs to send if it hides another type, and 0.2 µs if not. Equal times would cost most of the
-  tuning.
+None. SPEC.md is the owner's first brief, from before hosts: where it has plain rock standing in for
+a secret, read the secret's host.
 
 ## Rules that must always hold
-1. A modified client can't tell a gem that was never exposed from plain rock. Two worlds that differ
-   only in that way send identical bytes, for chunks and for updates.
-2. What I can see is real. Every block that touches transparent space is sent truthfully, in the
-   same update that exposes it, even across a chunk's border.
+1. A modified client can't tell a secret that was never exposed from its host. Two worlds that differ
+   only in that way send identical bytes, for chunks and for updates, over a whole session.
+2. What I can see is real. Every block that touches transparent space is sent truthfully, whatever
+   its host, in the same update that exposes it, even across a chunk's border.
 3. A chunk that isn't loaded counts as solid, and its arrival reveals whatever it exposes.
 4. If I apply every update, I have exactly what a player who joins now would be sent.
 5. An edit's update is small: at most the edited block and its six neighbors.
 6. A call that's refused changes nothing, and no packet can crash a client that reads it.
+7. A chunk that's saved and loaded again has every block and host that it had, and looks as it did.
 
 ## Other rules
+- Touching means sharing one of the six faces. An edge or a corner exposes nothing.
+- A secret keeps its host while it's exposed. It's disguised as that host again in the update that
+  covers it, or that unloads the only chunk that exposed it.
+- A secret's host is plain rock if none is given, or if the one given is transparent or secret.
+- A host that's given for a block that isn't secret is ignored, and isn't remembered.
+- An edit replaces both block and host, so one that gives no host means plain rock.
+- A load checks the blocks' length, then the ground's, then whether the chunk is already loaded. An
+  empty ground is the wrong size, and not the same as no ground.
+- Lists that make a secret or the plain rock transparent are refused.
+- A sealed cave exposes its walls.
+- Only the bytes have to be secret, and not the time that a call takes.
 - An update is sorted by y, then z, then x, and has each position at most once.
-- An edit that clients can't see, such as burying a gem in rock, returns an empty update.
-- In a batch, the last edit to a position wins, and what's only exposed partway through isn't sent.
+- An edit that clients can't see, such as burying a gem in its host, returns an empty update.
+- In a batch, the last edit to a position wins, with its host, and what's only exposed partway
+  through isn't sent.
 - Listing the plain rock as a secret, or a block type twice, makes no difference.
 - The world doesn't wrap around. Past the last i32 coordinate, it counts as solid.
 - A client skips a change to a chunk that it doesn't have, and all of a packet that `decode`
