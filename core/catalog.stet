@@ -48,3 +48,11 @@ pub fn Catalog.new(rock: Block, transparent: [Block], secret: [Block]) -> Catalo
 }
 
 pub fn Catalog.kind(self, block: Block) -> Kind { @kinds[block] }
+
+// Returns the host of a secret that the game says is in this type. A transparent one would have to
+// expose its neighbors, and a secret one would show as treasure.
+pub inline fn Catalog.host_from(self, given: Block) -> Block {
+  claim @kind(result) == :ordinary
+
+  if @kind(given) == :ordinary { given } else { @rock }
+}

@@ -14,3 +14,8 @@ test "the lists may be empty, and listing the rock as a secret makes no differen
   expect Catalog.new(1, [], []).kind(0) == :ordinary
   expect Catalog.new(1, [0], [1]).kind(1) == :ordinary
 }
+
+test "a host that's transparent or secret stands for plain rock" {
+  catalog = Catalog.new(1, [0], [7])
+  expect [0, 1, 7, 8].map(given => catalog.host_from(Block(given))) == [1, 1, 1, 8]
+}

@@ -1,4 +1,5 @@
-// A chunk's cells at a byte each, and the vector passes over them.
+// A chunk's cells at a byte each, and the vector passes over them. Here every host is rock, and
+// pairs.stet adds the others.
 import masks
 import ./format { is_index_in, plane_has, spells }
 import ./grid { Block, Cell, chunk_cells }
@@ -13,10 +14,10 @@ pub type Entry = Int where 0 <= it < entry_count
 pub const rock_entry: Entry = 0
 
 // The cell is a secret that touches nothing transparent.
-pub const hidden_flag: u8 = 64
+pub const hidden_flag: u8 = 128
 
 // The cell may be a secret or touch one. An edit to any other cell changes the look of no other.
-pub const watched_flag: u8 = 128
+pub const watched_flag: u8 = 64
 
 pub type Cells = [u8; chunk_cells]
 

@@ -1,4 +1,4 @@
-// A chunk's true blocks, with a flag on each secret that's hidden.
+// A chunk's true blocks and their hosts, with a flag on each secret that's hidden.
 import masks
 import ./catalog { Catalog, Kind }
 import ./cells {
@@ -10,6 +10,7 @@ import ./grid { Block, Cell, Change, ChunkPosition, Side, chunk_cells }
 import ./legend { Legend }
 import ./mask { Mask }
 import ./order { is_in_order }
+import ./pairs { has_no_pairs }
 import ./wire
 
 pub type Chunk {
@@ -19,15 +20,18 @@ pub type Chunk {
   // The cells of each face that may be secrets.
   secret_faces: [Face; 6] = [Face {}; 6],
 
-  // The true blocks of a chunk with more types than entries. Its cells then only have their flags,
-  // and all of them are watched.
+  // The true blocks of a chunk that has run out of entries or of pairs. Its cells then only have
+  // their flags, and all of them are watched.
   overflow: Box<[Block; chunk_cells]>? = none,
+
+  // Such a chunk's hosts, unless they're all rock.
+  overflow_hosts: Box<[Block; chunk_cells]>? = none,
 }
 
 // Returns a chunk of one type that isn't a secret, with no cell watched.
 pub fn Chunk.filled(block: Block, rock: Block) -> Box<Chunk> {
   claim every cell: Cell {
-    result.true_block(cell) == block and not result.is_hidden(cell)
+    result.true_block(cell) == block and result.host(cell) == rock and not result.is_hidden(cell)
   }
 
   claim every kinds: Catalog {
@@ -183,6 +187,7 @@ spec fn is_place_in(
 
 // Returns masks of the cells that are transparent, and of those that are secrets.
 pub simd fn Chunk.open_and_secret(self, catalog: Catalog) -> (Mask, Mask) {
+  proved require @is_sound() or @is_new()
   claim every cell: Cell {
     result.0.has(cell) == (catalog.kind(@true_block(cell)) == :transparent)
   }
@@ -200,7 +205,9 @@ pub simd fn Chunk.open_and_secret(self, catalog: Catalog) -> (Mask, Mask) {
 
   var kinds = [u8(0); entry_count]
   for entry, block in @legend.types { kinds[entry] = u8(Int(catalog.kind(block))) }
-  cells.marked(@cells, kinds, u8(Int(Kind.transparent)), u8(Int(Kind.secret)))
+  (open, secret) = (u8(Int(Kind.transparent)), u8(Int(Kind.secret)))
+  if @legend.pairs.is_empty() { return cells.marked(@cells, kinds, open, secret) }
+  cells.marked(@legend.pairs.true_cells(@cells), kinds, open, secret)
 }
 
 // Sets a new chunk's flags, apart from those that are for its neighbors' secrets.
@@ -214,6 +221,7 @@ pub fn Chunk.disguise(edit self, secret: Mask, faces: [Face; 6], hidden: Mask, k
   claim @is_consistent(kinds)
   claim every cell: Cell {
     @true_block(cell) == (old self).true_block(cell)
+      and @host(cell) == kinds.rock
       and @is_hidden(cell) == hidden.has(cell)
       and (@is_watched(cell) or not secret.touches_inside(cell))
   }
@@ -229,22 +237,27 @@ pub fn Chunk.disguise(edit self, secret: Mask, faces: [Face; 6], hidden: Mask, k
 }
 
 pub inline fn Chunk.true_block(self, cell: Cell) -> Block {
-  if @overflow is some(blocks) { blocks[cell] } else { @legend.types[true_entry(@cells[cell])] }
+  if @overflow is some(blocks) { blocks[cell] } else { @legend.true_type(@cells[cell]) }
+}
+
+// Returns what a secret shows while it's hidden. For any other block, that's rock.
+pub inline fn Chunk.host(self, cell: Cell) -> Block {
+  if @overflow_hosts is some(hosts) { hosts[cell] } else { @legend.host_type(@cells[cell]) }
 }
 
 pub inline fn Chunk.shown_block(self, cell: Cell) -> Block {
-  if @is_hidden(cell) { @legend.rock() } else { @true_block(cell) }
+  if @is_hidden(cell) { @host(cell) } else { @true_block(cell) }
 }
 
-pub inline fn Chunk.is_hidden(self, cell: Cell) -> Bool { @cells[cell] & hidden_flag != 0 }
+pub inline fn Chunk.is_hidden(self, cell: Cell) -> Bool { pairs.is_hidden(@cells[cell]) }
 
-pub inline fn Chunk.is_watched(self, cell: Cell) -> Bool { @cells[cell] & watched_flag != 0 }
+pub inline fn Chunk.is_watched(self, cell: Cell) -> Bool { pairs.is_watched(@cells[cell]) }
 
 pub inline fn Chunk.watch(edit self, cell: Cell) {
   claim @is_watched(cell) and @only_watches_more_than(old self)
   claim every kinds: Catalog { @is_consistent(kinds) or not (old self).is_consistent(kinds) }
 
-  @cells[cell] |= watched_flag
+  @cells[cell] |= if @is_watched(cell) { 0 } else { watched_flag }
 }
 
 pub inline fn Chunk.secrets_on(self, side: Side) -> Face { @secret_faces[Int(side)] }
@@ -374,10 +387,12 @@ pub inline fn Chunk.set_run_quickly(
   (done, size)
 }
 
-// Makes any edit. A new secret starts out hidden, and it's up to the caller to watch its neighbors.
+// Makes any edit. A new secret starts out hidden in rock, and it's up to the caller to watch its
+// neighbors.
 pub inline fn Chunk.set(edit self, cell: Cell, block: Block, is_secret: Bool) {
   proved require @is_sound()
   claim @true_block(cell) == block and @is_hidden(cell) == is_secret
+  claim @host(cell) == (old @legend).rock()
   claim @is_same_apart_from(cell, old self)
   claim every kinds: Catalog {
     if (old self).is_consistent(kinds) and is_secret == (kinds.kind(block) == :secret) {
@@ -387,10 +402,61 @@ pub inline fn Chunk.set(edit self, cell: Cell, block: Block, is_secret: Bool) {
 
   entry = @entry_for(block)
   if edit @overflow is some(blocks) { blocks[cell] = block }
+  if edit @overflow_hosts is some(hosts) { hosts[cell] = @legend.rock() }
 
-  flags = if is_secret { hidden_flag | watched_flag } else { @cells[cell] & watched_flag }
-  @replace(cell, u8(entry) | flags)
+  watched = if @is_watched(cell) { watched_flag } else { 0 }
+  @replace(cell, u8(entry) | if is_secret { hidden_flag | watched_flag } else { watched })
   if is_secret { add_to_faces(cell, edit @secret_faces) }
+}
+
+// Gives a secret a host other than rock.
+pub inline fn Chunk.set_host(edit self, cell: Cell, host: Block) {
+  proved require @is_sound()
+  claim @is_sound() and @host(cell) == host and @is_same_apart_from(cell, old self)
+  claim @true_block(cell) == (old self).true_block(cell)
+  claim @is_hidden(cell) == (old self).is_hidden(cell)
+  claim every kinds: Catalog {
+    if (old self).is_consistent(kinds)
+        and kinds.kind(@true_block(cell)) == :secret
+        and kinds.kind(host) == :ordinary {
+      @is_consistent(kinds)
+    }
+  }
+
+  byte = @cells[cell]
+  if @overflow is none {
+    if @legend.pair_for(@legend.pairs.true_entry(byte), host, @cells) is some(pair) {
+      @replace(cell, pairs.with_hidden(pairs.hidden_cell(pair), pairs.is_hidden(byte)))
+      return
+    }
+
+    @start_overflow()
+  }
+
+  if @overflow_hosts is none { @overflow_hosts = Box.of([@legend.rock(); chunk_cells]) }
+  if edit @overflow_hosts is some(hosts) { hosts[cell] = host }
+}
+
+// Gives each of a set of secrets, which are all in rock so far, its host in a ground.
+pub simd fn Chunk.set_hosts(edit self, secrets: Mask, ground: [Block], kinds: Catalog) {
+  require ground.size == chunk_cells
+  proved require @is_consistent(kinds),
+    every cell: Cell {
+      not secrets.has(cell)
+        or kinds.kind(@true_block(cell)) == :secret and @host(cell) == kinds.rock
+    }
+
+  claim @is_consistent(kinds) and @has_hosts(secrets, ground, kinds, old self)
+
+  for line in 0..64 {
+    var left = secrets.line(line)
+    while left != 0 {
+      cell = 64 * line + masks.first_set_bit(left)
+      left = masks.clear_first_set_bit(left)
+      host = kinds.host_from(ground[cell])
+      if host != kinds.rock { @set_host(cell, host) }
+    }
+  }
 }
 
 inline fn add_to_faces(cell: Cell, edit faces: [Face; 6]) {
@@ -413,25 +479,25 @@ inline fn add_to_faces(cell: Cell, edit faces: [Face; 6]) {
 
 pub inline fn Chunk.set_hidden(edit self, cell: Cell, is_hidden: Bool) {
   claim @true_block(cell) == (old self).true_block(cell) and @is_hidden(cell) == is_hidden
-  claim @is_same_apart_from(cell, old self)
+  claim @host(cell) == (old self).host(cell) and @is_same_apart_from(cell, old self)
   claim every kinds: Catalog {
     if (old self).is_consistent(kinds) and kinds.kind(@true_block(cell)) == :secret {
       @is_consistent(kinds)
     }
   }
 
-  @replace(cell, (@cells[cell] & ~hidden_flag) | if is_hidden { hidden_flag } else { 0 })
+  @replace(cell, pairs.with_hidden(@cells[cell], is_hidden))
 }
 
 inline fn Chunk.replace(edit self, cell: Cell, byte: u8) {
-  claim @legend.types == old @legend.types
+  claim @legend.types == old @legend.types and identical(@legend.pairs, old @legend.pairs)
   claim every other: Cell {
     @cells[other] == if other == cell { byte } else { (old @cells)[other] }
   }
 
   claim @legend.knows_shown(@cells) or not (old @legend).knows_shown(old @cells)
 
-  @legend.note_change(shown_entry(@cells[cell]), shown_entry(byte))
+  @legend.note_change(@legend.pairs.shown_entry(@cells[cell]), @legend.pairs.shown_entry(byte))
   @cells[cell] = byte
 }
 
@@ -450,23 +516,25 @@ inline fn Chunk.entry_for(edit self, block: Block) -> Entry {
 }
 
 fn Chunk.start_overflow(edit self) {
-  proved require @overflow is none
+  proved require @overflow is none, @is_sound()
   claim @overflow is not none and @is_sound() and @only_watches_more_than(old self)
 
+  @overflow = each_cell(cell => @true_block(cell))
+  if not @legend.pairs.is_empty() { @overflow_hosts = each_cell(cell => @host(cell)) }
+  cells.set_flags(edit @cells, Mask.of(cell => @is_hidden(cell)), Mask.full())
+}
+
+inline fn each_cell(block_of: fn(Cell) -> Block) -> Box<[Block; chunk_cells]> {
+  claim every cell: Cell { result[cell] == block_of(cell) }
+
   var blocks = Box.of([Block(0); chunk_cells])
-  for cell in 0..chunk_cells {
-    invariant @only_watches_more_than(old self)
-
-    blocks[cell] = @true_block(cell)
-    @watch(cell)
-  }
-
-  @overflow = blocks
+  for cell in 0..chunk_cells { blocks[cell] = block_of(cell) }
+  blocks
 }
 
 pub inline fn Chunk.has_overflowed(self) -> Bool { @overflow is not none }
 
-// Takes a chunk that has overflowed back to a byte a cell, if its types now fit in a legend.
+// Takes a chunk that has overflowed back to a byte a cell, if its types and hosts now fit.
 pub fn Chunk.repack(edit self, kinds: Catalog) {
   proved require @is_consistent(kinds)
   claim @is_consistent(kinds) and @only_watches_more_than(old self)
@@ -477,15 +545,36 @@ pub fn Chunk.repack(edit self, kinds: Catalog) {
 
   cells.set_flags(edit packed.cells, Mask.of(cell => @is_hidden(cell)), Mask.full())
   packed.legend.find_shown(packed.cells, kinds)
-  (@legend, @cells, @overflow) = (packed.legend, packed.cells, none)
+  packed.secret_faces = @secret_faces
+  if @overflow_hosts is some(hosts) {
+    packed.set_hosts(Mask.of(cell => hosts[cell] != kinds.rock), hosts.value, kinds)
+    if packed.has_overflowed() { return }
+  }
+
+  (@legend, @cells, @overflow, @overflow_hosts) = (packed.legend, packed.cells, none, none)
 }
 
 pub simd fn Chunk.shown_blocks(self) -> [Block; chunk_cells] {
+  proved require @is_sound()
   claim every cell: Cell { result[cell] == @shown_block(cell) }
 
   var shown = [Block(0); chunk_cells]
   blocks = @overflow else {
-    cells.write_blocks(@cells, @legend.types, edit shown)
+    if @legend.pairs.is_empty() {
+      cells.write_blocks(@cells, @legend.types, edit shown)
+    } else {
+      cells.write_blocks(@legend.pairs.shown_cells(@cells), @legend.types, edit shown)
+    }
+
+    return shown
+  }
+
+  if @overflow_hosts is some(hosts) {
+    for cell in 0..chunk_cells {
+      (block, host) = (blocks[cell], hosts[cell])
+      shown[cell] = if @is_hidden(cell) { host } else { block }
+    }
+
     return shown
   }
 
@@ -505,17 +594,29 @@ pub simd fn Chunk.packet(self, at: ChunkPosition) -> List<u8> {
 
   @prefetch_start()
   if @overflow is not none { return wire.encode_chunk(at, @shown_blocks()) }
+  if @legend.pairs.is_empty() { return @packet_of(@cells, at) }
+  @packet_of(@legend.pairs.shown_cells(@cells), at)
+}
 
-  palette = @legend.palette(@cells)
+// `shown` looks as the chunk's own cells do, and has no pairs.
+simd fn Chunk.packet_of(self, shown: Cells, at: ChunkPosition) -> List<u8> {
+  proved require @is_sound(), @legend.agrees_with(shown), has_no_pairs(shown)
+  proved require every cell: Cell {
+    @shown_block(cell) == @legend.types[shown_entry(shown[cell])]
+  }
+
+  claim is_chunk_packet(result, at, @shown_blocks())
+
+  palette = @legend.palette(shown)
   var packet = wire.start_chunk(at, palette.types[..palette.size])
   start = packet.size
   packet.grow_by(wire.plane_size * wire.plane_count(palette.size), 0)
-  cells.write_planes(@cells, palette.indexes, edit packet[start..])
+  cells.write_planes(shown, palette.indexes, edit packet[start..])
   spec indexes =
-    range_list(0, chunk_cells).map(cell => u16(palette.indexes[shown_entry(@cells[cell])]))
+    range_list(0, chunk_cells).map(cell => u16(palette.indexes[shown_entry(shown[cell])]))
   prove every cell: Cell {
-    @shown_blocks()[cell] == @legend.types[shown_entry(@cells[cell])]
-      and cells.shows(@cells, shown_entry(@cells[cell]))
+    @shown_blocks()[cell] == @legend.types[shown_entry(shown[cell])]
+      and cells.shows(shown, shown_entry(shown[cell]))
   }
 
   prove is_palette_of(palette.types[..palette.size], @shown_blocks())
@@ -523,21 +624,26 @@ pub simd fn Chunk.packet(self, at: ChunkPosition) -> List<u8> {
   packet
 }
 
-// Whether the chunk keeps the rules that its fields' comments give, and only hides secrets.
+// Whether the chunk keeps the rules that its fields' comments give, and only hides secrets,
+// which are in ordinary blocks.
 pub spec fn Chunk.is_consistent(self, kinds: Catalog) -> Bool {
   opaque
 
   @is_sound() and @legend.rock() == kinds.rock and every cell: Cell {
-    if kinds.kind(@true_block(cell)) == :secret { @guards(cell) } else { not @is_hidden(cell) }
+    if kinds.kind(@true_block(cell)) == :secret {
+      @guards(cell) and kinds.kind(@host(cell)) == :ordinary
+    } else {
+      not @is_hidden(cell) and @host(cell) == kinds.rock
+    }
   }
 }
 
 // The part of that which doesn't depend on what's a secret.
 pub spec fn Chunk.is_sound(self) -> Bool {
   if @overflow is not none {
-    every cell: Cell { @is_watched(cell) }
+    has_no_pairs(@cells) and every cell: Cell { @is_watched(cell) }
   } else {
-    @legend.agrees_with(@cells)
+    @overflow_hosts is none and @legend.agrees_with(@cells)
   }
 }
 
@@ -552,12 +658,32 @@ pub spec fn Chunk.guards(self, cell: Cell) -> Bool {
 pub spec fn Chunk.is_new(self) -> Bool {
   opaque
 
-  @overflow is not none or @legend.has_all_of(@cells)
+  @overflow_hosts is none and (@overflow is not none or @legend.has_all_of(@cells))
 }
 
 pub spec fn Chunk.only_watches_more_than(self, before: Chunk) -> Bool {
   every cell: Cell {
     @true_block(cell) == before.true_block(cell)
+      and @host(cell) == before.host(cell)
+      and @is_hidden(cell) == before.is_hidden(cell)
+      and (@is_watched(cell) or not before.is_watched(cell))
+  }
+}
+
+// Whether these secrets have their hosts from a ground, and nothing else is changed but watches.
+pub spec fn Chunk.has_hosts(
+  self,
+  secrets: Mask,
+  ground: [Block],
+  kinds: Catalog,
+  before: Chunk,
+) -> Bool {
+  require ground.size == chunk_cells
+
+  every cell: Cell {
+    @true_block(cell) == before.true_block(cell)
+      and @host(cell)
+        == (if secrets.has(cell) { kinds.host_from(ground[cell]) } else { before.host(cell) })
       and @is_hidden(cell) == before.is_hidden(cell)
       and (@is_watched(cell) or not before.is_watched(cell))
   }
@@ -568,6 +694,7 @@ pub spec fn Chunk.is_same_apart_from(self, edited: Cell, before: Chunk) -> Bool 
   every cell: Cell {
     (cell == edited
         or @true_block(cell) == before.true_block(cell)
+          and @host(cell) == before.host(cell)
           and @is_hidden(cell) == before.is_hidden(cell))
       and (@is_watched(cell) or not before.is_watched(cell))
   }
@@ -582,6 +709,7 @@ pub spec fn Chunk.has_made_run(self, run: [Change], before: Chunk) -> Bool {
   })
     and every cell: Cell {
       @is_hidden(cell) == before.is_hidden(cell)
+        and @host(cell) == before.host(cell)
         and @is_watched(cell) == before.is_watched(cell)
         and (@true_block(cell) == before.true_block(cell)
           or any change in run { change.at.cell() == cell })

@@ -5,6 +5,7 @@ import ./catalog { Catalog }
 import ./cells { Cells, Entry, entry_count, rock_entry, shown_entry, shows, true_entry }
 import ./format { is_ascending }
 import ./grid { Block }
+import ./pairs { Pair, Pairs, has_no_pairs, hidden_cell }
 
 pub type Legend {
   // The type of each entry. One that's free has rock.
@@ -14,13 +15,24 @@ pub type Legend {
   // A packet only has to search the cells for those in between.
   surely_shown: u64,
   maybe_shown: u64,
+
+  pub readonly pairs: Pairs,
 }
 
 pub fn Legend.new(rock: Block) -> Legend {
-  Legend { types: [rock; entry_count], surely_shown: 0, maybe_shown: 1 << rock_entry }
+  Legend {
+    types: [rock; entry_count],
+    surely_shown: 0,
+    maybe_shown: 1 << rock_entry,
+    pairs: Pairs.new(),
+  }
 }
 
 pub inline fn Legend.rock(self) -> Block { @types[rock_entry] }
+
+pub inline fn Legend.true_type(self, cell: u8) -> Block { @types[@pairs.true_entry(cell)] }
+
+pub inline fn Legend.host_type(self, cell: u8) -> Block { @types[@pairs.host_entry(cell)] }
 
 // Starts to fetch the legend. The sets come just after the types.
 pub inline fn Legend.prefetch(self) {
@@ -65,16 +77,34 @@ pub inline fn Legend.entry_for(edit self, block: Block, all_cells: Cells) -> Ent
   entry
 }
 
+// Finds or makes the pair for a cell's secret in a host. Returns none if there's no room for it.
+pub inline fn Legend.pair_for(edit self, secret: Entry, host: Block, all_cells: Cells) -> Pair? {
+  proved require @agrees_with(all_cells)
+  proved require any cell in all_cells { @pairs.true_entry(cell) == secret }
+  claim @agrees_with(all_cells) and @names_alike(all_cells, old self)
+  claim if result is some(pair) {
+    @knows(hidden_cell(pair))
+      and @true_type(hidden_cell(pair)) == (old @types)[secret]
+      and @host_type(hidden_cell(pair)) == host
+  }
+
+  @pairs.pair_for(secret, try @entry_for(host, all_cells), all_cells)
+}
+
 // Frees the entries that no cell has any more, and returns them.
 fn Legend.free_unused(edit self, all_cells: Cells) -> u64 {
+  proved require @pairs.covers(all_cells)
   claim @surely_shown == old @surely_shown and @maybe_shown == old @maybe_shown
   claim not has_bit(result, rock_entry)
-  claim every cell in all_cells { not has_bit(result, true_entry(cell)) }
+  claim every cell in all_cells {
+    not has_bit(result, @pairs.true_entry(cell)) and not has_bit(result, @pairs.host_entry(cell))
+  }
+
   claim every entry: Entry {
     @types[entry] == if has_bit(result, entry) { (old self).rock() } else { (old @types)[entry] }
   }
 
-  unused = ~cells.entries_in_use(all_cells) & ~1
+  unused = ~@pairs.entries_in_use(all_cells) & ~1
   for entry in 0..entry_count {
     if (unused >> entry) & 1 != 0 { @assign(entry, @rock()) }
   }
@@ -90,7 +120,7 @@ pub inline fn Legend.note_shown(edit self, entries: u64) {
 
 // Works out which entries a new chunk shows. Each of its types is in some cell, but for the rock.
 pub fn Legend.find_shown(edit self, all_cells: Cells, kinds: Catalog) {
-  proved require @is_fresh()
+  proved require @is_fresh(), has_no_pairs(all_cells)
   proved require every cell in all_cells { @is_taken(true_entry(cell)) }
   proved require every entry: Entry {
     @types[entry] == @rock() or kinds.kind(@types[entry]) == :secret or shows(all_cells, entry)
@@ -140,7 +170,7 @@ pub inline fn Legend.note_changes(edit self, before: u64, after: Entry) {
 // Returns the set of entries that some cell shows.
 inline fn Legend.shown(self, all_cells: Cells) -> u64 {
   claim result != 0
-  claim if @knows_shown(all_cells) {
+  claim if @knows_shown(all_cells) and has_no_pairs(all_cells) {
     every entry: Entry { has_bit(result, entry) == shows(all_cells, entry) }
   }
 
@@ -155,7 +185,7 @@ pub data Palette { types: [Block; entry_count + 1], size: Int, indexes: [u8; ent
 
 // Builds a palette from scratch, so that it has no trace of what's hidden or was dug out.
 pub inline fn Legend.palette(self, all_cells: Cells) -> Palette {
-  proved require @agrees_with(all_cells)
+  proved require @agrees_with(all_cells), has_no_pairs(all_cells)
   claim is_ascending(result.types[..result.size])
   claim every entry: Entry {
     if shows(all_cells, entry) {
@@ -242,9 +272,12 @@ proof fn counts_are_places(types: [Block]) {
 
 // Whether each type has one entry, no cell has a free one, and the two sets are as they should be.
 pub spec fn Legend.agrees_with(self, all_cells: Cells) -> Bool {
-  @has_no_repeats()
-    and (every cell in all_cells { @is_taken(true_entry(cell)) })
-    and @knows_shown(all_cells)
+  @has_no_repeats() and (every cell in all_cells { @knows(cell) }) and @knows_shown(all_cells)
+}
+
+// Whether a cell's entries are taken, and its pair if it has one.
+pub spec fn Legend.knows(self, cell: u8) -> Bool {
+  @pairs.has(cell) and @is_taken(@pairs.true_entry(cell)) and @is_taken(@pairs.host_entry(cell))
 }
 
 pub spec fn Legend.is_taken(self, entry: Entry) -> Bool {
@@ -259,8 +292,8 @@ pub spec fn Legend.has_no_repeats(self) -> Bool {
 
 // Whether the two sets are as they should be.
 pub spec fn Legend.knows_shown(self, all_cells: Cells) -> Bool {
-  (every cell in all_cells { @is_possible(shown_entry(cell)) })
-    and every entry: Entry { not @is_sure(entry) or shows(all_cells, entry) }
+  (every cell in all_cells { @is_possible(@pairs.shown_entry(cell)) })
+    and every entry: Entry { not @is_sure(entry) or @pairs.shows(all_cells, entry) }
 }
 
 pub spec fn Legend.is_sure(self, entry: Entry) -> Bool { has_bit(@surely_shown, entry) }
@@ -281,14 +314,16 @@ pub spec fn Legend.is_filled_from(self, blocks: [Block], count: Int) -> Bool {
 pub spec fn Legend.has_all_of(self, all_cells: Cells) -> Bool {
   @is_fresh()
     and @has_no_repeats()
+    and has_no_pairs(all_cells)
     and (every cell in all_cells { @is_taken(true_entry(cell)) })
     and every entry: Entry {
       @types[entry] == @rock() or any cell in all_cells { true_entry(cell) == entry }
     }
 }
 
-// Whether two legends give each of these cells the same type.
+// Whether two legends give each of these cells the same type and host.
 pub spec fn Legend.names_alike(self, all_cells: Cells, other: Legend) -> Bool {
-  @rock() == other.rock()
-    and every cell in all_cells { @types[true_entry(cell)] == other.types[true_entry(cell)] }
+  @rock() == other.rock() and every cell in all_cells {
+    @true_type(cell) == other.true_type(cell) and @host_type(cell) == other.host_type(cell)
+  }
 }
