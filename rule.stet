@@ -3,7 +3,7 @@
 part of veil
 
 pub spec fn World.should_show(self, at: Position) -> Block? {
-  if @is_hidden(at) { @mine.catalog.rock } else { @true_block(at) }
+  if @is_hidden(at) { @ground_block(at) } else { @true_block(at) }
 }
 
 pub spec fn World.is_hidden(self, at: Position) -> Bool { @is_secret(at) and not @is_exposed(at) }
@@ -27,6 +27,20 @@ pub spec fn World.is_transparent(self, at: Position) -> Bool {
 
 pub spec fn World.is_secret(self, at: Position) -> Bool {
   @true_block(at) is some(block) and @mine.catalog.kind(block) == :secret
+}
+
+// What the ground is where the game has put a block, and may have given it a host.
+pub spec fn World.ground_under(self, block: Block, given: Block?) -> Block {
+  if not @is_secret_type(block) { return block }
+  if given is some(host) and @can_be_host(host) { host } else { @mine.catalog.rock }
+}
+
+pub spec fn World.can_be_host(self, block: Block) -> Bool {
+  @mine.catalog.kind(block) != :transparent and not @is_secret_type(block)
+}
+
+pub spec fn are_right_size(blocks: [Block], ground: [Block]?) -> Bool {
+  blocks.size == chunk_cells and (ground is not some(hosts) or hosts.size == chunk_cells)
 }
 
 pub spec fn World.is_rock_or_secret(self, at: Position) -> Bool {
@@ -111,6 +125,8 @@ pub spec fn World.is_one_chunk_more(self, added: ChunkPosition, without: World) 
     and @is_loaded(added)
     and not without.is_loaded(added)
     and every at: Position {
-      at.chunk() == added or @true_block(at) == without.true_block(at)
+      at.chunk() == added
+        or @true_block(at) == without.true_block(at)
+          and @ground_block(at) == without.ground_block(at)
     }
 }

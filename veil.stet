@@ -1,7 +1,10 @@
 // Keeps buried treasure secret from a mining game's clients.
 //
 // A secret block is exposed if one of its six faces touches a transparent block in a loaded chunk.
-// Clients are shown plain rock in place of any other secret, and the truth about everything else.
+// In place of any other secret, clients are shown its host, which is the block type that it's
+// buried in. They're shown the truth about everything else.
+//
+// A secret's host is plain rock unless the game gives it one that's neither transparent nor secret.
 //
 // Each call that changes the world returns an update: the blocks that clients should now see
 // differently, and no others, sorted by y, then z, then x.
@@ -74,6 +77,16 @@ pub fn World.true_block(self, at: Position) -> Block? {
   @mine.true_block(at)
 }
 
+// Returns a secret's host, any other block itself, or none if it isn't loaded. Never send this to a
+// client.
+pub fn World.ground_block(self, at: Position) -> Block? {
+  claim @is_secret(at) or result == @true_block(at)
+  claim if @is_secret(at) { result is some(host) and @can_be_host(host) }
+
+  proof follows_the_rule_at(self, at)
+  @mine.ground_block(at)
+}
+
 // Returns a block as clients may see it, or none if it isn't loaded.
 pub fn World.shown_block(self, at: Position) -> Block? {
   claim result == @should_show(at)
@@ -123,18 +136,33 @@ pub fn decode(packet: [u8]) -> Packet fails Damaged {
 }
 
 // Adds a chunk, whose blocks are in the order that `cell_at` gives. Returns the secrets that it
-// exposes in the chunks around it.
-pub fn World.load(edit self, at: ChunkPosition, blocks: [Block]) -> List<Change> fails Refused {
+// exposes in the chunks around it. The ground has each secret's host, in the same order, and is
+// normally the terrain from before the treasure went in.
+pub fn World.load(
+  edit self,
+  at: ChunkPosition,
+  blocks: [Block],
+  ground: [Block]? = none,
+) -> List<Change> fails Refused {
   claim terminates
-  claim succeeds == (blocks.size == chunk_cells and not (old self).is_loaded(at))
+  claim succeeds == (are_right_size(blocks, ground) and not (old self).is_loaded(at))
   claim if fails refusal {
     refusal
-      == if blocks.size == chunk_cells { :already_loaded(at) } else { :wrong_size(blocks.size) }
+      == if blocks.size != chunk_cells {
+        :wrong_size(blocks.size)
+      } else if ground is some(hosts) and hosts.size != chunk_cells {
+        :wrong_size(hosts.size)
+      } else {
+        :already_loaded(at)
+      }
   }
 
   claim if fails { identical(self, old self) }
   claim if succeeds {
-    every cell: Cell { @true_block(at.position_of(cell)) == blocks[cell] }
+    every cell: Cell {
+      @true_block(at.position_of(cell)) == blocks[cell]
+        and @ground_block(at.position_of(cell)) == @ground_under(blocks[cell], ground?.get(cell))
+    }
   }
 
   claim if succeeds {
@@ -142,16 +170,17 @@ pub fn World.load(edit self, at: ChunkPosition, blocks: [Block]) -> List<Change>
   }
 
   if blocks.size != chunk_cells { fail :wrong_size(blocks.size) }
+  if ground is some(hosts) and hosts.size != chunk_cells { fail :wrong_size(hosts.size) }
 
   // Replacing a chunk would leave the clients that have it with its old blocks.
   if @is_loaded(at) { fail :already_loaded(at) }
   spec before = self
-  update = @mine.load(at, blocks)
+  update = @mine.load(at, blocks, ground)
   proof is_an_update(before, self, update)
   update
 }
 
-// Removes a chunk, which then counts as solid again. Returns the rock that now stands in for the
+// Removes a chunk, which then counts as solid again. Returns the hosts that now stand in for the
 // secrets that only it exposed.
 pub fn World.unload(edit self, at: ChunkPosition) -> List<Change> fails Refused {
   claim terminates

@@ -245,6 +245,11 @@ pub inline fn Chunk.host(self, cell: Cell) -> Block {
   if @overflow_hosts is some(hosts) { hosts[cell] } else { @legend.host_type(@cells[cell]) }
 }
 
+pub inline fn Chunk.ground_block(self, cell: Cell, kinds: Catalog) -> Block {
+  block = @true_block(cell)
+  if kinds.kind(block) == :secret { @host(cell) } else { block }
+}
+
 pub inline fn Chunk.shown_block(self, cell: Cell) -> Block {
   if @is_hidden(cell) { @host(cell) } else { @true_block(cell) }
 }

@@ -35,6 +35,11 @@ pub inline fn Mine.shown_block(self, at: Position) -> Block? {
   chunk.shown_block(at.cell())
 }
 
+pub inline fn Mine.ground_block(self, at: Position) -> Block? {
+  chunk = @chunks.mixed(at.chunk()) else return @chunks.uniform(at.chunk())
+  chunk.ground_block(at.cell(), @catalog)
+}
+
 // Returns a bit for each side whose block passes a test. `home` is the chunk that `at` is in, and
 // it has most of them, so there's no branch on what any of them is.
 inline fn Mine.sides_where(
@@ -133,7 +138,7 @@ fn Mine.hide_if_covered(edit self, at: Position) -> Change? {
   proved require @is_sound()
   claim @only_flags(at, (old self).is_flagged(at) or (old self).should_hide(at), old self)
   claim (result is not none) == (@is_flagged(at) != (old self).is_flagged(at))
-  claim if result is some(change) { change.at == at and change.block == @catalog.rock }
+  claim if result is some(change) { change.at == at and @look(at) == change.block }
 
   spec before = self
   proof is_sound_at(self, at)
@@ -146,8 +151,9 @@ fn Mine.hide_if_covered(edit self, at: Position) -> Change? {
   spec was = chunk
   chunk.set_hidden(at.cell(), true)
   spec now = chunk
+  change = Change { at, block: chunk.host(at.cell()) }
   proof flag_set(before, self, at, was, now)
-  Change { at, block: @catalog.rock }
+  change
 }
 
 proof fn flag_set(before: Mine, after: Mine, at: Position, was: Chunk, now: Chunk) {
@@ -157,7 +163,8 @@ proof fn flag_set(before: Mine, after: Mine, at: Position, was: Chunk, now: Chun
     after.holds(at.chunk(), now),
     now.is_consistent(after.catalog)
   require now.is_same_apart_from(at.cell(), was),
-    now.true_block(at.cell()) == was.true_block(at.cell())
+    now.true_block(at.cell()) == was.true_block(at.cell()),
+    now.host(at.cell()) == was.host(at.cell())
   claim after.only_flags(at, now.is_hidden(at.cell()), before)
 
   chunk_edited(before, after, at.chunk(), was, now)

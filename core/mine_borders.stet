@@ -1,19 +1,32 @@
 // Why a load or an unload leaves every flag right. This file is only here for its proofs.
 part of mine
 
-// Whether two mines have the same lists, and the same true blocks but for one chunk's.
+// Whether two mines have the same lists, and the same true blocks and hosts but for one chunk's.
 pub spec fn Mine.has_same_blocks_outside(self, at: ChunkPosition, other: Mine) -> Bool {
   identical(@catalog, other.catalog) and every there: Position {
-    there.chunk() == at or @block_at(there) == other.block_at(there)
+    there.chunk() == at
+      or @block_at(there) == other.block_at(there) and @host_at(there) == other.host_at(there)
   }
 }
 
-pub spec fn Mine.has_loaded(self, at: ChunkPosition, blocks: [Block], before: Mine) -> Bool {
+pub spec fn Mine.has_loaded(
+  self,
+  at: ChunkPosition,
+  blocks: [Block],
+  ground: [Block]?,
+  before: Mine,
+) -> Bool {
   require blocks.size == chunk_cells
 
   @has_same_blocks_outside(at, before) and every there: Position {
-    there.chunk() != at or @block_at(there) == blocks[there.cell()]
+    there.chunk() != at
+      or @block_at(there) == blocks[there.cell()] and @has_host(there, ground?.get(there.cell()))
   }
+}
+
+// Whether a block, if it's a secret, has the host that it should when the game gives it this one.
+pub spec fn Mine.has_host(self, at: Position, given: Block?) -> Bool {
+  not @is_secret(at) or @host_at(at) == @catalog.host_from(given else @catalog.rock)
 }
 
 // Whether a chunk has been added with the right flags, and its neighbors haven't been revealed yet.
@@ -242,7 +255,9 @@ proof fn chunk_arrived(
 
   claim after.has_arrived(at, before) and after.is_open_mask(at, open)
   claim every there: Position {
-    there.chunk() != at or after.block_at(there) == chunk.true_block(there.cell())
+    there.chunk() != at
+      or after.block_at(there) == chunk.true_block(there.cell())
+        and after.host_at(there) == chunk.host(there.cell())
   }
 
   chunk_replaced(watching, after, at)
@@ -251,6 +266,7 @@ proof fn chunk_arrived(
   prove every there: Position {
     there.chunk() != at
       or after.block_at(there) == chunk.true_block(there.cell())
+        and after.host_at(there) == chunk.host(there.cell())
         and after.is_flagged(there) == chunk.is_hidden(there.cell())
         and after.is_unwatched(there) == not chunk.is_watched(there.cell())
   } by {

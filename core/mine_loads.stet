@@ -2,11 +2,16 @@
 part of mine
 
 // Adds a chunk that isn't loaded, and returns the secrets that it exposes in the chunks around it.
-pub fn Mine.load(edit self, at: ChunkPosition, blocks: [Block]) -> List<Change> {
-  require blocks.size == chunk_cells
+pub fn Mine.load(
+  edit self,
+  at: ChunkPosition,
+  blocks: [Block],
+  ground: [Block]? = none,
+) -> List<Change> {
+  require blocks.size == chunk_cells, (ground?.size else chunk_cells) == chunk_cells
   proved require @is_consistent(), not @chunks.has(at)
   claim @is_consistent() and @is_reached_by(result, old self)
-  claim @has_loaded(at, blocks, old self)
+  claim @has_loaded(at, blocks, ground, old self)
 
   spec before = self
   @prefetch_neighbors(at)
@@ -21,7 +26,7 @@ pub fn Mine.load(edit self, at: ChunkPosition, blocks: [Block]) -> List<Change> 
     return update
   }
 
-  open = @put_mixed(at, blocks)
+  open = @put_mixed(at, blocks, ground)
   spec arrived = self
   update = @reveal_around(at, open)
 
@@ -42,11 +47,11 @@ inline fn Mine.put_uniform(edit self, at: ChunkPosition, block: Block) {
 }
 
 // Adds a chunk with its own flags set, and returns its open cells.
-inline fn Mine.put_mixed(edit self, at: ChunkPosition, blocks: [Block]) -> Mask {
-  require blocks.size == chunk_cells
+inline fn Mine.put_mixed(edit self, at: ChunkPosition, blocks: [Block], ground: [Block]?) -> Mask {
+  require blocks.size == chunk_cells, (ground?.size else chunk_cells) == chunk_cells
   proved require @is_consistent(), not @chunks.has(at)
   claim @has_arrived(at, old self)
-    and @has_loaded(at, blocks, old self)
+    and @has_loaded(at, blocks, ground, old self)
     and @is_open_mask(at, result)
 
   spec before = self
@@ -59,6 +64,7 @@ inline fn Mine.put_mixed(edit self, at: ChunkPosition, blocks: [Block]) -> Mask 
   hidden.remove_touching(open)
   @meet_neighbors(at, faces, edit hidden)
   chunk.disguise(secret, faces, hidden, @catalog)
+  if ground is some(hosts) { chunk.set_hosts(secret, hosts, @catalog) }
   @watch_borders(at, edit chunk.value)
   spec watching = self
   spec added = chunk.value
@@ -287,7 +293,7 @@ fn Mine.reveal_around(edit self, at: ChunkPosition, open: Mask) -> List<Change> 
   update
 }
 
-// Removes a chunk, and returns the rock that now stands in for the secrets that only it exposed.
+// Removes a chunk, and returns the hosts that now stand in for the secrets that only it exposed.
 pub fn Mine.unload(edit self, at: ChunkPosition) -> List<Change> {
   proved require @is_consistent()
   claim @is_consistent() and @is_reached_by(result, old self)

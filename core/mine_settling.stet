@@ -25,6 +25,7 @@ spec fn Mine.has_made(self, edits: [Change], before: Mine) -> Bool {
 
 spec fn Mine.keeps(self, at: Position, before: Mine) -> Bool {
   @block_at(at) == before.block_at(at)
+    and @host_at(at) == before.host_at(at)
     and @is_flagged(at) == before.is_flagged(at)
     and (@is_ringed(at) or not before.is_ringed(at) or not before.is_secret(at))
 }

@@ -30,6 +30,13 @@ pub spec fn Mine.block_at(self, at: Position) -> Block? {
   @true_block(at)
 }
 
+// What a secret shows while it's hidden. For any other block, or none, that's rock.
+pub spec fn Mine.host_at(self, at: Position) -> Block {
+  opaque
+
+  if @chunks.mixed(at.chunk()) is some(chunk) { chunk.host(at.cell()) } else { @catalog.rock }
+}
+
 pub spec fn Mine.is_open(self, at: Position) -> Bool {
   @block_at(at) is some(block) and @catalog.kind(block) == :transparent
 }
@@ -57,7 +64,7 @@ pub spec fn Mine.is_flagged(self, at: Position) -> Bool {
 
 // What the flags make a block look like.
 pub spec fn Mine.look(self, at: Position) -> Block? {
-  if @is_flagged(at) { @catalog.rock } else { @block_at(at) }
+  if @is_flagged(at) { @host_at(at) } else { @block_at(at) }
 }
 
 spec fn Mine.has_cells(self, at: Position) -> Bool {
@@ -93,7 +100,9 @@ spec fn Mine.follows(self, before: Mine) -> Bool {
 // Whether only flags have changed.
 spec fn Mine.has_blocks_of(self, before: Mine) -> Bool {
   @follows(before) and every at: Position {
-    @block_at(at) == before.block_at(at) and @is_exposed(at) == before.is_exposed(at)
+    @block_at(at) == before.block_at(at)
+      and @host_at(at) == before.host_at(at)
+      and @is_exposed(at) == before.is_exposed(at)
   }
 }
 
@@ -148,11 +157,16 @@ pub proof fn is_sound_at(mine: Mine, at: Position) {
   claim mine.chunks.has(at.chunk()) == (mine.block_at(at) is not none)
   claim mine.block_at(at) == mine.true_block(at) and mine.look(at) == mine.shown_block(at)
   claim mine.is_secret(at) or not mine.is_flagged(at)
+  claim mine.catalog.kind(mine.host_at(at)) == :ordinary
+  claim mine.is_secret(at) or mine.host_at(at) == mine.catalog.rock
+  claim mine.ground_block(at)
+    == if mine.is_secret(at) { mine.host_at(at) } else { mine.block_at(at) }
   claim if mine.is_secret(at) { mine.has_cells(at) and not mine.is_unwatched(at) }
   claim if mine.chunks.mixed(at.chunk()) is some(chunk) {
     chunk.is_consistent(mine.catalog)
       and chunk.is_sound()
       and mine.has_cells(at)
+      and mine.host_at(at) == chunk.host(at.cell())
       and mine.is_flagged(at) == chunk.is_hidden(at.cell())
       and mine.is_unwatched(at) == not chunk.is_watched(at.cell())
   } else {
@@ -179,6 +193,7 @@ proof fn chunk_replaced(before: Mine, after: Mine, home: ChunkPosition) {
   claim every at: Position {
     at.chunk() == home
       or after.block_at(at) == before.block_at(at)
+        and after.host_at(at) == before.host_at(at)
         and after.is_flagged(at) == before.is_flagged(at)
         and after.has_cells(at) == before.has_cells(at)
         and after.is_unwatched(at) == before.is_unwatched(at)
@@ -196,11 +211,15 @@ proof fn chunk_edited(before: Mine, after: Mine, home: ChunkPosition, was: Chunk
     if at.chunk() == home {
       before.block_at(at) == was.true_block(at.cell())
         and after.block_at(at) == now.true_block(at.cell())
+        and before.host_at(at) == was.host(at.cell())
+        and after.host_at(at) == now.host(at.cell())
         and before.is_flagged(at) == was.is_hidden(at.cell())
         and after.is_flagged(at) == now.is_hidden(at.cell())
         and after.is_unwatched(at) == not now.is_watched(at.cell())
     } else {
-      after.block_at(at) == before.block_at(at) and after.is_flagged(at) == before.is_flagged(at)
+      after.block_at(at) == before.block_at(at)
+        and after.host_at(at) == before.host_at(at)
+        and after.is_flagged(at) == before.is_flagged(at)
     }
   }
 

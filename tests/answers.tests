@@ -13,10 +13,11 @@ import ./plain {
 // A world and its plain version, which are given the same calls.
 type Pair { world: World, model: PlainWorld = PlainWorld {} }
 
-fn Pair.load(edit self, at: Point, blocks: [u16]) {
+fn Pair.load(edit self, at: Point, blocks: [u16], ground: [u16]? = none) {
   before = @model.picture()
-  @model.chunks[at] = blocks
-  expect @world.load(chunk_position(at), blocks) == changes(differences(before, @model.picture()))
+  @model.load(at, blocks, ground)
+  expect @world.load(chunk_position(at), blocks, ground)
+    == changes(differences(before, @model.picture()))
 }
 
 fn Pair.unload(edit self, at: Point) {
@@ -48,6 +49,7 @@ fn Pair.expect_same_chunks(self) {
     for index, block in @model.chunks[at] {
       there = position(point_in(at, index))
       expect @world.true_block(there) == block and @world.shown_block(there) == shown[index]
+      expect @world.ground_block(there) == @model.ground(point_in(at, index))
     }
   }
 }
@@ -120,6 +122,39 @@ test "tunnels, blasts and reloads give the plain version's answers" (seed: u64) 
     }
   }
 
+  pair.expect_same_chunks()
+}
+
+// With two secret types, 16 hosts use up a chunk's pairs.
+fn any_hosts(edit rng: random.Rng) -> List<u16> {
+  [air, rock, gem] + List.filled_by([1, 4, 16, 17, 70, 3000][rng.below(6)], n => u16(5 + n))
+}
+
+fn ground_of(hosts: [u16], edit rng: random.Rng) -> List<u16> {
+  List.filled_by(4096, _ => hosts[rng.below(hosts.size)])
+}
+
+test "a world with hosts gives the plain version's answers" (seed: u64) {
+  set_time_limit(120s)
+  var rng = random.new(seed), pair = Pair { world: new_world() }
+  hosts = any_hosts(edit rng)
+  chunks = [(0, 0, 0), plain.around((0, 0, 0))[rng.below(6)]]
+  for at in chunks {
+    pair.load(at, any_chunk(edit rng), ground_of(hosts, edit rng))
+  }
+
+  for _ in 0..3 {
+    var digger = point_in(chunks[rng.below(2)], rng.below(4096))
+    for _ in 0..80 {
+      next = plain.around(digger)[rng.below(6)]
+      pair.set(next, any_block(edit rng))
+      if chunks.has(chunk_of(next)) { digger = next }
+    }
+  }
+
+  pair.expect_same_chunks()
+  pair.unload(chunks[1])
+  pair.load(chunks[1], any_chunk(edit rng))
   pair.expect_same_chunks()
 }
 

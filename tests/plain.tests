@@ -4,6 +4,7 @@
 pub const air: u16 = 0
 pub const rock: u16 = 1
 pub const dirt: u16 = 2
+pub const slate: u16 = 7
 pub const glass: u16 = 300
 pub const gold: u16 = 4
 pub const gem: u16 = 65_535
@@ -13,7 +14,11 @@ pub const secret = [gold, gem]
 
 pub type Point = (Int, Int, Int)
 
-pub data PlainWorld { chunks: Map<Point, List<u16>> = Map() }
+// `grounds` has whatever the game gave as hosts, and is only made sense of when it's read.
+pub data PlainWorld {
+  chunks: Map<Point, List<u16>> = Map(),
+  grounds: Map<Point, List<u16>> = Map(),
+}
 
 pub fn chunk_of(at: Point) -> Point {
   (x, y, z) = at
@@ -32,8 +37,22 @@ pub fn point_in(at: Point, index: Int) -> Point {
 
 pub fn PlainWorld.block(self, at: Point) -> u16? { (try @chunks.get(chunk_of(at)))[index_of(at)] }
 
+pub fn PlainWorld.ground(self, at: Point) -> u16? {
+  block = try @block(at)
+  if not secret.has(block) { return block }
+  given = @grounds.get(chunk_of(at)) else return rock
+  host = given[index_of(at)]
+  if transparent.has(host) or secret.has(host) { rock } else { host }
+}
+
+pub fn PlainWorld.load(edit self, at: Point, blocks: [u16], ground: [u16]?) {
+  @chunks[at] = blocks
+  if ground is some(hosts) { @grounds[at] = hosts } else { _ = @grounds.swap_remove(at) }
+}
+
 pub fn PlainWorld.set(edit self, at: Point, block: u16) {
   @chunks[chunk_of(at)][index_of(at)] = block
+  if edit @grounds.get(chunk_of(at)) is some(hosts) { hosts[index_of(at)] = rock }
 }
 
 pub fn around(at: Point) -> [Point; 6] {
@@ -52,7 +71,9 @@ pub fn PlainWorld.is_exposed(self, at: Point) -> Bool {
 pub fn PlainWorld.shown_blocks(self, chunk: Point) -> List<u16> {
   var shown = copy @chunks[chunk]
   for index in 0..4096 {
-    if secret.has(shown[index]) and not @is_exposed(point_in(chunk, index)) { shown[index] = rock }
+    if secret.has(shown[index]) and @shown_block(point_in(chunk, index)) is some(block) {
+      shown[index] = block
+    }
   }
 
   shown
@@ -85,9 +106,7 @@ pub fn PlainWorld.shown_near_origin(self) -> List<(Point, u16)> {
   for y in -3..3 {
     for z in -3..3 {
       for x in -3..3 {
-        block = @block((x, y, z)) else continue
-        is_hidden = secret.has(block) and not @is_exposed((x, y, z))
-        found.push(((x, y, z), if is_hidden { rock } else { block }))
+        found.push(((x, y, z), @shown_block((x, y, z)) else continue))
       }
     }
   }
@@ -97,7 +116,7 @@ pub fn PlainWorld.shown_near_origin(self) -> List<(Point, u16)> {
 
 pub fn PlainWorld.shown_block(self, at: Point) -> u16? {
   block = try @block(at)
-  if secret.has(block) and not @is_exposed(at) { rock } else { block }
+  if secret.has(block) and not @is_exposed(at) { @ground(at) } else { block }
 }
 
 // Makes some edits, and returns the blocks that then look different, sorted by y, then z, then x.

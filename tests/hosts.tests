@@ -1,0 +1,69 @@
+// Secrets in hosts other than plain rock, on cases that were worked by hand.
+import ../veil { Block, World, cell_at }
+import ./helpers { change, changes, chunk_position, filled, origin, position }
+import ./plain { Point }
+
+const air: Block = 0
+const rock: Block = 1
+const gem: Block = 2
+const gold: Block = 3
+const dirt: Block = 4
+const slate: Block = 7
+
+fn new_world() -> World { World.new(rock, [air], [gem, gold]) }
+
+fn slate_with(blocks: [(Point, Block)]) -> List<Block> {
+  var chunk = filled(slate)
+  for ((x, y, z), block) in blocks { chunk[cell_at(x, y, z)] = block }
+  chunk
+}
+
+fn world_of(blocks: [Block], ground: [Block]? = none) -> World {
+  var world = new_world()
+  _ = world.load(origin, blocks, ground)
+  world
+}
+
+test "a gem in slate is sent as slate, and with no ground as plain rock" {
+  blocks = slate_with([((6, 5, 5), gem)])
+  expect world_of(blocks, filled(slate)).chunk_packet(origin)
+    == [1, 0, 0, 0, 0, 0, 0, 0, 0, 0, 0, 0, 0, 1, 0, 7, 0]
+  expect world_of(blocks).shown_blocks(origin)[..] == slate_with([((6, 5, 5), rock)])
+}
+
+test "a gem that's covered up again shows its host" {
+  var world = world_of(slate_with([((6, 5, 5), gem)]), filled(slate))
+  hole = position((5, 5, 5))
+  expect world.set_block(hole, air) == changes([((5, 5, 5), air), ((6, 5, 5), gem)])
+  expect world.ground_block(position((6, 5, 5))) == slate
+  expect world.set_block(hole, dirt) == changes([((5, 5, 5), dirt), ((6, 5, 5), slate)])
+}
+
+test "a ground that's transparent or secret is plain rock, and only counts under secrets" {
+  world = world_of(slate_with([((6, 5, 5), gem)]), filled(each(air, gem, gold)))
+  expect world.shown_blocks(origin)[..] == slate_with([((6, 5, 5), rock)])
+  expect world.ground_block(position((6, 5, 5))) == rock
+  expect world.ground_block(position((7, 5, 5))) == slate
+}
+
+test "every cell may have a host of its own" {
+  ground = List.filled_by(4096, cell => Block(1000 + cell))
+  var world = world_of(filled(gem), ground)
+  packet = world.chunk_packet(origin)
+  expect packet.size == 14_351 and packet == world_of(ground).chunk_packet(origin)
+  expect world.set_block(position((0, 0, 0)), air)
+    == changes([((0, 0, 0), air), ((1, 0, 0), gem), ((0, 0, 1), gem), ((0, 1, 0), gem)])
+}
+
+test "a load checks the blocks, then the ground, then whether the chunk is loaded" {
+  var world = new_world()
+  (empty, short) = (List<Block>(), List.filled(4095, slate))
+  expect world.load(origin, filled(slate), empty) fails :wrong_size(0)
+  expect world.load(origin, short[..10], short) fails :wrong_size(10)
+  expect not world.is_loaded(origin) and world.ground_block(position((0, 0, 0))) is none
+
+  _ = world.load(origin, filled(slate))
+  expect world.load(origin, filled(gem), filled(dirt) + [dirt]) fails :wrong_size(4097)
+  expect world.load(origin, filled(gem), filled(dirt)) fails :already_loaded(_)
+  expect world.ground_block(position((0, 0, 0))) == slate
+}
