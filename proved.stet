@@ -2,16 +2,19 @@
 import ./core/client { after_changes }
 import ./core/format
 import ./core/grid
+import ./core/order { last_edit }
 import ./veil {
-  Block, Cell, Change, ChunkPosition, Client, Offset, Position, Side, World, after_edits, cell_at,
-  chunk_cells, decode, is_difference, looks_different, mentions, update_packet,
+  Block, Cell, Change, ChunkPosition, Client, Edit, Offset, Position, Side, World, are_right_size,
+  cell_at, without_hosts, chunk_cells, decode, is_difference, looks_different, mentions,
+  update_packet,
 }
 
-// Whether two worlds with the same lists differ only in which unexposed blocks are rock or secrets.
+// Whether two worlds with the same lists differ only in which secrets, if any, are in the unexposed
+// blocks of the same ground.
 pub spec fn differ_only_in_secrets(a: World, b: World) -> Bool {
   a.has_lists_of(b) and every at: Position {
-    a.true_block(at) == b.true_block(at)
-      or (a.is_rock_or_secret(at) and b.is_rock_or_secret(at) and not a.is_exposed(at))
+    a.ground_block(at) == b.ground_block(at)
+      and (a.true_block(at) == b.true_block(at) or not a.is_exposed(at))
   }
 }
 
@@ -140,10 +143,11 @@ pub proof fn order_is_by_y_then_z_then_x(a: Position, b: Position) {
 
 // Each call that changes a world.
 pub type Call =
-  | load(ChunkPosition, List<Block>)
+  | load(ChunkPosition, List<Block>, List<Block>?)
   | unload(ChunkPosition)
-  | set_block(Position, Block)
+  | set_block(Position, Block, Block?)
   | set_blocks(List<Change>)
+  | set_blocks_with_hosts(List<Edit>)
 
 // Makes a call, and returns its update, or none if it's refused.
 fn make(edit world: World, call: Call) -> List<Change>? {
@@ -151,57 +155,65 @@ fn make(edit world: World, call: Call) -> List<Change>? {
   claim if result is some(update) { is_difference(update, old world, world) }
 
   match call {
-    :load(at, blocks) => world.load(at, blocks) catch _ { return none }
+    :load(at, blocks, ground) => world.load(at, blocks, ground) catch _ { return none }
     :unload(at) => world.unload(at) catch _ { return none }
-    :set_block(at, block) => world.set_block(at, block) catch _ { return none }
+    :set_block(at, block, host) => world.set_block(at, block, host) catch _ { return none }
     :set_blocks(edits) => world.set_blocks(edits) catch _ { return none }
+    :set_blocks_with_hosts(edits) => world.set_blocks_with_hosts(edits) catch _ { return none }
   }
 }
 
 spec fn is_after(world: World, call: Call, before: World) -> Bool {
   if not is_allowed(call, before) { return identical(world, before) }
   world.has_lists_of(before) and every at: Position {
-    world.true_block(at) == after_call(before.true_block(at), at, call)
+    if placed_by(call, at) is some(placed) {
+      world.true_block(at) == placed.block
+        and world.ground_block(at) == world.ground_under(placed.block, placed.host)
+    } else if call == :unload(at.chunk()) {
+      world.true_block(at) is none and world.ground_block(at) is none
+    } else {
+      world.true_block(at) == before.true_block(at)
+        and world.ground_block(at) == before.ground_block(at)
+    }
   }
 }
 
 spec fn is_allowed(call: Call, world: World) -> Bool {
   match call {
-    :load(at, blocks) => blocks.size == chunk_cells and not world.is_loaded(at)
+    :load(at, blocks, ground) => are_right_size(blocks, ground) and not world.is_loaded(at)
     :unload(at) => world.is_loaded(at)
-    :set_block(at, _) => world.is_loaded(at.chunk())
+    :set_block(at, _, _) => world.is_loaded(at.chunk())
     :set_blocks(edits) => every change in edits { world.is_loaded(change.at.chunk()) }
+    :set_blocks_with_hosts(edits) => every change in edits { world.is_loaded(change.at.chunk()) }
   }
 }
 
-// What's really at a position that had this block, after a call that wasn't refused.
-spec fn after_call(block: Block?, at: Position, call: Call) -> Block? {
+// What a call that isn't refused puts at a position, and the host that it gives.
+spec fn placed_by(call: Call, at: Position) -> Edit? {
   match call {
-    :load(chunk, blocks) => if at.chunk() == chunk { blocks.get(at.cell()) } else { block }
-    :unload(chunk) => if at.chunk() == chunk { none } else { block }
-    :set_block(edited, new_block) => if at == edited { new_block } else { block }
-    :set_blocks(edits) => after_edits(block, at, edits)
+    :load(chunk, blocks, ground) => if at.chunk() == chunk {
+      Edit { at, block: try blocks.get(at.cell()), host: ground?.get(at.cell()) }
+    } else {
+      none
+    }
+    :unload(_) => none
+    :set_block(edited, block, host) => if at == edited { Edit { at, block, host } } else { none }
+    :set_blocks(edits) => last_edit(without_hosts(edits), at)
+    :set_blocks_with_hosts(edits) => last_edit(edits, at)
   }
 }
 
-// Whether two calls are the same, apart from which of their blocks are rock or secrets.
+// Whether two calls load, unload or edit the same places, and leave the same ground in them. So one
+// may place any secret where the other places its host, or another secret in that host.
 pub spec fn calls_are_alike(world: World, a: Call, b: Call) -> Bool {
-  match (a, b) {
-    (:load(at, blocks), :load(other_at, others)) => at == other_at
-      and blocks.size == others.size
-      and every i in 0..blocks.size { world.are_alike(blocks[i], others[i]) }
-    (:unload(at), :unload(other_at)) => at == other_at
-    (:set_block(at, block), :set_block(other_at, other)) =>
-      at == other_at and world.are_alike(block, other)
-    (:set_blocks(edits), :set_blocks(others)) => edits_are_alike(world, edits, others)
-    else => false
-  }
+  is_allowed(a, world) == is_allowed(b, world)
+    and (every chunk: ChunkPosition { (a == :unload(chunk)) == (b == :unload(chunk)) })
+    and every at: Position { ground_left_by(a, at, world) == ground_left_by(b, at, world) }
 }
 
-spec fn edits_are_alike(world: World, a: [Change], b: [Change]) -> Bool {
-  a.size == b.size and every i in 0..a.size {
-    a[i].at == b[i].at and world.are_alike(a[i].block, b[i].block)
-  }
+spec fn ground_left_by(call: Call, at: Position, world: World) -> Block? {
+  placed = try placed_by(call, at)
+  world.ground_under(placed.block, placed.host)
 }
 
 // The spec's first promise, a call at a time. A world and its copy are alike, and they stay so,
@@ -232,19 +244,7 @@ pub fn twins_stay_alike(
   proof refused_alike(a, b, a_call, b_call)
   (a_update, b_update) = (make(edit a, a_call), make(edit b, b_call))
   (some(a_changes), some(b_changes)) = (a_update, b_update) else return (none, none)
-  prove every at: Position {
-    blocks_are_alike(a_before, a.true_block(at), b.true_block(at))
-  } by {
-    call_keeps_blocks_alike(
-      a_before,
-      a_before.true_block(at),
-      b_before.true_block(at),
-      at,
-      a_call,
-      b_call,
-    )
-  }
-
+  prove every at: Position { a.ground_block(at) == b.ground_block(at) }
   proof if differ_only_in_secrets(a, b) {
     no_update_tells_them_apart(a_before, a, a_changes, b_before, b, b_changes)
   }
@@ -258,49 +258,6 @@ proof fn refused_alike(a: World, b: World, a_call: Call, b_call: Call) {
 
   prove every at: ChunkPosition { a.is_loaded(at) == b.is_loaded(at) } by {
     grid.position_splits(at, 0)
-  }
-}
-
-spec fn blocks_are_alike(world: World, a: Block?, b: Block?) -> Bool {
-  a == b or a is some(first) and b is some(second) and world.are_alike(first, second)
-}
-
-proof fn call_keeps_blocks_alike(
-  world: World,
-  a: Block?,
-  b: Block?,
-  at: Position,
-  a_call: Call,
-  b_call: Call,
-) {
-  require blocks_are_alike(world, a, b), calls_are_alike(world, a_call, b_call)
-  claim blocks_are_alike(world, after_call(a, at, a_call), after_call(b, at, b_call))
-
-  if a_call is :set_blocks(a_edits) and b_call is :set_blocks(b_edits) {
-    edits_keep_blocks_alike(world, a, b, at, a_edits, b_edits)
-  }
-}
-
-proof fn edits_keep_blocks_alike(
-  world: World,
-  a: Block?,
-  b: Block?,
-  at: Position,
-  a_edits: [Change],
-  b_edits: [Change],
-) {
-  require blocks_are_alike(world, a, b), edits_are_alike(world, a_edits, b_edits)
-  claim blocks_are_alike(world, after_edits(a, at, a_edits), after_edits(b, at, b_edits))
-
-  if a_edits.size > 0 {
-    edits_keep_blocks_alike(
-      world,
-      a,
-      b,
-      at,
-      a_edits[..a_edits.size - 1],
-      b_edits[..b_edits.size - 1],
-    )
   }
 }
 

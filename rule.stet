@@ -43,19 +43,6 @@ pub spec fn are_right_size(blocks: [Block], ground: [Block]?) -> Bool {
   blocks.size == chunk_cells and (ground is not some(hosts) or hosts.size == chunk_cells)
 }
 
-pub spec fn World.is_rock_or_secret(self, at: Position) -> Bool {
-  @true_block(at) == @mine.catalog.rock or @is_secret(at)
-}
-
-// Whether two blocks are the same, or would look it if they were buried.
-pub spec fn World.are_alike(self, a: Block, b: Block) -> Bool {
-  a == b or @is_buried_as_rock(a) and @is_buried_as_rock(b)
-}
-
-spec fn World.is_buried_as_rock(self, block: Block) -> Bool {
-  block == @mine.catalog.rock or @is_secret_type(block)
-}
-
 pub spec fn World.is_secret_type(self, block: Block) -> Bool {
   @mine.catalog.kind(block) == :secret
 }
@@ -103,19 +90,20 @@ pub spec fn mentions(changes: [Change], at: Position) -> Bool {
   any change in changes { change.at == at }
 }
 
-// What's at a position after some edits, of which the last to it wins.
-pub spec fn after_edits(block: Block?, at: Position, edits: [Change]) -> Block? {
-  claim if not mentions(edits, at) { result == block }
-
-  last = edits.last() else return block
-  if last.at == at { last.block } else { after_edits(block, at, edits[..edits.size - 1]) }
+pub spec fn without_hosts(edits: [Change]) -> List<Edit> {
+  edits.map(change => Edit { at: change.at, block: change.block })
 }
 
-pub spec fn World.is_result_of(self, edits: [Change], before: World) -> Bool {
+// The last edit to a position replaces both its block and its host.
+pub spec fn World.is_result_of(self, edits: [Edit], before: World) -> Bool {
   @has_lists_of(before)
     and (every chunk: ChunkPosition { @is_loaded(chunk) == before.is_loaded(chunk) })
     and every at: Position {
-      @true_block(at) == after_edits(before.true_block(at), at, edits)
+      if last_edit(edits, at) is some(last) {
+        @true_block(at) == last.block and @ground_block(at) == @ground_under(last.block, last.host)
+      } else {
+        @true_block(at) == before.true_block(at) and @ground_block(at) == before.ground_block(at)
+      }
     }
 }
 

@@ -21,7 +21,7 @@ import ./core/format { is_chunk_packet, update_bytes }
 import ./core/grid { sort_key }
 import ./core/client
 import ./core/mine { Mine, NotLoaded }
-import ./core/order
+import ./core/order { last_edit }
 import ./core/wire
 
 pub type Block = grid.Block
@@ -32,6 +32,7 @@ pub type Cell = grid.Cell
 pub type Offset = grid.Offset
 pub type Side = grid.Side
 pub type Change = grid.Change
+pub type Edit = grid.Edit
 pub type BadLists = catalog.BadLists
 pub type Client = client.Client
 pub type Packet = wire.Packet
@@ -199,18 +200,20 @@ pub fn World.unload(edit self, at: ChunkPosition) -> List<Change> fails Refused 
 }
 
 // Changes one block, and returns an update of at most seven: itself and its neighbors. Send that in
-// place of the edit, which may be a secret.
-pub fn World.set_block(edit self, at: Position, block: Block) -> List<Change> fails Refused {
+// place of the edit, which may be a secret. A secret's host is the one that's given here, and never
+// the one that was there before.
+pub fn World.set_block(edit self, at: Position, block: Block, host: Block? = none) -> List<Change>
+    fails Refused {
   claim terminates
   claim succeeds == (old self).is_loaded(at.chunk())
   claim if fails refusal { refusal == :not_loaded(at.chunk()) }
   claim if fails { identical(self, old self) }
-  claim if succeeds { @is_result_of([Change { at, block }], old self) }
+  claim if succeeds { @is_result_of([Edit { at, block, host }], old self) }
   claim if succeeds { is_difference(result, old self, self) and result.size <= 7 }
 
   spec before = self
-  update = @mine.set_block(at, block) else fail :not_loaded(at.chunk())
-  proof is_an_edit(before, self, [Change { at, block }], update)
+  update = @mine.set_block(at, block, host) else fail :not_loaded(at.chunk())
+  proof is_an_edit(before, self, [Change { at, block }], [Edit { at, block, host }], update)
   update
 }
 
@@ -227,13 +230,38 @@ pub fn World.set_blocks(edit self, edits: [Change]) -> List<Change> fails Refuse
 
   claim if fails { identical(self, old self) }
   claim if succeeds {
-    @is_result_of(edits, old self) and is_difference(result, old self, self)
+    @is_result_of(without_hosts(edits), old self) and is_difference(result, old self, self)
   }
 
   claim if succeeds { result.size <= 7 * edits.size }
 
   spec before = self
   update = @mine.set_blocks(edits) catch NotLoaded(stray) { fail :not_loaded(stray.at) }
-  proof is_an_edit(before, self, edits, update)
+  proof is_an_edit(before, self, edits, without_hosts(edits), update)
+  update
+}
+
+// The same, for edits that may give hosts. The last edit to a position wins with its host.
+pub fn World.set_blocks_with_hosts(edit self, edits: [Edit]) -> List<Change> fails Refused {
+  claim terminates
+  claim succeeds == every change in edits { (old self).is_loaded(change.at.chunk()) }
+  claim if fails refusal {
+    refusal is :not_loaded(at)
+      and not @is_loaded(at)
+      and any change in edits { change.at.chunk() == at }
+  }
+
+  claim if fails { identical(self, old self) }
+  claim if succeeds {
+    @is_result_of(edits, old self) and is_difference(result, old self, self)
+  }
+
+  claim if succeeds { result.size <= 7 * edits.size }
+
+  spec before = self
+  changes = edits.map(change => Change { at: change.at, block: change.block })
+  hosts = @mine.hosts_in(edits)
+  update = @mine.set_blocks(changes, hosts) catch NotLoaded(stray) { fail :not_loaded(stray.at) }
+  proof is_an_edit(before, self, changes, edits, update)
   update
 }

@@ -415,7 +415,7 @@ pub inline fn Chunk.set(edit self, cell: Cell, block: Block, is_secret: Bool) {
 }
 
 // Gives a secret a host other than rock.
-pub inline fn Chunk.set_host(edit self, cell: Cell, host: Block) {
+inline fn Chunk.set_host(edit self, cell: Cell, host: Block) {
   proved require @is_sound()
   claim @is_sound() and @host(cell) == host and @is_same_apart_from(cell, old self)
   claim @true_block(cell) == (old self).true_block(cell)
@@ -442,8 +442,21 @@ pub inline fn Chunk.set_host(edit self, cell: Cell, host: Block) {
   if edit @overflow_hosts is some(hosts) { hosts[cell] = host }
 }
 
-// Gives each of a set of secrets, which are all in rock so far, its host in a ground.
-pub simd fn Chunk.set_hosts(edit self, secrets: Mask, ground: [Block], kinds: Catalog) {
+// Gives a secret that's in rock so far the host that the game asks for, if that can be one.
+pub inline fn Chunk.give_host(edit self, cell: Cell, given: Block, kinds: Catalog) {
+  proved require @is_consistent(kinds),
+    kinds.kind(@true_block(cell)) == :secret,
+    @host(cell) == kinds.rock
+  claim @is_consistent(kinds) and @is_same_apart_from(cell, old self)
+  claim @host(cell) == kinds.host_from(given) and @true_block(cell) == (old self).true_block(cell)
+  claim @is_hidden(cell) == (old self).is_hidden(cell)
+
+  host = kinds.host_from(given)
+  if host != kinds.rock { @set_host(cell, host) }
+}
+
+// The same for each of a set of secrets, with a ground that has their hosts.
+pub simd fn Chunk.give_hosts(edit self, secrets: Mask, ground: [Block], kinds: Catalog) {
   require ground.size == chunk_cells
   proved require @is_consistent(kinds),
     every cell: Cell {
@@ -458,8 +471,7 @@ pub simd fn Chunk.set_hosts(edit self, secrets: Mask, ground: [Block], kinds: Ca
     while left != 0 {
       cell = 64 * line + masks.first_set_bit(left)
       left = masks.clear_first_set_bit(left)
-      host = kinds.host_from(ground[cell])
-      if host != kinds.rock { @set_host(cell, host) }
+      @give_host(cell, ground[cell], kinds)
     }
   }
 }
@@ -552,7 +564,7 @@ pub fn Chunk.repack(edit self, kinds: Catalog) {
   packed.legend.find_shown(packed.cells, kinds)
   packed.secret_faces = @secret_faces
   if @overflow_hosts is some(hosts) {
-    packed.set_hosts(Mask.of(cell => hosts[cell] != kinds.rock), hosts.value, kinds)
+    packed.give_hosts(Mask.of(cell => hosts[cell] != kinds.rock), hosts.value, kinds)
     if packed.has_overflowed() { return }
   }
 

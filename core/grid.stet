@@ -19,6 +19,10 @@ pub data ChunkPosition { x: ChunkCoordinate, y: ChunkCoordinate, z: ChunkCoordin
 // A block type at a position. It's both what a server asks for and what its clients are told.
 pub data Change { at: Position, block: Block }
 
+// What a server asks for when it may give a secret's host. A Change has none, so an update can't
+// give one away.
+pub data Edit { at: Position, block: Block, host: Block? = none }
+
 // The sides are in the order in which the blocks on them are sorted.
 pub table Side | x: i32 | y: i32 | z: i32 {
   down         | 0      | -1     | 0

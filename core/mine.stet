@@ -7,11 +7,11 @@ import ./catalog { Catalog }
 import ./chunk { Chunk, layers_ahead, prefetch_layer }
 import ./face { Face, faces_of }
 import ./grid {
-  Block, Cell, Change, ChunkPosition, Position, Side, cell_across, cell_beside, is_on_face,
+  Block, Cell, Change, ChunkPosition, Edit, Position, Side, cell_across, cell_beside, is_on_face,
   chunk_cells, sort_key, touches,
 }
 import ./mask { Mask }
-import ./order { Bounds, is_in_order, last_block, mentions }
+import ./order { Bounds, is_in_order, last_block, last_edit, mentions }
 
 // An edit to this chunk was refused.
 pub data NotLoaded { at: ChunkPosition }

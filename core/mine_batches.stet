@@ -4,8 +4,34 @@ part of mine
 // An edit that placed a secret, or may have changed the look of one.
 data Unsettled { change: Change, written: Written }
 
+// The hosts that a batch gives to the secrets that it places. They're kept apart from its edits,
+// which are sorted and then become the update.
+pub type Hosts = Map<Position, Block>
+
+pub fn Mine.hosts_in(self, edits: [Edit]) -> Hosts {
+  claim @lists_hosts(result, edits)
+
+  var hosts = Hosts()
+  for done, change in edits {
+    invariant @lists_hosts(hosts, edits[..done])
+
+    if @catalog.kind(change.block) == :secret { hosts[change.at] = change.host else @catalog.rock }
+  }
+
+  hosts
+}
+
+pub spec fn Mine.lists_hosts(self, hosts: Hosts, edits: [Edit]) -> Bool {
+  every at: Position {
+    if last_edit(edits, at) is some(last) and @catalog.kind(last.block) == :secret {
+      hosts.get(at) == (last.host else @catalog.rock)
+    }
+  }
+}
+
 // Returns the update. It checks that every edit is loaded before it makes any.
-pub simd fn Mine.set_blocks(edit self, edits: [Change]) -> List<Change> fails NotLoaded {
+pub simd fn Mine.set_blocks(edit self, edits: [Change], hosts: Hosts = Hosts()) -> List<Change>
+    fails NotLoaded {
   proved require @is_consistent()
   claim succeeds == every change in edits { (old @chunks).has(change.at.chunk()) }
   claim if fails stray {
@@ -15,6 +41,10 @@ pub simd fn Mine.set_blocks(edit self, edits: [Change]) -> List<Change> fails No
   claim if fails { identical(self, old self) }
   claim if succeeds {
     @is_consistent() and @is_reached_by(result, old self) and @is_result_of(edits, old self)
+  }
+
+  claim if succeeds {
+    every change in edits { @has_host(change.at, hosts.get(change.at)) }
   }
 
   bounds = Bounds.of(edits) else return []
@@ -32,7 +62,7 @@ pub simd fn Mine.set_blocks(edit self, edits: [Change]) -> List<Change> fails No
     is_sound_at(self, change.at)
   }
 
-  unsettled = @write_all(edit update)
+  unsettled = @write_all(edit update, hosts)
 
   // Secrets wait until every edit is made.
   spec written = self
@@ -66,7 +96,7 @@ pub simd fn Mine.set_blocks(edit self, edits: [Change]) -> List<Change> fails No
 
 // Makes some edits, and returns those that still have to be settled. Only a difference is left in
 // the list to be sent. To echo every edit would give away where a secret was buried.
-inline fn Mine.write_all(edit self, edit edits: List<Change>) -> List<Unsettled> {
+inline fn Mine.write_all(edit self, edit edits: List<Change>, hosts: Hosts) -> List<Unsettled> {
   spec given = old edits
   spec before = old self
 
@@ -74,6 +104,7 @@ inline fn Mine.write_all(edit self, edit edits: List<Change>) -> List<Unsettled>
   proved require every change in edits { @block_at(change.at) is not none }
   claim @has_made(given, before) and @must_settle(result, given, given.size, before)
   claim edits == before.plain_differences(given)
+  claim every change in given { @has_host(change.at, hosts.get(change.at)) }
 
   var unsettled = List<Unsettled>(), overflowed = List<ChunkPosition>(), done = 0, size = 0
   while done < edits.size {
@@ -82,6 +113,7 @@ inline fn Mine.write_all(edit self, edit edits: List<Change>) -> List<Unsettled>
       and edits.size == given.size
     invariant edits[..size] == before.plain_differences(given[..done])
     invariant @has_made(given[..done], before) and @must_settle(unsettled, given, done, before)
+    invariant every change in given[..done] { @has_host(change.at, hosts.get(change.at)) }
 
     spec earlier = self
     spec listed = unsettled
@@ -98,7 +130,7 @@ inline fn Mine.write_all(edit self, edit edits: List<Change>) -> List<Unsettled>
     edits[size] = first
     proof is_sound_at(self, first.at)
     prove not mentions(given[..from], first.at)
-    written = @write(first) else continue
+    written = @write(first, if is_secret { hosts.get(first.at) } else { none }) else continue
     size += Int(not is_secret and first.block != written.shown_before)
     if is_secret or written.moves_secrets { unsettled.push(Unsettled { change: first, written }) }
     if written.overflows { overflowed.push(first.at.chunk()) }

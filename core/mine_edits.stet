@@ -2,11 +2,16 @@
 part of mine
 
 // Returns the update, or none if the position isn't loaded.
-pub simd fn Mine.set_block(edit self, at: Position, block: Block) -> List<Change>? {
+pub simd fn Mine.set_block(
+  edit self,
+  at: Position,
+  block: Block,
+  host: Block? = none,
+) -> List<Change>? {
   proved require @is_consistent()
   claim (result is none) == not (old @chunks).has(at.chunk())
   claim if result is some(update) {
-    @has_edited(Change { at, block }, update, old self)
+    @has_edited(Change { at, block }, update, old self) and @has_host(at, host)
   } else {
     identical(self, old self)
   }
@@ -14,7 +19,7 @@ pub simd fn Mine.set_block(edit self, at: Position, block: Block) -> List<Change
   spec before = self
   @prefetch_next(at)
   change = Change { at, block }
-  is_changed = @write_quickly(change) else return @set_with_care(change)
+  is_changed = @write_quickly(change) else return @set_with_care(change, host)
   proof quick_edit_is_settled(before, self, change)
   if is_changed { [change] } else { [] }
 }
@@ -63,17 +68,17 @@ inline fn Mine.prefetch(self, at: Position) {
 }
 
 // Makes an edit that may involve a secret, a new type or a chunk with no cells.
-simd fn Mine.set_with_care(edit self, change: Change) -> List<Change>? {
+simd fn Mine.set_with_care(edit self, change: Change, host: Block?) -> List<Change>? {
   proved require @is_consistent()
   claim (result is none) == not (old @chunks).has(change.at.chunk())
   claim if result is some(update) {
-    @has_edited(change, update, old self)
+    @has_edited(change, update, old self) and @has_host(change.at, host)
   } else {
     identical(self, old self)
   }
 
   spec before = self
-  written = try @write(change)
+  written = try @write(change, host)
   if written.overflows { @repack(change.at.chunk()) }
 
   var own = change, update = List<Change>()
@@ -92,11 +97,12 @@ simd fn Mine.set_with_care(edit self, change: Change) -> List<Change>? {
 data Written { shown_before: Block, moves_secrets: Bool, overflows: Bool = false }
 
 // Changes a block, but not yet the look of any secret. Returns none if it isn't loaded.
-inline fn Mine.write(edit self, change: Change) -> Written? {
+inline fn Mine.write(edit self, change: Change, given_host: Block?) -> Written? {
   proved require @is_sound()
   claim (result is none) == not (old @chunks).has(change.at.chunk())
   claim if result is some(written) {
     @has_made([change], old self)
+      and @has_host(change.at, given_host)
       and (old self).look(change.at) == written.shown_before
       and if written.moves_secrets {
         @has_cells(change.at)
@@ -125,6 +131,7 @@ inline fn Mine.write(edit self, change: Change) -> Written? {
   moves_secrets = chunk.is_watched(cell) & (was_open != (kind == :transparent))
   had_room = not chunk.has_overflowed()
   chunk.set(cell, change.block, kind == :secret)
+  if kind == :secret and given_host is some(given) { chunk.give_host(cell, given, @catalog) }
   overflows = had_room and chunk.has_overflowed()
   spec now = chunk
   proof chunk_edited(before, self, home, was, now)
@@ -177,12 +184,10 @@ fn Mine.settle_new_secret(edit self, secret: Change) -> Block {
 
   prove @is_ringed(at)
   proof is_sound_at(self, at)
-  if @chunks.mixed(at.chunk()) is some(home) and @touches_open(home, at) {
-    _ = @reveal_if_hidden(at)
-    secret.block
-  } else {
-    @catalog.rock
-  }
+  home = @chunks.mixed(at.chunk()) else return @catalog.rock
+  if not @touches_open(home, at) { return home.host(at.cell()) }
+  _ = @reveal_if_hidden(at)
+  secret.block
 }
 
 inline fn Mine.watch(edit self, at: Position) {

@@ -64,7 +64,7 @@ inline fn Mine.put_mixed(edit self, at: ChunkPosition, blocks: [Block], ground: 
   hidden.remove_touching(open)
   @meet_neighbors(at, faces, edit hidden)
   chunk.disguise(secret, faces, hidden, @catalog)
-  if ground is some(hosts) { chunk.set_hosts(secret, hosts, @catalog) }
+  if ground is some(hosts) { chunk.give_hosts(secret, hosts, @catalog) }
   @watch_borders(at, edit chunk.value)
   spec watching = self
   spec added = chunk.value

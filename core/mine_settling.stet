@@ -8,6 +8,7 @@ pub spec fn Mine.has_edited(self, change: Change, update: [Change], before: Mine
     and identical(@catalog, before.catalog)
     and every at: Position {
       @block_at(at) == if at == change.at { change.block } else { before.block_at(at) }
+        and (at == change.at or @host_at(at) == before.host_at(at))
     }
 }
 
@@ -112,6 +113,7 @@ proof fn edit_is_settled(
 pub spec fn Mine.is_result_of(self, edits: [Change], before: Mine) -> Bool {
   identical(@catalog, before.catalog) and every at: Position {
     @block_at(at) == (last_block(edits, at) else before.block_at(at))
+      and (mentions(edits, at) or @host_at(at) == before.host_at(at))
   }
 }
 

@@ -1,6 +1,6 @@
 // Puts changes in the order of an update, which is by y, then z, then x.
 import masks
-import ./grid { Block, Change, Position, sort_key }
+import ./grid { Block, Change, Edit, Position, sort_key }
 
 // Up to this many edits are sorted by comparing them.
 const few = 12
@@ -362,4 +362,16 @@ pub spec fn last_block(edits: [Change], at: Position) -> Block? {
 
   last = try edits.last()
   if last.at == at { last.block } else { last_block(edits[..edits.size - 1], at) }
+}
+
+// The last of some edits that's to a position.
+pub spec fn last_edit(edits: [Edit], at: Position) -> Edit? {
+  claim if result is some(found) {
+    found.at == at and edits.has(found)
+  } else {
+    every other in edits { other.at != at }
+  }
+
+  last = try edits.last()
+  if last.at == at { last } else { last_edit(edits[..edits.size - 1], at) }
 }

@@ -1,8 +1,12 @@
 // Carries what's proved of a mine's flags over to the rule.
 part of veil
 
+spec fn World.has_ground_at(self, at: Position) -> Bool {
+  @ground_block(at) == if @mine.is_secret(at) { @mine.host_at(at) } else { @mine.block_at(at) }
+}
+
 proof fn follows_the_rule_at(world: World, at: Position) {
-  claim world.true_block(at) == world.mine.block_at(at)
+  claim world.true_block(at) == world.mine.block_at(at) and world.has_ground_at(at)
   claim world.is_loaded(at.chunk()) == (world.mine.block_at(at) is not none)
   claim world.should_show(at) == world.mine.look(at)
     and world.should_show(at) == world.mine.shown_block(at)
@@ -17,6 +21,7 @@ proof fn follows_the_rule_at(world: World, at: Position) {
 proof fn follows_the_rule(world: World) {
   claim every at: Position {
     world.true_block(at) == world.mine.block_at(at)
+      and world.has_ground_at(at)
       and world.is_loaded(at.chunk()) == (world.mine.block_at(at) is not none)
       and world.should_show(at) == world.mine.look(at)
   } by {
@@ -43,23 +48,35 @@ proof fn is_an_update(before: World, after: World, update: [Change]) {
   claim every at: Position {
     before.true_block(at) == before.mine.block_at(at)
       and after.true_block(at) == after.mine.block_at(at)
+      and before.has_ground_at(at)
+      and after.has_ground_at(at)
   }
 
   follows_the_rule(before)
   follows_the_rule(after)
 }
 
-proof fn is_an_edit(before: World, after: World, edits: [Change], update: [Change]) {
-  require after.mine.is_reached_by(update, before.mine), after.mine.is_result_of(edits, before.mine)
+proof fn is_an_edit(
+  before: World,
+  after: World,
+  changes: [Change],
+  edits: [Edit],
+  update: [Change],
+) {
+  require are_changes_of(changes, edits)
+  require after.mine.is_reached_by(update, before.mine),
+    after.mine.is_result_of(changes, before.mine)
+  require every at: Position {
+    if last_edit(edits, at) is some(last) { after.mine.has_host(at, last.host) }
+  }
+
   require every change in edits { before.is_loaded(change.at.chunk()) }
   claim after.is_result_of(edits, before) and is_difference(update, before, after)
   claim update.size <= 7 * edits.size
 
   is_an_update(before, after, update)
-  prove every at: Position {
-    after.true_block(at) == after_edits(before.true_block(at), at, edits)
-  } by {
-    last_edit_wins(before.true_block(at), at, edits)
+  prove every at: Position { order.last_block(changes, at) == last_edit(edits, at)?.block } by {
+    same_edit_wins(changes, edits, at)
   }
 
   prove every at: ChunkPosition { after.is_loaded(at) == before.is_loaded(at) } by {
@@ -71,12 +88,23 @@ proof fn is_an_edit(before: World, after: World, edits: [Change], update: [Chang
   update_is_small(before, after, edits, update)
 }
 
-proof fn last_edit_wins(block: Block?, at: Position, edits: [Change]) {
-  claim after_edits(block, at, edits) == (order.last_block(edits, at) else block)
+spec fn are_changes_of(changes: [Change], edits: [Edit]) -> Bool {
+  changes.size == edits.size and every i in 0..edits.size {
+    changes[i].at == edits[i].at and changes[i].block == edits[i].block
+  }
+}
+
+proof fn same_edit_wins(changes: [Change], edits: [Edit], at: Position) {
+  require are_changes_of(changes, edits)
+  claim order.last_block(changes, at) == last_edit(edits, at)?.block
+
+  if edits.size > 0 {
+    same_edit_wins(changes[..edits.size - 1], edits[..edits.size - 1], at)
+  }
 }
 
 // The edited blocks and their neighbors, with none for each that's past the edge of the world.
-spec fn within_reach(edits: [Change]) -> List<Position?> {
+spec fn within_reach(edits: [Edit]) -> List<Position?> {
   claim result.size == 7 * edits.size
   claim every change in edits {
     result.has(some(change.at)) and every side: Side { result.has(change.at.beside(side)) }
@@ -96,7 +124,7 @@ spec fn within_reach(edits: [Change]) -> List<Position?> {
 }
 
 // This follows from the rule alone, whatever the code does.
-proof fn update_is_small(before: World, after: World, edits: [Change], update: [Change]) {
+proof fn update_is_small(before: World, after: World, edits: [Edit], update: [Change]) {
   require after.is_result_of(edits, before), is_difference(update, before, after)
   claim update.size <= 7 * edits.size
 
@@ -107,11 +135,13 @@ proof fn update_is_small(before: World, after: World, edits: [Change], update: [
   pigeonhole(update, change => some(change.at), within_reach(edits))
 }
 
-proof fn only_nearby_blocks_change(before: World, after: World, edits: [Change], at: Position) {
+proof fn only_nearby_blocks_change(before: World, after: World, edits: [Edit], at: Position) {
   require after.is_result_of(edits, before)
   claim if looks_different(at, before, after) {
-    mentions(edits, at) or any side: Side {
-      at.beside(side) is some(next) and next.beside(side.opposite()) == at and mentions(edits, next)
+    last_edit(edits, at) is not none or any side: Side {
+      at.beside(side) is some(next)
+        and next.beside(side.opposite()) == at
+        and last_edit(edits, next) is not none
     }
   }
 }

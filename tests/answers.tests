@@ -4,10 +4,11 @@ import random
 import ../veil { World, update_packet }
 import ./helpers {
   change, changes, chunk_position, filled, new_world, position, random_block, random_chunk,
+  with_hosts,
 }
 import ./plain {
-  PlainWorld, Point, air, chunk_bytes, chunk_of, differences, dirt, gem, glass, gold, point_in,
-  rock, update_bytes,
+  PlainEdit, PlainWorld, Point, air, chunk_bytes, chunk_of, differences, dirt, gem, glass, gold,
+  point_in, rock, update_bytes,
 }
 
 // A world and its plain version, which are given the same calls.
@@ -26,13 +27,14 @@ fn Pair.unload(edit self, at: Point) {
   expect @world.unload(chunk_position(at)) == changes(differences(before, @model.picture()))
 }
 
-fn Pair.set(edit self, at: Point, block: u16) {
+fn Pair.set(edit self, at: Point, block: u16, host: u16? = none) {
   if @model.block(at) is none {
-    expect @world.set_block(position(at), block) fails :not_loaded(_)
+    expect @world.set_block(position(at), block, host) fails :not_loaded(_)
     return
   }
 
-  expect @world.set_block(position(at), block) == changes(@model.set_all([(at, block)]))
+  expect @world.set_block(position(at), block, host)
+    == changes(@model.set_all_with_hosts([(at, block, host)]))
 }
 
 fn Pair.set_all(edit self, wanted: [(Point, u16)]) {
@@ -40,6 +42,12 @@ fn Pair.set_all(edit self, wanted: [(Point, u16)]) {
   expected = @model.set_all(edits)
   update = @world.set_blocks(changes(edits))
   expect update == changes(expected) and update_packet(update) == update_bytes(expected)
+}
+
+fn Pair.set_all_with_hosts(edit self, wanted: [PlainEdit]) {
+  edits = wanted.filter(((at, _, _)) => @model.block(at) is not none)
+  expect @world.set_blocks_with_hosts(with_hosts(edits))
+    == changes(@model.set_all_with_hosts(edits))
 }
 
 fn Pair.expect_same_chunks(self) {
@@ -134,22 +142,37 @@ fn ground_of(hosts: [u16], edit rng: random.Rng) -> List<u16> {
   List.filled_by(4096, _ => hosts[rng.below(hosts.size)])
 }
 
+fn any_edit(at: Point, hosts: [u16], edit rng: random.Rng) -> PlainEdit {
+  block = if rng.chance(0.4) { [gem, gold][rng.below(2)] } else { any_block(edit rng) }
+  (at, block, if rng.chance(0.2) { none } else { hosts[rng.below(hosts.size)] })
+}
+
 test "a world with hosts gives the plain version's answers" (seed: u64) {
   set_time_limit(120s)
   var rng = random.new(seed), pair = Pair { world: new_world() }
   hosts = any_hosts(edit rng)
   chunks = [(0, 0, 0), plain.around((0, 0, 0))[rng.below(6)]]
   for at in chunks {
-    pair.load(at, any_chunk(edit rng), ground_of(hosts, edit rng))
+    // A chunk may start with few of the hosts, so that it's an edit that overflows it.
+    ground = ground_of(hosts.first_items([4, 3000][rng.below(2)]), edit rng)
+    pair.load(at, any_chunk(edit rng), ground)
   }
 
   for _ in 0..3 {
     var digger = point_in(chunks[rng.below(2)], rng.below(4096))
     for _ in 0..80 {
       next = plain.around(digger)[rng.below(6)]
-      pair.set(next, any_block(edit rng))
+      (_, block, host) = any_edit(next, hosts, edit rng)
+      pair.set(next, block, host)
       if chunks.has(chunk_of(next)) { digger = next }
     }
+
+    reach = [1, 3, 9][rng.below(3)]
+    pair.set_all_with_hosts(List.filled_by(rng.below(200), _ => {
+      any_edit(point_near(digger, reach, edit rng), hosts, edit rng)
+    }))
+
+    pair.set_all(List.filled_by(20, _ => (point_near(digger, 2, edit rng), any_block(edit rng))))
   }
 
   pair.expect_same_chunks()

@@ -1,6 +1,6 @@
 import random
-import ../veil { Block, Change, ChunkCoordinate, ChunkPosition, Position, World, cell_at }
-import ./plain { Point, air, dirt, gem, glass, gold, rock, secret, transparent }
+import ../veil { Block, Change, ChunkCoordinate, ChunkPosition, Edit, Position, World, cell_at }
+import ./plain { PlainEdit, Point, air, dirt, gem, glass, gold, rock, secret, transparent }
 
 pub const origin = ChunkPosition { x: 0, y: 0, z: 0 }
 
@@ -20,6 +20,10 @@ pub fn change(at: Point, block: Block) -> Change { Change { at: position(at), bl
 
 pub fn changes(blocks: [(Point, Block)]) -> List<Change> {
   blocks.map(((at, block)) => change(at, block))
+}
+
+pub fn with_hosts(edits: [PlainEdit]) -> List<Edit> {
+  edits.map(((at, block, host)) => Edit { at: position(at), block, host })
 }
 
 pub fn filled(block: Block) -> List<Block> { List.filled(4096, block) }

@@ -1,6 +1,6 @@
 // Secrets in hosts other than plain rock, on cases that were worked by hand.
-import ../veil { Block, World, cell_at }
-import ./helpers { change, changes, chunk_position, filled, origin, position }
+import ../veil { Block, Edit, World, cell_at }
+import ./helpers { change, changes, chunk_position, filled, origin, position, with_hosts }
 import ./plain { Point }
 
 const air: Block = 0
@@ -44,6 +44,54 @@ test "a ground that's transparent or secret is plain rock, and only counts under
   expect world.shown_blocks(origin)[..] == slate_with([((6, 5, 5), rock)])
   expect world.ground_block(position((6, 5, 5))) == rock
   expect world.ground_block(position((7, 5, 5))) == slate
+}
+
+test "an edit replaces both the block and its host" {
+  var world = world_of(filled(slate))
+  at = position((8, 8, 8))
+  expect world.set_block(at, gold, host: slate) == []
+  expect world.set_block(at, gold, host: dirt) == [change((8, 8, 8), dirt)]
+  expect world.set_block(at, gem) == [change((8, 8, 8), rock)]
+  expect world.set_block(at, gem, host: air) == []
+  expect world.set_block(at, gem, host: gold) == [] and world.ground_block(at) == rock
+  expect world.set_block(at, slate, host: dirt) == [change((8, 8, 8), slate)]
+  expect world.ground_block(at) == slate
+
+  // The dirt wasn't remembered.
+  expect world.set_block(at, gem) == [change((8, 8, 8), rock)]
+}
+
+test "a secret takes a new host while it's exposed, and shows it when its neighbor is unloaded" {
+  var world = world_of(slate_with([((15, 5, 5), gem)]), filled(dirt))
+  east = chunk_position((1, 0, 0))
+  expect world.shown_blocks(origin)[..] == slate_with([((15, 5, 5), dirt)])
+  expect world.load(east, filled(air)) == [change((15, 5, 5), gem)]
+  expect world.set_block(position((15, 5, 5)), gem, host: slate) == []
+  expect world.unload(east) == [change((15, 5, 5), slate)]
+}
+
+fn mixed_batch() -> List<Edit> {
+  with_hosts([
+    ((6, 5, 5), gem, dirt),
+    ((5, 5, 5), air, none),
+    ((8, 8, 8), gold, slate),
+    ((6, 5, 5), gold, slate),
+    ((5, 5, 5), slate, none),
+    ((8, 8, 8), gem, none),
+  ])
+}
+
+test "in a batch, the last edit to a position wins with its host" {
+  var world = world_of(filled(slate))
+  expect world.set_blocks_with_hosts(mixed_batch()) == [change((8, 8, 8), rock)]
+  expect world.set_blocks([change((6, 5, 5), gold)]) == [change((6, 5, 5), rock)]
+}
+
+test "a batch that reaches an unloaded chunk changes no host" {
+  var world = world_of(filled(gem), filled(slate))
+  edits = with_hosts([((15, 0, 0), gem, dirt), ((16, 0, 0), gem, dirt)])
+  expect world.set_blocks_with_hosts(edits) fails :not_loaded(_)
+  expect world.ground_block(position((15, 0, 0))) == slate
 }
 
 test "every cell may have a host of its own" {

@@ -50,9 +50,10 @@ pub fn PlainWorld.load(edit self, at: Point, blocks: [u16], ground: [u16]?) {
   if ground is some(hosts) { @grounds[at] = hosts } else { _ = @grounds.swap_remove(at) }
 }
 
-pub fn PlainWorld.set(edit self, at: Point, block: u16) {
+pub fn PlainWorld.set(edit self, at: Point, block: u16, host: u16? = none) {
   @chunks[chunk_of(at)][index_of(at)] = block
-  if edit @grounds.get(chunk_of(at)) is some(hosts) { hosts[index_of(at)] = rock }
+  @grounds.get_or_insert_by(chunk_of(at), () => List.filled(4096, rock))[index_of(at)] =
+    host else rock
 }
 
 pub fn around(at: Point) -> [Point; 6] {
@@ -121,9 +122,16 @@ pub fn PlainWorld.shown_block(self, at: Point) -> u16? {
 
 // Makes some edits, and returns the blocks that then look different, sorted by y, then z, then x.
 pub fn PlainWorld.set_all(edit self, edits: [(Point, u16)]) -> List<(Point, u16)> {
-  nearby = Set.of(edits.flat_map(((at, _)) => [at] + around(at)[..])).keys()
+  @set_all_with_hosts(edits.map(((at, block)) => (at, block, none)))
+}
+
+// A point, its new block and maybe a host.
+pub type PlainEdit = (Point, u16, u16?)
+
+pub fn PlainWorld.set_all_with_hosts(edit self, edits: [PlainEdit]) -> List<(Point, u16)> {
+  nearby = Set.of(edits.flat_map(((at, _, _)) => [at] + around(at)[..])).keys()
   before = Map.of(nearby, at => (at, @shown_block(at)))
-  for (at, block) in edits { @set(at, block) }
+  for (at, block, host) in edits { @set(at, block, host) }
 
   var found = List<(Point, u16)>()
   for at in nearby.sorted_by(at => (at.1, at.2, at.0)) {
