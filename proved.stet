@@ -139,6 +139,30 @@ pub proof fn order_is_by_y_then_z_then_x(a: Position, b: Position) {
     == (a.y < b.y or a.y == b.y and (a.z < b.z or a.z == b.z and a.x < b.x))
 }
 
+// Saves a chunk, unloads it and loads what was saved.
+pub fn saving_loses_nothing(edit world: World, chunk: ChunkPosition) {
+  proved require world.is_loaded(chunk)
+  claim succeeds and world.has_lists_of(old world)
+  claim every at: Position {
+    world.true_block(at) == (old world).true_block(at)
+      and world.ground_block(at) == (old world).ground_block(at)
+      and world.shown_block(at) == (old world).shown_block(at)
+  }
+
+  claim world.is_loaded(chunk) and world.chunk_packet(chunk) == (old world).chunk_packet(chunk)
+
+  spec before = world
+  (blocks, ground) = (world.true_blocks(chunk), world.ground_blocks(chunk))
+  _ = world.unload(chunk)
+  _ = world.load(chunk, blocks, ground)
+  prove every at: Position {
+    world.true_block(at) == before.true_block(at)
+      and world.ground_block(at) == before.ground_block(at)
+  }
+
+  proof no_packet_tells_them_apart(before, world, chunk)
+}
+
 // ## A whole session
 
 // Each call that changes a world.

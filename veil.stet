@@ -71,7 +71,7 @@ pub fn World.new(rock: Block, transparent: [Block], secret: [Block]) -> World fa
 
 pub fn World.is_loaded(self, at: ChunkPosition) -> Bool { @mine.chunks.has(at) }
 
-// Returns what's really at a position, or none if it isn't loaded. Don't send this to a client.
+// Returns what's really at a position, or none if it isn't loaded. Never send this to a client.
 pub fn World.true_block(self, at: Position) -> Block? {
   claim (result is not none) == @is_loaded(at.chunk())
 
@@ -86,6 +86,33 @@ pub fn World.ground_block(self, at: Position) -> Block? {
 
   proof follows_the_rule_at(self, at)
   @mine.ground_block(at)
+}
+
+// Returns a chunk's real blocks, for saving it. Never send these to a client.
+pub fn World.true_blocks(self, at: ChunkPosition) -> [Block; chunk_cells] fails Refused {
+  claim terminates
+  claim succeeds == @is_loaded(at)
+  claim if fails refusal { refusal == :not_loaded(at) }
+  claim if succeeds {
+    every cell: Cell { result[cell] == @true_block(at.position_of(cell)) }
+  }
+
+  if @mine.chunks.mixed(at) is some(chunk) { return chunk.true_blocks() }
+  [@mine.chunks.uniform(at) else fail :not_loaded(at); chunk_cells]
+}
+
+// Returns a chunk's ground, to be saved and loaded with its real blocks. Never send this to a
+// client.
+pub fn World.ground_blocks(self, at: ChunkPosition) -> [Block; chunk_cells] fails Refused {
+  claim terminates
+  claim succeeds == @is_loaded(at)
+  claim if fails refusal { refusal == :not_loaded(at) }
+  claim if succeeds {
+    every cell: Cell { result[cell] == @ground_block(at.position_of(cell)) }
+  }
+
+  if @mine.chunks.mixed(at) is some(chunk) { return chunk.ground_blocks(@mine.catalog) }
+  [@mine.chunks.uniform(at) else fail :not_loaded(at); chunk_cells]
 }
 
 // Returns a block as clients may see it, or none if it isn't loaded.

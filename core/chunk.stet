@@ -536,15 +536,15 @@ fn Chunk.start_overflow(edit self) {
   proved require @overflow is none, @is_sound()
   claim @overflow is not none and @is_sound() and @only_watches_more_than(old self)
 
-  @overflow = each_cell(cell => @true_block(cell))
-  if not @legend.pairs.is_empty() { @overflow_hosts = each_cell(cell => @host(cell)) }
+  @overflow = Box.of(@true_blocks())
+  if not @legend.pairs.is_empty() { @overflow_hosts = Box.of(each_cell(cell => @host(cell))) }
   cells.set_flags(edit @cells, Mask.of(cell => @is_hidden(cell)), Mask.full())
 }
 
-inline fn each_cell(block_of: fn(Cell) -> Block) -> Box<[Block; chunk_cells]> {
+inline fn each_cell(block_of: fn(Cell) -> Block) -> [Block; chunk_cells] {
   claim every cell: Cell { result[cell] == block_of(cell) }
 
-  var blocks = Box.of([Block(0); chunk_cells])
+  var blocks = [Block(0); chunk_cells]
   for cell in 0..chunk_cells { blocks[cell] = block_of(cell) }
   blocks
 }
@@ -569,6 +569,18 @@ pub fn Chunk.repack(edit self, kinds: Catalog) {
   }
 
   (@legend, @cells, @overflow, @overflow_hosts) = (packed.legend, packed.cells, none, none)
+}
+
+pub fn Chunk.true_blocks(self) -> [Block; chunk_cells] {
+  claim every cell: Cell { result[cell] == @true_block(cell) }
+
+  each_cell(cell => @true_block(cell))
+}
+
+pub fn Chunk.ground_blocks(self, kinds: Catalog) -> [Block; chunk_cells] {
+  claim every cell: Cell { result[cell] == @ground_block(cell, kinds) }
+
+  each_cell(cell => @ground_block(cell, kinds))
 }
 
 pub simd fn Chunk.shown_blocks(self) -> [Block; chunk_cells] {

@@ -54,10 +54,13 @@ fn Pair.expect_same_chunks(self) {
   for at, shown in @model.picture() {
     expect @world.shown_blocks(chunk_position(at))[..] == shown
     expect @world.chunk_packet(chunk_position(at)) == chunk_bytes(at, shown)
+    expect @world.true_blocks(chunk_position(at))[..] == @model.chunks[at]
+    ground = @world.ground_blocks(chunk_position(at))
     for index, block in @model.chunks[at] {
       there = position(point_in(at, index))
       expect @world.true_block(there) == block and @world.shown_block(there) == shown[index]
-      expect @world.ground_block(there) == @model.ground(point_in(at, index))
+      expect @world.ground_block(there) == ground[index]
+        and ground[index] == @model.ground(point_in(at, index))
     }
   }
 }
@@ -176,6 +179,13 @@ test "a world with hosts gives the plain version's answers" (seed: u64) {
   }
 
   pair.expect_same_chunks()
+
+  // The plain version isn't told that a chunk is saved and loaded again.
+  saved = chunk_position(chunks[0])
+  (blocks, ground) = (pair.world.true_blocks(saved), pair.world.ground_blocks(saved))
+  _ = pair.world.unload(saved)
+  _ = pair.world.load(saved, blocks, ground)
+
   pair.unload(chunks[1])
   pair.load(chunks[1], any_chunk(edit rng))
   pair.expect_same_chunks()

@@ -1,5 +1,5 @@
 // Secrets in hosts other than plain rock, on cases that were worked by hand.
-import ../veil { Block, Edit, World, cell_at }
+import ../veil { Block, ChunkPosition, Edit, World, cell_at }
 import ./helpers { change, changes, chunk_position, filled, origin, position, with_hosts }
 import ./plain { Point }
 
@@ -85,6 +85,27 @@ test "in a batch, the last edit to a position wins with its host" {
   var world = world_of(filled(slate))
   expect world.set_blocks_with_hosts(mixed_batch()) == [change((8, 8, 8), rock)]
   expect world.set_blocks([change((6, 5, 5), gold)]) == [change((6, 5, 5), rock)]
+}
+
+test "a chunk that's saved and loaded again looks as it did" {
+  var world = world_of(filled(slate))
+  _ = world.set_blocks_with_hosts(mixed_batch())
+  (blocks, ground) = (world.true_blocks(origin), world.ground_blocks(origin))
+  expect blocks[..] == slate_with([((6, 5, 5), gold), ((8, 8, 8), gem)])
+  expect ground[..] == slate_with([((8, 8, 8), rock)])
+
+  packet = world.chunk_packet(origin)
+  _ = world.unload(origin)
+  _ = world.load(origin, blocks, ground)
+  expect world.chunk_packet(origin) == packet
+}
+
+test "a chunk that isn't loaded can't be saved" {
+  (world, away) = (world_of(filled(slate)), chunk_position((-1, 0, 2)))
+  expect new_world().true_blocks(origin) fails :not_loaded(_)
+  expect new_world().ground_blocks(origin) fails :not_loaded(_)
+  expect world.true_blocks(away) fails :not_loaded(ChunkPosition { x: -1, y: 0, z: 2 })
+  expect world.ground_blocks(away) fails :not_loaded(ChunkPosition { x: -1, y: 0, z: 2 })
 }
 
 test "a batch that reaches an unloaded chunk changes no host" {
