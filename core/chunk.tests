@@ -1,5 +1,6 @@
 // The claims would also hold of a chunk that overflowed sooner, which would be slower and larger.
 import random
+import ./grid { Edit }
 import ./mine { Mine }
 
 const home = ChunkPosition { x: 0, y: 0, z: 0 }
@@ -142,4 +143,49 @@ test "a chunk that overflows with no hosts takes no room for them" {
   var chunk = Chunk.filled(1, 1)
   for cell in 0..100 { chunk.set(cell, Block(100 + cell), true) }
   expect chunk.overflow is not none and chunk.overflow_hosts is none
+}
+
+// Whether some blocks, each with its host, need more entries or more pairs than a chunk has. The
+// types from 2 to 9 are secrets.
+fn is_crowded_with_hosts(blocks: [(Block, Block)]) -> Bool {
+  pairs = Set.of(blocks.filter(((block, host)) => block <= 9 and host != 1))
+  pairs.size > 32 or is_crowded(blocks.map(one => one.0) + pairs.map(pair => pair.1))
+}
+
+test "a chunk with hosts has overflowed just if some call left it with too many" (seed: u64) {
+  var rng = random.new(seed), world = Mine.new(Catalog.new(1, [], [2, 3, 4, 5, 6, 7, 8, 9]))
+
+  // The chunk starts at or near both limits, with up to 33 secrets and then some other types.
+  (secrets, others) = (rng.between(30, 33), [0, 20, 22, 24, 50][rng.below(5)])
+  host_count = [4, 5, 500][rng.below(3)]
+  var model = List.filled_by(secrets, n => (Block(2 + n % 8), Block(1000 + n / 8)))
+    + List.filled_by(others, n => (Block(100 + n), Block(1)))
+  rest = List.filled(chunk_cells - model.size, Block(1))
+  _ = world.load(home, model.map(one => one.0) + rest, model.map(one => one.1) + rest)
+
+  var was_crowded = is_crowded_with_hosts(model)
+  for _ in 0..12 {
+    var edits = List<Edit>()
+    for _ in 0..[1, 1, 1, 5, 100][rng.below(5)] {
+      cell = rng.below(model.size)
+      block = Block(if cell < secrets { rng.between(2, 9) } else { rng.between(100, 600) })
+      host = Block(1000 + rng.below(host_count))
+      model[cell] = (block, if cell < secrets { host } else { 1 })
+      edits.push(Edit { at: home.position_of(cell), block, host })
+    }
+
+    if edits is [only] {
+      _ = world.set_block(only.at, only.block, only.host)
+    } else {
+      changes = edits.map(one => Change { at: one.at, block: one.block })
+      _ = world.set_blocks(changes, world.hosts_in(edits))
+    }
+
+    if is_crowded_with_hosts(model) { was_crowded = true }
+    expect has_byte_cells(world, home) == not was_crowded
+    for cell, (block, host) in model {
+      expect world.true_block(home.position_of(cell)) == block
+      expect world.shown_block(home.position_of(cell)) == if cell < secrets { host } else { block }
+    }
+  }
 }

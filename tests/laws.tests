@@ -1,6 +1,6 @@
 // The spec's two promises, on worlds whose secrets change how their chunks are kept.
 import random
-import ../veil { Block, Side, World, cell_at, chunk_cells, update_packet }
+import ../veil { Block, Edit, Side, World, cell_at, chunk_cells, update_packet }
 import ./helpers { change, chunk_position, filled, new_world, origin, position, rock_with }
 import ./plain { PlainWorld, air, dirt, gem, glass, gold, point_in, rock }
 
@@ -32,6 +32,40 @@ test "no packet tells two worlds apart that differ only in buried secrets" (seed
     // Only the twin has a secret buried here.
     buried = position((rng.below(16), 2 + rng.below(14), rng.below(16)))
     expect twin.set_block(buried, many_secrets[rng.below(100)]) == []
+  }
+
+  expect world.chunk_packet(origin) == twin.chunk_packet(origin)
+}
+
+// One world has only ground. Its twin has secrets in that ground, which may overflow its chunk.
+test "no packet of a session tells a buried secret from its host" (seed: u64) {
+  var rng = random.new(seed), world = World.new(rock, [air], many_secrets), twin = copy world
+  secrets = many_secrets[..[1, 8, 9, 100][rng.below(4)]]
+  hosts = List.filled_by([1, 5, 6, 70][rng.below(4)], n => Block(1 + n))
+  ground = List.filled_by(chunk_cells, _ => hosts[rng.below(hosts.size)])
+
+  // Only the bottom layer is dug, so nothing above the second is exposed.
+  share = [0.002, 0.3, 1.0][rng.below(3)]
+  blocks = List.filled_by(chunk_cells, cell => {
+    if cell >= 512 and rng.chance(share) { secrets[rng.below(secrets.size)] } else { ground[cell] }
+  })
+
+  expect world.load(origin, ground) == twin.load(origin, blocks, ground)
+  for block in [air, secrets[0], dirt, air, secrets[0], air] {
+    expect world.chunk_packet(origin) == twin.chunk_packet(origin)
+    dig = Edit { at: position((rng.below(3), 0, 0)), block, host: hosts[rng.below(hosts.size)] }
+    var edits: List<Edit> = [dig], twin_edits = copy edits
+    for _ in 0..[0, 1, 40][rng.below(3)] {
+      (at, host) = (origin.position_of(rng.between(512, 600)), hosts[rng.below(hosts.size)])
+      edits.push(Edit { at, block: host })
+      twin_edits.push(Edit { at, block: secrets[rng.below(secrets.size)], host })
+    }
+
+    expect update_packet(world.set_blocks_with_hosts(edits))
+      == update_packet(twin.set_blocks_with_hosts(twin_edits))
+
+    (at, host) = (origin.position_of(rng.between(512, 600)), Block(200 + rng.below(3)))
+    expect world.set_block(at, host) == twin.set_block(at, secrets[0], host)
   }
 
   expect world.chunk_packet(origin) == twin.chunk_packet(origin)
