@@ -2,6 +2,9 @@
 //
 // It takes the number of rounds. With `check` after that, it also hashes every byte that's sent, so
 // that two builds can be compared, and checks the blocks of the client against the rule.
+//
+// With `hosts`, the world has eight ores in four layers, and chunks are loaded with their ground.
+// With `layers`, it's the same world, but no hosts are given.
 import io
 import random
 import veil {
@@ -66,7 +69,7 @@ fn Server.send(edit self, packet: [u8], about: ChunkPosition, reach: Int) {
 }
 
 fn Server.load(edit self, at: ChunkPosition, terrain: Terrain) {
-  @send(update_packet(@world.load(at, terrain.blocks(at))), at, 1)
+  @send(update_packet(@world.load(at, terrain.blocks(at), terrain.ground(at))), at, 1)
 }
 
 // Each player digs the block ahead and steps into it, or one time in ten, places one where it
@@ -159,7 +162,7 @@ fn Server.reload(edit self, terrain: Terrain) {
   if is_within(view, at, @view_center) { @send(@world.chunk_packet(at), at, 0) }
 }
 
-fn Server.check_client(self) {
+fn Server.check_client(self, terrain: Terrain) {
   for chunk in chunks_in_view(@view_center) {
     for cell in 0..chunk_cells {
       at = chunk.position_of(cell)
@@ -170,7 +173,9 @@ fn Server.check_client(self) {
           and transparent.has(other)
       })
 
-      if @client.block(at) != (if is_hidden { rock } else { block }) {
+      // No player places an ore, so each is still in the host that it was loaded in.
+      host = terrain.ground(chunk)?.get(cell) else rock
+      if @client.block(at) != (if is_hidden { host } else { block }) {
         panic("the client is wrong")
       }
     }
@@ -213,7 +218,7 @@ fn play_round(seed: Int, terrain: Terrain, is_checked: Bool, edit watch: Stopwat
     watch.charge(:reload)
   }
 
-  if is_checked { server.check_client() }
+  if is_checked { server.check_client(terrain) }
   Console.print(
     "{server.bytes} bytes were sent{if is_checked { ", hash {server.hash}" } else { "" }}"
   )
@@ -223,10 +228,15 @@ fn main() {
   args = Env.args()
   rounds = args.first()?.to_int() else 5
   var rng = random.new(0)
-  terrain = Terrain.new(edit rng)
+  words = args.map(arg => "{arg}")
+  terrain = if words.has("hosts") or words.has("layers") {
+    Terrain.layered(words.has("hosts"), edit rng)
+  } else {
+    Terrain.new(edit rng)
+  }
 
   var watch = Stopwatch { since: Clock.monotonic() }
-  for round in 0..rounds { play_round(round, terrain, args.size > 1, edit watch) }
+  for round in 0..rounds { play_round(round, terrain, words.has("check"), edit watch) }
 
   for job in Job.all {
     seconds = watch.totals[Int(job)].float_seconds() / F64(rounds)

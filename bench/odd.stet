@@ -1,7 +1,9 @@
 // Times work that's unlike the busy server's, to show that tuning for that hasn't slowed it.
 import random
-import veil { Block, Change, ChunkPosition, Client, Position, World, chunk_cells, update_packet }
-import ./terrain { Terrain, air, dirt, new_world, ores, rock }
+import veil {
+  Block, Change, ChunkPosition, Client, Edit, Position, World, chunk_cells, update_packet,
+}
+import ./terrain { Terrain, air, dirt, layers, new_world, ores, rock }
 
 const origin = ChunkPosition { x: 0, y: 0, z: 0 }
 
@@ -22,22 +24,34 @@ fn anywhere(edit rng: random.Rng) -> Position {
   chunk_number(rng.below(512)).position_of(rng.below(chunk_cells))
 }
 
-// Times every call on a cube of 512 chunks, which come from `samples`.
-fn time_calls(title: Str, samples: [List<Block>], placed: [Block]) {
+fn ground_of(sample: Int, grounds: [List<Block>]) -> [Block]? { (try grounds.get(sample))[..] }
+
+// Times every call on a cube of 512 chunks, which come from `samples`. If there are `grounds`,
+// each sample is loaded with its own.
+fn time_calls(title: Str, samples: [List<Block>], placed: [Block], grounds: [List<Block>] = []) {
   Console.print("\n{title}")
   var rng = random.new(1), world = new_world(), client = Client.new(), n = 0
   timed("  load a chunk", 512, () => {
     n += 1
-    world.load(chunk_number(n), samples[n % samples.size]).size
+    world.load(
+      chunk_number(n),
+      samples[n % samples.size],
+      ground_of(n % samples.size, grounds),
+    ).size
   })
 
   timed("  unload and reload a chunk", 2000, () => {
-    at = chunk_number(rng.below(512))
-    world.unload(at).size + world.load(at, samples[rng.below(samples.size)]).size
+    (at, sample) = (chunk_number(rng.below(512)), rng.below(samples.size))
+    world.unload(at).size + world.load(at, samples[sample], ground_of(sample, grounds)).size
   })
 
   timed("  chunk_packet", 5000, () => world.chunk_packet(chunk_number(rng.below(512))).size)
   timed("  shown_blocks", 5000, () => Int(world.shown_blocks(chunk_number(rng.below(512)))[99]))
+  timed("  true_blocks and ground_blocks", 512, () => {
+    n += 1
+    Int(world.true_blocks(chunk_number(n))[99]) + world.ground_blocks(chunk_number(n))[99]
+  })
+
   packet = world.chunk_packet(origin)
   timed("  receive a chunk", 5000, () => {
     client.receive(packet)
@@ -55,6 +69,16 @@ fn time_calls(title: Str, samples: [List<Block>], placed: [Block]) {
   timed("  set_block, anywhere", 200_000, () => {
     update_packet(world.set_block(anywhere(edit rng), placed[rng.below(placed.size)])).size
   })
+
+  if not grounds.is_empty() {
+    timed("  set_blocks_with_hosts of 300, anywhere", 600, () => {
+      edits = List.filled_by(300, k => {
+        Edit { at: anywhere(edit rng), block: placed[rng.below(placed.size)], host: layers[k % 4] }
+      })
+
+      update_packet(world.set_blocks_with_hosts(edits)).size
+    })
+  }
 
   for size in [2, 300, 100_000] {
     timed("  set_blocks of {size}, anywhere", 200_000 / size, () => {
@@ -101,4 +125,32 @@ fn main() {
 
   every_type = List.filled_by(1 << 16, n => Block(n))
   time_calls("Chunks of about 4,000 types", noise(every_type, edit rng), every_type)
+
+  layered = Terrain.layered(true, edit rng)
+  chunks = List.filled_by(64, chunk_number).filter(at => layered.ground(at) is not none)
+  time_calls(
+    "Eight ores in four hosts",
+    chunks.map(at => copy layered.blocks(at)),
+    [air, air, air, dirt, ores[0]],
+    chunks.filter_map(at => layered.ground(at).map(ground => copy ground)),
+  )
+
+  time_calls(
+    "Mostly secrets, in four hosts",
+    noise(crowded, edit rng),
+    crowded,
+    noise(layers, edit rng),
+  )
+  time_calls(
+    "Mostly secrets, in five hosts",
+    noise(crowded, edit rng),
+    crowded,
+    noise(layers[..] + [9], edit rng),
+  )
+  time_calls(
+    "Only secrets, in about 4,000 hosts",
+    noise(ores, edit rng),
+    ores,
+    noise(every_type, edit rng),
+  )
 }
