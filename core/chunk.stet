@@ -282,6 +282,7 @@ pub inline fn Chunk.prefetch_face(self, side: Side) {
 // Starts a pass over the cells. More prefetches than this would be dropped.
 inline fn Chunk.prefetch_start(self) {
   @legend.prefetch()
+  @legend.pairs.prefetch()
   for line in 0..24 { @cells.prefetch(64 * line) }
 }
 
@@ -466,14 +467,7 @@ pub simd fn Chunk.give_hosts(edit self, secrets: Mask, ground: [Block], kinds: C
 
   claim @is_consistent(kinds) and @has_hosts(secrets, ground, kinds, old self)
 
-  for line in 0..64 {
-    var left = secrets.line(line)
-    while left != 0 {
-      cell = 64 * line + masks.first_set_bit(left)
-      left = masks.clear_first_set_bit(left)
-      @give_host(cell, ground[cell], kinds)
-    }
-  }
+  for cell in secrets.cells() { @give_host(cell, ground[cell], kinds) }
 }
 
 inline fn add_to_faces(cell: Cell, edit faces: [Face; 6]) {

@@ -11,12 +11,12 @@ pub type Legend {
   // The type of each entry. One that's free has rock.
   pub readonly types: [Block; entry_count],
 
+  pub readonly pairs: Pairs,
+
   // Two sets of entries. Some cell shows each of the first, and no cell shows any but the second.
   // A packet only has to search the cells for those in between.
   surely_shown: u64,
   maybe_shown: u64,
-
-  pub readonly pairs: Pairs,
 }
 
 pub fn Legend.new(rock: Block) -> Legend {
@@ -34,9 +34,10 @@ pub inline fn Legend.true_type(self, cell: u8) -> Block { @types[@pairs.true_ent
 
 pub inline fn Legend.host_type(self, cell: u8) -> Block { @types[@pairs.host_entry(cell)] }
 
-// Starts to fetch the legend. The sets come just after the types.
+// Starts to fetch the legend. The types take two lines, and the pairs' entries, which few edits
+// read, the third. The rest is in the fourth, with the chunk's own last fields.
 pub inline fn Legend.prefetch(self) {
-  for entry in [0, entry_count / 2, entry_count] { @types.prefetch(entry) }
+  for entry in [0, 32, 96] { @types.prefetch(entry) }
 }
 
 // Returns the set of entries that have this type.

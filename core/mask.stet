@@ -1,6 +1,6 @@
 // A set of a chunk's cells, with one bit for each, so that all of them can be shifted at once.
 import masks
-import ./grid { Cell, Side, cell_beside, is_on_face }
+import ./grid { Cell, Side, cell_beside, chunk_cells, is_on_face }
 
 pub const row_count = 256
 
@@ -55,6 +55,39 @@ pub fn Mask.set(edit self, cell: Cell, is_member: Bool) {
   edit row = @rows[cell / 16]
   row = if is_member { row | bit } else { row & ~bit }
 }
+
+// Returns the cells, for a `for`.
+pub inline fn Mask.cells(self) -> MaskCells {
+  claim every cell: Cell { result.has(cell) == @has(cell) }
+
+  var left = [u64(0); 64]
+  for line in 0..64 { left[line] = @line(line) }
+  MaskCells { left, lines: masks.bitmask_x64(line => left[line] != 0) }
+}
+
+// The cells that are left in each line, and the lines that have any. With those, a step needs no
+// branch on where a line ends. `from` is only there to show that a loop over them ends.
+pub type MaskCells { left: [u64; 64], lines: u64, from: Int = 0 }
+  claim every line: Line { has_bit(@lines, line) == (@left[line] != 0) }
+  claim every cell: Cell { cell >= @from or not @has(cell) }
+
+pub MaskCells is Iterator {
+  inline fn next(edit self) -> Cell? {
+    claim every cell: Cell { (old self).has(cell) == (@has(cell) or result == cell) }
+    claim if result is some(cell) { not @has(cell) and old @from < @from <= chunk_cells }
+    claim every cell: Cell { result is not none or not @has(cell) }
+
+    if @lines == 0 { return none }
+    line = masks.first_set_bit(@lines)
+    cell = 64 * line + masks.first_set_bit(@left[line])
+    @left[line] = masks.clear_first_set_bit(@left[line])
+    @lines &= ~(u64(Int(@left[line] == 0)) << line)
+    @from = cell + 1
+    cell
+  }
+}
+
+pub spec fn MaskCells.has(self, cell: Cell) -> Bool { has_bit(@left[cell / 64], cell % 64) }
 
 // Removes the cells that share a face with one of `open`, which are cells of the same chunk.
 pub simd fn Mask.remove_touching(edit self, open: Mask) {

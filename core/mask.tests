@@ -1,3 +1,4 @@
+import random
 import ./grid { ChunkPosition, chunk_cells }
 
 const origin = ChunkPosition { x: 0, y: 0, z: 0 }
@@ -43,4 +44,16 @@ test "each open cell of the next chunk touches just its neighbor across the bord
     mask.remove_touching_across(side, mask_of([cell]))
     expect mask == all_but_beside(ChunkPosition { x: side.x, y: side.y, z: side.z }, cell)
   }
+}
+
+test "a mask's cells come once each, in order" (seed: u64) {
+  var rng = random.new(seed), mask = Mask {}, wanted = List<Cell>(), found = List<Cell>()
+  share = [0.0, 0.002, 0.1, 1.0][rng.below(4)]
+  for cell in 0..4096 {
+    if rng.chance(share) { wanted.push(cell) }
+  }
+
+  for cell in wanted { mask.set(cell, true) }
+  for cell in mask.cells() { found.push(cell) }
+  expect found == wanted
 }

@@ -132,6 +132,7 @@ inline fn Mine.write(edit self, change: Change, given_host: Block?) -> Written? 
   had_room = not chunk.has_overflowed()
   chunk.set(cell, change.block, kind == :secret)
   if kind == :secret and given_host is some(given) { chunk.give_host(cell, given, @catalog) }
+
   overflows = had_room and chunk.has_overflowed()
   spec now = chunk
   proof chunk_edited(before, self, home, was, now)

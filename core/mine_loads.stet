@@ -57,6 +57,7 @@ inline fn Mine.put_mixed(edit self, at: ChunkPosition, blocks: [Block], ground: 
   spec before = self
   var chunk = Chunk.new(blocks, @catalog.rock)
   (open, secret) = chunk.open_and_secret(@catalog)
+  if ground is some(hosts) { prefetch_ground(hosts, secret) }
   faces = faces_of(secret)
   @prefetch_across(at, faces)
 
@@ -71,6 +72,15 @@ inline fn Mine.put_mixed(edit self, at: ChunkPosition, blocks: [Block], ground: 
   @chunks.put_mixed(at, chunk)
   proof chunk_arrived(before, watching, self, at, added, open, secret)
   open
+}
+
+// Starts to fetch each line of a ground that has a secret's host, with no branch on which they are.
+inline fn prefetch_ground(ground: [Block], secret: Mask) {
+  for line in 0..128 {
+    ground.prefetch(
+      if (secret.rows[2 * line] | secret.rows[2 * line + 1]) != 0 { 32 * line } else { 0 }
+    )
+  }
 }
 
 inline fn Mine.prefetch_across(self, at: ChunkPosition, faces: [Face; 6]) {

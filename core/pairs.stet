@@ -3,6 +3,7 @@
 // A secret is always watched, so the 64 bytes that have the hidden flag without the watched flag
 // are spare. A secret whose host isn't rock has one of those, and is "paired": five bits pick a
 // pair of entries, its own and its host's, and the sixth says that it's hidden.
+import hint
 import masks
 import ./cells { Cells, Entry, entry_count, hidden_flag, rock_entry, watched_flag }
 import ./grid { Cell, chunk_cells }
@@ -21,7 +22,7 @@ pub type Pairs {
   entries: [EntryByte; 2 * pair_count],
 
   // No cell has any pair but these.
-  taken: u32,
+  taken: u64,
 }
 
 pub fn Pairs.new() -> Pairs { Pairs { entries: [0; 2 * pair_count], taken: 0 } }
@@ -43,20 +44,28 @@ pub inline fn with_hidden(cell: u8, is_now_hidden: Bool) -> u8 {
   }
 }
 
+pub inline fn Pairs.prefetch(self) { @entries.prefetch(0) }
+
 pub inline fn Pairs.is_empty(self) -> Bool { @taken == 0 }
 
+fn Pairs.entry(self, index: Entry) -> Entry {
+  // If this were inlined, it would be read for every cell, from a line that's seldom in the cache.
+  hint.no_inline()
+  @entries[index]
+}
+
 pub inline fn Pairs.true_entry(self, cell: u8) -> Entry {
-  if is_paired(cell) { @entries[cell & 31] } else { cells.true_entry(cell) }
+  if is_paired(cell) { @entry(cell & 31) } else { cells.true_entry(cell) }
 }
 
 pub inline fn Pairs.host_entry(self, cell: u8) -> Entry {
-  if is_paired(cell) { @entries[pair_count + (cell & 31)] } else { rock_entry }
+  if is_paired(cell) { @entry(pair_count + (cell & 31)) } else { rock_entry }
 }
 
 pub inline fn Pairs.shown_entry(self, cell: u8) -> Entry {
   claim result == if is_hidden(cell) { @host_entry(cell) } else { @true_entry(cell) }
 
-  if is_paired(cell) { @entries[cell & 63] } else { cells.shown_entry(cell) }
+  if is_paired(cell) { @entry(cell & 63) } else { cells.shown_entry(cell) }
 }
 
 // Finds or makes the pair of two entries. Returns none if all of them are in use.
@@ -69,24 +78,26 @@ pub inline fn Pairs.pair_for(edit self, secret: Entry, host: Entry, all_cells: C
       and @has(hidden_cell(pair))
   }
 
-  found = @taken
-    & masks.bitmask_x32(k => @entries[k] == u8(secret))
-    & masks.bitmask_x32(k => @entries[pair_count + k] == u8(host))
-  if found != 0 { return found.trailing_zeros() }
+  var secrets = [u8(0); pair_count], hosts = [u8(0); pair_count]
+  for k in 0..pair_count {
+    (secrets[k], hosts[k]) = (@entries[k], @entries[pair_count + k])
+  }
 
-  if ~@taken == 0 { @taken = pairs_in_use(all_cells) }
-  if ~@taken == 0 { return none }
-  pair = (~@taken).trailing_zeros()
+  found = @taken & masks.bitmask_x32(k => (secrets[k] == u8(secret)) & (hosts[k] == u8(host)))
+  if found != 0 { return masks.first_set_bit(found) }
+
+  if masks.first_set_bit(~@taken) >= pair_count { @taken = pairs_in_use(all_cells) }
+  pair = try Pair.of(masks.first_set_bit(~@taken))
   (@entries[pair], @entries[pair_count + pair]) = (u8(secret), u8(host))
-  @taken |= u32(1) << pair
+  @taken |= u64(1) << pair
   pair
 }
 
-fn pairs_in_use(all_cells: Cells) -> u32 {
+fn pairs_in_use(all_cells: Cells) -> u64 {
   claim every cell in all_cells { not is_paired(cell) or has_bit(result, cell & 31) }
 
-  var found = u32(0)
-  for cell in all_cells { found |= u32(Int(is_paired(cell))) << (cell & 31) }
+  var found = u64(0)
+  for cell in all_cells { found |= u64(Int(is_paired(cell))) << (cell & 31) }
 
   found
 }
