@@ -1,19 +1,21 @@
 // A digger tunnels east across a chunk's border. Each picture is a slice through the mine: on the
 // left as the server knows it, and on the right as a client with x-ray vision would see it.
+// The gems (*) are in plain rock (#) to the north, and in slate (=) to the south.
 import veil { Block, ChunkPosition, Client, Position, World, cell_at, chunk_cells, update_packet }
 
 const air: Block = 0
 const rock: Block = 1
 const gem: Block = 2
+const slate: Block = 7
 
 const west_half = [
   "################",
   "##*#####**######",
   "#....####*####*#",
   "#...............",
-  "#....*######*###",
-  "#########**#####",
-  "################",
+  "=....*======*===",
+  "=========**=====",
+  "================",
 ]
 
 const east_half = [
@@ -21,19 +23,25 @@ const east_half = [
   "###**######**###",
   "####*#######*###",
   "*###############",
-  "##*####**#######",
-  "########*####*##",
-  "################",
+  "==*====**=======",
+  "========*====*==",
+  "================",
 ]
 
-// Returns a chunk of rock, with the picture in its middle.
+// Returns a chunk as it was before the gems went in, and before anyone dug.
+fn ground() -> List<Block> {
+  List.filled_by(chunk_cells, cell => if cell / 16 % 16 < 4 { rock } else { slate })
+}
+
+// Returns that ground, with the picture in its middle.
 fn chunk_from(picture: [Str]) -> List<Block> {
-  var blocks = List.filled(chunk_cells, rock)
+  var blocks = ground()
   for z, line in picture {
     for x, symbol in line.bytes {
       blocks[cell_at(x, 8, z)] = match symbol {
         '.' => air
         '*' => gem
+        '=' => slate
         else => rock
       }
     }
@@ -44,7 +52,7 @@ fn chunk_from(picture: [Str]) -> List<Block> {
 
 fn symbol_of(block: Block?) -> Str {
   known = block else return "?"
-  if known == air { "." } else if known == gem { "*" } else { "#" }
+  if known == air { "." } else if known == gem { "*" } else if known == slate { "=" } else { "#" }
 }
 
 fn draw(title: Str, world: World, client: Client) {
@@ -63,7 +71,7 @@ fn draw(title: Str, world: World, client: Client) {
 
 // A real server would send these packets to each player who's near enough.
 fn load(at: ChunkPosition, picture: [Str], edit world: World, edit client: Client) {
-  reveals = world.load(at, chunk_from(picture))
+  reveals = world.load(at, chunk_from(picture), ground())
   client.receive(update_packet(reveals))
   client.receive(world.chunk_packet(at))
 }
@@ -73,7 +81,11 @@ fn main() {
   Console.print("{"The server's world".pad_end(32)}   All that a client is told")
 
   load(ChunkPosition { x: 0, y: 0, z: 0 }, west_half, edit world, edit client)
-  draw("Only the gems on the walls are sent.", world, client)
+  draw(
+    "Only the gems on the walls are sent. The others look like the rock or slate that they're in.",
+    world,
+    client,
+  )
 
   load(ChunkPosition { x: 1, y: 0, z: 0 }, east_half, edit world, edit client)
   draw("The next chunk arrives, with a gem at the end of the tunnel.", world, client)
@@ -86,4 +98,20 @@ fn main() {
   }
 
   draw("Ten digs later, in {sent} bytes of updates.", world, client)
+
+  for x in 20..26 {
+    client.receive(update_packet(world.set_block(Position { x: i32(x), y: 8, z: 3 }, rock)))
+  }
+
+  client.receive(update_packet(world.set_block(Position { x: 17, y: 8, z: 6 }, gem, host: slate)))
+  draw("The tunnel's end is filled in, and a new gem is buried in the slate.", world, client)
+
+  // The saved lists have every secret, so they never leave the server.
+  east = ChunkPosition { x: 1, y: 0, z: 0 }
+  (saved_blocks, saved_ground) = (world.true_blocks(east), world.ground_blocks(east))
+  client.receive(update_packet(world.unload(east)))
+  client.forget(east)
+  client.receive(update_packet(world.load(east, saved_blocks, saved_ground)))
+  client.receive(world.chunk_packet(east))
+  draw("The east chunk is saved and loaded again, and looks as it did.", world, client)
 }
