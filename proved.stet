@@ -81,6 +81,12 @@ pub proof fn shown_secrets_can_be_seen(world: World, at: Position) {
   }
 }
 
+// Nor can a host open a hole in the world, or fill one.
+pub proof fn shown_space_is_real(world: World, at: Position) {
+  claim world.is_transparent(at)
+    == (world.shown_block(at) is some(block) and world.is_transparent_type(block))
+}
+
 // A modified client can read a palette without decoding a single cell.
 pub proof fn palette_has_only_shown_types(world: World, chunk: ChunkPosition, index: Size) {
   spec packet = world.chunk_packet(chunk)
@@ -238,6 +244,31 @@ pub spec fn calls_are_alike(world: World, a: Call, b: Call) -> Bool {
 spec fn ground_left_by(call: Call, at: Position, world: World) -> Block? {
   placed = try placed_by(call, at)
   world.ground_under(placed.block, placed.host)
+}
+
+// Placing a secret in a host is like placing the host.
+pub proof fn burying_is_like_filling(world: World, at: Position, secret: Block, host: Block) {
+  require world.is_secret_type(secret), world.can_be_host(host)
+  claim calls_are_alike(world, :set_block(at, secret, host), :set_block(at, host, none))
+}
+
+// And loading a chunk with secrets in its ground is like loading the ground alone.
+pub proof fn treasure_is_like_its_ground(
+  world: World,
+  chunk: ChunkPosition,
+  blocks: List<Block>,
+  ground: List<Block>,
+) {
+  require are_right_size(blocks, ground[..])
+  require every cell: Cell {
+    if world.is_secret_type(blocks[cell]) {
+      world.can_be_host(ground[cell])
+    } else {
+      blocks[cell] == ground[cell]
+    }
+  }
+
+  claim calls_are_alike(world, :load(chunk, blocks, ground), :load(chunk, ground, none))
 }
 
 // The spec's first promise, a call at a time. A world and its copy are alike, and they stay so,

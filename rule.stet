@@ -36,11 +36,15 @@ pub spec fn World.ground_under(self, block: Block, given: Block?) -> Block {
 }
 
 pub spec fn World.can_be_host(self, block: Block) -> Bool {
-  @mine.catalog.kind(block) != :transparent and not @is_secret_type(block)
+  not @is_transparent_type(block) and not @is_secret_type(block)
 }
 
 pub spec fn are_right_size(blocks: [Block], ground: [Block]?) -> Bool {
   blocks.size == chunk_cells and (ground is not some(hosts) or hosts.size == chunk_cells)
+}
+
+pub spec fn World.is_transparent_type(self, block: Block) -> Bool {
+  @mine.catalog.kind(block) == :transparent
 }
 
 pub spec fn World.is_secret_type(self, block: Block) -> Bool {

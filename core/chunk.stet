@@ -390,6 +390,14 @@ pub inline fn Chunk.set_run_quickly(
   }
 
   if done > start { @legend.note_changes(replaced, entry) }
+  prove every cell: Cell {
+    @cells[cell] == before_run.cells[cell]
+      or @cells[cell] == entry
+        and has_bit(replaced, @legend.pairs.shown_entry(before_run.cells[cell]))
+  }
+
+  prove done == start or @legend.pairs.shown_entry(@cells[given[start].at.cell()]) == entry
+  prove @overflow is not none or @legend.knows_shown(@cells)
   (done, size)
 }
 
@@ -410,17 +418,14 @@ pub inline fn Chunk.set(edit self, cell: Cell, block: Block, is_secret: Bool) {
   if edit @overflow is some(blocks) { blocks[cell] = block }
   if edit @overflow_hosts is some(hosts) { hosts[cell] = @legend.rock() }
 
-  watched = if @is_watched(cell) { watched_flag } else { 0 }
-  @replace(cell, u8(entry) | if is_secret { hidden_flag | watched_flag } else { watched })
+  @replace(cell, pairs.plain_cell(entry, is_secret, @is_watched(cell)))
   if is_secret { add_to_faces(cell, edit @secret_faces) }
 }
 
 // Gives a secret a host other than rock.
 inline fn Chunk.set_host(edit self, cell: Cell, host: Block) {
   proved require @is_sound()
-  claim @is_sound() and @host(cell) == host and @is_same_apart_from(cell, old self)
-  claim @true_block(cell) == (old self).true_block(cell)
-  claim @is_hidden(cell) == (old self).is_hidden(cell)
+  claim @is_sound() and @only_rehosts(cell, host, old self)
   claim every kinds: Catalog {
     if (old self).is_consistent(kinds)
         and kinds.kind(@true_block(cell)) == :secret
@@ -429,15 +434,35 @@ inline fn Chunk.set_host(edit self, cell: Cell, host: Block) {
     }
   }
 
-  byte = @cells[cell]
   if @overflow is none {
-    if @legend.pair_for(@legend.pairs.true_entry(byte), host, @cells) is some(pair) {
-      @replace(cell, pairs.with_hidden(pairs.hidden_cell(pair), pairs.is_hidden(byte)))
-      return
-    }
-
+    if @pair_up(cell, host) { return }
     @start_overflow()
   }
+
+  @set_overflow_host(cell, host)
+}
+
+// Returns false if there's no room for the host, or for the pair.
+inline fn Chunk.pair_up(edit self, cell: Cell, host: Block) -> Bool {
+  proved require @is_sound(), @overflow is none
+  claim @is_sound() and @overflow is none and @legend.rock() == old @legend.rock()
+  claim if result { @only_rehosts(cell, host, old self) } else { @only_watches_more_than(old self) }
+
+  found = @legend.pair_for(@legend.pairs.true_entry(@cells[cell]), host, @cells)
+  prove @is_sound() and @only_watches_more_than(old self)
+  pair = found else return false
+  proof pairs.hiding_keeps_entries(@legend.pairs, pairs.hidden_cell(pair), @is_hidden(cell))
+  byte = pairs.with_hidden(pairs.hidden_cell(pair), @is_hidden(cell))
+  prove @legend.knows(byte)
+    and @legend.true_type(byte) == @true_block(cell)
+    and @legend.host_type(byte) == host
+  @replace(cell, byte)
+  true
+}
+
+inline fn Chunk.set_overflow_host(edit self, cell: Cell, host: Block) {
+  proved require @is_sound(), @overflow is not none
+  claim @is_sound() and @only_rehosts(cell, host, old self)
 
   if @overflow_hosts is none { @overflow_hosts = Box.of([@legend.rock(); chunk_cells]) }
   if edit @overflow_hosts is some(hosts) { hosts[cell] = host }
@@ -448,9 +473,7 @@ pub inline fn Chunk.give_host(edit self, cell: Cell, given: Block, kinds: Catalo
   proved require @is_consistent(kinds),
     kinds.kind(@true_block(cell)) == :secret,
     @host(cell) == kinds.rock
-  claim @is_consistent(kinds) and @is_same_apart_from(cell, old self)
-  claim @host(cell) == kinds.host_from(given) and @true_block(cell) == (old self).true_block(cell)
-  claim @is_hidden(cell) == (old self).is_hidden(cell)
+  claim @is_consistent(kinds) and @only_rehosts(cell, kinds.host_from(given), old self)
 
   host = kinds.host_from(given)
   if host != kinds.rock { @set_host(cell, host) }
@@ -467,7 +490,23 @@ pub simd fn Chunk.give_hosts(edit self, secrets: Mask, ground: [Block], kinds: C
 
   claim @is_consistent(kinds) and @has_hosts(secrets, ground, kinds, old self)
 
-  for cell in secrets.cells() { @give_host(cell, ground[cell], kinds) }
+  for cell in secrets.cells() {
+    invariant @is_consistent(kinds)
+    invariant every other: Cell {
+      @true_block(other) == (old self).true_block(other)
+        and @is_hidden(other) == (old self).is_hidden(other)
+        and (@is_watched(other) or not (old self).is_watched(other))
+        and (secrets.has(other) or not _rest.has(other))
+        and @host(other)
+          == if secrets.has(other) and not _rest.has(other) {
+            kinds.host_from(ground[other])
+          } else {
+            (old self).host(other)
+          }
+    }
+
+    @give_host(cell, ground[cell], kinds)
+  }
 }
 
 inline fn add_to_faces(cell: Cell, edit faces: [Face; 6]) {
@@ -497,7 +536,10 @@ pub inline fn Chunk.set_hidden(edit self, cell: Cell, is_hidden: Bool) {
     }
   }
 
-  @replace(cell, pairs.with_hidden(@cells[cell], is_hidden))
+  byte = pairs.with_hidden(@cells[cell], is_hidden)
+  proof pairs.hiding_keeps_entries(@legend.pairs, @cells[cell], is_hidden)
+  prove @legend.knows(byte) == @legend.knows(@cells[cell])
+  @replace(cell, byte)
 }
 
 inline fn Chunk.replace(edit self, cell: Cell, byte: u8) {
@@ -507,6 +549,13 @@ inline fn Chunk.replace(edit self, cell: Cell, byte: u8) {
   }
 
   claim @legend.knows_shown(@cells) or not (old @legend).knows_shown(old @cells)
+  claim if (old @legend).agrees_with(old @cells) and (old @legend).knows(byte) {
+    @legend.agrees_with(@cells)
+  }
+
+  claim if pairs.is_watched(byte) or not (old self).is_watched(cell) {
+    @is_same_apart_from(cell, old self)
+  }
 
   @legend.note_change(@legend.pairs.shown_entry(@cells[cell]), @legend.pairs.shown_entry(byte))
   @cells[cell] = byte
@@ -557,12 +606,22 @@ pub fn Chunk.repack(edit self, kinds: Catalog) {
   cells.set_flags(edit packed.cells, Mask.of(cell => @is_hidden(cell)), Mask.full())
   packed.legend.find_shown(packed.cells, kinds)
   packed.secret_faces = @secret_faces
+  prove every cell: Cell {
+    packed.true_block(cell) == @true_block(cell)
+      and packed.is_hidden(cell) == @is_hidden(cell)
+      and packed.is_watched(cell)
+      and packed.host(cell) == kinds.rock
+  }
+
+  prove packed.is_consistent(kinds)
   if @overflow_hosts is some(hosts) {
     packed.give_hosts(Mask.of(cell => hosts[cell] != kinds.rock), hosts.value, kinds)
     if packed.has_overflowed() { return }
   }
 
-  (@legend, @cells, @overflow, @overflow_hosts) = (packed.legend, packed.cells, none, none)
+  prove every cell: Cell { packed.host(cell) == @host(cell) }
+  prove packed.only_watches_more_than(self) and packed.is_consistent(kinds)
+  self = take packed.value
 }
 
 pub fn Chunk.true_blocks(self) -> [Block; chunk_cells] {
@@ -613,6 +672,7 @@ pub simd fn Chunk.shown_blocks(self) -> [Block; chunk_cells] {
 // Returns the chunk's packet, with a palette of just the types that it shows now.
 pub simd fn Chunk.packet(self, at: ChunkPosition) -> List<u8> {
   proved require @is_sound()
+  claim never panics
   claim is_chunk_packet(result, at, @shown_blocks())
 
   @prefetch_start()
@@ -628,6 +688,7 @@ simd fn Chunk.packet_of(self, shown: Cells, at: ChunkPosition) -> List<u8> {
     @shown_block(cell) == @legend.types[shown_entry(shown[cell])]
   }
 
+  claim never panics
   claim is_chunk_packet(result, at, @shown_blocks())
 
   palette = @legend.palette(shown)
@@ -721,6 +782,14 @@ pub spec fn Chunk.is_same_apart_from(self, edited: Cell, before: Chunk) -> Bool 
           and @is_hidden(cell) == before.is_hidden(cell))
       and (@is_watched(cell) or not before.is_watched(cell))
   }
+}
+
+// Whether one cell has this host, and nothing else has changed but watches.
+pub spec fn Chunk.only_rehosts(self, edited: Cell, host: Block, before: Chunk) -> Bool {
+  @host(edited) == host
+    and @true_block(edited) == before.true_block(edited)
+    and @is_hidden(edited) == before.is_hidden(edited)
+    and @is_same_apart_from(edited, before)
 }
 
 // Whether these edits, to cells that have no flags, are all that has changed.

@@ -37,11 +37,25 @@ pub inline fn is_hidden(cell: u8) -> Bool { cell >= (hidden_flag | pair_hidden_f
 pub inline fn is_watched(cell: u8) -> Bool { cell >= watched_flag }
 
 pub inline fn with_hidden(cell: u8, is_now_hidden: Bool) -> u8 {
+  claim is_hidden(result) == is_now_hidden and is_watched(result)
+  claim is_paired(result) == is_paired(cell) and result & 31 == cell & 31
+  claim is_paired(cell) or cells.true_entry(result) == cells.true_entry(cell)
+
   if is_paired(cell) {
     (cell & ~pair_hidden_flag) | if is_now_hidden { pair_hidden_flag } else { 0 }
   } else {
     (cell & ~hidden_flag) | watched_flag | if is_now_hidden { hidden_flag } else { 0 }
   }
+}
+
+// Returns the byte of a cell that isn't paired.
+pub inline fn plain_cell(entry: Entry, is_now_hidden: Bool, is_now_watched: Bool) -> u8 {
+  claim not is_paired(result) and cells.true_entry(result) == entry
+  claim is_hidden(result) == is_now_hidden
+    and is_watched(result) == (is_now_hidden or is_now_watched)
+
+  watched = if is_now_watched { watched_flag } else { 0 }
+  u8(entry) | if is_now_hidden { hidden_flag | watched_flag } else { watched }
 }
 
 pub inline fn Pairs.prefetch(self) { @entries.prefetch(0) }
@@ -187,4 +201,11 @@ pub spec fn Pairs.reads_alike(self, all_cells: Cells, other: Pairs) -> Bool {
   every cell in all_cells {
     @true_entry(cell) == other.true_entry(cell) and @host_entry(cell) == other.host_entry(cell)
   }
+}
+
+pub proof fn hiding_keeps_entries(pairs: Pairs, cell: u8, is_now_hidden: Bool) {
+  spec after = with_hidden(cell, is_now_hidden)
+
+  claim pairs.true_entry(after) == pairs.true_entry(cell)
+  claim pairs.host_entry(after) == pairs.host_entry(cell) and pairs.has(after) == pairs.has(cell)
 }
