@@ -64,9 +64,7 @@ pub proof fn no_update_tells_them_apart(
   prove every at: Position { a.should_show(at) == b.should_show(at) } by { shown_alike(a, b, at) }
 
   // The worlds look alike afterward too, so the two updates have the same changes.
-  prove every at: Position { a_after.should_show(at) == b_after.should_show(at) } by {
-    shown_alike(a_after, b_after, at)
-  }
+  prove every at: Position { a_after.should_show(at) == b_after.should_show(at) }
 
   prove every change in a_update { b_update.has(change) }
   prove every change in b_update { a_update.has(change) }

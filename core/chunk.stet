@@ -448,15 +448,8 @@ inline fn Chunk.pair_up(edit self, cell: Cell, host: Block) -> Bool {
   claim @is_sound() and @overflow is none and @legend.rock() == old @legend.rock()
   claim if result { @only_rehosts(cell, host, old self) } else { @only_watches_more_than(old self) }
 
-  found = @legend.pair_for(@legend.pairs.true_entry(@cells[cell]), host, @cells)
-  prove @is_sound() and @only_watches_more_than(old self)
-  pair = found else return false
-  proof pairs.hiding_keeps_entries(@legend.pairs, pairs.hidden_cell(pair), @is_hidden(cell))
-  byte = pairs.with_hidden(pairs.hidden_cell(pair), @is_hidden(cell))
-  prove @legend.knows(byte)
-    and @legend.true_type(byte) == @true_block(cell)
-    and @legend.host_type(byte) == host
-  @replace(cell, byte)
+  pair = @legend.pair_for(@legend.pairs.true_entry(@cells[cell]), host, @cells) else return false
+  @replace(cell, pairs.with_hidden(pairs.hidden_cell(pair), @is_hidden(cell)))
   true
 }
 
@@ -491,7 +484,6 @@ pub simd fn Chunk.give_hosts(edit self, secrets: Mask, ground: [Block], kinds: C
   claim @is_consistent(kinds) and @has_hosts(secrets, ground, kinds, old self)
 
   for cell in secrets.cells() {
-    invariant @is_consistent(kinds)
     invariant every other: Cell {
       @true_block(other) == (old self).true_block(other)
         and @is_hidden(other) == (old self).is_hidden(other)
@@ -537,7 +529,6 @@ pub inline fn Chunk.set_hidden(edit self, cell: Cell, is_hidden: Bool) {
   }
 
   byte = pairs.with_hidden(@cells[cell], is_hidden)
-  proof pairs.hiding_keeps_entries(@legend.pairs, @cells[cell], is_hidden)
   prove @legend.knows(byte) == @legend.knows(@cells[cell])
   @replace(cell, byte)
 }

@@ -12,9 +12,7 @@ pub fn Mine.hosts_in(self, edits: [Edit]) -> Hosts {
   claim @lists_hosts(result, edits)
 
   var hosts = Hosts()
-  for done, change in edits {
-    invariant @lists_hosts(hosts, edits[..done])
-
+  for change in edits {
     if @catalog.kind(change.block) == :secret { hosts[change.at] = change.host else @catalog.rock }
   }
 

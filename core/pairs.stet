@@ -202,10 +202,3 @@ pub spec fn Pairs.reads_alike(self, all_cells: Cells, other: Pairs) -> Bool {
     @true_entry(cell) == other.true_entry(cell) and @host_entry(cell) == other.host_entry(cell)
   }
 }
-
-pub proof fn hiding_keeps_entries(pairs: Pairs, cell: u8, is_now_hidden: Bool) {
-  spec after = with_hidden(cell, is_now_hidden)
-
-  claim pairs.true_entry(after) == pairs.true_entry(cell)
-  claim pairs.host_entry(after) == pairs.host_entry(cell) and pairs.has(after) == pairs.has(cell)
-}

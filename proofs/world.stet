@@ -15,7 +15,6 @@ proof fn follows_the_rule_at(world: World, at: Position) {
   prove every next: Position { world.is_transparent(next) == world.mine.is_open(next) }
 
   prove world.mine.is_exposed(at) == any side: Side { world.is_open_on(at, side) }
-  prove world.is_exposed(at) == world.mine.is_exposed(at)
 }
 
 proof fn follows_the_rule(world: World) {
