@@ -282,12 +282,12 @@ pub inline fn Chunk.prefetch_face(self, side: Side) {
 // Starts a pass over the cells. More prefetches than this would be dropped.
 inline fn Chunk.prefetch_start(self) {
   @legend.prefetch()
-  @legend.pairs.prefetch()
   for line in 0..24 { @cells.prefetch(64 * line) }
 }
 
-// Starts to fetch the lines beside a cell's.
+// Starts to fetch the lines beside a cell's, and the pairs, which are read along with any block.
 pub inline fn Chunk.prefetch_around(self, cell: Cell) {
+  @legend.pairs.prefetch()
   for step in [-256, -64, 64, 256] { @cells.prefetch(cell + step) }
 }
 

@@ -34,10 +34,9 @@ pub inline fn Legend.true_type(self, cell: u8) -> Block { @types[@pairs.true_ent
 
 pub inline fn Legend.host_type(self, cell: u8) -> Block { @types[@pairs.host_entry(cell)] }
 
-// Starts to fetch the legend. The types take two lines, and the pairs' entries, which few edits
-// read, the third. The rest is in the fourth, with the chunk's own last fields.
+// Starts to fetch the legend's four lines. The last has the chunk's own last fields too.
 pub inline fn Legend.prefetch(self) {
-  for entry in [0, 32, 96] { @types.prefetch(entry) }
+  for entry in [0, 32, 64, 96] { @types.prefetch(entry) }
 }
 
 // Returns the set of entries that have this type.

@@ -3,7 +3,6 @@
 // A secret is always watched, so the 64 bytes that have the hidden flag without the watched flag
 // are spare. A secret whose host isn't rock has one of those, and is "paired": five bits pick a
 // pair of entries, its own and its host's, and the sixth says that it's hidden.
-import hint
 import masks
 import ./cells { Cells, Entry, entry_count, hidden_flag, rock_entry, watched_flag }
 import ./grid { Cell, chunk_cells }
@@ -62,24 +61,18 @@ pub inline fn Pairs.prefetch(self) { @entries.prefetch(0) }
 
 pub inline fn Pairs.is_empty(self) -> Bool { @taken == 0 }
 
-fn Pairs.entry(self, index: Entry) -> Entry {
-  // If this were inlined, it would be read for every cell, from a line that's seldom in the cache.
-  hint.no_inline()
-  @entries[index]
-}
-
 pub inline fn Pairs.true_entry(self, cell: u8) -> Entry {
-  if is_paired(cell) { @entry(cell & 31) } else { cells.true_entry(cell) }
+  if is_paired(cell) { @entries[cell & 31] } else { cells.true_entry(cell) }
 }
 
 pub inline fn Pairs.host_entry(self, cell: u8) -> Entry {
-  if is_paired(cell) { @entry(pair_count + (cell & 31)) } else { rock_entry }
+  if is_paired(cell) { @entries[pair_count + (cell & 31)] } else { rock_entry }
 }
 
 pub inline fn Pairs.shown_entry(self, cell: u8) -> Entry {
   claim result == if is_hidden(cell) { @host_entry(cell) } else { @true_entry(cell) }
 
-  if is_paired(cell) { @entry(cell & 63) } else { cells.shown_entry(cell) }
+  if is_paired(cell) { @entries[cell & 63] } else { cells.shown_entry(cell) }
 }
 
 // Finds or makes the pair of two entries. Returns none if all of them are in use.
