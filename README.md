@@ -1,8 +1,9 @@
 # veil
 
 Keeps a mining game's buried treasure secret from modified clients. The server gives veil its real
-chunks, and sends players only what veil returns. A secret block is sent as plain rock until one of
-its six faces touches something transparent, and is revealed in the very update that exposes it.
+chunks, and sends players only what veil returns. A secret block is sent as its host, the block type
+that it's buried in, until one of its six faces touches something transparent. It's revealed in the
+very update that exposes it.
 
 Add it to a program with `stet add PATH/TO/THIS/FOLDER games/veil`.
 
@@ -12,19 +13,23 @@ import games/veil { ChunkPosition, Client, Position, World, cell_at, chunk_cells
 const air: u16 = 0
 const rock: u16 = 1
 const gem: u16 = 2
+const slate: u16 = 7
 
 fn main() {
   var world = World.new(rock, transparent: [air], secret: [gem]), client = Client.new()
-  var blocks = List.filled(chunk_cells, rock)
+
+  // The ground is the terrain from before the treasure goes in.
+  ground = List.filled(chunk_cells, slate)
+  var blocks = copy ground
   blocks[cell_at(6, 5, 5)] = gem
 
   // A new chunk may expose secrets in its neighbors, so loading one returns an update too.
   home = ChunkPosition { x: 0, y: 0, z: 0 }
-  client.receive(update_packet(world.load(home, blocks)))
+  client.receive(update_packet(world.load(home, blocks, ground)))
   client.receive(world.chunk_packet(home))
 
   treasure = Position { x: 6, y: 5, z: 5 }
-  Console.print("{client.block(treasure) == gem}")  // false
+  Console.print("{client.block(treasure) == slate}")  // true
 
   // Send the update that comes back, and never the edit itself.
   update = world.set_block(Position { x: 5, y: 5, z: 5 }, air)
@@ -43,23 +48,50 @@ A block type is any u16, a chunk is 16 by 16 by 16 blocks, and a block's coordin
 | Call | What it does |
 |-|-|
 | `World.new(rock, transparent, secret)` | Makes an empty world. It refuses rock or a secret that's transparent. |
-| `world.load(chunk, blocks)` | Adds a chunk, and returns an update. It refuses one that's already loaded. |
+| `world.load(chunk, blocks, ground)` | Adds a chunk, and returns an update. The ground may be left out. It refuses one that's already loaded. |
 | `world.unload(chunk)` | Removes a chunk, which then counts as solid, and returns an update. |
-| `world.set_block(at, block)` | Edits a block, and returns an update of at most seven. |
+| `world.set_block(at, block, host)` | Edits a block, and returns an update of at most seven. The host may be left out. |
 | `world.set_blocks(edits)` | Makes all of some edits or none, as for an explosion, and returns one update. |
+| `world.set_blocks_with_hosts(edits)` | Does the same for a list of `Edit { at, block, host }`, in which any host may be left out. |
 | `world.chunk_packet(chunk)`, `update_packet(update)` | Return the bytes to send. |
 | `world.shown_blocks(chunk)`, `world.shown_block(at)` | Return disguised blocks, for a game with its own protocol. Build its palette from these alone. |
-| `world.true_block(at)`, `world.is_loaded(chunk)` | Tell the server what's really there. |
+| `world.is_loaded(chunk)` | Says whether a chunk is loaded. |
+| `world.true_block(at)`, `world.ground_block(at)` | Tell the server what's really there, and what it's buried in. **Never send these to a client.** |
+| `world.true_blocks(chunk)`, `world.ground_blocks(chunk)` | Return the same for a whole chunk, to save it. **Never send these to a client.** |
 | `decode(packet)` | Reads a packet. |
 | `Client.new()`, `receive(packet)`, `block(at)`, `forget(chunk)` | Keep a player's copy of the world. |
 
 An update is a list of `Change { at, block }`. Send each change, in order, to every player who has
 the chunk `change.at.chunk()`. When you unload a chunk, have its players forget it.
 
+## Hosts
+A gem that's sent as plain rock stands out in a layer of slate, so tell veil what each secret is in.
+- **When you load a chunk,** give its ground: a second list of 4,096 block types, in the same order.
+  Each secret's host is the ground's entry for its cell.
+- **When you place a secret,** give its host, as in `world.set_block(at, gem, host: slate)`. An edit
+  replaces both block and host, so one that gives no host means plain rock, whatever was there. To
+  keep what was there, pass `host: world.ground_block(at)`.
+- **When you save a chunk,** keep both lists, and load it with both. The ground has each secret's
+  host, and any other block itself. The two lists give away every secret, so they must never go to a
+  client, and nor must the answers for a single position.
+
+```stet
+(blocks, ground) = (world.true_blocks(home), world.ground_blocks(home))
+client.receive(update_packet(world.unload(home)))
+client.forget(home)
+
+client.receive(update_packet(world.load(home, blocks, ground)))
+client.receive(world.chunk_packet(home))
+```
+
+A secret keeps its host while it's exposed, and shows it again when it's covered. A host that's
+transparent or secret means plain rock, and one that's given for any other block is ignored. A game
+that gives no hosts has every secret in plain rock.
+
 ## What it doesn't hide
 - **Secrets on the walls of a sealed cave.** They touch air, so they're sent.
-- **A secret among other blocks.** A gem in a bed of dirt shows as a speck of rock. List dirt as a
-  secret too, and the whole bed shows as rock.
+- **A secret whose host doesn't match what's around it.** A gem in a bed of dirt shows as a speck of
+  rock, unless you give it dirt as its host.
 - **What a player digs for.** Check that they can reach a block before you edit it for them.
 - **Anything else that the server gives away,** such as its world's seed, or how long a call takes.
   Buried secrets do change that, so send packets on the game's tick, and not as each call returns.
@@ -83,27 +115,44 @@ Fixed-size numbers are little-endian. The transport has to say where each packet
 
 ## Speed
 bench/main.stet, which is built like the demo, plays a busy server. It loads 1,024 by 256 by 1,024
-blocks, and has 500 players make 10 million edits while chunks are sent, blasted and reloaded. A
-round takes 1.6 s and 231 MB on one core of an EPYC server with AVX-512, and 2.0 s with only AVX2.
-The times include encoding, and much of each is spent waiting for memory.
+blocks, and has 500 players make 10 million edits while chunks are sent, blasted and reloaded.
+`tmp/main 3` plays three rounds in a world of one rock. With `hosts` after that, the world's
+chunks have eight ores in each of four layers, none of them plain rock, and are loaded with their
+ground. With `layers`, it's that world with no hosts given.
 
-| Job | Times a round | Each |
-|-|-|-|
-| Load a chunk, and find its reveals | 65,536 | 2.2 µs |
-| Dig or place a block | 10 million | 65 ns |
-| Blast 100 to 500 blocks | 20,000 | 7.5 µs |
-| Send a chunk | 500,000 | 0.75 µs |
-| Unload a chunk and load it again | 50,000 | 4.9 µs |
+These are medians on one core of a shared EPYC server with AVX-512, and vary by about a tenth. They
+include encoding, and much of each is spent waiting for memory. The package took the first column's
+times before it had hosts too, and 231 MB.
 
-A loaded chunk takes 4.6 KB. One that's all of one type, and not a secret, takes nothing until it's
-edited. Each region of 8 by 8 by 8 chunks that has any of them takes 6 KB. A chunk that comes to
-have more than 63 types besides rock takes 12.6 KB until it's unloaded, and up to 30 µs to send.
-bench/odd.stet times that, and other unusual work. A `Client` keeps 8 KB for each chunk that it's
-sent, however short the packet, until it forgets it.
+| Job | Times a round | One rock | Layers, no hosts | Layers, with hosts |
+|-|-|-|-|-|
+| Load a chunk, and find its reveals | 65,536 | 2.4 µs | 2.7 µs | 4.3 µs |
+| Dig or place a block | 10 million | 73 ns | 76 ns | 80 ns |
+| Blast 100 to 500 blocks | 20,000 | 8.1 µs | 8.7 µs | 9.0 µs |
+| Send a chunk | 500,000 | 0.92 µs | 0.94 µs | 1.2 µs |
+| Unload a chunk and load it again | 50,000 | 5.4 µs | 5.8 µs | 8.1 µs |
+| A whole round | | 1.8 s | 1.9 s | 2.2 s |
+| A whole round, with only AVX2 | | 2.4 s | 2.6 s | 2.9 s |
+| Memory | | 235 MB | 235 MB | 243 MB, of which 8 are the benchmark's grounds |
+
+A loaded chunk takes 4.6 KB, with hosts or without. One that's all of one type, and not a secret,
+takes nothing until it's edited. Each region of 8 by 8 by 8 chunks that has any of them takes 6 KB.
+Saving a chunk's two lists takes about 7 µs. A `Client` keeps 8 KB for each chunk that it's sent,
+however short the packet, until it forgets it.
+
+**When a chunk costs more.** Any mix of types and hosts works, and bench/odd.stet times these.
+- A load takes 10 to 15 ns more for each secret that has a host. The chunks above have about 110. One
+  with 3,000 takes 32 µs to load, against 6 with no ground.
+- A chunk has room for 63 types besides rock, counting its hosts, and for 32 different pairs of a
+  secret type and a host other than rock. That's eight secret types in each of four hosts, as well as
+  in plain rock. One that goes past either limit takes 21 KB until it's unloaded, or 12.6 KB if it
+  has had no hosts, and up to about 30 µs to send.
 
 ## How it works
 A chunk keeps a byte for each cell (core/cells.stet). Six bits pick one of the chunk's block types,
-one says that the cell is a hidden secret, and one that it may be a secret or touch one.
+one says that the cell is a hidden secret, and one that it may be a secret or touch one. A secret
+always has that second flag, which leaves 64 bytes spare. They stand for 32 pairs of a secret and a
+host other than rock, each hidden or not (core/pairs.stet).
 - **A load** shifts opacity masks, within the chunk and across its borders, to set those flags.
 - **An edit** to a cell with neither flag changes that one byte. Any other looks at its neighbors.
 - **A packet** gets a palette of the types that the cells show now, and vector shuffles turn the
@@ -117,27 +166,34 @@ rule a block at a time, core/format.stet states the packets, and the claims are 
 core/client.stet and proved.stet.
 
 **Buried secrets stay secret.**
-- Two worlds that differ only in which unexposed blocks are rock or secrets give identical bytes for
-  each chunk, however they came to be as they are.
-- Give two such worlds the same load, unload or edit, or ones that differ only in rock and secrets.
-  Unless that exposes a block where they differ, both refuse it or both give identical bytes for the
-  update, and they're still two such worlds. So it holds for a session of any length.
+- Take two worlds that differ only in unexposed blocks, where one has a secret and the other has its
+  host, or another secret in that host. They give identical bytes for each chunk, however they came
+  to be as they are.
+- Give two such worlds the same load, unload or edit, or ones that differ only in secrets and their
+  hosts in that way. Unless that exposes a block where they differ, both refuse it or both give
+  identical bytes for the update, and they're still two such worlds. So it holds for a session of any
+  length.
 - A chunk's palette has each type that the chunk shows, in ascending order, and no other.
 
 **What players can see is real.**
-- `shown_block` and `shown_blocks` give rock for a secret that shares no face with a transparent
-  block in a loaded chunk, and the truth for every other block.
-- A load, an unload or an edit changes just the blocks that it was asked to. Among the chunks that
-  stay loaded, its update has every block whose look changed, with its new look, in order, and
-  nothing else. That's at most seven blocks for each edit.
+- `shown_block` and `shown_blocks` give the host of a secret that shares no face with a transparent
+  block in a loaded chunk, and the truth for every other block. A host is never transparent or secret.
+- A load, an unload or an edit changes just the blocks and hosts that it was asked to. A secret gets
+  the host that was given, or plain rock if that's missing, transparent or secret.
+- Among the chunks that stay loaded, such a call's update has every block whose look changed, with
+  its new look, in order, and nothing else. That's at most seven blocks for each edit.
 - A chunk's packet and an update's have the format above, and `decode` gives back what they were
   made from.
 - A `Client` that gets a chunk, and then each update or just the part for its chunks, has what a
   newcomer would be sent after every one. It has to forget a chunk when that's unloaded.
 
+**Saving loses nothing.**
+- Unloading a chunk, and loading what `true_blocks` and `ground_blocks` gave for it, leaves every block,
+  host and look in the world as it was, and the chunk's packet too.
+
 **Calls are safe to make.**
 - No call can panic, whatever packet it's given, short of running out of memory. Loading, unloading,
-  editing, and writing or reading a packet always come to an end.
+  editing, saving, and writing or reading a packet always come to an end.
 - A call on a world is refused only for the reasons above, for a chunk that `is_loaded` says isn't,
   or for a list that isn't 4,096 blocks long, and then it changes nothing. A packet that `decode`
   refuses changes nothing in a `Client`.
@@ -152,12 +208,13 @@ claims of its libraries.
 ## What's only tested
 - Which packets `decode` refuses, and the reason that it gives.
 - That core/format.stet is the format in the tables above. The tests have packets worked by hand.
-- That a chunk keeps to a byte a cell for as long as it has at most 63 types besides rock, and that
-  an empty region is freed.
+- That a chunk keeps to a byte a cell for as long as it has at most 63 types besides rock and 32
+  pairs, and that an empty region is freed.
 - That the optimized builds, with and without AVX-512, do what the source says. test/busy-server.sh
   checks that a round of the benchmark sends the bytes that it did before the package was tuned.
-  slow/optimized.sh does that for both optimized builds, and runs the tests optimized. It takes
-  minutes, so the gate leaves it out: run it after you change core/ or the toolchain.
+  slow/optimized.sh does that for both optimized builds, plays a round with hosts on each
+  (slow/busy-hosts.sh), and runs the tests optimized. It takes minutes, so the gate leaves it out: run
+  it after you change core/ or the toolchain.
 
 The tests also compare whole sessions, down to the bytes, with a plain version that has no masks.
 No rule is left to a check at run time.
