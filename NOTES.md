@@ -1,12 +1,18 @@
 # Notes
 
 ## Open questions about the spec
-None. SPEC.md is the owner's first brief, from before hosts: where it has plain rock standing in for
-a secret, read the secret's host.
+- **Is it all right that a fingerprint is of the blocks as they're sent?** Its ticket says "the
+  chunk's 4,096 blocks", and none of its cases has a hidden secret. Players get the number, so one
+  made from the real blocks would break rule 1: they could try guesses at where the gems are against
+  it. So a hidden secret counts as its host. A tool that hashes a save's real blocks gets another
+  number for such a chunk, and a secret on a border makes the number depend on the chunk beside it.
+
+SPEC.md is the owner's first brief, from before hosts: where it has plain rock standing in for a
+secret, read the secret's host.
 
 ## Rules that must always hold
 1. A modified client can't tell a secret that was never exposed from its host. Two worlds that differ
-   only in that way send identical bytes, for chunks and for updates, over a whole session.
+   only in that way send identical bytes, for chunks, updates and fingerprints, over a whole session.
 2. What I can see is real. Every block that touches transparent space is sent truthfully, whatever
    its host, in the same update that exposes it, even across a chunk's border.
 3. A chunk that isn't loaded counts as solid, and its arrival reveals whatever it exposes.
@@ -14,6 +20,9 @@ a secret, read the secret's host.
 5. An edit's update is small: at most the edited block and its six neighbors.
 6. A call that's refused changes nothing, and no packet can crash a client that reads it.
 7. A chunk that's saved and loaded again has every block and host that it had, and looks as it did.
+8. A fingerprint is the number that the formula gives for the blocks in the chunk's packet, however
+   the chunk came to be as it is: loaded, edited, or restored from a save after a restart.
+9. Asking for a fingerprint changes nothing.
 
 ## Other rules
 - Touching means sharing one of the six faces. An edge or a corner exposes nothing.
