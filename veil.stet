@@ -17,6 +17,7 @@ part rule, proofs/world
 must not panic
 
 import ./core/catalog { Catalog }
+import ./core/fingerprint
 import ./core/format { is_chunk_packet, update_bytes }
 import ./core/grid { sort_key }
 import ./core/client
@@ -146,6 +147,13 @@ pub fn World.chunk_packet(self, at: ChunkPosition) -> List<u8> fails Refused {
 
   if @mine.chunks.mixed(at) is some(chunk) { return chunk.packet(at) }
   wire.encode_uniform(at, @mine.chunks.uniform(at) else fail :not_loaded(at))
+}
+
+// Returns a number that tells a player whether a packet that they kept for this chunk is still
+// good. It's made from the blocks as clients may see them, since the real ones would give secrets
+// away.
+pub fn World.fingerprint(self, at: ChunkPosition) -> u64 fails Refused {
+  fingerprint.of(@shown_blocks(at))
 }
 
 // Returns the bytes that give a client an update, or the part of one that concerns it.

@@ -1,0 +1,105 @@
+// Fingerprints, with numbers that were worked out by another program.
+import ../veil { Block, ChunkPosition, World }
+import ./helpers { changes, chunk_position, filled, origin, position, rock_with }
+
+const air: Block = 0
+const rock: Block = 1
+const gem: Block = 2
+const dirt: Block = 4
+const slate: Block = 7
+
+const all_rock: u64 = 1387419958238343973
+const all_slate: u64 = 10859607046566834981
+
+fn new_world() -> World { World.new(rock, [air], [gem]) }
+
+fn world_of(blocks: [Block], ground: [Block]? = none) -> World {
+  var world = new_world()
+  _ = world.load(origin, blocks, ground)
+  world
+}
+
+fn fingerprint_of(blocks: [Block]) -> u64 { world_of(blocks).fingerprint(origin) }
+
+test "plain rock has the same fingerprint wherever it is" {
+  var world = world_of(filled(rock))
+  away = chunk_position((-3, 2, 7))
+  _ = world.load(away, filled(rock))
+  expect world.fingerprint(origin) == all_rock and world.fingerprint(away) == all_rock
+}
+
+test "the lowest and the highest block types have their own fingerprints" {
+  expect fingerprint_of(filled(air)) == 13346994205906133797
+  expect fingerprint_of(filled(65_535)) == 4779502476919264037
+}
+
+test "a fingerprint changes with an edit, and comes back when that's undone" {
+  var world = world_of(filled(rock))
+  _ = world.set_block(position((5, 5, 5)), air)
+  expect world.fingerprint(origin) == 4902506842006746038
+  _ = world.set_block(position((5, 5, 5)), rock)
+  expect world.fingerprint(origin) == all_rock
+}
+
+test "a fingerprint takes the cells in their usual order" {
+  expect fingerprint_of(rock_with([((1, 0, 0), dirt)])) == 6028636396127834802
+  expect fingerprint_of(rock_with([((0, 0, 1), dirt)])) == 17955718061938338944
+  expect fingerprint_of(rock_with([((0, 1, 0), dirt)])) == 3498865945612675360
+}
+
+test "a chunk that's edited in a batch has the same fingerprint after a restart" {
+  var world = world_of(filled(rock))
+  _ = world.set_blocks(changes([((5, 5, 5), air), ((6, 5, 5), gem)]))
+  expect world.fingerprint(origin) == 17710203139833208821
+
+  restarted = world_of(world.true_blocks(origin), world.ground_blocks(origin))
+  expect restarted.fingerprint(origin) == 17710203139833208821
+}
+
+test "a chunk of 4,096 types has a fingerprint" {
+  expect fingerprint_of(List.filled_by(4096, cell => Block(1000 + cell))) == 630467734581670693
+}
+
+test "a chunk that isn't loaded has no fingerprint" {
+  var world = new_world()
+  expect world.fingerprint(origin) fails :not_loaded(ChunkPosition { x: 0, y: 0, z: 0 })
+  _ = world.load(origin, filled(rock))
+  expect world.fingerprint(chunk_position((-3, 2, 7))) fails :not_loaded(ChunkPosition {
+    x: -3,
+    y: 2,
+    z: 7,
+  })
+
+  _ = world.unload(origin)
+  expect world.fingerprint(origin) fails :not_loaded(ChunkPosition { x: 0, y: 0, z: 0 })
+}
+
+test "a hidden secret counts as its host, before and after a restart" {
+  expect fingerprint_of(rock_with([((6, 5, 5), gem)])) == all_rock
+
+  var world = world_of(filled(slate))
+  _ = world.set_block(position((6, 5, 5)), gem, host: slate)
+  restarted = world_of(world.true_blocks(origin), world.ground_blocks(origin))
+  expect world.fingerprint(origin) == all_slate and restarted.fingerprint(origin) == all_slate
+}
+
+// In these two, the chunk's real blocks stay the same while a stored packet goes out of date.
+test "a fingerprint changes when a hidden secret gets another host" {
+  var world = world_of(rock_with([((6, 5, 5), gem)]))
+  _ = world.set_block(position((6, 5, 5)), gem, host: slate)
+  expect world.fingerprint(origin) == 11437610456617022647
+}
+
+test "a fingerprint changes when the next chunk exposes a secret, or covers it" {
+  var world = world_of(rock_with([((15, 5, 5), gem)]))
+  (east, with_gem) = (chunk_position((1, 0, 0)), u64(8793036703949904460))
+  expect world.fingerprint(origin) == all_rock
+  _ = world.load(east, filled(air))
+  expect world.fingerprint(origin) == with_gem
+  _ = world.set_block(position((16, 5, 5)), dirt)
+  expect world.fingerprint(origin) == all_rock
+  _ = world.set_block(position((16, 5, 5)), air)
+  expect world.fingerprint(origin) == with_gem
+  _ = world.unload(east)
+  expect world.fingerprint(origin) == all_rock
+}
