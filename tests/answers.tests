@@ -7,8 +7,8 @@ import ./helpers {
   with_hosts,
 }
 import ./plain {
-  PlainEdit, PlainWorld, Point, air, chunk_bytes, chunk_of, differences, dirt, gem, glass, gold,
-  point_in, rock, update_bytes,
+  PlainEdit, PlainWorld, Point, air, chunk_bytes, chunk_of, differences, dirt, fingerprint_of, gem,
+  glass, gold, point_in, rock, update_bytes,
 }
 
 // A world and its plain version, which are given the same calls.
@@ -54,6 +54,7 @@ fn Pair.expect_same_chunks(self) {
   for at, shown in @model.picture() {
     expect @world.shown_blocks(chunk_position(at))[..] == shown
     expect @world.chunk_packet(chunk_position(at)) == chunk_bytes(at, shown)
+    expect @world.fingerprint(chunk_position(at)) == fingerprint_of(shown)
     expect @world.true_blocks(chunk_position(at))[..] == @model.chunks[at]
     ground = @world.ground_blocks(chunk_position(at))
     for index, block in @model.chunks[at] {

@@ -7,6 +7,11 @@ import ./plain { PlainWorld, air, dirt, gem, glass, gold, point_in, rock }
 // With 100 secret types, a chunk that has them can overflow its legend while its twin doesn't.
 const many_secrets = List.filled_by(100, n => Block(1000 + n))
 
+fn expect_sent_alike(world: World, twin: World) {
+  expect world.chunk_packet(origin) == twin.chunk_packet(origin)
+  expect world.fingerprint(origin) == twin.fingerprint(origin)
+}
+
 test "no packet tells two worlds apart that differ only in buried secrets" (seed: u64) {
   var rng = random.new(seed), blocks = filled(rock), twin_blocks = filled(rock)
   secrets = many_secrets[..[1, 5, 62, 63, 64, 100][rng.below(6)]]
@@ -26,7 +31,7 @@ test "no packet tells two worlds apart that differ only in buried secrets" (seed
   expect world.load(origin, blocks) == twin.load(origin, twin_blocks)
   for block in [rock, dirt, air, secrets[0], rock] {
     at = position((rng.below(16), 0, rng.below(16)))
-    expect world.chunk_packet(origin) == twin.chunk_packet(origin)
+    expect_sent_alike(world, twin)
     expect update_packet(world.set_block(at, block)) == update_packet(twin.set_block(at, block))
 
     // Only the twin has a secret buried here.
@@ -34,7 +39,7 @@ test "no packet tells two worlds apart that differ only in buried secrets" (seed
     expect twin.set_block(buried, many_secrets[rng.below(100)]) == []
   }
 
-  expect world.chunk_packet(origin) == twin.chunk_packet(origin)
+  expect_sent_alike(world, twin)
 }
 
 // One world has only ground. Its twin has secrets in that ground, which may overflow its chunk.
@@ -52,7 +57,7 @@ test "no packet of a session tells a buried secret from its host" (seed: u64) {
 
   expect world.load(origin, ground) == twin.load(origin, blocks, ground)
   for block in [air, secrets[0], dirt, air, secrets[0], air] {
-    expect world.chunk_packet(origin) == twin.chunk_packet(origin)
+    expect_sent_alike(world, twin)
     dig = Edit { at: position((rng.below(3), 0, 0)), block, host: hosts[rng.below(hosts.size)] }
     var edits: List<Edit> = [dig], twin_edits = copy edits
     for _ in 0..[0, 1, 40][rng.below(3)] {
@@ -68,7 +73,7 @@ test "no packet of a session tells a buried secret from its host" (seed: u64) {
     expect world.set_block(at, host) == twin.set_block(at, secrets[0], host)
   }
 
-  expect world.chunk_packet(origin) == twin.chunk_packet(origin)
+  expect_sent_alike(world, twin)
 }
 
 test "a block that's exposed, or isn't a secret, is shown as it really is" (seed: u64) {

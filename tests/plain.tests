@@ -167,6 +167,16 @@ pub fn chunk_bytes(at: Point, blocks: [u16]) -> List<u8> {
   packet
 }
 
+// Follows README's formula in numbers that are wide enough not to wrap.
+pub fn fingerprint_of(blocks: [u16]) -> u64 {
+  var number: u64 = 14695981039346656037
+  for block in blocks {
+    number = u64(i128(number ^ u64(block)) * 1099511628211 % (i128(1) << 64))
+  }
+
+  number
+}
+
 pub fn update_bytes(update: [(Point, u16)]) -> List<u8> {
   var packet = [2] + leb128_of(update.size), last = (0, 0, 0)
   for (at, block) in update {

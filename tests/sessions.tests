@@ -9,12 +9,14 @@ import ./plain { PlainWorld, Point, air, chunk_of, gem, gold, point_in, rock }
 
 type Step = load(Point, List<u16>) | unload(Point) | set(List<(Point, u16)>)
 
+const corner_chunks: [Point; 4] = [(0, 0, 0), (-1, 0, 0), (0, -1, 0), (0, 0, -1)]
+
 // A history around the corner where four chunks meet.
 fn random_history(edit rng: random.Rng) -> List<Step> {
   var steps = List<Step>(), loaded = Set<Point>()
   for number in 0..24 {
     if number < 3 or rng.chance(0.15) {
-      at = [(0, 0, 0), (-1, 0, 0), (0, -1, 0), (0, 0, -1)][rng.below(4)]
+      at = corner_chunks[rng.below(4)]
       if loaded.has(at) {
         loaded.swap_remove(at)
         steps.push(:unload(at))
@@ -128,6 +130,28 @@ test "after each update, a client sees the truth wherever it can look" (seed: u6
   for chunk, blocks in model.picture() {
     expect List.filled_by(4096, index => client.block(position(point_in(chunk, index))))
       == blocks.map(block => some(block))
+  }
+}
+
+test "a player who comes back after any step downloads just the chunks that changed" (seed: u64) {
+  var rng = random.new(seed), world = new_world(), kept = Map<Point, (u64, List<u8>)>()
+  for step in random_history(edit rng) {
+    _ = match step {
+      :load(at, blocks) => world.load(chunk_position(at), blocks)
+      :unload(at) => world.unload(chunk_position(at))
+      :set(edits) => world.set_blocks(changes(edits))
+    }
+
+    for at in corner_chunks {
+      if not world.is_loaded(chunk_position(at)) { continue }
+      (number, packet) =
+        (world.fingerprint(chunk_position(at)), world.chunk_packet(chunk_position(at)))
+      if kept.get(at) is some((kept_number, kept_packet)) {
+        expect (number == kept_number) == (packet == kept_packet)
+      }
+
+      kept[at] = (number, packet)
+    }
   }
 }
 
