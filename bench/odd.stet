@@ -52,6 +52,10 @@ fn time_calls(title: Str, samples: [List<Block>], placed: [Block], grounds: [Lis
     Int(world.true_blocks(chunk_number(n))[99]) + world.ground_blocks(chunk_number(n))[99]
   })
 
+  // This has its own random numbers, so that the other jobs' totals match an older build's.
+  var picker = random.new(2)
+  timed("  fingerprint", 5000, () => Int(world.fingerprint(chunk_number(picker.below(512))) % 256))
+
   packet = world.chunk_packet(origin)
   timed("  receive a chunk", 5000, () => {
     client.receive(packet)
