@@ -42,6 +42,28 @@ pub proof fn no_packet_tells_them_apart(a: World, b: World, chunk: ChunkPosition
   )
 }
 
+// This covers a restart too, since a world that's restored has the same blocks and ground.
+pub proof fn no_fingerprint_tells_them_apart(a: World, b: World, chunk: ChunkPosition) {
+  require differ_only_in_secrets(a, b), a.is_loaded(chunk)
+  claim b.is_loaded(chunk)
+  claim a.fingerprint(chunk) == b.fingerprint(chunk)
+
+  no_packet_tells_them_apart(a, b, chunk)
+  packet_decides_fingerprint(a, b, chunk)
+}
+
+// The harm itself: in any two worlds, a fingerprint tells a player nothing that the packet doesn't.
+// So it also never makes them download a packet that they have.
+pub proof fn packet_decides_fingerprint(a: World, b: World, chunk: ChunkPosition) {
+  require a.is_loaded(chunk), b.is_loaded(chunk)
+  claim if a.chunk_packet(chunk) == b.chunk_packet(chunk) {
+    a.fingerprint(chunk) == b.fingerprint(chunk)
+  }
+
+  chunk_reads_back(a, chunk)
+  chunk_reads_back(b, chunk)
+}
+
 pub proof fn exposed_blocks_are_true(world: World, at: Position) {
   require world.is_exposed(at) or not world.is_secret(at)
   claim world.shown_block(at) == world.true_block(at)
@@ -154,6 +176,7 @@ pub fn saving_loses_nothing(edit world: World, chunk: ChunkPosition) {
   }
 
   claim world.is_loaded(chunk) and world.chunk_packet(chunk) == (old world).chunk_packet(chunk)
+  claim world.fingerprint(chunk) == (old world).fingerprint(chunk)
 
   spec before = world
   (blocks, ground) = (world.true_blocks(chunk), world.ground_blocks(chunk))
@@ -165,6 +188,7 @@ pub fn saving_loses_nothing(edit world: World, chunk: ChunkPosition) {
   }
 
   proof no_packet_tells_them_apart(before, world, chunk)
+  proof no_fingerprint_tells_them_apart(before, world, chunk)
 }
 
 // ## A whole session

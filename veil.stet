@@ -18,7 +18,7 @@ must not panic
 
 import ./core/catalog { Catalog }
 import ./core/fingerprint
-import ./core/format { is_chunk_packet, update_bytes }
+import ./core/format { fingerprint_of, is_chunk_packet, update_bytes }
 import ./core/grid { sort_key }
 import ./core/client
 import ./core/mine { Mine, NotLoaded }
@@ -153,6 +153,11 @@ pub fn World.chunk_packet(self, at: ChunkPosition) -> List<u8> fails Refused {
 // good. It's made from the blocks as clients may see them, since the real ones would give secrets
 // away.
 pub fn World.fingerprint(self, at: ChunkPosition) -> u64 fails Refused {
+  claim terminates
+  claim succeeds == @is_loaded(at)
+  claim if fails refusal { refusal == :not_loaded(at) }
+  claim if succeeds { result == fingerprint_of(@shown_blocks(at)) }
+
   fingerprint.of(@shown_blocks(at))
 }
 

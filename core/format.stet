@@ -1,4 +1,5 @@
-// The packets that README.md describes, for the claims on the code that writes and reads them.
+// The packets and the fingerprint that README.md describes, for the claims on the code that writes
+// and reads them.
 import leb128
 import ./grid { Block, Cell, Change, ChunkPosition, Position, chunk_cells }
 
@@ -187,4 +188,11 @@ proof fn planes_are_unique(a: [u8], b: [u8], types: [Block], blocks: [Block]) {
 proof fn bits_decide(a: u16, b: u16) {
   require every k in 0..16 { has_bit(a, k) == has_bit(b, k) }
   claim a == b
+}
+
+// ## A fingerprint
+
+pub spec fn fingerprint_of(blocks: [Block]) -> u64 {
+  last = blocks.last() else return 14695981039346656037
+  u64((fingerprint_of(blocks[..blocks.size - 1]) ^ last) * 1099511628211 % (1 << 64))
 }
