@@ -60,8 +60,9 @@ pub proof fn packet_decides_fingerprint(a: World, b: World, chunk: ChunkPosition
     a.fingerprint(chunk) == b.fingerprint(chunk)
   }
 
+  // Equal packets decode to the same blocks.
   chunk_reads_back(a, chunk)
-  chunk_reads_back(b, chunk)
+  chunk_reads_back(b, chunk)  // Those are what the other world shows too.
 }
 
 pub proof fn exposed_blocks_are_true(world: World, at: Position) {
@@ -188,7 +189,6 @@ pub fn saving_loses_nothing(edit world: World, chunk: ChunkPosition) {
   }
 
   proof no_packet_tells_them_apart(before, world, chunk)
-  proof no_fingerprint_tells_them_apart(before, world, chunk)
 }
 
 // ## A whole session
