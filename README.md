@@ -55,6 +55,7 @@ A block type is any u16, a chunk is 16 by 16 by 16 blocks, and a block's coordin
 | `world.set_blocks_with_hosts(edits)` | Does the same for a list of `Edit { at, block, host }`, in which any host may be left out. |
 | `world.chunk_packet(chunk)`, `update_packet(update)` | Return the bytes to send. |
 | `world.shown_blocks(chunk)`, `world.shown_block(at)` | Return disguised blocks, for a game with its own protocol. Build its palette from these alone. |
+| `world.fingerprint(chunk)` | Returns a u64 that tells a player whether a packet that they kept is still good. It refuses a chunk that isn't loaded. |
 | `world.is_loaded(chunk)` | Says whether a chunk is loaded. |
 | `world.true_block(at)`, `world.ground_block(at)` | Tell the server what's really there, and what it's buried in. **Never send these to a client.** |
 | `world.true_blocks(chunk)`, `world.ground_blocks(chunk)` | Return the same for a whole chunk, to save it. **Never send these to a client.** |
@@ -87,6 +88,50 @@ client.receive(world.chunk_packet(home))
 A secret keeps its host while it's exposed, and shows it again when it's covered. A host that's
 transparent or secret means plain rock, and one that's given for any other block is ignored. A game
 that gives no hosts has every secret in plain rock.
+
+## Fingerprints
+A player can keep chunks' packets on disk, and skip the download when they come back. Send a chunk's
+fingerprint along with its packet, in a message of your own, and have the player keep the two
+together. When they return, send only the fingerprint at first.
+
+```stet
+// On a first visit, the server sends both, and the player keeps them.
+var kept = Map<ChunkPosition, (u64, List<u8>)>()
+kept[home] = (world.fingerprint(home), world.chunk_packet(home))
+
+// When the player comes back, the server sends only this.
+offered = world.fingerprint(home)
+if kept.get(home) is some((fingerprint, packet)) and fingerprint == offered {
+  client.receive(packet)
+} else {
+  // The player asks for the chunk, and the server sends both again, as they are by then.
+  kept[home] = (world.fingerprint(home), world.chunk_packet(home))
+  client.receive(kept[home].1)
+}
+```
+
+- **Take the fingerprint and the packet together,** with no load, unload or edit between them.
+- **Send a chunk's updates from the moment that you send its fingerprint.** The player has to give
+  their `Client` the stored packet before those, since it skips changes to a chunk that it lacks.
+- **Keep each packet under its chunk's position.** A packet has a position, and a fingerprint doesn't.
+
+**The formula** is fixed. Start with 14695981039346656037. For each of the chunk's 4,096 blocks, in
+the order of cells (c = 256y + 16z + x), XOR the number with the block's whole 16-bit type, and then
+multiply it by 1099511628211, keeping the low 64 bits. A chunk that's all type 1 has
+1387419958238343973.
+
+**The blocks are the ones in the packet,** which `shown_blocks` gives, so a hidden secret counts as its
+host. Never send a number that's made from `true_blocks`: a cheat could try guesses at where the gems
+are against it. Like the packet, a fingerprint changes when the next chunk exposes or covers a secret
+on the border. So after a restart, load a chunk's neighbors first, or a player may download it
+needlessly.
+
+**Different chunks can, rarely, share a fingerprint,** and a player would then use a packet that's out
+of date. It's no defense against someone who builds such a pair on purpose.
+
+**One takes about 5.5 µs,** for any chunk, on the machine under Speed. That's longer than making most
+packets, so it saves the download and not the server's time. It's worked out on each call, and nothing
+is kept, so a game that never asks pays nothing.
 
 ## What it doesn't hide
 - **Secrets on the walls of a sealed cave.** They touch air, so they're sent.
@@ -162,13 +207,13 @@ core/mine_terms.stet says what the flags have to mean between calls, which the p
 
 ## What's proved
 These are proved of the tuned code, for every world that its calls can build. rule.stet states the
-rule a block at a time, core/format.stet states the packets, and the claims are in veil.stet,
-core/client.stet and proved.stet.
+rule a block at a time, core/format.stet states the packets and the fingerprint, and the claims are in
+veil.stet, core/client.stet and proved.stet.
 
 **Buried secrets stay secret.**
 - Take two worlds that differ only in unexposed blocks, where one has a secret and the other has its
-  host, or another secret in that host. They give identical bytes for each chunk, however they came
-  to be as they are.
+  host, or another secret in that host. They give identical bytes and the same fingerprint for each
+  chunk, however they came to be as they are.
 - Give two such worlds the same load, unload or edit, or ones that differ only in secrets and their
   hosts in that way. Unless that exposes a block where they differ, both refuse it or both give
   identical bytes for the update, and they're still two such worlds. So it holds for a session of any
@@ -189,11 +234,16 @@ core/client.stet and proved.stet.
 
 **Saving loses nothing.**
 - Unloading a chunk, and loading what `true_blocks` and `ground_blocks` gave for it, leaves every block,
-  host and look in the world as it was, and the chunk's packet too.
+  host and look in the world as it was, and the chunk's packet and fingerprint too.
+
+**A fingerprint tells no more than the packet.**
+- It's the number that the formula gives for `shown_blocks`, however the chunk came to be as it is.
+- If a chunk has the same packet in any two worlds, it has the same fingerprint.
+- Asking for one can't change the world. The compiler sees to that, since the call only reads it.
 
 **Calls are safe to make.**
 - No call can panic, whatever packet it's given, short of running out of memory. Loading, unloading,
-  editing, saving, and writing or reading a packet always come to an end.
+  editing, saving, taking a fingerprint, and writing or reading a packet always come to an end.
 - A call on a world is refused only for the reasons above, for a chunk that `is_loaded` says isn't,
   or for a list that isn't 4,096 blocks long, and then it changes nothing. A packet that `decode`
   refuses changes nothing in a `Client`.
@@ -207,7 +257,9 @@ claims of its libraries.
 
 ## What's only tested
 - Which packets `decode` refuses, and the reason that it gives.
-- That core/format.stet is the format in the tables above. The tests have packets worked by hand.
+- That core/format.stet has the format and the formula above. The tests have packets worked by hand,
+  and fingerprints from another program.
+- That a fingerprint changes when the packet does, which can't hold for every pair of chunks.
 - That a chunk keeps to a byte a cell for as long as it has at most 63 types besides rock and 32
   pairs, and that an empty region is freed.
 - That the optimized builds, with and without AVX-512, do what the source says. test/busy-server.sh
