@@ -44,6 +44,8 @@ The demo draws a mine beside what a client is told of it:
 
 ## Calls
 A block type is any u16, a chunk is 16 by 16 by 16 blocks, and a block's coordinates are any i32s.
+So a chunk's are from -2²⁷ to 2²⁷ - 1, and making a `ChunkPosition` with any other panics. Check a
+coordinate that a player sent with `ChunkCoordinate.of(x)`, which returns none if it's out of range.
 
 | Call | What it does |
 |-|-|
@@ -129,9 +131,10 @@ needlessly.
 **Different chunks can, rarely, share a fingerprint,** and a player would then use a packet that's out
 of date. It's no defense against someone who builds such a pair on purpose.
 
-**One takes about 5.5 µs,** for any chunk, on the machine under Speed. That's longer than making most
-packets, so it saves the download and not the server's time. It's worked out on each call, and nothing
-is kept, so a game that never asks pays nothing.
+**One takes about 5.5 µs** on the machine under Speed, though in some programs a chunk that's all of
+one type takes 20 µs. That's longer than making most packets, so it saves the download and not the
+server's time. It's worked out on each call, and nothing is kept, so a game that never asks pays
+nothing.
 
 ## What it doesn't hide
 - **Secrets on the walls of a sealed cave.** They touch air, so they're sent.
@@ -211,12 +214,12 @@ rule a block at a time, core/format.stet states the packets and the fingerprint,
 veil.stet, core/client.stet and proved.stet.
 
 **Buried secrets stay secret.**
-- Take two worlds that differ only in unexposed blocks, where one has a secret and the other has its
-  host, or another secret in that host. They give identical bytes and the same fingerprint for each
-  chunk, however they came to be as they are.
-- Give two such worlds the same load, unload or edit, or ones that differ only in secrets and their
-  hosts in that way. Unless that exposes a block where they differ, both refuse it or both give
-  identical bytes for the update, and they're still two such worlds. So it holds for a session of any
+- Call two worlds twins if they're the same but for unexposed blocks, where one has a secret and the
+  other has its host, or another secret in that host. Twins give identical bytes and the same
+  fingerprint for each chunk, however they came to be as they are.
+- Give twins the same load, unload or edit, or let one place a secret where the other places its host
+  or another secret in that host. Unless that exposes a block where they differ, both refuse it or
+  both give identical bytes for the update, and they're still twins. So it holds for a session of any
   length.
 - A chunk's palette has each type that the chunk shows, in ascending order, and no other.
 
@@ -229,12 +232,14 @@ veil.stet, core/client.stet and proved.stet.
   its new look, in order, and nothing else. That's at most seven blocks for each edit.
 - A chunk's packet and an update's have the format above, and `decode` gives back what they were
   made from.
-- A `Client` that gets a chunk, and then each update or just the part for its chunks, has what a
-  newcomer would be sent after every one. It has to forget a chunk when that's unloaded.
+- Send a `Client` a chunk's current packet and then every update, whole or cut down to its chunks.
+  After each, it has just what a newcomer would be sent. It has to forget a chunk that's unloaded.
 
 **Saving loses nothing.**
 - Unloading a chunk, and loading what `true_blocks` and `ground_blocks` gave for it, leaves every block,
   host and look in the world as it was, and the chunk's packet and fingerprint too.
+  That's within one world. After a restart, you also have to give `World.new` the same rock and lists,
+  which aren't in a save, and restore the chunk's neighbors.
 
 **A fingerprint tells no more than the packet.**
 - It's the number that the formula gives for `shown_blocks`, however the chunk came to be as it is.
@@ -242,11 +247,13 @@ veil.stet, core/client.stet and proved.stet.
 - Asking for one can't change the world. The compiler sees to that, since the call only reads it.
 
 **Calls are safe to make.**
-- No call can panic, whatever packet it's given, short of running out of memory. Loading, unloading,
-  editing, saving, taking a fingerprint, and writing or reading a packet always come to an end.
-- A call on a world is refused only for the reasons above, for a chunk that `is_loaded` says isn't,
-  or for a list that isn't 4,096 blocks long, and then it changes nothing. A packet that `decode`
-  refuses changes nothing in a `Client`.
+- No call can panic, whatever packet it's given, short of running out of memory. Your own code can,
+  if it makes a `ChunkPosition` that's out of range, or gives `cell_at` a number outside 0 to 15.
+- Loading, unloading, editing, saving, taking a fingerprint, and writing or reading a packet always
+  come to an end.
+- A call on a world is refused only if it needs a chunk that isn't loaded, loads one that already is,
+  or is given blocks or a ground that aren't 4,096 long. Then it changes nothing. A packet that
+  `decode` refuses changes nothing in a `Client`.
 - When `World.new` or a call on a world is refused, it names a block type, a chunk or a size that it
   was given, and that's really at fault.
 - A new world has no chunks, and treats each block type as its lists say.
@@ -259,7 +266,8 @@ claims of its libraries.
 - Which packets `decode` refuses, and the reason that it gives.
 - That core/format.stet has the format and the formula above. The tests have packets worked by hand,
   and fingerprints from another program.
-- That a fingerprint changes when the packet does, which can't hold for every pair of chunks.
+- That a stored packet is still good when its fingerprint matches. That can't always hold, since two
+  chunks can share a fingerprint, and nothing notices a stored packet that's damaged but readable.
 - That a chunk keeps to a byte a cell for as long as it has at most 63 types besides rock and 32
   pairs, and that an empty region is freed.
 - That the optimized builds, with and without AVX-512, do what the source says. test/busy-server.sh
