@@ -46,3 +46,43 @@ These are gaps that README.md or NOTES.md names. I tried each, and each could hu
    cave is sent as a gem. One that's placed in slate with no host is sent as a speck of rock, which
    marks the spot. And the same packet took 0.05 µs to make with no buried secrets, and 0.54 µs with
    33 types of them.
+
+## 2027-01-09, of aae9fe8
+**No bug found.** This review looked where the one above didn't, and its four questions are still open.
+
+### What I tried
+- **Players whose messages arrive late.** Four of them came and went, and kept packets as README.md
+  says, over 560 sessions of 5,000 steps. Every 250 steps, the world and each caught-up client matched
+  a new model. They reused about 36,000 stored packets. The sessions had random types for rock and air,
+  rock that's listed as a secret, and restarts that restore the chunks in any order.
+- **Copies and threads.** Editing a copy of a world left the original alone, and several threads that
+  read one world got the same packets and fingerprints as one thread.
+- **Other builds.** 28 shorter sessions gave the same bytes in development, optimized, `--no-avx512`,
+  `--min` and release builds. The tests pass as Wasm and as JavaScript, and `stet release` passes. I
+  couldn't run an ARM build.
+- **Memory.** README's sizes for each kind of chunk, a region and a client's chunk are right. Keeping
+  2,000 chunks loaded while two million came and went took 53 MB, against 51 MB for 20,000.
+- **Times.** The benchmark matches README's columns for one rock and for hosts. Shuffled batches of
+  eight million edits, even with a random host for each, took at most 4.3 s. Loading 300,000 chunks
+  that are each in a region of their own took 1.5 s.
+
+### For the owner to decide
+README.md names each of these gaps. I tried each, and each could hurt a user.
+1. **Should a save survive a change to the list of secrets?** Load slate (7) with gold (3) at
+   (6, 5, 5), on a ground of slate. Save it, restore it in a world that doesn't list gold as secret,
+   save it again, and restore it with the first list. The gold now shows as a speck of plain rock,
+   where it showed slate. So one run with a wrong list loses the hosts of every chunk that it saves,
+   with no warning, and the specks mark the treasure. Making an existing ore secret gives the same
+   specks. It follows from the rule that only a secret's host is kept. README says to restore with the
+   same lists, but not what's lost otherwise.
+2. **Is it all right that chunks of flat layers can share a fingerprint?** This adds to question 2
+   above. From y = 0 up, fill whole layers with the types 6006666600000660, one digit to a layer. That
+   chunk and 0666600066600006 both have 3580685615122146085. Of the 1,128 pairs of types below 48, 408
+   have such a collision. Each that I found differs in at least eight whole layers, so it's unlikely
+   by accident. No two chunks of one type collide, nor any two of two strata with types below 256.
+3. **Should a `Client` say when it skips a change?** Load slate with a gem at (6, 5, 5), keep its
+   packet, and dig (5, 5, 5). Give a new client that update and then the kept packet, as a game that
+   reads its disk in the background might. Both are accepted, and the client goes on showing slate for
+   the exposed gem. README gives the right order, but nothing notices the wrong one.
+4. **Should a `Client` have a limit?** It keeps 8 KB for a 17-byte packet, so 100,000 of those, which
+   are 1.7 MB, took 800 MB. That matters if players join servers that they don't trust.
