@@ -221,6 +221,27 @@ pub fn World.load(
   update
 }
 
+// Loads a chunk from the two lists that were saved for it.
+pub fn World.restore(edit self, at: ChunkPosition, blocks: [Block], ground: [Block]) -> List<Change>
+    fails Refused {
+  claim terminates
+
+  // Saving straight afterwards gives the same lists.
+  claim if succeeds {
+    are_right_size(blocks, ground) and every cell: Cell {
+      @true_block(at.position_of(cell)) == blocks[cell]
+        and @ground_block(at.position_of(cell)) == ground[cell]
+    }
+  }
+
+  claim if fails { identical(self, old self) }
+  claim if succeeds {
+    @is_one_chunk_more(at, old self) and is_difference(result, old self, self)
+  }
+
+  @load(at, blocks, ground)
+}
+
 // Removes a chunk, which then counts as solid again. Returns the hosts that now stand in for the
 // secrets that only it exposed.
 pub fn World.unload(edit self, at: ChunkPosition) -> List<Change> fails Refused {

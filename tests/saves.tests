@@ -23,7 +23,7 @@ fn gold_in_slate() -> List<Block> {
 // Starts a server as README.md says, and returns what it has on disk when it stops.
 fn after_run(save: Save, secret: [Block]) -> Save {
   var world = World.new(rock, [air], secret)
-  _ = world.load(origin, save.blocks, save.ground) catch _ { return save }
+  _ = world.restore(origin, save.blocks, save.ground) catch _ { return save }
   save_of(world)
 }
 
@@ -31,6 +31,6 @@ test "one run with a wrong list of secrets loses no host" {
   var first = World.new(rock, [air], [gem, gold]), last = World.new(rock, [air], [gem, gold])
   _ = first.load(origin, gold_in_slate(), filled(slate))
   save = after_run(save_of(first), [gem])
-  _ = last.load(origin, save.blocks, save.ground)
+  _ = last.restore(origin, save.blocks, save.ground)
   expect last.shown_block(position((6, 5, 5))) == slate
 }
