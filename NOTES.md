@@ -23,6 +23,8 @@ secret, read the secret's host.
 8. A fingerprint is the number that the formula gives for the blocks in the chunk's packet, however
    the chunk came to be as it is: loaded, edited, or restored from a save after a restart.
 9. Asking for a fingerprint changes nothing.
+10. A restore never loses a block or a host, and a chunk that was saved with the same rock and lists is
+    never refused for its contents.
 
 ## Other rules
 - Touching means sharing one of the six faces. An edge or a corner exposes nothing.
@@ -32,7 +34,8 @@ secret, read the secret's host.
 - A host that's given for a block that isn't secret is ignored, and isn't remembered.
 - An edit replaces both block and host, so one that gives no host means plain rock.
 - A load checks the blocks' length, then the ground's, then whether the chunk is already loaded. An
-  empty ground is the wrong size, and not the same as no ground.
+  empty ground is the wrong size, and not the same as no ground. A restore makes those checks before
+  it looks at the contents.
 - Lists that make a secret or the plain rock transparent are refused.
 - A sealed cave exposes its walls.
 - Only the bytes have to be secret, and not the time that a call takes.

@@ -51,6 +51,7 @@ coordinate that a player sent with `ChunkCoordinate.of(x)`, which returns none i
 |-|-|
 | `World.new(rock, transparent, secret)` | Makes an empty world. It refuses rock or a secret that's transparent. |
 | `world.load(chunk, blocks, ground)` | Adds a chunk, and returns an update. The ground may be left out. It refuses one that's already loaded. |
+| `world.restore(chunk, blocks, ground)` | Loads a chunk that was saved. It also refuses one that wouldn't be saved as the same two lists again. |
 | `world.unload(chunk)` | Removes a chunk, which then counts as solid, and returns an update. |
 | `world.set_block(at, block, host)` | Edits a block, and returns an update of at most seven. The host may be left out. |
 | `world.set_blocks(edits)` | Makes all of some edits or none, as for an explosion, and returns one update. |
@@ -74,22 +75,41 @@ A gem that's sent as plain rock stands out in a layer of slate, so tell veil wha
 - **When you place a secret,** give its host, as in `world.set_block(at, gem, host: slate)`. An edit
   replaces both block and host, so one that gives no host means plain rock, whatever was there. To
   keep what was there, pass `host: world.ground_block(at)`.
-- **When you save a chunk,** keep both lists, and load it with both. The ground has each secret's
-  host, and any other block itself. The two lists give away every secret, so they must never go to a
-  client, and nor must the answers for a single position.
+
+A secret keeps its host while it's exposed, and shows it again when it's covered. A host that's
+transparent or secret means plain rock, and one that's given for any other block is ignored. A game
+that gives no hosts has every secret in plain rock.
+
+## Saves
+To save a chunk, keep both of its lists, and bring it back with `restore`. The ground has each
+secret's host, and any other block itself. The two lists give away every secret, so they must never
+go to a client, and nor must the answers for a single position.
 
 ```stet
 (blocks, ground) = (world.true_blocks(home), world.ground_blocks(home))
 client.receive(update_packet(world.unload(home)))
 client.forget(home)
 
-client.receive(update_packet(world.load(home, blocks, ground)))
+client.receive(update_packet(world.restore(home, blocks, ground)))
 client.receive(world.chunk_packet(home))
 ```
 
-A secret keeps its host while it's exposed, and shows it again when it's covered. A host that's
-transparent or secret means plain rock, and one that's given for any other block is ignored. A game
-that gives no hosts has every secret in plain rock.
+A save doesn't have the rock or the lists that `World.new` was given, so give it the same ones on each
+run. If other lists would lose any of a chunk's ground, `restore` refuses with `would_differ`, and
+names the saved block type in the first such cell. Keep the save, and put the lists right. Don't fall
+back on `load`, which would lose it. Wrong lists that lose nothing from a chunk aren't noticed.
+
+**To change the lists on purpose,** back up your saves. Then, in a world with the new lists, give each
+save to `load` once, and save the chunk again. From then on it can be restored. This is what's lost,
+and going back to the old lists doesn't bring it back:
+
+| If a type | Then |
+|-|-|
+| Stops being secret | Its blocks are sent as they are, and lose their hosts. |
+| Becomes secret | Its blocks have no hosts in the save, so they show as plain rock, which marks them in any other ground. |
+| Becomes transparent or secret, and was a host | The secrets that were in it are now in plain rock. |
+
+To avoid specks of plain rock, put the hosts that you want in the saved ground before you load it.
 
 ## Fingerprints
 A player can keep chunks' packets on disk, and skip the download when they come back. Send a chunk's
@@ -238,8 +258,12 @@ veil.stet, core/client.stet and proved.stet.
 **Saving loses nothing.**
 - Unloading a chunk, and loading what `true_blocks` and `ground_blocks` gave for it, leaves every block,
   host and look in the world as it was, and the chunk's packet and fingerprint too.
-  That's within one world. After a restart, you also have to give `World.new` the same rock and lists,
-  which aren't in a save, and restore the chunk's neighbors.
+  That's within one world. After a restart, its look also depends on the lists and on its neighbors.
+- After a restore that isn't refused, saving gives the same two lists, whatever lists the world has.
+  It changes no other chunk, and its update is the one that a load would return.
+- A restore is refused only if a load would be, and then for the same reason, or if a load wouldn't keep
+  some cell's ground. Then it names the block in the first such cell, and changes nothing.
+- A chunk that's saved is never refused for its contents by a world with the same lists.
 
 **A fingerprint tells no more than the packet.**
 - It's the number that the formula gives for `shown_blocks`, however the chunk came to be as it is.
@@ -249,11 +273,11 @@ veil.stet, core/client.stet and proved.stet.
 **Calls are safe to make.**
 - No call can panic, whatever packet it's given, short of running out of memory. Your own code can,
   if it makes a `ChunkPosition` that's out of range, or gives `cell_at` a number outside 0 to 15.
-- Loading, unloading, editing, saving, taking a fingerprint, and writing or reading a packet always
-  come to an end.
-- A call on a world is refused only if it needs a chunk that isn't loaded, loads one that already is,
-  or is given blocks or a ground that aren't 4,096 long. Then it changes nothing. A packet that
-  `decode` refuses changes nothing in a `Client`.
+- Loading, restoring, unloading, editing, saving, taking a fingerprint, and writing or reading a packet
+  always come to an end.
+- Apart from a restore, a call on a world is refused only if it needs a chunk that isn't loaded, loads
+  one that already is, or is given blocks or a ground that aren't 4,096 long. Then it changes nothing.
+- A packet that `decode` refuses changes nothing in a `Client`.
 - When `World.new` or a call on a world is refused, it names a block type, a chunk or a size that it
   was given, and that's really at fault.
 - A new world has no chunks, and treats each block type as its lists say.

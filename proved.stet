@@ -191,6 +191,21 @@ pub fn saving_loses_nothing(edit world: World, chunk: ChunkPosition) {
   proof no_packet_tells_them_apart(before, world, chunk)
 }
 
+// Restores a chunk that was saved in any world whose lists say the same, as after a restart.
+pub fn a_save_is_restored(saved: World, edit world: World, chunk: ChunkPosition) {
+  proved require saved.is_loaded(chunk), not world.is_loaded(chunk)
+  proved require every block: Block {
+    world.is_secret_type(block) == saved.is_secret_type(block)
+      and world.is_transparent_type(block) == saved.is_transparent_type(block)
+  }
+
+  claim succeeds and world.is_loaded(chunk)
+  claim world.true_blocks(chunk) == saved.true_blocks(chunk)
+  claim world.ground_blocks(chunk) == saved.ground_blocks(chunk)
+
+  _ = world.restore(chunk, saved.true_blocks(chunk), saved.ground_blocks(chunk))
+}
+
 // ## A whole session
 
 // Each call that changes a world.

@@ -35,12 +35,27 @@ pub spec fn World.ground_under(self, block: Block, given: Block?) -> Block {
   if given is some(host) and @can_be_host(host) { host } else { @mine.catalog.rock }
 }
 
+pub spec fn World.keeps_ground(self, block: Block, given: Block) -> Bool {
+  @ground_under(block, given) == given
+}
+
 pub spec fn World.can_be_host(self, block: Block) -> Bool {
   not @is_transparent_type(block) and not @is_secret_type(block)
 }
 
 pub spec fn are_right_size(blocks: [Block], ground: [Block]?) -> Bool {
   blocks.size == chunk_cells and (ground is not some(hosts) or hosts.size == chunk_cells)
+}
+
+// The reason that a load gives, if it's refused.
+pub spec fn load_refusal(at: ChunkPosition, blocks: [Block], ground: [Block]?) -> Refused {
+  if blocks.size != chunk_cells {
+    :wrong_size(blocks.size)
+  } else if ground is some(hosts) and hosts.size != chunk_cells {
+    :wrong_size(hosts.size)
+  } else {
+    :already_loaded(at)
+  }
 }
 
 pub spec fn World.is_transparent_type(self, block: Block) -> Bool {

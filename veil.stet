@@ -44,7 +44,11 @@ pub const chunk_cells = grid.chunk_cells
 // Returns where a block is in its chunk's list of blocks.
 pub fn cell_at(x: Offset, y: Offset, z: Offset) -> Cell { grid.cell_at(x, y, z) }
 
-pub type Refused = not_loaded(ChunkPosition) | already_loaded(ChunkPosition) | wrong_size(Size)
+pub type Refused =
+  | not_loaded(ChunkPosition)
+  | already_loaded(ChunkPosition)
+  | wrong_size(Size)
+  | would_differ(Block)
 
 Refused is Shown {
   fn text(self) -> Text {
@@ -52,6 +56,7 @@ Refused is Shown {
       :not_loaded(at) => "the chunk at {at.x}, {at.y}, {at.z} isn't loaded"
       :already_loaded(at) => "the chunk at {at.x}, {at.y}, {at.z} is already loaded"
       :wrong_size(size) => "a chunk has {chunk_cells} blocks, and not {size}"
+      :would_differ(block) => "with these lists, block type {block} wouldn't keep its saved ground"
     }
   }
 }
@@ -187,17 +192,7 @@ pub fn World.load(
 ) -> List<Change> fails Refused {
   claim terminates
   claim succeeds == (are_right_size(blocks, ground) and not (old self).is_loaded(at))
-  claim if fails refusal {
-    refusal
-      == if blocks.size != chunk_cells {
-        :wrong_size(blocks.size)
-      } else if ground is some(hosts) and hosts.size != chunk_cells {
-        :wrong_size(hosts.size)
-      } else {
-        :already_loaded(at)
-      }
-  }
-
+  claim if fails refusal { refusal == load_refusal(at, blocks, ground) }
   claim if fails { identical(self, old self) }
   claim if succeeds {
     every cell: Cell {
@@ -210,21 +205,41 @@ pub fn World.load(
     @is_one_chunk_more(at, old self) and is_difference(result, old self, self)
   }
 
-  if blocks.size != chunk_cells { fail :wrong_size(blocks.size) }
-  if ground is some(hosts) and hosts.size != chunk_cells { fail :wrong_size(hosts.size) }
-
-  // Replacing a chunk would leave the clients that have it with its old blocks.
-  if @is_loaded(at) { fail :already_loaded(at) }
+  @check_load(at, blocks, ground)
   spec before = self
   update = @mine.load(at, blocks, ground)
   proof is_an_update(before, self, update)
   update
 }
 
-// Loads a chunk from the two lists that were saved for it.
+inline fn World.check_load(self, at: ChunkPosition, blocks: [Block], ground: [Block]?)
+    fails Refused {
+  if blocks.size != chunk_cells { fail :wrong_size(blocks.size) }
+  if ground is some(hosts) and hosts.size != chunk_cells { fail :wrong_size(hosts.size) }
+
+  // Replacing a chunk would leave the clients that have it with its old blocks.
+  if @is_loaded(at) { fail :already_loaded(at) }
+}
+
+// Loads a chunk from the two lists that were saved for it, unless saving it again would give other
+// ones. That means that this world's lists aren't those it was saved with, and hosts would be lost.
 pub fn World.restore(edit self, at: ChunkPosition, blocks: [Block], ground: [Block]) -> List<Change>
     fails Refused {
+  spec can_load = are_right_size(blocks, ground) and not (old self).is_loaded(at)
+
   claim terminates
+  claim succeeds == (can_load and every cell: Cell { @keeps_ground(blocks[cell], ground[cell]) })
+  claim if fails refusal {
+    if can_load {
+      any cell: Cell {
+        refusal == :would_differ(blocks[cell])
+          and not @keeps_ground(blocks[cell], ground[cell])
+          and every earlier in 0..cell { @keeps_ground(blocks[earlier], ground[earlier]) }
+      }
+    } else {
+      refusal == load_refusal(at, blocks, ground)
+    }
+  }
 
   // Saving straight afterwards gives the same lists.
   claim if succeeds {
@@ -237,6 +252,11 @@ pub fn World.restore(edit self, at: ChunkPosition, blocks: [Block], ground: [Blo
   claim if fails { identical(self, old self) }
   claim if succeeds {
     @is_one_chunk_more(at, old self) and is_difference(result, old self, self)
+  }
+
+  @check_load(at, blocks, ground)
+  for cell, block in blocks {
+    if @mine.catalog.ground_from(block, ground[cell]) != ground[cell] { fail :would_differ(block) }
   }
 
   @load(at, blocks, ground)

@@ -56,3 +56,8 @@ pub inline fn Catalog.host_from(self, given: Block) -> Block {
 
   if @kind(given) == :ordinary { given } else { @rock }
 }
+
+// Returns the ground that's kept for a block that the game says is in this type.
+pub inline fn Catalog.ground_from(self, block: Block, given: Block) -> Block {
+  if @kind(block) == :secret { @host_from(given) } else { block }
+}

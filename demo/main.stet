@@ -111,7 +111,7 @@ fn main() {
   (saved_blocks, saved_ground) = (world.true_blocks(east), world.ground_blocks(east))
   client.receive(update_packet(world.unload(east)))
   client.forget(east)
-  client.receive(update_packet(world.load(east, saved_blocks, saved_ground)))
+  client.receive(update_packet(world.restore(east, saved_blocks, saved_ground)))
   client.receive(world.chunk_packet(east))
-  draw("The east chunk is saved and loaded again, and looks as it did.", world, client)
+  draw("The east chunk is saved and restored, and looks as it did.", world, client)
 }

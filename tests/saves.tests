@@ -1,17 +1,27 @@
 // Saving a chunk, and restoring it in a world that may have other lists.
-import ../veil { Block, World, cell_at }
-import ./helpers { filled, origin, position }
+import random
+import ../veil { Block, Refused, World, cell_at }
+import ./helpers { change, chunk_position, filled, origin, position, rock_with }
 
 const air: Block = 0
 const rock: Block = 1
 const gem: Block = 2
 const gold: Block = 3
+const dirt: Block = 4
 const slate: Block = 7
 
 data Save { blocks: List<Block>, ground: List<Block> }
 
 fn save_of(world: World) -> Save {
   Save { blocks: world.true_blocks(origin).list(), ground: world.ground_blocks(origin).list() }
+}
+
+fn world_with(secret: [Block]) -> World { World.new(rock, [air], secret) }
+
+fn saved_with(secret: [Block], blocks: [Block], ground: [Block]) -> Save {
+  var world = world_with(secret)
+  _ = world.load(origin, blocks, ground)
+  save_of(world)
 }
 
 fn gold_in_slate() -> List<Block> {
@@ -22,15 +32,95 @@ fn gold_in_slate() -> List<Block> {
 
 // Starts a server as README.md says, and returns what it has on disk when it stops.
 fn after_run(save: Save, secret: [Block]) -> Save {
-  var world = World.new(rock, [air], secret)
+  var world = world_with(secret)
   _ = world.restore(origin, save.blocks, save.ground) catch _ { return save }
   save_of(world)
 }
 
 test "one run with a wrong list of secrets loses no host" {
-  var first = World.new(rock, [air], [gem, gold]), last = World.new(rock, [air], [gem, gold])
-  _ = first.load(origin, gold_in_slate(), filled(slate))
-  save = after_run(save_of(first), [gem])
-  _ = last.restore(origin, save.blocks, save.ground)
-  expect last.shown_block(position((6, 5, 5))) == slate
+  save = after_run(saved_with([gem, gold], gold_in_slate(), filled(slate)), [gem])
+  var world = world_with([gem, gold])
+  _ = world.restore(origin, save.blocks, save.ground)
+  expect world.shown_block(position((6, 5, 5))) == slate
+}
+
+test "a save is restored with its own lists, and only loaded with one that lacks its secret" {
+  save = saved_with([gem, gold], gold_in_slate(), filled(slate))
+  var wrong = world_with([gem]), right = world_with([gem, gold])
+  expect wrong.restore(origin, save.blocks, save.ground) fails :would_differ(3)
+  expect not wrong.is_loaded(origin)
+  expect wrong.load(origin, save.blocks, save.ground) == []
+
+  expect right.restore(origin, save.blocks, save.ground) == []
+  expect right.shown_block(position((6, 5, 5))) == slate and save_of(right) == save
+}
+
+test "a save is refused where one of its types has become a secret" {
+  save = saved_with([gem], gold_in_slate(), filled(slate))
+  var world = world_with([gem, gold])
+  expect world.restore(origin, save.blocks, save.ground) fails :would_differ(3)
+}
+
+test "a save is refused where a host has become transparent, naming the first secret in it" {
+  save = saved_with([gem, gold], rock_with([((6, 5, 5), gem), ((5, 6, 5), gold)]), filled(dirt))
+  var world = World.new(rock, [air, dirt], [gem, gold])
+  expect world.restore(origin, save.blocks, save.ground) fails :would_differ(2)
+}
+
+test "a load's refusals come first, and only a restore that succeeds reveals anything" {
+  var world = world_with([gem, gold])
+  _ = world.load(origin, rock_with([((15, 5, 5), gem)]))
+  east = chunk_position((1, 0, 0))
+  expect world.restore(east, filled(air), filled(slate)) fails :would_differ(0)
+  expect world.restore(east, filled(air), []) fails :wrong_size(0)
+  expect world.restore(east, [air], [slate, slate]) fails :wrong_size(1)
+  expect world.shown_block(position((15, 5, 5))) == rock
+
+  expect world.restore(east, filled(air), filled(air)) == [change((15, 5, 5), gem)]
+  expect world.restore(east, filled(air), filled(slate)) fails :already_loaded(_)
+}
+
+// There are only six types, and the lists and the rock are any that a world allows.
+fn random_world(edit rng: random.Rng) -> World {
+  var transparent = List<Block>(), secret = List<Block>()
+  plain_rock = Block(rng.below(6))
+  for block in 0..6 {
+    if rng.chance(0.4) {
+      secret.push(Block(block))
+    } else if block != plain_rock and rng.chance(0.3) {
+      transparent.push(Block(block))
+    }
+  }
+
+  World.new(plain_rock, transparent, secret)
+}
+
+fn refusal_of(edit world: World, save: Save) -> Refused? {
+  _ = world.restore(origin, save.blocks, save.ground) catch refusal { return refusal }
+  none
+}
+
+test "a restore is a load, unless saving after that load would give other lists" (seed: u64) {
+  var rng = random.new(seed), blocks = filled(Block(rng.below(6))), ground = copy blocks
+  for cell in [0, rng.below(4096), 4095] {
+    (blocks[cell], ground[cell]) = (Block(rng.below(6)), Block(rng.below(6)))
+  }
+
+  var first = random_world(edit rng), restarted = copy first
+  _ = first.load(origin, blocks, ground)
+  save = save_of(first)
+  expect restarted.restore(origin, save.blocks, save.ground) succeeds
+
+  var world = random_world(edit rng), loaded = copy world
+  _ = loaded.load(origin, save.blocks, save.ground)
+  again = save_of(loaded)
+  for cell, block in save.blocks {
+    if again.blocks[cell] != block or again.ground[cell] != save.ground[cell] {
+      expect refusal_of(edit world, save) == :would_differ(block) and not world.is_loaded(origin)
+      return
+    }
+  }
+
+  _ = world.restore(origin, save.blocks, save.ground)
+  expect save_of(world) == save and world.chunk_packet(origin) == loaded.chunk_packet(origin)
 }
