@@ -1,4 +1,5 @@
 // The other end of the wire: what one player has been told about the world.
+import ./format { fingerprint_of }
 import ./grid { Block, Change, ChunkPosition, Position, chunk_cells }
 import ./order { last_block }
 import ./wire { Damaged }
@@ -37,6 +38,25 @@ pub fn Client.receive(edit self, packet: [u8]) fails Damaged {
       }
     }
   }
+}
+
+// Applies a packet that the player kept for a chunk, whose fingerprint the server has offered.
+pub fn Client.receive_stored(edit self, packet: [u8], at: ChunkPosition, offered: u64)
+    fails Damaged {
+  claim terminates
+  claim if succeeds { @has_chunk_with(at, offered) }
+  claim every there: Position {
+    there.chunk() == at or @block(there) == (old self).block(there)
+  }
+
+  claim if fails { identical(self, old self) }
+
+  @receive(packet)
+}
+
+// Whether this client has a chunk, and its own blocks there give this fingerprint.
+pub spec fn Client.has_chunk_with(self, at: ChunkPosition, number: u64) -> Bool {
+  @chunks.get(at) is some(blocks) and fingerprint_of(blocks) == number
 }
 
 // What a client that had this block at a position has there after a packet.

@@ -19,10 +19,13 @@ fn flipped(packet: [u8], byte: Int, bit: Int = 0) -> List<u8> {
   damaged
 }
 
-// Does as README.md says, for a player whose kept fingerprint is the one that's offered.
+// Uses a stored packet, or downloads the chunk if that's refused.
 fn come_back(stored: [u8], world: World) -> Client {
   var client = Client.new()
-  client.receive(stored) catch _ { client.receive(world.chunk_packet(origin)) }
+  client.receive_stored(stored, origin, world.fingerprint(origin)) catch _ {
+    client.receive(world.chunk_packet(origin))
+  }
+
   client
 }
 
