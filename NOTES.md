@@ -25,6 +25,8 @@ secret, read the secret's host.
 9. Asking for a fingerprint changes nothing.
 10. A restore never loses a block or a host, and a chunk that was saved with the same rock and lists is
     never refused for its contents.
+11. A stored packet that passes the check gives the client that chunk, with the offered fingerprint,
+    and touches no other. An undamaged, current one always passes.
 
 ## Other rules
 - Touching means sharing one of the six faces. An edge or a corner exposes nothing.
@@ -49,4 +51,7 @@ secret, read the secret's host.
   refuses.
 - `decode` refuses a packet that's cut short, runs on, or has an unknown tag or a number out of
   range. It reads one whose palette is out of order or has spare entries, or whose LEB128 is padded.
-  There's no checksum, so damage that leaves a packet readable is for the transport to catch.
+  There's no checksum, so damage that leaves a packet readable is for the transport to catch,
+  unless the packet was stored.
+- A stored packet is checked for being readable, then a chunk's, then for its position and then its
+  fingerprint. One that passes replaces the chunk, if the client has it.

@@ -64,6 +64,7 @@ coordinate that a player sent with `ChunkCoordinate.of(x)`, which returns none i
 | `world.true_blocks(chunk)`, `world.ground_blocks(chunk)` | Return the same for a whole chunk, to save it. **Never send these to a client.** |
 | `decode(packet)` | Reads a packet. |
 | `Client.new()`, `receive(packet)`, `block(at)`, `forget(chunk)` | Keep a player's copy of the world. |
+| `client.receive_stored(packet, chunk, fingerprint)` | Takes a packet that the player kept, if it's a readable packet for that chunk whose blocks have that fingerprint. |
 
 An update is a list of `Change { at, block }`. Send each change, in order, to every player who has
 the chunk `change.at.chunk()`. When you unload a chunk, have its players forget it.
@@ -112,30 +113,27 @@ and going back to the old lists doesn't bring it back:
 To avoid specks of plain rock, put the hosts that you want in the saved ground before you load it.
 
 ## Fingerprints
-A player can keep chunks' packets on disk, and skip the download when they come back. Send a chunk's
-fingerprint along with its packet, in a message of your own, and have the player keep the two
-together. When they return, send only the fingerprint at first.
+A player can keep chunks' packets on disk, and skip the download when they come back. When they
+return, send only the chunk's fingerprint at first, in a message of your own. `receive_stored` checks
+the kept packet against it, and refuses one that's out of date or damaged.
 
 ```stet
-// On a first visit, the server sends both, and the player keeps them.
-var kept = Map<ChunkPosition, (u64, List<u8>)>()
-kept[home] = (world.fingerprint(home), world.chunk_packet(home))
+// On a first visit, the server sends the packet, and the player keeps it.
+var kept = Map<ChunkPosition, List<u8>>()
+kept[home] = world.chunk_packet(home)
 
 // When the player comes back, the server sends only this.
 offered = world.fingerprint(home)
-if kept.get(home) is some((fingerprint, packet)) and fingerprint == offered {
-  client.receive(packet)
-} else {
-  // The player asks for the chunk, and the server sends both again, as they are by then.
-  kept[home] = (world.fingerprint(home), world.chunk_packet(home))
-  client.receive(kept[home].1)
+client.receive_stored(kept[home], home, offered) catch _ {
+  // The player asks for the chunk, and the server sends it as it is by then.
+  kept[home] = world.chunk_packet(home)
+  client.receive(kept[home])
 }
 ```
 
-- **Take the fingerprint and the packet together,** with no load, unload or edit between them.
 - **Send a chunk's updates from the moment that you send its fingerprint.** The player has to give
   their `Client` the stored packet before those, since it skips changes to a chunk that it lacks.
-- **Keep each packet under its chunk's position.** A packet has a position, and a fingerprint doesn't.
+- **Never give a stored packet to `receive`,** which can't tell that it's damaged or out of date.
 
 **The formula** is fixed. Start with 14695981039346656037. For each of the chunk's 4,096 blocks, in
 the order of cells (c = 256y + 16z + x), XOR the number with the block's whole 16-bit type, and then
@@ -149,7 +147,7 @@ on the border. So after a restart, load a chunk's neighbors first, or a player m
 needlessly.
 
 **Different chunks can, rarely, share a fingerprint,** and a player would then use a packet that's out
-of date. It's no defense against someone who builds such a pair on purpose.
+of date or damaged. It's no defense against someone who builds such a pair on purpose.
 
 **One takes about 5.5 µs** on the machine under Speed, though in some programs a chunk that's all of
 one type takes 20 µs. That's longer than making most packets, so it saves the download and not the
@@ -270,6 +268,11 @@ veil.stet, core/client.stet and proved.stet.
 - If a chunk has the same packet in any two worlds, it has the same fingerprint.
 - Asking for one can't change the world. The compiler sees to that, since the call only reads it.
 
+**A stored packet is checked.**
+- `receive_stored` takes a packet only if `decode` reads it as the chunk at that position, with blocks
+  that have the offered fingerprint. The client then has those blocks there, and nothing else changes.
+- It always takes the packet that the server would send now, with the fingerprint that it would offer.
+
 **Calls are safe to make.**
 - No call can panic, whatever packet it's given, short of running out of memory. Your own code can,
   if it makes a `ChunkPosition` that's out of range, or gives `cell_at` a number outside 0 to 15.
@@ -277,7 +280,7 @@ veil.stet, core/client.stet and proved.stet.
   always come to an end.
 - Apart from a restore, a call on a world is refused only if it needs a chunk that isn't loaded, loads
   one that already is, or is given blocks or a ground that aren't 4,096 long. Then it changes nothing.
-- A packet that `decode` refuses changes nothing in a `Client`.
+- A packet that a `Client` refuses changes nothing in it.
 - When `World.new` or a call on a world is refused, it names a block type, a chunk or a size that it
   was given, and that's really at fault.
 - A new world has no chunks, and treats each block type as its lists say.
@@ -287,11 +290,11 @@ is up to the game. They say nothing about time or memory, and they trust Stet's 
 claims of its libraries.
 
 ## What's only tested
-- Which packets `decode` refuses, and the reason that it gives.
+- Which packets `decode` refuses, and the reason that it or `receive_stored` gives.
 - That core/format.stet has the format and the formula above. The tests have packets worked by hand,
   and fingerprints from another program.
-- That a stored packet is still good when its fingerprint matches. That can't always hold, since two
-  chunks can share a fingerprint, and nothing notices a stored packet that's damaged but readable.
+- That a stored packet which passes the check has the server's blocks. That can't always hold, since
+  two chunks can share a fingerprint.
 - That a chunk keeps to a byte a cell for as long as it has at most 63 types besides rock and 32
   pairs, and that an empty region is freed.
 - That the optimized builds, with and without AVX-512, do what the source says. test/busy-server.sh

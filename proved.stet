@@ -371,6 +371,18 @@ pub fn client_gets_chunk(edit client: Client, world: World, chunk: ChunkPosition
   client.receive(world.chunk_packet(chunk))
 }
 
+// A stored packet that's undamaged and current has the bytes that the server would send now.
+pub fn client_uses_stored_packet(edit client: Client, world: World, chunk: ChunkPosition) {
+  proved require world.is_loaded(chunk)
+  claim succeeds
+  claim every at: Position {
+    client.block(at)
+      == if at.chunk() == chunk { world.should_show(at) } else { (old client).block(at) }
+  }
+
+  client.receive_stored(world.chunk_packet(chunk), chunk, world.fingerprint(chunk))
+}
+
 // The client may be sent the whole update, or just the changes to the chunks that it has.
 pub fn client_keeps_up(edit client: Client, edit world: World, call: Call, is_trimmed: Bool) {
   proved require is_up_to_date(client, world)

@@ -1,4 +1,5 @@
 // The other end of the wire: what one player has been told about the world.
+import ./fingerprint
 import ./format { fingerprint_of }
 import ./grid { Block, Change, ChunkPosition, Position, chunk_cells }
 import ./order { last_block }
@@ -40,18 +41,35 @@ pub fn Client.receive(edit self, packet: [u8]) fails Damaged {
   }
 }
 
-// Applies a packet that the player kept for a chunk, whose fingerprint the server has offered.
+// Applies a packet that the player kept for a chunk, if its blocks have the fingerprint that the
+// server has offered. If it's refused, the player has to download the chunk.
 pub fn Client.receive_stored(edit self, packet: [u8], at: ChunkPosition, offered: u64)
     fails Damaged {
   claim terminates
+  claim succeeds == is_packet_for(packet, at, offered)
   claim if succeeds { @has_chunk_with(at, offered) }
+  claim if succeeds and wire.decode(packet) returns contents {
+    every there: Position {
+      @block(there) == after_packet((old self).block(there), there, contents)
+    }
+  }
+
   claim every there: Position {
     there.chunk() == at or @block(there) == (old self).block(there)
   }
 
   claim if fails { identical(self, old self) }
 
-  @receive(packet)
+  :chunk(found, blocks) = wire.decode(packet) else fail :not_a_chunk
+  if found != at { fail :wrong_position }
+  if fingerprint.of(blocks) != offered { fail :wrong_fingerprint }
+  @chunks[at] = blocks
+}
+
+pub spec fn is_packet_for(packet: [u8], at: ChunkPosition, number: u64) -> Bool {
+  wire.decode(packet) returns :chunk(found, blocks)
+    and found == at
+    and fingerprint_of(blocks) == number
 }
 
 // Whether this client has a chunk, and its own blocks there give this fingerprint.

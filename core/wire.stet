@@ -23,7 +23,15 @@ pub const plane_size = chunk_cells / 8
 
 pub type Packet = chunk(ChunkPosition, List<Block>) | update(List<Change>)
 
-pub type Damaged = truncated | unknown_tag | out_of_range | trailing_bytes
+// Why a packet was refused. `decode` gives the first four reasons, and a client may give any.
+pub type Damaged =
+  | truncated
+  | unknown_tag
+  | out_of_range
+  | trailing_bytes
+  | not_a_chunk
+  | wrong_position
+  | wrong_fingerprint
 
 Damaged is Shown {
   fn text(self) -> Text {
@@ -32,6 +40,9 @@ Damaged is Shown {
       :unknown_tag => "the packet isn't a chunk or an update"
       :out_of_range => "the packet has a number that's out of range"
       :trailing_bytes => "there's more data after the packet"
+      :not_a_chunk => "the stored packet is an update, and not a chunk"
+      :wrong_position => "the stored packet is for another chunk"
+      :wrong_fingerprint => "the stored packet's blocks don't have the offered fingerprint"
     }
   }
 }
