@@ -1,12 +1,13 @@
 // A player who comes back with a packet that they kept.
 import random
-import ../veil { Block, Client, World, update_packet }
+import ../veil { Block, Client, World, cell_at, update_packet }
 import ./helpers { change, chunk_position, filled, origin, position, random_chunk, rock_with }
 
 const air: Block = 0
 const rock: Block = 1
 const gem: Block = 2
 const gold: Block = 3
+const slate: Block = 7
 
 const all_rock: u64 = 1387419958238343973
 const with_hole: u64 = 4902506842006746038
@@ -87,4 +88,18 @@ test "whatever happened to a stored packet, the player ends up with the chunk" (
   for cell, block in world.shown_blocks(origin) {
     expect client.block(origin.position_of(cell)) == block
   }
+}
+
+fn gem_in_slate() -> World {
+  var blocks = filled(slate)
+  blocks[cell_at(6, 5, 5)] = gem
+  world_of(blocks, filled(slate))
+}
+
+test "a player who gets an update before their stored packet is read sees what it exposed" {
+  var world = gem_in_slate(), client = Client.new()
+  (stored, offered) = (world.chunk_packet(origin), world.fingerprint(origin))
+  client.receive(update_packet(world.set_block(position((5, 5, 5)), air)))
+  client.receive_stored(stored, origin, offered)
+  expect client.block(position((6, 5, 5))) == gem
 }
