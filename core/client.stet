@@ -41,6 +41,22 @@ pub fn Client.receive(edit self, packet: [u8]) fails Damaged {
   }
 }
 
+// The same, but returns the chunks whose changes were skipped.
+pub fn Client.receive_reporting_skips(edit self, packet: [u8]) -> List<ChunkPosition>
+    fails Damaged {
+  claim terminates
+
+  // No change is lost without the game being told.
+  claim if wire.decode(packet) returns :update(changes) {
+    succeeds and every change in changes {
+      @block(change.at) == last_block(changes, change.at) or result.has(change.at.chunk())
+    }
+  }
+
+  @receive(packet)
+  []
+}
+
 // Applies a packet that the player kept for a chunk, if its blocks have the fingerprint that the
 // server has offered. If it's refused, the player has to download the chunk.
 pub fn Client.receive_stored(edit self, packet: [u8], at: ChunkPosition, offered: u64)

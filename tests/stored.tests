@@ -99,7 +99,12 @@ fn gem_in_slate() -> World {
 test "a player who gets an update before their stored packet is read sees what it exposed" {
   var world = gem_in_slate(), client = Client.new()
   (stored, offered) = (world.chunk_packet(origin), world.fingerprint(origin))
-  client.receive(update_packet(world.set_block(position((5, 5, 5)), air)))
-  client.receive_stored(stored, origin, offered)
+  update = update_packet(world.set_block(position((5, 5, 5)), air))
+  if client.receive_reporting_skips(update).has(origin) {
+    client.receive(world.chunk_packet(origin))
+  } else {
+    client.receive_stored(stored, origin, offered)
+  }
+
   expect client.block(position((6, 5, 5))) == gem
 }
