@@ -48,7 +48,7 @@ secret, read the secret's host.
 - Listing the plain rock as a secret, or a block type twice, makes no difference.
 - The world doesn't wrap around. Past the last i32 coordinate, it counts as solid.
 - A client skips a change to a chunk that it doesn't have, and all of a packet that `decode`
-  refuses.
+  refuses. It reports skipped chunks only for the update in hand, and remembers none.
 - `decode` refuses a packet that's cut short, runs on, or has an unknown tag or a number out of
   range. It reads one whose palette is out of order or has spare entries, or whose LEB128 is padded.
   There's no checksum, so damage that leaves a packet readable is for the transport to catch,

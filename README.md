@@ -64,6 +64,7 @@ coordinate that a player sent with `ChunkCoordinate.of(x)`, which returns none i
 | `world.true_blocks(chunk)`, `world.ground_blocks(chunk)` | Return the same for a whole chunk, to save it. **Never send these to a client.** |
 | `decode(packet)` | Reads a packet. |
 | `Client.new()`, `receive(packet)`, `block(at)`, `forget(chunk)` | Keep a player's copy of the world. |
+| `client.receive_reporting_skips(packet)` | Does what `receive` does, and returns the chunks whose changes it skipped because it lacks them: each once, in the order of their first changes. |
 | `client.receive_stored(packet, chunk, fingerprint)` | Takes a packet that the player kept, if it's a readable packet for that chunk whose blocks have that fingerprint. |
 
 An update is a list of `Change { at, block }`. Send each change, in order, to every player who has
@@ -113,26 +114,41 @@ and going back to the old lists doesn't bring it back:
 To avoid specks of plain rock, put the hosts that you want in the saved ground before you load it.
 
 ## Fingerprints
-A player can keep chunks' packets on disk, and skip the download when they come back. When they
-return, send only the chunk's fingerprint at first, in a message of your own. `receive_stored` checks
-the kept packet against it, and refuses one that's out of date or damaged.
+A player can keep chunks' packets on disk, and skip the download when they come back. Have the
+server offer `world.fingerprint(chunk)` in place of the packet, in a message of your own.
+`receive_stored` checks the kept packet against it, and refuses one that's out of date or damaged.
+This is the player's side:
 
 ```stet
-// On a first visit, the server sends the packet, and the player keeps it.
-var kept = Map<ChunkPosition, List<u8>>()
-kept[home] = world.chunk_packet(home)
+// `offers` has a fingerprint for each chunk whose stored packet is still being read.
+type Player { client: Client, offers: Map<ChunkPosition, u64>, to_download: List<ChunkPosition> }
 
-// When the player comes back, the server sends only this.
-offered = world.fingerprint(home)
-client.receive_stored(kept[home], home, offered) catch _ {
-  // The player asks for the chunk, and the server sends it as it is by then.
-  kept[home] = world.chunk_packet(home)
-  client.receive(kept[home])
+// The server has offered a chunk, and the game starts to read its packet from the disk.
+fn Player.on_offer(edit self, chunk: ChunkPosition, fingerprint: u64) {
+  @client.forget(chunk)
+  @offers[chunk] = fingerprint
+}
+
+// The server has sent an update, or a chunk that the game should also keep on the disk.
+fn Player.on_packet(edit self, packet: [u8]) {
+  for chunk in @client.receive_reporting_skips(packet) {
+    // The stored packet doesn't have this change, even if it matches the offer.
+    if @offers.swap_remove(chunk) is not none { @to_download.push(chunk) }
+  }
+}
+
+// The read has finished. If there was nothing on the disk, the packet is empty.
+fn Player.on_read(edit self, chunk: ChunkPosition, stored: [u8]) {
+  offered = @offers.swap_remove(chunk) else return
+  if @client.block(chunk.position_of(0)) is not none { return }  // A download got here first.
+  @client.receive_stored(stored, chunk, offered) catch _ { @to_download.push(chunk) }
 }
 ```
 
-- **Send a chunk's updates from the moment that you send its fingerprint.** The player has to give
-  their `Client` the stored packet before those, since it skips changes to a chunk that it lacks.
+- **Send a chunk's updates from the moment that you send its fingerprint,** and answer a download with
+  the chunk's packet as it is by then.
+- **Download a chunk whose changes were skipped.** A client skips changes to a chunk that it lacks, so
+  one that arrives before the stored packet is read would otherwise be lost.
 - **Never give a stored packet to `receive`,** which can't tell that it's damaged or out of date.
 
 **The formula** is fixed. Start with 14695981039346656037. For each of the chunk's 4,096 blocks, in
@@ -252,6 +268,8 @@ veil.stet, core/client.stet and proved.stet.
   made from.
 - Send a `Client` a chunk's current packet and then every update, whole or cut down to its chunks.
   After each, it has just what a newcomer would be sent. It has to forget a chunk that's unloaded.
+- `receive_reporting_skips` changes a client just as `receive` does. It returns the chunks that the
+  update changes and the client lacks, each once, in the order of their first changes, and no others.
 
 **Saving loses nothing.**
 - Unloading a chunk, and loading what `true_blocks` and `ground_blocks` gave for it, leaves every block,
@@ -295,6 +313,7 @@ claims of its libraries.
   and fingerprints from another program.
 - That a stored packet which passes the check has the server's blocks. That can't always hold, since
   two chunks can share a fingerprint.
+- That the `Player` above ends up with the server's blocks, however late its disk and network are.
 - That a chunk keeps to a byte a cell for as long as it has at most 63 types besides rock and 32
   pairs, and that an empty region is freed.
 - That the optimized builds, with and without AVX-512, do what the source says. test/busy-server.sh

@@ -3,7 +3,7 @@ import ./fingerprint
 import ./format { fingerprint_of }
 import ./grid { Block, Change, ChunkPosition, Position, chunk_cells }
 import ./order { last_block }
-import ./wire { Damaged }
+import ./wire { Damaged, Packet }
 
 pub type Client { chunks: Map<ChunkPosition, List<Block>> }
   claim every _, blocks in @chunks { blocks.size == chunk_cells }
@@ -27,7 +27,76 @@ pub fn Client.receive(edit self, packet: [u8]) fails Damaged {
   claim succeeds == (wire.decode(packet) returns _)
   claim if fails { identical(self, old self) }
 
-  match take wire.decode(packet) {
+  @apply(wire.decode(packet))
+}
+
+// The same, but returns the chunks whose changes were skipped, each once, in the order of their
+// first changes. A packet that was stored for one of those is now out of date.
+pub fn Client.receive_reporting_skips(edit self, packet: [u8]) -> List<ChunkPosition>
+    fails Damaged {
+  claim terminates
+  claim succeeds == (wire.decode(packet) returns _)
+  claim if fails { identical(self, old self) }
+  claim if succeeds and wire.decode(packet) returns contents {
+    (every at: Position {
+      @block(at) == after_packet((old self).block(at), at, contents)
+    })
+      and if contents is :update(changes) {
+        (old self).skips(changes, result)
+      } else {
+        result.is_empty()
+      }
+  }
+
+  // No change is lost without the game being told.
+  claim if wire.decode(packet) returns :update(changes) {
+    succeeds and every change in changes {
+      @block(change.at) == last_block(changes, change.at) or result.has(change.at.chunk())
+    }
+  }
+
+  contents = wire.decode(packet)
+  skipped = if contents is :update(changes) { @lacked_chunks(changes) } else { [] }
+  @apply(contents)
+  skipped
+}
+
+fn Client.lacked_chunks(self, changes: [Change]) -> List<ChunkPosition> {
+  claim @skips(changes, result)
+
+  var lacked = Set<ChunkPosition>()
+  for done, change in changes {
+    invariant @skips(changes[..done], lacked.keys())
+
+    if not @chunks.has(change.at.chunk()) { lacked.add(change.at.chunk()) }
+  }
+
+  lacked.keys()
+}
+
+// Whether a list has just the chunks that have changes and that this client lacks, each once, in
+// the order of their first changes.
+pub spec fn Client.skips(self, changes: [Change], chunks: [ChunkPosition]) -> Bool {
+  (every change in changes { chunks.has(change.at.chunk()) == (@block(change.at) is none) })
+    and (every chunk in chunks { first_change(changes, chunk) < changes.size })
+    and every j in 0..chunks.size {
+      every i in 0..j {
+        first_change(changes, chunks[i]) < first_change(changes, chunks[j])
+      }
+    }
+}
+
+pub spec fn first_change(changes: [Change], chunk: ChunkPosition) -> Int {
+  changes.find_where(change => change.at.chunk() == chunk) else changes.size
+}
+
+inline fn Client.apply(edit self, take contents: Packet) {
+  proved require contents is not :chunk(_, blocks) or blocks.size == chunk_cells
+  claim every at: Position {
+    @block(at) == after_packet((old self).block(at), at, old contents)
+  }
+
+  match take contents {
     :chunk(at, blocks) => @chunks[at] = blocks
     :update(changes) => for done, change in changes {
       invariant every at: Position {
@@ -39,22 +108,6 @@ pub fn Client.receive(edit self, packet: [u8]) fails Damaged {
       }
     }
   }
-}
-
-// The same, but returns the chunks whose changes were skipped.
-pub fn Client.receive_reporting_skips(edit self, packet: [u8]) -> List<ChunkPosition>
-    fails Damaged {
-  claim terminates
-
-  // No change is lost without the game being told.
-  claim if wire.decode(packet) returns :update(changes) {
-    succeeds and every change in changes {
-      @block(change.at) == last_block(changes, change.at) or result.has(change.at.chunk())
-    }
-  }
-
-  @receive(packet)
-  []
 }
 
 // Applies a packet that the player kept for a chunk, if its blocks have the fingerprint that the
@@ -94,7 +147,7 @@ pub spec fn Client.has_chunk_with(self, at: ChunkPosition, number: u64) -> Bool 
 }
 
 // What a client that had this block at a position has there after a packet.
-pub spec fn after_packet(block: Block?, at: Position, packet: wire.Packet) -> Block? {
+pub spec fn after_packet(block: Block?, at: Position, packet: Packet) -> Block? {
   match packet {
     :chunk(chunk, blocks) => if at.chunk() == chunk { blocks.get(at.cell()) } else { block }
     :update(changes) => after_changes(block, at, changes)

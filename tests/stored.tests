@@ -1,6 +1,6 @@
 // A player who comes back with a packet that they kept.
 import random
-import ../veil { Block, Client, World, cell_at, update_packet }
+import ../veil { Block, ChunkPosition, Client, World, cell_at, update_packet }
 import ./helpers { change, chunk_position, filled, origin, position, random_chunk, rock_with }
 
 const air: Block = 0
@@ -90,6 +90,36 @@ test "whatever happened to a stored packet, the player ends up with the chunk" (
   }
 }
 
+// ## README.md's player
+
+// `offers` has a fingerprint for each chunk whose stored packet is still being read.
+type Player { client: Client, offers: Map<ChunkPosition, u64>, to_download: List<ChunkPosition> }
+
+// The server has offered a chunk, and the game starts to read its packet from the disk.
+fn Player.on_offer(edit self, chunk: ChunkPosition, fingerprint: u64) {
+  @client.forget(chunk)
+  @offers[chunk] = fingerprint
+}
+
+// The server has sent an update, or a chunk that the game should also keep on the disk.
+fn Player.on_packet(edit self, packet: [u8]) {
+  for chunk in @client.receive_reporting_skips(packet) {
+    // The stored packet doesn't have this change, even if it matches the offer.
+    if @offers.swap_remove(chunk) is not none { @to_download.push(chunk) }
+  }
+}
+
+// The read has finished. If there was nothing on the disk, the packet is empty.
+fn Player.on_read(edit self, chunk: ChunkPosition, stored: [u8]) {
+  offered = @offers.swap_remove(chunk) else return
+  if @client.block(chunk.position_of(0)) is not none { return }  // A download got here first.
+  @client.receive_stored(stored, chunk, offered) catch _ { @to_download.push(chunk) }
+}
+
+fn new_player() -> Player {
+  Player { client: Client.new(), offers: Map(), to_download: [] }
+}
+
 fn gem_in_slate() -> World {
   var blocks = filled(slate)
   blocks[cell_at(6, 5, 5)] = gem
@@ -97,14 +127,72 @@ fn gem_in_slate() -> World {
 }
 
 test "a player who gets an update before their stored packet is read sees what it exposed" {
-  var world = gem_in_slate(), client = Client.new()
-  (stored, offered) = (world.chunk_packet(origin), world.fingerprint(origin))
+  var world = gem_in_slate(), player = new_player()
+  stored = world.chunk_packet(origin)
+  player.on_offer(origin, world.fingerprint(origin))
+  player.on_packet(update_packet(world.set_block(position((5, 5, 5)), air)))
+  player.on_read(origin, stored)
+  expect player.to_download == [origin]
+
+  player.on_packet(world.chunk_packet(origin))
+  expect player.client.block(position((6, 5, 5))) == gem
+}
+
+test "a client tells that it skipped a chunk once, and only if it lacks it" {
+  var world = gem_in_slate(), early = Client.new(), late = Client.new()
+  stored = world.chunk_packet(origin)
   update = update_packet(world.set_block(position((5, 5, 5)), air))
-  if client.receive_reporting_skips(update).has(origin) {
-    client.receive(world.chunk_packet(origin))
-  } else {
-    client.receive_stored(stored, origin, offered)
+  expect late.receive_reporting_skips(update) == [origin]
+  expect late.block(position((6, 5, 5))) is none
+
+  expect early.receive_reporting_skips(stored) == []
+  expect early.receive_reporting_skips(update + [0]) fails :trailing_bytes
+  expect early.block(position((6, 5, 5))) == slate
+  expect early.receive_reporting_skips(update) == [] and early.block(position((6, 5, 5))) == gem
+}
+
+test "skipped chunks are in the order of their first changes" {
+  var world = world_of(filled(rock)), client = Client.new()
+  (west, east) = (chunk_position((-1, 0, 0)), chunk_position((1, 0, 0)))
+  for at in [west, east] { _ = world.load(at, filled(rock)) }
+  client.receive(world.chunk_packet(origin))
+
+  digs = [(16, 1, 0), (0, 2, 0), (-1, 3, 0), (17, 4, 0)].map(at => change(at, air))
+  expect client.receive_reporting_skips(update_packet(world.set_blocks(digs))) == [east, west]
+  expect client.block(position((0, 2, 0))) == air
+}
+
+type Message = offer(u64) | packet(List<u8>)
+
+test "whenever the disk and the network answer, a player ends up with the chunk" (seed: u64) {
+  var rng = random.new(seed), world = gem_in_slate(), player = new_player()
+  var stored = world.chunk_packet(origin), sent = Deque<Message>(), turn = 0
+  sent.push_back(:offer(world.fingerprint(origin)))
+
+  // The server digs, fills and offers for 30 turns, and then all that's under way is finished.
+  while turn < 30 or sent.size + player.offers.size + player.to_download.size > 0 {
+    turn += 1
+    match rng.below(8) {
+      0 if turn < 30 => {
+        update = world.set_block(position((5, 5, 5)), [air, slate][rng.below(2)])
+        sent.push_back(:packet(update_packet(update)))
+      }
+      1 if turn < 30 => sent.push_back(:offer(world.fingerprint(origin)))
+      2 => player.on_read(origin, stored)
+      3 => if player.to_download.pop() is some(at) {
+        sent.push_back(:packet(world.chunk_packet(at)))
+      }
+      else => match sent.pop_front() else continue {
+        :offer(fingerprint) => player.on_offer(origin, fingerprint)
+        :packet(packet) => {
+          player.on_packet(packet)
+          if packet[0] == 1 and rng.chance(0.5) { stored = packet }
+        }
+      }
+    }
   }
 
-  expect client.block(position((6, 5, 5))) == gem
+  for at in [position((5, 5, 5)), position((6, 5, 5))] {
+    expect player.client.block(at) == world.shown_block(at)
+  }
 }
