@@ -5,13 +5,17 @@ import ./grid { Block, Change, ChunkPosition, Position, chunk_cells }
 import ./order { last_block }
 import ./wire { Damaged, Packet }
 
-pub type Client { chunks: Map<ChunkPosition, List<Block>> }
+pub type Client { chunks: Map<ChunkPosition, List<Block>>, limit: Size? }
   claim every _, blocks in @chunks { blocks.size == chunk_cells }
+  claim @limit is not some(most) or @chunks.size <= most
+  claim every method { @limit == old @limit }
 
-pub fn Client.new() -> Client {
+// The limit is the most chunks that it may hold. Each takes 8 KB, however short its packet was.
+pub fn Client.new(limit: Size? = none) -> Client {
+  claim result.limit == limit
   claim every at: Position { result.block(at) is none }
 
-  Client { chunks: Map() }
+  Client { chunks: Map(), limit }
 }
 
 // Applies a packet. A change to a chunk that this client doesn't have is skipped, since that

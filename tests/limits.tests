@@ -13,7 +13,7 @@ expect rock_packet(300) == chunk_bytes((300, 0, 0), filled(rock))
 fn holds(client: Client, x: Int) -> Bool { client.block(position((16 * x, 0, 0))) is not none }
 
 test "a server can't make a client hold more than the 1,000 chunks that its game wants" {
-  var client = Client.new()  // There's no way to say so yet.
+  var client = Client.new(limit: 1000)
   for x in 0..100_000 {
     client.receive(rock_packet(x)) catch _ {}
     expect holds(client, x) == (x < 1000)
