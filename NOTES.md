@@ -26,7 +26,8 @@ secret, read the secret's host.
 10. A restore never loses a block or a host, and a chunk that was saved with the same rock and lists is
     never refused for its contents.
 11. A stored packet that passes the check gives the client that chunk, with the offered fingerprint,
-    and touches no other. An undamaged, current one always passes.
+    and touches no other. An undamaged, current one always passes, if there's room.
+12. A client never holds more chunks than its limit.
 
 ## Other rules
 - Touching means sharing one of the six faces. An edge or a corner exposes nothing.
@@ -53,5 +54,5 @@ secret, read the secret's host.
   range. It reads one whose palette is out of order or has spare entries, or whose LEB128 is padded.
   There's no checksum, so damage that leaves a packet readable is for the transport to catch,
   unless the packet was stored.
-- A stored packet is checked for being readable, then a chunk's, then for its position and then its
-  fingerprint. One that passes replaces the chunk, if the client has it.
+- A stored packet is checked for being readable, then a chunk's, then for its position, its
+  fingerprint, and last for room. One that passes replaces the chunk, if the client has it.

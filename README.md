@@ -63,12 +63,19 @@ coordinate that a player sent with `ChunkCoordinate.of(x)`, which returns none i
 | `world.true_block(at)`, `world.ground_block(at)` | Tell the server what's really there, and what it's buried in. **Never send these to a client.** |
 | `world.true_blocks(chunk)`, `world.ground_blocks(chunk)` | Return the same for a whole chunk, to save it. **Never send these to a client.** |
 | `decode(packet)` | Reads a packet. |
-| `Client.new()`, `receive(packet)`, `block(at)`, `forget(chunk)` | Keep a player's copy of the world. |
+| `Client.new(limit)`, `receive(packet)`, `block(at)`, `forget(chunk)` | Keep a player's copy of the world. The limit may be left out. |
 | `client.receive_reporting_skips(packet)` | Does what `receive` does, and returns the chunks whose changes it skipped because it lacks them: each once, in the order of their first changes. |
 | `client.receive_stored(packet, chunk, fingerprint)` | Takes a packet that the player kept, if it's a readable packet for that chunk whose blocks have that fingerprint. |
 
 An update is a list of `Change { at, block }`. Send each change, in order, to every player who has
 the chunk `change.at.chunk()`. When you unload a chunk, have its players forget it.
+
+A `Client` takes 8 KB for each chunk, and a chunk's packet can be 17 bytes. So unless players trust
+the server, give it a limit of zero or more chunks, as in `Client.new(limit: 1000)`, which is about
+8 MB. At the limit, an otherwise good packet for a further chunk, fresh or stored, is refused with
+`too_many_chunks`, which names that chunk. Updates and packets for the chunks that it holds still
+work, and forgetting one makes room. By default there's no limit. Reading a packet also takes memory
+for a moment, in proportion to its length, so have your transport limit that.
 
 ## Hosts
 A gem that's sent as plain rock stands out in a layer of slate, so tell veil what each secret is in.
@@ -266,8 +273,9 @@ veil.stet, core/client.stet and proved.stet.
   its new look, in order, and nothing else. That's at most seven blocks for each edit.
 - A chunk's packet and an update's have the format above, and `decode` gives back what they were
   made from.
-- Send a `Client` a chunk's current packet and then every update, whole or cut down to its chunks.
-  After each, it has just what a newcomer would be sent. It has to forget a chunk that's unloaded.
+- Send a `Client` that has room a chunk's current packet, and then every update, whole or cut down to
+  its chunks. After each, it has just what a newcomer would be sent. It has to forget a chunk that's
+  unloaded.
 - `receive_reporting_skips` changes a client just as `receive` does. It returns the chunks that the
   update changes and the client lacks, each once, in the order of their first changes, and no others.
 
@@ -289,11 +297,18 @@ veil.stet, core/client.stet and proved.stet.
 **A stored packet is checked.**
 - `receive_stored` takes a packet only if `decode` reads it as the chunk at that position, with blocks
   that have the offered fingerprint. The client then has those blocks there, and nothing else changes.
-- It always takes the packet that the server would send now, with the fingerprint that it would offer.
+- It always takes the packet that the server would send now, with the fingerprint that it would offer,
+  if there's room.
+
+**A client keeps to its limit.**
+- It never holds more chunks than the limit that it was given.
+- A good packet is refused only if it's for a further chunk and the client is full, and the refusal
+  names that chunk. Forgetting a chunk that it holds makes room.
 
 **Calls are safe to make.**
 - No call can panic, whatever packet it's given, short of running out of memory. Your own code can,
-  if it makes a `ChunkPosition` that's out of range, or gives `cell_at` a number outside 0 to 15.
+  if it makes a `ChunkPosition` that's out of range, gives `cell_at` a number outside 0 to 15, or
+  gives a client a limit that's negative or over 2⁵⁶.
 - Loading, restoring, unloading, editing, saving, taking a fingerprint, and writing or reading a packet
   always come to an end.
 - Apart from a restore, a call on a world is refused only if it needs a chunk that isn't loaded, loads
@@ -304,7 +319,7 @@ veil.stet, core/client.stet and proved.stet.
 - A new world has no chunks, and treats each block type as its lists say.
 
 The proofs stop at the bytes that the calls return. Getting those to each player, whole and in order,
-is up to the game. They say nothing about time or memory, and they trust Stet's compiler and the
+is up to the game. They say nothing about time or bytes of memory, and they trust Stet's compiler and the
 claims of its libraries.
 
 ## What's only tested

@@ -361,7 +361,7 @@ pub spec fn is_up_to_date(client: Client, world: World) -> Bool {
 }
 
 pub fn client_gets_chunk(edit client: Client, world: World, chunk: ChunkPosition) {
-  proved require world.is_loaded(chunk)
+  proved require world.is_loaded(chunk), client.has_room_for(chunk)
   claim succeeds
   claim every at: Position {
     client.block(at)
@@ -373,7 +373,7 @@ pub fn client_gets_chunk(edit client: Client, world: World, chunk: ChunkPosition
 
 // A stored packet that's undamaged and current has the bytes that the server would send now.
 pub fn client_uses_stored_packet(edit client: Client, world: World, chunk: ChunkPosition) {
-  proved require world.is_loaded(chunk)
+  proved require world.is_loaded(chunk), client.has_room_for(chunk)
   claim succeeds
   claim every at: Position {
     client.block(at)

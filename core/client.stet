@@ -22,13 +22,17 @@ pub fn Client.new(limit: Size? = none) -> Client {
 // chunk's own packet will include it.
 pub fn Client.receive(edit self, packet: [u8]) fails Damaged {
   claim terminates
-  claim if wire.decode(packet) returns contents {
-    succeeds and every at: Position {
+  claim if succeeds and wire.decode(packet) returns contents {
+    every at: Position {
       @block(at) == after_packet((old self).block(at), at, contents)
     }
   }
 
-  claim succeeds == (wire.decode(packet) returns _)
+  claim succeeds == (wire.decode(packet) returns contents and (old self).can_take(contents))
+  claim if fails refusal and wire.decode(packet) returns :chunk(at, _) {
+    refusal == :too_many_chunks(at)
+  }
+
   claim if fails { identical(self, old self) }
 
   @apply(wire.decode(packet))
@@ -39,7 +43,11 @@ pub fn Client.receive(edit self, packet: [u8]) fails Damaged {
 pub fn Client.receive_reporting_skips(edit self, packet: [u8]) -> List<ChunkPosition>
     fails Damaged {
   claim terminates
-  claim succeeds == (wire.decode(packet) returns _)
+  claim succeeds == (wire.decode(packet) returns contents and (old self).can_take(contents))
+  claim if fails refusal and wire.decode(packet) returns :chunk(at, _) {
+    refusal == :too_many_chunks(at)
+  }
+
   claim if fails { identical(self, old self) }
   claim if succeeds and wire.decode(packet) returns contents {
     (every at: Position {
@@ -94,14 +102,17 @@ pub spec fn first_change(changes: [Change], chunk: ChunkPosition) -> Int {
   changes.find_where(change => change.at.chunk() == chunk) else changes.size
 }
 
-inline fn Client.apply(edit self, take contents: Packet) {
+inline fn Client.apply(edit self, take contents: Packet) fails Damaged {
   proved require contents is not :chunk(_, blocks) or blocks.size == chunk_cells
-  claim every at: Position {
-    @block(at) == after_packet((old self).block(at), at, old contents)
+  claim succeeds == (old self).can_take(old contents)
+  claim if succeeds {
+    every at: Position {
+      @block(at) == after_packet((old self).block(at), at, old contents)
+    }
   }
 
   match take contents {
-    :chunk(at, blocks) => @chunks[at] = blocks
+    :chunk(at, blocks) => @put(at, blocks)
     :update(changes) => for done, change in changes {
       invariant every at: Position {
         @block(at) == after_changes((old self).block(at), at, changes[..done])
@@ -114,12 +125,34 @@ inline fn Client.apply(edit self, take contents: Packet) {
   }
 }
 
+inline fn Client.put(edit self, at: ChunkPosition, take blocks: List<Block>) fails Damaged {
+  proved require blocks.size == chunk_cells
+
+  if @limit is some(most) and @chunks.size >= most and not @chunks.has(at) {
+    fail :too_many_chunks(at)
+  }
+
+  @chunks[at] = blocks
+}
+
+pub spec fn Client.can_take(self, packet: Packet) -> Bool {
+  packet is not :chunk(at, _) or @has_room_for(at)
+}
+
+pub spec fn Client.has_room_for(self, at: ChunkPosition) -> Bool {
+  @limit is not some(most) or @chunks.has(at) or @chunks.size + 1 <= most
+}
+
 // Applies a packet that the player kept for a chunk, if its blocks have the fingerprint that the
 // server has offered. If it's refused, the player has to download the chunk.
 pub fn Client.receive_stored(edit self, packet: [u8], at: ChunkPosition, offered: u64)
     fails Damaged {
   claim terminates
-  claim succeeds == is_packet_for(packet, at, offered)
+  claim succeeds == (is_packet_for(packet, at, offered) and (old self).has_room_for(at))
+  claim if fails refusal and wire.decode(packet) returns _ {
+    (refusal == :too_many_chunks(at)) == is_packet_for(packet, at, offered)
+  }
+
   claim if succeeds { @has_chunk_with(at, offered) }
   claim if succeeds and wire.decode(packet) returns contents {
     every there: Position {
@@ -136,7 +169,7 @@ pub fn Client.receive_stored(edit self, packet: [u8], at: ChunkPosition, offered
   :chunk(found, blocks) = wire.decode(packet) else fail :not_a_chunk
   if found != at { fail :wrong_position }
   if fingerprint.of(blocks) != offered { fail :wrong_fingerprint }
-  @chunks[at] = blocks
+  @put(at, blocks)
 }
 
 pub spec fn is_packet_for(packet: [u8], at: ChunkPosition, number: u64) -> Bool {
@@ -166,6 +199,10 @@ pub spec fn after_changes(block: Block?, at: Position, changes: [Change]) -> Blo
 pub fn Client.forget(edit self, at: ChunkPosition) {
   claim every there: Position {
     @block(there) == if there.chunk() == at { none } else { (old self).block(there) }
+  }
+
+  claim if (old self).chunks.has(at) {
+    every other: ChunkPosition { @has_room_for(other) }
   }
 
   @chunks.swap_remove(at)

@@ -32,6 +32,7 @@ pub type Damaged =
   | not_a_chunk
   | wrong_position
   | wrong_fingerprint
+  | too_many_chunks(ChunkPosition)
 
 Damaged is Shown {
   fn text(self) -> Text {
@@ -43,6 +44,7 @@ Damaged is Shown {
       :not_a_chunk => "the stored packet is an update, and not a chunk"
       :wrong_position => "the stored packet is for another chunk"
       :wrong_fingerprint => "the stored packet's blocks don't have the offered fingerprint"
+      :too_many_chunks(at) => "too many chunks are held to add the one at {at.x}, {at.y}, {at.z}"
     }
   }
 }
