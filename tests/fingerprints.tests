@@ -60,6 +60,14 @@ test "a chunk of 4,096 types has a fingerprint" {
   expect fingerprint_of(List.filled_by(4096, cell => Block(1000 + cell))) == 630467734581670693
 }
 
+test "chunks of eight types and of one have the sums that slow/one-type.sh expects" {
+  expect fingerprint_of(List.filled_by(4096, cell => Block(10 + cell % 8))) *% 20_000
+    == 10593531024155060896
+  expect fingerprint_of(filled(4)) *% 20_000 == 8385685141882251936
+  expect fingerprint_of(filled(5)) *% 20_000 == 8449921488443910816
+  expect fingerprint_of(filled(6)) *% 20_000 == 15608611440699746976
+}
+
 test "a chunk that isn't loaded has no fingerprint" {
   var world = new_world()
   expect world.fingerprint(origin) fails :not_loaded(ChunkPosition { x: 0, y: 0, z: 0 })
