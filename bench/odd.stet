@@ -157,4 +157,7 @@ fn main() {
     ores,
     noise(every_type, edit rng),
   )
+
+  plain = [air, rock, dirt].map(block => List.filled(chunk_cells, block))
+  time_calls("Chunks of one type", plain, [dirt])
 }

@@ -25,3 +25,6 @@ check() {
 }
 
 check fingerprints '10593531024155060896 8385685141882251936 8449921488443910816 15608611440699746976'
+
+sums='1315189213262663200 9374860684629659168'
+check whole_chunks "$sums $sums $sums"
