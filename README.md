@@ -172,10 +172,9 @@ needlessly.
 **Different chunks can, rarely, share a fingerprint,** and a player would then use a packet that's out
 of date or damaged. It's no defense against someone who builds such a pair on purpose.
 
-**One takes about 5.5 µs** on the machine under Speed, though in some programs a chunk that's all of
-one type takes 20 µs. That's longer than making most packets, so it saves the download and not the
-server's time. It's worked out on each call, and nothing is kept, so a game that never asks pays
-nothing.
+**One takes about 5.5 µs** on the machine under Speed, and no more for a chunk that's all of one type.
+That's longer than making most packets, so it saves the download and not the server's time. It's
+worked out on each call, and nothing is kept, so a game that never asks pays nothing.
 
 ## What it doesn't hide
 - **Secrets on the walls of a sealed cave.** They touch air, so they're sent.
@@ -336,6 +335,8 @@ claims of its libraries.
   slow/optimized.sh does that for both optimized builds, plays a round with hosts on each
   (slow/busy-hosts.sh), and runs the tests optimized. It takes minutes, so the gate leaves it out: run
   it after you change core/ or the toolchain.
+- That a chunk of one type takes no longer than a mixed one, for a fingerprint or for a game's own loop
+  over its blocks. That depends on the caller, and slow/one-type.sh times two. slow/optimized.sh runs it.
 
 The tests also compare whole sessions, down to the bytes, with a plain version that has no masks.
 No rule is left to a check at run time.

@@ -17,6 +17,7 @@ part rule, proofs/world
 must not panic
 
 import ./core/catalog { Catalog }
+import ./core/chunk { uniform_blocks }
 import ./core/fingerprint
 import ./core/format { fingerprint_of, is_chunk_packet, update_bytes }
 import ./core/grid { sort_key }
@@ -104,7 +105,7 @@ pub fn World.true_blocks(self, at: ChunkPosition) -> [Block; chunk_cells] fails 
   }
 
   if @mine.chunks.mixed(at) is some(chunk) { return chunk.true_blocks() }
-  [@mine.chunks.uniform(at) else fail :not_loaded(at); chunk_cells]
+  uniform_blocks(@mine.chunks.uniform(at) else fail :not_loaded(at))
 }
 
 // Returns a chunk's ground, to be saved and loaded with its real blocks. Never send this to a
@@ -118,7 +119,7 @@ pub fn World.ground_blocks(self, at: ChunkPosition) -> [Block; chunk_cells] fail
   }
 
   if @mine.chunks.mixed(at) is some(chunk) { return chunk.ground_blocks(@mine.catalog) }
-  [@mine.chunks.uniform(at) else fail :not_loaded(at); chunk_cells]
+  uniform_blocks(@mine.chunks.uniform(at) else fail :not_loaded(at))
 }
 
 // Returns a block as clients may see it, or none if it isn't loaded.
@@ -140,7 +141,7 @@ pub fn World.shown_blocks(self, at: ChunkPosition) -> [Block; chunk_cells] fails
 
   proof chunk_follows_the_rule(self, at)
   if @mine.chunks.mixed(at) is some(chunk) { return chunk.shown_blocks() }
-  [@mine.chunks.uniform(at) else fail :not_loaded(at); chunk_cells]
+  uniform_blocks(@mine.chunks.uniform(at) else fail :not_loaded(at))
 }
 
 // Returns the bytes that give a client this chunk.

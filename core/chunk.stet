@@ -583,6 +583,17 @@ inline fn each_cell(block_of: fn(Cell) -> Block) -> [Block; chunk_cells] {
   blocks
 }
 
+// Returns the blocks of a chunk that has no cells.
+pub fn uniform_blocks(block: Block) -> [Block; chunk_cells] {
+  claim every cell: Cell { result[cell] == block }
+
+  // The write changes nothing, but keep it. The compiler may build an array that's never written to
+  // again on each pass of a caller's loop over it, which slow/one-type.sh checks for.
+  var blocks = [block; chunk_cells]
+  blocks[0] = block
+  blocks
+}
+
 pub inline fn Chunk.has_overflowed(self) -> Bool { @overflow is not none }
 
 // Takes a chunk that has overflowed back to a byte a cell, if its types and hosts now fit.
