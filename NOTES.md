@@ -1,11 +1,7 @@
 # Notes
 
 ## Open questions about the spec
-- **Is it all right that a fingerprint is of the blocks as they're sent?** Its ticket says "the
-  chunk's 4,096 blocks", and none of its cases has a hidden secret. Players get the number, so one
-  made from the real blocks would break rule 1: they could try guesses at where the gems are against
-  it. So a hidden secret counts as its host. A tool that hashes a save's real blocks gets another
-  number for such a chunk, and a secret on a border makes the number depend on the chunk beside it.
+None.
 
 SPEC.md is the owner's first brief, from before hosts: where it has plain rock standing in for a
 secret, read the secret's host.
@@ -51,8 +47,9 @@ secret, read the secret's host.
 - A client skips a change to a chunk that it doesn't have, and all of a packet that `decode`
   refuses. It reports skipped chunks only for the update in hand, and remembers none.
 - `decode` refuses a packet that's cut short, runs on, or has an unknown tag or a number out of
-  range. It reads one whose palette is out of order or has spare entries, or whose LEB128 is padded.
-  There's no checksum, so damage that leaves a packet readable is for the transport to catch,
-  unless the packet was stored.
+  range. It reads one whose palette is out of order or has spare entries, or whose LEB128 is padded
+  to at most ten bytes. A number that's padded past ten bytes is refused, as out of range. There's no
+  checksum, so damage that leaves a packet readable is for the transport to catch, unless the packet
+  was stored.
 - A stored packet is checked for being readable, then a chunk's, then for its position, its
   fingerprint, and last for room. One that passes replaces the chunk, if the client has it.

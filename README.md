@@ -170,7 +170,8 @@ on the border. So after a restart, load a chunk's neighbors first, or a player m
 needlessly.
 
 **Different chunks can, rarely, share a fingerprint,** and a player would then use a packet that's out
-of date or damaged. It's no defense against someone who builds such a pair on purpose.
+of date or damaged. Some patterned chunks do, such as certain stacks of flat layers. It's no defense
+against someone who builds such a pair on purpose.
 
 **One takes about 5.5 µs** on the machine under Speed, and no more for a chunk that's all of one type.
 That's longer than making most packets, so it saves the download and not the server's time. It's
@@ -185,7 +186,8 @@ worked out on each call, and nothing is kept, so a game that never asks pays not
   Buried secrets do change that, so send packets on the game's tick, and not as each call returns.
 
 ## Packets
-Fixed-size numbers are little-endian. The transport has to say where each packet ends.
+Fixed-size numbers are little-endian. The transport has to say where each packet ends. A LEB128 number
+may be padded, but one of more than ten bytes is refused.
 
 | A chunk | |
 |-|-|

@@ -111,3 +111,13 @@ test "a packet that no encoder would write is read, if it has only one meaning" 
   // The count and the block each take a byte more than they need.
   expect decode([2, 129, 0, 0, 0, 0, 135, 0]) == :update([Change { at: origin, block: 7 }])
 }
+
+test "a number may be padded to ten bytes, and no further" {
+  // This is the count, x, y, z or the block.
+  which = each(0..5)
+  numbers: [u8; 5] = [1, 0, 0, 0, 7]
+  (before, after) = ([2] + numbers[..which] + [128 + numbers[which]], [0] + numbers[which + 1..])
+  expect decode(before + List.filled(8, u8(128)) + after)
+    == :update([Change { at: origin, block: 7 }])
+  expect decode(before + List.filled(9, u8(128)) + after) fails :out_of_range
+}
