@@ -18,8 +18,8 @@ pub fn Client.new(limit: Size? = none) -> Client {
   Client { chunks: Map(), limit }
 }
 
-// Applies a packet. A change to a chunk that this client doesn't have is skipped, since that
-// chunk's own packet will include it.
+// Applies a packet from the server. A change to a chunk that this client doesn't have is skipped,
+// since any packet that the server sends for that chunk later will include it.
 pub fn Client.receive(edit self, packet: [u8]) fails Damaged {
   claim terminates
   claim if succeeds and wire.decode(packet) returns contents {
@@ -73,34 +73,50 @@ pub fn Client.receive_reporting_skips(edit self, packet: [u8]) -> List<ChunkPosi
   skipped
 }
 
-fn Client.lacked_chunks(self, changes: [Change]) -> List<ChunkPosition> {
-  claim @skips(changes, result)
-
-  var lacked = Set<ChunkPosition>()
-  for done, change in changes {
-    invariant @skips(changes[..done], lacked.keys())
-
-    if not @chunks.has(change.at.chunk()) { lacked.add(change.at.chunk()) }
+// Applies a packet that the player kept for a chunk, if its blocks have the fingerprint that the
+// server has offered. If it's refused, the player has to download the chunk.
+pub fn Client.receive_stored(edit self, packet: [u8], at: ChunkPosition, offered: u64)
+    fails Damaged {
+  claim terminates
+  claim succeeds == (is_packet_for(packet, at, offered) and (old self).has_room_for(at))
+  claim if fails refusal and wire.decode(packet) returns _ {
+    (refusal == :too_many_chunks(at)) == is_packet_for(packet, at, offered)
   }
 
-  lacked.keys()
-}
-
-// Whether a list has just the chunks that have changes and that this client lacks, each once, in
-// the order of their first changes.
-pub spec fn Client.skips(self, changes: [Change], chunks: [ChunkPosition]) -> Bool {
-  (every change in changes { chunks.has(change.at.chunk()) == (@block(change.at) is none) })
-    and (every chunk in chunks { first_change(changes, chunk) < changes.size })
-    and every j in 0..chunks.size {
-      every i in 0..j {
-        first_change(changes, chunks[i]) < first_change(changes, chunks[j])
-      }
+  claim if succeeds { @has_chunk_with(at, offered) }
+  claim if succeeds and wire.decode(packet) returns contents {
+    every there: Position {
+      @block(there) == after_packet((old self).block(there), there, contents)
     }
+  }
+
+  claim every there: Position {
+    there.chunk() == at or @block(there) == (old self).block(there)
+  }
+
+  claim if fails { identical(self, old self) }
+
+  :chunk(found, blocks) = wire.decode(packet) else fail :not_a_chunk
+  if found != at { fail :wrong_position }
+  if fingerprint.of(blocks) != offered { fail :wrong_fingerprint }
+  @put(at, blocks)
 }
 
-pub spec fn first_change(changes: [Change], chunk: ChunkPosition) -> Int {
-  changes.find_where(change => change.at.chunk() == chunk) else changes.size
+// Drops a chunk, as when it's out of range or the server has unloaded it.
+pub fn Client.forget(edit self, at: ChunkPosition) {
+  claim every there: Position {
+    @block(there) == if there.chunk() == at { none } else { (old self).block(there) }
+  }
+
+  claim if (old self).chunks.has(at) {
+    every other: ChunkPosition { @has_room_for(other) }
+  }
+
+  @chunks.swap_remove(at)
 }
+
+// Returns none if this client doesn't have the position's chunk.
+pub fn Client.block(self, at: Position) -> Block? { (try @chunks.get(at.chunk()))[at.cell()] }
 
 inline fn Client.apply(edit self, take contents: Packet) fails Damaged {
   proved require contents is not :chunk(_, blocks) or blocks.size == chunk_cells
@@ -135,53 +151,20 @@ inline fn Client.put(edit self, at: ChunkPosition, take blocks: List<Block>) fai
   @chunks[at] = blocks
 }
 
-pub spec fn Client.can_take(self, packet: Packet) -> Bool {
-  packet is not :chunk(at, _) or @has_room_for(at)
-}
+fn Client.lacked_chunks(self, changes: [Change]) -> List<ChunkPosition> {
+  claim @skips(changes, result)
 
-pub spec fn Client.has_room_for(self, at: ChunkPosition) -> Bool {
-  @limit is not some(most) or @chunks.has(at) or @chunks.size + 1 <= most
-}
+  var lacked = Set<ChunkPosition>()
+  for done, change in changes {
+    invariant @skips(changes[..done], lacked.keys())
 
-// Applies a packet that the player kept for a chunk, if its blocks have the fingerprint that the
-// server has offered. If it's refused, the player has to download the chunk.
-pub fn Client.receive_stored(edit self, packet: [u8], at: ChunkPosition, offered: u64)
-    fails Damaged {
-  claim terminates
-  claim succeeds == (is_packet_for(packet, at, offered) and (old self).has_room_for(at))
-  claim if fails refusal and wire.decode(packet) returns _ {
-    (refusal == :too_many_chunks(at)) == is_packet_for(packet, at, offered)
+    if not @chunks.has(change.at.chunk()) { lacked.add(change.at.chunk()) }
   }
 
-  claim if succeeds { @has_chunk_with(at, offered) }
-  claim if succeeds and wire.decode(packet) returns contents {
-    every there: Position {
-      @block(there) == after_packet((old self).block(there), there, contents)
-    }
-  }
-
-  claim every there: Position {
-    there.chunk() == at or @block(there) == (old self).block(there)
-  }
-
-  claim if fails { identical(self, old self) }
-
-  :chunk(found, blocks) = wire.decode(packet) else fail :not_a_chunk
-  if found != at { fail :wrong_position }
-  if fingerprint.of(blocks) != offered { fail :wrong_fingerprint }
-  @put(at, blocks)
+  lacked.keys()
 }
 
-pub spec fn is_packet_for(packet: [u8], at: ChunkPosition, number: u64) -> Bool {
-  wire.decode(packet) returns :chunk(found, blocks)
-    and found == at
-    and fingerprint_of(blocks) == number
-}
-
-// Whether this client has a chunk, and its own blocks there give this fingerprint.
-pub spec fn Client.has_chunk_with(self, at: ChunkPosition, number: u64) -> Bool {
-  @chunks.get(at) is some(blocks) and fingerprint_of(blocks) == number
-}
+// ## The terms of the claims
 
 // What a client that had this block at a position has there after a packet.
 pub spec fn after_packet(block: Block?, at: Position, packet: Packet) -> Block? {
@@ -195,18 +178,37 @@ pub spec fn after_changes(block: Block?, at: Position, changes: [Change]) -> Blo
   if block is none { none } else { last_block(changes, at) else block }
 }
 
-// Drops a chunk, as when it's out of range or the server has unloaded it.
-pub fn Client.forget(edit self, at: ChunkPosition) {
-  claim every there: Position {
-    @block(there) == if there.chunk() == at { none } else { (old self).block(there) }
-  }
-
-  claim if (old self).chunks.has(at) {
-    every other: ChunkPosition { @has_room_for(other) }
-  }
-
-  @chunks.swap_remove(at)
+pub spec fn Client.can_take(self, packet: Packet) -> Bool {
+  packet is not :chunk(at, _) or @has_room_for(at)
 }
 
-// Returns none if this client doesn't have the position's chunk.
-pub fn Client.block(self, at: Position) -> Block? { (try @chunks.get(at.chunk()))[at.cell()] }
+pub spec fn Client.has_room_for(self, at: ChunkPosition) -> Bool {
+  @limit is not some(most) or @chunks.has(at) or @chunks.size + 1 <= most
+}
+
+pub spec fn is_packet_for(packet: [u8], at: ChunkPosition, number: u64) -> Bool {
+  wire.decode(packet) returns :chunk(found, blocks)
+    and found == at
+    and fingerprint_of(blocks) == number
+}
+
+// Whether this client has a chunk, and its own blocks there give this fingerprint.
+pub spec fn Client.has_chunk_with(self, at: ChunkPosition, number: u64) -> Bool {
+  @chunks.get(at) is some(blocks) and fingerprint_of(blocks) == number
+}
+
+// Whether a list has just the chunks that have changes and that this client lacks, each once, in
+// the order of their first changes.
+pub spec fn Client.skips(self, changes: [Change], chunks: [ChunkPosition]) -> Bool {
+  (every change in changes { chunks.has(change.at.chunk()) == (@block(change.at) is none) })
+    and (every chunk in chunks { first_change(changes, chunk) < changes.size })
+    and every j in 0..chunks.size {
+      every i in 0..j {
+        first_change(changes, chunks[i]) < first_change(changes, chunks[j])
+      }
+    }
+}
+
+pub spec fn first_change(changes: [Change], chunk: ChunkPosition) -> Int {
+  changes.find_where(change => change.at.chunk() == chunk) else changes.size
+}
