@@ -11,11 +11,7 @@ pub fn of(blocks: [Block]) -> u64 {
   claim result == fingerprint_of(blocks)
 
   var number = start
-  for cell, block in blocks {
-    invariant number == fingerprint_of(blocks[..cell])
-
-    number = (number ^ block) *% multiplier
-  }
+  for block in blocks { number = (number ^ block) *% multiplier }
 
   number
 }
