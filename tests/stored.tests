@@ -169,6 +169,11 @@ test "whenever the disk and the network answer, a player ends up with the chunk"
   var stored = world.chunk_packet(origin), sent = Deque<Message>(), turn = 0
   sent.push_back(:offer(world.fingerprint(origin)))
 
+  // The player may still hold a copy from an earlier visit, which has missed some updates.
+  if rng.chance(0.5) {
+    player.on_packet(world_of(filled(rock)).chunk_packet(origin))
+  }
+
   // The server digs, fills and offers for 30 turns, and then all that's under way is finished.
   while turn < 30 or sent.size + player.offers.size + player.to_download.size > 0 {
     turn += 1
