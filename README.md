@@ -75,7 +75,8 @@ the server, give it a limit of zero or more chunks, as in `Client.new(limit: 100
 8 MB. At the limit, an otherwise good packet for a further chunk, fresh or stored, is refused with
 `too_many_chunks`, which names that chunk. Updates and packets for the chunks that it holds still
 work, and forgetting one makes room. By default there's no limit. Reading a packet also takes memory
-for a moment, in proportion to its length, so have your transport limit that.
+for a moment, in proportion to its length, so have your transport limit that. The game's own lists,
+such as the `offers` under Fingerprints, need their own limits.
 
 ## Hosts
 A gem that's sent as plain rock stands out in a layer of slate, so tell veil what each secret is in.
@@ -227,8 +228,9 @@ times before it had hosts too, and 231 MB.
 
 A loaded chunk takes 4.6 KB, with hosts or without. One that's all of one type, and not a secret,
 takes nothing until it's edited. Each region of 8 by 8 by 8 chunks that has any of them takes 6 KB.
-Saving a chunk's two lists takes about 7 µs. A `Client` keeps 8 KB for each chunk that it's sent,
-however short the packet, until it forgets it.
+Saving a chunk's two lists takes about 7 µs, and a restore takes a few µs more than a load. A `Client`
+keeps 8 KB for each chunk that it takes, however short the packet, until it forgets it. Checking a
+stored packet adds the time of a fingerprint.
 
 **When a chunk costs more.** Any mix of types and hosts works, and bench/odd.stet times these.
 - A load takes 10 to 15 ns more for each secret that has a host. The chunks above have about 110. One
@@ -320,8 +322,8 @@ veil.stet, core/client.stet and proved.stet.
 - A new world has no chunks, and treats each block type as its lists say.
 
 The proofs stop at the bytes that the calls return. Getting those to each player, whole and in order,
-is up to the game. They say nothing about time or bytes of memory, and they trust Stet's compiler and the
-claims of its libraries.
+is up to the game. They say nothing about time or bytes of memory, and they trust Stet's compiler and
+the claims of its libraries.
 
 ## What's only tested
 - Which packets `decode` refuses, and the reason that it or `receive_stored` gives.
@@ -337,8 +339,9 @@ claims of its libraries.
   slow/optimized.sh does that for both optimized builds, plays a round with hosts on each
   (slow/busy-hosts.sh), and runs the tests optimized. It takes minutes, so the gate leaves it out: run
   it after you change core/ or the toolchain.
-- That a chunk of one type takes no longer than a mixed one, for a fingerprint or for a game's own loop
-  over its blocks. That depends on the caller, and slow/one-type.sh times two. slow/optimized.sh runs it.
+- That a chunk of one type takes no longer than a mixed one, for a fingerprint or for a game's own
+  loop over its blocks. That depends on the calling program, and slow/one-type.sh times two of them.
+  slow/optimized.sh runs that too.
 
 The tests also compare whole sessions, down to the bytes, with a plain version that has no masks.
 No rule is left to a check at run time.
