@@ -2,32 +2,32 @@
 const coordinates: [i32; 6] = [-256, -1, 0, 7, 8, 256]
 
 type Pick = Int where 0 <= it < 6
-type Step = put_mixed(Pick, Pick, Block) | put_uniform(Pick, Pick, Block) | remove(Pick, Pick)
+type AtlasCall = put_mixed(Pick, Pick, Block) | put_uniform(Pick, Pick, Block) | remove(Pick, Pick)
 
-fn position(x: Pick, y: Pick) -> ChunkPosition {
+fn picked(x: Pick, y: Pick) -> ChunkPosition {
   ChunkPosition { x: coordinates[x], y: coordinates[y % 2 + 4 * (y / 5)], z: -3 }
 }
 
-test "an atlas holds what a Map would, and keeps no region that's empty" (steps: [Step]) {
+test "an atlas holds what a Map would, and keeps no region that's empty" (calls: [AtlasCall]) {
   var atlas = Atlas.new(), model = Map<ChunkPosition, (Bool, Block)>()
-  for step in steps {
-    match step {
+  for call in calls {
+    match call {
       :put_mixed(x, y, block) => {
-        atlas.put_mixed(position(x, y), Chunk.filled(block, 1))
-        model[position(x, y)] = (true, block)
+        atlas.put_mixed(picked(x, y), Chunk.filled(block, 1))
+        model[picked(x, y)] = (true, block)
       }
       :put_uniform(x, y, block) => {
-        atlas.put_uniform(position(x, y), block)
-        model[position(x, y)] = (false, block)
+        atlas.put_uniform(picked(x, y), block)
+        model[picked(x, y)] = (false, block)
       }
       :remove(x, y) => {
-        atlas.remove(position(x, y))
-        model.swap_remove(position(x, y))
+        atlas.remove(picked(x, y))
+        model.swap_remove(picked(x, y))
       }
     }
 
     for n in 0..36 {
-      at = position(n / 6, n % 6)
+      at = picked(n / 6, n % 6)
       expect atlas.has(at) == model.has(at)
       expect atlas.mixed(at)?.true_block(0)
         == if model.get(at) is some((true, block)) { some(block) } else { none }
@@ -42,7 +42,7 @@ test "an atlas holds what a Map would, and keeps no region that's empty" (steps:
 
 test "a region that lost its seat is still found when the seat is free again" {
   var atlas = Atlas.new()
-  (first, second) = (position(2, 0), position(5, 0))
+  (first, second) = (picked(2, 0), picked(5, 0))
   atlas.put_uniform(first, 1)
   atlas.put_uniform(second, 2)
   atlas.remove(first)

@@ -1,9 +1,8 @@
 // The claims would also hold of a chunk that overflowed sooner, which would be slower and larger.
 import random
+import ../tests/helpers { origin }
 import ./grid { Edit }
 import ./mine { Mine }
-
-const home = ChunkPosition { x: 0, y: 0, z: 0 }
 
 fn blocks_with(type_count: Int) -> List<Block> {
   List.filled_by(chunk_cells, cell => Block(1 + cell % (type_count + 1)))
@@ -33,21 +32,21 @@ fn has_byte_cells(world: Mine, at: ChunkPosition) -> Bool {
 test "a chunk with 63 types can trade the last block of one for a new type" {
   var world = Mine.new(Catalog.new(1, [], []))
   _ = world.load(
-    home,
+    origin,
     List.filled_by(chunk_cells, cell => Block(if cell < 63 { 100 + cell } else { 1 })),
   )
-  _ = world.set_block(home.position_of(5), 999)
-  expect has_byte_cells(world, home)
+  _ = world.set_block(origin.position_of(5), 999)
+  expect has_byte_cells(world, origin)
 }
 
 test "a batch can replace a chunk's 40 types with 40 others" {
   var world = Mine.new(Catalog.new(1, [], []))
-  _ = world.load(home, blocks_with(40))
+  _ = world.load(origin, blocks_with(40))
   _ = world.set_blocks(List.filled_by(chunk_cells, cell => {
-    Change { at: home.position_of(cell), block: Block(100 + cell % 40) }
+    Change { at: origin.position_of(cell), block: Block(100 + cell % 40) }
   }))
 
-  expect has_byte_cells(world, home)
+  expect has_byte_cells(world, origin)
 }
 
 fn is_crowded(blocks: [Block]) -> Bool { Set.of(blocks).count(block => block != 1) > 63 }
@@ -60,7 +59,7 @@ test "a chunk has overflowed just if some call left it with more than 63 types" 
   var world =
     Mine.new(Catalog.new(1, types.filter(n => n % 10 == 0), types.filter(n => n % 10 > 6)))
 
-  homes = [home, ChunkPosition { ..home, x: 1 }]
+  homes = [origin, ChunkPosition { ..origin, x: 1 }]
   spans = homes.map(_ => [40, 62, 63, 63, 64, 66][rng.below(6)])
   var model =
     spans.map(span => rng.sample(types, min(span, 63)) + List.filled(max(span - 63, 0), Block(1)))
@@ -136,7 +135,7 @@ test "a chunk's packet has the hosts of its hidden secrets, and no others" {
     shown[cell] = Block(if cell % 3 == 0 { 2 } else { 100 + cell })
   }
 
-  expect chunk.shown_blocks() == shown and chunk.packet(home) == wire.encode_chunk(home, shown)
+  expect chunk.shown_blocks() == shown and chunk.packet(origin) == wire.encode_chunk(origin, shown)
 }
 
 test "a chunk that overflows with no hosts takes no room for them" {
@@ -161,7 +160,7 @@ test "a chunk with hosts has overflowed just if some call left it with too many"
   var model = List.filled_by(secrets, n => (Block(2 + n % 8), Block(1000 + n / 8)))
     + List.filled_by(others, n => (Block(100 + n), Block(1)))
   rest = List.filled(chunk_cells - model.size, Block(1))
-  _ = world.load(home, model.map(one => one.0) + rest, model.map(one => one.1) + rest)
+  _ = world.load(origin, model.map(one => one.0) + rest, model.map(one => one.1) + rest)
 
   var was_crowded = is_crowded_with_hosts(model)
   for _ in 0..12 {
@@ -171,7 +170,7 @@ test "a chunk with hosts has overflowed just if some call left it with too many"
       block = Block(if cell < secrets { rng.between(2, 9) } else { rng.between(100, 600) })
       host = Block(1000 + rng.below(host_count))
       model[cell] = (block, if cell < secrets { host } else { 1 })
-      edits.push(Edit { at: home.position_of(cell), block, host })
+      edits.push(Edit { at: origin.position_of(cell), block, host })
     }
 
     if edits is [only] {
@@ -182,10 +181,11 @@ test "a chunk with hosts has overflowed just if some call left it with too many"
     }
 
     if is_crowded_with_hosts(model) { was_crowded = true }
-    expect has_byte_cells(world, home) == not was_crowded
+    expect has_byte_cells(world, origin) == not was_crowded
     for cell, (block, host) in model {
-      expect world.true_block(home.position_of(cell)) == block
-      expect world.shown_block(home.position_of(cell)) == if cell < secrets { host } else { block }
+      expect world.true_block(origin.position_of(cell)) == block
+      expect world.shown_block(origin.position_of(cell))
+        == if cell < secrets { host } else { block }
     }
   }
 }

@@ -1,6 +1,4 @@
-import ./grid { ChunkPosition }
-
-const origin = ChunkPosition { x: 0, y: 0, z: 0 }
+import ../tests/helpers { origin }
 
 test "a face has a mask's cells on that side, in order" (cells: [Cell], side: Side) {
   // Few cells are on a face by chance, so each is moved to both of that axis too.

@@ -1,7 +1,7 @@
 import random
+import ../tests/helpers { origin }
 import ./grid { ChunkPosition, chunk_cells }
 
-const origin = ChunkPosition { x: 0, y: 0, z: 0 }
 const full = Mask { rows: [0xffff; row_count] }
 
 fn mask_of(cells: [Cell]) -> Mask {

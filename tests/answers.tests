@@ -7,8 +7,8 @@ import ./helpers {
   with_hosts,
 }
 import ./plain {
-  PlainEdit, PlainWorld, Point, air, chunk_bytes, chunk_of, differences, dirt, fingerprint_of, gem,
-  glass, gold, point_in, rock, update_bytes,
+  PlainEdit, PlainWorld, Point, air, chunk_bytes, chunk_of, differences, dirt, fingerprint_of, gold,
+  point_in, rock, ruby, update_bytes, water,
 }
 
 // A world and its plain version, which are given the same calls.
@@ -70,7 +70,7 @@ fn Pair.expect_same_chunks(self) {
 fn mine_chunk(edit rng: random.Rng) -> List<u16> {
   var blocks = filled(rock)
   specks = List.filled_by(rng.below(40), _ => u16(rng.below(1000)))
-  for block in [air, air, glass, dirt] + [gold, gem].repeat(8) + specks {
+  for block in [air, air, water, dirt] + [gold, ruby].repeat(8) + specks {
     var cell = rng.below(4096)
     for _ in 0..(if block == air { 200 } else { 1 + rng.below(12) }) {
       blocks[cell] = block
@@ -137,9 +137,9 @@ test "tunnels, blasts and reloads give the plain version's answers" (seed: u64) 
   pair.expect_same_chunks()
 }
 
-// With two secret types, 16 hosts use up a chunk's pairs.
+// With gold and ruby in each, 16 hosts use up a chunk's pairs.
 fn any_hosts(edit rng: random.Rng) -> List<u16> {
-  [air, rock, gem] + List.filled_by([1, 4, 16, 17, 70, 3000][rng.below(6)], n => u16(5 + n))
+  [air, rock, ruby] + List.filled_by([1, 4, 16, 17, 70, 3000][rng.below(6)], n => u16(5 + n))
 }
 
 fn ground_of(hosts: [u16], edit rng: random.Rng) -> List<u16> {
@@ -147,7 +147,7 @@ fn ground_of(hosts: [u16], edit rng: random.Rng) -> List<u16> {
 }
 
 fn any_edit(at: Point, hosts: [u16], edit rng: random.Rng) -> PlainEdit {
-  block = if rng.chance(0.4) { [gem, gold][rng.below(2)] } else { any_block(edit rng) }
+  block = if rng.chance(0.4) { [ruby, gold][rng.below(2)] } else { any_block(edit rng) }
   (at, block, if rng.chance(0.2) { none } else { hosts[rng.below(hosts.size)] })
 }
 
@@ -246,7 +246,7 @@ test "a palette grows and shrinks past each power of two, one edit at a time" {
 test "a chunk that has 4,096 types can trade them for others" {
   var pair = Pair { world: new_world() }
   pair.load((0, 0, 0), List.filled_by(4096, index => u16(1000 + index * 1237 % 4096 * 3)))
-  for index, block in [u16(7), 65_000, 1001, gem, air, 1003] { pair.set((index, 0, 0), block) }
+  for index, block in [u16(7), 65_000, 1001, ruby, air, 1003] { pair.set((index, 0, 0), block) }
   pair.set_all(List.filled_by(16, x => ((x, 9, 9), u16(20_000 + x))))
   pair.expect_same_chunks()
 }
@@ -284,7 +284,7 @@ test "one batch can reach every corner of the world" {
 
 test "a batch is refused for the first of its edits that isn't loaded" {
   var pair = Pair { world: new_world() }
-  pair.load((0, 0, 0), filled(gem))
+  pair.load((0, 0, 0), filled(ruby))
   inside = List.filled_by(each(1, 200), n => change((n % 16, n / 16, 15), air))
   failed = pair.world.set_blocks(inside + changes([((16, 9, 9), air), ((9, 0, 16), air)])) catch e {
     expect e == :not_loaded(chunk_position((1, 0, 0)))

@@ -1,15 +1,13 @@
 import random
 import ../veil { Side }
-import ./helpers {
-  change, changes, chunk_position, filled, new_world, origin, random_chunk, rock_with,
-}
+import ./helpers { change, changes, chunk_position, filled, new_world, origin, random_chunk }
 import ./plain { PlainWorld, air, differences, gem, gold, rock }
 
 test "an arriving chunk reveals what it touches, and hides it again when it leaves" {
   var world = new_world()
   east = chunk_position((1, 0, 0))
-  expect world.load(origin, rock_with([((15, 3, 4), gem), ((15, 3, 5), gold)])) == []
-  expect world.load(east, rock_with([((0, 3, 4), air)])) == [change((15, 3, 4), gem)]
+  expect world.load(origin, filled(rock, [((15, 3, 4), gem), ((15, 3, 5), gold)])) == []
+  expect world.load(east, filled(rock, [((0, 3, 4), air)])) == [change((15, 3, 4), gem)]
   expect world.unload(east) == [change((15, 3, 4), rock)]
   expect world.unload(east) fails :not_loaded(_)
 }
@@ -17,7 +15,7 @@ test "an arriving chunk reveals what it touches, and hides it again when it leav
 test "a secret that's exposed from elsewhere is neither revealed twice nor hidden" {
   var world = new_world()
   (east, above) = (chunk_position((1, 0, 0)), chunk_position((0, 1, 0)))
-  _ = world.load(origin, rock_with([((15, 15, 4), gem)]))
+  _ = world.load(origin, filled(rock, [((15, 15, 4), gem)]))
   expect world.load(east, filled(air)) == [change((15, 15, 4), gem)]
   expect world.load(above, filled(air)) == []
   expect world.unload(east) == []

@@ -1,10 +1,10 @@
 import ../veil { Client, update_packet }
-import ./helpers { changes, new_world, origin, position, rock_with }
+import ./helpers { changes, filled, new_world, origin, position }
 import ./plain { air, dirt, gem, rock }
 
 test "a client sees a gem in the update that exposes it" {
   var world = new_world(), client = Client.new()
-  _ = world.load(origin, rock_with([((6, 5, 5), gem)]))
+  _ = world.load(origin, filled(rock, [((6, 5, 5), gem)]))
   client.receive(world.chunk_packet(origin))
   expect client.block(position((6, 5, 5))) == rock
 
@@ -17,7 +17,7 @@ test "a client sees a gem in the update that exposes it" {
 
 test "a client skips chunks that it doesn't have, and all of a damaged packet" {
   var world = new_world(), client = Client.new()
-  _ = world.load(origin, rock_with([]))
+  _ = world.load(origin, filled(rock))
   client.receive(world.chunk_packet(origin))
 
   packet = update_packet(changes([((-1, 0, 0), dirt), ((0, 0, 0), dirt)]))

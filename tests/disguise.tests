@@ -1,20 +1,18 @@
 import random
 import ../veil { Side, cell_at, decode }
-import ./helpers {
-  change, chunk_position, filled, new_world, origin, position, random_chunk, rock_with,
-}
-import ./plain { PlainWorld, air, dirt, gem, glass, gold, rock }
+import ./helpers { change, chunk_position, filled, new_world, origin, position, random_chunk }
+import ./plain { PlainWorld, air, dirt, gem, gold, rock, water }
 
 test "a buried secret is shown as rock, and other blocks as they are" {
   var world = new_world()
-  _ = world.load(origin, rock_with([((5, 5, 5), gem), ((5, 5, 6), gold), ((5, 6, 5), dirt)]))
-  expect world.shown_blocks(origin)[..] == rock_with([((5, 6, 5), dirt)])
+  _ = world.load(origin, filled(rock, [((5, 5, 5), gem), ((5, 5, 6), gold), ((5, 6, 5), dirt)]))
+  expect world.shown_blocks(origin)[..] == filled(rock, [((5, 6, 5), dirt)])
   expect world.true_block(position((5, 5, 5))) == gem
 }
 
 test "a packet's palette has no trace of a secret that's buried or was dug out" {
   var world = new_world()
-  _ = world.load(origin, rock_with([((5, 5, 5), gem), ((9, 9, 9), gold), ((9, 9, 10), air)]))
+  _ = world.load(origin, filled(rock, [((5, 5, 5), gem), ((9, 9, 9), gold), ((9, 9, 10), air)]))
   _ = world.set_blocks([change((9, 9, 9), rock), change((9, 9, 10), rock)])
 
   // That's the size of a packet with one block type.
@@ -28,7 +26,10 @@ test "a secret is exposed by a face, and not by an edge or a corner" {
   if steps == 0 { return }
 
   var world = new_world()
-  _ = world.load(origin, rock_with([((5, 5, 5), gem), ((5 + x, 5 + y, 5 + z), each(air, glass))]))
+  _ = world.load(origin, filled(rock, [
+    ((5, 5, 5), gem),
+    ((5 + x, 5 + y, 5 + z), each(air, water)),
+  ]))
   expect world.shown_blocks(origin)[cell_at(5, 5, 5)] == if steps == 1 { gem } else { rock }
 }
 

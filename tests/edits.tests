@@ -1,23 +1,17 @@
 import random
-import ../veil { ChunkPosition, Side, World }
+import ../veil { ChunkPosition, Side }
 import ./helpers {
   change, changes, chunk_position, filled, new_world, origin, position, random_block, random_chunk,
-  random_point_near_origin, rock_with,
+  random_point_near_origin, world_of,
 }
-import ./plain { PlainWorld, Point, air, chunk_of, dirt, gem, glass, gold, rock }
-
-fn world_with(blocks: [(Point, u16)]) -> World {
-  var world = new_world()
-  _ = world.load(origin, rock_with(blocks))
-  world
-}
+import ./plain { PlainWorld, air, chunk_of, dirt, gem, gold, rock, water }
 
 test "digging reveals the secret behind, and filling the hole hides it again" {
-  var world = world_with([((6, 5, 5), gem), ((7, 5, 5), gold)])
+  var world = world_of(filled(rock, [((6, 5, 5), gem), ((7, 5, 5), gold)]))
   hole = position((5, 5, 5))
   expect world.set_block(hole, air) == changes([((5, 5, 5), air), ((6, 5, 5), gem)])
-  expect world.set_block(hole, glass) == [change((5, 5, 5), glass)]
-  expect world.set_block(hole, glass) == []
+  expect world.set_block(hole, water) == [change((5, 5, 5), water)]
+  expect world.set_block(hole, water) == []
   expect world.set_block(hole, dirt) == changes([((5, 5, 5), dirt), ((6, 5, 5), rock)])
 }
 
@@ -33,7 +27,7 @@ test "digging in a corner reveals secrets in four chunks" {
 }
 
 test "burying a secret in rock, or taking one out, sends nothing" {
-  var world = world_with([])
+  var world = world_of(filled(rock))
   at = position((5, 5, 5))
   for block in [gem, gold, rock] {
     expect world.set_block(at, block) == []
@@ -42,14 +36,14 @@ test "burying a secret in rock, or taking one out, sends nothing" {
 }
 
 test "a secret that's swapped while it's covered is seen for what it has become" {
-  var world = world_with([((5, 5, 5), air), ((6, 5, 5), gem)])
+  var world = world_of(filled(rock, [((5, 5, 5), air), ((6, 5, 5), gem)]))
   _ = world.set_block(position((5, 5, 5)), rock)
   _ = world.set_block(position((6, 5, 5)), gold)
   expect world.set_block(position((5, 5, 5)), air) == changes([((5, 5, 5), air), ((6, 5, 5), gold)])
 }
 
 test "a secret that's only exposed partway through a batch isn't revealed" {
-  var world = world_with([((6, 5, 5), gem)])
+  var world = world_of(filled(rock, [((6, 5, 5), gem)]))
   expect world.set_blocks(changes([((5, 5, 5), air), ((5, 5, 5), dirt)]))
     == [change((5, 5, 5), dirt)]
   expect world.set_blocks(changes([((7, 5, 5), air), ((6, 5, 5), air)]))
@@ -64,7 +58,7 @@ test "an edit to an unloaded chunk changes nothing" {
 }
 
 test "a batch that reaches an unloaded chunk changes nothing" {
-  var world = world_with([])
+  var world = world_of(filled(rock))
   expect world.set_blocks(changes([((15, 0, 0), air), ((16, 0, 0), air)])) fails :not_loaded(_)
   expect world.true_block(position((15, 0, 0))) == rock
   expect world.shown_block(position((16, 0, 0))) is none

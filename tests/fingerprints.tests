@@ -1,25 +1,14 @@
 // Fingerprints, with numbers that were worked out by another program.
 import ../veil { Block, ChunkPosition, World }
-import ./helpers { changes, chunk_position, filled, origin, position, rock_with }
+import ./helpers {
+  all_rock, changes, chunk_position, filled, new_world, origin, position, world_of,
+}
+import ./plain { air, dirt, gem, rock, slate }
 
-const air: Block = 0
-const rock: Block = 1
-const gem: Block = 2
-const dirt: Block = 4
-const slate: Block = 7
-
-const all_rock: u64 = 1387419958238343973
 const all_slate: u64 = 10859607046566834981
 
-fn new_world() -> World { World.new(rock, [air], [gem]) }
-
-fn world_of(blocks: [Block], ground: [Block]? = none) -> World {
-  var world = new_world()
-  _ = world.load(origin, blocks, ground)
-  world
-}
-
-fn fingerprint_of(blocks: [Block]) -> u64 { world_of(blocks).fingerprint(origin) }
+// Asks the package, where `plain.fingerprint_of` works it out.
+fn offered_for(blocks: [Block]) -> u64 { world_of(blocks).fingerprint(origin) }
 
 test "plain rock has the same fingerprint wherever it is" {
   var world = world_of(filled(rock))
@@ -29,8 +18,12 @@ test "plain rock has the same fingerprint wherever it is" {
 }
 
 test "the lowest and the highest block types have their own fingerprints" {
-  expect fingerprint_of(filled(air)) == 13346994205906133797
-  expect fingerprint_of(filled(65_535)) == 4779502476919264037
+  expect offered_for(filled(air)) == 13346994205906133797
+
+  // With no secrets, the highest type is shown as it is.
+  var world = World.new(rock, [air], [])
+  _ = world.load(origin, filled(65_535))
+  expect world.fingerprint(origin) == 4779502476919264037
 }
 
 test "a fingerprint changes with an edit, and comes back when that's undone" {
@@ -42,9 +35,9 @@ test "a fingerprint changes with an edit, and comes back when that's undone" {
 }
 
 test "a fingerprint takes the cells in their usual order" {
-  expect fingerprint_of(rock_with([((1, 0, 0), dirt)])) == 6028636396127834802
-  expect fingerprint_of(rock_with([((0, 0, 1), dirt)])) == 17955718061938338944
-  expect fingerprint_of(rock_with([((0, 1, 0), dirt)])) == 3498865945612675360
+  expect offered_for(filled(rock, [((1, 0, 0), dirt)])) == 6028636396127834802
+  expect offered_for(filled(rock, [((0, 0, 1), dirt)])) == 17955718061938338944
+  expect offered_for(filled(rock, [((0, 1, 0), dirt)])) == 3498865945612675360
 }
 
 test "a chunk that's edited in a batch has the same fingerprint after a restart" {
@@ -57,15 +50,15 @@ test "a chunk that's edited in a batch has the same fingerprint after a restart"
 }
 
 test "a chunk of 4,096 types has a fingerprint" {
-  expect fingerprint_of(List.filled_by(4096, cell => Block(1000 + cell))) == 630467734581670693
+  expect offered_for(List.filled_by(4096, cell => Block(1000 + cell))) == 630467734581670693
 }
 
 test "chunks of eight types and of one have the sums that slow/one-type.sh expects" {
-  expect fingerprint_of(List.filled_by(4096, cell => Block(10 + cell % 8))) *% 20_000
+  expect offered_for(List.filled_by(4096, cell => Block(10 + cell % 8))) *% 20_000
     == 10593531024155060896
-  expect fingerprint_of(filled(4)) *% 20_000 == 8385685141882251936
-  expect fingerprint_of(filled(5)) *% 20_000 == 8449921488443910816
-  expect fingerprint_of(filled(6)) *% 20_000 == 15608611440699746976
+  expect offered_for(filled(4)) *% 20_000 == 8385685141882251936
+  expect offered_for(filled(5)) *% 20_000 == 8449921488443910816
+  expect offered_for(filled(6)) *% 20_000 == 15608611440699746976
 }
 
 test "a chunk that isn't loaded has no fingerprint" {
@@ -83,7 +76,7 @@ test "a chunk that isn't loaded has no fingerprint" {
 }
 
 test "a hidden secret counts as its host, before and after a restart" {
-  expect fingerprint_of(rock_with([((6, 5, 5), gem)])) == all_rock
+  expect offered_for(filled(rock, [((6, 5, 5), gem)])) == all_rock
 
   var world = world_of(filled(slate))
   _ = world.set_block(position((6, 5, 5)), gem, host: slate)
@@ -93,13 +86,13 @@ test "a hidden secret counts as its host, before and after a restart" {
 
 // In these two, the chunk's real blocks stay the same while a stored packet goes out of date.
 test "a fingerprint changes when a hidden secret gets another host" {
-  var world = world_of(rock_with([((6, 5, 5), gem)]))
+  var world = world_of(filled(rock, [((6, 5, 5), gem)]))
   _ = world.set_block(position((6, 5, 5)), gem, host: slate)
   expect world.fingerprint(origin) == 11437610456617022647
 }
 
 test "a fingerprint changes when the next chunk exposes a secret, or covers it" {
-  var world = world_of(rock_with([((15, 5, 5), gem)]))
+  var world = world_of(filled(rock, [((15, 5, 5), gem)]))
   (east, with_gem) = (chunk_position((1, 0, 0)), u64(8793036703949904460))
   expect world.fingerprint(origin) == all_rock
   _ = world.load(east, filled(air))

@@ -1,10 +1,21 @@
+// What the tests share: ways to build worlds, chunks and edits, by hand or at random.
 import random
-import ../veil { Block, Change, ChunkCoordinate, ChunkPosition, Edit, Position, World, cell_at }
-import ./plain { PlainEdit, Point, air, dirt, gem, glass, gold, rock, secret, transparent }
+import ../veil { Block, Change, ChunkPosition, Edit, Position, World, cell_at }
+import ./plain { PlainEdit, Point, air, dirt, gold, rock, ruby, secret, transparent, water }
 
 pub const origin = ChunkPosition { x: 0, y: 0, z: 0 }
 
+// The fingerprint of a chunk of plain rock.
+pub const all_rock: u64 = 1387419958238343973
+
 pub fn new_world() -> World { World.new(rock, transparent, secret) }
+
+// Returns a new world that has just the chunk at the origin.
+pub fn world_of(blocks: [Block], ground: [Block]? = none) -> World {
+  var world = new_world()
+  _ = world.load(origin, blocks, ground)
+  world
+}
 
 pub fn position(at: Point) -> Position {
   (x, y, z) = at
@@ -26,13 +37,11 @@ pub fn with_hosts(edits: [PlainEdit]) -> List<Edit> {
   edits.map(((at, block, host)) => Edit { at: position(at), block, host })
 }
 
-pub fn filled(block: Block) -> List<Block> { List.filled(4096, block) }
-
-// Returns a chunk of rock, with these blocks in it.
-pub fn rock_with(blocks: [(Point, Block)]) -> List<Block> {
-  var chunk = filled(rock)
-  for ((x, y, z), block) in blocks { chunk[cell_at(x, y, z)] = block }
-  chunk
+// Returns the blocks of a chunk that's all of one type, but for some others.
+pub fn filled(block: Block, others: [(Point, Block)] = []) -> List<Block> {
+  var blocks = List.filled(4096, block)
+  for ((x, y, z), other) in others { blocks[cell_at(x, y, z)] = other }
+  blocks
 }
 
 // From one chunk to the next, secrets and transparent blocks go from absent to everywhere.
@@ -41,9 +50,9 @@ pub fn random_chunk(edit rng: random.Rng) -> List<Block> {
   secret_share = [0, 2, 10, 10, 50][rng.below(5)]
   List.filled_by(4096, _ => {
     choices = if rng.below(100) < open_share {
-      [air, glass]
+      [air, water]
     } else if rng.below(100) < secret_share {
-      [gold, gem]
+      [gold, ruby]
     } else {
       [rock, dirt]
     }
@@ -53,7 +62,7 @@ pub fn random_chunk(edit rng: random.Rng) -> List<Block> {
 }
 
 pub fn random_block(edit rng: random.Rng) -> Block {
-  [air, air, glass, rock, dirt, gold, gem][rng.below(7)]
+  [air, air, water, rock, dirt, gold, ruby][rng.below(7)]
 }
 
 // Eight chunks meet here, and there are few enough points that edits often touch each other.

@@ -1,38 +1,19 @@
 // Secrets in hosts other than plain rock, on cases that were worked by hand.
-import ../veil { Block, ChunkPosition, Edit, World, cell_at }
-import ./helpers { change, changes, chunk_position, filled, origin, position, with_hosts }
-import ./plain { Point }
-
-const air: Block = 0
-const rock: Block = 1
-const gem: Block = 2
-const gold: Block = 3
-const dirt: Block = 4
-const slate: Block = 7
-
-fn new_world() -> World { World.new(rock, [air], [gem, gold]) }
-
-fn slate_with(blocks: [(Point, Block)]) -> List<Block> {
-  var chunk = filled(slate)
-  for ((x, y, z), block) in blocks { chunk[cell_at(x, y, z)] = block }
-  chunk
+import ../veil { Block, ChunkPosition, Edit }
+import ./helpers {
+  change, changes, chunk_position, filled, new_world, origin, position, with_hosts, world_of,
 }
-
-fn world_of(blocks: [Block], ground: [Block]? = none) -> World {
-  var world = new_world()
-  _ = world.load(origin, blocks, ground)
-  world
-}
+import ./plain { air, dirt, gem, gold, rock, slate }
 
 test "a gem in slate is sent as slate, and with no ground as plain rock" {
-  blocks = slate_with([((6, 5, 5), gem)])
+  blocks = filled(slate, [((6, 5, 5), gem)])
   expect world_of(blocks, filled(slate)).chunk_packet(origin)
     == [1, 0, 0, 0, 0, 0, 0, 0, 0, 0, 0, 0, 0, 1, 0, 7, 0]
-  expect world_of(blocks).shown_blocks(origin)[..] == slate_with([((6, 5, 5), rock)])
+  expect world_of(blocks).shown_blocks(origin)[..] == filled(slate, [((6, 5, 5), rock)])
 }
 
 test "a gem that's covered up again shows its host" {
-  var world = world_of(slate_with([((6, 5, 5), gem)]), filled(slate))
+  var world = world_of(filled(slate, [((6, 5, 5), gem)]), filled(slate))
   hole = position((5, 5, 5))
   expect world.set_block(hole, air) == changes([((5, 5, 5), air), ((6, 5, 5), gem)])
   expect world.ground_block(position((6, 5, 5))) == slate
@@ -40,8 +21,8 @@ test "a gem that's covered up again shows its host" {
 }
 
 test "a ground that's transparent or secret is plain rock, and only counts under secrets" {
-  world = world_of(slate_with([((6, 5, 5), gem)]), filled(each(air, gem, gold)))
-  expect world.shown_blocks(origin)[..] == slate_with([((6, 5, 5), rock)])
+  world = world_of(filled(slate, [((6, 5, 5), gem)]), filled(each(air, gem, gold)))
+  expect world.shown_blocks(origin)[..] == filled(slate, [((6, 5, 5), rock)])
   expect world.ground_block(position((6, 5, 5))) == rock
   expect world.ground_block(position((7, 5, 5))) == slate
 }
@@ -62,9 +43,9 @@ test "an edit replaces both the block and its host" {
 }
 
 test "a secret takes a new host while it's exposed, and shows it when its neighbor is unloaded" {
-  var world = world_of(slate_with([((15, 5, 5), gem)]), filled(dirt))
+  var world = world_of(filled(slate, [((15, 5, 5), gem)]), filled(dirt))
   east = chunk_position((1, 0, 0))
-  expect world.shown_blocks(origin)[..] == slate_with([((15, 5, 5), dirt)])
+  expect world.shown_blocks(origin)[..] == filled(slate, [((15, 5, 5), dirt)])
   expect world.load(east, filled(air)) == [change((15, 5, 5), gem)]
   expect world.set_block(position((15, 5, 5)), gem, host: slate) == []
   expect world.unload(east) == [change((15, 5, 5), slate)]
@@ -91,8 +72,8 @@ test "a chunk that's saved and loaded again looks as it did" {
   var world = world_of(filled(slate))
   _ = world.set_blocks_with_hosts(mixed_batch())
   (blocks, ground) = (world.true_blocks(origin), world.ground_blocks(origin))
-  expect blocks[..] == slate_with([((6, 5, 5), gold), ((8, 8, 8), gem)])
-  expect ground[..] == slate_with([((8, 8, 8), rock)])
+  expect blocks[..] == filled(slate, [((6, 5, 5), gold), ((8, 8, 8), gem)])
+  expect ground[..] == filled(slate, [((8, 8, 8), rock)])
 
   packet = world.chunk_packet(origin)
   _ = world.unload(origin)

@@ -1,8 +1,8 @@
 // The spec's two promises, on worlds whose secrets change how their chunks are kept.
 import random
 import ../veil { Block, Edit, Side, World, cell_at, chunk_cells, update_packet }
-import ./helpers { change, chunk_position, filled, new_world, origin, position, rock_with }
-import ./plain { PlainWorld, air, dirt, gem, glass, gold, point_in, rock }
+import ./helpers { change, chunk_position, filled, new_world, origin, position }
+import ./plain { PlainWorld, air, dirt, gem, gold, point_in, rock, water }
 
 // With 100 secret types, a chunk that has them can overflow its legend while its twin doesn't.
 const many_secrets = List.filled_by(100, n => Block(1000 + n))
@@ -103,7 +103,7 @@ test "a secret beside a chunk of one type is revealed and hidden by edits to tha
   // The secret is there from the start, or is placed before or after its neighbor gets cells.
   order = each(0..3)
   _ = world.load(next, filled(dirt))
-  _ = world.load(home, rock_with(if order == 0 { [(edge, gem)][..] } else { [] }))
+  _ = world.load(home, filled(rock, if order == 0 { [(edge, gem)][..] } else { [] }))
   if order == 2 { _ = world.set_block(position(across), rock) }
   expect world.set_block(position(edge), gem) == []
 
@@ -112,7 +112,7 @@ test "a secret beside a chunk of one type is revealed and hidden by edits to tha
 }
 
 test "a chunk reuses the entries of types that it no longer has" {
-  var world = new_world(), blocks = rock_with([((1, 1, 1), gold)])
+  var world = new_world(), blocks = filled(rock, [((1, 1, 1), gold)])
   _ = world.load(origin, blocks)
   for n in 0..200 {
     blocks[cell_at(n % 3, 9, 9)] = Block(500 + n)
@@ -127,8 +127,8 @@ test "a chunk reuses the entries of types that it no longer has" {
 test "a short session across one border" {
   var world = new_world()
   east = chunk_position((1, 0, 0))
-  _ = world.load(origin, rock_with([((15, 3, 4), gem), ((15, 3, 5), gold), ((2, 2, 2), air)]))
-  expect world.load(east, filled(glass)).size == 2
+  _ = world.load(origin, filled(rock, [((15, 3, 4), gem), ((15, 3, 5), gold), ((2, 2, 2), air)]))
+  expect world.load(east, filled(water)).size == 2
   expect world.set_block(position((16, 3, 4)), dirt).size == 2
   expect world.set_blocks([change((14, 3, 4), air), change((16, 3, 5), gold)]).size == 4
   expect world.shown_blocks(origin).count(block => block == gem) == 1

@@ -1,9 +1,7 @@
 // A client that may hold only so many chunks.
 import ../veil { ChunkPosition, Client, Damaged, update_packet }
-import ./helpers { change, chunk_position, filled, position }
+import ./helpers { all_rock, change, chunk_position, filled, position }
 import ./plain { air, chunk_bytes, rock }
-
-const all_rock: u64 = 1387419958238343973
 
 // Returns the 17 bytes for a chunk of plain rock on the x axis.
 fn rock_packet(x: Int) -> List<u8> {

@@ -1,16 +1,21 @@
 // A slow and obvious version of the spec, which shares no code with the package. It works on plain
 // coordinates, one block at a time, and has no masks.
 
+// The block types of all the tests in this folder. The fingerprints and packets that were worked by
+// hand depend on these numbers.
 pub const air: u16 = 0
 pub const rock: u16 = 1
-pub const dirt: u16 = 2
+pub const gem: u16 = 2
+pub const gold: u16 = 3
+pub const dirt: u16 = 4
 pub const slate: u16 = 7
-pub const glass: u16 = 300
-pub const gold: u16 = 4
-pub const gem: u16 = 65_535
 
-pub const transparent = [air, glass]
-pub const secret = [gold, gem]
+// The drawn tests use these two, since one needs a second byte and the other is the highest type.
+pub const water: u16 = 300
+pub const ruby: u16 = 65_535
+
+pub const transparent = [air, water]
+pub const secret = [gem, gold, ruby]
 
 pub type Point = (Int, Int, Int)
 

@@ -1,14 +1,8 @@
 // Saving a chunk, and restoring it in a world that may have other lists.
 import random
-import ../veil { Block, Refused, World, cell_at }
-import ./helpers { change, chunk_position, filled, origin, position, rock_with }
-
-const air: Block = 0
-const rock: Block = 1
-const gem: Block = 2
-const gold: Block = 3
-const dirt: Block = 4
-const slate: Block = 7
+import ../veil { Block, Refused, World }
+import ./helpers { change, chunk_position, filled, origin, position }
+import ./plain { air, dirt, gem, gold, rock, slate }
 
 data Save { blocks: List<Block>, ground: List<Block> }
 
@@ -16,37 +10,32 @@ fn save_of(world: World) -> Save {
   Save { blocks: world.true_blocks(origin).list(), ground: world.ground_blocks(origin).list() }
 }
 
-fn world_with(secret: [Block]) -> World { World.new(rock, [air], secret) }
+fn world_with_secrets(secrets: [Block]) -> World { World.new(rock, [air], secrets) }
 
-fn saved_with(secret: [Block], blocks: [Block], ground: [Block]) -> Save {
-  var world = world_with(secret)
+fn saved_with(secrets: [Block], blocks: [Block], ground: [Block]) -> Save {
+  var world = world_with_secrets(secrets)
   _ = world.load(origin, blocks, ground)
   save_of(world)
 }
 
-fn gold_in_slate() -> List<Block> {
-  var blocks = filled(slate)
-  blocks[cell_at(6, 5, 5)] = gold
-  blocks
-}
-
 // Starts a server as README.md says, and returns what it has on disk when it stops.
-fn after_run(save: Save, secret: [Block]) -> Save {
-  var world = world_with(secret)
+fn after_run(save: Save, secrets: [Block]) -> Save {
+  var world = world_with_secrets(secrets)
   _ = world.restore(origin, save.blocks, save.ground) catch _ { return save }
   save_of(world)
 }
 
 test "one run with a wrong list of secrets loses no host" {
-  save = after_run(saved_with([gem, gold], gold_in_slate(), filled(slate)), [gem])
-  var world = world_with([gem, gold])
+  first = saved_with([gem, gold], filled(slate, [((6, 5, 5), gold)]), filled(slate))
+  save = after_run(first, [gem])
+  var world = world_with_secrets([gem, gold])
   _ = world.restore(origin, save.blocks, save.ground)
   expect world.shown_block(position((6, 5, 5))) == slate
 }
 
 test "a save is restored with its own lists, and only loaded with one that lacks its secret" {
-  save = saved_with([gem, gold], gold_in_slate(), filled(slate))
-  var wrong = world_with([gem]), right = world_with([gem, gold])
+  save = saved_with([gem, gold], filled(slate, [((6, 5, 5), gold)]), filled(slate))
+  var wrong = world_with_secrets([gem]), right = world_with_secrets([gem, gold])
   expect wrong.restore(origin, save.blocks, save.ground) fails :would_differ(3)
   expect not wrong.is_loaded(origin)
   expect wrong.load(origin, save.blocks, save.ground) == []
@@ -56,20 +45,20 @@ test "a save is restored with its own lists, and only loaded with one that lacks
 }
 
 test "a save is refused where one of its types has become a secret" {
-  save = saved_with([gem], gold_in_slate(), filled(slate))
-  var world = world_with([gem, gold])
+  save = saved_with([gem], filled(slate, [((6, 5, 5), gold)]), filled(slate))
+  var world = world_with_secrets([gem, gold])
   expect world.restore(origin, save.blocks, save.ground) fails :would_differ(3)
 }
 
 test "a save is refused where a host has become transparent, naming the first secret in it" {
-  save = saved_with([gem, gold], rock_with([((6, 5, 5), gem), ((5, 6, 5), gold)]), filled(dirt))
+  save = saved_with([gem, gold], filled(rock, [((6, 5, 5), gem), ((5, 6, 5), gold)]), filled(dirt))
   var world = World.new(rock, [air, dirt], [gem, gold])
   expect world.restore(origin, save.blocks, save.ground) fails :would_differ(2)
 }
 
 test "a load's refusals come first, and only a restore that succeeds reveals anything" {
-  var world = world_with([gem, gold])
-  _ = world.load(origin, rock_with([((15, 5, 5), gem)]))
+  var world = world_with_secrets([gem, gold])
+  _ = world.load(origin, filled(rock, [((15, 5, 5), gem)]))
   east = chunk_position((1, 0, 0))
   expect world.restore(east, filled(air), filled(slate)) fails :would_differ(0)
   expect world.restore(east, filled(air), []) fails :wrong_size(0)
@@ -82,17 +71,17 @@ test "a load's refusals come first, and only a restore that succeeds reveals any
 
 // There are only six types, and the lists and the rock are any that a world allows.
 fn random_world(edit rng: random.Rng) -> World {
-  var transparent = List<Block>(), secret = List<Block>()
+  var open = List<Block>(), secrets = List<Block>()
   plain_rock = Block(rng.below(6))
   for block in 0..6 {
     if rng.chance(0.4) {
-      secret.push(Block(block))
+      secrets.push(Block(block))
     } else if block != plain_rock and rng.chance(0.3) {
-      transparent.push(Block(block))
+      open.push(Block(block))
     }
   }
 
-  World.new(plain_rock, transparent, secret)
+  World.new(plain_rock, open, secrets)
 }
 
 fn refusal_of(edit world: World, save: Save) -> Refused? {

@@ -5,7 +5,7 @@ import ./helpers {
   changes, chunk_position, new_world, position, random_block, random_chunk,
   random_point_near_origin,
 }
-import ./plain { PlainWorld, Point, air, chunk_of, gem, gold, point_in, rock }
+import ./plain { PlainWorld, Point, air, chunk_of, gold, point_in, rock, ruby }
 
 type Step = load(Point, List<u16>) | unload(Point) | set(List<(Point, u16)>)
 
@@ -105,7 +105,7 @@ test "moving the secrets that are never exposed changes no byte that's sent" (se
 }
 
 fn redrawn(at: Point, block: u16, exposed: Set<Point>, edit rng: random.Rng) -> u16 {
-  choices = [rock, gold, gem]
+  choices = [rock, gold, ruby]
   if choices.has(block) and not exposed.has(at) { choices[rng.below(3)] } else { block }
 }
 
@@ -158,7 +158,7 @@ test "a player who comes back after any step downloads just the chunks that chan
 test "two hundred diggers in one mine, taking turns or all in one tick" {
   var rng = random.new(1), world = new_world(), model = PlainWorld {}, client = Client.new()
   for at in [(0, 0, 0), (1, 0, 0)] {
-    model.chunks[at] = List.filled_by(4096, _ => [rock, rock, gold, gem][rng.below(4)])
+    model.chunks[at] = List.filled_by(4096, _ => [rock, rock, gold, ruby][rng.below(4)])
     _ = world.load(chunk_position(at), model.chunks[at])
     client.receive(world.chunk_packet(chunk_position(at)))
   }

@@ -1,22 +1,12 @@
 // A player who comes back with a packet that they kept.
 import random
-import ../veil { Block, ChunkPosition, Client, World, cell_at, update_packet }
-import ./helpers { change, chunk_position, filled, origin, position, random_chunk, rock_with }
-
-const air: Block = 0
-const rock: Block = 1
-const gem: Block = 2
-const gold: Block = 3
-const slate: Block = 7
-
-const all_rock: u64 = 1387419958238343973
-const with_hole: u64 = 4902506842006746038
-
-fn world_of(blocks: [Block], ground: [Block]? = none) -> World {
-  var world = World.new(rock, [air], [gem, gold])
-  _ = world.load(origin, blocks, ground)
-  world
+import ../veil { Block, ChunkPosition, Client, World, update_packet }
+import ./helpers {
+  all_rock, change, chunk_position, filled, origin, position, random_chunk, world_of,
 }
+import ./plain { air, gem, rock, slate }
+
+const with_hole: u64 = 4902506842006746038
 
 fn flipped(packet: [u8], byte: Int, bit: Int = 0) -> List<u8> {
   var damaged = copy packet
@@ -35,12 +25,14 @@ fn come_back(stored: [u8], world: World) -> Client {
 }
 
 test "a player whose stored packet is damaged still sees what's there" {
-  world = world_of(rock_with([((5, 5, 5), air)]))
+  world = world_of(filled(rock, [((5, 5, 5), air)]))
   client = come_back(flipped(world.chunk_packet(origin), 100), world)
   expect client.block(position((8, 2, 8))) == rock
 }
 
-fn packet_with_hole() -> List<u8> { world_of(rock_with([((5, 5, 5), air)])).chunk_packet(origin) }
+fn packet_with_hole() -> List<u8> {
+  world_of(filled(rock, [((5, 5, 5), air)])).chunk_packet(origin)
+}
 
 test "a stored packet is taken with its own position and fingerprint" {
   var client = Client.new()
@@ -120,14 +112,8 @@ fn new_player() -> Player {
   Player { client: Client.new(), offers: Map(), to_download: [] }
 }
 
-fn gem_in_slate() -> World {
-  var blocks = filled(slate)
-  blocks[cell_at(6, 5, 5)] = gem
-  world_of(blocks, filled(slate))
-}
-
 test "a player who gets an update before their stored packet is read sees what it exposed" {
-  var world = gem_in_slate(), player = new_player()
+  var world = world_of(filled(slate, [((6, 5, 5), gem)]), filled(slate)), player = new_player()
   stored = world.chunk_packet(origin)
   player.on_offer(origin, world.fingerprint(origin))
   player.on_packet(update_packet(world.set_block(position((5, 5, 5)), air)))
@@ -139,7 +125,8 @@ test "a player who gets an update before their stored packet is read sees what i
 }
 
 test "a client tells that it skipped a chunk once, and only if it lacks it" {
-  var world = gem_in_slate(), early = Client.new(), late = Client.new()
+  var world = world_of(filled(slate, [((6, 5, 5), gem)]), filled(slate))
+  var early = Client.new(), late = Client.new()
   stored = world.chunk_packet(origin)
   update = update_packet(world.set_block(position((5, 5, 5)), air))
   expect late.receive_reporting_skips(update) == [origin]
@@ -165,7 +152,8 @@ test "skipped chunks are in the order of their first changes" {
 type Message = offer(u64) | packet(List<u8>)
 
 test "whenever the disk and the network answer, a player ends up with the chunk" (seed: u64) {
-  var rng = random.new(seed), world = gem_in_slate(), player = new_player()
+  var rng = random.new(seed), player = new_player()
+  var world = world_of(filled(slate, [((6, 5, 5), gem)]), filled(slate))
   var stored = world.chunk_packet(origin), sent = Deque<Message>(), turn = 0
   sent.push_back(:offer(world.fingerprint(origin)))
 
