@@ -1,9 +1,9 @@
 // Compares every answer with the plain version's, down to the bytes, on the kinds of chunk and of
 // batch that fast code is likely to treat differently.
 import random
-import ../veil { World, update_packet }
+import ../veil { Block, World, cell_at, update_packet }
 import ./helpers {
-  change, changes, chunk_position, filled, new_world, position, random_block, random_chunk,
+  change, changes, chunk_position, filled, new_world, origin, position, random_block, random_chunk,
   with_hosts,
 }
 import ./plain {
@@ -241,6 +241,19 @@ test "a palette grows and shrinks past each power of two, one edit at a time" {
       }
     }
   }
+}
+
+test "a chunk reuses the entries of types that it no longer has" {
+  var world = new_world(), blocks = filled(rock, [((1, 1, 1), gold)])
+  _ = world.load(origin, blocks)
+  for n in 0..200 {
+    blocks[cell_at(n % 3, 9, 9)] = Block(500 + n)
+    _ = world.set_block(position((n % 3, 9, 9)), Block(500 + n))
+  }
+
+  blocks[cell_at(1, 1, 1)] = rock
+  expect world.chunk_packet(origin) == chunk_bytes((0, 0, 0), blocks)
+  expect world.set_block(position((1, 1, 2)), air).has(change((1, 1, 1), gold))
 }
 
 test "a chunk that has 4,096 types can trade them for others" {

@@ -1,7 +1,10 @@
+// Secrets that are exposed or covered from the other side of a chunk's border.
 import random
 import ../veil { Side }
-import ./helpers { change, changes, chunk_position, filled, new_world, origin, random_chunk }
-import ./plain { PlainWorld, air, differences, gem, gold, rock }
+import ./helpers {
+  change, changes, chunk_position, filled, new_world, origin, position, random_chunk,
+}
+import ./plain { PlainWorld, air, differences, dirt, gem, gold, rock, water }
 
 test "an arriving chunk reveals what it touches, and hides it again when it leaves" {
   var world = new_world()
@@ -38,6 +41,37 @@ test "the world doesn't wrap around" {
   _ = world.load(chunk_position((x * last, y * last, z * last)), filled(gem))
   expect world.load(chunk_position((x * first, y * first, z * first)), filled(air)) == []
   expect world.shown_blocks(chunk_position((x * last, y * last, z * last)))[..] == filled(rock)
+}
+
+test "a secret beside a chunk of one type is revealed and hidden by edits to that chunk" {
+  side = each(Side.all)
+  var world = new_world()
+  (home, next) = (chunk_position((0, 0, 0)), chunk_position((side.x, side.y, side.z)))
+  inside = (7 + 15 * side.x, 7 + 15 * side.y, 7 + 15 * side.z)
+  edge = (Int(inside.0.clamp(0, 15)), Int(inside.1.clamp(0, 15)), Int(inside.2.clamp(0, 15)))
+  across = (edge.0 + side.x, edge.1 + side.y, edge.2 + side.z)
+
+  // The secret is there from the start, or is placed before or after its neighbor gets cells.
+  order = each(0..3)
+  _ = world.load(next, filled(dirt))
+  _ = world.load(home, filled(rock, if order == 0 { [(edge, gem)][..] } else { [] }))
+  if order == 2 { _ = world.set_block(position(across), rock) }
+  expect world.set_block(position(edge), gem) == []
+
+  expect world.set_block(position(across), air).has(change(edge, gem))
+  expect world.set_block(position(across), dirt).has(change(edge, rock))
+}
+
+test "a short session across one border" {
+  var world = new_world()
+  east = chunk_position((1, 0, 0))
+  _ = world.load(origin, filled(rock, [((15, 3, 4), gem), ((15, 3, 5), gold), ((2, 2, 2), air)]))
+  expect world.load(east, filled(water)).size == 2
+  expect world.set_block(position((16, 3, 4)), dirt).size == 2
+  expect world.set_blocks([change((14, 3, 4), air), change((16, 3, 5), gold)]).size == 4
+  expect world.shown_blocks(origin).count(block => block == gem) == 1
+  expect world.set_block(position((16, 3, 5)), air).size == 2
+  expect world.unload(east) == [change((15, 3, 5), rock)]
 }
 
 test "chunks that come and go agree with the plain version" (seed: u64) {

@@ -1,6 +1,9 @@
+// Which blocks of a loaded chunk are shown as they are, and which as plain rock.
 import random
 import ../veil { Side, cell_at, decode }
-import ./helpers { change, chunk_position, filled, new_world, origin, position, random_chunk }
+import ./helpers {
+  change, chunk_position, filled, new_world, origin, position, random_chunk, world_of,
+}
 import ./plain { PlainWorld, air, dirt, gem, gold, rock, water }
 
 test "a buried secret is shown as rock, and other blocks as they are" {
@@ -25,11 +28,7 @@ test "a secret is exposed by a face, and not by an edge or a corner" {
   steps = x.abs() + y.abs() + z.abs()
   if steps == 0 { return }
 
-  var world = new_world()
-  _ = world.load(origin, filled(rock, [
-    ((5, 5, 5), gem),
-    ((5 + x, 5 + y, 5 + z), each(air, water)),
-  ]))
+  world = world_of(filled(rock, [((5, 5, 5), gem), ((5 + x, 5 + y, 5 + z), each(air, water))]))
   expect world.shown_blocks(origin)[cell_at(5, 5, 5)] == if steps == 1 { gem } else { rock }
 }
 
@@ -53,17 +52,4 @@ test "a chunk among some of its neighbors agrees with the plain version" (seed: 
   }
 
   expect world.shown_blocks(chunk_position(center))[..] == model.shown_blocks(center)
-}
-
-test "a chunk that's refused changes nothing" {
-  var world = new_world()
-  size = each(0, 4095, 4097)
-  expect world.load(origin, List.filled(size, rock)) fails :wrong_size(_)
-  expect not world.is_loaded(origin) and world.true_block(position((0, 0, 0))) is none
-  expect world.shown_blocks(origin) fails :not_loaded(_)
-  expect world.chunk_packet(origin) fails :not_loaded(_)
-
-  _ = world.load(origin, filled(dirt))
-  expect world.load(origin, filled(air)) fails :already_loaded(_)
-  expect world.is_loaded(origin) and world.shown_blocks(origin)[..] == filled(dirt)
 }

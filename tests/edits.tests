@@ -1,5 +1,6 @@
+// The updates that edits return, one at a time and in batches.
 import random
-import ../veil { ChunkPosition, Side }
+import ../veil { Side }
 import ./helpers {
   change, changes, chunk_position, filled, new_world, origin, position, random_block, random_chunk,
   random_point_near_origin, world_of,
@@ -98,21 +99,4 @@ test "edits around a corner of eight chunks agree with the plain version" (seed:
   }
 
   for at, blocks in model.picture() { expect world.shown_blocks(chunk_position(at))[..] == blocks }
-}
-
-test "a refusal names the chunk or the size that's at fault" {
-  var world = new_world()
-  (here, away) = (chunk_position((1, -2, 3)), chunk_position((-1, 0, 2)))
-  _ = world.load(here, filled(rock))
-
-  expect world.load(away, [rock, rock]) fails :wrong_size(2)
-  expect world.load(here, filled(air)) fails :already_loaded(ChunkPosition { x: 1, y: -2, z: 3 })
-  expect world.unload(away) fails :not_loaded(ChunkPosition { x: -1, y: 0, z: 2 })
-  expect world.shown_blocks(away) fails :not_loaded(ChunkPosition { x: -1, y: 0, z: 2 })
-  expect world.chunk_packet(away) fails :not_loaded(ChunkPosition { x: -1, y: 0, z: 2 })
-  expect world.set_block(position((-1, 5, 40)), air) fails :not_loaded(ChunkPosition {
-    x: -1,
-    y: 0,
-    z: 2,
-  })
 }

@@ -1,7 +1,9 @@
 // What the tests share: ways to build worlds, chunks and edits, by hand or at random.
 import random
 import ../veil { Block, Change, ChunkPosition, Edit, Position, World, cell_at }
-import ./plain { PlainEdit, Point, air, dirt, gold, rock, ruby, secret, transparent, water }
+import ./plain {
+  PlainEdit, Point, air, dirt, gem, gold, rock, ruby, secret, slate, transparent, water,
+}
 
 pub const origin = ChunkPosition { x: 0, y: 0, z: 0 }
 
@@ -42,6 +44,18 @@ pub fn filled(block: Block, others: [(Point, Block)] = []) -> List<Block> {
   var blocks = List.filled(4096, block)
   for ((x, y, z), other) in others { blocks[cell_at(x, y, z)] = other }
   blocks
+}
+
+// Edits three positions twice each, and leaves gold in slate, slate, and a gem in plain rock.
+pub fn mixed_batch() -> List<Edit> {
+  with_hosts([
+    ((6, 5, 5), gem, dirt),
+    ((5, 5, 5), air, none),
+    ((8, 8, 8), gold, slate),
+    ((6, 5, 5), gold, slate),
+    ((5, 5, 5), slate, none),
+    ((8, 8, 8), gem, none),
+  ])
 }
 
 // From one chunk to the next, secrets and transparent blocks go from absent to everywhere.

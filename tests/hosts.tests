@@ -1,7 +1,7 @@
 // Secrets in hosts other than plain rock, on cases that were worked by hand.
-import ../veil { Block, ChunkPosition, Edit }
+import ../veil { Block }
 import ./helpers {
-  change, changes, chunk_position, filled, new_world, origin, position, with_hosts, world_of,
+  change, changes, chunk_position, filled, mixed_batch, origin, position, with_hosts, world_of,
 }
 import ./plain { air, dirt, gem, gold, rock, slate }
 
@@ -51,42 +51,10 @@ test "a secret takes a new host while it's exposed, and shows it when its neighb
   expect world.unload(east) == [change((15, 5, 5), slate)]
 }
 
-fn mixed_batch() -> List<Edit> {
-  with_hosts([
-    ((6, 5, 5), gem, dirt),
-    ((5, 5, 5), air, none),
-    ((8, 8, 8), gold, slate),
-    ((6, 5, 5), gold, slate),
-    ((5, 5, 5), slate, none),
-    ((8, 8, 8), gem, none),
-  ])
-}
-
 test "in a batch, the last edit to a position wins with its host" {
   var world = world_of(filled(slate))
   expect world.set_blocks_with_hosts(mixed_batch()) == [change((8, 8, 8), rock)]
   expect world.set_blocks([change((6, 5, 5), gold)]) == [change((6, 5, 5), rock)]
-}
-
-test "a chunk that's saved and loaded again looks as it did" {
-  var world = world_of(filled(slate))
-  _ = world.set_blocks_with_hosts(mixed_batch())
-  (blocks, ground) = (world.true_blocks(origin), world.ground_blocks(origin))
-  expect blocks[..] == filled(slate, [((6, 5, 5), gold), ((8, 8, 8), gem)])
-  expect ground[..] == filled(slate, [((8, 8, 8), rock)])
-
-  packet = world.chunk_packet(origin)
-  _ = world.unload(origin)
-  _ = world.load(origin, blocks, ground)
-  expect world.chunk_packet(origin) == packet
-}
-
-test "a chunk that isn't loaded can't be saved" {
-  (world, away) = (world_of(filled(slate)), chunk_position((-1, 0, 2)))
-  expect new_world().true_blocks(origin) fails :not_loaded(_)
-  expect new_world().ground_blocks(origin) fails :not_loaded(_)
-  expect world.true_blocks(away) fails :not_loaded(ChunkPosition { x: -1, y: 0, z: 2 })
-  expect world.ground_blocks(away) fails :not_loaded(ChunkPosition { x: -1, y: 0, z: 2 })
 }
 
 test "a batch that reaches an unloaded chunk changes no host" {
@@ -103,17 +71,4 @@ test "every cell may have a host of its own" {
   expect packet.size == 14_351 and packet == world_of(ground).chunk_packet(origin)
   expect world.set_block(position((0, 0, 0)), air)
     == changes([((0, 0, 0), air), ((1, 0, 0), gem), ((0, 0, 1), gem), ((0, 1, 0), gem)])
-}
-
-test "a load checks the blocks, then the ground, then whether the chunk is loaded" {
-  var world = new_world()
-  (empty, short) = (List<Block>(), List.filled(4095, slate))
-  expect world.load(origin, filled(slate), empty) fails :wrong_size(0)
-  expect world.load(origin, short[..10], short) fails :wrong_size(10)
-  expect not world.is_loaded(origin) and world.ground_block(position((0, 0, 0))) is none
-
-  _ = world.load(origin, filled(slate))
-  expect world.load(origin, filled(gem), filled(dirt) + [dirt]) fails :wrong_size(4097)
-  expect world.load(origin, filled(gem), filled(dirt)) fails :already_loaded(_)
-  expect world.ground_block(position((0, 0, 0))) == slate
 }

@@ -1,8 +1,8 @@
 // The spec's two promises, on worlds whose secrets change how their chunks are kept.
 import random
-import ../veil { Block, Edit, Side, World, cell_at, chunk_cells, update_packet }
-import ./helpers { change, chunk_position, filled, new_world, origin, position }
-import ./plain { PlainWorld, air, dirt, gem, gold, point_in, rock, water }
+import ../veil { Block, Edit, Side, World, chunk_cells, update_packet }
+import ./helpers { chunk_position, filled, new_world, origin, position }
+import ./plain { PlainWorld, air, dirt, point_in, rock }
 
 // With 100 secret types, a chunk that has them can overflow its legend while its twin doesn't.
 const many_secrets = List.filled_by(100, n => Block(1000 + n))
@@ -90,48 +90,4 @@ test "a block that's exposed, or isn't a secret, is shown as it really is" (seed
       expect world.shown_block(position(at)) == block
     }
   }
-}
-
-test "a secret beside a chunk of one type is revealed and hidden by edits to that chunk" {
-  side = each(Side.all)
-  var world = new_world()
-  (home, next) = (chunk_position((0, 0, 0)), chunk_position((side.x, side.y, side.z)))
-  inside = (7 + 15 * side.x, 7 + 15 * side.y, 7 + 15 * side.z)
-  edge = (Int(inside.0.clamp(0, 15)), Int(inside.1.clamp(0, 15)), Int(inside.2.clamp(0, 15)))
-  across = (edge.0 + side.x, edge.1 + side.y, edge.2 + side.z)
-
-  // The secret is there from the start, or is placed before or after its neighbor gets cells.
-  order = each(0..3)
-  _ = world.load(next, filled(dirt))
-  _ = world.load(home, filled(rock, if order == 0 { [(edge, gem)][..] } else { [] }))
-  if order == 2 { _ = world.set_block(position(across), rock) }
-  expect world.set_block(position(edge), gem) == []
-
-  expect world.set_block(position(across), air).has(change(edge, gem))
-  expect world.set_block(position(across), dirt).has(change(edge, rock))
-}
-
-test "a chunk reuses the entries of types that it no longer has" {
-  var world = new_world(), blocks = filled(rock, [((1, 1, 1), gold)])
-  _ = world.load(origin, blocks)
-  for n in 0..200 {
-    blocks[cell_at(n % 3, 9, 9)] = Block(500 + n)
-    _ = world.set_block(position((n % 3, 9, 9)), Block(500 + n))
-  }
-
-  blocks[cell_at(1, 1, 1)] = rock
-  expect world.chunk_packet(origin) == plain.chunk_bytes((0, 0, 0), blocks)
-  expect world.set_block(position((1, 1, 2)), air).has(change((1, 1, 1), gold))
-}
-
-test "a short session across one border" {
-  var world = new_world()
-  east = chunk_position((1, 0, 0))
-  _ = world.load(origin, filled(rock, [((15, 3, 4), gem), ((15, 3, 5), gold), ((2, 2, 2), air)]))
-  expect world.load(east, filled(water)).size == 2
-  expect world.set_block(position((16, 3, 4)), dirt).size == 2
-  expect world.set_blocks([change((14, 3, 4), air), change((16, 3, 5), gold)]).size == 4
-  expect world.shown_blocks(origin).count(block => block == gem) == 1
-  expect world.set_block(position((16, 3, 5)), air).size == 2
-  expect world.unload(east) == [change((15, 3, 5), rock)]
 }

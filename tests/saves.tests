@@ -1,7 +1,9 @@
 // Saving a chunk, and restoring it in a world that may have other lists.
 import random
-import ../veil { Block, Refused, World }
-import ./helpers { change, chunk_position, filled, origin, position }
+import ../veil { Block, ChunkPosition, Refused, World }
+import ./helpers {
+  change, chunk_position, filled, mixed_batch, new_world, origin, position, world_of,
+}
 import ./plain { air, dirt, gem, gold, rock, slate }
 
 data Save { blocks: List<Block>, ground: List<Block> }
@@ -16,6 +18,27 @@ fn saved_with(secrets: [Block], blocks: [Block], ground: [Block]) -> Save {
   var world = world_with_secrets(secrets)
   _ = world.load(origin, blocks, ground)
   save_of(world)
+}
+
+test "a chunk that's saved and loaded again looks as it did" {
+  var world = world_of(filled(slate))
+  _ = world.set_blocks_with_hosts(mixed_batch())
+  (blocks, ground) = (world.true_blocks(origin), world.ground_blocks(origin))
+  expect blocks[..] == filled(slate, [((6, 5, 5), gold), ((8, 8, 8), gem)])
+  expect ground[..] == filled(slate, [((8, 8, 8), rock)])
+
+  packet = world.chunk_packet(origin)
+  _ = world.unload(origin)
+  _ = world.load(origin, blocks, ground)
+  expect world.chunk_packet(origin) == packet
+}
+
+test "a chunk that isn't loaded can't be saved" {
+  (world, away) = (world_of(filled(slate)), chunk_position((-1, 0, 2)))
+  expect new_world().true_blocks(origin) fails :not_loaded(_)
+  expect new_world().ground_blocks(origin) fails :not_loaded(_)
+  expect world.true_blocks(away) fails :not_loaded(ChunkPosition { x: -1, y: 0, z: 2 })
+  expect world.ground_blocks(away) fails :not_loaded(ChunkPosition { x: -1, y: 0, z: 2 })
 }
 
 // Starts a server as README.md says, and returns what it has on disk when it stops.

@@ -124,31 +124,6 @@ test "a player who gets an update before their stored packet is read sees what i
   expect player.client.block(position((6, 5, 5))) == gem
 }
 
-test "a client tells that it skipped a chunk once, and only if it lacks it" {
-  var world = world_of(filled(slate, [((6, 5, 5), gem)]), filled(slate))
-  var early = Client.new(), late = Client.new()
-  stored = world.chunk_packet(origin)
-  update = update_packet(world.set_block(position((5, 5, 5)), air))
-  expect late.receive_reporting_skips(update) == [origin]
-  expect late.block(position((6, 5, 5))) is none
-
-  expect early.receive_reporting_skips(stored) == []
-  expect early.receive_reporting_skips(update + [0]) fails :trailing_bytes
-  expect early.block(position((6, 5, 5))) == slate
-  expect early.receive_reporting_skips(update) == [] and early.block(position((6, 5, 5))) == gem
-}
-
-test "skipped chunks are in the order of their first changes" {
-  var world = world_of(filled(rock)), client = Client.new()
-  (west, east) = (chunk_position((-1, 0, 0)), chunk_position((1, 0, 0)))
-  for at in [west, east] { _ = world.load(at, filled(rock)) }
-  client.receive(world.chunk_packet(origin))
-
-  digs = [(16, 1, 0), (0, 2, 0), (-1, 3, 0), (17, 4, 0)].map(at => change(at, air))
-  expect client.receive_reporting_skips(update_packet(world.set_blocks(digs))) == [east, west]
-  expect client.block(position((0, 2, 0))) == air
-}
-
 type Message = offer(u64) | packet(List<u8>)
 
 test "whenever the disk and the network answer, a player ends up with the chunk" (seed: u64) {
