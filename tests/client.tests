@@ -53,3 +53,23 @@ test "skipped chunks are in the order of their first changes" {
   expect client.receive_reporting_skips(update_packet(world.set_blocks(digs))) == [east, west]
   expect client.block(position((0, 2, 0))) == air
 }
+
+test "a full client tells of each update's own skips, in whatever order its changes are" {
+  var client = Client.new(limit: 1)
+  client.receive(world_of(filled(rock)).chunk_packet(origin))
+  packet = update_packet(changes([
+    ((0, 0, 16), air),
+    ((0, 0, 0), air),
+    ((0, -1, 0), air),
+    ((0, 0, 0), dirt),
+    ((0, 0, 17), air),
+  ]))
+
+  for _ in 0..2 {
+    expect client.receive_reporting_skips(packet)
+      == [chunk_position((0, 0, 1)), chunk_position((0, -1, 0))]
+    expect client.block(position((0, 0, 0))) == dirt
+  }
+
+  expect client.receive_reporting_skips(update_packet([])) == []
+}

@@ -7,6 +7,9 @@ import ./plain {
 
 pub const origin = ChunkPosition { x: 0, y: 0, z: 0 }
 
+// This one is on two of the world's edges.
+pub const far_chunk = ChunkPosition { x: 134217727, y: -134217728, z: 0 }
+
 // The fingerprint of a chunk of plain rock.
 pub const all_rock: u64 = 1387419958238343973
 

@@ -8,6 +8,7 @@ pub const rock: u16 = 1
 pub const gem: u16 = 2
 pub const gold: u16 = 3
 pub const dirt: u16 = 4
+pub const glass: u16 = 5  // It's solid, except where a test makes a world with other lists.
 pub const slate: u16 = 7
 
 // The drawn tests use these two, since one needs a second byte and the other is the highest type.

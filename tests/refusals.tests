@@ -1,7 +1,7 @@
-// Which reason a refused call gives.
-import ../veil { Block, ChunkPosition }
-import ./helpers { chunk_position, filled, new_world, origin, position }
-import ./plain { air, dirt, gem, rock, slate }
+// Which reason a refused call gives, and in what words.
+import ../veil { Block, ChunkPosition, Client, World, update_packet }
+import ./helpers { all_rock, chunk_position, far_chunk, filled, new_world, origin, position }
+import ./plain { air, chunk_bytes, dirt, gem, rock, slate }
 
 test "a chunk that's refused changes nothing" {
   var world = new_world()
@@ -44,4 +44,54 @@ test "a refusal names the chunk or the size that's at fault" {
     y: 0,
     z: 2,
   })
+}
+
+// ## The words
+
+fn words_of<E: Shown>(call: fn() fails E) -> Text {
+  call() catch refusal { return "{refusal}" }
+  panic("the call wasn't refused")
+}
+
+test "the words of a world's refusals" {
+  var world = new_world()
+  at = chunk_position((1, -2, 3))
+  expect words_of(() => { _ = world.unload(at) }) == "the chunk at 1, -2, 3 isn't loaded"
+  expect words_of(() => { _ = world.restore(at, filled(air), filled(slate)) })
+    == "with these lists, block type 0 wouldn't keep its saved ground"
+  expect words_of(() => { _ = world.restore(at, filled(air), List.filled(10, air)) })
+    == "a chunk has 4096 blocks, and not 10"
+
+  expect world.restore(at, filled(air), filled(air)) succeeds
+  expect words_of(() => { _ = world.restore(at, filled(air), filled(air)) })
+    == "the chunk at 1, -2, 3 is already loaded"
+}
+
+test "the words for lists that are refused" {
+  expect words_of(() => { _ = World.new(rock, [rock], []) })
+    == "block type 1 is the plain rock, so it can't be transparent"
+  expect words_of(() => { _ = World.new(rock, [gem], [gem]) })
+    == "block type 2 can't be both transparent and secret"
+}
+
+// Offers a stored packet to a client that has no room.
+fn words_for_stored(packet: [u8], at: ChunkPosition = far_chunk, offered: u64 = all_rock) -> Text {
+  var client = Client.new(limit: 0)
+  words_of(() => client.receive_stored(packet, at, offered))
+}
+
+test "the words of a client's refusals" {
+  var packet = chunk_bytes((134217727, -134217728, 0), filled(rock))
+  expect words_for_stored(packet)
+    == "too many chunks are held to add the one at 134217727, -134217728, 0"
+  expect words_for_stored(packet, offered: 0)
+    == "the stored packet's blocks don't have the offered fingerprint"
+  expect words_for_stored(packet, origin) == "the stored packet is for another chunk"
+  expect words_for_stored(update_packet([])) == "the stored packet is an update, and not a chunk"
+  expect words_for_stored(packet + [0]) == "there's more data after the packet"
+  expect words_for_stored([0]) == "the packet isn't a chunk or an update"
+  expect words_for_stored([]) == "the packet is incomplete"
+
+  packet[4] = 8
+  expect words_for_stored(packet) == "the packet has a number that's out of range"
 }

@@ -2,14 +2,14 @@
 import random
 import ../veil { Block, ChunkPosition, Refused, World }
 import ./helpers {
-  change, chunk_position, filled, mixed_batch, new_world, origin, position, world_of,
+  all_rock, change, chunk_position, filled, mixed_batch, new_world, origin, position, world_of,
 }
-import ./plain { air, dirt, gem, gold, rock, slate }
+import ./plain { air, dirt, gem, glass, gold, rock, slate }
 
 data Save { blocks: List<Block>, ground: List<Block> }
 
-fn save_of(world: World) -> Save {
-  Save { blocks: world.true_blocks(origin).list(), ground: world.ground_blocks(origin).list() }
+fn save_of(world: World, at: ChunkPosition = origin) -> Save {
+  Save { blocks: world.true_blocks(at).list(), ground: world.ground_blocks(at).list() }
 }
 
 fn world_with_secrets(secrets: [Block]) -> World { World.new(rock, [air], secrets) }
@@ -77,6 +77,58 @@ test "a save is refused where a host has become transparent, naming the first se
   save = saved_with([gem, gold], filled(rock, [((6, 5, 5), gem), ((5, 6, 5), gold)]), filled(dirt))
   var world = World.new(rock, [air, dirt], [gem, gold])
   expect world.restore(origin, save.blocks, save.ground) fails :would_differ(2)
+}
+
+test "a secret keeps the plain rock that it was saved in, in a world that has another" {
+  save = save_of(world_of(filled(rock, [((6, 5, 5), gem)])))
+  var world = World.new(slate, [air], [gem, gold])
+  expect world.restore(origin, save.blocks, save.ground) == []
+  expect world.shown_block(position((6, 5, 5))) == rock and save_of(world) == save
+  expect world.set_block(position((6, 5, 5)), gem) == [change((6, 5, 5), slate)]
+}
+
+test "a save is restored where a type has stopped being transparent, which hides its secret" {
+  var first = World.new(rock, [air, glass], [gem, gold]), world = new_world()
+  _ = first.load(origin, filled(slate, [((5, 5, 5), glass), ((6, 5, 5), gem)]), filled(slate))
+  expect first.shown_block(position((6, 5, 5))) == gem
+
+  save = save_of(first)
+  expect world.restore(origin, save.blocks, save.ground) == []
+  expect world.shown_block(position((5, 5, 5))) == glass
+  expect world.shown_block(position((6, 5, 5))) == slate and save_of(world) == save
+}
+
+test "a type that becomes a secret shows as plain rock, unless its saved ground is changed" {
+  var first = world_with_secrets([gem]), restarted = new_world()
+  at = position((6, 5, 5))
+  _ = first.load(origin, filled(slate, [((6, 5, 5), gold)]))
+  var save = save_of(first)
+  expect save.ground[at.cell()] == gold
+  expect world_of(save.blocks, save.ground).shown_block(at) == rock
+
+  save.ground[at.cell()] = slate
+  mended = world_of(save.blocks, save.ground)
+  expect mended.shown_block(at) == slate
+
+  again = save_of(mended)
+  _ = restarted.restore(origin, again.blocks, again.ground)
+  expect restarted.shown_block(at) == slate
+}
+
+test "two neighbors come to the same fingerprint, whichever is restored first" {
+  var first = world_of(filled(rock, [((15, 5, 5), gem)])), world = new_world(), other = new_world()
+  (east, with_gem) = (chunk_position((1, 0, 0)), u64(8793036703949904460))
+  _ = first.load(east, filled(air))
+  (save, east_save) = (save_of(first), save_of(first, east))
+
+  expect world.restore(origin, save.blocks, save.ground) == []
+  expect world.fingerprint(origin) == all_rock
+  expect world.restore(east, east_save.blocks, east_save.ground) == [change((15, 5, 5), gem)]
+  expect world.fingerprint(origin) == with_gem
+
+  expect other.restore(east, east_save.blocks, east_save.ground) == []
+  expect other.restore(origin, save.blocks, save.ground) == []
+  expect other.fingerprint(origin) == with_gem
 }
 
 test "a load's refusals come first, and only a restore that succeeds reveals anything" {

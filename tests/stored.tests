@@ -2,7 +2,8 @@
 import random
 import ../veil { Block, ChunkPosition, Client, World, update_packet }
 import ./helpers {
-  all_rock, change, chunk_position, filled, origin, position, random_chunk, world_of,
+  all_rock, change, chunk_position, far_chunk, filled, new_world, origin, position, random_chunk,
+  world_of,
 }
 import ./plain { air, gem, rock, slate }
 
@@ -39,6 +40,23 @@ test "a stored packet is taken with its own position and fingerprint" {
   expect packet_with_hole().size == 531
   client.receive_stored(packet_with_hole(), origin, with_hole)
   expect client.block(position((5, 5, 5))) == air and client.block(position((8, 2, 8))) == rock
+}
+
+test "a stored packet is taken though its palette is out of order and has a spare entry" {
+  var client = Client.new()
+  packet = [1] + List.filled(12, u8(0)) + [2, 0, 7, 0, 1, 0] + List.filled(512, u8(255))
+  client.receive_stored(packet, origin, all_rock)
+  for cell in 0..4096 { expect client.block(origin.position_of(cell)) == rock }
+}
+
+test "a stored packet is taken for a chunk at the edge of the world" {
+  var world = new_world(), client = Client.new()
+  _ = world.load(far_chunk, filled(rock))
+  packet = world.chunk_packet(far_chunk)
+  expect packet == [1, 255, 255, 255, 7, 0, 0, 0, 248, 0, 0, 0, 0, 1, 0, 1, 0]
+
+  client.receive_stored(packet, far_chunk, all_rock)
+  expect client.block(position((2147483647, -2147483648, 0))) == rock
 }
 
 test "a stored packet that's damaged, stale or an update is refused, and changes nothing" {
