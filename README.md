@@ -336,8 +336,8 @@ the claims of its libraries.
   pairs, and that an empty region is freed.
 - That the optimized builds, with and without AVX-512, do what the source says. test/busy-server.sh
   checks that a round of the benchmark sends the bytes that it did before the package was tuned.
-  slow/optimized.sh does that for both optimized builds, plays a round with hosts on each
-  (slow/busy-hosts.sh), and runs the tests optimized. It takes minutes, so the gate leaves it out: run
+  slow/optimized.sh does that for both optimized builds, plays a round with hosts on each,
+  and runs the tests optimized. It takes minutes, so the gate leaves it out: run
   it after you change core/ or the toolchain.
 - That a chunk of one type takes no longer than a mixed one, for a fingerprint or for a game's own
   loop over its blocks. That depends on the calling program, and slow/one-type.sh times two of them.

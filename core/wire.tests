@@ -1,3 +1,5 @@
+import ../tests/plain { chunk_bytes }
+
 const somewhere = ChunkPosition { x: 1, y: -2, z: 258 }
 const header: List<u8> = [1, 1, 0, 0, 0, 254, 255, 255, 255, 2, 1, 0, 0]
 
@@ -5,26 +7,6 @@ fn blocks_by(block_at: fn(Int) -> Int) -> [Block; chunk_cells] {
   var blocks = [Block(0); chunk_cells]
   for cell in 0..chunk_cells { blocks[cell] = Block(block_at(cell)) }
   blocks
-}
-
-// Follows the format one bit at a time.
-fn plain_chunk_packet(blocks: [Block]) -> List<u8> {
-  types = Set.of(blocks).keys().sorted()
-  var packet = header + [u8(types.size % 256), u8(types.size / 256)], weight = 1
-  for block in types { packet.extend([u8(block % 256), u8(block / 256)]) }
-
-  indexes = blocks.map(block => types.partition_point(other => other < block))
-  while weight < types.size {
-    for eight in indexes.chunks(8) {
-      var byte = 0
-      for k, index in eight { byte += index / weight % 2 * (1 << k) }
-      packet.push(u8(byte))
-    }
-
-    weight *= 2
-  }
-
-  packet
 }
 
 test "a chunk's format, worked by hand" {
@@ -41,7 +23,7 @@ test "chunks of every width match the plain encoder, and read back" {
   size = min((1 << each(0..13)) + each(0, 1), chunk_cells)
   blocks = blocks_by(cell => 65_535 - cell * 1237 % 4096 % size * 13)
   packet = encode_chunk(somewhere, blocks)
-  expect packet == plain_chunk_packet(blocks)
+  expect packet == chunk_bytes((somewhere.x, somewhere.y, somewhere.z), blocks)
   expect decode(packet) == :chunk(somewhere, blocks.list())
 }
 

@@ -2,9 +2,9 @@
 # Checks the optimized code, whose builds take too long for the gate. Run it from the project's top.
 set -eu
 
-for script in test/busy-server.sh slow/busy-hosts.sh; do
-  BUILD_OPTIONS='' sh $script
-  BUILD_OPTIONS=--no-avx512 sh $script
+for options in '' --no-avx512; do
+  BUILD_OPTIONS=$options sh test/busy-server.sh
+  BUILD_OPTIONS=$options sh test/busy-server.sh hosts
 done
 
 sh slow/one-type.sh
