@@ -22,13 +22,8 @@ pub fn Client.new(limit: Size? = none) -> Client {
 // since any packet that the server sends for that chunk later will include it.
 pub fn Client.receive(edit self, packet: [u8]) fails Damaged {
   claim terminates
-  claim if succeeds and wire.decode(packet) returns contents {
-    every at: Position {
-      @block(at) == after_packet((old self).block(at), at, contents)
-    }
-  }
-
   claim succeeds == (wire.decode(packet) returns contents and (old self).can_take(contents))
+  claim if succeeds and wire.decode(packet) returns contents { @has_taken(contents, old self) }
   claim if fails refusal and wire.decode(packet) returns :chunk(at, _) {
     refusal == :too_many_chunks(at)
   }
@@ -42,22 +37,18 @@ pub fn Client.receive(edit self, packet: [u8]) fails Damaged {
 // first changes. A packet that was stored for one of those is now out of date.
 pub fn Client.receive_reporting_skips(edit self, packet: [u8]) -> List<ChunkPosition>
     fails Damaged {
+  // These five are the claims of `receive`, word for word.
   claim terminates
   claim succeeds == (wire.decode(packet) returns contents and (old self).can_take(contents))
+  claim if succeeds and wire.decode(packet) returns contents { @has_taken(contents, old self) }
   claim if fails refusal and wire.decode(packet) returns :chunk(at, _) {
     refusal == :too_many_chunks(at)
   }
 
   claim if fails { identical(self, old self) }
+
   claim if succeeds and wire.decode(packet) returns contents {
-    (every at: Position {
-      @block(at) == after_packet((old self).block(at), at, contents)
-    })
-      and if contents is :update(changes) {
-        (old self).skips(changes, result)
-      } else {
-        result.is_empty()
-      }
+    if contents is :update(changes) { (old self).skips(changes, result) } else { result.is_empty() }
   }
 
   // No change is lost without the game being told.
@@ -84,12 +75,7 @@ pub fn Client.receive_stored(edit self, packet: [u8], at: ChunkPosition, offered
   }
 
   claim if succeeds { @has_chunk_with(at, offered) }
-  claim if succeeds and wire.decode(packet) returns contents {
-    every there: Position {
-      @block(there) == after_packet((old self).block(there), there, contents)
-    }
-  }
-
+  claim if succeeds and wire.decode(packet) returns contents { @has_taken(contents, old self) }
   claim every there: Position {
     there.chunk() == at or @block(there) == (old self).block(there)
   }
@@ -121,11 +107,7 @@ pub fn Client.block(self, at: Position) -> Block? { (try @chunks.get(at.chunk())
 inline fn Client.apply(edit self, take contents: Packet) fails Damaged {
   proved require contents is not :chunk(_, blocks) or blocks.size == chunk_cells
   claim succeeds == (old self).can_take(old contents)
-  claim if succeeds {
-    every at: Position {
-      @block(at) == after_packet((old self).block(at), at, old contents)
-    }
-  }
+  claim if succeeds { @has_taken(old contents, old self) }
 
   match take contents {
     :chunk(at, blocks) => @put(at, blocks)
@@ -165,6 +147,11 @@ fn Client.lacked_chunks(self, changes: [Change]) -> List<ChunkPosition> {
 }
 
 // ## The terms of the claims
+
+// Whether a client has the blocks that it had before, with a packet applied to them.
+pub spec fn Client.has_taken(self, packet: Packet, before: Client) -> Bool {
+  every at: Position { @block(at) == after_packet(before.block(at), at, packet) }
+}
 
 // What a client that had this block at a position has there after a packet.
 pub spec fn after_packet(block: Block?, at: Position, packet: Packet) -> Block? {
