@@ -34,8 +34,8 @@ pub fn Chunk.filled(block: Block, rock: Block) -> Box<Chunk> {
     result.true_block(cell) == block and result.host(cell) == rock and not result.is_hidden(cell)
   }
 
-  claim every kinds: Catalog {
-    if kinds.rock == rock and kinds.kind(block) != :secret { result.is_consistent(kinds) }
+  claim every catalog: Catalog {
+    if catalog.rock == rock and catalog.kind(block) != :secret { result.is_consistent(catalog) }
   }
 
   var chunk = Box.of(Chunk { legend: Legend.new(rock), cells: [0; chunk_cells] })
@@ -198,30 +198,33 @@ pub simd fn Chunk.open_and_secret(self, catalog: Catalog) -> (Mask, Mask) {
 
   @prefetch_start()
   if @overflow is some(blocks) {
-    var kinds = [Kind.ordinary; chunk_cells]
-    for cell in 0..chunk_cells { kinds[cell] = catalog.kind(blocks[cell]) }
-    return (Mask.of(cell => kinds[cell] == :transparent), Mask.of(cell => kinds[cell] == :secret))
+    var cell_kinds = [Kind.ordinary; chunk_cells]
+    for cell in 0..chunk_cells { cell_kinds[cell] = catalog.kind(blocks[cell]) }
+    return (
+      Mask.of(cell => cell_kinds[cell] == :transparent),
+      Mask.of(cell => cell_kinds[cell] == :secret),
+    )
   }
 
-  var kinds = [u8(0); entry_count]
-  for entry, block in @legend.types { kinds[entry] = u8(Int(catalog.kind(block))) }
+  var entry_kinds = [u8(0); entry_count]
+  for entry, block in @legend.types { entry_kinds[entry] = u8(Int(catalog.kind(block))) }
   (open, secret) = (u8(Int(Kind.transparent)), u8(Int(Kind.secret)))
-  if @legend.pairs.is_empty() { return cells.marked(@cells, kinds, open, secret) }
-  cells.marked(@legend.pairs.true_cells(@cells), kinds, open, secret)
+  if @legend.pairs.is_empty() { return cells.marked(@cells, entry_kinds, open, secret) }
+  cells.marked(@legend.pairs.true_cells(@cells), entry_kinds, open, secret)
 }
 
 // Sets a new chunk's flags, apart from those that are for its neighbors' secrets.
-pub fn Chunk.disguise(edit self, secret: Mask, faces: [Face; 6], hidden: Mask, kinds: Catalog) {
-  proved require @is_new(), @legend.rock() == kinds.rock, are_faces_of(faces, secret)
+pub fn Chunk.disguise(edit self, secret: Mask, faces: [Face; 6], hidden: Mask, catalog: Catalog) {
+  proved require @is_new(), @legend.rock() == catalog.rock, are_faces_of(faces, secret)
   proved require every cell: Cell {
-    secret.has(cell) == (kinds.kind(@true_block(cell)) == :secret)
+    secret.has(cell) == (catalog.kind(@true_block(cell)) == :secret)
   }
 
   proved require every cell: Cell { secret.has(cell) or not hidden.has(cell) }
-  claim @is_consistent(kinds)
+  claim @is_consistent(catalog)
   claim every cell: Cell {
     @true_block(cell) == (old self).true_block(cell)
-      and @host(cell) == kinds.rock
+      and @host(cell) == catalog.rock
       and @is_hidden(cell) == hidden.has(cell)
       and (@is_watched(cell) or not secret.touches_inside(cell))
   }
@@ -233,7 +236,7 @@ pub fn Chunk.disguise(edit self, secret: Mask, faces: [Face; 6], hidden: Mask, k
   }
 
   cells.set_flags(edit @cells, hidden, secret.with_touching())
-  @legend.find_shown(@cells, kinds)
+  @legend.find_shown(@cells, catalog)
 }
 
 pub inline fn Chunk.true_block(self, cell: Cell) -> Block {
@@ -245,9 +248,9 @@ pub inline fn Chunk.host(self, cell: Cell) -> Block {
   if @overflow_hosts is some(hosts) { hosts[cell] } else { @legend.host_type(@cells[cell]) }
 }
 
-pub inline fn Chunk.ground_block(self, cell: Cell, kinds: Catalog) -> Block {
+pub inline fn Chunk.ground_block(self, cell: Cell, catalog: Catalog) -> Block {
   block = @true_block(cell)
-  if kinds.kind(block) == :secret { @host(cell) } else { block }
+  if catalog.kind(block) == :secret { @host(cell) } else { block }
 }
 
 pub inline fn Chunk.shown_block(self, cell: Cell) -> Block {
@@ -260,7 +263,9 @@ pub inline fn Chunk.is_watched(self, cell: Cell) -> Bool { pairs.is_watched(@cel
 
 pub inline fn Chunk.watch(edit self, cell: Cell) {
   claim @is_watched(cell) and @only_watches_more_than(old self)
-  claim every kinds: Catalog { @is_consistent(kinds) or not (old self).is_consistent(kinds) }
+  claim every catalog: Catalog {
+    @is_consistent(catalog) or not (old self).is_consistent(catalog)
+  }
 
   @cells[cell] |= if @is_watched(cell) { 0 } else { watched_flag }
 }
@@ -306,8 +311,10 @@ pub inline fn Chunk.set_quickly(edit self, cell: Cell, block: Block) -> Bool? {
     identical(self, old self)
   }
 
-  claim every kinds: Catalog {
-    if (old self).is_consistent(kinds) and kinds.kind(block) != :secret { @is_consistent(kinds) }
+  claim every catalog: Catalog {
+    if (old self).is_consistent(catalog) and catalog.kind(block) != :secret {
+      @is_consistent(catalog)
+    }
   }
 
   (before, entries) = (@cells[cell], @legend.entries_of(block))
@@ -343,9 +350,9 @@ pub inline fn Chunk.set_run_quickly(
     change.at.chunk() == given[start].at.chunk() and change.block == given[start].block
   }
 
-  claim every kinds: Catalog {
-    if before_run.is_consistent(kinds) and kinds.kind(given[start].block) != :secret {
-      @is_consistent(kinds)
+  claim every catalog: Catalog {
+    if before_run.is_consistent(catalog) and catalog.kind(given[start].block) != :secret {
+      @is_consistent(catalog)
     }
   }
 
@@ -408,9 +415,9 @@ pub inline fn Chunk.set(edit self, cell: Cell, block: Block, is_secret: Bool) {
   claim @true_block(cell) == block and @is_hidden(cell) == is_secret
   claim @host(cell) == (old @legend).rock()
   claim @is_same_apart_from(cell, old self)
-  claim every kinds: Catalog {
-    if (old self).is_consistent(kinds) and is_secret == (kinds.kind(block) == :secret) {
-      @is_consistent(kinds)
+  claim every catalog: Catalog {
+    if (old self).is_consistent(catalog) and is_secret == (catalog.kind(block) == :secret) {
+      @is_consistent(catalog)
     }
   }
 
@@ -426,11 +433,11 @@ pub inline fn Chunk.set(edit self, cell: Cell, block: Block, is_secret: Bool) {
 inline fn Chunk.set_host(edit self, cell: Cell, host: Block) {
   proved require @is_sound()
   claim @is_sound() and @only_rehosts(cell, host, old self)
-  claim every kinds: Catalog {
-    if (old self).is_consistent(kinds)
-        and kinds.kind(@true_block(cell)) == :secret
-        and kinds.kind(host) == :ordinary {
-      @is_consistent(kinds)
+  claim every catalog: Catalog {
+    if (old self).is_consistent(catalog)
+        and catalog.kind(@true_block(cell)) == :secret
+        and catalog.kind(host) == :ordinary {
+      @is_consistent(catalog)
     }
   }
 
@@ -462,26 +469,26 @@ inline fn Chunk.set_overflow_host(edit self, cell: Cell, host: Block) {
 }
 
 // Gives a secret that's in rock so far the host that the game asks for, if that can be one.
-pub inline fn Chunk.give_host(edit self, cell: Cell, given: Block, kinds: Catalog) {
-  proved require @is_consistent(kinds),
-    kinds.kind(@true_block(cell)) == :secret,
-    @host(cell) == kinds.rock
-  claim @is_consistent(kinds) and @only_rehosts(cell, kinds.host_from(given), old self)
+pub inline fn Chunk.give_host(edit self, cell: Cell, given: Block, catalog: Catalog) {
+  proved require @is_consistent(catalog),
+    catalog.kind(@true_block(cell)) == :secret,
+    @host(cell) == catalog.rock
+  claim @is_consistent(catalog) and @only_rehosts(cell, catalog.host_from(given), old self)
 
-  host = kinds.host_from(given)
-  if host != kinds.rock { @set_host(cell, host) }
+  host = catalog.host_from(given)
+  if host != catalog.rock { @set_host(cell, host) }
 }
 
 // The same for each of a set of secrets, with a ground that has their hosts.
-pub simd fn Chunk.give_hosts(edit self, secrets: Mask, ground: [Block], kinds: Catalog) {
+pub simd fn Chunk.give_hosts(edit self, secrets: Mask, ground: [Block], catalog: Catalog) {
   require ground.size == chunk_cells
-  proved require @is_consistent(kinds),
+  proved require @is_consistent(catalog),
     every cell: Cell {
       not secrets.has(cell)
-        or kinds.kind(@true_block(cell)) == :secret and @host(cell) == kinds.rock
+        or catalog.kind(@true_block(cell)) == :secret and @host(cell) == catalog.rock
     }
 
-  claim @is_consistent(kinds) and @has_hosts(secrets, ground, kinds, old self)
+  claim @is_consistent(catalog) and @has_hosts(secrets, ground, catalog, old self)
 
   for cell in secrets.cells() {
     invariant every other: Cell {
@@ -491,13 +498,13 @@ pub simd fn Chunk.give_hosts(edit self, secrets: Mask, ground: [Block], kinds: C
         and (secrets.has(other) or not _rest.has(other))
         and @host(other)
           == if secrets.has(other) and not _rest.has(other) {
-            kinds.host_from(ground[other])
+            catalog.host_from(ground[other])
           } else {
             (old self).host(other)
           }
     }
 
-    @give_host(cell, ground[cell], kinds)
+    @give_host(cell, ground[cell], catalog)
   }
 }
 
@@ -522,9 +529,9 @@ inline fn add_to_faces(cell: Cell, edit faces: [Face; 6]) {
 pub inline fn Chunk.set_hidden(edit self, cell: Cell, is_hidden: Bool) {
   claim @true_block(cell) == (old self).true_block(cell) and @is_hidden(cell) == is_hidden
   claim @host(cell) == (old self).host(cell) and @is_same_apart_from(cell, old self)
-  claim every kinds: Catalog {
-    if (old self).is_consistent(kinds) and kinds.kind(@true_block(cell)) == :secret {
-      @is_consistent(kinds)
+  claim every catalog: Catalog {
+    if (old self).is_consistent(catalog) and catalog.kind(@true_block(cell)) == :secret {
+      @is_consistent(catalog)
     }
   }
 
@@ -597,32 +604,32 @@ pub fn uniform_blocks(block: Block) -> [Block; chunk_cells] {
 pub inline fn Chunk.has_overflowed(self) -> Bool { @overflow is not none }
 
 // Takes a chunk that has overflowed back to a byte a cell, if its types and hosts now fit.
-pub fn Chunk.repack(edit self, kinds: Catalog) {
-  proved require @is_consistent(kinds)
-  claim @is_consistent(kinds) and @only_watches_more_than(old self)
+pub fn Chunk.repack(edit self, catalog: Catalog) {
+  proved require @is_consistent(catalog)
+  claim @is_consistent(catalog) and @only_watches_more_than(old self)
 
   blocks = @overflow else return
   var packed = Chunk.new(blocks.value, @legend.rock())
   if packed.has_overflowed() { return }
 
   cells.set_flags(edit packed.cells, Mask.of(cell => @is_hidden(cell)), Mask.full())
-  packed.legend.find_shown(packed.cells, kinds)
+  packed.legend.find_shown(packed.cells, catalog)
   packed.secret_faces = @secret_faces
   prove every cell: Cell {
     packed.true_block(cell) == @true_block(cell)
       and packed.is_hidden(cell) == @is_hidden(cell)
       and packed.is_watched(cell)
-      and packed.host(cell) == kinds.rock
+      and packed.host(cell) == catalog.rock
   }
 
-  prove packed.is_consistent(kinds)
+  prove packed.is_consistent(catalog)
   if @overflow_hosts is some(hosts) {
-    packed.give_hosts(Mask.of(cell => hosts[cell] != kinds.rock), hosts.value, kinds)
+    packed.give_hosts(Mask.of(cell => hosts[cell] != catalog.rock), hosts.value, catalog)
     if packed.has_overflowed() { return }
   }
 
   prove every cell: Cell { packed.host(cell) == @host(cell) }
-  prove packed.only_watches_more_than(self) and packed.is_consistent(kinds)
+  prove packed.only_watches_more_than(self) and packed.is_consistent(catalog)
   self = take packed.value
 }
 
@@ -632,10 +639,10 @@ pub fn Chunk.true_blocks(self) -> [Block; chunk_cells] {
   each_cell(cell => @true_block(cell))
 }
 
-pub fn Chunk.ground_blocks(self, kinds: Catalog) -> [Block; chunk_cells] {
-  claim every cell: Cell { result[cell] == @ground_block(cell, kinds) }
+pub fn Chunk.ground_blocks(self, catalog: Catalog) -> [Block; chunk_cells] {
+  claim every cell: Cell { result[cell] == @ground_block(cell, catalog) }
 
-  each_cell(cell => @ground_block(cell, kinds))
+  each_cell(cell => @ground_block(cell, catalog))
 }
 
 pub simd fn Chunk.shown_blocks(self) -> [Block; chunk_cells] {
@@ -712,14 +719,14 @@ simd fn Chunk.packet_of(self, shown: Cells, at: ChunkPosition) -> List<u8> {
 
 // Whether the chunk keeps the rules that its fields' comments give, and only hides secrets,
 // which are in ordinary blocks.
-pub spec fn Chunk.is_consistent(self, kinds: Catalog) -> Bool {
+pub spec fn Chunk.is_consistent(self, catalog: Catalog) -> Bool {
   opaque
 
-  @is_sound() and @legend.rock() == kinds.rock and every cell: Cell {
-    if kinds.kind(@true_block(cell)) == :secret {
-      @guards(cell) and kinds.kind(@host(cell)) == :ordinary
+  @is_sound() and @legend.rock() == catalog.rock and every cell: Cell {
+    if catalog.kind(@true_block(cell)) == :secret {
+      @guards(cell) and catalog.kind(@host(cell)) == :ordinary
     } else {
-      not @is_hidden(cell) and @host(cell) == kinds.rock
+      not @is_hidden(cell) and @host(cell) == catalog.rock
     }
   }
 }
@@ -761,7 +768,7 @@ pub spec fn Chunk.has_hosts(
   self,
   secrets: Mask,
   ground: [Block],
-  kinds: Catalog,
+  catalog: Catalog,
   before: Chunk,
 ) -> Bool {
   require ground.size == chunk_cells
@@ -769,7 +776,7 @@ pub spec fn Chunk.has_hosts(
   every cell: Cell {
     @true_block(cell) == before.true_block(cell)
       and @host(cell)
-        == (if secrets.has(cell) { kinds.host_from(ground[cell]) } else { before.host(cell) })
+        == (if secrets.has(cell) { catalog.host_from(ground[cell]) } else { before.host(cell) })
       and @is_hidden(cell) == before.is_hidden(cell)
       and (@is_watched(cell) or not before.is_watched(cell))
   }

@@ -119,11 +119,11 @@ pub inline fn Legend.note_shown(edit self, entries: u64) {
 }
 
 // Works out which entries a new chunk shows. Each of its types is in some cell, but for the rock.
-pub fn Legend.find_shown(edit self, all_cells: Cells, kinds: Catalog) {
+pub fn Legend.find_shown(edit self, all_cells: Cells, catalog: Catalog) {
   proved require @is_fresh(), has_no_pairs(all_cells)
   proved require every cell in all_cells { @is_taken(true_entry(cell)) }
   proved require every entry: Entry {
-    @types[entry] == @rock() or kinds.kind(@types[entry]) == :secret or shows(all_cells, entry)
+    @types[entry] == @rock() or catalog.kind(@types[entry]) == :secret or shows(all_cells, entry)
   }
 
   claim @types == old @types and @knows_shown(all_cells)
@@ -136,7 +136,7 @@ pub fn Legend.find_shown(edit self, all_cells: Cells, kinds: Catalog) {
 
     is_used = block != @rock()
     @maybe_shown |= u64(Int(is_used)) << entry
-    @surely_shown |= u64(Int(is_used & (kinds.kind(block) != :secret))) << entry
+    @surely_shown |= u64(Int(is_used & (catalog.kind(block) != :secret))) << entry
   }
 
   @surely_shown = @shown(all_cells)

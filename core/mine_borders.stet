@@ -112,8 +112,9 @@ spec fn Mine.lists_secrets_across(
   }
 }
 
-spec fn has_noted(chunk: Chunk, cell: Cell, kinds: Catalog, open: Mask) -> Bool {
-  chunk.is_watched(cell) and open.has(cell) == (kinds.kind(chunk.true_block(cell)) == :transparent)
+spec fn has_noted(chunk: Chunk, cell: Cell, catalog: Catalog, open: Mask) -> Bool {
+  chunk.is_watched(cell)
+    and open.has(cell) == (catalog.kind(chunk.true_block(cell)) == :transparent)
 }
 
 // A block's neighbors are those that a mask finds inside its chunk, and those across its borders.

@@ -160,25 +160,27 @@ inline fn watch_face(
   edit neighbor: Chunk,
   side: Side,
   secrets: Face,
-  kinds: Catalog,
+  catalog: Catalog,
   edit open: Mask,
 ) {
-  proved require neighbor.is_consistent(kinds)
-  claim neighbor.is_consistent(kinds) and neighbor.only_watches_more_than(old neighbor)
+  proved require neighbor.is_consistent(catalog)
+  claim neighbor.is_consistent(catalog) and neighbor.only_watches_more_than(old neighbor)
   claim every secret: Cell {
-    if secrets.has(side, secret) { has_noted(neighbor, cell_across(secret, side), kinds, open) }
+    if secrets.has(side, secret) {
+      has_noted(neighbor, cell_across(secret, side), catalog, open)
+    }
   }
 
   for secret in secrets.cells(side) {
     invariant every done: Cell {
       if secrets.has(side, done) and not _rest.has(done) {
-        has_noted(neighbor, cell_across(done, side), kinds, open)
+        has_noted(neighbor, cell_across(done, side), catalog, open)
       }
     }
 
     cell = cell_across(secret, side)
     neighbor.watch(cell)
-    open.set(cell, kinds.kind(neighbor.true_block(cell)) == :transparent)
+    open.set(cell, catalog.kind(neighbor.true_block(cell)) == :transparent)
   }
 }
 
