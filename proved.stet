@@ -34,6 +34,17 @@ pub proof fn no_packet_tells_them_apart(a: World, b: World, chunk: ChunkPosition
     shown_alike(a, b, chunk.position_of(cell))
   }
 
+  look_decides_packet(a, b, chunk)
+}
+
+proof fn look_decides_packet(a: World, b: World, chunk: ChunkPosition) {
+  require a.is_loaded(chunk), b.is_loaded(chunk)
+  require every cell: Cell {
+    a.should_show(chunk.position_of(cell)) == b.should_show(chunk.position_of(cell))
+  }
+
+  claim a.chunk_packet(chunk) == b.chunk_packet(chunk)
+
   format.packet_is_unique(
     a.chunk_packet(chunk),
     b.chunk_packet(chunk),

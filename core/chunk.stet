@@ -10,6 +10,7 @@ import ./grid { Block, Cell, Change, ChunkPosition, Side, chunk_cells }
 import ./legend { Legend }
 import ./mask { Mask }
 import ./order { is_in_order }
+import ./overflow { Overflow }
 import ./pairs { has_no_pairs }
 import ./wire
 
@@ -20,12 +21,9 @@ pub type Chunk {
   // The cells of each face that may be secrets.
   secret_faces: [Face; 6] = [Face {}; 6],
 
-  // The true blocks of a chunk that has run out of entries or of pairs. Its cells then only have
-  // their flags, and all of them are watched.
-  overflow: Box<[Block; chunk_cells]>? = none,
-
-  // Such a chunk's hosts, unless they're all rock.
-  overflow_hosts: Box<[Block; chunk_cells]>? = none,
+  // The blocks and hosts of a chunk that has run out of entries or of pairs. Its cells then only
+  // have their flags, and all of them are watched.
+  overflow: Overflow? = none,
 }
 
 // Returns a chunk of one type that isn't a secret, with no cell watched.
@@ -56,9 +54,9 @@ pub fn Chunk.new(blocks: [Block], rock: Block) -> Box<Chunk> {
 
   var chunk = Chunk.filled(rock, rock)
   if not chunk.number(blocks) {
-    var overflow = Box.of([Block(0); chunk_cells])
-    overflow.value.copy_from(blocks)
-    chunk.overflow = overflow
+    var in_full = Box.of([Block(0); chunk_cells])
+    in_full.value.copy_from(blocks)
+    chunk.overflow = Overflow.new(in_full)
   }
 
   chunk
@@ -79,7 +77,7 @@ type Layer = [[Numbered; 32]; 8]
 simd fn Chunk.number(edit self, blocks: [Block]) -> Bool {
   require blocks.size == chunk_cells
   proved require @legend.is_filled_from(blocks, 1)
-  claim @legend.rock() == old @legend.rock() and @overflow == old @overflow
+  claim @legend.rock() == old @legend.rock() and identical(@overflow, old @overflow)
   claim if result { @legend.has_all_of(@cells) }
   claim if result {
     every cell: Cell { @legend.types[true_entry(@cells[cell])] == blocks[cell] }
@@ -197,9 +195,9 @@ pub simd fn Chunk.open_and_secret(self, catalog: Catalog) -> (Mask, Mask) {
   }
 
   @prefetch_start()
-  if @overflow is some(blocks) {
+  if @overflow is some(full) {
     var cell_kinds = [Kind.ordinary; chunk_cells]
-    for cell in 0..chunk_cells { cell_kinds[cell] = catalog.kind(blocks[cell]) }
+    for cell in 0..chunk_cells { cell_kinds[cell] = catalog.kind(full.blocks[cell]) }
     return (
       Mask.of(cell => cell_kinds[cell] == :transparent),
       Mask.of(cell => cell_kinds[cell] == :secret),
@@ -240,12 +238,12 @@ pub fn Chunk.disguise(edit self, secret: Mask, faces: [Face; 6], hidden: Mask, c
 }
 
 pub inline fn Chunk.true_block(self, cell: Cell) -> Block {
-  if @overflow is some(blocks) { blocks[cell] } else { @legend.true_type(@cells[cell]) }
+  if @overflow is some(full) { full.blocks[cell] } else { @legend.true_type(@cells[cell]) }
 }
 
 // Returns what a secret shows while it's hidden. For any other block, that's rock.
 pub inline fn Chunk.host(self, cell: Cell) -> Block {
-  if @overflow_hosts is some(hosts) { hosts[cell] } else { @legend.host_type(@cells[cell]) }
+  @overflow?.host(cell) else @legend.host_type(@cells[cell])
 }
 
 pub inline fn Chunk.ground_block(self, cell: Cell, catalog: Catalog) -> Block {
@@ -422,8 +420,7 @@ pub inline fn Chunk.set(edit self, cell: Cell, block: Block, is_secret: Bool) {
   }
 
   entry = @entry_for(block)
-  if edit @overflow is some(blocks) { blocks[cell] = block }
-  if edit @overflow_hosts is some(hosts) { hosts[cell] = @legend.rock() }
+  if edit @overflow is some(full) { full.set(cell, block, @legend.rock()) }
 
   @replace(cell, pairs.plain_cell(entry, is_secret, @is_watched(cell)))
   if is_secret { add_to_faces(cell, edit @secret_faces) }
@@ -441,12 +438,12 @@ inline fn Chunk.set_host(edit self, cell: Cell, host: Block) {
     }
   }
 
-  if @overflow is none {
-    if @pair_up(cell, host) { return }
+  if edit @overflow is some(full) {
+    full.set_host(cell, host, @legend.rock())
+  } else if not @pair_up(cell, host) {
     @start_overflow()
+    if edit @overflow is some(full) { full.set_host(cell, host, @legend.rock()) }
   }
-
-  @set_overflow_host(cell, host)
 }
 
 // Returns false if there's no room for the host, or for the pair.
@@ -458,14 +455,6 @@ inline fn Chunk.pair_up(edit self, cell: Cell, host: Block) -> Bool {
   pair = @legend.pair_for(@legend.pairs.true_entry(@cells[cell]), host, @cells) else return false
   @replace(cell, pairs.with_hidden(pairs.hidden_cell(pair), @is_hidden(cell)))
   true
-}
-
-inline fn Chunk.set_overflow_host(edit self, cell: Cell, host: Block) {
-  proved require @is_sound(), @overflow is not none
-  claim @is_sound() and @only_rehosts(cell, host, old self)
-
-  if @overflow_hosts is none { @overflow_hosts = Box.of([@legend.rock(); chunk_cells]) }
-  if edit @overflow_hosts is some(hosts) { hosts[cell] = host }
 }
 
 // Gives a secret that's in rock so far the host that the game asks for, if that can be one.
@@ -577,8 +566,13 @@ fn Chunk.start_overflow(edit self) {
   proved require @overflow is none, @is_sound()
   claim @overflow is not none and @is_sound() and @only_watches_more_than(old self)
 
-  @overflow = Box.of(@true_blocks())
-  if not @legend.pairs.is_empty() { @overflow_hosts = Box.of(each_cell(cell => @host(cell))) }
+  blocks = Box.of(@true_blocks())
+  @overflow = if @legend.pairs.is_empty() {
+    Overflow.new(blocks)
+  } else {
+    Overflow.new(blocks, Box.of(each_cell(cell => @host(cell))))
+  }
+
   cells.set_flags(edit @cells, Mask.of(cell => @is_hidden(cell)), Mask.full())
 }
 
@@ -608,8 +602,8 @@ pub fn Chunk.repack(edit self, catalog: Catalog) {
   proved require @is_consistent(catalog)
   claim @is_consistent(catalog) and @only_watches_more_than(old self)
 
-  blocks = @overflow else return
-  var packed = Chunk.new(blocks.value, @legend.rock())
+  full = @overflow else return
+  var packed = Chunk.new(full.blocks.value, @legend.rock())
   if packed.has_overflowed() { return }
 
   cells.set_flags(edit packed.cells, Mask.of(cell => @is_hidden(cell)), Mask.full())
@@ -623,7 +617,7 @@ pub fn Chunk.repack(edit self, catalog: Catalog) {
   }
 
   prove packed.is_consistent(catalog)
-  if @overflow_hosts is some(hosts) {
+  if full.hosts is some(hosts) {
     packed.give_hosts(Mask.of(cell => hosts[cell] != catalog.rock), hosts.value, catalog)
     if packed.has_overflowed() { return }
   }
@@ -650,29 +644,12 @@ pub simd fn Chunk.shown_blocks(self) -> [Block; chunk_cells] {
   claim every cell: Cell { result[cell] == @shown_block(cell) }
 
   var shown = [Block(0); chunk_cells]
-  blocks = @overflow else {
-    if @legend.pairs.is_empty() {
-      cells.write_blocks(@cells, @legend.types, edit shown)
-    } else {
-      cells.write_blocks(@legend.pairs.shown_cells(@cells), @legend.types, edit shown)
-    }
-
-    return shown
-  }
-
-  if @overflow_hosts is some(hosts) {
-    for cell in 0..chunk_cells {
-      (block, host) = (blocks[cell], hosts[cell])
-      shown[cell] = if @is_hidden(cell) { host } else { block }
-    }
-
-    return shown
-  }
-
-  rock = @legend.rock()
-  for cell in 0..chunk_cells {
-    block = blocks[cell]
-    shown[cell] = if @is_hidden(cell) { rock } else { block }
+  if @overflow is some(full) {
+    full.write_shown(@cells, @legend.rock(), edit shown)
+  } else if @legend.pairs.is_empty() {
+    cells.write_blocks(@cells, @legend.types, edit shown)
+  } else {
+    cells.write_blocks(@legend.pairs.shown_cells(@cells), @legend.types, edit shown)
   }
 
   shown
@@ -736,7 +713,7 @@ pub spec fn Chunk.is_sound(self) -> Bool {
   if @overflow is not none {
     has_no_pairs(@cells) and every cell: Cell { @is_watched(cell) }
   } else {
-    @overflow_hosts is none and @legend.agrees_with(@cells)
+    @legend.agrees_with(@cells)
   }
 }
 
@@ -751,7 +728,7 @@ pub spec fn Chunk.guards(self, cell: Cell) -> Bool {
 pub spec fn Chunk.is_new(self) -> Bool {
   opaque
 
-  @overflow_hosts is none and (@overflow is not none or @legend.has_all_of(@cells))
+  if @overflow is some(full) { full.hosts is none } else { @legend.has_all_of(@cells) }
 }
 
 pub spec fn Chunk.only_watches_more_than(self, before: Chunk) -> Bool {

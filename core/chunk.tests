@@ -72,5 +72,5 @@ test "a chunk's packet has the hosts of its hidden secrets, and no others" {
 test "a chunk that overflows with no hosts takes no room for them" {
   var chunk = Chunk.filled(1, 1)
   for cell in 0..100 { chunk.set(cell, Block(100 + cell), true) }
-  expect chunk.overflow is not none and chunk.overflow_hosts is none
+  expect chunk.overflow is some(full) and full.hosts is none
 }
