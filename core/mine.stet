@@ -1,5 +1,6 @@
 // The loaded chunks, with each secret's flag kept true to the rule as they change.
-part mine_terms, mine_loads, mine_borders, mine_edits, mine_batches, mine_settling
+part mine_loads, mine_edits, mine_batches
+part mine_terms, mine_chunk_proofs, mine_load_proofs, mine_edit_proofs
 
 import masks
 import ./atlas { Atlas }
@@ -154,19 +155,4 @@ fn Mine.hide_if_covered(edit self, at: Position) -> Change? {
   change = Change { at, block: chunk.host(at.cell()) }
   proof flag_set(before, self, at, was, now)
   change
-}
-
-proof fn flag_set(before: Mine, after: Mine, at: Position, was: Chunk, now: Chunk) {
-  require before.is_sound(), identical(after.catalog, before.catalog)
-  require after.chunks.is_same_apart_from(at.chunk(), before.chunks)
-  require before.holds(at.chunk(), was),
-    after.holds(at.chunk(), now),
-    now.is_consistent(after.catalog)
-  require now.is_same_apart_from(at.cell(), was),
-    now.true_block(at.cell()) == was.true_block(at.cell()),
-    now.host(at.cell()) == was.host(at.cell())
-  claim after.only_flags(at, now.is_hidden(at.cell()), before)
-
-  chunk_edited(before, after, at.chunk(), was, now)
-  same_blocks_same_exposure(before, after)
 }

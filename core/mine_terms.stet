@@ -37,6 +37,11 @@ pub spec fn Mine.host_at(self, at: Position) -> Block {
   if @chunks.mixed(at.chunk()) is some(chunk) { chunk.host(at.cell()) } else { @catalog.rock }
 }
 
+// Whether a block, if it's a secret, has the host that it should when the game gives it this one.
+pub spec fn Mine.has_host(self, at: Position, given: Block?) -> Bool {
+  not @is_secret(at) or @host_at(at) == @catalog.host_from(given else @catalog.rock)
+}
+
 pub spec fn Mine.is_open(self, at: Position) -> Bool {
   @block_at(at) is some(block) and @catalog.kind(block) == :transparent
 }
@@ -131,6 +136,8 @@ spec fn Mine.has_settled(self, changes: [Change], before: Mine) -> Bool {
     }
 }
 
+// ## How a whole call leaves a mine
+
 // Whether an update has the new look of each block that two mines both have and show differently,
 // in order, and nothing else.
 pub spec fn Mine.is_reached_by(self, update: [Change], before: Mine) -> Bool {
@@ -145,89 +152,43 @@ pub spec fn Mine.looks_unlike(self, other: Mine, at: Position) -> Bool {
   @block_at(at) is not none and other.block_at(at) is not none and @look(at) != other.look(at)
 }
 
-// ## From chunks to blocks
-
-spec fn Mine.holds(self, at: ChunkPosition, chunk: Chunk) -> Bool {
-  @chunks.mixed(at) is some(kept) and identical(kept, chunk)
-}
-
-// What a sound mine has at one position.
-pub proof fn is_sound_at(mine: Mine, at: Position) {
-  require mine.is_sound()
-  claim mine.chunks.has(at.chunk()) == (mine.block_at(at) is not none)
-  claim mine.block_at(at) == mine.true_block(at) and mine.look(at) == mine.shown_block(at)
-  claim mine.is_secret(at) or not mine.is_flagged(at)
-  claim mine.catalog.kind(mine.host_at(at)) == :ordinary
-  claim mine.is_secret(at) or mine.host_at(at) == mine.catalog.rock
-  claim mine.ground_block(at)
-    == if mine.is_secret(at) { mine.host_at(at) } else { mine.block_at(at) }
-  claim if mine.is_secret(at) { mine.has_cells(at) and not mine.is_unwatched(at) }
-  claim if mine.chunks.mixed(at.chunk()) is some(chunk) {
-    chunk.is_consistent(mine.catalog)
-      and chunk.is_sound()
-      and mine.has_cells(at)
-      and mine.host_at(at) == chunk.host(at.cell())
-      and mine.is_flagged(at) == chunk.is_hidden(at.cell())
-      and mine.is_unwatched(at) == not chunk.is_watched(at.cell())
-  } else {
-    not mine.has_cells(at) and not mine.is_unwatched(at)
+// Whether two mines have the same lists, and the same true blocks and hosts but for one chunk's.
+pub spec fn Mine.has_same_blocks_outside(self, at: ChunkPosition, other: Mine) -> Bool {
+  identical(@catalog, other.catalog) and every there: Position {
+    there.chunk() == at
+      or @block_at(there) == other.block_at(there) and @host_at(there) == other.host_at(there)
   }
 }
 
-proof fn only_secrets_are_flagged(mine: Mine) {
-  require mine.is_sound()
-  claim every at: Position { mine.is_secret(at) or not mine.is_flagged(at) }
-}
+pub spec fn Mine.has_loaded(
+  self,
+  at: ChunkPosition,
+  blocks: [Block],
+  ground: [Block]?,
+  before: Mine,
+) -> Bool {
+  require blocks.size == chunk_cells
 
-// What follows from putting a chunk at one position, or from editing the one that's there.
-proof fn chunk_replaced(before: Mine, after: Mine, home: ChunkPosition) {
-  require before.is_sound(), identical(after.catalog, before.catalog)
-  require after.chunks.is_same_apart_from(home, before.chunks)
-  require if after.chunks.mixed(home) is some(chunk) {
-    chunk.is_consistent(after.catalog)
-  } else {
-    after.chunks.uniform(home) is not some(block) or after.catalog.kind(block) != :secret
-  }
-
-  claim after.is_sound()
-  claim every at: Position {
-    at.chunk() == home
-      or after.block_at(at) == before.block_at(at)
-        and after.host_at(at) == before.host_at(at)
-        and after.is_flagged(at) == before.is_flagged(at)
-        and after.has_cells(at) == before.has_cells(at)
-        and after.is_unwatched(at) == before.is_unwatched(at)
+  @has_same_blocks_outside(at, before) and every there: Position {
+    there.chunk() != at
+      or @block_at(there) == blocks[there.cell()] and @has_host(there, ground?.get(there.cell()))
   }
 }
 
-proof fn chunk_edited(before: Mine, after: Mine, home: ChunkPosition, was: Chunk, now: Chunk) {
-  require before.is_sound(), identical(after.catalog, before.catalog)
-  require after.chunks.is_same_apart_from(home, before.chunks)
-  require before.holds(home, was), after.holds(home, now), now.is_consistent(after.catalog)
-  require every cell: Cell { now.is_watched(cell) or not was.is_watched(cell) }
-  claim after.follows(before)
-  claim every at: Position { before.is_unwatched(at) or not after.is_unwatched(at) }
-  claim every at: Position {
-    if at.chunk() == home {
-      before.block_at(at) == was.true_block(at.cell())
-        and after.block_at(at) == now.true_block(at.cell())
-        and before.host_at(at) == was.host(at.cell())
-        and after.host_at(at) == now.host(at.cell())
-        and before.is_flagged(at) == was.is_hidden(at.cell())
-        and after.is_flagged(at) == now.is_hidden(at.cell())
-        and after.is_unwatched(at) == not now.is_watched(at.cell())
-    } else {
-      after.block_at(at) == before.block_at(at)
-        and after.host_at(at) == before.host_at(at)
-        and after.is_flagged(at) == before.is_flagged(at)
+// Whether one edit has been made and settled, and gave this update.
+pub spec fn Mine.has_edited(self, change: Change, update: [Change], before: Mine) -> Bool {
+  @is_consistent()
+    and @is_reached_by(update, before)
+    and identical(@catalog, before.catalog)
+    and every at: Position {
+      @block_at(at) == if at == change.at { change.block } else { before.block_at(at) }
+        and (at == change.at or @host_at(at) == before.host_at(at))
     }
-  }
-
-  chunk_replaced(before, after, home)
 }
 
-proof fn same_blocks_same_exposure(before: Mine, after: Mine) {
-  require identical(after.catalog, before.catalog)
-  require every at: Position { after.block_at(at) == before.block_at(at) }
-  claim every at: Position { after.is_exposed(at) == before.is_exposed(at) }
+pub spec fn Mine.is_result_of(self, edits: [Change], before: Mine) -> Bool {
+  identical(@catalog, before.catalog) and every at: Position {
+    @block_at(at) == (last_block(edits, at) else before.block_at(at))
+      and (mentions(edits, at) or @host_at(at) == before.host_at(at))
+  }
 }

@@ -1,16 +1,6 @@
-// Why an edit leaves every flag right. This file is only here for its proofs.
+// Why an edit leaves every flag right. These are the proofs for mine_edits.stet and
+// mine_batches.stet, with the terms for their steps, and none of this is compiled.
 part of mine
-
-// Whether one edit has been made and settled, and gave this update.
-pub spec fn Mine.has_edited(self, change: Change, update: [Change], before: Mine) -> Bool {
-  @is_consistent()
-    and @is_reached_by(update, before)
-    and identical(@catalog, before.catalog)
-    and every at: Position {
-      @block_at(at) == if at == change.at { change.block } else { before.block_at(at) }
-        and (at == change.at or @host_at(at) == before.host_at(at))
-    }
-}
 
 // Whether some edits to different positions have been made, and nothing has been settled yet.
 spec fn Mine.has_made(self, edits: [Change], before: Mine) -> Bool {
@@ -109,13 +99,6 @@ proof fn edit_is_settled(
 }
 
 // ## A batch
-
-pub spec fn Mine.is_result_of(self, edits: [Change], before: Mine) -> Bool {
-  identical(@catalog, before.catalog) and every at: Position {
-    @block_at(at) == (last_block(edits, at) else before.block_at(at))
-      and (mentions(edits, at) or @host_at(at) == before.host_at(at))
-  }
-}
 
 // Those of some edits that place no secret, and that clients would notice.
 spec fn Mine.plain_differences(self, edits: [Change]) -> List<Change> {

@@ -1,33 +1,6 @@
-// Why a load or an unload leaves every flag right. This file is only here for its proofs.
+// Why a load or an unload leaves every flag right. These are the proofs for mine_loads.stet,
+// with the terms for its steps, and none of this is compiled.
 part of mine
-
-// Whether two mines have the same lists, and the same true blocks and hosts but for one chunk's.
-pub spec fn Mine.has_same_blocks_outside(self, at: ChunkPosition, other: Mine) -> Bool {
-  identical(@catalog, other.catalog) and every there: Position {
-    there.chunk() == at
-      or @block_at(there) == other.block_at(there) and @host_at(there) == other.host_at(there)
-  }
-}
-
-pub spec fn Mine.has_loaded(
-  self,
-  at: ChunkPosition,
-  blocks: [Block],
-  ground: [Block]?,
-  before: Mine,
-) -> Bool {
-  require blocks.size == chunk_cells
-
-  @has_same_blocks_outside(at, before) and every there: Position {
-    there.chunk() != at
-      or @block_at(there) == blocks[there.cell()] and @has_host(there, ground?.get(there.cell()))
-  }
-}
-
-// Whether a block, if it's a secret, has the host that it should when the game gives it this one.
-pub spec fn Mine.has_host(self, at: Position, given: Block?) -> Bool {
-  not @is_secret(at) or @host_at(at) == @catalog.host_from(given else @catalog.rock)
-}
 
 // Whether a chunk has been added with the right flags, and its neighbors haven't been revealed yet.
 spec fn Mine.has_arrived(self, at: ChunkPosition, before: Mine) -> Bool {
@@ -177,16 +150,6 @@ proof fn exposed_across_a_side(mine: Mine, at: ChunkPosition, there: Position) {
 }
 
 // ## Whole chunks
-
-proof fn chunk_watched(before: Mine, after: Mine, home: ChunkPosition, was: Chunk, now: Chunk) {
-  require before.is_sound(), identical(after.catalog, before.catalog)
-  require after.chunks.is_same_apart_from(home, before.chunks)
-  require before.holds(home, was), after.holds(home, now), now.is_consistent(after.catalog)
-  require now.only_watches_more_than(was)
-  claim after.only_watches_more_than(before)
-
-  chunk_edited(before, after, home, was, now)
-}
 
 // A chunk that watches the cells beside its neighbors' secrets leaves those secrets ringed.
 proof fn rings_are_kept(before: Mine, after: Mine, at: ChunkPosition, chunk: Chunk) {
