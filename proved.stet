@@ -1,8 +1,8 @@
 // The spec's promises, as laws about the package's calls. This file is only here for its proofs.
 import ./core/client { after_changes }
+import ./core/edit_shapes { last_edit }
 import ./core/format
 import ./core/grid
-import ./core/order { last_edit }
 import ./veil {
   Block, Cell, Change, ChunkPosition, Client, Edit, Offset, Position, Side, World, are_right_size,
   cell_at, without_hosts, chunk_cells, decode, is_difference, looks_different, mentions,

@@ -109,9 +109,7 @@ pub spec fn mentions(changes: [Change], at: Position) -> Bool {
   any change in changes { change.at == at }
 }
 
-pub spec fn without_hosts(edits: [Change]) -> List<Edit> {
-  edits.map(change => Edit { at: change.at, block: change.block })
-}
+pub spec fn without_hosts(edits: [Change]) -> List<Edit> { edit_shapes.without_hosts(edits) }
 
 // The last edit to a position replaces both its block and its host.
 pub spec fn World.is_result_of(self, edits: [Edit], before: World) -> Bool {

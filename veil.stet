@@ -18,12 +18,12 @@ must not panic
 
 import ./core/catalog { Catalog }
 import ./core/chunk { uniform_blocks }
+import ./core/edit_shapes { changes_of, last_edit }
 import ./core/fingerprint
 import ./core/format { fingerprint_of, is_chunk_packet, update_bytes }
 import ./core/grid { sort_key }
 import ./core/client
 import ./core/mine { Mine, NotLoaded }
-import ./core/order { last_edit }
 import ./core/wire
 
 pub type Block = grid.Block
@@ -295,7 +295,7 @@ pub fn World.set_block(edit self, at: Position, block: Block, host: Block? = non
 
   spec before = self
   update = @mine.set_block(at, block, host) else fail :not_loaded(at.chunk())
-  proof is_an_edit(before, self, [Change { at, block }], [Edit { at, block, host }], update)
+  proof is_an_edit(before, self, [Edit { at, block, host }], update)
   update
 }
 
@@ -319,7 +319,7 @@ pub fn World.set_blocks(edit self, edits: [Change]) -> List<Change> fails Refuse
 
   spec before = self
   update = @mine.set_blocks(edits) catch NotLoaded(stray) { fail :not_loaded(stray.at) }
-  proof is_an_edit(before, self, edits, without_hosts(edits), update)
+  proof is_an_edit(before, self, without_hosts(edits), update)
   update
 }
 
@@ -341,9 +341,8 @@ pub fn World.set_blocks_with_hosts(edit self, edits: [Edit]) -> List<Change> fai
   claim if succeeds { result.size <= 7 * edits.size }
 
   spec before = self
-  changes = edits.map(change => Change { at: change.at, block: change.block })
-  hosts = @mine.hosts_in(edits)
+  (changes, hosts) = edit_shapes.split(edits, @mine.catalog)
   update = @mine.set_blocks(changes, hosts) catch NotLoaded(stray) { fail :not_loaded(stray.at) }
-  proof is_an_edit(before, self, changes, edits, update)
+  proof is_an_edit(before, self, edits, update)
   update
 }

@@ -20,7 +20,7 @@ pub data ChunkPosition { x: ChunkCoordinate, y: ChunkCoordinate, z: ChunkCoordin
 pub data Change { at: Position, block: Block }
 
 // What a server asks for when it may give a secret's host. A Change has none, so an update can't
-// give one away.
+// give one away. edit_shapes.stet goes between the two.
 pub data Edit { at: Position, block: Block, host: Block? = none }
 
 // The sides are in the order in which the blocks on them are sorted.

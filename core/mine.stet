@@ -6,13 +6,14 @@ import masks
 import ./atlas { Atlas }
 import ./catalog { Catalog }
 import ./chunk { Chunk, layers_ahead, prefetch_layer }
+import ./edit_shapes { Hosts }
 import ./face { Face, faces_of }
 import ./grid {
-  Block, Cell, Change, ChunkPosition, Edit, Position, Side, cell_across, cell_beside, is_on_face,
+  Block, Cell, Change, ChunkPosition, Position, Side, cell_across, cell_beside, is_on_face,
   chunk_cells, sort_key, touches,
 }
 import ./mask { Mask }
-import ./order { Bounds, is_in_order, last_block, last_edit, mentions }
+import ./order { Bounds, is_in_order, last_block, mentions }
 
 // An edit to this chunk was refused.
 pub data NotLoaded { at: ChunkPosition }

@@ -2,6 +2,7 @@
 // which would be slower and larger.
 import random
 import ../tests/helpers { origin }
+import ./grid { Edit }
 
 fn has_byte_cells(world: Mine, at: ChunkPosition) -> Bool {
   world.chunks.mixed(at) is some(chunk) and not chunk.has_overflowed()
@@ -101,8 +102,8 @@ test "a chunk with hosts has overflowed just if some call left it with too many"
     if edits is [only] {
       _ = world.set_block(only.at, only.block, only.host)
     } else {
-      changes = edits.map(one => Change { at: one.at, block: one.block })
-      _ = world.set_blocks(changes, world.hosts_in(edits))
+      (changes, hosts) = edit_shapes.split(edits, world.catalog)
+      _ = world.set_blocks(changes, hosts)
     }
 
     if is_crowded_with_hosts(model) { was_crowded = true }

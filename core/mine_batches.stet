@@ -4,29 +4,6 @@ part of mine
 // An edit that placed a secret, or may have changed the look of one.
 data Unsettled { change: Change, written: Written }
 
-// The hosts that a batch gives to the secrets that it places. They're kept apart from its edits,
-// which are sorted and then become the update.
-pub type Hosts = Map<Position, Block>
-
-pub fn Mine.hosts_in(self, edits: [Edit]) -> Hosts {
-  claim @lists_hosts(result, edits)
-
-  var hosts = Hosts()
-  for change in edits {
-    if @catalog.kind(change.block) == :secret { hosts[change.at] = change.host else @catalog.rock }
-  }
-
-  hosts
-}
-
-pub spec fn Mine.lists_hosts(self, hosts: Hosts, edits: [Edit]) -> Bool {
-  every at: Position {
-    if last_edit(edits, at) is some(last) and @catalog.kind(last.block) == :secret {
-      hosts.get(at) == (last.host else @catalog.rock)
-    }
-  }
-}
-
 // Returns the update. It checks that every edit is loaded before it makes any.
 pub simd fn Mine.set_blocks(edit self, edits: [Change], hosts: Hosts = Hosts()) -> List<Change>
     fails NotLoaded {

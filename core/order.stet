@@ -1,6 +1,6 @@
 // Puts changes in the order of an update, which is by y, then z, then x.
 import masks
-import ./grid { Block, Change, Edit, Position, sort_key }
+import ./grid { Block, Change, Position, sort_key }
 
 // Up to this many edits are sorted by comparing them.
 const few = 12
@@ -352,7 +352,12 @@ pub spec fn are_last_edits(last: [Change], edits: [Change]) -> Bool {
     and every change in last { last_block(edits, change.at) == change.block }
 }
 
-// The block of the last edit to a position.
+// Which of some edits wins at a position.
+pub spec fn last_index(edits: [Change], at: Position) -> Int? {
+  edits.find_last_where(change => change.at == at)
+}
+
+// That edit's block.
 pub spec fn last_block(edits: [Change], at: Position) -> Block? {
   claim if result is some(block) {
     any change in edits { change.at == at and change.block == block }
@@ -360,18 +365,5 @@ pub spec fn last_block(edits: [Change], at: Position) -> Block? {
     not mentions(edits, at)
   }
 
-  last = try edits.last()
-  if last.at == at { last.block } else { last_block(edits[..edits.size - 1], at) }
-}
-
-// The last of some edits that's to a position.
-pub spec fn last_edit(edits: [Edit], at: Position) -> Edit? {
-  claim if result is some(found) {
-    found.at == at and edits.has(found)
-  } else {
-    every other in edits { other.at != at }
-  }
-
-  last = try edits.last()
-  if last.at == at { last } else { last_edit(edits[..edits.size - 1], at) }
+  edits[try last_index(edits, at)].block
 }

@@ -55,16 +55,9 @@ proof fn is_an_update(before: World, after: World, update: [Change]) {
   follows_the_rule(after)
 }
 
-proof fn is_an_edit(
-  before: World,
-  after: World,
-  changes: [Change],
-  edits: [Edit],
-  update: [Change],
-) {
-  require are_changes_of(changes, edits)
+proof fn is_an_edit(before: World, after: World, edits: [Edit], update: [Change]) {
   require after.mine.is_reached_by(update, before.mine),
-    after.mine.is_result_of(changes, before.mine)
+    after.mine.is_result_of(changes_of(edits), before.mine)
   require every at: Position {
     if last_edit(edits, at) is some(last) { after.mine.has_host(at, last.host) }
   }
@@ -74,10 +67,6 @@ proof fn is_an_edit(
   claim update.size <= 7 * edits.size
 
   is_an_update(before, after, update)
-  prove every at: Position { order.last_block(changes, at) == last_edit(edits, at)?.block } by {
-    same_edit_wins(changes, edits, at)
-  }
-
   prove every at: ChunkPosition { after.is_loaded(at) == before.is_loaded(at) } by {
     grid.position_splits(at, 0)
     follows_the_rule_at(before, at.position_of(0))
@@ -85,21 +74,6 @@ proof fn is_an_edit(
   }
 
   update_is_small(before, after, edits, update)
-}
-
-spec fn are_changes_of(changes: [Change], edits: [Edit]) -> Bool {
-  changes.size == edits.size and every i in 0..edits.size {
-    changes[i].at == edits[i].at and changes[i].block == edits[i].block
-  }
-}
-
-proof fn same_edit_wins(changes: [Change], edits: [Edit], at: Position) {
-  require are_changes_of(changes, edits)
-  claim order.last_block(changes, at) == last_edit(edits, at)?.block
-
-  if edits.size > 0 {
-    same_edit_wins(changes[..edits.size - 1], edits[..edits.size - 1], at)
-  }
 }
 
 // The edited blocks and their neighbors, with none for each that's past the edge of the world.
