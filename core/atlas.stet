@@ -107,6 +107,9 @@ pub fn Atlas.remove(edit self, at: ChunkPosition) {
   edit region = @region(home) else return
   region.mixed[place_of(at)] = none
   region.uniform[place_of(at)] = none
+
+  // The XOR visits every place once, starting with those around the chunk that has just gone.
+  // Loaded chunks are usually together, so that soon finds one if any is left.
   for place in 0..region_chunks {
     invariant every seen in 0..region_chunks {
       if (seen ^ place_of(at)) < place {

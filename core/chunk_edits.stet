@@ -88,6 +88,9 @@ pub inline fn Chunk.set_run_quickly(
     }
 
     change = edits[done]
+
+    // Two positions are in one chunk if they differ only in each coordinate's low four bits, and
+    // then `apart` is 0. With the type's bits added, one branch does the work of four.
     apart =
       ((change.at.x ^ first.at.x) | (change.at.y ^ first.at.y) | (change.at.z ^ first.at.z)) >> 4
     if (apart | i32(change.block ^ first.block)) != 0 { break }

@@ -133,20 +133,7 @@ pub proof fn steps_agree(chunk: ChunkPosition, cell: Cell, side: Side) {
   }
 }
 
-// Whether two blocks share a face.
-pub spec fn touches(a: Position, b: Position) -> Bool {
-  opaque
-
-  any side: Side { a.beside(side) == b }
-}
-
-pub proof fn touching_is_mutual() {
-  claim every a: Position {
-    not touches(a, a) and every b: Position { touches(a, b) == touches(b, a) }
-  }
-}
-
-// The same, starting from a position.
+// This is `steps_agree`, starting from a position in place of a chunk and a cell.
 pub proof fn step_from(at: Position, side: Side) {
   claim if at.beside(side) is some(next) {
     next.cell() == cell_beside(at.cell(), side)
@@ -160,6 +147,19 @@ pub proof fn step_from(at: Position, side: Side) {
   }
 
   steps_agree(at.chunk(), at.cell(), side)
+}
+
+// Whether two blocks share a face.
+pub spec fn touches(a: Position, b: Position) -> Bool {
+  opaque
+
+  any side: Side { a.beside(side) == b }
+}
+
+pub proof fn touching_is_mutual() {
+  claim every a: Position {
+    not touches(a, a) and every b: Position { touches(a, b) == touches(b, a) }
+  }
 }
 
 pub proof fn sides_are_in_order(at: Position, side: Side) {

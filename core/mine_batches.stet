@@ -22,8 +22,10 @@ pub simd fn Mine.set_blocks(edit self, edits: [Change], hosts: Hosts = Hosts()) 
     every change in edits { @has_host(change.at, hosts.get(change.at)) }
   }
 
+  // A blast's chunks are checked once each. Any other batch is checked an edit at a time, and so is
+  // one whose box has a chunk missing, since that may have none of the edits.
   bounds = Bounds.of(edits) else return []
-  if not @prefetch_box(bounds, edits.size) {
+  if not (is_dense(bounds, edits.size) and @is_box_loaded(bounds)) {
     for change in edits {
       if not @chunks.has(change.at.chunk()) { fail NotLoaded { at: change.at.chunk() } }
       @prefetch(change.at)
@@ -186,21 +188,23 @@ inline fn Mine.settle_neighbors(edit self, unsettled: [Unsettled], edit secrets:
   }
 }
 
-// Starts to fetch a box that some edits mostly fill, as a blast does. Returns false if they're too
-// few for that, or if it isn't all loaded.
-inline fn Mine.prefetch_box(self, bounds: Bounds, edit_count: Int) -> Bool {
+// Whether there's at least one edit for each cache line of cells in their box, as in a blast.
+inline fn is_dense(bounds: Bounds, edit_count: Int) -> Bool {
+  Bounds { low, high } = bounds
+  across = high.chunk().x - low.chunk().x + 1
+  lines = i128(across) * ((high.z >> 2) - (low.z >> 2) + 1) * (Int(high.y) - low.y + 1)
+  lines <= edit_count
+}
+
+// Whether every chunk that a box reaches is loaded. It also starts to fetch the box's cells.
+inline fn Mine.is_box_loaded(self, bounds: Bounds) -> Bool {
   claim if result {
     every at: Position {
       if bounds.has(at) { @chunks.has(at.chunk()) }
     }
   }
 
-  Bounds { low, high } = bounds
-  (first, last) = (low.chunk(), high.chunk())
-  lines =
-    i128(last.x - first.x + 1) * ((high.z >> 2) - (low.z >> 2) + 1) * (Int(high.y) - low.y + 1)
-  if lines > edit_count { return false }
-
+  (first, last) = (bounds.low.chunk(), bounds.high.chunk())
   for y in Int(first.y)..last.y + 1 {
     invariant every at: ChunkPosition {
       if first.y <= at.y < y and first.z <= at.z <= last.z and first.x <= at.x <= last.x {

@@ -10,7 +10,7 @@ import ./format {
   update_bytes,
 }
 import ./grid { Block, Cell, Change, ChunkCoordinate, ChunkPosition, Position, chunk_cells }
-import ./palette
+import ./overflow_palette
 
 const chunk_tag = 1
 const update_tag = 2
@@ -49,12 +49,14 @@ Damaged is Shown {
   }
 }
 
+// This takes any blocks, but only a chunk that has overflowed needs it. `Chunk.packet` writes the
+// others straight from their cells.
 pub fn encode_chunk(at: ChunkPosition, blocks: [Block; chunk_cells]) -> List<u8> {
   claim never panics
   claim is_chunk_packet(result, at, blocks)
 
   var indexes = [u16(0); chunk_cells]
-  types = palette.build(blocks, edit indexes)
+  types = overflow_palette.build(blocks, edit indexes)
   var packet = start_chunk(at, types)
   for bit in 0..plane_count(types.size) { packet.extend(plane_of(indexes, u16(1) << bit)) }
   proof format.is_written(packet, at, types, blocks, indexes)
@@ -230,6 +232,8 @@ inline fn Short.and_then(self, number: u64) -> Short {
     cases @size, number >= 128
   }
 
+  // 0x3f80 picks bits 7 to 13. Adding them to the number moves them up by one, into the second
+  // byte, and leaves bit 7 free to say that there is one.
   is_long = u64(Int(number >= 128))
   Short {
     bytes: @bytes | ((number + (number & 0x3f80) + 128 * is_long) << (8 * @size)),

@@ -1,5 +1,6 @@
-// Builds a chunk's palette from scratch, as the block types that it has in ascending order. A
-// palette that was kept from before would still list what had been hidden or dug out.
+// Builds the palette of a chunk that has overflowed, as the block types that it shows in ascending
+// order. Any other chunk with cells gets its palette from `Legend.palette`. Both start from
+// scratch, since a palette that was kept would still list what had been hidden or dug out.
 import ./format { is_ascending, is_palette_of }
 import ./grid { Block, Cell, chunk_cells }
 
