@@ -222,6 +222,7 @@ pub fn a_save_is_restored(saved: World, edit world: World, chunk: ChunkPosition)
 // Each call that changes a world.
 pub type Call =
   | load(ChunkPosition, List<Block>, List<Block>?)
+  | restore(ChunkPosition, List<Block>, List<Block>)
   | unload(ChunkPosition)
   | set_block(Position, Block, Block?)
   | set_blocks(List<Change>)
@@ -234,6 +235,7 @@ fn make(edit world: World, call: Call) -> List<Change>? {
 
   match call {
     :load(at, blocks, ground) => world.load(at, blocks, ground) catch _ { return none }
+    :restore(at, blocks, ground) => world.restore(at, blocks, ground) catch _ { return none }
     :unload(at) => world.unload(at) catch _ { return none }
     :set_block(at, block, host) => world.set_block(at, block, host) catch _ { return none }
     :set_blocks(edits) => world.set_blocks(edits) catch _ { return none }
@@ -259,6 +261,9 @@ spec fn is_after(world: World, call: Call, before: World) -> Bool {
 spec fn is_allowed(call: Call, world: World) -> Bool {
   match call {
     :load(at, blocks, ground) => are_right_size(blocks, ground) and not world.is_loaded(at)
+    :restore(at, blocks, ground) => are_right_size(blocks, ground[..])
+      and not world.is_loaded(at)
+      and every cell: Cell { world.keeps_ground(blocks[cell], ground[cell]) }
     :unload(at) => world.is_loaded(at)
     :set_block(at, _, _) => world.is_loaded(at.chunk())
     :set_blocks(edits) => every change in edits { world.is_loaded(change.at.chunk()) }
@@ -269,11 +274,8 @@ spec fn is_allowed(call: Call, world: World) -> Bool {
 // What a call that isn't refused puts at a position, and the host that it gives.
 spec fn placed_by(call: Call, at: Position) -> Edit? {
   match call {
-    :load(chunk, blocks, ground) => if at.chunk() == chunk {
-      Edit { at, block: try blocks.get(at.cell()), host: ground?.get(at.cell()) }
-    } else {
-      none
-    }
+    :load(chunk, blocks, ground) => placed_by_load(chunk, blocks, ground, at)
+    :restore(chunk, blocks, ground) => placed_by_load(chunk, blocks, ground[..], at)
     :unload(_) => none
     :set_block(edited, block, host) => if at == edited { Edit { at, block, host } } else { none }
     :set_blocks(edits) => last_edit(without_hosts(edits), at)
@@ -281,8 +283,19 @@ spec fn placed_by(call: Call, at: Position) -> Edit? {
   }
 }
 
-// Whether two calls load, unload or edit the same places, and leave the same ground in them. So one
-// may place any secret where the other places its host, or another secret in that host.
+spec fn placed_by_load(
+  chunk: ChunkPosition,
+  blocks: [Block],
+  ground: [Block]?,
+  at: Position,
+) -> Edit? {
+  if at.chunk() != chunk { return none }
+  Edit { at, block: try blocks.get(at.cell()), host: ground?.get(at.cell()) }
+}
+
+// Whether two calls load, restore, unload or edit the same places, and leave the same ground in
+// them. So one may place any secret where the other places its host, or another secret in that
+// host.
 pub spec fn calls_are_alike(world: World, a: Call, b: Call) -> Bool {
   is_allowed(a, world) == is_allowed(b, world)
     and (every chunk: ChunkPosition { (a == :unload(chunk)) == (b == :unload(chunk)) })
