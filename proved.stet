@@ -60,7 +60,7 @@ pub proof fn no_fingerprint_tells_them_apart(a: World, b: World, chunk: ChunkPos
   claim a.fingerprint(chunk) == b.fingerprint(chunk)
 
   no_packet_tells_them_apart(a, b, chunk)
-  packet_decides_fingerprint(a, b, chunk)
+  packet_decides_fingerprint(a, b, chunk)  // The same packet means the same fingerprint.
 }
 
 // The harm itself: in any two worlds, a fingerprint tells a player nothing that the packet doesn't.
