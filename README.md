@@ -1,11 +1,26 @@
 # veil
 
-Keeps a mining game's buried treasure secret from modified clients. The server gives veil its real
-chunks, and sends players only what veil returns. A secret block is sent as its host, the block type
-that it's buried in, until one of its six faces touches something transparent. It's revealed in the
-very update that exposes it.
+veil is a Stet package that keeps a mining game's buried treasure secret from modified clients. The
+server gives veil its real chunks, and sends players only what veil returns. A secret block is sent
+as its *host*, the block type that it's buried in, until one of its six faces touches something
+transparent. Each call that changes the world returns an *update*, which lists the blocks that players
+should now see differently. So a secret is revealed in the very update that exposes it.
 
-Add it to a program with `stet add PATH/TO/THIS/FOLDER games/veil`.
+The package also reads its own packets on the player's side, saves and restores chunks, and gives
+each chunk a *fingerprint*, so that a returning player can reuse a packet that they stored.
+
+## Run the example
+You need `stet` on your PATH. These commands make a program in a new folder, beside a copy of this
+package that's named veil. If your copy is somewhere else, give its path in place of `../veil`.
+
+```sh
+mkdir game
+cd game
+stet new . tool empty
+stet add ../veil games/veil
+```
+
+Replace src/main.stet with this program, which buries a gem in slate and then digs beside it.
 
 ```stet
 import games/veil { ChunkPosition, Client, Position, World, cell_at, chunk_cells, update_packet }
@@ -29,18 +44,133 @@ fn main() {
   client.receive(world.chunk_packet(home))
 
   treasure = Position { x: 6, y: 5, z: 5 }
-  Console.print("{client.block(treasure) == slate}")  // true
+  Console.print("Before the dig, the client sees slate: {client.block(treasure) == slate}")
 
   // Send the update that comes back, and never the edit itself.
   update = world.set_block(Position { x: 5, y: 5, z: 5 }, air)
   client.receive(update_packet(update))
-  Console.print("{client.block(treasure) == gem}")  // true
+  Console.print("After the dig, it sees the gem: {client.block(treasure) == gem}")
 }
 ```
 
-The demo draws a mine beside what a client is told of it:
+Then build it and run it.
 
-    stet build demo/main.stet && tmp/main
+```sh
+stet build --dev
+tmp/main
+```
+
+It prints these two lines.
+
+```text
+Before the dig, the client sees slate: true
+After the dig, it sees the gem: true
+```
+
+That build takes a few seconds, and isn't optimized. Leave out `--dev` for a real server, or to time
+anything, but **a first optimized build takes minutes.** This example takes two or three with
+nothing cached, and later builds are quicker.
+
+There's also a demo, which draws a mine beside what a client is told of it. In this package's own
+folder, run `stet run demo/main.stet`. In the same folder, `stet prove` checks the proofs, and
+`stet test --scripts` runs the tests.
+
+## What's proved
+These are proved of the code that runs, for every world that its calls can build. rule.stet states the
+rule a block at a time, core/format.stet states the packets and the fingerprint, and the claims are in
+veil.stet, core/client.stet and proved.stet. The calls that are named here are described under
+[Calls](#calls).
+
+**Buried secrets stay secret.**
+- Call two worlds twins if they're the same but for unexposed blocks, where one has a secret and the
+  other has its host, or another secret in that host. Twins give identical bytes and the same
+  fingerprint for each chunk, however they came to be as they are.
+- Give twins the same load, restore, unload or edit, or let one place a secret where the other places
+  its host or another secret in that host. Unless that exposes a block where they differ, both refuse
+  it or both give identical bytes for the update, and they're still twins. So it holds for a session
+  of any length.
+- A chunk's palette has each type that the chunk shows, in ascending order, and no other.
+
+**What players can see is real.**
+- `shown_block` and `shown_blocks` give the host of a secret that shares no face with a transparent
+  block in a loaded chunk, and the truth for every other block. A host is never transparent or secret.
+- A load, a restore, an unload or an edit changes just the blocks and hosts that it was asked to. A
+  secret gets the host that was given, or plain rock if that's missing, transparent or secret.
+- Among the chunks that stay loaded, such a call's update has every block whose look changed, with
+  its new look, in order, and nothing else. That's at most seven blocks for each edit.
+- A chunk's packet and an update's have the format under [Packets](#packets), and `decode` gives back
+  what they were made from.
+- Send a `Client` that has room a chunk's current packet, and then every update, whole or cut down to
+  its chunks. After each, it has just what a newcomer would be sent. It has to forget a chunk that's
+  unloaded.
+- `receive_reporting_skips` changes a client just as `receive` does. It returns the chunks that the
+  update changes and the client lacks, each once, in the order of their first changes, and no others.
+
+**Saving loses nothing.**
+- Unloading a chunk, and loading what `true_blocks` and `ground_blocks` gave for it, leaves every block,
+  host and look in the world as it was, and the chunk's packet and fingerprint too.
+  That's within one world. After a restart, its look also depends on the lists and on its neighbors.
+- After a restore that isn't refused, saving gives the same two lists, whatever lists the world has.
+  It changes no other chunk, and its update is the one that a load would return.
+- A restore is refused only if a load would be, and then for the same reason, or if a load wouldn't keep
+  some cell's ground. Then it names the block in the first such cell, and changes nothing.
+- A chunk that's saved is never refused for its contents by a world with the same lists.
+
+**A fingerprint tells no more than the packet.**
+- It's the number that the formula under [Fingerprints](#fingerprints) gives for `shown_blocks`, however
+  the chunk came to be as it is.
+- If a chunk has the same packet in any two worlds, it has the same fingerprint.
+- Asking for one can't change the world. The compiler sees to that, since the call only reads it.
+
+**A stored packet is checked.**
+- `receive_stored` takes a packet only if `decode` reads it as the chunk at that position, with blocks
+  that have the offered fingerprint. The client then has those blocks there, and nothing else changes.
+- It always takes the packet that the server would send now, with the fingerprint that it would offer,
+  if there's room.
+
+**A client keeps to its limit.**
+- It never holds more chunks than the limit that it was given.
+- A good packet is refused only if it's for a further chunk and the client is full, and the refusal
+  names that chunk. Forgetting a chunk that it holds makes room.
+
+**Calls are safe to make.**
+- No call can panic, whatever packet it's given, short of running out of memory. Your own code can,
+  if it makes a `ChunkPosition` that's out of range, gives `cell_at` a number outside 0 to 15, or
+  gives a client a limit that's negative or over 2⁵⁶.
+- Loading, restoring, unloading, editing, saving, taking a fingerprint, and writing or reading a packet
+  always come to an end.
+- Apart from a restore, a call on a world is refused only if it needs a chunk that isn't loaded, loads
+  one that already is, or is given blocks or a ground that aren't 4,096 long. Then it changes nothing.
+- A packet that a `Client` refuses changes nothing in it.
+- When `World.new` or a call on a world is refused, it names a block type, a chunk or a size that it
+  was given, and that's really at fault.
+- A new world has no chunks, and treats each block type as its lists say.
+
+The proofs stop at the bytes that the calls return. Getting those to each player, whole and in order,
+is up to the game. They say nothing about time or bytes of memory, and they trust Stet's compiler and
+the claims of its libraries.
+
+## What's only tested
+- Tests check which packets `decode` refuses, the reason that it or `receive_stored` gives, and the
+  words of every refusal.
+- They check that core/format.stet has the format and the formula that this page gives, with packets
+  that were worked by hand and fingerprints from another program.
+- They check that a stored packet which `receive_stored` takes has the server's blocks. That can't
+  always hold, since two chunks can share a fingerprint.
+- They check that the `Player` under [Fingerprints](#fingerprints) ends up with the server's blocks,
+  however late its disk and network are.
+- They check that a chunk keeps to a byte a cell for as long as it has at most 63 types besides rock
+  and 32 pairs of a secret and a host, and that an empty region is freed.
+- They compare whole sessions, down to the bytes, with a plain version of the package in
+  tests/plain.tests. test/busy-server.sh also checks the bytes that a round of the benchmark sends.
+- slow/optimized.sh checks that the optimized builds, with and without AVX-512, do what the source
+  says. It plays that round on each, with hosts and without, and runs the tests optimized. It takes
+  minutes, so `stet test --scripts` leaves it out. Run it after you change core/ or the toolchain.
+- slow/one-type.sh checks that a chunk of one type takes no longer than a mixed one, for a fingerprint
+  or for a game's own loop over its blocks. That depends on the calling program, so it times two of
+  them. slow/optimized.sh runs it too.
+
+No rule is left to a check at run time.
 
 ## Calls
 A block type is any u16, a chunk is 16 by 16 by 16 blocks, and a block's coordinates are any i32s.
@@ -86,22 +216,25 @@ A gem that's sent as plain rock stands out in a layer of slate, so tell veil wha
   replaces both block and host, so one that gives no host means plain rock, whatever was there. To
   keep what was there, pass `host: world.ground_block(at)`.
 
-A secret keeps its host while it's exposed, and shows it again when it's covered. A host that's
-transparent or secret means plain rock, and one that's given for any other block is ignored. A game
-that gives no hosts has every secret in plain rock.
+A secret keeps its host while it's exposed. It shows that host again in the update that covers it, or
+that unloads the only chunk that exposed it. A host that's transparent or secret means plain rock, and
+one that's given for a block that isn't secret is ignored, and isn't remembered. A game that gives no
+hosts has every secret in plain rock.
 
 ## Saves
 To save a chunk, keep both of its lists, and bring it back with `restore`. The ground has each
 secret's host, and any other block itself. The two lists give away every secret, so they must never
-go to a client, and nor must the answers for a single position.
+go to a client, and nor must the answers for a single position. To try it, add these lines at the end
+of the example's `main`.
 
 ```stet
-(blocks, ground) = (world.true_blocks(home), world.ground_blocks(home))
+(saved_blocks, saved_ground) = (world.true_blocks(home), world.ground_blocks(home))
 client.receive(update_packet(world.unload(home)))
 client.forget(home)
 
-client.receive(update_packet(world.restore(home, blocks, ground)))
+client.receive(update_packet(world.restore(home, saved_blocks, saved_ground)))
 client.receive(world.chunk_packet(home))
+Console.print("After a restore, it still sees the gem: {client.block(treasure) == gem}")
 ```
 
 A save doesn't have the rock or the lists that `World.new` was given, so give it the same ones on each
@@ -125,7 +258,7 @@ To avoid specks of plain rock, put the hosts that you want in the saved ground b
 A player can keep chunks' packets on disk, and skip the download when they come back. Have the
 server offer `world.fingerprint(chunk)` in place of the packet, in a message of your own.
 `receive_stored` checks the kept packet against it, and refuses one that's out of date or damaged.
-This is the player's side:
+This is the player's side, which can go in the same file as the example.
 
 ```stet
 // `offers` has a fingerprint for each chunk whose stored packet is still being read.
@@ -205,15 +338,14 @@ may be padded, but one of more than ten bytes is refused.
 | For each | Its x, y and z less those of the one before (or 0) in zigzag LEB128, and its block type in LEB128 |
 
 ## Speed
-bench/main.stet, which is built like the demo, plays a busy server. It loads 1,024 by 256 by 1,024
-blocks, and has 500 players make 10 million edits while chunks are sent, blasted and reloaded.
-`tmp/main 3` plays three rounds in a world of one rock. With `hosts` after that, the world's
-chunks have eight ores in each of four layers, none of them plain rock, and are loaded with their
-ground. With `layers`, it's that world with no hosts given.
+bench/main.stet plays a busy server. It loads 1,024 by 256 by 1,024 blocks, and has 500 players make
+10 million edits while chunks are sent, blasted and reloaded. After `stet build bench/main.stet`,
+`tmp/main 3` plays three rounds in a world of one rock. With `hosts` after that, the world's chunks
+have eight ores in each of four layers, none of them plain rock, and are loaded with their ground.
+With `layers`, it's that world with no hosts given.
 
 These are medians on one core of a shared EPYC server with AVX-512, and vary by about a tenth. They
-include encoding, and much of each is spent waiting for memory. The package took the first column's
-times before it had hosts too, and 231 MB.
+include encoding, and much of each is spent waiting for memory.
 
 | Job | Times a round | One rock | Layers, no hosts | Layers, with hosts |
 |-|-|-|-|-|
@@ -244,104 +376,11 @@ stored packet adds the time of a fingerprint.
 A chunk keeps a byte for each cell (core/cells.stet). Six bits pick one of the chunk's block types,
 one says that the cell is a hidden secret, and one that it may be a secret or touch one. A secret
 always has that second flag, which leaves 64 bytes spare. They stand for 32 pairs of a secret and a
-host other than rock, each hidden or not (core/pairs.stet).
+host other than rock, each hidden or not (core/pairs.stet). A chunk that needs more
+entries or pairs than that overflows, and keeps its blocks and hosts in full (core/overflow.stet).
 - **A load** shifts opacity masks, within the chunk and across its borders, to set those flags.
 - **An edit** to a cell with neither flag changes that one byte. Any other looks at its neighbors.
 - **A packet** gets a palette of the types that the cells show now, and vector shuffles turn the
   cells into its planes.
 
 core/mine_terms.stet says what the flags have to mean between calls, which the proofs build on.
-
-## What's proved
-These are proved of the tuned code, for every world that its calls can build. rule.stet states the
-rule a block at a time, core/format.stet states the packets and the fingerprint, and the claims are in
-veil.stet, core/client.stet and proved.stet.
-
-**Buried secrets stay secret.**
-- Call two worlds twins if they're the same but for unexposed blocks, where one has a secret and the
-  other has its host, or another secret in that host. Twins give identical bytes and the same
-  fingerprint for each chunk, however they came to be as they are.
-- Give twins the same load, unload or edit, or let one place a secret where the other places its host
-  or another secret in that host. Unless that exposes a block where they differ, both refuse it or
-  both give identical bytes for the update, and they're still twins. So it holds for a session of any
-  length.
-- A chunk's palette has each type that the chunk shows, in ascending order, and no other.
-
-**What players can see is real.**
-- `shown_block` and `shown_blocks` give the host of a secret that shares no face with a transparent
-  block in a loaded chunk, and the truth for every other block. A host is never transparent or secret.
-- A load, an unload or an edit changes just the blocks and hosts that it was asked to. A secret gets
-  the host that was given, or plain rock if that's missing, transparent or secret.
-- Among the chunks that stay loaded, such a call's update has every block whose look changed, with
-  its new look, in order, and nothing else. That's at most seven blocks for each edit.
-- A chunk's packet and an update's have the format above, and `decode` gives back what they were
-  made from.
-- Send a `Client` that has room a chunk's current packet, and then every update, whole or cut down to
-  its chunks. After each, it has just what a newcomer would be sent. It has to forget a chunk that's
-  unloaded.
-- `receive_reporting_skips` changes a client just as `receive` does. It returns the chunks that the
-  update changes and the client lacks, each once, in the order of their first changes, and no others.
-
-**Saving loses nothing.**
-- Unloading a chunk, and loading what `true_blocks` and `ground_blocks` gave for it, leaves every block,
-  host and look in the world as it was, and the chunk's packet and fingerprint too.
-  That's within one world. After a restart, its look also depends on the lists and on its neighbors.
-- After a restore that isn't refused, saving gives the same two lists, whatever lists the world has.
-  It changes no other chunk, and its update is the one that a load would return.
-- A restore is refused only if a load would be, and then for the same reason, or if a load wouldn't keep
-  some cell's ground. Then it names the block in the first such cell, and changes nothing.
-- A chunk that's saved is never refused for its contents by a world with the same lists.
-
-**A fingerprint tells no more than the packet.**
-- It's the number that the formula gives for `shown_blocks`, however the chunk came to be as it is.
-- If a chunk has the same packet in any two worlds, it has the same fingerprint.
-- Asking for one can't change the world. The compiler sees to that, since the call only reads it.
-
-**A stored packet is checked.**
-- `receive_stored` takes a packet only if `decode` reads it as the chunk at that position, with blocks
-  that have the offered fingerprint. The client then has those blocks there, and nothing else changes.
-- It always takes the packet that the server would send now, with the fingerprint that it would offer,
-  if there's room.
-
-**A client keeps to its limit.**
-- It never holds more chunks than the limit that it was given.
-- A good packet is refused only if it's for a further chunk and the client is full, and the refusal
-  names that chunk. Forgetting a chunk that it holds makes room.
-
-**Calls are safe to make.**
-- No call can panic, whatever packet it's given, short of running out of memory. Your own code can,
-  if it makes a `ChunkPosition` that's out of range, gives `cell_at` a number outside 0 to 15, or
-  gives a client a limit that's negative or over 2⁵⁶.
-- Loading, restoring, unloading, editing, saving, taking a fingerprint, and writing or reading a packet
-  always come to an end.
-- Apart from a restore, a call on a world is refused only if it needs a chunk that isn't loaded, loads
-  one that already is, or is given blocks or a ground that aren't 4,096 long. Then it changes nothing.
-- A packet that a `Client` refuses changes nothing in it.
-- When `World.new` or a call on a world is refused, it names a block type, a chunk or a size that it
-  was given, and that's really at fault.
-- A new world has no chunks, and treats each block type as its lists say.
-
-The proofs stop at the bytes that the calls return. Getting those to each player, whole and in order,
-is up to the game. They say nothing about time or bytes of memory, and they trust Stet's compiler and
-the claims of its libraries.
-
-## What's only tested
-- Which packets `decode` refuses, and the reason that it or `receive_stored` gives.
-- That core/format.stet has the format and the formula above. The tests have packets worked by hand,
-  and fingerprints from another program.
-- That a stored packet which passes the check has the server's blocks. That can't always hold, since
-  two chunks can share a fingerprint.
-- That the `Player` above ends up with the server's blocks, however late its disk and network are.
-- That a chunk keeps to a byte a cell for as long as it has at most 63 types besides rock and 32
-  pairs, and that an empty region is freed.
-- That the optimized builds, with and without AVX-512, do what the source says. test/busy-server.sh
-  checks that a round of the benchmark sends the bytes that it did before the package was tuned.
-  slow/optimized.sh does that for both optimized builds, plays a round with hosts on each,
-  and runs the tests optimized. It takes minutes, so the gate leaves it out: run
-  it after you change core/ or the toolchain.
-- That a chunk of one type takes no longer than a mixed one, for a fingerprint or for a game's own
-  loop over its blocks. That depends on the calling program, and slow/one-type.sh times two of them.
-  slow/optimized.sh runs that too.
-
-The tests also compare whole sessions, down to the bytes, with a plain version that has no masks.
-No rule is left to a check at run time.
